@@ -1,0 +1,87 @@
+const room = "floor 900 800\ndepot 70,80\n"
+
+test "reads every part of the format" {
+  drawing = parse("""
+    # A fork.
+    floor 900 800
+    depot 70,80
+    hopper 5
+    supply 60   # all that's in the box
+    tolerance 3
+
+    start stem 1,2 3,4 *bang
+      5,6
+    branch tip from stem 7,8 *bang
+    """)
+  stem = Branch {
+    name: "stem",
+    line: 8,
+    parent: none,
+    children: [1],
+    points: [Point(10, 20), Point(30, 40), Point(50, 60)],
+    marks: [Mark { point: 1, finale: 0 }],
+  }
+
+  tip = Branch {
+    name: "tip",
+    line: 10,
+    parent: 0,
+    points: [Point(70, 80)],
+    marks: [Mark { point: 0, finale: 0 }],
+  }
+
+  expect drawing == Drawing {
+    floor: Floor { width: 9000, depth: 8000 },
+    depot: Point(700, 800),
+    hopper: 5,
+    supply: 60,
+    tolerance: 3,
+    branches: [stem, tip],
+    finales: ["bang"],
+  }
+}
+
+test "the hopper, the supply and the tolerance are optional" {
+  drawing = parse("{room}start a 1,1 2,2")
+  expect (drawing.hopper, drawing.supply, drawing.tolerance) == (200, none, 10)
+}
+
+fn complaint(text: Str) -> Text {
+  _ = parse(text) catch e { return e.message }
+  "accepted"
+}
+
+test complaint {
+  ""                => "the drawing has no floor"
+  "floor 1 1"       => "the drawing has no depot"
+  "floor 1"         => "line 1: expected floor WIDTH DEPTH"
+  "floor 0 1"       => `line 1: expected a whole number from 1 up, but found "0"`
+  "floor 1 1000001" => "line 1: 1000001 mm is more than a kilometer"
+  "hopper 0"        => `line 1: expected a whole number from 1 up, but found "0"`
+  "depot 5"         => `line 1: expected a point X,Y, but found "5"`
+  "depot 5,-1"      => `line 1: expected a whole number from 0 up, but found "-1"`
+  "1,1"             => "line 1: these points have no start or branch"
+  "wall"            => "line 1: expected floor, depot, hopper, supply, tolerance, start or branch"
+}
+
+fn complaint_in_room(text: Str) -> Text { complaint("{room}{text}") }
+
+test complaint_in_room {
+  ""                                 => "the drawing has no start"
+  "depot 1,1"                        => "line 3: depot is given twice"
+  "start a 1,1"                      => "line 3: a needs at least two points"
+  "start a 1,1 1,1"                  => "line 3: 1,1 comes twice in a row"
+  "start a 1,1 901,1"                => "line 3: a leaves the floor at 901,1"
+  "start a *x 1,1"                   => "line 3: *x has to follow a point"
+  "start a 1,1 2,2 *x *y"            => "line 3: *y has to follow a point"
+  "start a 1,1 2,2 *x"               => "only one place is marked *x"
+  "start a\nstart a"                 => "line 4: a is drawn twice"
+  "branch b from b 1,1"              => "line 3: nothing above is called b"
+  "start a 1,1 2,2\nbranch b from a" => "line 4: b needs at least one point"
+}
+
+expect complaint("start 1,1")
+  == `line 1: expected a name of letters, digits, - and _, but found "1,1"`
+
+expect complaint("start a\nbranch b from a\nbranch c from a\nbranch d from a")
+  == "line 4: a already forks in two"
