@@ -1,0 +1,47 @@
+import ./geometry { Heading, Point }
+
+type Percent = Int where 0 <= it <= 100
+type Length = Int where 140 <= it <= 9000
+
+fn whole(track: Track) -> Span { Span { from: 0, to: track.length() } }
+
+// Returns how late the run is, when it's asked for a time between its fastest and its slowest.
+fn lateness(track: Track, slowness: Percent) -> Int {
+  (fewest, most) = (fewest_ticks(track, whole(track)), most_ticks(track, whole(track)))
+  wanted = fewest + (most - fewest) * slowness / 100
+  space(track, whole(track), wanted).ticks - wanted
+}
+
+test "a meter takes from 0.7 to 1.25 seconds" {
+  track = Track([Point(0, 0), Point(10_000, 0)])
+  expect 690 <= fewest_ticks(track, whole(track)) <= 710
+  expect 1240 <= most_ticks(track, whole(track)) <= 1260
+}
+
+test "a straight run can be timed to the millisecond" {
+  track = Track([Point(0, 0), Point(20_000, 0)])
+  for slowness in 5..=95 { expect lateness(track, slowness) == 0 }
+}
+
+test "a run that ends in a bend can be timed to the millisecond" {
+  track = Track([Point(0, 0), Point(9000, 3000), Point(12_000, 0), Point(11_000, -1000)])
+  for slowness in 0..=100 { expect lateness(track, slowness) == 0 }
+}
+
+test "on the tightest bends, no time makes dominoes overlap or miss" (
+  heading: Heading,
+  length: Length,
+  ticks: i16,
+) {
+  corners = [(0, 0), (610, 0), (610, 1220), (-610, 1220), (-610, 2440), (9000, 2440)]
+  track = Track(corners.map(((ahead, aside)) => Point(0, 0).moved(heading, ahead, aside)))
+  var previous = track.domino_at(0)
+  for station in space(track, Span { from: 0, to: length }, ticks).stations[1..] {
+    next = track.domino_at(station)
+    expect not previous.overlaps(next) and previous.gap_to(next) is not none
+    expect next.fall_heading(previous.heading) == next.heading
+    previous = next
+  }
+
+  expect previous == track.domino_at(length)
+}
