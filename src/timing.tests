@@ -1,0 +1,54 @@
+fn leg(previous: Int?, fewest_ticks: Int, most_ticks: Int) -> Leg {
+  Leg { previous, fewest_ticks, most_ticks }
+}
+
+test "a leg with no finale takes a middling time" {
+  expect schedule([leg(none, 10, 20), leg(0, 100, 200)], []) == [15, 165]
+}
+
+test "a short branch is slowed, and a long one is hurried" {
+  expect schedule([leg(none, 10, 10), leg(0, 50, 90), leg(0, 80, 140)], [[1, 2]]) == [10, 95, 95]
+}
+
+test "a finale that can't coincide comes as close as it can" {
+  expect schedule([leg(none, 50, 90), leg(none, 100, 180)], [[0, 1]]) == [90, 100]
+}
+
+test "an earlier finale makes room for a later one" {
+  legs = [leg(none, 10, 30), leg(none, 10, 30), leg(0, 10, 10), leg(none, 40, 50)]
+  expect schedule(legs, [[0, 1], [2, 3]]) == [30, 30, 40, 40]
+}
+
+// Lists every way to time the legs.
+fn all_schedules(legs: [Leg]) -> List<List<Int>> {
+  last = legs.last() else return [[]]
+  var schedules = List<List<Int>>()
+  for ends in all_schedules(legs[..legs.size - 1]) {
+    start = if last.previous is some(at) { ends[at] } else { 0 }
+    for ticks in last.fewest_ticks..=last.most_ticks { schedules.push(ends + [start + ticks]) }
+  }
+
+  schedules
+}
+
+fn spreads(ends: [Int], finales: [List<Int>]) -> List<Int> {
+  finales.map(members => {
+    ticks = members.map(member => ends[member])
+    (ticks.max() else 0) - (ticks.min() else 0)
+  })
+}
+
+data Sketch { previous: u8, fewest: u8, spare: u8, finale: u8 }
+
+test "no other schedule brings the finales closer" (sketches: [Sketch; 6]) {
+  var legs = List<Leg>(), finales: List<List<Int>> = [[], [], []]
+  for at, sketch in sketches {
+    (previous, fewest) = (Int(sketch.previous) % (at + 1), 1 + Int(sketch.fewest) % 4)
+    legs.push(leg(if previous < at { previous } else { none }, fewest, fewest + sketch.spare % 3))
+    if sketch.finale % 4 < 3 { finales[sketch.finale % 4].push(at) }
+  }
+
+  (chosen, possible) = (schedule(legs, finales), all_schedules(legs))
+  expect possible.has(chosen)
+  expect possible.all(ends => spreads(chosen, finales) <= spreads(ends, finales))
+}
