@@ -1,0 +1,63 @@
+import ./geometry { Point }
+import ./topple
+
+fn arranged(paths: Str) -> Layout {
+  arrange(drawing.parse("floor 4000 3000\ndepot 99,99\n{paths}"))
+}
+
+// Topples the whole layout, and returns when each finale's marks fall.
+fn finale_ticks(paths: Str) -> List<List<Int?>> {
+  layout = arranged(paths)
+  falls =
+    topple.topple(layout.field, List.filled(layout.field.dominoes.size, true), layout.starts).falls
+  expect falls.all(fall => fall is not none)
+  layout.finales.map(marks => marks.map(id => falls[id]?.tick))
+}
+
+type Reach = Int where 2300 <= it <= 3400
+
+test "branches of different lengths arrive together" (x: Reach) {
+  ticks = finale_ticks("""
+    start stem 300,1500 1000,1500
+    branch left from stem 1500,800 2800,800 *bang
+    branch right from stem 1500,2000 {x},2400 *bang
+    """)
+  expect ticks[0][0] == ticks[0][1]
+}
+
+test "marks along the way coincide too, from separate starts" {
+  ticks = finale_ticks("""
+    start a 300,500 1300,500 *first 3000,500 *second 3500,500
+    start b 300,900 1700,900 *first 2900,900 *second
+    """)
+  expect ticks[0][0] == ticks[0][1] and ticks[1][0] == ticks[1][1]
+}
+
+test "the left branch takes the left of a fork, whichever is drawn first" {
+  (up, down) = ("branch up from a 1500,500\n", "branch down from a 1500,1500\n")
+  is_up_first = each(true, false)
+  layout = arranged("start a 300,1000 1000,1000\n{if is_up_first { up + down } else { down + up }}")
+  first = layout.runs[if is_up_first { 1 } else { 2 }].first
+  expect layout.field.dominoes[first] == Domino { center: Point(10_240, 9860), heading: 3450 }
+}
+
+test "a branch that's alone carries straight on" {
+  layout = arranged("start a 300,1000 1000,1000\nbranch b from a 1500,1000")
+  expect layout.field.dominoes[layout.runs[1].first]
+    == Domino { center: Point(10_240, 10_000), heading: 0 }
+}
+
+fn complaint(paths: Str) -> Text {
+  _ = arranged(paths) catch e { return e.message }
+  "accepted"
+}
+
+test "a drawing that dominoes can't follow is refused" {
+  expect complaint("start a 500,500 900,500 500,520") == "line 3: a turns too sharply at 900,500"
+  expect complaint("start a 500,500 505,500") == "line 3: a has no room for a domino before 505,500"
+  expect complaint("start a 5,500 900,500") == "line 3: a runs into a wall at 5,500"
+  expect complaint("start a 500,500 900,500\nstart b 700,300 700,700")
+    .starts_with("line 4: b runs into a at 700,4")
+  expect complaint("start a 500,500 1500,500 1500,900 900,900 900,300")
+    .starts_with("line 3: a runs into itself")
+}
