@@ -1,0 +1,63 @@
+type Coordinate = Int where 0 <= it <= 14_000
+
+const floor = Floor { width: 14_050, depth: 8000 }
+
+// Says whether any point of a cell is too close to a wall, or to any point of a domino's cell.
+fn is_blocked_in_model(column: Int, row: Int, centers: [Point]) -> Bool {
+  if column * 100 < 500 or (column + 1) * 100 > floor.width - 500 { return true }
+  if row * 100 < 500 or (row + 1) * 100 > floor.depth - 500 { return true }
+  centers.any(center => {
+    dx = 100 * max((column - center.x / 100).abs() - 1, 0)
+    dy = 100 * max((row - center.y / 100).abs() - 1, 0)
+    dx * dx + dy * dy < 630 * 630
+  })
+}
+
+fn grid_with(centers: [Point]) -> Grid {
+  var grid = Grid(floor)
+  for center in centers { grid.block(center) }
+  grid
+}
+
+test "cells and scans agree with a plain row of Bools" (spots: [(Coordinate, u8); 4], line: u8) {
+  // The dominoes are near the edge between two pages, and the far wall.
+  centers = spots.map(((x, y)) => Point(x, 5400 + 10 * Int(y)))
+  (grid, row) = (grid_with(centers), 50 + Int(line) % 28)
+  blocked = List.filled_by(145, column => is_blocked_in_model(column, row, centers))
+  for column, is_blocked in blocked {
+    expect grid.is_cell_open(column, row) == not is_blocked
+    expect grid.first_open(row, column, column + 9)
+      == blocked[column..].first_items(10).find(false).map(at => column + at)
+    if is_blocked { continue }
+    expect blocked[column..].find(true) == grid.open_until(row, column) + 1 - column
+    expect blocked[..column].find_last_where(cell => cell) == grid.open_since(row, column) - 1
+  }
+}
+
+test "taking a domino out leaves a distant one's cells blocked" (
+  x: u8,
+  y: u8,
+  bearing: geometry.Heading,
+) {
+  kept = Point(6300 + Int(x), 4000 + Int(y))
+  taken = kept.moved(bearing, shared_range)
+  var grid = grid_with([kept, taken])
+  grid.unblock(taken)
+  for row in 10..70 {
+    for column in 35..95 {
+      expect grid.is_cell_open(column, row) == not is_blocked_in_model(column, row, [kept])
+    }
+  }
+}
+
+test "a run across a hectare takes under 200 KB" {
+  var grid = Grid(Floor { width: 1_000_000, depth: 1_000_000 })
+  for x in 0..1_000_000 by 380 { grid.block(Point(x, 502_400)) }
+  expect grid.bytes_used() < 200_000
+}
+
+test "a floor that's narrower than the cart has no open cell" {
+  var grid = Grid(Floor { width: 900, depth: 10 })
+  grid.block(Point(450, 5))
+  expect not grid.is_open(Point(450, 5))
+}
