@@ -1,0 +1,77 @@
+// Performs random drawings, and checks the rules with plain geometry and no grid.
+import random { Rng }
+import ./cart { Trip }
+import ./geometry { Point }
+
+// Draws a small tree that's crowded by the walls, with a finale on two of its tips.
+fn sketch(edit rng: Rng) -> Text {
+  depth = 500 + rng.below(500)
+  var text = "floor 1300 {depth}\ndepot 70,70\nhopper {1 + rng.below(40)}\n"
+  text.add("start a {15 + rng.below(200)},{depth / 2} 300,{depth / 2}\n")
+  for half, name in ["b", "c"] {
+    text.add("branch {name} from a {650 + rng.below(100)},{depth * (1 + half) / 3}\n")
+    for quarter in 2 * half..2 * half + 2 {
+      y = depth * quarter / 4 + 15 + rng.below(depth / 4 - 30)
+      mark = if quarter % 2 == 0 { "*x" } else { "" }
+      text.add("branch {name}{quarter} from {name} {1100 + rng.below(185)},{y} {mark}\n")
+    }
+  }
+
+  text
+}
+
+fn distance_to_line(point: Point, from: Point, to: Point) -> F64 {
+  (dx, dy) = (F64(to.x - from.x), F64(to.y - from.y))
+  (px, py) = (F64(point.x - from.x), F64(point.y - from.y))
+  along = if from == to { 0.0 } else { ((px * dx + py * dy) / (dx * dx + dy * dy)).clamp(0.0, 1.0) }
+  ((px - along * dx).powi(2) + (py - along * dy).powi(2)).sqrt()
+}
+
+fn expect_no_crossing(drawn: Drawing, arranged: Layout, trips: [Trip]) {
+  var position = drawn.depot, corners = List<Point>()
+  for order in trips.flat_map(trip => trip) {
+    match order {
+      :lay(id) => corners.extend(arranged.field.dominoes[id].outline())
+      :drive(to) => {
+        expect corners.all(corner => distance_to_line(corner, position, to) > 500.0)
+        expect drawn.floor.has(to, margin: 500)
+        position = to
+      }
+    }
+  }
+}
+
+test "the cart's body never meets a standing domino or a wall" (seed: u64) {
+  var rng = random.new(seed)
+  drawn = drawing.parse(sketch(edit rng))
+  arranged = layout.arrange(drawn)
+  plan = planner.plan(arranged, drawn.floor, drawn.depot, drawn.hopper)
+  expect_no_crossing(drawn, arranged, plan.trips)
+}
+
+test "every domino is laid once or reported, and a whole layout all falls" (seed: u64) {
+  var rng = random.new(seed)
+  shown = perform(drawing.parse(sketch(edit rng)))
+  var accounted = shown.cart.laid.map(placed => placed.id)
+  for run in shown.unreachable {
+    for id in run.first..=run.last {
+      expect shown.layout.branch_of(id) == run.branch and shown.toppling.falls[id] is none
+      accounted.push(id)
+    }
+  }
+
+  expect accounted.sorted() == List.filled_by(shown.layout.field.dominoes.size, id => u32(id))
+  expect shown.cart.refills.sum(refill => refill.count) == shown.cart.laid.size
+  if shown.unreachable.is_empty() { expect shown.fallen_count() == accounted.size }
+}
+
+fn falls_at(ticks: [Int?]) -> List<Fall?> {
+  ticks.map(fell => fell.map(tick => Fall { tick, heading: 0, striker: none }))
+}
+
+test "a finale is judged by its earliest and latest marks" {
+  falls = falls_at([105, 100, 110, none])
+  expect judge(falls, [0, 1, 2], tolerance: 10) == :together(10)
+  expect judge(falls, [0, 1, 2], tolerance: 9) == :apart(10)
+  expect judge(falls, [0, 3], tolerance: 999) == :incomplete
+}
