@@ -3,6 +3,7 @@ import server/scenarios { CommandResult, run_command }
 
 const fork: Str = embed "../examples/fork.txt"
 const fork_report: Str = embed "../test/fork.report"
+const fork_frames: Str = embed "../test/fork.frames"
 const room = "floor 2000 1000\ndepot 100,100\n"
 
 fn with_tool(scene: fn()) {
@@ -17,7 +18,21 @@ fn refusal(message: Str) -> CommandResult {
 
 test "a flawless show has its order, refills, arrivals and finales" with scenarios {
   with_tool(() => {
-    expect run_command("fork") == CommandResult { stdout: fork_report }
+    expect run_command("fork --frames 0") == CommandResult { stdout: fork_report }
+  })
+}
+
+test "frames of the laying and the toppling come before the report" with scenarios {
+  with_tool(() => {
+    expect run_command("fork --size 48") == CommandResult { stdout: fork_frames + fork_report }
+  })
+}
+
+test "a show in which nothing can be laid still has frames and a report" with scenarios {
+  with_tool(() => {
+    ended = run_command("--size 1", input: "floor 2000 200\ndepot 100,100\nstart a 500,100 900,100")
+    expect ended.exit_code == 1 and ended.stdout.contains("Took 0 dominoes")
+    expect ended.stdout.starts_with("Laying, 0:00:00: 0 standing\n###\n#D#\n###\n")
   })
 }
 

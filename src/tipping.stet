@@ -24,6 +24,7 @@ pub fn Motion.reach(self) -> Int { domino.height * Int(sines[@tilt / fine]) / si
 
 // The reach at each tick of a fall, from the strike until it lies flat.
 pub const reach_after: List<Int> = trace_fall()
+pub const ticks_to_fall = reach_after.size - 1
 
 fn trace_fall() -> List<Int> {
   var motion = Motion(), reaches: List<Int> = [0]

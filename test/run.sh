@@ -3,7 +3,7 @@
 set -e
 here=$(dirname "$0")
 
-"$PROGRAM" "$here/../examples/fork.txt" > report
+"$PROGRAM" "$here/../examples/fork.txt" --frames 0 > report
 diff "$here/fork.report" report
 
 code=0
