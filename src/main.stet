@@ -9,6 +9,7 @@ import ./drawing
 import ./frames { each_frame }
 import ./report
 import ./show { Show }
+import ./svg_picture
 import ./text_picture
 
 // Lays a drawing of domino runs with a simulated cart, topples it, and checks its finales.
@@ -16,11 +17,12 @@ data Options {
   file: cli.File?,
   frames: u16 = 2,         // draw N frames of the laying, and N of the toppling
   size: PictureSize = 72,  // draw the floor's longer side N characters wide
+  svg: cli.File?,          // save the frames as pictures in this folder, and don't print them
 }
 
 type PictureSize = u16 where it >= 1
 
-Options is cli.Cli { file as "DRAWING" }
+Options is cli.Cli { file as "DRAWING", svg as "--svg FOLDER" }
 
 fn main() -> u8 {
   options = cli.read<Options>("dominocart") catch e { return cli.report(e) }
@@ -32,11 +34,28 @@ fn main() -> u8 {
 }
 
 fn present(shown: Show, options: Options) {
-  each_frame(shown, options.frames, frame => {
-    io.write_stdout(text_picture.draw(shown, frame, options.size))
-  })
+  if options.svg is some(folder) {
+    save_frames(shown, options.frames, folder.path())
+  } else {
+    each_frame(shown, options.frames, frame => {
+      io.write_stdout(text_picture.draw(shown, frame, options.size))
+    })
+  }
 
   io.write_stdout(report.write(shown))
+}
+
+fn save_frames(shown: Show, count: Int, folder: Path) {
+  io.make_folders(folder)
+  var number = 0
+  each_frame(shown, count, frame => {
+    number += 1
+    io.save(
+      "{folder}/frame-{number.zero_pad(4)}.svg",
+      svg_picture.draw(shown, frame),
+      durable: false,
+    )
+  })
 }
 
 fn stop(exit_code: u8, message: Str) -> u8 {

@@ -28,6 +28,16 @@ test "frames of the laying and the toppling come before the report" with scenari
   })
 }
 
+test "frames can be saved as pictures instead" with scenarios {
+  with_tool(() => {
+    expect run_command("fork --frames 1 --svg film") == CommandResult { stdout: fork_report }
+    expect scenarios.read_file("film/frame-0001.svg") is some(svg) and svg.count("Z") == 181
+    expect scenarios.read_file("film/frame-0002.svg") is some(last) and last.contains("Toppling")
+    expect scenarios.read_file("film/frame-0003.svg") is none
+    expect run_command("fork --svg fork").exit_code == 3
+  })
+}
+
 test "a show in which nothing can be laid still has frames and a report" with scenarios {
   with_tool(() => {
     ended = run_command("--size 1", input: "floor 2000 200\ndepot 100,100\nstart a 500,100 900,100")
