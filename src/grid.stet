@@ -1,6 +1,7 @@
 // The occupancy grid: one bit for each square centimeter of floor, which is set where the cart's
 // center may not be. Each domino is widened by the cart's radius as it's entered, so that one bit
 // answers for the cart's whole body, and one word for 64 cells of a row.
+import arrays
 import ./domino
 import ./geometry { Floor, Point, mm }
 
@@ -15,6 +16,13 @@ pub const cell_size = 10 * mm
 // farther from it. They're all the cells with a point too close to some point of its own cell.
 const half_widths = [7, 7, 7, 6, 6, 5, 4, 2]
 const stamp_radius = 7
+const stamp_side = 2 * stamp_radius + 1
+
+// Those cells as a word for each row.
+const stamp: [u64; stamp_side] = arrays.filled_by(row => {
+  half_width = half_widths[(row - stamp_radius).abs()]
+  bits_between(stamp_radius - half_width, stamp_radius + half_width)
+})
 
 // Dominoes that are at least this far apart don't block any of the same cells.
 pub const shared_range = 18 * cell_size
@@ -47,17 +55,40 @@ pub fn Grid.new(floor: Floor) -> Grid {
 
 pub fn cell_of(coordinate: Int) -> Int { coordinate.floor_div(cell_size) }
 
-pub fn Grid.bytes_used(self) -> Int { 4 * @pages.size + 8 * @words.size }
-
 pub fn Grid.is_open(self, point: Point) -> Bool {
   @is_cell_open(cell_of(point.x), cell_of(point.y))
 }
 
 // Enters a domino that stands at `center`.
-pub fn Grid.block(edit self, center: Point) { @paint_stamp(center, true) }
+pub fn Grid.block(edit self, center: Point) {
+  (column, middle) = (cell_of(center.x), cell_of(center.y))
+  for row in middle - stamp_radius..middle + stamp_radius + 1 {
+    half_width = half_widths[(row - middle).abs()]
+    @block_columns(row, column - half_width, column + half_width)
+  }
+}
 
-// Opens every cell that a domino blocks. The caller has to enter its neighbors again.
-pub fn Grid.unblock(edit self, center: Point) { @paint_stamp(center, false) }
+// Takes a domino out, and opens the cells that none of its neighbors block. They have to include
+// all that stand within `shared_range`.
+pub fn Grid.unblock(edit self, center: Point, neighbors: [Point]) {
+  (column, row) = (cell_of(center.x), cell_of(center.y))
+  var freed = stamp
+  for neighbor in neighbors {
+    (right, down) = (cell_of(neighbor.x) - column, cell_of(neighbor.y) - row)
+    if right.abs() >= stamp_side { continue }
+    for at in max(down, 0)..min(down, 0) + stamp_side {
+      freed[at] &= ~(stamp[at - down] << (stamp_side + right) >> stamp_side)
+    }
+  }
+
+  for at, cells in freed {
+    var left = cells
+    while left != 0 {
+      @open_cell(column - stamp_radius + left.trailing_zeros(), row - stamp_radius + at)
+      left &= left - 1
+    }
+  }
+}
 
 // Returns the first open column from `from` to `to`, in a row.
 pub fn Grid.first_open(self, row: Int, from: Int, to: Int) -> Int? {
@@ -103,46 +134,53 @@ pub fn Grid.open_since(self, row: Int, from: Int) -> Int {
 }
 
 pub fn Grid.is_cell_open(self, column: Int, row: Int) -> Bool {
-  wall_cells <= column <= @last_column
-    and wall_cells <= row <= @last_row
-    and (@word(column, row) >> (column % page_side)) & 1 == 0
+  @is_inside(column, row) and not has_bit(@word(column, row), column % page_side)
 }
 
-fn Grid.word(self, column: Int, row: Int) -> u64 {
-  @words[Int(@pages[@page_at(column, row)]) * page_side + row % page_side]
+// The cells along the walls are always blocked, whatever their bits say.
+fn Grid.is_inside(self, column: Int, row: Int) -> Bool {
+  wall_cells <= column <= @last_column and wall_cells <= row <= @last_row
+}
+
+fn Grid.word(self, column: Int, row: Int) -> u64 { @words[@word_at(column, row)] }
+
+fn Grid.word_at(self, column: Int, row: Int) -> Int {
+  Int(@pages[@page_at(column, row)]) * page_side + row % page_side
 }
 
 fn Grid.page_at(self, column: Int, row: Int) -> Int {
   row / page_side * @pages_across + column / page_side
 }
 
-fn Grid.paint_stamp(edit self, center: Point, is_blocked: Bool) {
-  (column, middle) = (cell_of(center.x), cell_of(center.y))
-  for row in max(middle - stamp_radius, wall_cells)..min(middle + stamp_radius, @last_row) + 1 {
-    half_width = half_widths[(row - middle).abs()]
-    last = min(column + half_width, @last_column)
-    var from = max(column - half_width, wall_cells)
-    while from <= last {
-      to = min(last, from - from % page_side + page_side - 1)
-      @paint_word(row, from, to, is_blocked)
-      from = to + 1
-    }
+fn Grid.open_cell(edit self, column: Int, row: Int) {
+  if @is_inside(column, row) {
+    @words[@word_at(column, row)] &= ~(u64(1) << (column % page_side))
   }
 }
 
-// The columns have to be in one page.
-fn Grid.paint_word(edit self, row: Int, from: Int, to: Int, is_blocked: Bool) {
+fn Grid.block_columns(edit self, row: Int, first: Int, last: Int) {
+  var from = max(first, wall_cells)
+  while from <= last and @is_inside(from, row) {
+    to = min(last, from - from % page_side + page_side - 1)
+    @block_in_word(row, from, to)
+    from = to + 1
+  }
+}
+
+fn Grid.block_in_word(edit self, row: Int, from: Int, to: Int) {
+  require @is_inside(from, row), from <= to, from / page_side == to / page_side
+
   page = @page_at(from, row)
   if @pages[page] == 0 {
     @pages[page] = u32(@words.size / page_side)
     @words.grow_by(page_side, 0)
   }
 
-  mask = bits_between(from % page_side, to % page_side)
-  edit word = @words[Int(@pages[page]) * page_side + row % page_side]
-  word = if is_blocked { word | mask } else { word & ~mask }
+  @words[@word_at(from, row)] |= bits_between(from % page_side, to % page_side)
 }
 
 fn bits_between(low: Int, high: Int) -> u64 {
   (u64.max_value() <<% low) & (u64.max_value() >> (63 - high))
 }
+
+fn has_bit(word: u64, bit: Int) -> Bool { (word >> bit) & 1 == 1 }

@@ -42,7 +42,7 @@ test "taking a domino out leaves a distant one's cells blocked" (
   kept = Point(6300 + Int(x), 4000 + Int(y))
   taken = kept.moved(bearing, shared_range)
   var grid = grid_with([kept, taken])
-  grid.unblock(taken)
+  grid.unblock(taken, neighbors: [])
   for row in 10..70 {
     for column in 35..95 {
       expect grid.is_cell_open(column, row) == not is_blocked_in_model(column, row, [kept])
@@ -50,10 +50,21 @@ test "taking a domino out leaves a distant one's cells blocked" (
   }
 }
 
+test "taking a domino out of a crowd opens just its own cells" (spots: [(u8, u8); 4]) {
+  centers = spots.map(((x, y)) => Point(5500 + 7 * Int(x), 7 * Int(y)))
+  var grid = grid_with(centers)
+  grid.unblock(centers[0], centers[1..])
+  for row in 0..27 {
+    for column in 45..82 {
+      expect grid.is_cell_open(column, row) == not is_blocked_in_model(column, row, centers[1..])
+    }
+  }
+}
+
 test "a run across a hectare takes under 200 KB" {
   var grid = Grid(Floor { width: 1_000_000, depth: 1_000_000 })
   for x in 0..1_000_000 by 380 { grid.block(Point(x, 502_400)) }
-  expect grid.bytes_used() < 200_000
+  expect 4 * grid.pages.size + 8 * grid.words.size < 200_000
 }
 
 test "a floor that's narrower than the cart has no open cell" {

@@ -49,6 +49,7 @@ type Planner {
   orders: List<Order> = [],  // the present trip, last order first
   trips: List<Trip> = [],
   unreachable: List<Run> = [],
+  neighbors: List<Point> = [],  // scratch space
 }
 
 // Stands up each domino that the cart could lay on an empty floor. The walls rule out the others.
@@ -166,8 +167,10 @@ fn Planner.end_trip(edit self) {
 fn Planner.remove(edit self, id: Id) {
   center = @field.dominoes[id].center
   @is_standing[id] = false
-  @grid.unblock(center)
+  @neighbors.clear()
   @field.each_near(center, grid.shared_range, other => {
-    if @is_standing[other] { @grid.block(@field.dominoes[other].center) }
+    if @is_standing[other] { @neighbors.push(@field.dominoes[other].center) }
   })
+
+  @grid.unblock(center, @neighbors)
 }
