@@ -8,7 +8,7 @@ import ./field { Field, Id }
 import ./geometry { Floor, Point }
 import ./grid { Grid }
 import ./layout { Layout, Run }
-import ./route
+import ./route { Scout }
 
 pub data Plan { trips: List<Trip>, unreachable: List<Run> }
 
@@ -19,6 +19,7 @@ pub fn plan(arranged: Layout, floor: Floor, depot: Point, capacity: Capacity) ->
     grid: Grid(floor),
     is_standing: List.filled(arranged.field.dominoes.size, false),
     trail: [depot],
+    scout: Scout(depot),
   }
 
   if not planner.grid.is_open(depot) {
@@ -45,6 +46,7 @@ type Planner {
   is_standing: List<Bool>,
   pending: List<Run> = [],  // what's still standing
   trail: List<Point>,       // a clear way from the depot to the latest stand
+  scout: Scout,
   carried: Int = 0,
   orders: List<Order> = [],  // the present trip, last order first
   trips: List<Trip> = [],
@@ -139,11 +141,11 @@ fn Planner.pick_up(edit self, id: Id) -> Bool {
 }
 
 // Returns a way to the nearer of a domino's stands, or else to the other.
-fn Planner.way_to(self, id: Id) -> List<Point>? {
+fn Planner.way_to(edit self, id: Id) -> List<Point>? {
   var stands = stands_for(@field.dominoes[id])
   stands.sort_by(stand => @position().squared_distance(stand))
   for stand in stands {
-    if @grid.is_open(stand) and route.find(@grid, @position(), stand) is some(way) { return way }
+    if @grid.is_open(stand) and @scout.find(@grid, stand) is some(way) { return way }
   }
 
   none
@@ -173,4 +175,5 @@ fn Planner.remove(edit self, id: Id) {
   })
 
   @grid.unblock(center, @neighbors)
+  @scout = Scout(@position())
 }

@@ -22,21 +22,32 @@ pub fn is_clear(grid: Grid, a: Point, b: Point) -> Bool {
   true
 }
 
-// Returns the corners of a way between two open points, including both, or none if there's no way.
-pub fn find(grid: Grid, from: Point, to: Point) -> List<Point>? {
-  require grid.is_open(from), grid.is_open(to)
+// Looks for ways from one point. It keeps what it has explored from one goal to the next, so it's
+// only good until the grid changes.
+pub type Scout { from: Point, outward: Search? = none }
 
-  if is_clear(grid, from, to) { return [from, to] }
+pub fn Scout.new(from: Point) -> Scout { Scout { from } }
+
+// Returns the corners of a way to an open point, including both ends, or none if there's no way.
+pub fn Scout.find(edit self, grid: Grid, to: Point) -> List<Point>? {
+  require grid.is_open(to)
+
+  if is_clear(grid, @from, to) { return [@from, to] }
 
   // Searching from both ends in turn gives up as soon as the smaller enclosure is exhausted.
-  var outward = Search(grid, from, to), inward = Search(grid, to, from)
+  var outward = @outward.take() else Search(grid, @from), inward = Search(grid, to)
+  (start, goal) = (strip_key(grid, @from), strip_key(grid, to))
   loop {
-    if try outward.step(grid) is :arrived(last) {
-      return shorten(grid, outward.way_back(last)).reversed()
+    if outward.seen.get(goal) is some(at) {
+      return shorten(grid, outward.way_back(to, at)).reversed()
     }
 
-    if try inward.step(grid) is :arrived(last) { return shorten(grid, inward.way_back(last)) }
+    if inward.seen.get(start) is some(at) { return shorten(grid, inward.way_back(@from, at)) }
+    if not outward.step(grid, to) or not inward.step(grid, @from) { break }
   }
+
+  @outward = outward
+  none
 }
 
 // Leaves out corners that the cart can cut. From each one that's kept, it tries the farthest first.
@@ -57,41 +68,41 @@ pub fn shorten(grid: Grid, way: [Point]) -> List<Point> {
 // for each row, however wide it is.
 type Search {
   start: Point,
-  goal: Point,
   strips: List<Strip> = [],
-  seen: Set<(Int, Int)> = Set(),     // each strip's row and last column
+  seen: Map<StripKey, Int> = Map(),  // positions in `strips`
   queue: Heap<(Int, Int)> = Heap(),  // a priority, and a position in `strips`
 }
 
 // The search enters a strip at the column `entry`, from its parent, after `cost` cells.
 data Strip { row: Int, first: Int, last: Int, entry: Int, cost: Int, parent: Int? }
 
-type Progress = searching | arrived(Int)
+// A strip's row and last column.
+type StripKey = (Int, Int)
 
-fn Search.new(grid: Grid, start: Point, goal: Point) -> Search {
-  var search = Search { start, goal }
-  (entry, row) = (cell_of(start.x), cell_of(start.y))
-  (first, last) = (grid.open_since(row, entry), grid.open_until(row, entry))
-  search.add(Strip { row, first, last, entry, cost: 0, parent: none })
+fn strip_key(grid: Grid, point: Point) -> StripKey {
+  (cell_of(point.y), grid.open_until(cell_of(point.y), cell_of(point.x)))
+}
+
+fn Search.new(grid: Grid, start: Point) -> Search {
+  var search = Search { start }
+  (entry, (row, last)) = (cell_of(start.x), strip_key(grid, start))
+  search.add(
+    Strip { row, first: grid.open_since(row, entry), last, entry, cost: 0, parent: none },
+    0,
+  )
   search
 }
 
-fn Search.add(edit self, strip: Strip) {
-  // Counting what's left double finds a good way much sooner than A* would find the best.
-  left = (strip.entry - cell_of(@goal.x)).abs() + (strip.row - cell_of(@goal.y)).abs()
-  @queue.push((strip.cost + 2 * left, @strips.size), (a, b) => a < b)
-  @seen.add((strip.row, strip.last))
+fn Search.add(edit self, strip: Strip, priority: Int) {
+  @queue.push((priority, @strips.size), (a, b) => a < b)
+  @seen[(strip.row, strip.last)] = @strips.size
   @strips.push(strip)
 }
 
-// Looks at the most promising strip, or returns none if they've all been looked at.
-fn Search.step(edit self, grid: Grid) -> Progress? {
-  (_, at) = try @queue.pop((a, b) => a < b)
+// Looks past the most promising strip, or returns false if there's none left.
+fn Search.step(edit self, grid: Grid, goal: Point) -> Bool {
+  (_, at) = @queue.pop((a, b) => a < b) else return false
   strip = @strips[at]
-  if strip.row == cell_of(@goal.y) and strip.first <= cell_of(@goal.x) <= strip.last {
-    return :arrived(at)
-  }
-
   for row in [strip.row - 1, strip.row + 1] {
     var from = strip.first
     while grid.first_open(row, from, strip.last) is some(column) {
@@ -101,16 +112,20 @@ fn Search.step(edit self, grid: Grid) -> Progress? {
 
       entry = strip.entry.clamp(column, min(last, strip.last))
       cost = strip.cost + (entry - strip.entry).abs() + 1
-      @add(Strip { row, first: grid.open_since(row, column), last, entry, cost, parent: at })
+      first = grid.open_since(row, column)
+
+      // Counting what's left double finds a good way much sooner than A* would find the best.
+      left = (entry - cell_of(goal.x)).abs() + (row - cell_of(goal.y)).abs()
+      @add(Strip { row, first, last, entry, cost, parent: at }, cost + 2 * left)
     }
   }
 
-  :searching
+  true
 }
 
 // Returns the way from the goal, which is in the strip `last`, to the start.
-fn Search.way_back(self, last: Int) -> List<Point> {
-  var way: List<Point> = [@goal], column = cell_of(@goal.x), next: Int? = last
+fn Search.way_back(self, goal: Point, last: Int) -> List<Point> {
+  var way: List<Point> = [goal], column = cell_of(goal.x), next: Int? = last
   while next is some(at) {
     strip = @strips[at]
     way.push(middle_of(column, strip.row))

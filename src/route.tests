@@ -15,9 +15,11 @@ fn fence(length: Int) -> Grid {
 
 test "the cart goes around a run, but can't pass one that reaches both walls" {
   (from, to) = (Point(1000, 1000), Point(7000, 1000))
-  expect find(fence(0), from, to) == [from, to]
-  expect find(fence(5000), from, to) is some(way) and way.size <= 6 and way.any(p => p.y > 5380)
-  expect find(fence(side), from, to) is none
+  expect Scout(from).find(fence(0), to) == [from, to]
+  expect Scout(from).find(fence(5000), to) is some(way)
+    and way.size <= 6
+    and way.any(p => p.y > 5380)
+  expect Scout(from).find(fence(side), to) is none
 }
 
 // Floods the grid a cell at a time.
@@ -46,11 +48,14 @@ test "a way is found just when there is one, and it stays on open cells" (seed: 
   open = grid_with(List.filled_by(30, _ => Point(rng.below(side), rng.below(side))))
   ends =
     List.filled_by(60, _ => Point(rng.below(side), rng.below(side))).filter(p => open.is_open(p))
-  [from, to, ..] = ends else return
+  from = ends.first() else return
 
-  found = find(open, from, to)
-  expect (found is not none) == is_connected(open, from, to)
-  way = found else return
-  expect way.first() == from and way.last() == to
-  for at in 1..way.size { expect_open_line(open, way[at - 1], way[at]) }
+  var scout = Scout(from)
+  for to in ends.last_items(4) {
+    found = scout.find(open, to)
+    expect (found is not none) == is_connected(open, from, to)
+    way = found else continue
+    expect way.first() == from and way.last() == to
+    for at in 1..way.size { expect_open_line(open, way[at - 1], way[at]) }
+  }
 }
