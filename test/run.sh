@@ -6,6 +6,10 @@ here=$(dirname "$0")
 "$PROGRAM" "$here/../examples/fork.txt" --frames 0 > report
 diff "$here/fork.report" report
 
+"$PROGRAM" "$here/../examples/garden.txt" --svg film > report
+[ "$(grep -c 'together, within 0 ms' report)" = 2 ]
+grep -q '0 standing' film/frame-0004.svg
+
 code=0
 "$PROGRAM" "$here/../examples/fork.txt" > /dev/full 2> errors || code=$?
 [ "$code" = 3 ]

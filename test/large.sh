@@ -1,0 +1,25 @@
+#!/bin/sh
+# Runs the built program, $PROGRAM, on about a million dominoes, and on the largest floor.
+set -e
+
+# A comb of 250 teeth, each nearly 100 m long, whose tips all fall together.
+awk 'BEGIN {
+  print "floor 100000 100000\ndepot 200,200\nhopper 1000\nstart spine0 1000,600 1000,900"
+  for (i = 0; i < 250; i++) {
+    y = 900 + 380 * i
+    printf "branch tooth%d from spine%d 1400,%d %d,%d *tips\n", i, i, y + 250, 99000 - 100 * i, y + 250
+    printf "branch spine%d from spine%d 1000,%d 1000,%d\n", i + 1, i, y + 280, y + 380
+  }
+}' > comb
+"$PROGRAM" comb > report
+grep -q 'together, within 0 ms' report
+grep -q 'Took \(99[0-9],[0-9]*\) dominoes from the supply, and laid \1\.' report
+
+"$PROGRAM" > report <<END
+floor 1000000 1000000
+depot 999900,200
+hopper 5000
+start diagonal 1000,1000 999800,999800 *corners
+start edge 500,1000 500,999900 *corners
+END
+grep -q 'together, within 0 ms' report
