@@ -4,7 +4,7 @@
 import ./domino { Domino }
 import ./field { Id }
 import ./geometry { Floor, Heading, Point, mm, turn_between, turned }
-import ./grid { Grid }
+import ./grid { Grid, are_apart }
 
 pub const ms_per_tick = 10
 const roll_per_tick = 5 * mm
@@ -42,15 +42,30 @@ pub type Cart {
   pub readonly refills: List<Refill> = [],
   pub readonly laid: List<Placement> = [],
 }
+  // Wherever it rolls, its body is clear of every domino that it has laid.
+  claim every placed in @laid { are_apart(@position, placed.center) }
+  claim every placed in @laid { @grid.protects(placed.center) }
+
+  // Each domino that left the supply did so at a refill stop, and is in the hopper or on the floor.
+  claim @taken == @refills.sum(refill => refill.count)
+  claim @taken == @hopper + @laid.size
 
 // Returns the cart as it is after the last trip.
 pub fn run(floor: Floor, depot: Point, capacity: Int, dominoes: [Domino], trips: [Trip]) -> Cart {
+  claim result.laid.size == result.taken
+  claim result.laid.size == trips.sum(trip => count_lays(trip))
+
   var cart = Cart { grid: Grid(floor), position: depot }
-  for trip in trips {
-    count = trip.count(order => order is :lay(_))
+  for trips_done, trip in trips {
+    invariant cart.hopper == 0
+      and cart.laid.size == trips[..trips_done].sum(done => count_lays(done))
+
+    count = count_lays(trip)
     if count > capacity { panic("a trip needs more than the hopper holds") }
     cart.refill(count)
-    for order in trip {
+    for at, order in trip {
+      invariant cart.hopper == count - count_lays(trip[..at])
+
       match order {
         :drive(to) => cart.drive(to)
         :lay(id) => cart.lay(id, dominoes[id])
@@ -63,6 +78,8 @@ pub fn run(floor: Floor, depot: Point, capacity: Int, dominoes: [Domino], trips:
   cart
 }
 
+fn count_lays(orders: [Order]) -> Size { orders.count(order => order is :lay(_)) }
+
 // The wheels and the dispenser share this clock, so the next domino is fed while the cart moves.
 fn Cart.tick(edit self) {
   @clock += 1
@@ -71,9 +88,9 @@ fn Cart.tick(edit self) {
 
 fn Cart.refill(edit self, count: Size) {
   @refills.push(Refill { tick: @clock, count })
-  for _ in 0..count * ticks_to_load { @tick() }
   @taken += count
   @hopper += count
+  @clock += count * ticks_to_load  // Nothing is fed while the hopper is open.
 }
 
 fn Cart.turn_to(edit self, heading: Heading) {

@@ -14,6 +14,8 @@ pub const strike_range = 67 * mm
 // The heading is the way that its front faces.
 pub data Domino { center: Point, heading: Heading }
 
+pub fn Domino.facing(self, heading: Heading) -> Domino { Domino { center: @center, heading } }
+
 // Returns the corners, in order, of the floor that it covers from its back to `ahead` of its front.
 pub fn Domino.outline(self, ahead: Int = 0) -> [Point; 4] {
   (back, front) = (-thickness / 2, thickness / 2 + ahead)

@@ -40,6 +40,7 @@ pub type Grid {
   pages: List<u32>,
   words: List<u64>,
 }
+  claim @words.size >= page_side and every at in 0..page_side { @words[at] == 0 }
 
 pub fn Grid.new(floor: Floor) -> Grid {
   (columns, rows) = (floor.width / cell_size, floor.depth / cell_size)
@@ -56,13 +57,81 @@ pub fn Grid.new(floor: Floor) -> Grid {
 pub fn cell_of(coordinate: Int) -> Int { coordinate.floor_div(cell_size) }
 
 pub fn Grid.is_open(self, point: Point) -> Bool {
+  claim every center: Point {
+    if result and @protects(center) { are_apart(point, center) }
+  } by {
+    stamp_is_wide_enough(point, center)
+  }
+
   @is_cell_open(cell_of(point.x), cell_of(point.y))
+}
+
+// The grid is closed wherever the cart would touch a domino that stands at `center`.
+pub spec fn Grid.protects(self, center: Point) -> Bool {
+  every column: Int, row: Int {
+    if is_in_stamp(center, column, row) { @is_closed(column, row) }
+  }
+}
+
+pub spec fn are_apart(cart: Point, center: Point) -> Bool {
+  (dx, dy) = (Int(cart.x) - center.x, Int(cart.y) - center.y)
+  dx * dx + dy * dy >= clearance * clearance
+}
+
+spec fn is_in_stamp(center: Point, column: Int, row: Int) -> Bool {
+  down = (row - cell_of(center.y)).abs()
+  down <= stamp_radius and (column - cell_of(center.x)).abs() <= half_widths[down]
+}
+
+spec fn Grid.is_closed(self, column: Int, row: Int) -> Bool {
+  if not @is_inside(column, row) { return true }
+  page = @pages.get(row / page_side * @pages_across + column / page_side) else return false
+  word = @words.get(Int(page) * page_side + row % page_side) else return false
+  has_bit(word, column % page_side)
+}
+
+spec fn Grid.closes_all_of(self, earlier: Grid) -> Bool {
+  every column: Int, row: Int {
+    if earlier.is_closed(column, row) { @is_closed(column, row) }
+  }
+}
+
+proof fn stamp_is_wide_enough(cart: Point, center: Point) {
+  claim are_apart(cart, center) or is_in_stamp(center, cell_of(cart.x), cell_of(cart.y))
+
+  cells_are_no_farther(cart.x, center.x)
+  cells_are_no_farther(cart.y, center.y)
+}
+
+// Two coordinates are at least as far apart as the whole cells between them.
+proof fn cells_are_no_farther(a: i32, b: i32) {
+  claim every cells in 0..=stamp_radius {
+    if (cell_of(a) - cell_of(b)).abs() > cells {
+      (Int(a) - b) * (Int(a) - b) >= cells * cells * cell_size * cell_size
+    }
+  } by {
+    squares_keep_order(cells * cell_size, Int(a) - b)
+  }
+}
+
+proof fn squares_keep_order(small: Int, large: Int) {
+  claim if 0 <= small <= large.abs() { small * small <= large * large }
 }
 
 // Enters a domino that stands at `center`.
 pub fn Grid.block(edit self, center: Point) {
+  claim @protects(center)
+  claim every other: Point {
+    if (old self).protects(other) { @protects(other) }
+  }
+
   (column, middle) = (cell_of(center.x), cell_of(center.y))
   for row in middle - stamp_radius..middle + stamp_radius + 1 {
+    invariant @closes_all_of(old self)
+    invariant every x: Int, y: Int {
+      if y < row and is_in_stamp(center, x, y) { @is_closed(x, y) }
+    }
+
     half_width = half_widths[(row - middle).abs()]
     @block_columns(row, column - half_width, column + half_width)
   }
@@ -159,8 +228,14 @@ fn Grid.open_cell(edit self, column: Int, row: Int) {
 }
 
 fn Grid.block_columns(edit self, row: Int, first: Int, last: Int) {
+  claim @closes_all_of(old self)
+  claim every column in first..=last { @is_closed(column, row) }
+
   var from = max(first, wall_cells)
   while from <= last and @is_inside(from, row) {
+    invariant from >= wall_cells and @closes_all_of(old self)
+    invariant every column in first..from { @is_closed(column, row) }
+
     to = min(last, from - from % page_side + page_side - 1)
     @block_in_word(row, from, to)
     from = to + 1
@@ -169,6 +244,8 @@ fn Grid.block_columns(edit self, row: Int, first: Int, last: Int) {
 
 fn Grid.block_in_word(edit self, row: Int, from: Int, to: Int) {
   require @is_inside(from, row), from <= to, from / page_side == to / page_side
+  claim @closes_all_of(old self)
+  claim every column in from..=to { @is_closed(column, row) }
 
   page = @page_at(from, row)
   if @pages[page] == 0 {
@@ -180,6 +257,9 @@ fn Grid.block_in_word(edit self, row: Int, from: Int, to: Int) {
 }
 
 fn bits_between(low: Int, high: Int) -> u64 {
+  require 0 <= low <= high < 64
+  claim every bit in 0..64 { has_bit(result, bit) == (low <= bit <= high) } by bits
+
   (u64.max_value() <<% low) & (u64.max_value() >> (63 - high))
 }
 

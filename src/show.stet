@@ -43,13 +43,33 @@ pub fn Show.is_flawless(self) -> Bool {
 pub type Verdict = together(Int) | apart(Int) | incomplete
 
 pub fn judge(falls: [Fall?], marks: [Id], tolerance: Int) -> Verdict {
-  require marks.size > 0
+  require marks.size > 0, marks.all(id => id < falls.size)
+  claim (result is :incomplete) == any id in marks { falls[id] is none }
+  claim if result is :together(_) {
+    every a in marks, b in marks { fell_within(falls[a], falls[b], tolerance) }
+  }
+
+  claim if result is :apart(_) {
+    any a in marks, b in marks { not fell_within(falls[a], falls[b], tolerance) }
+  }
 
   var first = Int.max_value(), last = Int.min_value()
-  for id in marks {
+  for at, id in marks {
+    invariant every done in marks[..at] { falls[done] is some(f) and first <= f.tick <= last }
+    invariant if at == 0 {
+      first == Int.max_value() and last == Int.min_value()
+    } else {
+      marks[..at].any(mark => falls[mark]?.tick == first)
+        and marks[..at].any(mark => falls[mark]?.tick == last)
+    }
+
     fall = falls[id] else return :incomplete
     (first, last) = (min(first, fall.tick), max(last, fall.tick))
   }
 
   if last - first <= tolerance { :together(last - first) } else { :apart(last - first) }
+}
+
+spec fn fell_within(a: Fall?, b: Fall?, ticks: Int) -> Bool {
+  a is some(one) and b is some(other) and (one.tick - other.tick).abs() <= ticks
 }

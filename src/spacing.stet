@@ -22,6 +22,14 @@ pub data Span { from: Size, to: Size } where to - from >= min_pitch
 // to the last one's.
 pub data Spaced { stations: List<Int>, ticks: Int }
 
+// There's a domino at each end, and each is from 14 to 38 mm past the one before.
+pub spec fn is_safely_spaced(stations: [Int], from: Int, to: Int) -> Bool {
+  stations.size > 0
+    and stations[0] == from
+    and stations[stations.size - 1] == to
+    and every at in 1..stations.size { 14 * mm <= stations[at] - stations[at - 1] <= 38 * mm }
+}
+
 pub fn fewest_ticks(track: Track, span: Span) -> Int { pace(track, span, aim: 0).ticks }
 
 pub fn most_ticks(track: Track, span: Span) -> Int { pace(track, span, span.slowest_aim()).ticks }
@@ -29,17 +37,21 @@ pub fn most_ticks(track: Track, span: Span) -> Int { pace(track, span, span.slow
 // Returns the spacing whose time is closest to `ticks`, among those that it tries. A bend near the
 // end speeds the run up too late for `pace` to make up for it, so this aims off until they cancel.
 pub fn space(track: Track, span: Span, ticks: Int) -> Spaced {
-  var best = trimmed(track, pace(track, span, ticks), ticks)
+  claim is_safely_spaced(result.stations, span.from, span.to)
+
+  var best = trimmed(track, span, pace(track, span, ticks), ticks)
   var aim = ticks, late = best.ticks - ticks, stride = late.abs()
   var too_low = -1, too_high = span.slowest_aim() + 1
   while late != 0 {
+    invariant is_safely_spaced(best.stations, span.from, span.to)
+
     if late > 0 { too_high = aim } else { too_low = aim }
     if too_high - too_low <= 1 { break }
 
     aim -= late.sign() * stride
     if too_low < aim < too_high { stride *= 2 } else { aim = (too_low + too_high) / 2 }
 
-    attempt = trimmed(track, pace(track, span, aim), ticks)
+    attempt = trimmed(track, span, pace(track, span, aim), ticks)
     late = attempt.ticks - ticks
     if late.abs() < (best.ticks - ticks).abs() { best = attempt }
   }
@@ -55,9 +67,13 @@ fn Span.slowest_aim(self) -> Int { (@to - @from) / min_pitch * slowest_hop }
 
 // Places one domino at a time, and chooses each pitch by the distance and the time that are left.
 fn pace(track: Track, span: Span, aim: Int) -> Spaced {
+  claim is_safely_spaced(result.stations, span.from, span.to)
+
   var stations: List<Int> = [span.from], ticks = 0
   var left = span.to - span.from, hops = 1, previous = track.domino_at(span.from)
   while left > 0 {
+    invariant left >= 0 and is_safely_spaced(stations, span.from, span.to - left)
+
     hops = count_hops(left, aim - ticks, guess: hops - 1)
     left -= next_pitch(left, aim - ticks, hops)
     stations.push(span.to - left)
@@ -71,8 +87,13 @@ fn pace(track: Track, span: Span, aim: Int) -> Spaced {
 
 // One domino more or fewer changes the time by about 10 ticks. To get closer than that, this slides
 // single dominoes by a hair, wherever that makes their two hops round to a better total.
-fn trimmed(track: Track, take spaced: Spaced, ticks: Int) -> Spaced {
+fn trimmed(track: Track, span: Span, take spaced: Spaced, ticks: Int) -> Spaced {
+  proved require is_safely_spaced(spaced.stations, span.from, span.to)
+  claim is_safely_spaced(result.stations, span.from, span.to)
+
   for at in reverse 1..spaced.stations.size - 1 {
+    invariant is_safely_spaced(spaced.stations, span.from, span.to)
+
     late = spaced.ticks - ticks
     if not 0 < late.abs() <= max_trim_ticks { break }
 
