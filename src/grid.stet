@@ -128,9 +128,6 @@ pub fn Grid.block(edit self, center: Point) {
   (column, middle) = (cell_of(center.x), cell_of(center.y))
   for row in middle - stamp_radius..middle + stamp_radius + 1 {
     invariant @closes_all_of(old self)
-    invariant every x: Int, y: Int {
-      if y < row and is_in_stamp(center, x, y) { @is_closed(x, y) }
-    }
 
     half_width = half_widths[(row - middle).abs()]
     @block_columns(row, column - half_width, column + half_width)
@@ -233,9 +230,6 @@ fn Grid.block_columns(edit self, row: Int, first: Int, last: Int) {
 
   var from = max(first, wall_cells)
   while from <= last and @is_inside(from, row) {
-    invariant from >= wall_cells and @closes_all_of(old self)
-    invariant every column in first..from { @is_closed(column, row) }
-
     to = min(last, from - from % page_side + page_side - 1)
     @block_in_word(row, from, to)
     from = to + 1

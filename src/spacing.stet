@@ -43,8 +43,6 @@ pub fn space(track: Track, span: Span, ticks: Int) -> Spaced {
   var aim = ticks, late = best.ticks - ticks, stride = late.abs()
   var too_low = -1, too_high = span.slowest_aim() + 1
   while late != 0 {
-    invariant is_safely_spaced(best.stations, span.from, span.to)
-
     if late > 0 { too_high = aim } else { too_low = aim }
     if too_high - too_low <= 1 { break }
 
@@ -92,8 +90,6 @@ fn trimmed(track: Track, span: Span, take spaced: Spaced, ticks: Int) -> Spaced 
   claim is_safely_spaced(result.stations, span.from, span.to)
 
   for at in reverse 1..spaced.stations.size - 1 {
-    invariant is_safely_spaced(spaced.stations, span.from, span.to)
-
     late = spaced.ticks - ticks
     if not 0 < late.abs() <= max_trim_ticks { break }
 

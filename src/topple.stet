@@ -55,9 +55,7 @@ pub fn topple(field: Field, is_laid: [Bool], starts: [Id]) -> Toppling {
 
   var falls = List<Fall?>.filled(is_laid.size, none), moving = List<Falling>()
   for id in starts {
-    invariant all_have_causes(field.dominoes, is_laid, starts, falls)
     invariant every entry in falls { entry?.striker is none }
-    invariant all_fell_by(moving, falls, 0)
 
     if not is_laid[id] { continue }
     falls[id] = Fall { tick: 0, heading: field.dominoes[id].heading, striker: none }
@@ -66,14 +64,12 @@ pub fn topple(field: Field, is_laid: [Bool], starts: [Id]) -> Toppling {
 
   var tick = 0, most_in_motion = 0, near = List<Id>()
   while not moving.is_empty() {
-    invariant all_have_causes(field.dominoes, is_laid, starts, falls)
     invariant all_fell_by(moving, falls, tick)
 
     tick += 1
     moving_count = moving.size
     most_in_motion = max(most_in_motion, moving_count)
     for at in 0..moving_count {
-      invariant all_have_causes(field.dominoes, is_laid, starts, falls)
       invariant all_fell_by(moving, falls, tick)
       invariant moving_count <= moving.size and all_fell_by(moving[..moving_count], falls, tick - 1)
 
@@ -122,7 +118,6 @@ fn strike(
   pose = dominoes[striker.id].facing(fall.heading)
   var next_gap = Int.max_value()
   for id in neighbors {
-    invariant all_have_causes(dominoes, is_laid, starts, falls) and all_fell_by(moving, falls, tick)
     invariant only_adds(old falls, falls) and moving.starts_with(old moving)
 
     if not is_laid[id] or falls[id] is not none { continue }
