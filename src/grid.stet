@@ -1,7 +1,6 @@
 // The occupancy grid: one bit for each square centimeter of floor, which is set where the cart's
 // center may not be. Each domino is widened by the cart's radius as it's entered, so that one bit
 // answers for the cart's whole body, and one word for 64 cells of a row.
-import arrays
 import ./domino
 import ./geometry { Floor, Point, mm }
 
@@ -19,10 +18,7 @@ const stamp_radius = 7
 const stamp_side = 2 * stamp_radius + 1
 
 // Those cells as a word for each row.
-const stamp: [u64; stamp_side] = arrays.filled_by(row => {
-  half_width = half_widths[(row - stamp_radius).abs()]
-  bits_between(stamp_radius - half_width, stamp_radius + half_width)
-})
+const stamp = stamp_rows()
 
 // Dominoes that are at least this far apart don't block any of the same cells.
 pub const shared_range = 18 * cell_size
@@ -248,6 +244,16 @@ fn Grid.block_in_word(edit self, row: Int, from: Int, to: Int) {
   }
 
   @words[@word_at(from, row)] |= bits_between(from % page_side, to % page_side)
+}
+
+fn stamp_rows() -> [u64; stamp_side] {
+  var rows = [u64(0); stamp_side]
+  for at in 0..stamp_side {
+    half_width = half_widths[(at - stamp_radius).abs()]
+    rows[at] = bits_between(stamp_radius - half_width, stamp_radius + half_width)
+  }
+
+  rows
 }
 
 fn bits_between(low: Int, high: Int) -> u64 {
