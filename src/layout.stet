@@ -2,7 +2,7 @@
 import ./domino { Domino }
 import ./drawing { Branch, Drawing }
 import ./field { Field, Id }
-import ./geometry { mm, turn_between, turned }
+import ./geometry { Point, mm, turn_between, turned }
 import ./spacing { Span }
 import ./timing
 import ./track { Track }
@@ -62,14 +62,30 @@ fn Layout.check_room(self, drawn: Drawing) {
         fail branch.mistake("runs into a wall at {piece.center}")
       }
 
-      @field.each_near(piece.center, 2 * domino.radius, other => {
-        if other < id and piece.overlaps(@field.dominoes[other]) {
+      @field.each_near(piece.center, 2 * spacing.max_pitch, other => {
+        if other < id and (piece.overlaps(@field.dominoes[other]) or @hops_cross(other, id)) {
           name = if other >= run.first { "itself" } else { drawn.branches[@branch_of(other)].name }
           fail branch.mistake("runs into {name} at {piece.center}")
         }
       })
     }
   }
+}
+
+// Widely spaced runs could thread through each other without overlapping, and then fell each other
+// sideways. This says whether the hops from two dominoes to their next ones do that.
+fn Layout.hops_cross(self, earlier: Id, later: Id) -> Bool {
+  pieces = @field.dominoes
+  if later - earlier < 2 or later + 1 == pieces.size { return false }
+  (a, b) = (pieces[earlier].center, pieces[earlier + 1].center)
+  (c, d) = (pieces[later].center, pieces[later + 1].center)
+  is_right_turn(a, b, c) != is_right_turn(a, b, d)
+    and is_right_turn(c, d, a) != is_right_turn(c, d, b)
+    and [earlier, later].all(id => id < @runs[@branch_of(id)].last)
+}
+
+fn is_right_turn(a: Point, b: Point, c: Point) -> Bool {
+  Int(b.x - a.x) * (c.y - a.y) > Int(b.y - a.y) * (c.x - a.x)
 }
 
 // A branch begins one hop past its parent's end. At a fork, the two first dominoes stand side by

@@ -61,3 +61,13 @@ test "a drawing that dominoes can't follow is refused" {
   expect complaint("start a 500,500 1500,500 1500,900 900,900 900,300")
     .starts_with("line 3: a runs into itself")
 }
+
+test "runs can't cross, even if each would fit through a gap in the other" {
+  // The long run stretches the others to their widest spacing, which leaves gaps of 30 mm.
+  expect complaint("""
+    start a 500,500 880,500 *x
+    start b 709,329 709,709 *x
+    start long 500,1500 3000,1500 *x
+    """)
+    == "line 4: b runs into a at 709,481"
+}

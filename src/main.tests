@@ -65,6 +65,20 @@ test "a finale that spacing can't balance is a flaw, unless it's tolerated" with
   })
 }
 
+test "a run that's cut short by another falling into its side is a flaw" with scenarios {
+  with_tool(() => {
+    ended = run_command("", input: """
+      floor 4000 300
+      depot 1923,206
+      start a 2434,190 2332,77 *f
+      branch b from a 1967,112 1645,79 1344,73 1078,250
+      start c 757,248 1099,198 *f
+      tolerance 100
+      """)
+    expect ended.exit_code == 1 and ended.stdout.contains("Left standing\n  b  3 dominoes")
+  })
+}
+
 test "the supply has to cover the drawing" with scenarios {
   with_tool(() => {
     pair = "start a 500,500 520,500\n"
