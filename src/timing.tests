@@ -19,6 +19,11 @@ test "an earlier finale makes room for a later one" {
   expect schedule(legs, [[0, 1], [2, 3]]) == [30, 30, 40, 40]
 }
 
+test "a near miss is found without narrowing a wide window tick by tick" {
+  ends = schedule([leg(none, 1, 1_000_000_000), leg(0, 5, 5), leg(0, 6, 6)], [[1, 2]])
+  expect ends[1..] == [ends[0] + 5, ends[0] + 6]
+}
+
 // Lists every way to time the legs.
 fn all_schedules(legs: [Leg]) -> List<List<Int>> {
   last = legs.last() else return [[]]
