@@ -12,3 +12,20 @@
 4. The number laid equals the number taken from the supply.
 5. Places that I marked alike fall together if spacing can bring that about, and I'm never told that they did when they didn't.
 6. Balancing never stands two dominoes on each other, or too far apart for one to fell the next.
+
+## Other rules
+- A domino is 48 by 24 by 8 mm. Every strike gives the same kick, even from the side, and a domino tips along its own axis. Walls and fallen dominoes don't slow one down.
+- A place "falls" or "arrives" when its domino is struck. A mark on a corner is at the middle of the bend.
+- A run can fall into another that's near it. That isn't refused, and the report gives the times that result, and what's left standing.
+- A branch runs straight for up to 100 mm before it heads for its first point. At a fork, the two leave 15 degrees to each side.
+- A run with no finale gets a middling spacing.
+- A finale that can't coincide is brought as close as spacing allows. If finales conflict, the one that's marked first in the drawing wins. A stretch of only a dozen or so dominoes may miss its time by a few ms.
+- A name that marks only one place is refused, as a likely misspelling. A point takes one mark, and marks are at least 14 mm from each other and from the run's first domino.
+- The cart is 100 mm across, and lays from 90 mm to the left or right of a domino. It rolls at 0.5 m/s, and lays at most four dominoes a second. Its routes are short, but not always the shortest.
+- The grid rounds toward safety, so the cart may refuse to come within 86 mm of a domino's center.
+- A branch may be laid from either end, or in several stretches.
+- A domino is out of reach if the walls leave no room on either side of it. If stretches block each other whatever the order, the shortest is left out whole, until the rest can be laid.
+- The first load is the odd one, and every later load fills the hopper.
+- A supply that's too small, or a depot with no room for the cart, is refused before anything is laid.
+- A floor is at most a kilometer on a side, so that places fit in 32 bits.
+- `--svg` replaces frames of the same name, and leaves the folder's other files alone.
