@@ -42,7 +42,7 @@ Closer dominoes fall faster: a meter takes from 0.7 to 1.25 seconds. So spacing 
 | Topple by geometry alone, updating only the dominoes in motion | topple, tipping, domino, field |
 | Judge and present the result | show, report, frames, text_picture, svg_picture |
 
-A million dominoes on a floor of 100 by 100 m take 5 to 10 seconds, and about 100 MB.
+A million dominoes on a floor of 100 by 100 m take 5 to 12 seconds, and about 100 MB.
 
 ## What's proved
 
