@@ -1,5 +1,5 @@
 #!/bin/sh
-# Runs the built program, $PROGRAM, on about a million dominoes, and on the largest floor.
+# Runs the built program, $PROGRAM, on about a million dominoes, the largest floor and a record attempt.
 set -e
 
 # A comb of 250 teeth, each nearly 100 m long, whose tips all fall together.
@@ -23,3 +23,8 @@ start diagonal 1000,1000 999800,999800 *corners
 start edge 500,1000 500,999900 *corners
 END
 grep -q 'together, within 0 ms' report
+
+# The checksum is of what the plain version writes.
+awk -f "$(dirname "$0")/record.awk" > record
+"$PROGRAM" record > report
+[ "$(cksum < report)" = '960224058 983926' ]

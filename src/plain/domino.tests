@@ -1,0 +1,73 @@
+// A domino's shape, and what it touches when it stands or falls.
+import ./geometry { Heading, Point, half_turn, mm, quarter_turn, turn_between, turned }
+
+pub const height = 48 * mm
+pub const width = 24 * mm
+pub const thickness = 8 * mm
+
+// No part of a standing domino is this far from its center.
+pub const radius = 13 * mm
+
+// A domino can't strike one whose center is farther than this from its own.
+pub const strike_range = 67 * mm
+
+// The heading is the way that its front faces.
+pub data Domino { center: Point, heading: Heading }
+
+pub fn Domino.facing(self, heading: Heading) -> Domino { Domino { center: @center, heading } }
+
+// Returns the corners, in order, of the floor that it covers from its back to `ahead` of its front.
+pub fn Domino.outline(self, ahead: Int = 0) -> [Point; 4] {
+  (back, front) = (-thickness / 2, thickness / 2 + ahead)
+  [
+    @center.moved(@heading, back, -width / 2),
+    @center.moved(@heading, front, -width / 2),
+    @center.moved(@heading, front, width / 2),
+    @center.moved(@heading, back, width / 2),
+  ]
+}
+
+// Returns how far its top has to travel to strike the other, or none if it would miss.
+pub fn Domino.gap_to(self, other: Domino) -> Int? {
+  (near, far) = try @extent_in_lane(other)
+  gap = max(near - thickness / 2, 0)
+  if far > thickness / 2 and gap < height { gap } else { none }
+}
+
+pub fn Domino.overlaps(self, other: Domino) -> Bool {
+  (near, far) = @extent_in_lane(other) else return false
+  near < thickness / 2 and far > -thickness / 2
+}
+
+// A domino can only tip forward or backward, and goes whichever way is closer to the push.
+pub fn Domino.fall_heading(self, push: Heading) -> Heading {
+  is_from_behind = turn_between(@heading, push).abs() <= quarter_turn
+  if is_from_behind { @heading } else { turned(@heading, half_turn) }
+}
+
+// A domino's lane is the strip of its own width that runs through it. Returns how far ahead of its
+// center the other's part in that lane begins and ends.
+fn Domino.extent_in_lane(self, other: Domino) -> (Int, Int)? {
+  corners = other.seen_from(self).outline()
+  var near = Int.max_value(), far = Int.min_value()
+  for i, corner in corners {
+    (x, y) = (Int(corner.x), Int(corner.y))
+    if y.abs() <= width / 2 { (near, far) = (min(near, x), max(far, x)) }
+
+    next = corners[(i + 1) % 4]
+    for edge in [-width / 2, width / 2] {
+      if (y < edge) == (next.y < edge) { continue }
+      crossing = x + (next.x - x) * (edge - y) / (next.y - y)
+      (near, far) = (min(near, crossing), max(far, crossing))
+    }
+  }
+
+  if near <= far { (near, far) } else { none }
+}
+
+// Returns where it would be if the viewer stood at 0,0 and faced along the x axis.
+fn Domino.seen_from(self, viewer: Domino) -> Domino {
+  (dx, dy) = (Int(@center.x) - viewer.center.x, Int(@center.y) - viewer.center.y)
+  back = -Int(viewer.heading)
+  Domino { center: Point(0, 0).moved(turned(0, back), dx, dy), heading: turned(@heading, back) }
+}

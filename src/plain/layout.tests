@@ -1,0 +1,179 @@
+// Turns a drawing into a place for each domino, balanced so that the finales should coincide.
+import ./domino { Domino }
+import ./drawing { Branch, Drawing }
+import ./field { Field, Id }
+import ./geometry { Point, mm, turn_between, turned }
+import ./spacing { Span }
+import ./timing
+import ./track { Track }
+
+pub data Layout {
+  field: Field,
+  runs: List<Run>,  // one for each branch
+  starts: List<Id>,
+  finales: List<List<Id>>,  // the marked dominoes
+}
+
+// Dominoes that follow one another on a branch.
+pub data Run { branch: Int, first: Id, last: Id }
+
+pub fn Run.count(self) -> Int { Int(@last) - @first + 1 }
+
+pub fn Layout.branch_of(self, id: Id) -> Int { @runs.partition_point(run => run.last < id) }
+
+pub fn arrange(drawn: Drawing) -> Layout {
+  tracks = trace_tracks(drawn.branches)
+  legs = cut_legs(drawn.branches, tracks)
+  ends = schedule(legs, tracks, drawn.finales.size)
+
+  var dominoes = List<Domino>(), runs = List<Run>(), starts = List<Id>(), arrivals = List<Int>()
+  var finales = List.filled(drawn.finales.size, List<Id>())
+  for at, leg in legs {
+    path = tracks[leg.branch]
+    if leg.span.from == 0 {
+      first = u32(dominoes.size)
+      dominoes.push(path.domino_at(0))
+      runs.push(Run { branch: leg.branch, first, last: first })
+      if leg.previous is none { starts.push(first) }
+    }
+
+    // This counts from when the leg before really ends, so that small errors don't add up.
+    begins = leg.handover + if leg.previous is some(previous) { arrivals[previous] } else { 0 }
+    spaced = spacing.space(path, leg.span, ends[at] - begins)
+    arrivals.push(begins + spaced.ticks)
+    for station in spaced.stations[1..] { dominoes.push(path.domino_at(station)) }
+
+    last = u32(dominoes.size - 1)
+    runs[leg.branch].last = last
+    if leg.finale is some(finale) { finales[finale].push(last) }
+  }
+
+  arranged = Layout { field: Field(dominoes), runs, starts, finales }
+  arranged.check_room(drawn)
+  arranged
+}
+
+fn Layout.check_room(self, drawn: Drawing) {
+  for run in @runs {
+    branch = drawn.branches[run.branch]
+    for id in run.first..=run.last {
+      piece = @field.dominoes[id]
+      if not drawn.floor.has(piece.center, domino.radius) {
+        fail branch.mistake("runs into a wall at {piece.center}")
+      }
+
+      @field.each_near(piece.center, 2 * spacing.max_pitch, other => {
+        if other < id and (piece.overlaps(@field.dominoes[other]) or @hops_cross(other, id)) {
+          name = if other >= run.first { "itself" } else { drawn.branches[@branch_of(other)].name }
+          fail branch.mistake("runs into {name} at {piece.center}")
+        }
+      })
+    }
+  }
+}
+
+// Widely spaced runs could thread through each other without overlapping, and then fell each other
+// sideways. This says whether the hops from two dominoes to their next ones do that.
+fn Layout.hops_cross(self, earlier: Id, later: Id) -> Bool {
+  pieces = @field.dominoes
+  if later - earlier < 2 or later + 1 == pieces.size { return false }
+  (a, b) = (pieces[earlier].center, pieces[earlier + 1].center)
+  (c, d) = (pieces[later].center, pieces[later + 1].center)
+  is_right_turn(a, b, c) != is_right_turn(a, b, d)
+    and is_right_turn(c, d, a) != is_right_turn(c, d, b)
+    and [earlier, later].all(id => id < @runs[@branch_of(id)].last)
+}
+
+fn is_right_turn(a: Point, b: Point, c: Point) -> Bool {
+  Int(b.x - a.x) * (c.y - a.y) > Int(b.y - a.y) * (c.x - a.x)
+}
+
+// A branch begins one hop past its parent's end. At a fork, the two first dominoes stand side by
+// side and turned apart, so that the parent's last one strikes both.
+const handover_pitch = 24 * mm
+const fork_offset = 14 * mm
+const fork_angle = 150
+const lead_in = 100 * mm
+
+fn trace_tracks(branches: [Branch]) -> List<Track> {
+  var tracks = List<Track>()
+  for at, branch in branches {
+    var points = copy branch.points
+    if branch.parent is some(parent) {
+      tip = tracks[parent].domino_at(tracks[parent].length())
+      side = fork_side(branches, at, branches[parent].children, tip)
+      first = tip.center.moved(tip.heading, handover_pitch, side * fork_offset)
+      points.insert(0, first)
+      points.insert(1, first.moved(turned(tip.heading, side * fork_angle), lead_in))
+    }
+
+    tracks.push(Track(points) catch e { fail branch.mistake("turns too sharply at {e.corner}") })
+  }
+
+  tracks
+}
+
+// Returns -1 for the left branch of a fork, 1 for the right, and 0 for a branch that's alone.
+fn fork_side(branches: [Branch], branch: Int, family: [Int], tip: Domino) -> Int {
+  sibling = family.first_where(other => other != branch) else return 0
+  is_left = (bearing(tip, branches[branch]), branch) < (bearing(tip, branches[sibling]), sibling)
+  if is_left { -1 } else { 1 }
+}
+
+fn bearing(tip: Domino, branch: Branch) -> Int {
+  turn_between(tip.heading, tip.center.heading_to(branch.points[0]))
+}
+
+// A branch is cut into legs at its marks. `handover` is the time of the hop from its parent.
+data Leg { branch: Int, span: Span, previous: Int?, handover: Int, finale: Int? }
+
+fn cut_legs(branches: [Branch], tracks: [Track]) -> List<Leg> {
+  var legs = List<Leg>(), last_legs = List<Int>()
+  for at, branch in branches {
+    var from = 0, previous: Int? = none, handover = 0
+    if branch.parent is some(parent) {
+      previous = last_legs[parent]
+      tip = tracks[parent].domino_at(tracks[parent].length())
+      handover = spacing.hop_ticks(tip, tracks[at].domino_at(0))
+    }
+
+    drawn_stations = tracks[at].stations.last_items(branch.points.size)  // without the lead-in's
+    for (point, finale) in leg_ends(branch) {
+      to = drawn_stations[point]
+      if to - from < spacing.min_pitch {
+        fail branch.mistake("has no room for a domino before {branch.points[point]}")
+      }
+
+      legs.push(Leg { branch: at, span: Span { from, to }, previous, handover, finale })
+      (from, previous, handover) = (to, legs.size - 1, 0)
+    }
+
+    last_legs.push(legs.size - 1)
+  }
+
+  legs
+}
+
+// Returns the points that legs end at, each with its finale if it's marked.
+fn leg_ends(branch: Branch) -> List<(Int, Int?)> {
+  var ends = List<(Int, Int?)>()
+  for mark in branch.marks { ends.push((mark.point, mark.finale)) }
+  last = branch.points.size - 1
+  if branch.marks.last()?.point != last { ends.push((last, none)) }
+  ends
+}
+
+fn schedule(legs: [Leg], tracks: [Track], finale_count: Int) -> List<Int> {
+  var timed = List<timing.Leg>(), finales = List.filled(finale_count, List<Int>())
+  for at, leg in legs {
+    timed.push(timing.Leg {
+      previous: leg.previous,
+      fewest_ticks: leg.handover + spacing.fewest_ticks(tracks[leg.branch], leg.span),
+      most_ticks: leg.handover + spacing.most_ticks(tracks[leg.branch], leg.span),
+    })
+
+    if leg.finale is some(finale) { finales[finale].push(at) }
+  }
+
+  timing.schedule(timed, finales)
+}

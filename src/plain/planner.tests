@@ -1,0 +1,179 @@
+// Orders the branches, and plans the cart's trips. It works backward: it begins with every domino
+// standing, and has the cart pick up whichever it can get to. Picking up only frees floor, so no
+// choice can spoil a later one, and the way back to the depot is never cut off. Played in reverse,
+// that's a way to lay them.
+import ./cart { Order, Trip, stands_for }
+import ./drawing { Capacity, mistake }
+import ./field { Field, Id }
+import ./geometry { Floor, Point }
+import ./grid { Grid }
+import ./layout { Layout, Run }
+import ./route { Scout }
+
+pub data Plan { trips: List<Trip>, unreachable: List<Run> }
+
+pub fn plan(arranged: Layout, floor: Floor, depot: Point, capacity: Capacity) -> Plan {
+  var planner = Planner {
+    field: arranged.field,
+    capacity,
+    grid: Grid(floor),
+    is_standing: List.filled(arranged.field.dominoes.size, false),
+    trail: [depot],
+    scout: Scout(depot),
+  }
+
+  if not planner.grid.is_open(depot) {
+    fail mistake("the depot is too close to a wall, or past it")
+  }
+
+  planner.stand_up(arranged.runs)
+  if not planner.grid.is_open(depot) { fail mistake("the depot is too close to a path") }
+
+  while not planner.pending.is_empty() {
+    if not planner.gather_from_an_end() and not planner.break_in() { planner.give_up_shortest() }
+  }
+
+  if planner.carried > 0 { planner.end_trip() }
+  planner.trips.reverse()
+  planner.unreachable.sort_by(run => run.first)
+  Plan { trips: take planner.trips, unreachable: take planner.unreachable }
+}
+
+type Planner {
+  field: read Field,
+  capacity: Capacity,
+  grid: Grid,
+  is_standing: List<Bool>,
+  pending: List<Run> = [],  // what's still standing
+  trail: List<Point>,       // a clear way from the depot to the latest stand
+  scout: Scout,
+  carried: Int = 0,
+  orders: List<Order> = [],  // the present trip, last order first
+  trips: List<Trip> = [],
+  unreachable: List<Run> = [],
+  neighbors: List<Point> = [],  // scratch space
+}
+
+// Stands up each domino that the cart could lay on an empty floor. The walls rule out the others.
+fn Planner.stand_up(edit self, runs: [Run]) {
+  for id, piece in @field.dominoes {
+    @is_standing[id] = stands_for(piece).any(stand => @grid.is_open(stand))
+  }
+
+  for run in runs {
+    var first = run.first
+    for id in run.first..=run.last {
+      if @is_standing[id] { @grid.block(@field.dominoes[id].center) }
+      if id < run.last and @is_standing[id + 1] == @is_standing[id] { continue }
+
+      edit kind = if @is_standing[id] { @pending } else { @unreachable }
+      kind.push(Run { branch: run.branch, first, last: id })
+      first = id + 1
+    }
+  }
+}
+
+// Works along a run from the nearest end that the cart can get to.
+fn Planner.gather_from_an_end(edit self) -> Bool {
+  var ends = List<(Int, Int, Id)>()
+  for at, run in @pending {
+    for id in [run.first, run.last] {
+      ends.push((@position().squared_distance(@field.dominoes[id].center), at, id))
+    }
+  }
+
+  var nearest = Heap.of(ends, (a, b) => a < b)
+  while nearest.pop((a, b) => a < b) is some((_, at, id)) {
+    if @gather(at, id) { return true }
+  }
+
+  false
+}
+
+// Starts in the middle of a run, as it must when the run curls around both of its own ends.
+fn Planner.break_in(edit self) -> Bool {
+  for at, run in copy @pending {
+    for id in run.first + 1..run.last {
+      if @gather(at, id) { return true }
+    }
+  }
+
+  false
+}
+
+// All that's left is in its own way, so no order lays all of it.
+fn Planner.give_up_shortest(edit self) {
+  shortest = @pending.find_min_by(run => run.count()) else panic("something is still standing")
+  run = @pending.swap_remove(shortest)
+  for id in run.first..=run.last { @remove(id) }
+  @unreachable.push(run)
+}
+
+// Picks up as many in a row as it can from a pending run, and returns false if that's none.
+fn Planner.gather(edit self, at: Int, from: Id) -> Bool {
+  run = @pending[at]
+  step = if from == run.last { -1 } else { 1 }
+  var next = Int(from)
+  while run.first <= next <= run.last and @pick_up(u32(next)) { next += step }
+  if next == from { return false }
+
+  to = u32(next - step)
+  @pending.swap_remove(at)
+  if run.first < min(from, to) { @pending.push(Run { ..run, last: min(from, to) - 1 }) }
+  if max(from, to) < run.last { @pending.push(Run { ..run, first: max(from, to) + 1 }) }
+  true
+}
+
+fn Planner.pick_up(edit self, id: Id) -> Bool {
+  var way = @way_to(id) else return false
+  @trail.extend(way[1..])
+  if @carried == 0 {
+    @trail = route.shorten(@grid, @trail)
+    way = @trail
+  }
+
+  @follow(way)
+  @orders.push(:lay(id))
+  @remove(id)
+  @carried += 1
+  if @carried == @capacity { @end_trip() }
+  true
+}
+
+// Returns a way to the nearer of a domino's stands, or else to the other.
+fn Planner.way_to(edit self, id: Id) -> List<Point>? {
+  var stands = stands_for(@field.dominoes[id])
+  stands.sort_by(stand => @position().squared_distance(stand))
+  for stand in stands {
+    if @grid.is_open(stand) and @scout.find(@grid, stand) is some(way) { return way }
+  }
+
+  none
+}
+
+fn Planner.position(self) -> Point { @trail[@trail.size - 1] }
+
+// In reverse, the cart drives to each corner that it leaves here.
+fn Planner.follow(edit self, way: [Point]) {
+  for corner in way[..way.size - 1] { @orders.push(:drive(corner)) }
+}
+
+fn Planner.end_trip(edit self) {
+  @trail = route.shorten(@grid, @trail)
+  @follow(@trail.reversed())
+  @trips.push(@orders.reversed())
+  @orders.clear()
+  @carried = 0
+}
+
+fn Planner.remove(edit self, id: Id) {
+  center = @field.dominoes[id].center
+  @is_standing[id] = false
+  @neighbors.clear()
+  @field.each_near(center, grid.shared_range, other => {
+    if @is_standing[other] { @neighbors.push(@field.dominoes[other].center) }
+  })
+
+  @grid.unblock(center, @neighbors)
+  @scout = Scout(@position())
+}
