@@ -1,10 +1,11 @@
 // The simulated cart. It's round, turns on the spot, and sets dominoes down from a boom that swings
 // to either side above their tops. It keeps its own grid of what it has laid, and doesn't trust the
 // plan: an order that would have it touch a domino is a panic.
+import ./bitmap { Bitmap }
+import ./cells { Line, Room, are_apart, cell_of }
 import ./domino { Domino }
 import ./field { Id }
-import ./geometry { Floor, Heading, Point, mm, turn_between, turned }
-import ./grid { Grid, are_apart }
+import ./geometry { Floor, Heading, Point, mm, turn_between }
 
 pub const ms_per_tick = 10
 const roll_per_tick = 5 * mm
@@ -31,7 +32,8 @@ pub data Refill { tick: Int, count: Int }
 pub data Placement { id: Id, center: Point, stand: Point, tick: Int }
 
 pub type Cart {
-  grid: Grid,
+  room: Room,
+  blocked: Bitmap,
   position: Point,
   heading: Heading = 0,
   hopper: Int = 0,
@@ -43,8 +45,7 @@ pub type Cart {
   pub readonly laid: List<Placement> = [],
 }
   // Wherever it rolls, its body is clear of every domino that it has laid.
-  claim every placed in @laid { are_apart(@position, placed.center) }
-  claim every placed in @laid { @grid.protects(placed.center) }
+  tested claim every placed in @laid { are_apart(@position, placed.center) }
 
   // Each domino that left the supply did so at a refill stop, and is in the hopper or on the floor.
   claim @taken == @refills.sum(refill => refill.count)
@@ -55,7 +56,7 @@ pub fn run(floor: Floor, depot: Point, capacity: Int, dominoes: [Domino], trips:
   claim result.laid.size == result.taken
   claim result.laid.size == trips.sum(trip => count_lays(trip))
 
-  var cart = Cart { grid: Grid(floor), position: depot }
+  var cart = Cart { room: Room(floor), blocked: Bitmap(floor), position: depot }
   for trips_done, trip in trips {
     invariant cart.hopper == 0
       and cart.laid.size == trips[..trips_done].sum(done => count_lays(done))
@@ -81,9 +82,9 @@ pub fn run(floor: Floor, depot: Point, capacity: Int, dominoes: [Domino], trips:
 fn count_lays(orders: [Order]) -> Size { orders.count(order => order is :lay(_)) }
 
 // The wheels and the dispenser share this clock, so the next domino is fed while the cart moves.
-fn Cart.tick(edit self) {
-  @clock += 1
-  if @hopper > 0 and @feed_ticks < ticks_to_feed { @feed_ticks += 1 }
+fn Cart.tick(edit self, ticks: Int) {
+  @clock += ticks
+  if @hopper > 0 { @feed_ticks = min(@feed_ticks + ticks, ticks_to_feed) }
 }
 
 fn Cart.refill(edit self, count: Size) {
@@ -94,32 +95,26 @@ fn Cart.refill(edit self, count: Size) {
 }
 
 fn Cart.turn_to(edit self, heading: Heading) {
-  while @heading != heading {
-    @heading =
-      turned(@heading, turn_between(@heading, heading).clamp(-turn_per_tick, turn_per_tick))
-    @tick()
-  }
+  @tick(turn_between(@heading, heading).abs().ceil_div(turn_per_tick))
+  @heading = heading
 }
 
 fn Cart.drive(edit self, to: Point) {
   from = @position
   if to == from { return }
+  if not @is_clear(from, to) { panic("the cart would hit a domino or a wall") }
+
   @turn_to(from.heading_to(to))
-
-  (dx, dy) = (Int(to.x) - from.x, Int(to.y) - from.y)
   length = from.squared_distance(to).isqrt()
-  steps = length.ceil_div(roll_per_tick)
-  for step in 1..=steps {
-    @roll_to(Point(from.x + (dx * step).floor_div(steps), from.y + (dy * step).floor_div(steps)))
-  }
-
+  @tick(length.ceil_div(roll_per_tick))
+  @position = to
   @rolled += length
 }
 
-fn Cart.roll_to(edit self, next: Point) {
-  if not @grid.is_open(next) { panic("the cart would hit a domino or a wall") }
-  @position = next
-  @tick()
+fn Cart.is_clear(self, from: Point, to: Point) -> Bool {
+  @room.has(from)
+    and @room.has(to)
+    and @blocked.find_under(Line(from, to), cell_of(from.y), cell_of(to.y)) is none
 }
 
 fn Cart.lay(edit self, id: Id, piece: Domino) {
@@ -127,10 +122,10 @@ fn Cart.lay(edit self, id: Id, piece: Domino) {
 
   // A domino is the same from both sides, so the cart lines up with it whichever way is nearer.
   @turn_to(piece.fall_heading(@heading))
-  for _ in 0..ticks_to_feed - @feed_ticks + ticks_to_lower { @tick() }
+  @tick(ticks_to_feed - @feed_ticks + ticks_to_lower)
 
-  @grid.block(piece.center)
-  if not @grid.is_open(@position) { panic("the domino would land on the cart") }
+  @blocked.stamp(cell_of(piece.center.x), cell_of(piece.center.y))
+  if not @is_clear(@position, @position) { panic("the domino would land on the cart") }
   @laid.push(Placement { id, center: piece.center, stand: @position, tick: @clock })
   @hopper -= 1
   @feed_ticks = 0

@@ -1,0 +1,99 @@
+// The floor's square centimeters, and which of them a domino blocks or a straight line crosses.
+import ./domino
+import ./geometry { Floor, Point, mm }
+
+pub const cell_size = 10 * mm
+pub const cart_radius = 50 * mm
+
+// With their centers this far apart, the cart can't be touching a domino.
+pub const clearance = cart_radius + domino.radius
+
+// A domino blocks this many cells on each side of its own column, in its own row and in each row
+// farther from it. They're all the cells with a point too close to some point of its own cell.
+pub const half_widths = [7, 7, 7, 6, 6, 5, 4, 2]
+pub const stamp_radius = 7
+
+pub const wall_cells = cart_radius / cell_size
+
+pub fn cell_of(coordinate: Int) -> Int { coordinate.floor_div(cell_size) }
+
+// The cells in which the cart's center is clear of the walls. The first is `wall_cells`, both ways.
+pub data Room { last_column: Int, last_row: Int }
+
+pub fn Room.new(floor: Floor) -> Room {
+  Room {
+    last_column: floor.width / cell_size - 1 - wall_cells,
+    last_row: floor.depth / cell_size - 1 - wall_cells,
+  }
+}
+
+pub fn Room.has(self, point: Point) -> Bool {
+  (wall_cells * cell_size <= point.x < (@last_column + 1) * cell_size)
+    and (wall_cells * cell_size <= point.y < (@last_row + 1) * cell_size)
+}
+
+// The cells under a straight line, which are the same in both directions. In each row they run from
+// the column at which it crosses that row's top edge to the one at which it crosses the next row's.
+pub data Line {
+  first_row: Int,
+  last_row: Int,
+  left: F64,
+  right: F64,
+  crossing: F64,  // the column, with its fraction, at the bottom of the first row
+  slope: F64,     // columns for each row
+}
+
+// A crossing is a fraction whose denominator is at most 10^9. Half is added to its numerator, which
+// keeps it farther from a whole number than the floats can be out by. So they give the exact cells.
+pub inline fn Line.new(a: Point, b: Point) -> Line {
+  (top, bottom) = if a.y <= b.y { (a, b) } else { (b, a) }
+  (first_row, last_row) = (cell_of(top.y), cell_of(bottom.y))
+  (left, right) = (F64(cell_of(min(a.x, b.x))), F64(cell_of(max(a.x, b.x))))
+  if first_row == last_row {
+    return Line { first_row, last_row, left, right, crossing: right, slope: right - left }
+  }
+
+  (dx, dy) = (Int(bottom.x) - top.x, Int(bottom.y) - top.y)
+  down = (first_row + 1) * cell_size - top.y
+  scale = 1.0 / F64(dy * cell_size)
+  crossing = (F64(top.x * dy + dx * down) + 0.5) * scale
+  Line { first_row, last_row, left, right, crossing, slope: F64(dx * cell_size) * scale }
+}
+
+// Returns the column at the top edge of a row, or at the line's end if it stops short of that.
+pub inline fn Line.column_at(self, row: F64) -> i32 {
+  column = @crossing + @slope * (row - F64(@first_row + 1))
+  i32(min(max(column, @left), @right).to_int_clamped(0, 1 << 20))
+}
+
+pub spec fn are_apart(cart: Point, center: Point) -> Bool {
+  (dx, dy) = (Int(cart.x) - center.x, Int(cart.y) - center.y)
+  dx * dx + dy * dy >= clearance * clearance
+}
+
+spec fn is_in_stamp(center: Point, column: Int, row: Int) -> Bool {
+  down = (row - cell_of(center.y)).abs()
+  down <= stamp_radius and (column - cell_of(center.x)).abs() <= half_widths[down]
+}
+
+pub proof fn stamp_is_wide_enough(cart: Point, center: Point) {
+  claim are_apart(cart, center) or is_in_stamp(center, cell_of(cart.x), cell_of(cart.y))
+
+  cells_are_no_farther(cart.x, center.x)
+  cells_are_no_farther(cart.y, center.y)
+}
+
+// Two coordinates are at least as far apart as the whole cells between them.
+proof fn cells_are_no_farther(a: i32, b: i32) {
+  claim every cells in 0..=stamp_radius {
+    if (cell_of(a) - cell_of(b)).abs() > cells {
+      (Int(a) - b) * (Int(a) - b) >= cells * cells * cell_size * cell_size
+    }
+  } by {
+    squares_keep_order(cells * cell_size, Int(a) - b)
+  }
+}
+
+proof fn squares_keep_order(small: Int, large: Int) {
+  claim if 0 <= small <= large.abs() { small * small <= large * large }
+}
