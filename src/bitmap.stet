@@ -31,10 +31,10 @@ pub type Bitmap {
   in_use: List<u64>,  // a bit for each place that isn't blank
 }
 
-// There's a tile to spare on the right and at the bottom.
+// There are two tiles to spare on the right and at the bottom.
 pub fn Bitmap.new(floor: Floor) -> Bitmap {
   span = tile_side * cell_size
-  (across, down) = (floor.width / span + 2, floor.depth / span + 2)
+  (across, down) = (floor.width / span + 3, floor.depth / span + 3)
   (districts_across, words_across) = (across.ceil_div(district_side), across.ceil_div(64))
   Bitmap {
     districts_across,
@@ -44,6 +44,10 @@ pub fn Bitmap.new(floor: Floor) -> Bitmap {
     words_across,
     in_use: List.filled(words_across * down, u64(0)),
   }
+}
+
+pub fn Bitmap.bytes(self) -> Int {
+  4 * (@districts.size + @numbers.size + tile_side * @tiles.size) + 8 * @in_use.size
 }
 
 pub fn place_of(column: Int, row: Int) -> Place {
@@ -103,6 +107,18 @@ pub inline fn Bitmap.next_in_use(self, y: Int, from: Int, to: Int) -> Int {
     later = @in_use[y * @words_across + (x >> 6)] >> (x & 63)
     if later != 0 { return x + later.trailing_zeros() }
     x = (x | 63) + 1
+  }
+
+  x
+}
+
+// Returns the last column of places up to `from` that isn't blank, or else -1.
+pub inline fn Bitmap.previous_in_use(self, y: Int, from: Int) -> Int {
+  var x = from
+  while x >= 0 {
+    earlier = @in_use[y * @words_across + (x >> 6)] <<% (63 - (x & 63))
+    if earlier != 0 { return x - earlier.leading_zeros() }
+    x = (x & ~63) - 1
   }
 
   x

@@ -1,266 +1,224 @@
-// The occupancy grid: one bit for each square centimeter of floor, which is set where the cart's
-// center may not be. Each domino is widened by the cart's radius as it's entered, so that one bit
-// answers for the cart's whole body, and one word for 64 cells of a row.
-import ./domino
-import ./geometry { Floor, Point, mm }
+// The planner's occupancy grid: one bit for each square centimeter of floor, which is set where the
+// cart's center may not be. Each domino is widened by the cart's radius, so that one bit answers
+// for the cart's whole body.
+//
+// Taking a domino out only clears the bit of its center. A tile of blocked cells is worked out from
+// those bits when a question depends on it. Until then it may have too many cells blocked, but
+// never too few, so a cell that it calls open is open.
+import hint
+import ./bitmap { Bitmap, Place, Tile, blank, place_of, solid, tile_bits, tile_side }
+import ./cells { Line, Room, cell_of, stamp_radius, wall_cells }
+import ./domino { Domino }
+import ./geometry { Floor, Point }
 
-pub const cart_radius = 50 * mm
-
-// With their centers this far apart, the cart can't be touching a domino.
-pub const clearance = cart_radius + domino.radius
-
-pub const cell_size = 10 * mm
-
-// A domino blocks this many cells on each side of its own column, in its own row and in each row
-// farther from it. They're all the cells with a point too close to some point of its own cell.
-const half_widths = [7, 7, 7, 6, 6, 5, 4, 2]
-const stamp_radius = 7
-const stamp_side = 2 * stamp_radius + 1
-
-// Those cells as a word for each row.
-const stamp = stamp_rows()
-
-// Dominoes that are at least this far apart don't block any of the same cells.
-pub const shared_range = 18 * cell_size
-
-const wall_cells = cart_radius / cell_size
-
-// A page is 64 by 64 cells, with a word for each row. Only pages near a domino are stored. In
-// `pages`, all the others have the number 0, which is a page that stays blank.
-const page_side = 64
+// The centers are entered this far to the right and down, so that a tile of blocked cells depends
+// on four tiles of centers and not on nine.
+const center_shift = tile_side / 2
 
 pub type Grid {
-  last_column: Int,
-  last_row: Int,
-  pages_across: Int,
-  pages: List<u32>,
-  words: List<u64>,
-}
-  claim @words.size >= page_side and every at in 0..page_side { @words[at] == 0 }
-
-pub fn Grid.new(floor: Floor) -> Grid {
-  (columns, rows) = (floor.width / cell_size, floor.depth / cell_size)
-  pages_across = columns.ceil_div(page_side)
-  Grid {
-    last_column: columns - 1 - wall_cells,
-    last_row: rows - 1 - wall_cells,
-    pages_across,
-    pages: List.filled(pages_across * rows.ceil_div(page_side), u32(0)),
-    words: List.filled(page_side, u64(0)),
-  }
+  room: Room,
+  centers: Bitmap,
+  doubles: Map<(Int, Int), Int> = Map(),  // how many more centers a cell has than one
+  blocked: Bitmap,                        // A solid tile is one that hasn't been worked out.
+  changed: List<Place> = [],              // tiles of centers that `blocked` is behind
 }
 
-pub fn cell_of(coordinate: Int) -> Int { coordinate.floor_div(cell_size) }
-
-pub fn Grid.is_open(self, point: Point) -> Bool {
-  claim every center: Point {
-    if result and @protects(center) { are_apart(point, center) }
-  } by {
-    stamp_is_wide_enough(point, center)
+pub fn Grid.new(floor: Floor, dominoes: [Domino], is_standing: [Bool]) -> Grid {
+  var grid = Grid { room: Room(floor), centers: Bitmap(floor), blocked: Bitmap(floor) }
+  for id, piece in dominoes {
+    if is_standing[id] { grid.enter(piece.center) }
   }
 
-  @is_cell_open(cell_of(point.x), cell_of(point.y))
+  grid
 }
 
-// The grid is closed wherever the cart would touch a domino that stands at `center`.
-pub spec fn Grid.protects(self, center: Point) -> Bool {
-  every column: Int, row: Int {
-    if is_in_stamp(center, column, row) { @is_closed(column, row) }
+inline fn Grid.enter(edit self, center: Point) {
+  (column, row) = (cell_of(center.x) + center_shift, cell_of(center.y) + center_shift)
+  place = place_of(column, row)
+  var number = @centers.number(place)
+  if number == blank {
+    number = @centers.own_number(place)
+    each_dependent(place, dependent => @blocked.share(dependent, solid))
   }
+
+  edit word = @centers.tiles[number][row & (tile_side - 1)]
+  if word & bit_of(column) != 0 { @doubles.increment((column, row)) }
+  word |= bit_of(column)
 }
 
-pub spec fn are_apart(cart: Point, center: Point) -> Bool {
-  (dx, dy) = (Int(cart.x) - center.x, Int(cart.y) - center.y)
-  dx * dx + dy * dy >= clearance * clearance
+// Takes out a domino that stands at `center`.
+pub inline fn Grid.unblock(edit self, center: Point) {
+  (column, row) = (cell_of(center.x) + center_shift, cell_of(center.y) + center_shift)
+  if not @doubles.is_empty() and @take_double(column, row) { return }
+
+  place = place_of(column, row)
+  number = @centers.number(place)
+  @centers.tiles[number][row & (tile_side - 1)] &= ~bit_of(column)
+  if @changed.last() != place { @changed.push(place) }
 }
 
-spec fn is_in_stamp(center: Point, column: Int, row: Int) -> Bool {
-  down = (row - cell_of(center.y)).abs()
-  down <= stamp_radius and (column - cell_of(center.x)).abs() <= half_widths[down]
+fn Grid.take_double(edit self, column: Int, row: Int) -> Bool {
+  hint.no_inline()
+  edit count = @doubles.get((column, row)) else return false
+  count -= 1
+  if count == 0 { @doubles.swap_remove((column, row)) }
+  true
 }
 
-spec fn Grid.is_closed(self, column: Int, row: Int) -> Bool {
-  if not @is_inside(column, row) { return true }
-  page = @pages.get(row / page_side * @pages_across + column / page_side) else return false
-  word = @words.get(Int(page) * page_side + row % page_side) else return false
-  has_bit(word, column % page_side)
+pub fn Grid.is_open(edit self, point: Point) -> Bool {
+  if not @room.has(point) { return false }
+  column = cell_of(point.x)
+  @word(column >> tile_bits, cell_of(point.y)) & bit_of(column) == 0
 }
 
-spec fn Grid.closes_all_of(self, earlier: Grid) -> Bool {
-  every column: Int, row: Int {
-    if earlier.is_closed(column, row) { @is_closed(column, row) }
-  }
-}
-
-proof fn stamp_is_wide_enough(cart: Point, center: Point) {
-  claim are_apart(cart, center) or is_in_stamp(center, cell_of(cart.x), cell_of(cart.y))
-
-  cells_are_no_farther(cart.x, center.x)
-  cells_are_no_farther(cart.y, center.y)
-}
-
-// Two coordinates are at least as far apart as the whole cells between them.
-proof fn cells_are_no_farther(a: i32, b: i32) {
-  claim every cells in 0..=stamp_radius {
-    if (cell_of(a) - cell_of(b)).abs() > cells {
-      (Int(a) - b) * (Int(a) - b) >= cells * cells * cell_size * cell_size
+// Says whether every cell under a straight line is open. The answer is the same in both directions,
+// but it comes sooner if what's in the way is near `from`.
+pub fn Grid.is_clear(edit self, from: Point, to: Point) -> Bool {
+  if not @room.has(from) or not @room.has(to) { return false }
+  line = Line(from, to)
+  var row = cell_of(from.y)
+  while @blocked.find_under(line, row, cell_of(to.y)) is some(place) {
+    if @blocked.number(place) != solid {
+      if @changed.is_empty() { return false }
+      @catch_up()
     }
-  } by {
-    squares_keep_order(cells * cell_size, Int(a) - b)
-  }
-}
 
-proof fn squares_keep_order(small: Int, large: Int) {
-  claim if 0 <= small <= large.abs() { small * small <= large * large }
-}
-
-// Enters a domino that stands at `center`.
-pub fn Grid.block(edit self, center: Point) {
-  claim @protects(center)
-  claim every other: Point {
-    if (old self).protects(other) { @protects(other) }
+    if @blocked.number(place) == solid { _ = @work_out(place) }
+    row = row.clamp(place.y * tile_side, place.y * tile_side + tile_side - 1)
   }
 
-  (column, middle) = (cell_of(center.x), cell_of(center.y))
-  for row in middle - stamp_radius..middle + stamp_radius + 1 {
-    invariant @closes_all_of(old self)
-
-    half_width = half_widths[(row - middle).abs()]
-    @block_columns(row, column - half_width, column + half_width)
-  }
-}
-
-// Takes a domino out, and opens the cells that none of its neighbors block. They have to include
-// all that stand within `shared_range`.
-pub fn Grid.unblock(edit self, center: Point, neighbors: [Point]) {
-  (column, row) = (cell_of(center.x), cell_of(center.y))
-  var freed = stamp
-  for neighbor in neighbors {
-    (right, down) = (cell_of(neighbor.x) - column, cell_of(neighbor.y) - row)
-    if right.abs() >= stamp_side { continue }
-    for at in max(down, 0)..min(down, 0) + stamp_side {
-      freed[at] &= ~(stamp[at - down] << (stamp_side + right) >> stamp_side)
-    }
-  }
-
-  for at, cells in freed {
-    var left = cells
-    while left != 0 {
-      @open_cell(column - stamp_radius + left.trailing_zeros(), row - stamp_radius + at)
-      left &= left - 1
-    }
-  }
+  true
 }
 
 // Returns the first open column from `from` to `to`, in a row.
-pub fn Grid.first_open(self, row: Int, from: Int, to: Int) -> Int? {
-  if not wall_cells <= row <= @last_row { return none }
-  last = min(to, @last_column)
+pub fn Grid.first_open(edit self, row: Int, from: Int, to: Int) -> Int? {
+  if not wall_cells <= row <= @room.last_row { return none }
+  last = min(to, @room.last_column)
   var column = max(from, wall_cells)
   while column <= last {
-    open = ~@word(column, row) >> (column % page_side)
+    open = ~@word(column >> tile_bits, row) >> (column & (tile_side - 1))
     if open != 0 {
       column += open.trailing_zeros()
       break
     }
 
-    column += page_side - column % page_side
+    column = (column | (tile_side - 1)) + 1
   }
 
   if column <= last { column } else { none }
 }
 
-// Returns the last of the open columns that follow an open cell, looking no farther than `limit`.
-pub fn Grid.open_until(self, row: Int, from: Int, limit: Int = Int.max_value()) -> Int {
-  last = min(limit, @last_column)
+// Returns the last of the open columns that follow an open cell.
+pub fn Grid.open_until(edit self, row: Int, from: Int) -> Int {
+  last = @room.last_column
   var column = from
   while column <= last {
-    blocked = @word(column, row) >> (column % page_side)
+    x = column >> tile_bits
+    blocked = @word(x, row) >> (column & (tile_side - 1))
     if blocked != 0 { return min(column + blocked.trailing_zeros() - 1, last) }
-    column += page_side - column % page_side
+    column = @blocked.next_in_use(row >> tile_bits, x + 1, last >> tile_bits) * tile_side
   }
 
   last
 }
 
 // Returns the first of the open columns that lead up to an open cell.
-pub fn Grid.open_since(self, row: Int, from: Int) -> Int {
+pub fn Grid.open_since(edit self, row: Int, from: Int) -> Int {
   var column = from
   while column >= wall_cells {
-    blocked = @word(column, row) <<% (page_side - 1 - column % page_side)
-    if blocked != 0 { return column - blocked.leading_zeros() + 1 }
-    column -= column % page_side + 1
+    x = column >> tile_bits
+    blocked = @word(x, row) <<% (tile_side - 1 - (column & (tile_side - 1)))
+    if blocked != 0 { return max(column - blocked.leading_zeros() + 1, wall_cells) }
+    column = @blocked.previous_in_use(row >> tile_bits, x - 1) * tile_side + tile_side - 1
   }
 
   wall_cells
 }
 
-pub fn Grid.is_cell_open(self, column: Int, row: Int) -> Bool {
-  @is_inside(column, row) and not has_bit(@word(column, row), column % page_side)
+// Returns the blocked cells of a row, in one column of tiles.
+inline fn Grid.word(edit self, x: Int, row: Int) -> u32 {
+  if not @changed.is_empty() { @catch_up() }
+  place = Place { x, y: row >> tile_bits }
+  var number = @blocked.number(place)
+  if number == solid { number = @work_out(place) }
+  @blocked.tiles[number][row & (tile_side - 1)]
 }
 
-// The cells along the walls are always blocked, whatever their bits say.
-fn Grid.is_inside(self, column: Int, row: Int) -> Bool {
-  wall_cells <= column <= @last_column and wall_cells <= row <= @last_row
-}
-
-fn Grid.word(self, column: Int, row: Int) -> u64 { @words[@word_at(column, row)] }
-
-fn Grid.word_at(self, column: Int, row: Int) -> Int {
-  Int(@pages[@page_at(column, row)]) * page_side + row % page_side
-}
-
-fn Grid.page_at(self, column: Int, row: Int) -> Int {
-  row / page_side * @pages_across + column / page_side
-}
-
-fn Grid.open_cell(edit self, column: Int, row: Int) {
-  if @is_inside(column, row) {
-    @words[@word_at(column, row)] &= ~(u64(1) << (column % page_side))
+// Forgets the tiles of blocked cells that are out of date.
+fn Grid.catch_up(edit self) {
+  hint.no_inline()
+  while @changed.pop() is some(place) {
+    if is_blank(@centers.tiles[@centers.number(place)]) { @centers.share(place, blank) }
+    each_dependent(place, dependent => {
+      has_centers = @sources_of(dependent).any(number => number != blank)
+      @blocked.share(dependent, if has_centers { solid } else { blank })
+    })
   }
 }
 
-fn Grid.block_columns(edit self, row: Int, first: Int, last: Int) {
-  claim @closes_all_of(old self)
-  claim every column in first..=last { @is_closed(column, row) }
-
-  var from = max(first, wall_cells)
-  while from <= last and @is_inside(from, row) {
-    to = min(last, from - from % page_side + page_side - 1)
-    @block_in_word(row, from, to)
-    from = to + 1
+// Visits the tiles of blocked cells that a tile of centers has a part in.
+inline fn each_dependent(place: Place, visit: fn(Place)) {
+  for y in max(place.y - 1, 0)..=place.y {
+    for x in max(place.x - 1, 0)..=place.x { visit(Place { x, y }) }
   }
 }
 
-fn Grid.block_in_word(edit self, row: Int, from: Int, to: Int) {
-  require @is_inside(from, row), from <= to, from / page_side == to / page_side
-  claim @closes_all_of(old self)
-  claim every column in from..=to { @is_closed(column, row) }
+// Returns the four tiles of centers that a tile of blocked cells depends on, in reading order.
+inline fn Grid.sources_of(self, place: Place) -> [u32; 4] {
+  (x, y) = (place.x, place.y)
+  [
+    @centers.number(place),
+    @centers.number(Place { x: x + 1, y }),
+    @centers.number(Place { x, y: y + 1 }),
+    @centers.number(Place { x: x + 1, y: y + 1 }),
+  ]
+}
 
-  page = @page_at(from, row)
-  if @pages[page] == 0 {
-    @pages[page] = u32(@words.size / page_side)
-    @words.grow_by(page_side, 0)
+// Replaces a solid tile by the cells that are really blocked, and returns its number.
+simd fn Grid.work_out(edit self, place: Place) -> u32 {
+  [a, b, c, d] = @sources_of(place)
+  var window = [u64(0); 2 * tile_side]
+  join(@centers.tiles[a], @centers.tiles[b], edit window[..tile_side])
+  join(@centers.tiles[c], @centers.tiles[d], edit window[tile_side..])
+
+  // The stamp's half widths are 7 7 7 6 6 5 4 2, so the nearer rows are widened more times.
+  var tile: Tile = [0; tile_side]
+  for k in 0..tile_side {
+    at = center_shift + k
+    var wide = window[at] | rows_beside(window, at, 1) | rows_beside(window, at, 2)
+    wide = widened(wide) | rows_beside(window, at, 3) | rows_beside(window, at, 4)
+    wide = widened(wide) | rows_beside(window, at, 5)
+    wide = widened(wide) | rows_beside(window, at, 6)
+    wide = widened(widened(wide)) | rows_beside(window, at, stamp_radius)
+    tile[k] = u32.wrap(widened(widened(wide)) >> center_shift)
   }
 
-  @words[@word_at(from, row)] |= bits_between(from % page_side, to % page_side)
-}
-
-fn stamp_rows() -> [u64; stamp_side] {
-  var rows = [u64(0); stamp_side]
-  for at in 0..stamp_side {
-    half_width = half_widths[(at - stamp_radius).abs()]
-    rows[at] = bits_between(stamp_radius - half_width, stamp_radius + half_width)
+  if is_blank(tile) {
+    @blocked.share(place, blank)
+    return blank
   }
 
-  rows
+  number = @blocked.own_number(place)
+  @blocked.tiles[number] = tile
+  number
 }
 
-fn bits_between(low: Int, high: Int) -> u64 {
-  require 0 <= low <= high < 64
-  claim every bit in 0..64 { has_bit(result, bit) == (low <= bit <= high) } by bits
+inline fn join(left: Tile, right: Tile, edit rows: [u64]) {
+  require rows.size == tile_side
 
-  (u64.max_value() <<% low) & (u64.max_value() >> (63 - high))
+  for k in 0..tile_side { rows[k] = u64(left[k]) | (u64(right[k]) << tile_side) }
 }
 
-fn has_bit(word: u64, bit: Int) -> Bool { (word >> bit) & 1 == 1 }
+inline fn rows_beside(window: [u64; 2 * tile_side], at: Int, distance: Int) -> u64 {
+  window[at - distance] | window[at + distance]
+}
+
+inline fn widened(cells: u64) -> u64 { cells | (cells <<% 1) | (cells >> 1) }
+
+inline fn is_blank(tile: Tile) -> Bool {
+  var all: u32 = 0
+  for word in tile { all |= word }
+  all == 0
+}
+
+fn bit_of(column: Int) -> u32 { u32(1) << (column & (tile_side - 1)) }

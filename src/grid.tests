@@ -13,16 +13,21 @@ fn is_blocked_in_model(column: Int, row: Int, centers: [Point]) -> Bool {
   })
 }
 
-fn grid_with(centers: [Point]) -> Grid {
-  var grid = Grid(floor)
-  for center in centers { grid.block(center) }
-  grid
+fn grid_on(area: Floor, centers: [Point]) -> Grid {
+  Grid(area, centers.map(center => Domino { center, heading: 0 }), List.filled(centers.size, true))
+}
+
+fn grid_with(centers: [Point]) -> Grid { grid_on(floor, centers) }
+
+fn Grid.is_cell_open(edit self, column: Int, row: Int) -> Bool {
+  @is_open(Point(100 * column, 100 * row))
 }
 
 test "cells and scans agree with a plain row of Bools" (spots: [(Coordinate, u8); 4], line: u8) {
-  // The dominoes are near the edge between two pages, and the far wall.
+  // The dominoes are near the edge between two tiles, and the far wall.
   centers = spots.map(((x, y)) => Point(x, 5400 + 10 * Int(y)))
-  (grid, row) = (grid_with(centers), 50 + Int(line) % 28)
+  var grid = grid_with(centers)
+  row = 50 + Int(line) % 28
   blocked = List.filled_by(145, column => is_blocked_in_model(column, row, centers))
   for column, is_blocked in blocked {
     expect grid.is_cell_open(column, row) == not is_blocked
@@ -40,9 +45,9 @@ test "taking a domino out leaves a distant one's cells blocked" (
   bearing: geometry.Heading,
 ) {
   kept = Point(6300 + Int(x), 4000 + Int(y))
-  taken = kept.moved(bearing, shared_range)
+  taken = kept.moved(bearing, 1800)
   var grid = grid_with([kept, taken])
-  grid.unblock(taken, neighbors: [])
+  grid.unblock(taken)
   for row in 10..70 {
     for column in 35..95 {
       expect grid.is_cell_open(column, row) == not is_blocked_in_model(column, row, [kept])
@@ -53,7 +58,8 @@ test "taking a domino out leaves a distant one's cells blocked" (
 test "taking a domino out of a crowd opens just its own cells" (spots: [(u8, u8); 4]) {
   centers = spots.map(((x, y)) => Point(5500 + 7 * Int(x), 7 * Int(y)))
   var grid = grid_with(centers)
-  grid.unblock(centers[0], centers[1..])
+  expect not grid.is_open(centers[0])
+  grid.unblock(centers[0])
   for row in 0..27 {
     for column in 45..82 {
       expect grid.is_cell_open(column, row) == not is_blocked_in_model(column, row, centers[1..])
@@ -62,13 +68,22 @@ test "taking a domino out of a crowd opens just its own cells" (spots: [(u8, u8)
 }
 
 test "a run across a hectare takes under 200 KB" {
-  var grid = Grid(Floor { width: 1_000_000, depth: 1_000_000 })
-  for x in 0..1_000_000 by 380 { grid.block(Point(x, 502_400)) }
-  expect 4 * grid.pages.size + 8 * grid.words.size < 200_000
+  centers = List.filled_by(1_000_000 / 380, at => Point(380 * at, 502_400))
+  var grid = grid_on(Floor { width: 1_000_000, depth: 1_000_000 }, centers)
+  for center in centers { expect not grid.is_open(center) }
+  expect grid.centers.bytes() + grid.blocked.bytes() < 200_000
+}
+
+test "a cell with two centers stays blocked until both are out" {
+  (first, second) = (Point(3005, 3050), Point(3090, 3050))
+  var grid = grid_with([first, second])
+  grid.unblock(first)
+  expect not grid.is_clear(Point(2000, 3000), Point(4000, 3000))
+  grid.unblock(second)
+  expect grid.is_clear(Point(2000, 3000), Point(4000, 3000))
 }
 
 test "a floor that's narrower than the cart has no open cell" {
-  var grid = Grid(Floor { width: 900, depth: 10 })
-  grid.block(Point(450, 5))
+  var grid = grid_on(Floor { width: 900, depth: 10 }, [Point(450, 5)])
   expect not grid.is_open(Point(450, 5))
 }

@@ -3,6 +3,7 @@
 // choice can spoil a later one, and the way back to the depot is never cut off. Played in reverse,
 // that's a way to lay them.
 import ./cart { Order, Trip, stands_for }
+import ./cells { Room }
 import ./drawing { Capacity, mistake }
 import ./field { Field, Id }
 import ./geometry { Floor, Point }
@@ -13,20 +14,21 @@ import ./route { Scout }
 pub data Plan { trips: List<Trip>, unreachable: List<Run> }
 
 pub fn plan(arranged: Layout, floor: Floor, depot: Point, capacity: Capacity) -> Plan {
+  room = Room(floor)
+  if not room.has(depot) { fail mistake("the depot is too close to a wall, or past it") }
+
+  // The walls rule out each domino that the cart couldn't lay even on an empty floor.
+  dominoes = arranged.field.dominoes
+  is_standing = dominoes.map(piece => stands_for(piece).any(stand => room.has(stand)))
   var planner = Planner {
     field: arranged.field,
     capacity,
-    grid: Grid(floor),
-    is_standing: List.filled(arranged.field.dominoes.size, false),
+    grid: Grid(floor, dominoes, is_standing),
     trail: [depot],
     scout: Scout(depot),
   }
 
-  if not planner.grid.is_open(depot) {
-    fail mistake("the depot is too close to a wall, or past it")
-  }
-
-  planner.stand_up(arranged.runs)
+  planner.sort_out(arranged.runs, is_standing)
   if not planner.grid.is_open(depot) { fail mistake("the depot is too close to a path") }
 
   while not planner.pending.is_empty() {
@@ -43,7 +45,6 @@ type Planner {
   field: read Field,
   capacity: Capacity,
   grid: Grid,
-  is_standing: List<Bool>,
   pending: List<Run> = [],  // what's still standing
   trail: List<Point>,       // a clear way from the depot to the latest stand
   scout: Scout,
@@ -51,22 +52,15 @@ type Planner {
   orders: List<Order> = [],  // the present trip, last order first
   trips: List<Trip> = [],
   unreachable: List<Run> = [],
-  neighbors: List<Point> = [],  // scratch space
 }
 
-// Stands up each domino that the cart could lay on an empty floor. The walls rule out the others.
-fn Planner.stand_up(edit self, runs: [Run]) {
-  for id, piece in @field.dominoes {
-    @is_standing[id] = stands_for(piece).any(stand => @grid.is_open(stand))
-  }
-
+fn Planner.sort_out(edit self, runs: [Run], is_standing: [Bool]) {
   for run in runs {
     var first = run.first
     for id in run.first..=run.last {
-      if @is_standing[id] { @grid.block(@field.dominoes[id].center) }
-      if id < run.last and @is_standing[id + 1] == @is_standing[id] { continue }
+      if id < run.last and is_standing[id + 1] == is_standing[id] { continue }
 
-      edit kind = if @is_standing[id] { @pending } else { @unreachable }
+      edit kind = if is_standing[id] { @pending } else { @unreachable }
       kind.push(Run { branch: run.branch, first, last: id })
       first = id + 1
     }
@@ -128,7 +122,7 @@ fn Planner.pick_up(edit self, id: Id) -> Bool {
   var way = @way_to(id) else return false
   @trail.extend(way[1..])
   if @carried == 0 {
-    @trail = route.shorten(@grid, @trail)
+    @trail = route.shorten(edit @grid, @trail)
     way = @trail
   }
 
@@ -145,7 +139,7 @@ fn Planner.way_to(edit self, id: Id) -> List<Point>? {
   var stands = stands_for(@field.dominoes[id])
   stands.sort_by(stand => @position().squared_distance(stand))
   for stand in stands {
-    if @grid.is_open(stand) and @scout.find(@grid, stand) is some(way) { return way }
+    if @scout.find(edit @grid, stand) is some(way) { return way }
   }
 
   none
@@ -159,7 +153,7 @@ fn Planner.follow(edit self, way: [Point]) {
 }
 
 fn Planner.end_trip(edit self) {
-  @trail = route.shorten(@grid, @trail)
+  @trail = route.shorten(edit @grid, @trail)
   @follow(@trail.reversed())
   @trips.push(@orders.reversed())
   @orders.clear()
@@ -167,13 +161,6 @@ fn Planner.end_trip(edit self) {
 }
 
 fn Planner.remove(edit self, id: Id) {
-  center = @field.dominoes[id].center
-  @is_standing[id] = false
-  @neighbors.clear()
-  @field.each_near(center, grid.shared_range, other => {
-    if @is_standing[other] { @neighbors.push(@field.dominoes[other].center) }
-  })
-
-  @grid.unblock(center, @neighbors)
+  @grid.unblock(@field.dominoes[id].center)
   @scout = Scout(@position())
 }

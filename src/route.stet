@@ -1,26 +1,7 @@
 // Finds ways for the cart through the grid's open cells.
+import ./cells { cell_of, cell_size }
 import ./geometry { Point }
-import ./grid { Grid, cell_of, cell_size }
-
-// Says whether every cell under a straight line is open. The answer is the same in both directions.
-pub fn is_clear(grid: Grid, a: Point, b: Point) -> Bool {
-  (top, bottom) = if a.y <= b.y { (a, b) } else { (b, a) }
-  (dx, dy) = (Int(bottom.x) - top.x, Int(bottom.y) - top.y)
-  last_row = cell_of(bottom.y)
-  var enters = cell_of(top.x)
-  for row in cell_of(top.y)..=last_row {
-    down = (row + 1) * cell_size - top.y
-    leaves = cell_of(top.x + if row == last_row { dx } else { (dx * down).floor_div(dy) })
-    (left, right) = (min(enters, leaves), max(enters, leaves))
-    if not grid.is_cell_open(left, row) or grid.open_until(row, left, right) < right {
-      return false
-    }
-
-    enters = leaves
-  }
-
-  true
-}
+import ./grid { Grid }
 
 // Looks for ways from one point. It keeps what it has explored from one goal to the next, so it's
 // only good until the grid changes.
@@ -28,22 +9,21 @@ pub type Scout { from: Point, outward: Search? = none }
 
 pub fn Scout.new(from: Point) -> Scout { Scout { from } }
 
-// Returns the corners of a way to an open point, including both ends, or none if there's no way.
-pub fn Scout.find(edit self, grid: Grid, to: Point) -> List<Point>? {
-  require grid.is_open(to)
-
-  if is_clear(grid, @from, to) { return [@from, to] }
+// Returns the corners of a way to a point, including both ends, or none if there's no way.
+pub fn Scout.find(edit self, edit grid: Grid, to: Point) -> List<Point>? {
+  if grid.is_clear(@from, to) { return [@from, to] }
+  if not grid.is_open(to) { return none }
 
   // Searching from both ends in turn gives up as soon as the smaller enclosure is exhausted.
-  var outward = @outward.take() else Search(grid, @from), inward = Search(grid, to)
-  (start, goal) = (strip_key(grid, @from), strip_key(grid, to))
+  var outward = @outward.take() else Search(edit grid, @from), inward = Search(edit grid, to)
+  (start, goal) = (strip_key(edit grid, @from), strip_key(edit grid, to))
   loop {
     if outward.seen.get(goal) is some(at) {
-      return shorten(grid, outward.way_back(to, at)).reversed()
+      return shorten(edit grid, outward.way_back(to, at)).reversed()
     }
 
-    if inward.seen.get(start) is some(at) { return shorten(grid, inward.way_back(@from, at)) }
-    if not outward.step(grid, to) or not inward.step(grid, @from) { break }
+    if inward.seen.get(start) is some(at) { return shorten(edit grid, inward.way_back(@from, at)) }
+    if not outward.step(edit grid, to) or not inward.step(edit grid, @from) { break }
   }
 
   @outward = outward
@@ -51,17 +31,17 @@ pub fn Scout.find(edit self, grid: Grid, to: Point) -> List<Point>? {
 }
 
 // Leaves out corners that the cart can cut. From each one that's kept, it tries the farthest first.
-pub fn shorten(grid: Grid, way: [Point]) -> List<Point> {
+pub fn shorten(edit grid: Grid, way: [Point]) -> List<Point> {
   var kept: List<Point> = [way[0]], at = 0
   while at < way.size - 1 {
     var leap = way.size - 1 - at
-    while leap > 1 and not is_clear(grid, way[at], way[at + leap]) { leap = leap * 2 / 3 }
+    while leap > 1 and not grid.is_clear(way[at], way[at + leap]) { leap = leap * 2 / 3 }
     at += leap
     kept.push(way[at])
   }
 
   // Only some leaps were tried, so a shorter list may show more corners to cut.
-  if kept.size < way.size { shorten(grid, kept) } else { kept }
+  if kept.size < way.size { shorten(edit grid, kept) } else { kept }
 }
 
 // A best-first search whose nodes are whole strips of open cells, so that empty floor costs a step
@@ -79,13 +59,13 @@ data Strip { row: Int, first: Int, last: Int, entry: Int, cost: Int, parent: Int
 // A strip's row and last column.
 type StripKey = (Int, Int)
 
-fn strip_key(grid: Grid, point: Point) -> StripKey {
+fn strip_key(edit grid: Grid, point: Point) -> StripKey {
   (cell_of(point.y), grid.open_until(cell_of(point.y), cell_of(point.x)))
 }
 
-fn Search.new(grid: Grid, start: Point) -> Search {
+fn Search.new(edit grid: Grid, start: Point) -> Search {
   var search = Search { start }
-  (entry, (row, last)) = (cell_of(start.x), strip_key(grid, start))
+  (entry, (row, last)) = (cell_of(start.x), strip_key(edit grid, start))
   search.add(
     Strip { row, first: grid.open_since(row, entry), last, entry, cost: 0, parent: none },
     0,
@@ -100,7 +80,7 @@ fn Search.add(edit self, strip: Strip, priority: Int) {
 }
 
 // Looks past the most promising strip, or returns false if there's none left.
-fn Search.step(edit self, grid: Grid, goal: Point) -> Bool {
+fn Search.step(edit self, edit grid: Grid, goal: Point) -> Bool {
   (_, at) = @queue.pop((a, b) => a < b) else return false
   strip = @strips[at]
   for row in [strip.row - 1, strip.row + 1] {

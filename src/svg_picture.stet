@@ -1,9 +1,9 @@
 // Draws a frame to scale, as an SVG picture.
 import markup
+import ./cells { cart_radius }
 import ./domino { Domino }
 import ./frames { Frame, Look }
 import ./geometry { Point, mm }
-import ./grid { cart_radius }
 import ./show { Show }
 
 pub fn draw(shown: Show, frame: Frame) -> Text {
