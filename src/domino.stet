@@ -1,4 +1,5 @@
 // A domino's shape, and what it touches when it stands or falls.
+import hint
 import ./geometry { Heading, Point, half_turn, mm, quarter_turn, turn_between, turned }
 
 pub const height = 48 * mm
@@ -28,7 +29,7 @@ pub fn Domino.outline(self, ahead: Int = 0) -> [Point; 4] {
 }
 
 // Returns how far its top has to travel to strike the other, or none if it would miss.
-pub fn Domino.gap_to(self, other: Domino) -> Int? {
+pub inline fn Domino.gap_to(self, other: Domino) -> Int? {
   (near, far) = try @extent_in_lane(other)
   gap = max(near - thickness / 2, 0)
   if far > thickness / 2 and gap < height { gap } else { none }
@@ -47,8 +48,33 @@ pub fn Domino.fall_heading(self, push: Heading) -> Heading {
 
 // A domino's lane is the strip of its own width that runs through it. Returns how far ahead of its
 // center the other's part in that lane begins and ends.
-fn Domino.extent_in_lane(self, other: Domino) -> (Int, Int)? {
-  corners = other.seen_from(self).outline()
+inline fn Domino.extent_in_lane(self, other: Domino) -> (Int, Int)? {
+  (ahead, aside) = @center.offset_of(other.center, @heading)
+  turn = turn_between(@heading, other.heading)
+  if -tabled_turn <= turn < tabled_turn and -tabled_aside <= aside < tabled_aside {
+    (near, far) = extents[(turn + tabled_turn) * 2 * tabled_aside + aside + tabled_aside]
+    return (ahead + near, ahead + far)
+  }
+
+  if aside.abs() > width / 2 + radius { return none }
+  (near, far) = try extent_at(aside, turn)
+  (ahead + near, ahead + far)
+}
+
+// The next domino of a run is nearly always this close to being in line.
+const tabled_turn = 128
+const tabled_aside = 32
+
+const extents: List<(i8, i8)> = List.filled_by(4 * tabled_turn * tabled_aside, at => {
+  (turn, aside) = (at / (2 * tabled_aside) - tabled_turn, at % (2 * tabled_aside) - tabled_aside)
+  (near, far) = extent_at(aside, turn) else panic("its center is in the lane")
+  (i8(near), i8(far))
+})
+
+// Returns the extent of a domino that's level with the lane's own, and turned from it.
+fn extent_at(aside: Int, turn: Int) -> (Int, Int)? {
+  hint.no_inline()
+  corners = Domino { center: Point(0, aside), heading: turned(0, turn) }.outline()
   var near = Int.max_value(), far = Int.min_value()
   for i, corner in corners {
     (x, y) = (Int(corner.x), Int(corner.y))
@@ -63,11 +89,4 @@ fn Domino.extent_in_lane(self, other: Domino) -> (Int, Int)? {
   }
 
   if near <= far { (near, far) } else { none }
-}
-
-// Returns where it would be if the viewer stood at 0,0 and faced along the x axis.
-fn Domino.seen_from(self, viewer: Domino) -> Domino {
-  (dx, dy) = (Int(@center.x) - viewer.center.x, Int(@center.y) - viewer.center.y)
-  back = -Int(viewer.heading)
-  Domino { center: Point(0, 0).moved(turned(0, back), dx, dy), heading: turned(@heading, back) }
 }

@@ -1,3 +1,6 @@
+import ./plain/domino as plain
+import ./plain/geometry as plain_geometry
+
 type Offset = Int where -800 <= it <= 800
 
 fn at(x: Int, y: Int, heading: Heading = 0) -> Domino { Domino { center: Point(x, y), heading } }
@@ -39,4 +42,27 @@ test "a domino that slides past the gap meets the other" (x: Offset, y: Offset, 
   gap = at(0, 0).gap_to(other) else return
   expect at(gap + 1, 0).overlaps(other)
   for slide in 0..gap { expect not at(slide, 0).overlaps(other) }
+}
+
+fn plain_domino(piece: Domino) -> plain.Domino {
+  plain.Domino {
+    center: plain_geometry.Point(piece.center.x, piece.center.y),
+    heading: piece.heading,
+  }
+}
+
+fn expect_as_plain(a: Domino, b: Domino) {
+  expect a.gap_to(b) == plain_domino(a).gap_to(plain_domino(b))
+  expect a.overlaps(b) == plain_domino(a).overlaps(plain_domino(b))
+}
+
+test "contact is as in the plain version" (x: Offset, y: Offset, heading: Heading, other: Heading) {
+  expect_as_plain(at(0, 0, heading), at(x, y, other))
+}
+
+test "so is contact with a domino that's nearly in line, at every heading" (aside: i8, turn: i8) {
+  for heading in 0..3600 {
+    center = Point(0, 0).moved(u16(heading), heading % 600, aside / 3)
+    expect_as_plain(at(0, 0, u16(heading)), Domino { center, heading: turned(u16(heading), turn) })
+  }
 }

@@ -19,11 +19,21 @@ pub fn Point.squared_distance(self, other: Point) -> Int {
 }
 
 // Returns the point that's `ahead` along the heading, and `aside` to the right of it.
-pub fn Point.moved(self, heading: Heading, ahead: Int, aside: Int = 0) -> Point {
-  (cos, sin) = (Int(sines[turned(heading, quarter_turn)]), Int(sines[heading]))
+pub inline fn Point.moved(self, heading: Heading, ahead: Int, aside: Int = 0) -> Point {
+  (cos, sin) = cos_and_sin(heading)
   Point(
     @x + divide_rounding(ahead * cos - aside * sin, sine_scale),
     @y + divide_rounding(ahead * sin + aside * cos, sine_scale),
+  )
+}
+
+// Undoes `moved`: returns how far the other point is along the heading, and to the right of it.
+pub inline fn Point.offset_of(self, other: Point, heading: Heading) -> (Int, Int) {
+  (cos, sin) = cos_and_sin(heading)
+  (dx, dy) = (Int(other.x) - @x, Int(other.y) - @y)
+  (
+    divide_rounding(dx * cos + dy * sin, sine_scale),
+    divide_rounding(dy * cos - dx * sin, sine_scale),
   )
 }
 
@@ -56,12 +66,29 @@ pub fn turned(heading: Heading, angle: Int) -> Heading {
 pub fn turn_between(from: Heading, to: Heading) -> Int {
   claim -half_turn <= result < half_turn and turned(from, result) == to
 
-  (Int(to) - from + half_turn).floor_mod(full_turn) - half_turn
+  turn = Int(to) - from
+  if turn >= half_turn {
+    turn - full_turn
+  } else if turn < -half_turn {
+    turn + full_turn
+  } else {
+    turn
+  }
 }
 
-pub fn heading_of(radians: F64) -> Heading { turned(0, nearest(radians / tau * F64(full_turn))) }
+pub inline fn heading_of(radians: F64) -> Heading {
+  turned(0, nearest(radians / tau * F64(full_turn)))
+}
 
-pub fn nearest(number: F64) -> Int {
+pub inline fn Point.nearest_to(x: F64, y: F64) -> Point {
+  Point { x: nearest_coordinate(x), y: nearest_coordinate(y) }
+}
+
+inline fn nearest_coordinate(number: F64) -> i32 {
+  i32(number.round().to_int(i32.min_value(), i32.max_value()) else panic("it's near the floor"))
+}
+
+pub inline fn nearest(number: F64) -> Int {
   number.round().to_int() else panic("lengths and angles on the floor are finite")
 }
 
@@ -71,7 +98,15 @@ pub const sines: List<i16> = List.filled_by(full_turn, angle => {
   i16(nearest((F64(angle) * tau / F64(full_turn)).sin() * F64(sine_scale)))
 })
 
-pub fn divide_rounding(number: Int, divisor: Int) -> Int {
+const directions: List<(i16, i16)> =
+  List.filled_by(full_turn, angle => { (sines[(angle + quarter_turn) % full_turn], sines[angle]) })
+
+inline fn cos_and_sin(heading: Heading) -> (Int, Int) {
+  (cos, sin) = directions[heading]
+  (cos, sin)
+}
+
+pub inline fn divide_rounding(number: Int, divisor: Int) -> Int {
   require divisor > 0
 
   (number + divisor / 2).floor_div(divisor)

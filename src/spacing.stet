@@ -3,7 +3,7 @@
 import ./domino { Domino }
 import ./geometry { divide_rounding, mm }
 import ./tipping { reach_after, ticks_to_cross }
-import ./track { Track }
+import ./track { Bookmark, Track }
 
 // A pitch is the distance from one domino's center to the next, and a hop is the strike across it.
 pub const min_pitch = 14 * mm
@@ -30,9 +30,27 @@ pub spec fn is_safely_spaced(stations: [Int], from: Int, to: Int) -> Bool {
     and every at in 1..stations.size { 14 * mm <= stations[at] - stations[at - 1] <= 38 * mm }
 }
 
-pub fn fewest_ticks(track: Track, span: Span) -> Int { pace(track, span, aim: 0).ticks }
+// When `pace` aims at no time at all, or at more than is possible, it spaces the dominoes evenly.
+pub fn fewest_ticks(track: Track, span: Span) -> Int {
+  even_ticks(track, span, count_hops(span.to - span.from, ticks: 0, guess: 0))
+}
 
-pub fn most_ticks(track: Track, span: Span) -> Int { pace(track, span, span.slowest_aim()).ticks }
+pub fn most_ticks(track: Track, span: Span) -> Int {
+  even_ticks(track, span, (span.to - span.from).ceil_div(max_pitch))
+}
+
+// Each pitch is what's left of the span over the hops that are left, rounded.
+simd fn even_ticks(track: Track, span: Span, hops: Int) -> Int {
+  pitch = (span.to - span.from) / hops
+  var spare = (span.to - span.from) % hops, watch = Stopwatch(track, span.from)
+  for left in reverse 1..hops + 1 {
+    extra = Int(2 * spare >= left)
+    spare -= extra
+    watch.hop(track, pitch + extra)
+  }
+
+  watch.ticks
+}
 
 // Returns the spacing whose time is closest to `ticks`, among those that it tries. A bend near the
 // end speeds the run up too late for `pace` to make up for it, so this aims off until they cancel.
@@ -57,31 +75,89 @@ pub fn space(track: Track, span: Span, ticks: Int) -> Spaced {
   best
 }
 
-pub fn hop_ticks(from: Domino, to: Domino) -> Int {
+pub inline fn hop_ticks(from: Domino, to: Domino) -> Int {
   ticks_to_cross(from.gap_to(to) else panic("a pitch or a bend is outside its limits"))
 }
 
 fn Span.slowest_aim(self) -> Int { (@to - @from) / min_pitch * slowest_hop }
 
 // Places one domino at a time, and chooses each pitch by the distance and the time that are left.
-fn pace(track: Track, span: Span, aim: Int) -> Spaced {
+simd fn pace(track: Track, span: Span, aim: Int) -> Spaced {
   claim is_safely_spaced(result.stations, span.from, span.to)
 
-  var stations: List<Int> = [span.from], ticks = 0
-  var left = span.to - span.from, hops = 1, previous = track.domino_at(span.from)
+  var left = span.to - span.from, hops = 1, hop = 0
+  var stations: List<Int> = [span.from], watch = Stopwatch(track, span.from)
+  stations.reserve(left / min_pitch)
   while left > 0 {
     invariant left >= 0 and is_safely_spaced(stations, span.from, span.to - left)
 
-    hops = count_hops(left, aim - ticks, guess: hops - 1)
-    left -= next_pitch(left, aim - ticks, hops)
+    ticks = aim - watch.ticks
+    hops -= 1
+    pitch = steady_pitch(left, ticks, hops, hop) else {
+      hops = count_hops(left, ticks, guess: hops)
+      hop = ticks / hops
+      next_pitch(left, ticks, hops)
+    }
+
+    left -= pitch
     stations.push(span.to - left)
-    next = track.domino_at(span.to - left)
-    ticks += hop_ticks(previous, next)
-    previous = next
+    watch.hop(track, pitch)
   }
 
-  Spaced { stations, ticks }
+  Spaced { stations, ticks: watch.ticks }
 }
+
+// Returns what `count_hops` and `next_pitch` would lead to, without dividing, if they would keep to
+// this number of hops, and give each `hop` ticks or one more. Most of a long run goes that way.
+inline fn steady_pitch(distance: Int, ticks: Int, hops: Int, hop: Int) -> Int? {
+  if not quickest_hop < hop < slowest_hop - 1 { return none }
+
+  // They would be `hop` or one more with a hop more or fewer, too.
+  longer = ticks - hop * hops
+  if not hop <= longer < hops - hop - 1 { return none }
+
+  (short, long) = (pitch_for(hop), pitch_for(hop + 1))
+  twice_missed = 2 * (distance - hops * short - longer * (long - short))
+  if twice_missed.abs() > min(short - hop * (long - short), hops - 1) { return none }
+  if 2 * longer >= hops { long } else { short }
+}
+
+// Times a series of hops along a track.
+type Stopwatch {
+  ticks: Int = 0,
+  station: Int,
+  mark: Bookmark,
+  straight_until: Int = -1,
+  latest: Domino,  // the last one that had to be placed, at `latest_station`
+  latest_station: Int,
+}
+
+inline fn Stopwatch.new(track: Track, station: Int) -> Stopwatch {
+  var mark = track.bookmark_at(station)
+  latest = track.next_domino(edit mark, station)
+  Stopwatch { station, mark, latest, latest_station: station }
+}
+
+inline fn Stopwatch.hop(edit self, track: Track, pitch: Int) {
+  from = @station
+  @station += pitch
+  if @station <= @straight_until and straight_ticks[pitch] > 0 {
+    @ticks += straight_ticks[pitch]
+    return
+  }
+
+  previous = if @latest_station == from { @latest } else { track.domino_at(from) }
+  (@latest, @latest_station) = (track.next_domino(edit @mark, @station), @station)
+  @straight_until = track.straight_until(@mark)
+  @ticks += hop_ticks(previous, @latest)
+}
+
+// On a straight, rounding the dominoes' places changes a gap by 1 at most. This has the time of a
+// hop for each pitch where that makes no difference, and 0 for the others.
+const straight_ticks: List<u8> = List.filled_by(max_pitch + 1, pitch => {
+  gap = max(pitch - domino.thickness, 1)
+  if ticks_to_cross(gap - 1) == ticks_to_cross(gap + 1) { u8(ticks_to_cross(gap)) } else { 0 }
+})
 
 // One domino more or fewer changes the time by about 10 ticks. To get closer than that, this slides
 // single dominoes by a hair, wherever that makes their two hops round to a better total.
@@ -118,7 +194,7 @@ fn ticks_through(first: Domino, middle: Domino, last: Domino) -> Int {
 }
 
 // Returns the number of hops that come closest to covering the distance in the time.
-fn count_hops(distance: Int, ticks: Int, guess: Int) -> Int {
+inline fn count_hops(distance: Int, ticks: Int, guess: Int) -> Int {
   require distance >= min_pitch
   claim result * min_pitch <= distance <= result * max_pitch
 
@@ -133,14 +209,21 @@ fn count_hops(distance: Int, ticks: Int, guess: Int) -> Int {
 }
 
 // The hop takes its share of the time, and of the distance that the hops would otherwise miss by.
-fn next_pitch(distance: Int, ticks: Int, hops: Int) -> Int {
+inline fn next_pitch(distance: Int, ticks: Int, hops: Int) -> Int {
   require hops >= 1, hops * min_pitch <= distance <= hops * max_pitch
 
   // Whatever time is asked for, the pitch is safe, and leaves either nothing or room for another.
   claim min_pitch <= result <= max_pitch
   claim result == distance or distance - result >= min_pitch
 
-  hop = divide_rounding(possible_ticks(hops, ticks), hops)
+  hop = if ticks <= hops * quickest_hop {
+    quickest_hop
+  } else if ticks >= hops * slowest_hop {
+    slowest_hop
+  } else {
+    divide_rounding(ticks, hops)
+  }
+
   wanted = pitch_for(hop) + divide_rounding(distance - covered(hops, ticks), hops)
   wanted.clamp(
     max(min_pitch, distance - (hops - 1) * max_pitch),
@@ -149,17 +232,16 @@ fn next_pitch(distance: Int, ticks: Int, hops: Int) -> Int {
 }
 
 // Returns how far the hops go if they share the time as evenly as whole ticks allow.
-fn covered(hops: Int, ticks: Int) -> Int {
-  total = possible_ticks(hops, ticks)
-  (hop, longer) = (total / hops, total % hops)
+inline fn covered(hops: Int, ticks: Int) -> Int {
+  if ticks <= hops * quickest_hop { return hops * pitch_for(quickest_hop) }
+  if ticks >= hops * slowest_hop { return hops * pitch_for(slowest_hop) }
+  (hop, longer) = (ticks / hops, ticks % hops)
   (hops - longer) * pitch_for(hop) + longer * pitch_for(hop + 1)
 }
 
-fn possible_ticks(hops: Int, ticks: Int) -> Int {
-  ticks.clamp(hops * quickest_hop, hops * slowest_hop)
-}
-
 // Returns the middle of the pitches at which a straight hop takes this many ticks.
-fn pitch_for(hop: Int) -> Int {
-  domino.thickness + (reach_after[hop - 1] + 1 + reach_after[hop]) / 2
-}
+inline fn pitch_for(hop: Int) -> Int { middle_pitches[hop - 1] }
+
+const middle_pitches: List<u16> = List.filled_by(slowest_hop, before => {
+  u16(domino.thickness + (reach_after[before] + 1 + reach_after[before + 1]) / 2)
+})

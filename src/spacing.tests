@@ -1,4 +1,7 @@
 import ./geometry { Heading, Point }
+import ./plain/geometry as plain_geometry
+import ./plain/spacing as plain
+import ./plain/track as plain_track
 
 type Percent = Int where 0 <= it <= 100
 type Length = Int where 140 <= it <= 9000
@@ -44,4 +47,34 @@ test "on the tightest bends, no time makes dominoes overlap or miss" (
   }
 
   expect previous == track.domino_at(length)
+}
+
+fn expect_as_plain(points: [Point], slowness: Int) {
+  track = Track(points)
+  model = plain_track.Track(points.map(point => plain_geometry.Point(point.x, point.y)))
+  span = plain.Span { from: 0, to: track.length() }
+  (fewest, most) = (plain.fewest_ticks(model, span), plain.most_ticks(model, span))
+  expect (fewest_ticks(track, whole(track)), most_ticks(track, whole(track))) == (fewest, most)
+
+  wanted = fewest + (most - fewest) * slowness / 100
+  (spaced, expected) = (space(track, whole(track), wanted), plain.space(model, span, wanted))
+  expect spaced.stations == expected.stations and spaced.ticks == expected.ticks
+}
+
+test "a long run is spaced as in the plain version" (
+  heading: Heading,
+  slowness: Percent,
+  bend: u8,
+) {
+  corners = [(0, 0), (30_000, 0), (50_000 + Int(bend), 40 * Int(bend))]
+  expect_as_plain(
+    corners.map(((ahead, aside)) => Point(0, 0).moved(heading, ahead, aside)),
+    slowness,
+  )
+}
+
+test "so is a short one, of any length" {
+  for length in 140..1200 {
+    expect_as_plain([Point(0, 0), Point(length, length / 3)], length % 101)
+  }
 }

@@ -37,11 +37,11 @@ fn trace_fall() -> List<Int> {
 }
 
 // Returns the time from a domino's being struck to its striking one that's `gap` away.
-pub fn ticks_to_cross(gap: Int) -> Int {
-  require gap < domino.height
+pub inline fn ticks_to_cross(gap: Int) -> Int { crossing_ticks[gap] }
 
-  1 + reach_after[1..].partition_point(reach => reach < gap)
-}
+const crossing_ticks: List<u8> = List.filled_by(domino.height, gap => {
+  u8(1 + reach_after[1..].partition_point(reach => reach < gap))
+})
 
 test "a domino is flat in about a tenth of a second" {
   expect reach_after.is_sorted() and reach_after.last() == domino.height

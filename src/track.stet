@@ -1,8 +1,9 @@
 // The line that a branch's dominoes stand on: the drawn points, joined up, with each corner rounded
 // to an arc. Floats stay in here, and what comes out is whole numbers.
+import hint
 import math { pi, tau }
 import ./domino { Domino }
-import ./geometry { Point, heading_of, mm, nearest }
+import ./geometry { Heading, Point, heading_of, mm, nearest }
 
 // On a tighter bend, close dominoes would touch on the inside and distant ones would miss.
 pub const min_bend_radius = 60 * mm
@@ -17,74 +18,160 @@ pub type Track {
   pub readonly stations: List<Int>,  // how far along the track each of its points is passed
 }
 
-// A straight part has no curvature.
-data Arc { begins: F64, x: F64, y: F64, angle: F64, curvature: F64 }
+// A straight part has no curvature. The last three fields follow from the angle.
+data Arc {
+  begins: F64,
+  x: F64,
+  y: F64,
+  angle: F64,
+  curvature: F64,
+  cos: F64,
+  sin: F64,
+  heading: Heading,
+}
 
 pub fn Track.new(points: [Point]) -> Track {
   require points.size >= 2
 
   first = points[0]
-  angle = angle_from(first, points[1])
-  var pen = Arc { begins: 0.0, x: F64(first.x), y: F64(first.y), angle, curvature: 0.0 }
-  var arcs = List<Arc>(), stations: List<Int> = [0], previous_cut = 0.0
+  var side = Side(first, points[1]), previous_cut = 0.0
+  var pen = straight(begins: 0.0, F64(first.x), F64(first.y), side.angle)
+  var arcs = List<Arc>(), stations: List<Int> = [0]
+  arcs.reserve_exact(2 * points.size - 2)
   for at in 1..points.size {
-    bend = bend_at(points, at)
-    arcs.push(pen)
-    pen = pen.advanced(distance(points[at - 1], points[at]) - previous_cut - bend.cut)
+    next_side = if at + 1 < points.size { Side(points[at], points[at + 1]) } else { side }
+    bend = bend_at(points, at, side, next_side)
+    add_arc(edit arcs, pen)
+    pen = pen.straight_on(side.length - previous_cut - bend.cut)
     stations.push(nearest(pen.begins + bend.length / 2.0))
 
     pen.curvature = bend.curvature
-    arcs.push(pen)
-    pen = Arc { ..pen.advanced(bend.length), curvature: 0.0 }
-    previous_cut = bend.cut
+    add_arc(edit arcs, pen)
+    if bend.curvature != 0.0 { pen = pen.past_bend(bend.length) }
+    (side, previous_cut) = (next_side, bend.cut)
   }
 
   Track { arcs, stations }
+}
+
+// Stations are whole numbers, so an arc that has none on it is left out.
+fn add_arc(edit arcs: List<Arc>, arc: Arc) {
+  if arcs.last() is some(last) and last.begins.ceil() >= arc.begins { arcs.pop() }
+  arcs.push(arc)
 }
 
 pub fn Track.length(self) -> Int { @stations[@stations.size - 1] }
 
 // Returns a domino that stands this far along the track, and faces along it.
 pub fn Track.domino_at(self, along: Int) -> Domino {
-  arc = @arcs[@arcs[1..].partition_point(later => later.begins <= F64(along))]
-  pen = arc.advanced(F64(along) - arc.begins)
-  Domino { center: Point(nearest(pen.x), nearest(pen.y)), heading: heading_of(pen.angle) }
+  @arcs[@bookmark_at(along).arc].domino_at(along)
+}
+
+// Saves searching for each of a series of nearby stations.
+pub type Bookmark { arc: Int }
+
+pub fn Track.bookmark_at(self, along: Int) -> Bookmark {
+  Bookmark { arc: @arcs[1..].partition_point(later => later.begins <= F64(along)) }
+}
+
+// The same as `domino_at`, for a station that's at or after the bookmark, which it moves there.
+pub inline fn Track.next_domino(self, edit mark: Bookmark, along: Int) -> Domino {
+  while mark.arc + 1 < @arcs.size and @arcs[mark.arc + 1].begins <= F64(along) { mark.arc += 1 }
+  @arcs[mark.arc].domino_at(along)
+}
+
+// Returns the last station of the straight that the bookmark is on, or -1 if it's on a bend.
+pub inline fn Track.straight_until(self, mark: Bookmark) -> Int {
+  if @arcs[mark.arc].curvature != 0.0 { return -1 }
+  next = @arcs.get(mark.arc + 1) else return Int.max_value()
+  nearest(next.begins.ceil()) - 1
 }
 
 // `cut` is how much of the straight line on each side of the corner the bend replaces.
 data Bend { cut: F64 = 0.0, length: F64 = 0.0, curvature: F64 = 0.0 }
 
-fn bend_at(points: [Point], at: Int) -> Bend {
-  if at == points.size - 1 { return Bend {} }
-  (before, corner, after) = (points[at - 1], points[at], points[at + 1])
-  var turn = angle_from(corner, after) - angle_from(before, corner)
+// The line from one drawn point to the next.
+data Side { length: F64, angle: F64 }
+
+fn Side.new(from: Point, to: Point) -> Side {
+  Side {
+    length: F64(from.squared_distance(to)).sqrt(),
+    angle: F64(to.y - from.y).atan2(F64(to.x - from.x)),
+  }
+}
+
+fn bend_at(points: [Point], at: Int, before: Side, after: Side) -> Bend {
+  var turn = after.angle - before.angle
   if turn > pi { turn -= tau } else if turn < -pi { turn += tau }
   if turn.abs() < 1e-9 { return Bend {} }
 
   // A line between two corners gives half of itself to each.
-  room_before = distance(before, corner) / if at == 1 { 1.0 } else { 2.0 }
-  room_after = distance(corner, after) / if at == points.size - 2 { 1.0 } else { 2.0 }
+  room_before = before.length / if at == 1 { 1.0 } else { 2.0 }
+  room_after = after.length / if at == points.size - 2 { 1.0 } else { 2.0 }
   cut = min(min(room_before, room_after), F64(max_corner_cut))
   radius = cut / (turn.abs() / 2.0).tan()
-  if radius.round() < F64(min_bend_radius) { fail SharpTurn { corner } }
+  if radius.round() < F64(min_bend_radius) { fail SharpTurn { corner: points[at] } }
 
   length = radius * turn.abs()
   Bend { cut, length, curvature: turn / length }
 }
 
-// Returns the rest of the arc, from `length` along it.
-fn Arc.advanced(self, length: F64) -> Arc {
-  half_turn = @curvature * length / 2.0
-  chord = if half_turn == 0.0 { length } else { length * half_turn.sin() / half_turn }
+fn straight(begins: F64, x: F64, y: F64, angle: F64) -> Arc {
   Arc {
-    begins: @begins + length,
-    x: @x + chord * (@angle + half_turn).cos(),
-    y: @y + chord * (@angle + half_turn).sin(),
-    angle: @angle + 2.0 * half_turn,
-    curvature: @curvature,
+    begins,
+    x,
+    y,
+    angle,
+    curvature: 0.0,
+    cos: angle.cos(),
+    sin: angle.sin(),
+    heading: heading_of(angle),
   }
 }
 
-fn distance(from: Point, to: Point) -> F64 { F64(from.squared_distance(to)).sqrt() }
+// Returns the rest of a straight arc, from `length` along it.
+inline fn Arc.straight_on(self, length: F64) -> Arc {
+  Arc { ..self, begins: @begins + length, x: @x + length * @cos, y: @y + length * @sin }
+}
 
-fn angle_from(from: Point, to: Point) -> F64 { F64(to.y - from.y).atan2(F64(to.x - from.x)) }
+// Returns the straight arc that leaves a curved one at `length` along it.
+fn Arc.past_bend(self, length: F64) -> Arc {
+  hint.no_inline()
+  half_turn = @curvature * length / 2.0
+  chord = if half_turn == 0.0 { length } else { length * half_turn.sin() / half_turn }
+  straight(
+    @begins + length,
+    @x + chord * (@angle + half_turn).cos(),
+    @y + chord * (@angle + half_turn).sin(),
+    @angle + 2.0 * half_turn,
+  )
+}
+
+inline fn Arc.domino_at(self, along: Int) -> Domino {
+  length = F64(along) - @begins
+  if @curvature == 0.0 { return @straight_on(length).first_domino() }
+
+  // Up to a radian, these series are within 0.0002 of the place that the sines would give. So they
+  // round to the same point, unless that's a close call.
+  turn = @curvature * length
+  square = turn * turn
+  ahead = length * series(square, 1.0, -1.0 / 6.0, 1.0 / 120.0, -1.0 / 5040.0, 1.0 / 362_880.0)
+  aside = length * turn
+    * series(square, 0.5, -1.0 / 24.0, 1.0 / 720.0, -1.0 / 40_320.0, 1.0 / 3_628_800.0)
+  (x, y) = (@x + ahead * @cos - aside * @sin, @y + ahead * @sin + aside * @cos)
+  if square > 1.0 or is_close_call(x) or is_close_call(y) {
+    return @past_bend(length).first_domino()
+  }
+
+  Domino { center: Point.nearest_to(x, y), heading: heading_of(@angle + turn) }
+}
+
+inline fn Arc.first_domino(self) -> Domino {
+  Domino { center: Point.nearest_to(@x, @y), heading: @heading }
+}
+
+inline fn series(x: F64, a: F64, b: F64, c: F64, d: F64, e: F64) -> F64 {
+  a + x * b + x * x * (c + x * d + x * x * e)
+}
+
+inline fn is_close_call(number: F64) -> Bool { (number - number.round_half_even()).abs() > 0.499 }

@@ -1,3 +1,6 @@
+import ./plain/geometry as plain_geometry
+import ./plain/track as plain
+
 test "a straight track passes through its points" {
   track = Track([Point(0, 0), Point(300, 400), Point(3000, 4000)])
   expect track.stations == [0, 500, 5000]
@@ -27,4 +30,19 @@ test "a track has no jumps, and ends at its last point" (corners: [(u8, u8); 4])
   }
 
   expect track.domino_at(track.length()).center.squared_distance(points[3]) <= 1
+}
+
+test "every station is where the plain version has it" (corners: [(u8, u8); 4]) {
+  points =
+    List.filled_by(4, at => Point(3000 * at + 10 * Int(corners[at].0), 20 * Int(corners[at].1)))
+  track = Track(points) catch _ { return }
+  model = plain.Track(points.map(point => plain_geometry.Point(point.x, point.y)))
+  expect track.stations == model.stations
+
+  var mark = track.bookmark_at(0)
+  for along in 0..=track.length() by 7 {
+    (piece, expected) = (track.next_domino(edit mark, along), model.domino_at(along))
+    expect piece == track.domino_at(along) and piece.heading == expected.heading
+    expect (piece.center.x, piece.center.y) == (expected.center.x, expected.center.y)
+  }
 }
