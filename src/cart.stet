@@ -4,7 +4,7 @@
 import ./bitmap { Bitmap }
 import ./cells { Line, Room, are_apart, cell_of }
 import ./domino { Domino }
-import ./field { Id }
+import ./dominoes { Dominoes, Id }
 import ./geometry { Floor, Heading, Point, mm, turn_between }
 
 pub const ms_per_tick = 10
@@ -52,7 +52,7 @@ pub type Cart {
   claim @taken == @hopper + @laid.size
 
 // Returns the cart as it is after the last trip.
-pub fn run(floor: Floor, depot: Point, capacity: Int, dominoes: [Domino], trips: [Trip]) -> Cart {
+pub fn run(floor: Floor, depot: Point, capacity: Int, dominoes: Dominoes, trips: [Trip]) -> Cart {
   claim result.laid.size == result.taken
   claim result.laid.size == trips.sum(trip => count_lays(trip))
 
@@ -69,7 +69,7 @@ pub fn run(floor: Floor, depot: Point, capacity: Int, dominoes: [Domino], trips:
 
       match order {
         :drive(to) => cart.drive(to)
-        :lay(id) => cart.lay(id, dominoes[id])
+        :lay(id) => cart.lay(id, dominoes.at(id))
       }
     }
 

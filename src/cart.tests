@@ -10,7 +10,7 @@ const row = [
 ]
 
 fn obey(trips: [Trip]) -> Cart {
-  run(Floor { width: 9000, depth: 9000 }, depot, 3, row, trips)
+  run(Floor { width: 9000, depth: 9000 }, depot, 3, Dominoes.of(row), trips)
 }
 
 fn to(x: Int, y: Int = 1000) -> Order { :drive(Point(x, y)) }

@@ -41,9 +41,12 @@ pub fn Domino.overlaps(self, other: Domino) -> Bool {
 }
 
 // A domino can only tip forward or backward, and goes whichever way is closer to the push.
-pub fn Domino.fall_heading(self, push: Heading) -> Heading {
-  is_from_behind = turn_between(@heading, push).abs() <= quarter_turn
-  if is_from_behind { @heading } else { turned(@heading, half_turn) }
+pub inline fn Domino.falls_backward(self, push: Heading) -> Bool {
+  turn_between(@heading, push).abs() > quarter_turn
+}
+
+pub inline fn Domino.fall_heading(self, push: Heading) -> Heading {
+  if @falls_backward(push) { turned(@heading, half_turn) } else { @heading }
 }
 
 // A domino's lane is the strip of its own width that runs through it. Returns how far ahead of its

@@ -20,7 +20,7 @@ pub fn each_frame<E>(shown: Show, count: Int, visit: fn(Frame) fails E) {
     visit(laying(shown, (shown.cart.laid.size * number).ceil_div(count)))
   }
 
-  last_strike = shown.toppling.falls.filter_map(fall => fall?.tick).max() else 0
+  last_strike = shown.toppling.last_strike
   for number in 1..=count { visit(toppling(shown, last_strike * number / count)) }
 }
 
@@ -36,8 +36,8 @@ fn laying(shown: Show, laid_count: Int) -> Frame {
 
 fn toppling(shown: Show, tick: Int) -> Frame {
   var looks = looks_after(shown, shown.cart.laid.size)
-  for id, fall in shown.toppling.falls {
-    age = tick - (fall?.tick else continue)
+  for id in 0..looks.size {
+    age = tick - (shown.toppling.falls.get(u32(id))?.tick else continue)
     if age >= 0 {
       looks[id] = if age < tipping.ticks_to_fall { :falling } else { :fallen }
     }
@@ -48,7 +48,7 @@ fn toppling(shown: Show, tick: Int) -> Frame {
 }
 
 fn looks_after(shown: Show, laid_count: Int) -> List<Look> {
-  var looks = List.filled(shown.layout.field.dominoes.size, Look.planned)
+  var looks = List.filled(shown.layout.field.dominoes.count(), Look.planned)
   for placed in shown.cart.laid[..laid_count] { looks[placed.id] = :standing }
   looks
 }

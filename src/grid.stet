@@ -5,10 +5,11 @@
 // Taking a domino out only clears the bit of its center. A tile of blocked cells is worked out from
 // those bits when a question depends on it. Until then it may have too many cells blocked, but
 // never too few, so a cell that it calls open is open.
+import bitset { BitSet }
 import hint
 import ./bitmap { Bitmap, Place, Tile, blank, place_of, solid, tile_bits, tile_side }
 import ./cells { Line, Room, cell_of, stamp_radius, wall_cells }
-import ./domino { Domino }
+import ./dominoes { Dominoes }
 import ./geometry { Floor, Point }
 
 // The centers are entered this far to the right and down, so that a tile of blocked cells depends
@@ -23,10 +24,10 @@ pub type Grid {
   changed: List<Place> = [],              // tiles of centers that `blocked` is behind
 }
 
-pub fn Grid.new(floor: Floor, dominoes: [Domino], is_standing: [Bool]) -> Grid {
+pub fn Grid.new(floor: Floor, dominoes: Dominoes, standing: BitSet) -> Grid {
   var grid = Grid { room: Room(floor), centers: Bitmap(floor), blocked: Bitmap(floor) }
-  for id, piece in dominoes {
-    if is_standing[id] { grid.enter(piece.center) }
+  for id in 0..dominoes.count() {
+    if standing.has(id) { grid.enter(dominoes.center(id)) }
   }
 
   grid

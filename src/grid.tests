@@ -1,3 +1,5 @@
+import ./domino { Domino }
+
 type Coordinate = Int where 0 <= it <= 14_000
 
 const floor = Floor { width: 14_050, depth: 8000 }
@@ -14,7 +16,8 @@ fn is_blocked_in_model(column: Int, row: Int, centers: [Point]) -> Bool {
 }
 
 fn grid_on(area: Floor, centers: [Point]) -> Grid {
-  Grid(area, centers.map(center => Domino { center, heading: 0 }), List.filled(centers.size, true))
+  dominoes = Dominoes.of(centers.map(center => Domino { center, heading: 0 }))
+  Grid(area, dominoes, BitSet.new().complement(centers.size))
 }
 
 fn grid_with(centers: [Point]) -> Grid { grid_on(floor, centers) }

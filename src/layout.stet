@@ -1,7 +1,9 @@
 // Turns a drawing into a place for each domino, balanced so that the finales should coincide.
+import parallel
 import ./domino { Domino }
 import ./drawing { Branch, Drawing }
-import ./field { Field, Id }
+import ./dominoes { Dominoes, Id, Packed, pack }
+import ./field { Field }
 import ./geometry { Point, mm, turn_between, turned }
 import ./spacing { Span }
 import ./timing
@@ -26,13 +28,13 @@ pub fn arrange(drawn: Drawing) -> Layout {
   legs = cut_legs(drawn.branches, tracks)
   ends = schedule(legs, tracks, drawn.finales.size)
 
-  var dominoes = List<Domino>(), runs = List<Run>(), starts = List<Id>(), arrivals = List<Int>()
+  var dominoes = List<Packed>(), runs = List<Run>(), starts = List<Id>(), arrivals = List<Int>()
   var finales = List.filled(drawn.finales.size, List<Id>())
   for at, leg in legs {
     path = tracks[leg.branch]
     if leg.span.from == 0 {
       first = u32(dominoes.size)
-      dominoes.push(path.domino_at(0))
+      dominoes.push(pack(path.domino_at(0)))
       runs.push(Run { branch: leg.branch, first, last: first })
       if leg.previous is none { starts.push(first) }
     }
@@ -41,44 +43,61 @@ pub fn arrange(drawn: Drawing) -> Layout {
     begins = leg.handover + if leg.previous is some(previous) { arrivals[previous] } else { 0 }
     spaced = spacing.space(path, leg.span, ends[at] - begins)
     arrivals.push(begins + spaced.ticks)
-    for station in spaced.stations[1..] { dominoes.push(path.domino_at(station)) }
+    for station in spaced.stations[1..] { dominoes.push(pack(path.domino_at(station))) }
 
     last = u32(dominoes.size - 1)
     runs[leg.branch].last = last
     if leg.finale is some(finale) { finales[finale].push(last) }
   }
 
-  arranged = Layout { field: Field(dominoes), runs, starts, finales }
+  arranged = Layout { field: Field(Dominoes { packed: dominoes }), runs, starts, finales }
   arranged.check_room(drawn)
   arranged
 }
 
+// Fails with the first domino that has no room.
 fn Layout.check_room(self, drawn: Drawing) {
-  for run in @runs {
-    branch = drawn.branches[run.branch]
-    for id in run.first..=run.last {
-      piece = @field.dominoes[id]
-      if not drawn.floor.has(piece.center, domino.radius) {
-        fail branch.mistake("runs into a wall at {piece.center}")
+  count = @field.dominoes.count()
+  parallel.each_index(count.ceil_div(batch_size), batch => {
+    for id in batch * batch_size..min((batch + 1) * batch_size, count) {
+      if drawn.floor.has(@field.dominoes.center(id), domino.radius)
+          and @field.in_single_file.has(id) {
+        continue
       }
 
-      @field.each_near(piece.center, 2 * spacing.max_pitch, other => {
-        if other < id and (piece.overlaps(@field.dominoes[other]) or @hops_cross(other, id)) {
-          name = if other >= run.first { "itself" } else { drawn.branches[@branch_of(other)].name }
-          fail branch.mistake("runs into {name} at {piece.center}")
-        }
-      })
+      @check_place(drawn, u32(id))
     }
+  })
+}
+
+const batch_size = 1 << 13
+
+fn Layout.check_place(self, drawn: Drawing, id: Id) {
+  piece = @field.dominoes.at(id)
+  if not drawn.floor.has(piece.center, domino.radius) {
+    fail drawn.branches[@branch_of(id)].mistake("runs into a wall at {piece.center}")
   }
+
+  var in_the_way = List<Id>()
+  @field.each_near(piece.center, 2 * spacing.max_pitch, other => {
+    if other < id and (piece.overlaps(@field.dominoes.at(other)) or @hops_cross(other, id)) {
+      in_the_way.push(other)
+    }
+  })
+
+  first = in_the_way.min_by(other => @field.rank(other)) else return
+  (own, met) = (@branch_of(id), @branch_of(first))
+  name = if met == own { "itself" } else { drawn.branches[met].name }
+  fail drawn.branches[own].mistake("runs into {name} at {piece.center}")
 }
 
 // Widely spaced runs could thread through each other without overlapping, and then fell each other
 // sideways. This says whether the hops from two dominoes to their next ones do that.
 fn Layout.hops_cross(self, earlier: Id, later: Id) -> Bool {
   pieces = @field.dominoes
-  if later - earlier < 2 or later + 1 == pieces.size { return false }
-  (a, b) = (pieces[earlier].center, pieces[earlier + 1].center)
-  (c, d) = (pieces[later].center, pieces[later + 1].center)
+  if later - earlier < 2 or later + 1 == pieces.count() { return false }
+  (a, b) = (pieces.center(earlier), pieces.center(earlier + 1))
+  (c, d) = (pieces.center(later), pieces.center(later + 1))
   is_right_turn(a, b, c) != is_right_turn(a, b, d)
     and is_right_turn(c, d, a) != is_right_turn(c, d, b)
     and [earlier, later].all(id => id < @runs[@branch_of(id)].last)

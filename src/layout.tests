@@ -1,3 +1,4 @@
+import bitset { BitSet }
 import ./geometry { Point }
 import ./topple
 
@@ -6,12 +7,12 @@ fn arranged(paths: Str) -> Layout {
 }
 
 // Topples the whole layout, and returns when each finale's marks fall.
-fn finale_ticks(paths: Str) -> List<List<Int?>> {
+fn finale_ticks(paths: Str) -> List<List<Size?>> {
   layout = arranged(paths)
-  falls =
-    topple.topple(layout.field, List.filled(layout.field.dominoes.size, true), layout.starts).falls
-  expect falls.all(fall => fall is not none)
-  layout.finales.map(marks => marks.map(id => falls[id]?.tick))
+  count = layout.field.dominoes.count()
+  toppling = topple.topple(layout.field, BitSet.new().complement(count), layout.starts)
+  expect count.all_below(id => toppling.falls.has(u32(id)))
+  layout.finales.map(marks => marks.map(id => toppling.falls.get(id)?.tick))
 }
 
 type Reach = Int where 2300 <= it <= 3400
@@ -38,12 +39,12 @@ test "the left branch takes the left of a fork, whichever is drawn first" {
   is_up_first = each(true, false)
   layout = arranged("start a 300,1000 1000,1000\n{if is_up_first { up + down } else { down + up }}")
   first = layout.runs[if is_up_first { 1 } else { 2 }].first
-  expect layout.field.dominoes[first] == Domino { center: Point(10_240, 9860), heading: 3450 }
+  expect layout.field.dominoes.at(first) == Domino { center: Point(10_240, 9860), heading: 3450 }
 }
 
 test "a branch that's alone carries straight on" {
   layout = arranged("start a 300,1000 1000,1000\nbranch b from a 1500,1000")
-  expect layout.field.dominoes[layout.runs[1].first]
+  expect layout.field.dominoes.at(layout.runs[1].first)
     == Domino { center: Point(10_240, 10_000), heading: 0 }
 }
 

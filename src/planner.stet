@@ -2,10 +2,12 @@
 // standing, and has the cart pick up whichever it can get to. Picking up only frees floor, so no
 // choice can spoil a later one, and the way back to the depot is never cut off. Played in reverse,
 // that's a way to lay them.
+import bitset { BitSet }
 import ./cart { Order, Trip, stands_for }
 import ./cells { Room }
 import ./drawing { Capacity, mistake }
-import ./field { Field, Id }
+import ./dominoes { Id }
+import ./field { Field }
 import ./geometry { Floor, Point }
 import ./grid { Grid }
 import ./layout { Layout, Run }
@@ -19,16 +21,20 @@ pub fn plan(arranged: Layout, floor: Floor, depot: Point, capacity: Capacity) ->
 
   // The walls rule out each domino that the cart couldn't lay even on an empty floor.
   dominoes = arranged.field.dominoes
-  is_standing = dominoes.map(piece => stands_for(piece).any(stand => room.has(stand)))
+  var standing = BitSet.new()
+  for id in 0..dominoes.count() {
+    if stands_for(dominoes.at(id)).any(stand => room.has(stand)) { standing.add(id) }
+  }
+
   var planner = Planner {
     field: arranged.field,
     capacity,
-    grid: Grid(floor, dominoes, is_standing),
+    grid: Grid(floor, dominoes, standing),
     trail: [depot],
     scout: Scout(depot),
   }
 
-  planner.sort_out(arranged.runs, is_standing)
+  planner.sort_out(arranged.runs, standing)
   if not planner.grid.is_open(depot) { fail mistake("the depot is too close to a path") }
 
   while not planner.pending.is_empty() {
@@ -54,13 +60,13 @@ type Planner {
   unreachable: List<Run> = [],
 }
 
-fn Planner.sort_out(edit self, runs: [Run], is_standing: [Bool]) {
+fn Planner.sort_out(edit self, runs: [Run], standing: BitSet) {
   for run in runs {
     var first = run.first
     for id in run.first..=run.last {
-      if id < run.last and is_standing[id + 1] == is_standing[id] { continue }
+      if id < run.last and standing.has(id + 1) == standing.has(id) { continue }
 
-      edit kind = if is_standing[id] { @pending } else { @unreachable }
+      edit kind = if standing.has(id) { @pending } else { @unreachable }
       kind.push(Run { branch: run.branch, first, last: id })
       first = id + 1
     }
@@ -72,7 +78,7 @@ fn Planner.gather_from_an_end(edit self) -> Bool {
   var ends = List<(Int, Int, Id)>()
   for at, run in @pending {
     for id in [run.first, run.last] {
-      ends.push((@position().squared_distance(@field.dominoes[id].center), at, id))
+      ends.push((@position().squared_distance(@field.dominoes.center(id)), at, id))
     }
   }
 
@@ -136,7 +142,7 @@ fn Planner.pick_up(edit self, id: Id) -> Bool {
 
 // Returns a way to the nearer of a domino's stands, or else to the other.
 fn Planner.way_to(edit self, id: Id) -> List<Point>? {
-  var stands = stands_for(@field.dominoes[id])
+  var stands = stands_for(@field.dominoes.at(id))
   stands.sort_by(stand => @position().squared_distance(stand))
   for stand in stands {
     if @scout.find(edit @grid, stand) is some(way) { return way }
@@ -161,6 +167,6 @@ fn Planner.end_trip(edit self) {
 }
 
 fn Planner.remove(edit self, id: Id) {
-  @grid.unblock(@field.dominoes[id].center)
+  @grid.unblock(@field.dominoes.center(id))
   @scout = Scout(@position())
 }

@@ -13,7 +13,7 @@ fn left_out(text: Str) -> List<Int> {
     for id in run.first..=run.last { accounted.push(id) }
   }
 
-  expect accounted.sorted() == List.filled_by(arranged.field.dominoes.size, id => u32(id))
+  expect accounted.sorted() == List.filled_by(arranged.field.dominoes.count(), id => u32(id))
   counts
 }
 

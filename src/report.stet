@@ -1,9 +1,9 @@
 // The printed account of a show.
 import unicode
 import ./cart { ms_per_tick }
-import ./field { Id }
+import ./dominoes { Id }
 import ./geometry { divide_rounding, mm }
-import ./show { Show, judge }
+import ./show { Show }
 
 pub fn write(shown: Show) -> Text {
   [
@@ -64,7 +64,7 @@ fn arrivals(shown: Show) -> List<Row> { shown.layout.runs.map(run => arrival(sho
 fn finales(shown: Show) -> List<Row> {
   var rows = List<Row>()
   for at, marks in shown.layout.finales {
-    verdict = match judge(shown.toppling.falls, marks, shown.drawing.tolerance) {
+    verdict = match shown.verdict(marks) {
       :together(spread) => "together, within {spread} ms"
       :apart(spread) => "APART by {spread} ms"
       :incomplete => "INCOMPLETE"
@@ -78,7 +78,7 @@ fn finales(shown: Show) -> List<Row> {
 }
 
 fn arrival(shown: Show, id: Id, indent: Str = "") -> Row {
-  time = if shown.toppling.falls[id] is some(fall) { fall_time(fall.tick) } else { "never" }
+  time = if shown.toppling.falls.get(id) is some(fall) { fall_time(fall.tick) } else { "never" }
   ["{indent}{place_of(shown, id)}", time]
 }
 
@@ -86,7 +86,7 @@ fn out_of_reach(shown: Show) -> List<Row> {
   pieces = shown.layout.field.dominoes
   var rows = List<Row>()
   for run in shown.unreachable {
-    (from, to) = (pieces[run.first].center, pieces[run.last].center)
+    (from, to) = (pieces.center(run.first), pieces.center(run.last))
     rows.push([name_of(shown, run.first), "{dominoes(run.count())} from {from} to {to}"])
   }
 
@@ -94,10 +94,11 @@ fn out_of_reach(shown: Show) -> List<Row> {
 }
 
 fn left_standing(shown: Show) -> List<Row> {
-  standing = shown.cart.laid.map(placed => placed.id).filter(id => shown.toppling.falls[id] is none)
+  standing =
+    shown.cart.laid.map(placed => placed.id).filter(id => shown.toppling.falls.get(id) is none)
   var rows = List<Row>()
   for _, ids in standing.sorted().group_by(id => shown.layout.branch_of(id)) {
-    first = shown.layout.field.dominoes[ids[0]].center
+    first = shown.layout.field.dominoes.center(ids[0])
     rows.push([name_of(shown, ids[0]), "{dominoes(ids.size)}, the first at {first}"])
   }
 
@@ -107,7 +108,7 @@ fn left_standing(shown: Show) -> List<Row> {
 fn totals(shown: Show) -> Text {
   done = shown.cart
   meters = divide_rounding(done.rolled, 1000 * mm).with_commas()
-  (fallen, time) = (shown.fallen_count().with_commas(), fall_time(shown.toppling.ticks))
+  (fallen, time) = (shown.toppling.fallen_count.with_commas(), fall_time(shown.toppling.ticks()))
   """
     Took {dominoes(done.taken)} from the supply, and laid {done.laid.size.with_commas()}.
     The cart drove {meters} m in {cart_time(done.clock)}.
@@ -119,7 +120,7 @@ fn totals(shown: Show) -> Text {
 fn name_of(shown: Show, id: Id) -> Text { shown.drawing.branches[shown.layout.branch_of(id)].name }
 
 fn place_of(shown: Show, id: Id) -> Text {
-  "{name_of(shown, id)} at {shown.layout.field.dominoes[id].center}"
+  "{name_of(shown, id)} at {shown.layout.field.dominoes.center(id)}"
 }
 
 fn dominoes(count: Int) -> Text {

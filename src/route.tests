@@ -1,12 +1,14 @@
+import bitset { BitSet }
 import random
 import ./domino { Domino }
+import ./dominoes { Dominoes }
 import ./geometry { Floor }
 
 const side = 8000
 
 fn grid_with(centers: [Point]) -> Grid {
-  dominoes = centers.map(center => Domino { center, heading: 0 })
-  Grid(Floor { width: side, depth: side }, dominoes, List.filled(centers.size, true))
+  dominoes = Dominoes.of(centers.map(center => Domino { center, heading: 0 }))
+  Grid(Floor { width: side, depth: side }, dominoes, BitSet.new().complement(centers.size))
 }
 
 fn way_past_fence(length: Int, from: Point, to: Point) -> List<Point>? {

@@ -1,10 +1,12 @@
 // A whole show: the drawing is arranged, laid and toppled, and then judged by what really fell.
+import bitset { BitSet }
 import ./cart { Cart }
 import ./drawing { Drawing, mistake }
-import ./field { Id }
+import ./dominoes { Id }
+import ./falls { Fall }
 import ./layout { Layout, Run }
 import ./planner
-import ./topple { Fall, Toppling }
+import ./topple { Toppling }
 
 pub data Show {
   drawing: Drawing,
@@ -17,53 +19,53 @@ pub data Show {
 pub fn perform(take drawn: Drawing) -> Show {
   arranged = layout.arrange(drawn)
   plan = planner.plan(arranged, drawn.floor, drawn.depot, drawn.hopper)
-  needed = arranged.field.dominoes.size - plan.unreachable.sum(run => run.count())
+  needed = arranged.field.dominoes.count() - plan.unreachable.sum(run => run.count())
   if drawn.supply is some(supply) and supply < needed {
     fail mistake("the drawing needs {needed} dominoes, but the supply has {supply}")
   }
 
   finished = cart.run(drawn.floor, drawn.depot, drawn.hopper, arranged.field.dominoes, plan.trips)
-  var is_laid = List.filled(arranged.field.dominoes.size, false)
-  for placed in finished.laid { is_laid[placed.id] = true }
-  toppling = topple.topple(arranged.field, is_laid, arranged.starts)
+  var laid = BitSet.new()
+  for placed in finished.laid { laid.add(placed.id) }
+  toppling = topple.topple(arranged.field, laid, arranged.starts)
   Show { drawing: drawn, layout: arranged, unreachable: plan.unreachable, cart: finished, toppling }
 }
 
-pub fn Show.fallen_count(self) -> Int { @toppling.falls.count(fall => fall is not none) }
-
 pub fn Show.is_flawless(self) -> Bool {
   @unreachable.is_empty()
-    and @fallen_count() == @cart.laid.size
-    and @layout.finales.all(
-      marks => judge(@toppling.falls, marks, @drawing.tolerance) is :together(_)
-    )
+    and @toppling.fallen_count == @cart.laid.size
+    and @layout.finales.all(marks => @verdict(marks) is :together(_))
+}
+
+pub fn Show.verdict(self, marks: [Id]) -> Verdict {
+  judge(marks.map(id => @toppling.falls.get(id)), @drawing.tolerance)
 }
 
 // The number is the time from the first mark's fall to the last one's.
 pub type Verdict = together(Int) | apart(Int) | incomplete
 
-pub fn judge(falls: [Fall?], marks: [Id], tolerance: Int) -> Verdict {
-  require marks.size > 0, marks.all(id => id < falls.size)
-  claim (result is :incomplete) == any id in marks { falls[id] is none }
+// Takes the falls of a finale's marks.
+pub fn judge(falls: [Fall?], tolerance: Int) -> Verdict {
+  require falls.size > 0
+  claim (result is :incomplete) == any fall in falls { fall is none }
   claim if result is :together(_) {
-    every a in marks, b in marks { fell_within(falls[a], falls[b], tolerance) }
+    every a in falls, b in falls { fell_within(a, b, tolerance) }
   }
 
   claim if result is :apart(_) {
-    any a in marks, b in marks { not fell_within(falls[a], falls[b], tolerance) }
+    any a in falls, b in falls { not fell_within(a, b, tolerance) }
   }
 
   var first = Int.max_value(), last = Int.min_value()
-  for at, id in marks {
-    invariant every done in marks[..at] { falls[done] is some(f) and first <= f.tick <= last }
+  for at, entry in falls {
+    invariant every done in falls[..at] { done is some(f) and first <= f.tick <= last }
     invariant if at == 0 {
       first == Int.max_value() and last == Int.min_value()
     } else {
-      marks[..at].any(mark => falls[mark]?.tick == first)
-        and marks[..at].any(mark => falls[mark]?.tick == last)
+      falls[..at].any(done => done?.tick == first) and falls[..at].any(done => done?.tick == last)
     }
 
-    fall = falls[id] else return :incomplete
+    fall = entry else return :incomplete
     (first, last) = (min(first, fall.tick), max(last, fall.tick))
   }
 

@@ -31,7 +31,7 @@ fn expect_no_crossing(drawn: Drawing, arranged: Layout, trips: [Trip]) {
   var position = drawn.depot, corners = List<Point>()
   for order in trips.flat_map(trip => trip) {
     match order {
-      :lay(id) => corners.extend(arranged.field.dominoes[id].outline())
+      :lay(id) => corners.extend(arranged.field.dominoes.at(id).outline())
       :drive(to) => {
         expect corners.all(corner => distance_to_line(corner, position, to) > 500.0)
         expect drawn.floor.has(to, margin: 500)
@@ -55,23 +55,23 @@ test "every domino is laid once or reported, and a whole layout all falls" (seed
   var accounted = shown.cart.laid.map(placed => placed.id)
   for run in shown.unreachable {
     for id in run.first..=run.last {
-      expect shown.layout.branch_of(id) == run.branch and shown.toppling.falls[id] is none
+      expect shown.layout.branch_of(id) == run.branch and shown.toppling.falls.get(id) is none
       accounted.push(id)
     }
   }
 
-  expect accounted.sorted() == List.filled_by(shown.layout.field.dominoes.size, id => u32(id))
+  expect accounted.sorted() == List.filled_by(shown.layout.field.dominoes.count(), id => u32(id))
   expect shown.cart.refills.sum(refill => refill.count) == shown.cart.laid.size
-  if shown.unreachable.is_empty() { expect shown.fallen_count() == accounted.size }
+  if shown.unreachable.is_empty() { expect shown.toppling.fallen_count == accounted.size }
 }
 
-fn falls_at(ticks: [Int?]) -> List<Fall?> {
-  ticks.map(fell => fell.map(tick => Fall { tick, heading: 0, striker: none }))
+fn falls_at(ticks: [Size?]) -> List<Fall?> {
+  ticks.map(fell => fell.map(tick => Fall { tick, is_backward: false }))
 }
 
 test "a finale is judged by its earliest and latest marks" {
   falls = falls_at([105, 100, 110, none])
-  expect judge(falls, [0, 1, 2], tolerance: 10) == :together(10)
-  expect judge(falls, [0, 1, 2], tolerance: 9) == :apart(10)
-  expect judge(falls, [0, 3], tolerance: 999) == :incomplete
+  expect judge(falls[..3], tolerance: 10) == :together(10)
+  expect judge(falls[..3], tolerance: 9) == :apart(10)
+  expect judge([falls[0], falls[3]], tolerance: 999) == :incomplete
 }

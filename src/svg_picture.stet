@@ -1,10 +1,11 @@
 // Draws a frame to scale, as an SVG picture.
 import markup
 import ./cells { cart_radius }
-import ./domino { Domino }
+import ./domino
 import ./frames { Frame, Look }
 import ./geometry { Point, mm }
 import ./show { Show }
+import ./topple
 
 pub fn draw(shown: Show, frame: Frame) -> Text {
   (width, depth) = (shown.drawing.floor.width, shown.drawing.floor.depth)
@@ -12,7 +13,7 @@ pub fn draw(shown: Show, frame: Frame) -> Text {
   var parts: List<Html> = [ring(shown.drawing.depot, 60 * mm, "#5c6b80")]
   for marks in shown.layout.finales {
     for id in marks {
-      parts.push(ring(shown.layout.field.dominoes[id].center, 45 * mm, "#ffd166"))
+      parts.push(ring(shown.layout.field.dominoes.center(id), 45 * mm, "#ffd166"))
     }
   }
 
@@ -43,9 +44,10 @@ table color(look: Look) -> Str {
 // Returns the path data of all the dominoes with one look.
 fn shapes(shown: Show, frame: Frame, look: Look) -> Text {
   var path = ""
-  for id, piece in shown.layout.field.dominoes {
+  for id in 0..shown.layout.field.dominoes.count() {
+    piece = shown.layout.field.dominoes.at(id)
     if frame.looks[id] != look { continue }
-    pose = Domino { ..piece, heading: shown.toppling.falls[id]?.heading else piece.heading }
+    pose = topple.pose(piece, shown.toppling.falls.get(u32(id))?.is_backward else false)
     [a, b, c, d] = pose.outline(ahead: overhang(look))
     path.add("M{a.x} {a.y}L{b.x} {b.y} {c.x} {c.y} {d.x} {d.y}Z")
   }

@@ -10,7 +10,8 @@ pub fn draw(shown: Show, frame: Frame, size: Int) -> Text {
   (columns, rows) = (floor.width.ceil_div(scale), floor.depth.ceil_div(2 * scale))
   var canvas = Canvas { scale, columns, cells: List.filled(columns * rows, u8(' ')) }
   for look in Look.all {
-    for id, piece in shown.layout.field.dominoes {
+    for id in 0..shown.layout.field.dominoes.count() {
+      piece = shown.layout.field.dominoes.at(id)
       if frame.looks[id] == look { canvas.put(piece.center, symbol(look, piece.heading)) }
     }
   }

@@ -1,135 +1,128 @@
 // Topples the dominoes that were laid. It knows nothing of paths: a domino strikes whatever stands
-// in its way. Each tick updates only the dominoes that are in motion.
+// in its way. Only the dominoes in motion take any work. Every fall is alike, so when one begins,
+// the strikes that it will make are put down for the ticks that they're due at.
+import bitset { BitSet }
 import ./domino { Domino }
-import ./field { Field, Id }
-import ./geometry { Heading }
-import ./tipping { Motion }
-
-// When a domino began to fall, and which way. One that was started by hand has no striker.
-pub data Fall { tick: Int, heading: Heading, striker: Id? }
+import ./dominoes { Dominoes, Id }
+import ./falls { Fall, Falls }
+import ./field { Field }
+import ./geometry { half_turn, turned }
+import ./tipping { ticks_to_cross, ticks_to_fall }
 
 pub data Toppling {
-  falls: List<Fall?>,  // by Id
-  ticks: Int,
-  most_in_motion: Int,
+  falls: Falls,
+  fallen_count: Int = 0,
+  last_strike: Int = 0,
+  most_in_motion: Int = 0,
 }
 
-// Its neighbors aren't looked at again until its top has traveled as far as `next_gap`.
-data Falling { id: Id, motion: Motion = Motion(), next_gap: Int = 0 }
+// Returns when the last domino lay flat.
+pub fn Toppling.ticks(self) -> Int {
+  if @fallen_count == 0 { 0 } else { @last_strike + ticks_to_fall }
+}
+
+// Returns the domino, facing the way that it falls.
+pub inline fn pose(piece: Domino, is_backward: Bool) -> Domino {
+  if is_backward { piece.facing(turned(piece.heading, half_turn)) } else { piece }
+}
 
 // Each domino that has fallen was laid, and was either started or struck.
-pub spec fn all_have_causes(
-  dominoes: [Domino],
-  is_laid: [Bool],
-  starts: [Id],
-  falls: [Fall?],
-) -> Bool {
-  falls.size == dominoes.size and is_laid.size == dominoes.size and every id, entry in falls {
-    if entry is some(fall) {
-      is_laid[id]
-        and if fall.striker is some(striker) {
-          striker < falls.size
-            and falls[striker] is some(earlier)
+pub spec fn all_have_causes(dominoes: Dominoes, laid: BitSet, starts: [Id], falls: Falls) -> Bool {
+  every id in 0..dominoes.count() {
+    if falls.get(u32(id)) is some(fall) {
+      laid.has(id)
+        and (fall.tick == 0 and starts.has(u32(id)) or any striker in 0..dominoes.count() {
+          falls.get(u32(striker)) is some(earlier)
             and earlier.tick < fall.tick
-            and dominoes[striker].facing(earlier.heading).gap_to(dominoes[id]) is not none
-        } else {
-          fall.tick == 0 and any start in starts { start == id }
-        }
+            and pose(dominoes.at(striker), earlier.is_backward).gap_to(dominoes.at(id)) is not none
+        })
     }
   }
 }
 
-spec fn all_fell_by(moving: [Falling], falls: [Fall?], tick: Int) -> Bool {
-  every falling in moving {
-    falling.id < falls.size and falls[falling.id] is some(fall) and fall.tick <= tick
-  }
-}
+data Strike { target: Id, is_backward: Bool }
 
-spec fn only_adds(before: [Fall?], after: [Fall?]) -> Bool {
-  before.size == after.size and every id, fall in before { fall is none or after[id] == fall }
-}
+// A strike that's due after a delay.
+data Contact { delay: Int, strike: Strike }
 
-pub fn topple(field: Field, is_laid: [Bool], starts: [Id]) -> Toppling {
-  require is_laid.size == field.dominoes.size
-  claim all_have_causes(field.dominoes, is_laid, starts, result.falls)
+// The calendar has a list for each tick, and wraps around after longer than a fall takes.
+const calendar_size = 128
 
-  var falls = List<Fall?>.filled(is_laid.size, none), moving = List<Falling>()
-  for id in starts {
-    invariant every entry in falls { entry?.striker is none }
+pub simd fn topple(field: Field, laid: BitSet, starts: [Id]) -> Toppling {
+  tested claim all_have_causes(field.dominoes, laid, starts, result.falls)
 
-    if not is_laid[id] { continue }
-    falls[id] = Fall { tick: 0, heading: field.dominoes[id].heading, striker: none }
-    moving.push(Falling { id })
-  }
+  var toppling = Toppling { falls: Falls(field.dominoes.count()) }
+  var calendar = List.filled(calendar_size, List<Strike>()), fell_at = [0; calendar_size]
+  var due = List<Strike>(), contacts = List<Contact>(), tick = 0, in_motion = 0
+  calendar[0] = starts.map(target => Strike { target, is_backward: false })
+  while tick == 0 or in_motion > 0 {
+    // The strikes are in the order that their strikers fell, and the first on a target counts.
+    swap(edit due, edit calendar[tick % calendar_size])
+    var fell = 0
+    for strike in due {
+      if toppling.falls.has(strike.target) or not laid.has(strike.target) { continue }
+      toppling.falls.set(strike.target, Fall { tick, is_backward: strike.is_backward })
+      fell += 1
 
-  var tick = 0, most_in_motion = 0, near = List<Id>()
-  while not moving.is_empty() {
-    invariant all_fell_by(moving, falls, tick)
+      is_found = not strike.is_backward
+        and field.in_single_file.has(strike.target)
+        and find_contacts_ahead(field.dominoes, strike.target, edit contacts)
+      if not is_found { find_contacts(field, toppling.falls, strike, edit contacts) }
+      for contact in contacts {
+        calendar[(tick + contact.delay) % calendar_size].push(contact.strike)
+      }
+    }
 
+    due.clear()
+    fell_at[tick % calendar_size] = fell
+    in_motion += fell - fell_at[(tick + calendar_size - ticks_to_fall) % calendar_size]
+    toppling.most_in_motion = max(toppling.most_in_motion, in_motion)
+    toppling.fallen_count += fell
+    if fell > 0 { toppling.last_strike = tick }
     tick += 1
-    moving_count = moving.size
-    most_in_motion = max(most_in_motion, moving_count)
-    for at in 0..moving_count {
-      invariant all_fell_by(moving, falls, tick)
-      invariant moving_count <= moving.size and all_fell_by(moving[..moving_count], falls, tick - 1)
-
-      moving[at].motion.tick()
-      falling = moving[at]
-      if falling.motion.reach() < falling.next_gap { continue }
-
-      near.clear()
-      field.each_near(field.dominoes[falling.id].center, domino.strike_range, id => near.push(id))
-      next_gap = strike(
-        field.dominoes,
-        is_laid,
-        falling,
-        near,
-        tick,
-        edit falls,
-        edit moving,
-        proof_only(starts),
-      )
-      moving[at].next_gap = next_gap
-    }
-
-    moving.retain(falling => not falling.motion.is_flat())
   }
 
-  Toppling { falls, ticks: tick, most_in_motion }
+  toppling
 }
 
-// Sets off each standing neighbor that the striker has reached, and returns the gap to the next.
-fn strike(
-  dominoes: [Domino],
-  is_laid: [Bool],
-  striker: Falling,
-  neighbors: [Id],
-  tick: Int,
-  edit falls: List<Fall?>,
-  edit moving: List<Falling>,
-  starts: ProofOnly<[Id]>,
-) -> Int {
-  proved require all_have_causes(dominoes, is_laid, starts, falls)
-  proved require all_fell_by([striker], falls, tick - 1) and all_fell_by(moving, falls, tick)
-  claim all_have_causes(dominoes, is_laid, starts, falls) and all_fell_by(moving, falls, tick)
-  claim only_adds(old falls, falls) and moving.starts_with(old moving)
-
-  fall = falls[striker.id] else panic("a domino in motion has a fall")
-  pose = dominoes[striker.id].facing(fall.heading)
-  var next_gap = Int.max_value()
-  for id in neighbors {
-    invariant only_adds(old falls, falls) and moving.starts_with(old moving)
-
-    if not is_laid[id] or falls[id] is not none { continue }
-    gap = pose.gap_to(dominoes[id]) else continue
-    if gap > striker.motion.reach() {
-      next_gap = min(next_gap, gap)
-      continue
+// Lists the strikes of a domino in single file that falls forward. Returns false if their order
+// isn't settled by their delays.
+inline fn find_contacts_ahead(
+  dominoes: Dominoes,
+  striker: Id,
+  edit contacts: List<Contact>,
+) -> Bool {
+  piece = dominoes.at(striker)
+  contacts.clear()
+  var latest = 0
+  for id in Int(striker) + 1..dominoes.count() {
+    other = dominoes.at(id)
+    if other.center.squared_distance(piece.center) >= domino.strike_range * domino.strike_range {
+      break
     }
 
-    falls[id] = Fall { tick, heading: dominoes[id].fall_heading(pose.heading), striker: striker.id }
-    moving.push(Falling { id })
+    contact = contact_of(piece, u32(id), other) else continue
+    if replace(edit latest, contact.delay) >= contact.delay { return false }
+    contacts.push(contact)
   }
 
-  next_gap
+  true
+}
+
+// Lists the strikes of any domino, in the order of their targets' ranks.
+simd fn find_contacts(field: Field, falls: Falls, striker: Strike, edit contacts: List<Contact>) {
+  piece = pose(field.dominoes.at(striker.target), striker.is_backward)
+  contacts.clear()
+  field.each_near(piece.center, domino.strike_range, id => {
+    if falls.has(id) { return }
+    if contact_of(piece, id, field.dominoes.at(id)) is some(contact) { contacts.push(contact) }
+  })
+
+  contacts.sort_by(contact => field.rank(contact.strike.target))
+}
+
+inline fn contact_of(falling: Domino, target: Id, other: Domino) -> Contact? {
+  gap = try falling.gap_to(other)
+  is_backward = other.falls_backward(falling.heading)
+  Contact { delay: ticks_to_cross(gap), strike: Strike { target, is_backward } }
 }

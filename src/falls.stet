@@ -1,0 +1,43 @@
+// When each domino began to fall, and which way.
+import ./dominoes { Id }
+
+pub data Fall { tick: Size, is_backward: Bool }
+
+// A fall is stored as a code, which has 4 bytes unless the toppling has gone on for weeks.
+pub type Falls { codes: List<u32>, long_codes: Map<Id, Int> = Map() }
+
+const not_fallen = 0
+const too_long = u32.max_value()
+
+pub fn Falls.new(count: Size) -> Falls { Falls { codes: List.filled(count, u32(not_fallen)) } }
+
+pub inline fn Falls.has(self, id: Id) -> Bool { @codes[id] != not_fallen }
+
+pub inline fn Falls.get(self, id: Id) -> Fall? {
+  short = @codes[id]
+  if short == not_fallen { return none }
+  code = if short < too_long { Int(short) } else { @long_codes.get(id) else panic("it was kept") }
+  Fall { tick: (code - 1) >> 1, is_backward: (code - 1) & 1 == 1 }
+}
+
+pub inline fn Falls.set(edit self, id: Id, fall: Fall) {
+  code = 1 + 2 * fall.tick + Int(fall.is_backward)
+  if code < too_long { @codes[id] = u32(code) } else { @set_long(id, code) }
+}
+
+fn Falls.set_long(edit self, id: Id, code: Int) {
+  @codes[id] = too_long
+  @long_codes[id] = code
+}
+
+test "a fall is kept exactly, however late it is" {
+  fall = Fall {
+    tick: each(0, 5, (1 << 31) - 2, (1 << 31) - 1, 1 << 40),
+    is_backward: each(false, true),
+  }
+
+  var falls = Falls(2)
+  falls.set(1, fall)
+  expect falls.get(1) == fall and falls.has(1)
+  expect falls.get(0) is none and not falls.has(0)
+}
