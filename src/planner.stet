@@ -11,6 +11,7 @@ import ./field { Field }
 import ./geometry { Floor, Point }
 import ./grid { Grid }
 import ./layout { Layout, Run }
+import ./pending { Nearest, Pending }
 import ./route { Scout }
 
 pub data Plan { trips: List<Trip>, unreachable: List<Run> }
@@ -26,7 +27,10 @@ pub fn plan(arranged: Layout, floor: Floor, depot: Point, capacity: Capacity) ->
     if stands_for(dominoes.at(id)).any(stand => room.has(stand)) { standing.add(id) }
   }
 
+  (pending, unreachable) = sort_out(arranged.runs, standing)
   var planner = Planner {
+    pending: Pending(floor, dominoes, pending),
+    unreachable,
     field: arranged.field,
     capacity,
     grid: Grid(floor, dominoes, standing),
@@ -34,10 +38,9 @@ pub fn plan(arranged: Layout, floor: Floor, depot: Point, capacity: Capacity) ->
     scout: Scout(depot),
   }
 
-  planner.sort_out(arranged.runs, standing)
   if not planner.grid.is_open(depot) { fail mistake("the depot is too close to a path") }
 
-  while not planner.pending.is_empty() {
+  while not planner.pending.runs.is_empty() {
     if not planner.gather_from_an_end() and not planner.break_in() { planner.give_up_shortest() }
   }
 
@@ -51,8 +54,8 @@ type Planner {
   field: read Field,
   capacity: Capacity,
   grid: Grid,
-  pending: List<Run> = [],  // what's still standing
-  trail: List<Point>,       // a clear way from the depot to the latest stand
+  pending: Pending,    // what's still standing
+  trail: List<Point>,  // a clear way from the depot to the latest stand
   scout: Scout,
   carried: Int = 0,
   orders: List<Order> = [],  // the present trip, last order first
@@ -60,30 +63,27 @@ type Planner {
   unreachable: List<Run> = [],
 }
 
-fn Planner.sort_out(edit self, runs: [Run], standing: BitSet) {
+// Returns the parts of the runs that are standing, and the parts that aren't.
+fn sort_out(runs: [Run], standing: BitSet) -> (List<Run>, List<Run>) {
+  var within = List<Run>(), beyond = List<Run>()
   for run in runs {
     var first = run.first
     for id in run.first..=run.last {
       if id < run.last and standing.has(id + 1) == standing.has(id) { continue }
 
-      edit kind = if standing.has(id) { @pending } else { @unreachable }
+      edit kind = if standing.has(id) { within } else { beyond }
       kind.push(Run { branch: run.branch, first, last: id })
       first = id + 1
     }
   }
+
+  (within, beyond)
 }
 
 // Works along a run from the nearest end that the cart can get to.
 fn Planner.gather_from_an_end(edit self) -> Bool {
-  var ends = List<(Int, Int, Id)>()
-  for at, run in @pending {
-    for id in [run.first, run.last] {
-      ends.push((@position().squared_distance(@field.dominoes.center(id)), at, id))
-    }
-  }
-
-  var nearest = Heap.of(ends, (a, b) => a < b)
-  while nearest.pop((a, b) => a < b) is some((_, at, id)) {
+  var nearest = Nearest(@position())
+  while nearest.next(@pending) is some((at, id)) {
     if @gather(at, id) { return true }
   }
 
@@ -92,7 +92,7 @@ fn Planner.gather_from_an_end(edit self) -> Bool {
 
 // Starts in the middle of a run, as it must when the run curls around both of its own ends.
 fn Planner.break_in(edit self) -> Bool {
-  for at, run in copy @pending {
+  for at, run in copy @pending.runs {
     for id in run.first + 1..run.last {
       if @gather(at, id) { return true }
     }
@@ -103,24 +103,30 @@ fn Planner.break_in(edit self) -> Bool {
 
 // All that's left is in its own way, so no order lays all of it.
 fn Planner.give_up_shortest(edit self) {
-  shortest = @pending.find_min_by(run => run.count()) else panic("something is still standing")
-  run = @pending.swap_remove(shortest)
+  shortest = @pending.runs.find_min_by(run => run.count()) else panic("something is still standing")
+  run = @pending.swap_remove(@field.dominoes, shortest)
   for id in run.first..=run.last { @remove(id) }
   @unreachable.push(run)
 }
 
 // Picks up as many in a row as it can from a pending run, and returns false if that's none.
 fn Planner.gather(edit self, at: Int, from: Id) -> Bool {
-  run = @pending[at]
+  run = @pending.runs[at]
   step = if from == run.last { -1 } else { 1 }
   var next = Int(from)
   while run.first <= next <= run.last and @pick_up(u32(next)) { next += step }
   if next == from { return false }
 
   to = u32(next - step)
-  @pending.swap_remove(at)
-  if run.first < min(from, to) { @pending.push(Run { ..run, last: min(from, to) - 1 }) }
-  if max(from, to) < run.last { @pending.push(Run { ..run, first: max(from, to) + 1 }) }
+  @pending.swap_remove(@field.dominoes, at)
+  if run.first < min(from, to) {
+    @pending.push(@field.dominoes, Run { ..run, last: min(from, to) - 1 })
+  }
+
+  if max(from, to) < run.last {
+    @pending.push(@field.dominoes, Run { ..run, first: max(from, to) + 1 })
+  }
+
   true
 }
 
