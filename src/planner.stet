@@ -13,6 +13,7 @@ import ./grid { Grid }
 import ./layout { Layout, Run }
 import ./pending { Nearest, Pending }
 import ./route { Scout }
+import ./trail { Trail }
 
 pub data Plan { trips: List<Trip>, unreachable: List<Run> }
 
@@ -31,10 +32,11 @@ pub fn plan(arranged: Layout, floor: Floor, depot: Point, capacity: Capacity) ->
   var planner = Planner {
     pending: Pending(floor, dominoes, pending),
     unreachable,
+    standing,
     field: arranged.field,
     capacity,
     grid: Grid(floor, dominoes, standing),
-    trail: [depot],
+    trail: Trail(depot),
     scout: Scout(depot),
   }
 
@@ -54,8 +56,9 @@ type Planner {
   field: read Field,
   capacity: Capacity,
   grid: Grid,
-  pending: Pending,    // what's still standing
-  trail: List<Point>,  // a clear way from the depot to the latest stand
+  pending: Pending,  // what's still standing
+  standing: BitSet,
+  trail: Trail,  // a clear way from the depot to the latest stand
   scout: Scout,
   carried: Int = 0,
   orders: List<Order> = [],  // the present trip, last order first
@@ -132,10 +135,10 @@ fn Planner.gather(edit self, at: Int, from: Id) -> Bool {
 
 fn Planner.pick_up(edit self, id: Id) -> Bool {
   var way = @way_to(id) else return false
-  @trail.extend(way[1..])
+  for corner in way[1..] { @trail.push(corner) }
   if @carried == 0 {
-    @trail = route.shorten(edit @grid, @trail)
-    way = @trail
+    _ = @trail.shorten(edit @grid, @field, @standing)
+    way = @trail.points
   }
 
   @follow(way)
@@ -157,7 +160,7 @@ fn Planner.way_to(edit self, id: Id) -> List<Point>? {
   none
 }
 
-fn Planner.position(self) -> Point { @trail[@trail.size - 1] }
+fn Planner.position(self) -> Point { @trail.end() }
 
 // In reverse, the cart drives to each corner that it leaves here.
 fn Planner.follow(edit self, way: [Point]) {
@@ -165,8 +168,8 @@ fn Planner.follow(edit self, way: [Point]) {
 }
 
 fn Planner.end_trip(edit self) {
-  @trail = route.shorten(edit @grid, @trail)
-  @follow(@trail.reversed())
+  _ = @trail.shorten(edit @grid, @field, @standing)
+  @follow(@trail.points.reversed())
   @trips.push(@orders.reversed())
   @orders.clear()
   @carried = 0
@@ -174,5 +177,7 @@ fn Planner.end_trip(edit self) {
 
 fn Planner.remove(edit self, id: Id) {
   @grid.unblock(@field.dominoes.center(id))
+  @standing.remove(id)
+  @trail.forget(id, id)
   @scout = Scout(@position())
 }

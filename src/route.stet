@@ -35,7 +35,7 @@ pub fn shorten(edit grid: Grid, way: [Point]) -> List<Point> {
   var kept: List<Point> = [way[0]], at = 0
   while at < way.size - 1 {
     var leap = way.size - 1 - at
-    while leap > 1 and not grid.is_clear(way[at], way[at + leap]) { leap = leap * 2 / 3 }
+    while leap > 1 and not grid.is_clear(way[at], way[at + leap]) { leap = shorter_leap(leap) }
     at += leap
     kept.push(way[at])
   }
@@ -43,6 +43,8 @@ pub fn shorten(edit grid: Grid, way: [Point]) -> List<Point> {
   // Only some leaps were tried, so a shorter list may show more corners to cut.
   if kept.size < way.size { shorten(edit grid, kept) } else { kept }
 }
+
+pub inline fn shorter_leap(leap: Int) -> Int { leap * 2 / 3 }
 
 // A best-first search whose nodes are whole strips of open cells, so that empty floor costs a step
 // for each row, however wide it is.

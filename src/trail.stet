@@ -1,0 +1,118 @@
+// A clear way from the depot to the cart, which grows as the cart goes and is shortened for each
+// trip. Deep in a spiral it has hundreds of corners, and few of them change from trip to trip. So
+// each corner keeps the shade of the dominoes that it goes around, and what's in that isn't tried.
+import bitset { BitSet }
+import ./dominoes { Id }
+import ./field { Field }
+import ./geometry { Point, mm }
+import ./grid { Grid }
+import ./route { shorter_leap }
+import ./shade { Shade, turn }
+
+pub type Trail {
+  pub readonly points: List<Point>,
+  views: List<View> = [],  // for the points that were there after the last shortening
+  unchanged: Int = 0,      // how many points the last pass left where they were
+}
+
+// The points from the one after next up to `shaded_until` are known to be in the shade.
+data View { has_looked: Bool = false, shade: Shade? = none, shaded_until: Int = 0 }
+
+// A corner with fewer than this many after it isn't worth finding a shade for.
+const few_corners = 6
+
+// This limits the work of a pass, however long the trail is.
+const max_shaded_at_once = 64
+
+// How far inside a corner to look for the dominoes that it goes around.
+const look_aside = 100 * mm
+
+pub fn Trail.new(depot: Point) -> Trail { Trail { points: [depot] } }
+
+pub inline fn Trail.end(self) -> Point { @points[@points.size - 1] }
+
+pub inline fn Trail.push(edit self, point: Point) { @points.push(point) }
+
+// Has to be told of all dominoes that were taken out, before the next shortening.
+pub fn Trail.forget(edit self, first: Id, last: Id) {
+  for edit view in @views {
+    if view.shade is some(shade) and shade.needs_any_of(first, last) { view = View {} }
+  }
+}
+
+// Leaves the corners that `route.shorten` would, and returns how many come before the first change.
+pub fn Trail.shorten(edit self, edit grid: Grid, field: Field, standing: BitSet) -> Int {
+  var unchanged = @views.size
+  loop {
+    size = @points.size
+    @cut_corners(edit grid, field, standing)
+    unchanged = min(unchanged, @unchanged)
+    if @points.size == size { break }
+  }
+
+  @views.grow_to(@points.size, View {})
+  unchanged
+}
+
+// Makes one pass, and moves the corners that it keeps down over the others.
+fn Trail.cut_corners(edit self, edit grid: Grid, field: Field, standing: BitSet) {
+  var at = 0, kept = 0, kept_views = 0, unchanged = @points.size
+  loop {
+    leap = @longest_leap(at, edit grid, field, standing)
+    if at != kept {
+      @points[kept] = @points[at]
+      if at < @views.size { @views[kept] = @views[at] }
+    }
+
+    kept += 1
+    if at < @views.size { kept_views = kept }
+    if leap == 0 { break }
+    if leap > 1 { unchanged = min(unchanged, kept) }
+    at += leap
+  }
+
+  @points.truncate(kept)
+  @views.truncate(kept_views)
+  @unchanged = unchanged
+}
+
+// Returns how many points ahead the next corner to keep is.
+inline fn Trail.longest_leap(
+  edit self,
+  at: Int,
+  edit grid: Grid,
+  field: Field,
+  standing: BitSet,
+) -> Int {
+  from = @points[at]
+  var leap = @points.size - 1 - at
+  if at + few_corners < @views.size and not @views[at].has_looked {
+    @views[at] = View { has_looked: true, shade: shade_at(@points[at..], field, standing) }
+  }
+
+  if edit @views.get(at) is some(view) and view.shade is some(shade) {
+    var until = max(min(view.shaded_until, @unchanged), at + 2)
+    limit = min(@views.size, until + max_shaded_at_once)
+    while until < limit and shade.has(@points[until]) { until += 1 }
+    view.shaded_until = until
+
+    while leap > 1 and at + leap >= until {
+      if not shade.has(@points[at + leap]) and grid.is_clear(from, @points[at + leap]) {
+        return leap
+      }
+
+      leap = shorter_leap(leap)
+    }
+
+    return min(leap, 1)
+  }
+
+  while leap > 1 and not grid.is_clear(from, @points[at + leap]) { leap = shorter_leap(leap) }
+  leap
+}
+
+// Looks for a shade on the side of a way's first corner that the way goes on to turn to.
+fn shade_at(way: [Point], field: Field, standing: BitSet) -> Shade? {
+  aside = if turn(way[0], way[1], way[2]) > 0 { look_aside } else { -look_aside }
+  Shade.find(field, standing, eye: way[0], spot: way[0].moved(way[0].heading_to(way[1]), 0, aside))
+}

@@ -1,0 +1,45 @@
+import ./drawing
+import ./layout
+import ./route { Scout }
+
+// Returns a drawing of a spiral whose middle is at 1300,1300.
+fn spiral(gap: Int) -> Text {
+  var text = "floor 2600 2600\ndepot 100,100\nstart spiral", angle = 0.0
+  while angle < 25.0 {
+    radius = 220.0 + F64(gap) * angle / 6.28
+    x = 1300 + (radius * angle.cos()).to_int_clamped()
+    text.add(" {x},{1300 + (radius * angle.sin()).to_int_clamped()}")
+    angle += 150.0 / radius
+  }
+
+  text
+}
+
+test "a trail into a spiral is shortened as a plain way is, while the spiral is taken out" {
+  set_time_limit(120s)
+  drawn = drawing.parse(spiral(gap: each(185, 200, 230)))
+  field = layout.arrange(drawn).field
+  var standing = BitSet.new().complement(field.dominoes.count())
+  var grid = Grid(drawn.floor, field.dominoes, standing), scout = Scout(drawn.depot)
+  var way =
+    scout.find(edit grid, Point(13_000, 13_000)) else panic("the cart fits between the turns")
+  var trail = Trail(drawn.depot), shaded = 0
+  for corner in way[1..] { trail.push(corner) }
+
+  for id in 0..u32(field.dominoes.count()) {
+    piece = field.dominoes.at(id)
+    grid.unblock(piece.center)
+    standing.remove(id)
+    trail.forget(id, id)
+    way.push(piece.center.moved(piece.heading, 0, 900))
+    trail.push(way[way.size - 1])
+    if id % 25 > 1 { continue }
+
+    way = route.shorten(edit grid, way)
+    _ = trail.shorten(edit grid, field, standing)
+    expect trail.points == way
+    shaded += trail.views.count(view => view.shade is not none)
+  }
+
+  expect shaded > 100
+}
