@@ -1,8 +1,8 @@
 // A bit for each cell of the floor, packed into square tiles. Only tiles with something in them are
 // stored, and a line is tested against several rows of a tile at once.
 import hint
-import ./cells { Line, cell_size, half_widths, stamp_radius }
-import ./geometry { Floor }
+import ./cells { Line, cell_of, cell_size, half_widths, stamp_radius }
+import ./geometry { Floor, Point }
 
 pub const tile_bits = 5
 pub const tile_side = 1 << tile_bits
@@ -147,6 +147,36 @@ const stamp_rows: List<u32> = List.filled_by(2 * stamp_middle + 1, row => {
   half_width = half_widths.get((row - stamp_middle).abs()) else return 0
   u32(((1 << (2 * half_width + 1)) - 1) << (stamp_radius - half_width))
 })
+
+// Returns true if two points are close together, and no cell of the box between them is set. That's
+// a quick way to see that most short lines are clear.
+pub inline fn Bitmap.is_blank_near(self, a: Point, b: Point) -> Bool {
+  (left, right) = (cell_of(min(a.x, b.x)), cell_of(max(a.x, b.x)))
+  (top, bottom) = (cell_of(min(a.y, b.y)), cell_of(max(a.y, b.y)))
+  if bottom - top >= 8 or right - left >= 8 { return false }
+
+  columns = ((u64(2) << (right - left)) - 1) << (left & (tile_side - 1))
+  (first, last) = (place_of(left, top), place_of(right, bottom))
+  if first == last { return @is_blank_in(first, top, bottom, u32.wrap(columns)) }
+  for y in first.y..=last.y {
+    (from, to) = (max(top, y * tile_side), min(bottom, y * tile_side + tile_side - 1))
+    if not @is_blank_in(Place { x: first.x, y }, from, to, u32.wrap(columns)) { return false }
+    if not @is_blank_in(Place { x: last.x, y }, from, to, u32(columns >> tile_side)) {
+      return false
+    }
+  }
+
+  true
+}
+
+// Looks at some columns in up to 8 rows of a tile.
+inline fn Bitmap.is_blank_in(self, place: Place, top: Int, bottom: Int, columns: u32) -> Bool {
+  (first, last) = (top & (tile_side - 1), bottom & (tile_side - 1))
+  words = @tiles[@number(place)]
+  var hits: u32 = 0
+  for row in first..=last { hits |= words[row] }
+  hits & columns == 0
+}
 
 // Returns the place of a set cell under the line. It looks from one of the line's rows to another,
 // which may be above it, and the place is in the first row of tiles that has one.

@@ -1,6 +1,5 @@
 import random
-import ./cells { cell_of }
-import ./geometry { Point, max_side }
+import ./geometry { max_side }
 import ./plain/geometry as plain_geometry
 import ./plain/grid as plain_grid
 import ./plain/route as plain_route
@@ -8,7 +7,9 @@ import ./plain/route as plain_route
 fn plain_point(point: Point) -> plain_geometry.Point { plain_geometry.Point(point.x, point.y) }
 
 fn Bitmap.is_clear(self, a: Point, b: Point) -> Bool {
-  @find_under(Line(a, b), cell_of(a.y), cell_of(b.y)) is none
+  is_clear = @find_under(Line(a, b), cell_of(a.y), cell_of(b.y)) is none
+  expect is_clear or not @is_blank_near(a, b)
+  is_clear
 }
 
 test "a line is clear just when it is in the plain grid" (seed: u64) {

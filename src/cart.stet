@@ -1,11 +1,13 @@
 // The simulated cart. It's round, turns on the spot, and sets dominoes down from a boom that swings
-// to either side above their tops. It keeps its own grid of what it has laid, and doesn't trust the
-// plan: an order that would have it touch a domino is a panic.
-import ./bitmap { Bitmap }
-import ./cells { Line, Room, are_apart, cell_of }
-import ./domino { Domino }
+// to either side above their tops. It doesn't trust the plan: an order that would have it touch a
+// wall or a domino is a panic.
+import bitset { BitSet }
+import parallel
+import ./cells { Room }
 import ./dominoes { Dominoes, Id }
 import ./geometry { Floor, Heading, Point, mm, turn_between }
+import ./inspection
+import ./itinerary { Corner, Itinerary, Stretch, Trip, stand_for }
 
 pub const ms_per_tick = 10
 const roll_per_tick = 5 * mm
@@ -13,120 +15,241 @@ const turn_per_tick = 60
 const ticks_to_feed = 20  // from the hopper to the end of the boom
 const ticks_to_lower = 5
 const ticks_to_load = 2
-const boom_length = 90 * mm
 
-pub type Order = drive(Point) | lay(Id)
-
-// A trip begins and ends at the depot.
-pub type Trip = List<Order>
-
-// Returns the two places, to its left and right, from which a domino can be laid.
-pub fn stands_for(piece: Domino) -> [Point; 2] {
-  [
-    piece.center.moved(piece.heading, 0, -boom_length),
-    piece.center.moved(piece.heading, 0, boom_length),
-  ]
+// What the cart did, in order.
+pub data Logbook {
+  refills: List<Refill> = [],
+  laid: List<Laid> = [],
+  taken: Int = 0,  // from the supply
+  rolled: Int = 0,
+  clock: Int = 0,
 }
 
-pub data Refill { tick: Int, count: Int }
-pub data Placement { id: Id, center: Point, stand: Point, tick: Int }
+pub data Refill { tick: Int, count: Int, first: Id? }
 
-pub type Cart {
-  room: Room,
-  blocked: Bitmap,
-  position: Point,
-  heading: Heading = 0,
-  hopper: Int = 0,
-  feed_ticks: Int = 0,  // how far the next domino has come along the boom
-  pub readonly clock: Int = 0,
-  pub readonly rolled: Int = 0,
-  pub readonly taken: Int = 0,  // from the supply
-  pub readonly refills: List<Refill> = [],
-  pub readonly laid: List<Placement> = [],
-}
-  // Wherever it rolls, its body is clear of every domino that it has laid.
-  tested claim every placed in @laid { are_apart(@position, placed.center) }
+// The tick and the heading are the cart's as it laid the stretch's first domino.
+pub data Laid { stretch: Stretch, tick: Int, heading: Heading }
 
-  // Each domino that left the supply did so at a refill stop, and is in the hopper or on the floor.
-  claim @taken == @refills.sum(refill => refill.count)
-  claim @taken == @hopper + @laid.size
+pub data Placement { center: Point, stand: Point, tick: Int }
 
-// Returns the cart as it is after the last trip.
-pub fn run(floor: Floor, depot: Point, capacity: Int, dominoes: Dominoes, trips: [Trip]) -> Cart {
-  claim result.laid.size == result.taken
-  claim result.laid.size == trips.sum(trip => count_lays(trip))
+pub fn Logbook.laid_count(self) -> Int { @laid.sum(laid => Int(laid.stretch.count())) }
 
-  var cart = Cart { room: Room(floor), blocked: Bitmap(floor), position: depot }
-  for trips_done, trip in trips {
-    invariant cart.hopper == 0
-      and cart.laid.size == trips[..trips_done].sum(done => count_lays(done))
-
-    count = count_lays(trip)
-    if count > capacity { panic("a trip needs more than the hopper holds") }
-    cart.refill(count)
-    for at, order in trip {
-      invariant cart.hopper == count - count_lays(trip[..at])
-
-      match order {
-        :drive(to) => cart.drive(to)
-        :lay(id) => cart.lay(id, dominoes.at(id))
-      }
+// Returns the first `count` dominoes that were laid.
+pub fn Logbook.laid_ids(self, count: Int) -> BitSet {
+  var ids = BitSet.new(), left = count
+  for laid in @laid {
+    if left == 0 { break }
+    (first, part) = (Int(laid.stretch.first), min(left, laid.stretch.count()))
+    _ = if laid.stretch.step() > 0 {
+      ids.add_range(first, first + part)
+    } else {
+      ids.add_range(first + 1 - part, first + 1)
     }
 
-    if cart.position != depot { panic("a trip doesn't end at the depot") }
+    left -= part
   }
 
-  cart
+  ids
 }
 
-fn count_lays(orders: [Order]) -> Size { orders.count(order => order is :lay(_)) }
+pub fn run(floor: Floor, capacity: Int, dominoes: Dominoes, plan: Itinerary) -> Logbook {
+  // Each domino that left the supply did so at a refill stop, and is on the floor.
+  tested claim result.taken == result.refills.sum(refill => refill.count)
+  tested claim result.taken == result.laid_count()
+  tested claim result.taken == plan.trips.sum(trip => trip.count())
+
+  if plan.trips.any(trip => trip.count() > capacity) {
+    panic("a trip needs more than the hopper holds")
+  }
+
+  yard = Yard {
+    room: Room(floor),
+    dominoes,
+    corners: plan.corners,
+    ways: measure_ways(Room(floor), plan.corners),
+  }
+
+  // All that one trip leaves for the next is the cart's heading, which its way home nearly always
+  // settles. So they're driven side by side, and one that began the wrong way is driven again.
+  guess = parallel.filled_by(plan.trips.size, at => {
+    heading = if at == 0 { 0 } else { yard.ways[plan.trips[at - 1].way_home].home.last_heading }
+    (heading, yard.drive_trip(plan.trips[at], heading))
+  })
+
+  var book = Logbook {}, heading: Heading = 0
+  for at, (assumed, driven) in take guess {
+    (cart, laid) = if assumed == heading {
+      driven
+    } else {
+      yard.drive_trip(plan.trips[at], heading)
+    }
+
+    count = plan.trips[at].count()
+    book.refills.push(Refill { tick: book.clock, count, first: laid.first()?.stretch.first })
+    for entry in laid {
+      book.laid.push(Laid { ..entry, tick: book.clock + entry.tick })
+    }
+
+    book.taken += count
+    book.rolled += cart.rolled
+    book.clock += cart.clock
+    heading = cart.heading
+  }
+
+  if not inspection.is_safe(floor, dominoes, plan) { panic("the cart would hit a domino") }
+  book
+}
+
+// Returns the laying of the domino that brought the number laid to `count`.
+pub fn Logbook.placement(self, floor: Floor, dominoes: Dominoes, count: Int) -> Placement? {
+  var left = count
+  for laid in @laid {
+    if left == 0 { break }
+    if left <= laid.stretch.count() { return laid.replay(Room(floor), dominoes, left) }
+    left -= laid.stretch.count()
+  }
+
+  none
+}
+
+fn Laid.replay(self, room: Room, dominoes: Dominoes, count: Int) -> Placement {
+  last = u32(@stretch.first + (count - 1) * @stretch.step())
+  position = stand_for(dominoes.at(@stretch.first), @stretch.side)
+  var cart = Cart { position, heading: @heading, hopper: count - 1, clock: @tick }
+  cart.lay_rest(room, dominoes, Stretch { ..@stretch, last })
+  Placement { center: dominoes.center(last), stand: cart.position, tick: cart.clock }
+}
+
+// What every trip needs to know.
+data Yard { room: Room, dominoes: read Dominoes, corners: [Corner], ways: List<Way> }
+
+// Returns the cart at the end of a trip that begins at tick 0, and what it laid.
+fn Yard.drive_trip(self, trip: Trip, heading: Heading) -> (Cart, List<Laid>) {
+  // Nothing is fed while the hopper is open.
+  count = trip.count()
+  var cart = Cart {
+    position: @corners[trip.way_out].point,
+    heading,
+    hopper: count,
+    clock: count * ticks_to_load,
+  }
+
+  var laid = List<Laid>()
+  cart.follow(@ways[trip.way_out].out)
+  for order in trip.orders {
+    match order {
+      :drive(to) => cart.drive(@room, to)
+      :lay(stretch) => {
+        cart.lay(@room, @dominoes, stretch.first, stretch)
+        laid.push(Laid { stretch, tick: cart.clock, heading: cart.heading })
+        cart.lay_rest(@room, @dominoes, stretch)
+      }
+    }
+  }
+
+  if cart.position != @corners[trip.way_home].point { panic("a trip doesn't end at the depot") }
+  cart.follow(@ways[trip.way_home].home)
+  (cart, laid)
+}
+
+data Cart {
+  position: Point,
+  heading: Heading,
+  hopper: Int,
+  feed_ticks: Int = 0,  // how far the next domino has come along the boom
+  clock: Int,
+  rolled: Int = 0,
+}
 
 // The wheels and the dispenser share this clock, so the next domino is fed while the cart moves.
-fn Cart.tick(edit self, ticks: Int) {
+inline fn Cart.tick(edit self, ticks: Int) {
   @clock += ticks
   if @hopper > 0 { @feed_ticks = min(@feed_ticks + ticks, ticks_to_feed) }
 }
 
-fn Cart.refill(edit self, count: Size) {
-  @refills.push(Refill { tick: @clock, count })
-  @taken += count
-  @hopper += count
-  @clock += count * ticks_to_load  // Nothing is fed while the hopper is open.
+inline fn Cart.follow(edit self, drive: Drive) {
+  if drive.length == 0 { return }
+  @tick(ticks_to_turn(@heading, drive.first_heading) + drive.ticks)
+  @heading = drive.last_heading
+  @rolled += drive.length
 }
 
-fn Cart.turn_to(edit self, heading: Heading) {
-  @tick(turn_between(@heading, heading).abs().ceil_div(turn_per_tick))
-  @heading = heading
-}
-
-fn Cart.drive(edit self, to: Point) {
-  from = @position
-  if to == from { return }
-  if not @is_clear(from, to) { panic("the cart would hit a domino or a wall") }
-
-  @turn_to(from.heading_to(to))
-  length = from.squared_distance(to).isqrt()
-  @tick(length.ceil_div(roll_per_tick))
+inline fn Cart.drive(edit self, room: Room, to: Point) {
+  @follow(straight_drive(room, @position, to))
   @position = to
-  @rolled += length
 }
 
-fn Cart.is_clear(self, from: Point, to: Point) -> Bool {
-  @room.has(from)
-    and @room.has(to)
-    and @blocked.find_under(Line(from, to), cell_of(from.y), cell_of(to.y)) is none
-}
-
-fn Cart.lay(edit self, id: Id, piece: Domino) {
-  if not stands_for(piece).has(@position) { panic("the boom doesn't reach the domino's place") }
+inline fn Cart.lay(edit self, room: Room, dominoes: Dominoes, id: Int, stretch: Stretch) {
+  piece = dominoes.at(id)
+  @drive(room, stand_for(piece, stretch.side))
 
   // A domino is the same from both sides, so the cart lines up with it whichever way is nearer.
-  @turn_to(piece.fall_heading(@heading))
-  @tick(ticks_to_feed - @feed_ticks + ticks_to_lower)
-
-  @blocked.stamp(cell_of(piece.center.x), cell_of(piece.center.y))
-  if not @is_clear(@position, @position) { panic("the domino would land on the cart") }
-  @laid.push(Placement { id, center: piece.center, stand: @position, tick: @clock })
+  heading = piece.fall_heading(@heading)
+  @tick(ticks_to_turn(@heading, heading))
+  @heading = heading
+  @clock += ticks_to_feed - @feed_ticks + ticks_to_lower
   @hopper -= 1
   @feed_ticks = 0
+}
+
+// Lays all of a stretch but its first domino.
+simd fn Cart.lay_rest(edit self, room: Room, dominoes: Dominoes, stretch: Stretch) {
+  var cart = self
+  for done in 1..stretch.count() {
+    cart.lay(room, dominoes, stretch.first + done * stretch.step(), stretch)
+  }
+
+  self = cart
+}
+
+inline fn ticks_to_turn(from: Heading, to: Heading) -> Int {
+  turn_between(from, to).abs().ceil_div(turn_per_tick)
+}
+
+// A series of straight lines. Its ticks include the turns between them, but not the turn onto the
+// first. Its headings mean nothing if it has no length.
+data Drive {
+  first_heading: Heading = 0,
+  last_heading: Heading = 0,
+  ticks: Int = 0,
+  length: Int = 0,
+}
+
+inline fn straight_drive(room: Room, from: Point, to: Point) -> Drive {
+  if to == from { return Drive {} }
+  if not room.has(to) { panic("the cart would hit a wall") }
+  (heading, length) = (from.heading_to(to), from.distance_to(to))
+  Drive {
+    first_heading: heading,
+    last_heading: heading,
+    ticks: length.ceil_div(roll_per_tick),
+    length,
+  }
+}
+
+fn Drive.then(self, next: Drive) -> Drive {
+  if @length == 0 { return next }
+  if next.length == 0 { return self }
+  Drive {
+    first_heading: @first_heading,
+    last_heading: next.last_heading,
+    ticks: @ticks + ticks_to_turn(@last_heading, next.first_heading) + next.ticks,
+    length: @length + next.length,
+  }
+}
+
+// From the depot to a corner, and back.
+data Way { out: Drive = Drive {}, home: Drive = Drive {} }
+
+fn measure_ways(room: Room, corners: [Corner]) -> List<Way> {
+  var ways: List<Way> = [Way {}]
+  for corner in corners[1..] {
+    (before, from) = (ways[corner.previous], corners[corner.previous].point)
+    ways.push(Way {
+      out: before.out.then(straight_drive(room, from, corner.point)),
+      home: straight_drive(room, corner.point, from).then(before.home),
+    })
+  }
+
+  ways
 }

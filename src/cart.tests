@@ -1,38 +1,69 @@
 import sim
 import tasks
+import ./domino { Domino }
+import ./itinerary { Order }
 
-const depot = Point(1000, 1000)
+const floor = Floor { width: 9000, depth: 9000 }
 
-const row = [
+const row = Dominoes.of([
   Domino { center: Point(1200, 1900), heading: 0 },
   Domino { center: Point(1400, 1900), heading: 0 },
   Domino { center: Point(4400, 1900), heading: 0 },
+])
+
+// The depot, and the first domino's stand.
+const corners = [
+  Corner { point: Point(1000, 1000), previous: 0 },
+  Corner { point: Point(1200, 1000), previous: 0 },
 ]
 
-fn obey(trips: [Trip]) -> Cart {
-  run(Floor { width: 9000, depth: 9000 }, depot, 3, Dominoes.of(row), trips)
+fn follow(trips: List<Trip>) -> Logbook {
+  run(floor, 3, row, Itinerary { corners: corners.list(), trips })
+}
+
+// Each trip has all of its driving in its orders.
+fn obey(trips: [List<Order>]) -> Logbook {
+  follow(trips.map(orders => Trip { way_out: 0, orders, way_home: 0 }))
 }
 
 fn to(x: Int, y: Int = 1000) -> Order { :drive(Point(x, y)) }
 
+fn lay(first: Id, last: Id) -> Order { :lay(Stretch { first, last, side: :left }) }
+
+fn Logbook.laying_ticks(self) -> List<Int?> {
+  List.filled_by(@taken, done => @placement(floor, row, done + 1)?.tick)
+}
+
 test "a domino is laid once both the wheels and the dispenser are ready" {
-  cart = obey([[to(1200), :lay(0), to(1400), :lay(1), to(4400), :lay(2), to(1000)]])
+  book =
+    obey([each([lay(0, 2), to(1000)].list(), [lay(0, 0), to(1400), lay(1, 2), to(1000)].list())])
 
   // Loading takes 6 ticks. The first two wait 20 for the feed, and the third 60 for the wheels.
-  expect cart.laid.map(placed => placed.tick) == [6 + 25, 6 + 25 + 25, 6 + 25 + 25 + 65]
+  expect book.laying_ticks() == [6 + 25, 6 + 25 + 25, 6 + 25 + 25 + 65]
 
   // Then it turns about in 30 ticks, and rolls home in 68.
-  expect cart.clock == 121 + 30 + 68
-  expect cart.rolled == 2 * 3400
+  expect book.clock == 121 + 30 + 68
+  expect book.rolled == 2 * 3400
 }
 
 test "each refill takes just what the trip lays" {
-  cart = obey([[to(1200), :lay(0), to(1400), :lay(1), to(1000)], [to(4400), :lay(2), to(1000)]])
-  expect cart.refills == [Refill { tick: 0, count: 2 }, Refill { tick: 4 + 50 + 30 + 8, count: 1 }]
-  expect cart.taken == 3
+  book = obey([[lay(0, 1), to(1000)], [lay(2, 2), to(1000)]])
+  expect book.refills == [
+    Refill { tick: 0, count: 2, first: 0 },
+    Refill { tick: 4 + 50 + 30 + 8, count: 1, first: 2 },
+  ]
+  expect book.taken == 3
 }
 
-fn is_refused(trips: [Trip]) -> Bool {
+test "a way through the corners is driven as the same orders would be" {
+  by_ways = follow([
+    Trip { way_out: 0, orders: [lay(2, 2), to(1000)], way_home: 0 },
+    Trip { way_out: 1, orders: [lay(1, 0)], way_home: 1 },
+  ])
+  expect by_ways == obey([[lay(2, 2), to(1000)], [to(1200), lay(1, 0), to(1000)]])
+}
+
+fn is_refused(trips: [List<Order>]) -> Bool {
   sim.allow_panics(1)
   _ = tasks.isolated(() => obey(trips).clock) catch _ { return true }
   false
@@ -40,12 +71,11 @@ fn is_refused(trips: [Trip]) -> Bool {
 
 test "the cart won't cross a domino that it has laid" {
   expect obey([[to(1200), to(1200, 3000), to(1000)]]).laid.is_empty()
-  expect is_refused([[to(1200), :lay(0), to(1200, 3000), to(1000)]])
+  expect is_refused([[lay(0, 0), to(1200, 3000), to(1000)]])
 }
 
-test "the cart won't hit a wall, lay from afar, overfill or stay out" {
+test "the cart won't hit a wall, overfill or stay out" {
   expect is_refused([[to(400), to(1000)]])
-  expect is_refused([[:lay(0)]])
-  expect is_refused([[to(1200), :lay(0), :lay(0), :lay(0), :lay(0), to(1000)]])
+  expect is_refused([[lay(0, 0), lay(0, 0), lay(0, 0), lay(0, 0), to(1000)]])
   expect is_refused([[to(1200)]])
 }

@@ -35,6 +35,16 @@ pub inline fn Dominoes.center(self, id: Int) -> Point {
   Point(x, word >> (coordinate_bits + heading_bits))
 }
 
+// Returns the least and the greatest y among some dominoes.
+pub inline fn Dominoes.vertical_extent(self, first: Int, last: Int) -> (Int, Int) {
+  var least = Int.max_value(), greatest = Int.min_value()
+  for word in @packed[first..last + 1] {
+    (least, greatest) = (min(least, word), max(greatest, word))
+  }
+
+  (least >> (coordinate_bits + heading_bits), greatest >> (coordinate_bits + heading_bits))
+}
+
 test "a domino comes back as it went in" (x: i16, y: i16, heading: geometry.Heading) {
   piece = Domino { center: Point(1001 * Int(x), 1001 * Int(y)), heading }
   expect Dominoes.of([piece]).at(0) == piece

@@ -17,7 +17,7 @@ pub data Frame {
 // does.
 pub fn each_frame<E>(shown: Show, count: Int, visit: fn(Frame) fails E) {
   for number in 1..=count {
-    visit(laying(shown, (shown.cart.laid.size * number).ceil_div(count)))
+    visit(laying(shown, (shown.logbook.laid_count() * number).ceil_div(count)))
   }
 
   last_strike = shown.toppling.last_strike
@@ -25,7 +25,7 @@ pub fn each_frame<E>(shown: Show, count: Int, visit: fn(Frame) fails E) {
 }
 
 fn laying(shown: Show, laid_count: Int) -> Frame {
-  latest = shown.cart.laid[..laid_count].last()
+  latest = shown.logbook.placement(shown.drawing.floor, shown.layout.field.dominoes, laid_count)
   time = cart_time(latest?.tick else 0)
   Frame {
     caption: "Laying, {time}: {laid_count.with_commas()} standing",
@@ -35,7 +35,7 @@ fn laying(shown: Show, laid_count: Int) -> Frame {
 }
 
 fn toppling(shown: Show, tick: Int) -> Frame {
-  var looks = looks_after(shown, shown.cart.laid.size)
+  var looks = looks_after(shown, shown.logbook.laid_count())
   for id in 0..looks.size {
     age = tick - (shown.toppling.falls.get(u32(id))?.tick else continue)
     if age >= 0 {
@@ -49,6 +49,6 @@ fn toppling(shown: Show, tick: Int) -> Frame {
 
 fn looks_after(shown: Show, laid_count: Int) -> List<Look> {
   var looks = List.filled(shown.layout.field.dominoes.count(), Look.planned)
-  for placed in shown.cart.laid[..laid_count] { looks[placed.id] = :standing }
+  for id in shown.logbook.laid_ids(laid_count).iter() { looks[id] = :standing }
   looks
 }

@@ -1,5 +1,6 @@
 // Points and headings on the floor. Lengths are in tenths of a millimeter. As on a screen, x runs
 // to the right and y runs down, so headings turn clockwise.
+import hint
 import math { tau }
 
 pub const mm = 10
@@ -37,8 +38,37 @@ pub inline fn Point.offset_of(self, other: Point, heading: Heading) -> (Int, Int
   )
 }
 
-pub fn Point.heading_to(self, other: Point) -> Heading {
-  heading_of((F64(other.y) - F64(@y)).atan2(F64(other.x) - F64(@x)))
+// This is rounded down. A float's square root is exact enough for any two points of the floor.
+pub inline fn Point.distance_to(self, other: Point) -> Int {
+  F64(@squared_distance(other)).sqrt().to_int_clamped(0, 1 << 33)
+}
+
+pub inline fn Point.heading_to(self, other: Point) -> Heading {
+  (dx, dy) = (Int(other.x) - @x, Int(other.y) - @y)
+
+  // The series is within 0.0002 of the angle from the nearer axis, so it rounds the same way unless
+  // that's a close call.
+  slope = F64(min(dx.abs(), dy.abs())) / F64(max(max(dx.abs(), dy.abs()), 1))
+  (square, fourth) = (slope * slope, slope * slope * (slope * slope))
+  low = 572.955288 - 190.886631 * square + fourth * (113.427836 - 75.60695 * square)
+  high = 45.263571 - 18.967912 * square + 3.814919 * fourth
+  angle = slope * (low + fourth * fourth * high)
+  if is_close_call(angle) { return exact_heading(dx, dy) }
+
+  from_axis = (angle + 0.5).to_int_clamped(0, quarter_turn / 2)
+  from_level = if dy.abs() > dx.abs() { quarter_turn - from_axis } else { from_axis }
+  from_right = if dx < 0 { half_turn - from_level } else { from_level }
+  u16(if dy < 0 and from_right > 0 { full_turn - from_right } else { from_right })
+}
+
+fn exact_heading(dx: Int, dy: Int) -> Heading {
+  hint.no_inline()
+  heading_of(F64(dy).atan2(F64(dx)))
+}
+
+// Says whether a small error could make a number round the other way.
+pub inline fn is_close_call(number: F64) -> Bool {
+  (number - number.round_half_even()).abs() > 0.499
 }
 
 // A side of a kilometer keeps every coordinate well inside 32 bits.
@@ -110,6 +140,14 @@ pub inline fn divide_rounding(number: Int, divisor: Int) -> Int {
   require divisor > 0
 
   (number + divisor / 2).floor_div(divisor)
+}
+
+test "headings and distances are the exact ones" (x: i16, y: i16, far: u8) {
+  for step in 0..200 {
+    to = Point(Int(x) * far + step, Int(y) * far - 3 * step)
+    expect Point(0, 0).heading_to(to) == exact_heading(to.x, to.y)
+    expect Point(0, 0).distance_to(to) == Point(0, 0).squared_distance(to).isqrt()
+  }
 }
 
 expect Point(100, 100).moved(0, 30, 5) == Point(130, 105)

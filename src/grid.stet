@@ -74,7 +74,7 @@ pub fn Grid.is_open(edit self, point: Point) -> Bool {
 
 // Says whether every cell under a straight line is open. The answer is the same in both directions,
 // but it comes sooner if what's in the way is near `from`.
-pub fn Grid.is_clear(edit self, from: Point, to: Point) -> Bool {
+pub simd fn Grid.is_clear(edit self, from: Point, to: Point) -> Bool {
   if not @room.has(from) or not @room.has(to) { return false }
   line = Line(from, to)
   var row = cell_of(from.y)
@@ -89,6 +89,11 @@ pub fn Grid.is_clear(edit self, from: Point, to: Point) -> Bool {
   }
 
   true
+}
+
+// The same as `is_clear`, for a short line from an open point.
+pub inline fn Grid.is_hop_clear(edit self, from: Point, to: Point) -> Bool {
+  @room.has(to) and (@blocked.is_blank_near(from, to) or @is_clear(from, to))
 }
 
 // Returns the first open column from `from` to `to`, in a row.

@@ -3,19 +3,20 @@
 // choice can spoil a later one, and the way back to the depot is never cut off. Played in reverse,
 // that's a way to lay them.
 import bitset { BitSet }
-import ./cart { Order, Trip, stands_for }
 import ./cells { Room }
 import ./drawing { Capacity, mistake }
-import ./dominoes { Id }
+import ./domino { Domino }
+import ./dominoes { Dominoes, Id }
 import ./field { Field }
 import ./geometry { Floor, Point }
 import ./grid { Grid }
+import ./itinerary { Itinerary, Order, Side, Stretch, Trip, stand_for }
 import ./layout { Layout, Run }
 import ./pending { Nearest, Pending }
 import ./route { Scout }
 import ./trail { Trail }
 
-pub data Plan { trips: List<Trip>, unreachable: List<Run> }
+pub data Plan { itinerary: Itinerary, unreachable: List<Run> }
 
 pub fn plan(arranged: Layout, floor: Floor, depot: Point, capacity: Capacity) -> Plan {
   room = Room(floor)
@@ -25,7 +26,7 @@ pub fn plan(arranged: Layout, floor: Floor, depot: Point, capacity: Capacity) ->
   dominoes = arranged.field.dominoes
   var standing = BitSet.new()
   for id in 0..dominoes.count() {
-    if stands_for(dominoes.at(id)).any(stand => room.has(stand)) { standing.add(id) }
+    if Side.all.any(side => room.has(stand_for(dominoes.at(id), side))) { standing.add(id) }
   }
 
   (pending, unreachable) = sort_out(arranged.runs, standing)
@@ -49,7 +50,8 @@ pub fn plan(arranged: Layout, floor: Floor, depot: Point, capacity: Capacity) ->
   if planner.carried > 0 { planner.end_trip() }
   planner.trips.reverse()
   planner.unreachable.sort_by(run => run.first)
-  Plan { trips: take planner.trips, unreachable: take planner.unreachable }
+  itinerary = Itinerary { corners: planner.trail.corners.take(), trips: take planner.trips }
+  Plan { itinerary, unreachable: take planner.unreachable }
 }
 
 type Planner {
@@ -62,6 +64,7 @@ type Planner {
   scout: Scout,
   carried: Int = 0,
   orders: List<Order> = [],  // the present trip, last order first
+  way_home: u32 = 0,
   trips: List<Trip> = [],
   unreachable: List<Run> = [],
 }
@@ -108,7 +111,8 @@ fn Planner.break_in(edit self) -> Bool {
 fn Planner.give_up_shortest(edit self) {
   shortest = @pending.runs.find_min_by(run => run.count()) else panic("something is still standing")
   run = @pending.swap_remove(@field.dominoes, shortest)
-  for id in run.first..=run.last { @remove(id) }
+  for id in run.first..=run.last { @grid.unblock(@field.dominoes.center(id)) }
+  @note_gone(run.first, run.last)
   @unreachable.push(run)
 }
 
@@ -117,7 +121,13 @@ fn Planner.gather(edit self, at: Int, from: Id) -> Bool {
   run = @pending.runs[at]
   step = if from == run.last { -1 } else { 1 }
   var next = Int(from)
-  while run.first <= next <= run.last and @pick_up(u32(next)) { next += step }
+  while run.first <= next <= run.last {
+    left = if step < 0 { next - run.first + 1 } else { run.last - next + 1 }
+    count = @pick_up(u32(next), step, min(left, @capacity - @carried))
+    if count == 0 { break }
+    next += count * step
+  }
+
   if next == from { return false }
 
   to = u32(next - step)
@@ -133,51 +143,86 @@ fn Planner.gather(edit self, at: Int, from: Id) -> Bool {
   true
 }
 
-fn Planner.pick_up(edit self, id: Id) -> Bool {
-  var way = @way_to(id) else return false
+// Finds a way to a domino, and picks up a stretch that begins there. Returns how many that was.
+fn Planner.pick_up(edit self, id: Id, step: Int, at_most: Int) -> Int {
+  (side, way) = @way_to(id) else return 0
   for corner in way[1..] { @trail.push(corner) }
   if @carried == 0 {
-    _ = @trail.shorten(edit @grid, @field, @standing)
-    way = @trail.points
+    @way_home = @trail.shorten(edit @grid, @field, @standing)
+  } else {
+    for corner in way[1..way.size - 1] { @orders.push(:drive(corner)) }
   }
 
-  @follow(way)
-  @orders.push(:lay(id))
-  @remove(id)
-  @carried += 1
+  count = walk_along(@field.dominoes, id, step, at_most, side, edit @grid, edit @trail)
+  last = u32(id + (count - 1) * step)
+  @orders.push(:lay(Stretch { first: last, last: id, side }))
+  @note_gone(min(id, last), max(id, last))
+  @carried += count
   if @carried == @capacity { @end_trip() }
-  true
+  count
+}
+
+// Takes out the domino that the cart is beside, and then each next one for as long as `way_to`
+// would go straight to its stand on the same side. Returns how many it took.
+simd fn walk_along(
+  dominoes: Dominoes,
+  first: Id,
+  step: Int,
+  at_most: Int,
+  side: Side,
+  edit grid: Grid,
+  edit trail: Trail,
+) -> Int {
+  var position = trail.end()
+  grid.unblock(dominoes.center(first))
+  for count in 1..at_most {
+    piece = dominoes.at(first + count * step)
+    stand = stand_for(piece, side)
+    if nearer_side(piece, position) != side or not grid.is_hop_clear(position, stand) {
+      return count
+    }
+
+    grid.unblock(piece.center)
+    trail.push(stand)
+    position = stand
+  }
+
+  at_most
 }
 
 // Returns a way to the nearer of a domino's stands, or else to the other.
-fn Planner.way_to(edit self, id: Id) -> List<Point>? {
-  var stands = stands_for(@field.dominoes.at(id))
-  stands.sort_by(stand => @position().squared_distance(stand))
-  for stand in stands {
-    if @scout.find(edit @grid, stand) is some(way) { return way }
+fn Planner.way_to(edit self, id: Id) -> (Side, List<Point>)? {
+  piece = @field.dominoes.at(id)
+  sides = if nearer_side(piece, @position()) is :left {
+    [Side.left, :right]
+  } else {
+    [Side.right, :left]
+  }
+
+  for side in sides {
+    if @scout.find(edit @grid, stand_for(piece, side)) is some(way) { return (side, way) }
   }
 
   none
 }
 
-fn Planner.position(self) -> Point { @trail.end() }
-
-// In reverse, the cart drives to each corner that it leaves here.
-fn Planner.follow(edit self, way: [Point]) {
-  for corner in way[..way.size - 1] { @orders.push(:drive(corner)) }
+inline fn nearer_side(piece: Domino, point: Point) -> Side {
+  to_left = point.squared_distance(stand_for(piece, :left))
+  if to_left <= point.squared_distance(stand_for(piece, :right)) { :left } else { :right }
 }
 
+fn Planner.position(self) -> Point { @trail.end() }
+
 fn Planner.end_trip(edit self) {
-  _ = @trail.shorten(edit @grid, @field, @standing)
-  @follow(@trail.points.reversed())
-  @trips.push(@orders.reversed())
+  way_out = @trail.shorten(edit @grid, @field, @standing)
+  @trips.push(Trip { way_out, orders: @orders.reversed(), way_home: @way_home })
   @orders.clear()
   @carried = 0
 }
 
-fn Planner.remove(edit self, id: Id) {
-  @grid.unblock(@field.dominoes.center(id))
-  @standing.remove(id)
-  @trail.forget(id, id)
+// Follows the removal of some dominoes from the grid.
+fn Planner.note_gone(edit self, first: Id, last: Id) {
+  for id in first..=last { @standing.remove(id) }
+  @trail.forget(first, last)
   @scout = Scout(@position())
 }

@@ -1,13 +1,17 @@
+import ./cart
+import ./orders { ids_of }
+
 // Plans a drawing, has the cart follow the plan, and returns each branch's count of dominoes that
 // were left out.
 fn left_out(text: Str) -> List<Int> {
   drawn = drawing.parse(text)
   arranged = layout.arrange(drawn)
   planned = plan(arranged, drawn.floor, drawn.depot, drawn.hopper)
-  done = cart.run(drawn.floor, drawn.depot, drawn.hopper, arranged.field.dominoes, planned.trips)
-  expect done.refills.size == done.laid.size.ceil_div(drawn.hopper)
+  done = cart.run(drawn.floor, drawn.hopper, arranged.field.dominoes, planned.itinerary)
+  expect done.refills.size == done.laid_count().ceil_div(drawn.hopper)
 
-  var accounted = done.laid.map(placed => placed.id), counts = List.filled(drawn.branches.size, 0)
+  var accounted = done.laid.flat_map(laid => ids_of(laid.stretch))
+  var counts = List.filled(drawn.branches.size, 0)
   for run in planned.unreachable {
     counts[run.branch] += run.count()
     for id in run.first..=run.last { accounted.push(id) }

@@ -28,17 +28,22 @@ fn section(title: Str, rows: [Row]) -> Text {
 
 // Has a row for each stretch of a branch that was laid in one go.
 fn laying_order(shown: Show) -> List<Row> {
-  laid = shown.cart.laid
-  var rows = List<Row>(), begins = 0
-  for at, placed in laid {
-    if laid.get(at + 1) is some(next) and are_neighbors(shown, placed.id, next.id) { continue }
-    first = laid[begins]
+  (laid, pieces) = (shown.logbook.laid[..], shown.layout.field.dominoes)
+  var rows = List<Row>(), begins = 0, count = 0
+  for at, entry in laid {
+    count += entry.stretch.count()
+    last = entry.stretch.last
+    if laid.get(at + 1) is some(next) and are_neighbors(shown, last, next.stretch.first) {
+      continue
+    }
+
+    first = laid[begins].stretch.first
     rows.push([
-      cart_time(first.tick),
-      name_of(shown, first.id),
-      "{dominoes(at + 1 - begins)} from {first.center} to {placed.center}",
+      cart_time(laid[begins].tick),
+      name_of(shown, first),
+      "{dominoes(count)} from {pieces.center(first)} to {pieces.center(last)}",
     ])
-    begins = at + 1
+    (begins, count) = (at + 1, 0)
   }
 
   rows
@@ -49,14 +54,10 @@ fn are_neighbors(shown: Show, a: Id, b: Id) -> Bool {
 }
 
 fn refill_stops(shown: Show) -> List<Row> {
-  var rows = List<Row>(), laid_before = 0
-  for refill in shown.cart.refills {
-    next = place_of(shown, shown.cart.laid[laid_before].id)
-    rows.push([cart_time(refill.tick), "load {refill.count}", "for {next}"])
-    laid_before += refill.count
-  }
-
-  rows
+  shown.logbook.refills.map(refill => {
+    next = place_of(shown, refill.first else panic("every trip lays something"))
+    [cart_time(refill.tick), "load {refill.count}", "for {next}"]
+  })
 }
 
 fn arrivals(shown: Show) -> List<Row> { shown.layout.runs.map(run => arrival(shown, run.last)) }
@@ -94,10 +95,12 @@ fn out_of_reach(shown: Show) -> List<Row> {
 }
 
 fn left_standing(shown: Show) -> List<Row> {
-  standing =
-    shown.cart.laid.map(placed => placed.id).filter(id => shown.toppling.falls.get(id) is none)
+  standing = shown.logbook.laid_ids(shown.logbook.taken)
+    .list()
+    .map(id => u32(id))
+    .filter(id => shown.toppling.falls.get(id) is none)
   var rows = List<Row>()
-  for _, ids in standing.sorted().group_by(id => shown.layout.branch_of(id)) {
+  for _, ids in standing.group_by(id => shown.layout.branch_of(id)) {
     first = shown.layout.field.dominoes.center(ids[0])
     rows.push([name_of(shown, ids[0]), "{dominoes(ids.size)}, the first at {first}"])
   }
@@ -106,11 +109,11 @@ fn left_standing(shown: Show) -> List<Row> {
 }
 
 fn totals(shown: Show) -> Text {
-  done = shown.cart
+  done = shown.logbook
   meters = divide_rounding(done.rolled, 1000 * mm).with_commas()
   (fallen, time) = (shown.toppling.fallen_count.with_commas(), fall_time(shown.toppling.ticks()))
   """
-    Took {dominoes(done.taken)} from the supply, and laid {done.laid.size.with_commas()}.
+    Took {dominoes(done.taken)} from the supply, and laid {done.laid_count().with_commas()}.
     The cart drove {meters} m in {cart_time(done.clock)}.
     {fallen} fell in {time}, with at most {shown.toppling.most_in_motion} in motion at once.
 

@@ -1,6 +1,5 @@
 // A whole show: the drawing is arranged, laid and toppled, and then judged by what really fell.
-import bitset { BitSet }
-import ./cart { Cart }
+import ./cart { Logbook }
 import ./drawing { Drawing, mistake }
 import ./dominoes { Id }
 import ./falls { Fall }
@@ -12,7 +11,7 @@ pub data Show {
   drawing: Drawing,
   layout: Layout,
   unreachable: List<Run>,
-  cart: Cart,
+  logbook: Logbook,
   toppling: Toppling,
 }
 
@@ -24,16 +23,15 @@ pub fn perform(take drawn: Drawing) -> Show {
     fail mistake("the drawing needs {needed} dominoes, but the supply has {supply}")
   }
 
-  finished = cart.run(drawn.floor, drawn.depot, drawn.hopper, arranged.field.dominoes, plan.trips)
-  var laid = BitSet.new()
-  for placed in finished.laid { laid.add(placed.id) }
+  logbook = cart.run(drawn.floor, drawn.hopper, arranged.field.dominoes, plan.itinerary)
+  laid = logbook.laid_ids(logbook.taken)
   toppling = topple.topple(arranged.field, laid, arranged.starts)
-  Show { drawing: drawn, layout: arranged, unreachable: plan.unreachable, cart: finished, toppling }
+  Show { drawing: drawn, layout: arranged, unreachable: plan.unreachable, logbook, toppling }
 }
 
 pub fn Show.is_flawless(self) -> Bool {
   @unreachable.is_empty()
-    and @toppling.fallen_count == @cart.laid.size
+    and @toppling.fallen_count == @logbook.laid_count()
     and @layout.finales.all(marks => @verdict(marks) is :together(_))
 }
 

@@ -1,7 +1,9 @@
 // Performs random drawings, and checks the rules with plain geometry and no grid.
 import random { Rng }
-import ./cart { Trip }
+import ./dominoes { Dominoes }
 import ./geometry { Point }
+import ./itinerary { Itinerary }
+import ./orders { ids_of, moves_of }
 
 // Draws a small tree that's crowded by the walls, with a finale on two of its tips.
 fn sketch(edit rng: Rng) -> Text {
@@ -27,11 +29,11 @@ fn distance_to_line(point: Point, from: Point, to: Point) -> F64 {
   ((px - along * dx).powi(2) + (py - along * dy).powi(2)).sqrt()
 }
 
-fn expect_no_crossing(drawn: Drawing, arranged: Layout, trips: [Trip]) {
+fn expect_no_crossing(drawn: Drawing, dominoes: Dominoes, plan: Itinerary) {
   var position = drawn.depot, corners = List<Point>()
-  for order in trips.flat_map(trip => trip) {
-    match order {
-      :lay(id) => corners.extend(arranged.field.dominoes.at(id).outline())
+  for move in moves_of(plan, dominoes) {
+    match move {
+      :lay(id) => corners.extend(dominoes.at(id).outline())
       :drive(to) => {
         expect corners.all(corner => distance_to_line(corner, position, to) > 500.0)
         expect drawn.floor.has(to, margin: 500)
@@ -46,13 +48,13 @@ test "the cart's body never meets a standing domino or a wall" (seed: u64) {
   drawn = drawing.parse(sketch(edit rng))
   arranged = layout.arrange(drawn)
   plan = planner.plan(arranged, drawn.floor, drawn.depot, drawn.hopper)
-  expect_no_crossing(drawn, arranged, plan.trips)
+  expect_no_crossing(drawn, arranged.field.dominoes, plan.itinerary)
 }
 
 test "every domino is laid once or reported, and a whole layout all falls" (seed: u64) {
   var rng = random.new(seed)
   shown = perform(drawing.parse(sketch(edit rng)))
-  var accounted = shown.cart.laid.map(placed => placed.id)
+  var accounted = shown.logbook.laid.flat_map(laid => ids_of(laid.stretch))
   for run in shown.unreachable {
     for id in run.first..=run.last {
       expect shown.layout.branch_of(id) == run.branch and shown.toppling.falls.get(id) is none
@@ -61,7 +63,7 @@ test "every domino is laid once or reported, and a whole layout all falls" (seed
   }
 
   expect accounted.sorted() == List.filled_by(shown.layout.field.dominoes.count(), id => u32(id))
-  expect shown.cart.refills.sum(refill => refill.count) == shown.cart.laid.size
+  expect shown.logbook.refills.sum(refill => refill.count) == shown.logbook.laid_count()
   if shown.unreachable.is_empty() { expect shown.toppling.fallen_count == accounted.size }
 }
 

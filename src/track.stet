@@ -3,7 +3,7 @@
 import hint
 import math { pi, tau }
 import ./domino { Domino }
-import ./geometry { Heading, Point, heading_of, mm, nearest }
+import ./geometry { Heading, Point, heading_of, is_close_call, mm, nearest }
 
 // On a tighter bend, close dominoes would touch on the inside and distant ones would miss.
 pub const min_bend_radius = 60 * mm
@@ -173,5 +173,3 @@ inline fn Arc.first_domino(self) -> Domino {
 inline fn series(x: F64, a: F64, b: F64, c: F64, d: F64, e: F64) -> F64 {
   a + x * b + x * x * (c + x * d + x * x * e)
 }
-
-inline fn is_close_call(number: F64) -> Bool { (number - number.round_half_even()).abs() > 0.499 }

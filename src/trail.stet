@@ -6,13 +6,16 @@ import ./dominoes { Id }
 import ./field { Field }
 import ./geometry { Point, mm }
 import ./grid { Grid }
+import ./itinerary { Corner }
 import ./route { shorter_leap }
 import ./shade { Shade, turn }
 
 pub type Trail {
   pub readonly points: List<Point>,
-  views: List<View> = [],  // for the points that were there after the last shortening
-  unchanged: Int = 0,      // how many points the last pass left where they were
+  pub corners: List<Corner>,  // of all the ways that it has been shortened to
+  numbers: List<u32> = [0],   // the points' positions in `corners`
+  views: List<View> = [],     // for the points that were there after the last shortening
+  unchanged: Int = 0,         // how many points the last pass left where they were
 }
 
 // The points from the one after next up to `shaded_until` are known to be in the shade.
@@ -27,7 +30,9 @@ const max_shaded_at_once = 64
 // How far inside a corner to look for the dominoes that it goes around.
 const look_aside = 100 * mm
 
-pub fn Trail.new(depot: Point) -> Trail { Trail { points: [depot] } }
+pub fn Trail.new(depot: Point) -> Trail {
+  Trail { points: [depot], corners: [Corner { point: depot, previous: 0 }] }
+}
 
 pub inline fn Trail.end(self) -> Point { @points[@points.size - 1] }
 
@@ -40,18 +45,22 @@ pub fn Trail.forget(edit self, first: Id, last: Id) {
   }
 }
 
-// Leaves the corners that `route.shorten` would, and returns how many come before the first change.
-pub fn Trail.shorten(edit self, edit grid: Grid, field: Field, standing: BitSet) -> Int {
-  var unchanged = @views.size
+// Leaves the corners that `route.shorten` would, and returns the way through them.
+pub fn Trail.shorten(edit self, edit grid: Grid, field: Field, standing: BitSet) -> u32 {
   loop {
     size = @points.size
     @cut_corners(edit grid, field, standing)
-    unchanged = min(unchanged, @unchanged)
+    @numbers.truncate(@unchanged)
     if @points.size == size { break }
   }
 
   @views.grow_to(@points.size, View {})
-  unchanged
+  for at in @numbers.size..@points.size {
+    @corners.push(Corner { point: @points[at], previous: @numbers[at - 1] })
+    @numbers.push(u32(@corners.size - 1))
+  }
+
+  @numbers[@points.size - 1]
 }
 
 // Makes one pass, and moves the corners that it keeps down over the others.

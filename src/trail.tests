@@ -36,7 +36,12 @@ test "a trail into a spiral is shortened as a plain way is, while the spiral is 
     if id % 25 > 1 { continue }
 
     way = route.shorten(edit grid, way)
-    _ = trail.shorten(edit grid, field, standing)
+    var at = trail.shorten(edit grid, field, standing)
+    for point in reverse way {
+      expect trail.corners[at].point == point
+      at = trail.corners[at].previous
+    }
+
     expect trail.points == way
     shaded += trail.views.count(view => view.shade is not none)
   }

@@ -1,0 +1,147 @@
+// Checks that the cart never touches a domino that it has laid. It goes through the itinerary with
+// a grid of its own, and looks at every cell under every line that the cart rolls along.
+import parallel
+import ./bitmap { Bitmap }
+import ./cells { Line, cell_of, cell_size, stamp_radius }
+import ./dominoes { Dominoes }
+import ./geometry { Floor, Point }
+import ./itinerary { Itinerary, Stretch, boom_length, stand_for }
+
+// The floor is cut into bands from side to side, which are checked apart.
+const dominoes_per_band = 1 << 15
+
+pub fn is_safe(floor: Floor, dominoes: Dominoes, plan: Itinerary) -> Bool {
+  is_safe_in_bands(floor, dominoes, plan, (dominoes.count() / dominoes_per_band).clamp(1, 16))
+}
+
+fn is_safe_in_bands(floor: Floor, dominoes: Dominoes, plan: Itinerary, count: Int) -> Bool {
+  steps = list_steps(dominoes, plan)
+  extents = parallel.map(steps, step => extent_of(step, dominoes))
+  depth = (cell_of(floor.depth) + 1).ceil_div(count)
+  verdicts = parallel.filled_by(count, band => {
+    is_band_safe(floor, dominoes, steps, extents, Rows {
+      first: band * depth,
+      last: band * depth + depth - 1,
+    })
+  })
+
+  not verdicts.has(false)
+}
+
+// For a stretch, the cart is at the first stand already.
+type Step = roll(Point, Point) | lay(Stretch)
+
+// Nothing that's laid is taken away, so a line that several ways share is clear for all of them if
+// it's clear for the last. It's listed only then.
+fn list_steps(dominoes: Dominoes, plan: Itinerary) -> List<Step> {
+  var last_uses = List.filled(plan.corners.size, -1), steps = List<Step>()
+  for at, trip in reverse plan.trips {
+    for (way, use) in [(trip.way_home, 2 * at + 1), (trip.way_out, 2 * at)] {
+      var corner = way
+      while corner != 0 and last_uses[corner] < 0 {
+        last_uses[corner] = use
+        corner = plan.corners[corner].previous
+      }
+    }
+  }
+
+  for at, trip in plan.trips {
+    list_way(plan, last_uses, trip.way_out, 2 * at, edit steps)
+    var position = plan.corners[trip.way_out].point
+    for order in trip.orders {
+      next = match order {
+        :drive(to) => to
+        :lay(stretch) => stand_for(dominoes.at(stretch.first), stretch.side)
+      }
+
+      steps.push(:roll(position, next))
+      position = next
+      if order is :lay(stretch) {
+        steps.push(:lay(stretch))
+        position = stand_for(dominoes.at(stretch.last), stretch.side)
+      }
+    }
+
+    list_way(plan, last_uses, trip.way_home, 2 * at + 1, edit steps)
+  }
+
+  steps
+}
+
+fn list_way(plan: Itinerary, last_uses: [Int], way: u32, use: Int, edit steps: List<Step>) {
+  var at = way
+  while last_uses[at] == use {
+    corner = plan.corners[at]
+    steps.push(:roll(plan.corners[corner.previous].point, corner.point))
+    at = corner.previous
+  }
+}
+
+// Rows of cells.
+data Rows { first: Int, last: Int }
+
+// A domino's stands, and the cells that it blocks, are no farther than this from it.
+const surroundings = max(boom_length, stamp_radius * cell_size) + cell_size
+
+// Returns the rows that a step may roll in or block.
+simd fn extent_of(step: Step, dominoes: Dominoes) -> Rows {
+  match step {
+    :roll(from, to) => Rows { first: cell_of(min(from.y, to.y)), last: cell_of(max(from.y, to.y)) }
+    :lay(stretch) => {
+      (top, bottom) =
+        dominoes.vertical_extent(min(stretch.first, stretch.last), max(stretch.first, stretch.last))
+      Rows { first: cell_of(top - surroundings), last: cell_of(bottom + surroundings) }
+    }
+  }
+}
+
+fn is_band_safe(
+  floor: Floor,
+  dominoes: Dominoes,
+  steps: [Step],
+  extents: [Rows],
+  band: Rows,
+) -> Bool {
+  var blocked = Bitmap(floor)
+  for at, extent in extents {
+    (first, last) = (max(extent.first, band.first), min(extent.last, band.last))
+    if first > last { continue }
+    is_clear = match steps[at] {
+      :roll(from, to) => blocked.find_under(Line(from, to), first, last) is none
+      :lay(stretch) => lay_in_band(edit blocked, dominoes, stretch, band)
+    }
+
+    if not is_clear { return false }
+  }
+
+  true
+}
+
+// Returns false if the cart meets a domino on the way, or one lands on it.
+simd fn lay_in_band(
+  edit blocked: Bitmap,
+  dominoes: Dominoes,
+  stretch: Stretch,
+  band: Rows,
+) -> Bool {
+  (top, bottom) =
+    (band.first * cell_size - surroundings, (band.last + 1) * cell_size + surroundings)
+  (step, count) = (stretch.step(), stretch.count())
+  var piece = dominoes.at(stretch.first)
+  for done in 1..=count {
+    // The line to the next stand begins at this one. After the last, it has no length.
+    next = if done < count { dominoes.at(stretch.first + done * step) } else { piece }
+    if max(piece.center.y, next.center.y) >= top and min(piece.center.y, next.center.y) < bottom {
+      blocked.stamp(cell_of(piece.center.x), cell_of(piece.center.y))
+      (from, to) = (stand_for(piece, stretch.side), stand_for(next, stretch.side))
+      if not blocked.is_blank_near(from, to)
+          and blocked.find_under(Line(from, to), cell_of(from.y), cell_of(to.y)) is not none {
+        return false
+      }
+    }
+
+    piece = next
+  }
+
+  true
+}

@@ -1,0 +1,76 @@
+import random { Rng }
+import ./domino { Domino }
+import ./geometry { turned }
+import ./itinerary { Corner, Order, Side, Trip }
+import ./orders { moves_of }
+import ./plain/geometry as plain_geometry
+import ./plain/grid as plain_grid
+import ./plain/route as plain_route
+
+const side = 16_000
+
+fn anywhere(edit rng: Rng) -> Point { Point(3000 + rng.below(10_000), 3000 + rng.below(10_000)) }
+
+// Returns three runs of four dominoes.
+fn scatter(edit rng: Rng) -> Dominoes {
+  var pieces = List<Domino>()
+  for _ in 0..3 {
+    var piece = Domino { center: anywhere(edit rng), heading: u16(rng.below(3600)) }
+    for _ in 0..4 {
+      pieces.push(piece)
+      piece = Domino {
+        center: piece.center.moved(piece.heading, 300),
+        heading: turned(piece.heading, rng.below(400) - 200),
+      }
+    }
+  }
+
+  Dominoes.of(pieces)
+}
+
+// Returns a trip for each run, by ways that share corners and pay no heed to the dominoes.
+fn reckless_plan(edit rng: Rng) -> Itinerary {
+  corners = List.filled_by(4, at => Corner {
+    point: anywhere(edit rng),
+    previous: u32(rng.below(max(at, 1))),
+  })
+
+  trips = List.filled_by(3, run => {
+    (first, last) = if rng.below(2) == 0 { (4 * run, 4 * run + 3) } else { (4 * run + 3, 4 * run) }
+    stretch = Stretch { first: u32(first), last: u32(last), side: Side.all[rng.below(2)] }
+    way_home = u32(rng.below(4))
+    orders: List<Order> = [:lay(stretch), :drive(corners[way_home].point)]
+    Trip { way_out: u32(rng.below(4)), orders, way_home }
+  })
+
+  Itinerary { corners, trips }
+}
+
+fn plain_point(point: Point) -> plain_geometry.Point { plain_geometry.Point(point.x, point.y) }
+
+fn is_safe_in_model(dominoes: Dominoes, plan: Itinerary) -> Bool {
+  var grid = plain_grid.Grid(plain_geometry.Floor { width: side, depth: side })
+  var position = plain_point(plan.corners[0].point)
+  for move in moves_of(plan, dominoes) {
+    if move is :lay(id) { grid.block(plain_point(dominoes.center(id))) }
+    next = if move is :drive(to) { plain_point(to) } else { position }
+    if not plain_route.is_clear(grid, position, next) { return false }
+    position = next
+  }
+
+  true
+}
+
+test "a plan passes just when each of its lines is clear in a plain grid" {
+  var safe = 0
+  for seed in 0..400 {
+    var rng = random.new(u64(seed))
+    (dominoes, plan) = (scatter(edit rng), reckless_plan(edit rng))
+    expected = is_safe_in_model(dominoes, plan)
+    expect is_safe_in_bands(Floor { width: side, depth: side }, dominoes, plan, 1 + seed % 20)
+      == expected
+    safe += Int(expected)
+  }
+
+  expect 10 < safe < 390
+}

@@ -1,0 +1,44 @@
+// What the cart is told to do.
+import ./domino { Domino }
+import ./dominoes { Id }
+import ./geometry { Point, mm }
+
+pub data Itinerary {
+  corners: List<Corner>,  // The first is the depot, and each comes after its previous one.
+  trips: List<Trip>,
+}
+
+// The ways from the depot make a tree, since one trip's are much like the next one's. A way is
+// named by its last corner.
+pub data Corner { point: Point, previous: u32 }
+
+// The cart is loaded at the depot, drives out, follows the orders, and drives home.
+pub data Trip { way_out: u32, orders: List<Order>, way_home: u32 }
+
+pub type Order = drive(Point) | lay(Stretch)
+
+// Dominoes to be laid from `first` to `last`, which may be the lower. For each, the cart drives
+// straight to its stand on one side.
+pub data Stretch { first: Id, last: Id, side: Side }
+
+pub fn Stretch.count(self) -> Size { (Int(@last) - @first).abs() + 1 }
+
+pub fn Stretch.step(self) -> Int {
+  if @last < @first { -1 } else { 1 }
+}
+
+pub fn Trip.count(self) -> Int {
+  @orders.sum(order => if order is :lay(stretch) { Int(stretch.count()) } else { 0 })
+}
+
+pub const boom_length = 90 * mm
+
+pub table Side | aside: Int {
+  left         | -boom_length
+  right        | boom_length
+}
+
+// Returns the place from which a domino is laid.
+pub inline fn stand_for(piece: Domino, side: Side) -> Point {
+  piece.center.moved(piece.heading, 0, side.aside)
+}
