@@ -24,35 +24,76 @@ pub fn Run.count(self) -> Int { Int(@last) - @first + 1 }
 pub fn Layout.branch_of(self, id: Id) -> Int { @runs.partition_point(run => run.last < id) }
 
 pub fn arrange(drawn: Drawing) -> Layout {
+  arranged = place(drawn)
+  arranged.check_room(drawn)
+  arranged
+}
+
+fn place(drawn: Drawing) -> Layout {
   tracks = trace_tracks(drawn.branches)
   legs = cut_legs(drawn.branches, tracks)
-  ends = schedule(legs, tracks, drawn.finales.size)
+  spacings = space_legs(legs, tracks, schedule(legs, tracks, drawn.finales.size))
 
-  var dominoes = List<Packed>(), runs = List<Run>(), starts = List<Id>(), arrivals = List<Int>()
+  // A leg has a domino at the end of each pitch, and a branch's first leg has one before those.
+  var runs = List<Run>(), starts = List<Id>(), bounds: List<Int> = [0]
   var finales = List.filled(drawn.finales.size, List<Id>())
   for at, leg in legs {
-    path = tracks[leg.branch]
-    if leg.span.from == 0 {
-      first = u32(dominoes.size)
-      dominoes.push(pack(path.domino_at(0)))
-      runs.push(Run { branch: leg.branch, first, last: first })
-      if leg.previous is none { starts.push(first) }
-    }
-
-    // This counts from when the leg before really ends, so that small errors don't add up.
-    begins = leg.handover + if leg.previous is some(previous) { arrivals[previous] } else { 0 }
-    spaced = spacing.space(path, leg.span, ends[at] - begins)
-    arrivals.push(begins + spaced.ticks)
-    for station in spaced.stations[1..] { dominoes.push(pack(path.domino_at(station))) }
-
-    last = u32(dominoes.size - 1)
+    first = u32(bounds[at])
+    bounds.push(first + spacings[at].pitches.size + Int(leg.span.from == 0))
+    last = u32(bounds[at + 1] - 1)
+    if leg.span.from == 0 { runs.push(Run { branch: leg.branch, first, last }) }
+    if leg.previous is none { starts.push(first) }
     runs[leg.branch].last = last
     if leg.finale is some(finale) { finales[finale].push(last) }
   }
 
-  arranged = Layout { field: Field(Dominoes { packed: dominoes }), runs, starts, finales }
-  arranged.check_room(drawn)
-  arranged
+  var packed = List<Packed>.filled(bounds[legs.size], 0)
+  parallel.parts(edit packed, bounds, (at, edit part) => {
+    stand_along(tracks[legs[at].branch], legs[at].span.from, spacings[at].pitches, edit part)
+  })
+
+  Layout { field: Field(Dominoes { packed }), runs, starts, finales }
+}
+
+simd fn stand_along(path: Track, from: Int, pitches: [u8], edit places: [Packed]) {
+  var mark = path.bookmark_at(from), station = from
+  skipped = places.size - pitches.size
+  if skipped > 0 { places[0] = pack(path.next_domino(edit mark, from)) }
+  for at, pitch in pitches {
+    station += spacing.min_pitch + pitch
+    places[skipped + at] = pack(path.next_domino(edit mark, station))
+  }
+}
+
+// A leg's pitches, less the least that one can be, and when it was taken to begin and so ends.
+data Spacing { pitches: List<u8>, begins: Int, ends: Int }
+
+// Each leg counts from when the one before really ends, so that small errors don't add up. That's
+// nearly always when it should, so the legs are spaced side by side, and then put right.
+fn space_legs(legs: [Leg], tracks: [Track], ends: [Int]) -> List<Spacing> {
+  var spacings = parallel.filled_by(legs.size, at => {
+    space_leg(legs[at], tracks, legs[at].begins(previous => ends[previous]), ends[at])
+  })
+
+  begins = legs.map(leg => leg.begins(previous => spacings[previous].ends))
+  spacings.parallel_each((at, edit spaced) => {
+    if spaced.begins != begins[at] { spaced = space_leg(legs[at], tracks, begins[at], ends[at]) }
+  })
+
+  for at, leg in legs {
+    real = leg.begins(previous => spacings[previous].ends)
+    if spacings[at].begins != real { spacings[at] = space_leg(leg, tracks, real, ends[at]) }
+  }
+
+  spacings
+}
+
+fn space_leg(leg: Leg, tracks: [Track], begins: Int, ends: Int) -> Spacing {
+  spaced = spacing.space(tracks[leg.branch], leg.span, ends - begins)
+  stations = spaced.stations[..]
+  pitches =
+    List.filled_by(stations.size - 1, at => u8(stations[at + 1] - stations[at] - spacing.min_pitch))
+  Spacing { pitches, begins, ends: begins + spaced.ticks }
 }
 
 // Fails with the first domino that has no room.
@@ -114,22 +155,34 @@ const fork_offset = 14 * mm
 const fork_angle = 150
 const lead_in = 100 * mm
 
+// A branch has to wait for its parent's track, but the starts can be traced side by side.
 fn trace_tracks(branches: [Branch]) -> List<Track> {
-  var tracks = List<Track>()
-  for at, branch in branches {
-    var points = copy branch.points
-    if branch.parent is some(parent) {
-      tip = tracks[parent].domino_at(tracks[parent].length())
-      side = fork_side(branches, at, branches[parent].children, tip)
-      first = tip.center.moved(tip.heading, handover_pitch, side * fork_offset)
-      points.insert(0, first)
-      points.insert(1, first.moved(turned(tip.heading, side * fork_angle), lead_in))
-    }
+  var starts = parallel.map(branches, branch => {
+    if branch.parent is not none { return none }
+    some(Track(branch.points)) catch _ { none }
+  })
 
-    tracks.push(Track(points) catch e { fail branch.mistake("turns too sharply at {e.corner}") })
+  var tracks = List<Track>()
+  for at in 0..branches.size {
+    path = starts[at].take() else trace_track(branches, at, tracks)
+    tracks.push(path)
   }
 
   tracks
+}
+
+fn trace_track(branches: [Branch], at: Int, earlier: [Track]) -> Track {
+  branch = branches[at]
+  var points = List<Point>()
+  if branch.parent is some(parent) {
+    tip = earlier[parent].domino_at(earlier[parent].length())
+    side = fork_side(branches, at, branches[parent].children, tip)
+    first = tip.center.moved(tip.heading, handover_pitch, side * fork_offset)
+    points.extend([first, first.moved(turned(tip.heading, side * fork_angle), lead_in)])
+  }
+
+  points.extend(branch.points)
+  Track(points) catch e { fail branch.mistake("turns too sharply at {e.corner}") }
 }
 
 // Returns -1 for the left branch of a fork, 1 for the right, and 0 for a branch that's alone.
@@ -145,6 +198,10 @@ fn bearing(tip: Domino, branch: Branch) -> Int {
 
 // A branch is cut into legs at its marks. `handover` is the time of the hop from its parent.
 data Leg { branch: Int, span: Span, previous: Int?, handover: Int, finale: Int? }
+
+fn Leg.begins(self, end_of: fn(Int) -> Int) -> Int {
+  @handover + if @previous is some(previous) { end_of(previous) } else { 0 }
+}
 
 fn cut_legs(branches: [Branch], tracks: [Track]) -> List<Leg> {
   var legs = List<Leg>(), last_legs = List<Int>()
@@ -183,14 +240,14 @@ fn leg_ends(branch: Branch) -> List<(Int, Int?)> {
 }
 
 fn schedule(legs: [Leg], tracks: [Track], finale_count: Int) -> List<Int> {
-  var timed = List<timing.Leg>(), finales = List.filled(finale_count, List<Int>())
-  for at, leg in legs {
-    timed.push(timing.Leg {
-      previous: leg.previous,
-      fewest_ticks: leg.handover + spacing.fewest_ticks(tracks[leg.branch], leg.span),
-      most_ticks: leg.handover + spacing.most_ticks(tracks[leg.branch], leg.span),
-    })
+  timed = parallel.map(legs, leg => timing.Leg {
+    previous: leg.previous,
+    fewest_ticks: leg.handover + spacing.fewest_ticks(tracks[leg.branch], leg.span),
+    most_ticks: leg.handover + spacing.most_ticks(tracks[leg.branch], leg.span),
+  })
 
+  var finales = List.filled(finale_count, List<Int>())
+  for at, leg in legs {
     if leg.finale is some(finale) { finales[finale].push(at) }
   }
 

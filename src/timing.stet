@@ -26,11 +26,22 @@ data Window { earliest: Int, latest: Int }
 data Tie { other: Int, least: Int, most: Int }
 
 // The events are the legs' ends, and then the finales' moments.
-type Network { windows: List<Window> = [], ties: List<List<Tie>> = [] }
+type Network {
+  windows: List<Window> = [],
+  ties: List<List<Tie>> = [],
+
+  // Scratch space for `narrow`, which notes each window as it was before it changed it.
+  former: List<(Int, Window)> = [],
+  frontier: List<Int> = [],
+  next: List<Int> = [],
+  queued_in: List<Int> = [],  // the last round that put each event in `next`
+  round: Int = 0,
+}
 
 fn Network.add_event(edit self, window: Window) -> Int {
   @windows.push(window)
   @ties.push([])
+  @queued_in.push(0)
   @windows.size - 1
 }
 
@@ -50,14 +61,14 @@ fn Network.add_finale(edit self, members: [Int], horizon: Int) {
   }
 
   for member in members { @tie(moment, member, 0, enough) }
-  if not narrow(edit @windows, @ties, members) { panic("that spread was allowed") }
+  if not @narrow(members) { panic("that spread was allowed") }
 }
 
 fn Network.allows(edit self, moment: Int, members: [Int], spread: Int) -> Bool {
   for member in members { @tie(moment, member, 0, spread) }
-  var trial = copy @windows
-  is_possible = narrow(edit trial, @ties, members)
+  is_possible = @narrow(members)
 
+  for (event, window) in @former { @windows[event] = window }
   for member in members { @ties[member].pop() }
   @ties[moment].clear()
   is_possible
@@ -71,25 +82,35 @@ fn Network.tie(edit self, first: Int, second: Int, least: Int, most: Int) {
 fn Network.fix_in_middle(edit self, event: Int) {
   middle = (@windows[event].earliest + @windows[event].latest) / 2
   @windows[event] = Window { earliest: middle, latest: middle }
-  if not narrow(edit @windows, @ties, [event]) { panic("any tick of a narrowed window works") }
+  if not @narrow([event]) { panic("any tick of a narrowed window works") }
 }
 
 // Passes changes on until each window has only ticks that some schedule uses, or returns false if
 // there's no schedule. As in Bellman-Ford, it settles in a round for each event or never does.
-fn narrow(edit windows: [Window], ties: [List<Tie>], changed: [Int]) -> Bool {
-  var frontier = Set.of(changed)
-  for _ in 0..=windows.size {
-    var next = Set<Int>()
-    for event in frontier {
-      for tie in ties[event] {
-        narrowed = windows[tie.other].within(windows[event].later_by(tie.least, tie.most))
+fn Network.narrow(edit self, changed: [Int]) -> Bool {
+  @former.clear()
+  @next.clear()
+  @next.extend(changed)
+  first_round = @round + 1
+  for _ in 0..=@windows.size {
+    swap(edit @frontier, edit @next)
+    @next.clear()
+    @round += 1
+    for event in @frontier {
+      for tie in @ties[event] {
+        window = @windows[tie.other]
+        narrowed = window.within(@windows[event].later_by(tie.least, tie.most))
         if narrowed.earliest > narrowed.latest { return false }
-        if narrowed != replace(edit windows[tie.other], narrowed) { next.add(tie.other) }
+        if narrowed == window { continue }
+
+        @windows[tie.other] = narrowed
+        last_round = replace(edit @queued_in[tie.other], @round)
+        if last_round < first_round { @former.push((tie.other, window)) }
+        if last_round < @round { @next.push(tie.other) }
       }
     }
 
-    if next.is_empty() { return true }
-    frontier = next
+    if @next.is_empty() { return true }
   }
 
   false

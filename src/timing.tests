@@ -1,3 +1,5 @@
+import ./plain/timing as plain
+
 fn leg(previous: Int?, fewest_ticks: Int, most_ticks: Int) -> Leg {
   Leg { previous, fewest_ticks, most_ticks }
 }
@@ -56,4 +58,17 @@ test "no other schedule brings the finales closer" (sketches: [Sketch; 6]) {
   (chosen, possible) = (schedule(legs, finales), all_schedules(legs))
   expect possible.has(chosen)
   expect possible.all(ends => spreads(chosen, finales) <= spreads(ends, finales))
+}
+
+test "the schedule is the plain version's" (sketches: List<Sketch>) {
+  var legs = List<Leg>(), copies = List<plain.Leg>(), finales = List.filled(5, List<Int>())
+  for at, sketch in sketches {
+    place = Int(sketch.previous) % (at + 1)
+    (previous, fewest) = (if place < at { some(place) } else { none }, 1 + Int(sketch.fewest))
+    legs.push(leg(previous, fewest, fewest + sketch.spare))
+    copies.push(plain.Leg { previous, fewest_ticks: fewest, most_ticks: fewest + sketch.spare })
+    if sketch.finale % 8 < 5 { finales[sketch.finale % 8].push(at) }
+  }
+
+  expect schedule(legs, finales) == plain.schedule(copies, finales)
 }
