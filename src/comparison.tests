@@ -16,7 +16,7 @@ fn output(text: Str, frame_count: Int, size: Int) -> Text {
   var all = ""
   each_frame(shown, frame_count, frame => all.add(text_picture.draw(shown, frame, size)))
   each_frame(shown, frame_count, frame => all.add(svg_picture.draw(shown, frame)))
-  "{all}{report.write(shown)}{shown.is_flawless()}"
+  "{all}{report.write(shown).join("")}{shown.is_flawless()}"
 }
 
 fn expect_same(text: Str) {

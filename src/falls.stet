@@ -25,6 +25,14 @@ pub inline fn Falls.set(edit self, id: Id, fall: Fall) {
   if code < too_long { @codes[id] = u32(code) } else { @set_long(id, code) }
 }
 
+// Returns how many had begun to fall by a tick.
+pub simd fn Falls.count_by(self, tick: Size) -> Int {
+  last_code = 2 + 2 * tick
+  last_short = u32(min(last_code, too_long - 1))
+  @codes.count(code => (code != not_fallen) & (code <= last_short))
+    + @long_codes.count((_, code) => code <= last_code)
+}
+
 fn Falls.set_long(edit self, id: Id, code: Int) {
   @codes[id] = too_long
   @long_codes[id] = code
@@ -40,4 +48,5 @@ test "a fall is kept exactly, however late it is" {
   falls.set(1, fall)
   expect falls.get(1) == fall and falls.has(1)
   expect falls.get(0) is none and not falls.has(0)
+  expect falls.count_by(fall.tick) == 1 and (fall.tick == 0 or falls.count_by(fall.tick - 1) == 0)
 }

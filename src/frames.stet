@@ -1,5 +1,8 @@
 // Snapshots of the floor, while the cart lays it and while it topples.
+import bitset { BitSet }
 import ./cart { Placement }
+import ./dominoes { Id }
+import ./falls { Falls }
 import ./report { cart_time, fall_time }
 import ./show { Show }
 import ./tipping
@@ -9,8 +12,17 @@ pub type Look = planned | fallen | standing | falling
 
 pub data Frame {
   caption: Text,
-  looks: List<Look>,  // by Id
-  cart: Placement?,   // what it has just laid, unless it has finished
+  laid: BitSet,
+  tick: Int?,        // of the toppling, if that has begun
+  cart: Placement?,  // what it has just laid, unless it has finished
+}
+
+pub inline fn Frame.look(self, falls: Falls, id: Id) -> Look {
+  if @tick is some(now) and falls.get(id) is some(fall) and fall.tick <= now {
+    return if now - fall.tick < tipping.ticks_to_fall { :falling } else { :fallen }
+  }
+
+  if @laid.has(id) { :standing } else { :planned }
 }
 
 // Visits `count` frames of the laying and `count` of the toppling. Each series ends as its work
@@ -29,26 +41,19 @@ fn laying(shown: Show, laid_count: Int) -> Frame {
   time = cart_time(latest?.tick else 0)
   Frame {
     caption: "Laying, {time}: {laid_count.with_commas()} standing",
-    looks: looks_after(shown, laid_count),
+    laid: shown.logbook.laid_ids(laid_count),
+    tick: none,
     cart: latest,
   }
 }
 
 fn toppling(shown: Show, tick: Int) -> Frame {
-  var looks = looks_after(shown, shown.logbook.laid_count())
-  for id in 0..looks.size {
-    age = tick - (shown.toppling.falls.get(u32(id))?.tick else continue)
-    if age >= 0 {
-      looks[id] = if age < tipping.ticks_to_fall { :falling } else { :fallen }
-    }
+  laid_count = shown.logbook.laid_count()
+  standing = (laid_count - shown.toppling.falls.count_by(tick)).with_commas()
+  Frame {
+    caption: "Toppling, {fall_time(tick)}: {standing} standing",
+    laid: shown.logbook.laid_ids(laid_count),
+    tick,
+    cart: none,
   }
-
-  standing = looks.count(look => look == :standing).with_commas()
-  Frame { caption: "Toppling, {fall_time(tick)}: {standing} standing", looks, cart: none }
-}
-
-fn looks_after(shown: Show, laid_count: Int) -> List<Look> {
-  var looks = List.filled(shown.layout.field.dominoes.count(), Look.planned)
-  for id in shown.logbook.laid_ids(laid_count).iter() { looks[id] = :standing }
-  looks
 }

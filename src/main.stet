@@ -42,7 +42,7 @@ fn present(shown: Show, options: Options) {
     })
   }
 
-  io.write_stdout(report.write(shown))
+  for piece in report.write(shown) { io.write_stdout(piece) }
 }
 
 fn save_frames(shown: Show, count: Int, folder: Path) {

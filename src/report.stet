@@ -1,35 +1,88 @@
 // The printed account of a show.
-import unicode
+import parallel
 import ./cart { ms_per_tick }
 import ./dominoes { Id }
 import ./geometry { divide_rounding, mm }
 import ./show { Show }
 
-pub fn write(shown: Show) -> Text {
-  [
-    section("Laying order", laying_order(shown)),
-    section("Refill stops", refill_stops(shown)),
-    section("Arrival times", arrivals(shown)),
-    section("Finales", finales(shown)),
-    section("Out of the cart's reach", out_of_reach(shown)),
-    section("Left standing", left_standing(shown)),
-    totals(shown),
-  ].join("")
+table Section   | title: Str {
+  laying_order  | "Laying order"
+  refill_stops  | "Refill stops"
+  arrivals      | "Arrival times"
+  finales       | "Finales"
+  out_of_reach  | "Out of the cart's reach"
+  left_standing | "Left standing"
 }
 
-type Row = List<Text>
+// Returns the report in pieces.
+pub fn write(shown: Show) -> List<Text> {
+  var pieces = if shown.layout.runs.size < 100 {
+    Section.all.map(section => write_section(shown, section))
+  } else {
+    parallel.map(Section.all, section => write_section(shown, section))
+  }
 
-fn section(title: Str, rows: [Row]) -> Text {
-  if rows.is_empty() { return "" }
-  var text = "{title}\n"
-  for line in unicode.format_table(rows, []).lines() { text.add("  {line}\n") }
-  text + "\n"
+  pieces.push(totals(shown))
+  pieces
+}
+
+fn write_section(shown: Show, section: Section) -> Text {
+  var rows = Rows {}
+  match section {
+    :laying_order => laying_order(shown, edit rows)
+    :refill_stops => refill_stops(shown, edit rows)
+    :arrivals => for run in shown.layout.runs { arrival(shown, run.last, edit rows) }
+    :finales => finales(shown, edit rows)
+    :out_of_reach => out_of_reach(shown, edit rows)
+    :left_standing => left_standing(shown, edit rows)
+  }
+
+  rows.lined_up(section.title)
+}
+
+// A table of up to three columns, whose cells are written one after another. They're all ASCII, so
+// their sizes are their widths.
+type Rows { text: Text = "", cells: List<Cell> = [], widths: [Int; 2] = [0, 0], column: Int = 0 }
+
+// The last cell of a row has no column, since it isn't padded.
+data Cell { end: Int, column: u8? }
+
+fn Rows.end_cell(edit self) {
+  @widths[@column] = max(@widths[@column], @text.size - (@cells.last()?.end else 0))
+  @cells.push(Cell { end: @text.size, column: u8(@column) })
+  @column += 1
+}
+
+fn Rows.end_row(edit self) {
+  @cells.push(Cell { end: @text.size, column: none })
+  @column = 0
+}
+
+fn Rows.lined_up(self, title: Str) -> Text {
+  if @cells.is_empty() { return "" }
+  spaces = " ".repeat(max(@widths[0], @widths[1]) + 2)
+  var lines = "{title}\n  ", begins = 0
+  lines.reserve(2 * @text.size)
+  for cell in @cells {
+    lines.add(@text[begins..cell.end])
+    lines.add(
+      if cell.column is some(column) {
+        spaces[..@widths[column] + 2 - (cell.end - begins)]
+      } else {
+        "\n  "
+      }
+    )
+    begins = cell.end
+  }
+
+  lines.truncate(lines.size - 2)
+  lines + "\n"
 }
 
 // Has a row for each stretch of a branch that was laid in one go.
-fn laying_order(shown: Show) -> List<Row> {
-  (laid, pieces) = (shown.logbook.laid[..], shown.layout.field.dominoes)
-  var rows = List<Row>(), begins = 0, count = 0
+fn laying_order(shown: Show, edit rows: Rows) {
+  laid = shown.logbook.laid
+  var begins = 0, count = 0
   for at, entry in laid {
     count += entry.stretch.count()
     last = entry.stretch.last
@@ -37,75 +90,90 @@ fn laying_order(shown: Show) -> List<Row> {
       continue
     }
 
-    first = laid[begins].stretch.first
-    rows.push([
-      cart_time(laid[begins].tick),
-      name_of(shown, first),
-      "{dominoes(count)} from {pieces.center(first)} to {pieces.center(last)}",
-    ])
+    rows.text.add(cart_time(laid[begins].tick))
+    rows.end_cell()
+    add_span(shown, laid[begins].stretch.first, last, count, edit rows)
     (begins, count) = (at + 1, 0)
   }
-
-  rows
 }
 
 fn are_neighbors(shown: Show, a: Id, b: Id) -> Bool {
   (Int(a) - b).abs() == 1 and shown.layout.branch_of(a) == shown.layout.branch_of(b)
 }
 
-fn refill_stops(shown: Show) -> List<Row> {
-  shown.logbook.refills.map(refill => {
-    next = place_of(shown, refill.first else panic("every trip lays something"))
-    [cart_time(refill.tick), "load {refill.count}", "for {next}"]
-  })
+fn refill_stops(shown: Show, edit rows: Rows) {
+  for refill in shown.logbook.refills {
+    rows.text.add(cart_time(refill.tick))
+    rows.end_cell()
+    rows.text.add("load {refill.count}")
+    rows.end_cell()
+    rows.text.add("for ")
+    add_place(shown, refill.first else panic("every trip lays something"), edit rows.text)
+    rows.end_row()
+  }
 }
 
-fn arrivals(shown: Show) -> List<Row> { shown.layout.runs.map(run => arrival(shown, run.last)) }
-
-fn finales(shown: Show) -> List<Row> {
-  var rows = List<Row>()
+fn finales(shown: Show, edit rows: Rows) {
   for at, marks in shown.layout.finales {
-    verdict = match shown.verdict(marks) {
-      :together(spread) => "together, within {spread} ms"
-      :apart(spread) => "APART by {spread} ms"
-      :incomplete => "INCOMPLETE"
+    rows.text.add("*{shown.drawing.finales[at]}")
+    rows.end_cell()
+    match shown.verdict(marks) {
+      :together(spread) => rows.text.add("together, within {spread} ms")
+      :apart(spread) => rows.text.add("APART by {spread} ms")
+      :incomplete => rows.text.add("INCOMPLETE")
     }
 
-    rows.push(["*{shown.drawing.finales[at]}", verdict])
-    for id in marks { rows.push(arrival(shown, id, indent: "  ")) }
+    rows.end_row()
+    for id in marks {
+      rows.text.add("  ")
+      arrival(shown, id, edit rows)
+    }
+  }
+}
+
+fn arrival(shown: Show, id: Id, edit rows: Rows) {
+  add_place(shown, id, edit rows.text)
+  rows.end_cell()
+  if shown.toppling.falls.get(id) is some(fall) {
+    rows.text.add(fall_time(fall.tick))
+  } else {
+    rows.text.add("never")
   }
 
-  rows
+  rows.end_row()
 }
 
-fn arrival(shown: Show, id: Id, indent: Str = "") -> Row {
-  time = if shown.toppling.falls.get(id) is some(fall) { fall_time(fall.tick) } else { "never" }
-  ["{indent}{place_of(shown, id)}", time]
+fn out_of_reach(shown: Show, edit rows: Rows) {
+  for run in shown.unreachable { add_span(shown, run.first, run.last, run.count(), edit rows) }
 }
 
-fn out_of_reach(shown: Show) -> List<Row> {
+fn left_standing(shown: Show, edit rows: Rows) {
+  laid_count = shown.logbook.laid_count()
+  if shown.toppling.fallen_count == laid_count { return }
+
+  laid = shown.logbook.laid_ids(laid_count)
+  for run in shown.layout.runs {
+    var first: Id? = none, count = 0
+    for id in run.first..=run.last {
+      if not laid.has(id) or shown.toppling.falls.has(id) { continue }
+      (first, count) = (first else id, count + 1)
+    }
+
+    id = first else continue
+    rows.text.add(name_of(shown, id))
+    rows.end_cell()
+    rows.text.add("{dominoes(count)}, the first at {shown.layout.field.dominoes.center(id)}")
+    rows.end_row()
+  }
+}
+
+// Ends a row with a branch's name, and a part of it.
+fn add_span(shown: Show, first: Id, last: Id, count: Int, edit rows: Rows) {
   pieces = shown.layout.field.dominoes
-  var rows = List<Row>()
-  for run in shown.unreachable {
-    (from, to) = (pieces.center(run.first), pieces.center(run.last))
-    rows.push([name_of(shown, run.first), "{dominoes(run.count())} from {from} to {to}"])
-  }
-
-  rows
-}
-
-fn left_standing(shown: Show) -> List<Row> {
-  standing = shown.logbook.laid_ids(shown.logbook.taken)
-    .list()
-    .map(id => u32(id))
-    .filter(id => shown.toppling.falls.get(id) is none)
-  var rows = List<Row>()
-  for _, ids in standing.group_by(id => shown.layout.branch_of(id)) {
-    first = shown.layout.field.dominoes.center(ids[0])
-    rows.push([name_of(shown, ids[0]), "{dominoes(ids.size)}, the first at {first}"])
-  }
-
-  rows
+  rows.text.add(name_of(shown, first))
+  rows.end_cell()
+  rows.text.add("{dominoes(count)} from {pieces.center(first)} to {pieces.center(last)}")
+  rows.end_row()
 }
 
 fn totals(shown: Show) -> Text {
@@ -120,10 +188,10 @@ fn totals(shown: Show) -> Text {
     """
 }
 
-fn name_of(shown: Show, id: Id) -> Text { shown.drawing.branches[shown.layout.branch_of(id)].name }
+fn name_of(shown: Show, id: Id) -> Str { shown.drawing.branches[shown.layout.branch_of(id)].name }
 
-fn place_of(shown: Show, id: Id) -> Text {
-  "{name_of(shown, id)} at {shown.layout.field.dominoes.center(id)}"
+fn add_place(shown: Show, id: Id, edit text: Text) {
+  text.add("{name_of(shown, id)} at {shown.layout.field.dominoes.center(id)}")
 }
 
 fn dominoes(count: Int) -> Text {

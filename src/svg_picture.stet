@@ -46,7 +46,7 @@ fn shapes(shown: Show, frame: Frame, look: Look) -> Text {
   var path = ""
   for id in 0..shown.layout.field.dominoes.count() {
     piece = shown.layout.field.dominoes.at(id)
-    if frame.looks[id] != look { continue }
+    if frame.look(shown.toppling.falls, u32(id)) != look { continue }
     pose = topple.pose(piece, shown.toppling.falls.get(u32(id))?.is_backward else false)
     [a, b, c, d] = pose.outline(ahead: overhang(look))
     path.add("M{a.x} {a.y}L{b.x} {b.y} {c.x} {c.y} {d.x} {d.y}Z")

@@ -1,4 +1,5 @@
 // Draws a frame in characters, as seen from above.
+import parallel
 import ./frames { Frame, Look }
 import ./geometry { Heading, Point, divide_rounding, quarter_turn }
 import ./show { Show }
@@ -9,10 +10,16 @@ pub fn draw(shown: Show, frame: Frame, size: Int) -> Text {
   scale = max(floor.width, floor.depth).ceil_div(size)
   (columns, rows) = (floor.width.ceil_div(scale), floor.depth.ceil_div(2 * scale))
   var canvas = Canvas { scale, columns, cells: List.filled(columns * rows, u8(' ')) }
+  count = shown.layout.field.dominoes.count()
+  batches = parallel.filled_by(count.ceil_div(batch_size), batch => {
+    canvas.spots(shown, frame, batch * batch_size, min((batch + 1) * batch_size, count))
+  })
+
   for look in Look.all {
-    for id in 0..shown.layout.field.dominoes.count() {
-      piece = shown.layout.field.dominoes.at(id)
-      if frame.looks[id] == look { canvas.put(piece.center, symbol(look, piece.heading)) }
+    for spots in batches {
+      for spot in spots {
+        if spot.look == look { canvas.cells[spot.cell] = spot.character }
+      }
     }
   }
 
@@ -25,10 +32,49 @@ pub fn draw(shown: Show, frame: Frame, size: Int) -> Text {
   text + "{wall}\n\n"
 }
 
+const batch_size = 1 << 15
+
 type Canvas { scale: Int, columns: Int, cells: List<u8> }
 
 fn Canvas.put(edit self, point: Point, character: u8) {
   @cells[point.y / (2 * @scale) * @columns + point.x / @scale] = character
+}
+
+data Spot { cell: u32, look: Look, character: u8 }
+
+// Returns a spot for each series of dominoes that share a character, with the one that shows.
+simd fn Canvas.spots(self, shown: Show, frame: Frame, from: Int, to: Int) -> List<Spot> {
+  dominoes = shown.layout.field.dominoes
+  most_visible = if frame.tick is none { Look.standing } else { Look.falling }
+  var spots = List<Spot>(), first = from
+  while first < to {
+    (column, row) = (dominoes.center(first).x / @scale, dominoes.center(first).y / (2 * @scale))
+    (left, top) = (column * @scale, row * 2 * @scale)
+    var end = first + 1
+    while end < to {
+      center = dominoes.center(end)
+      if not (0 <= center.x - left < @scale and 0 <= center.y - top < 2 * @scale) { break }
+      end += 1
+    }
+
+    var best = end - 1, look = Look.planned
+    for id in reverse first..end {
+      other = frame.look(shown.toppling.falls, u32(id))
+      if Int(other) <= Int(look) { continue }
+      (best, look) = (id, other)
+      if look == most_visible { break }
+    }
+
+    spots.push(Spot {
+      cell: u32(row * @columns + column),
+      look,
+      character: symbol(look, dominoes.at(best).heading),
+    })
+
+    first = end
+  }
+
+  spots
 }
 
 fn symbol(look: Look, heading: Heading) -> u8 {
