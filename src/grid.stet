@@ -22,6 +22,7 @@ pub type Grid {
   doubles: Map<(Int, Int), Int> = Map(),  // how many more centers a cell has than one
   blocked: Bitmap,                        // A solid tile is one that hasn't been worked out.
   changed: List<Place> = [],              // tiles of centers that `blocked` is behind
+  last_obstacle_row: Int = 0,
 }
 
 pub fn Grid.new(floor: Floor, dominoes: Dominoes, standing: BitSet) -> Grid {
@@ -72,15 +73,61 @@ pub fn Grid.is_open(edit self, point: Point) -> Bool {
   @word(column >> tile_bits, cell_of(point.y)) & bit_of(column) == 0
 }
 
-// Says whether every cell under a straight line is open. The answer is the same in both directions,
-// but it comes sooner if what's in the way is near `from`.
-pub simd fn Grid.is_clear(edit self, from: Point, to: Point) -> Bool {
-  if not @room.has(from) or not @room.has(to) { return false }
+// Says whether every cell under a straight line is open. The answer is the same in both directions.
+pub inline fn Grid.is_clear(edit self, from: Point, to: Point) -> Bool {
+  @room.has(from) and @room.has(to) and @obstacle_between(from, to) is none
+}
+
+// The same, for a short line from an open point. It's most likely clear.
+pub inline fn Grid.is_hop_clear(edit self, from: Point, to: Point) -> Bool {
+  @room.has(to) and (@blocked.is_blank_near(from, to) or @scan(from, to) is none)
+}
+
+// Returns a tile with a blocked cell under the line between two points, which are clear of the
+// walls. Most of the lines that are asked about have one, so it tries the likely places first.
+pub fn Grid.obstacle_between(edit self, from: Point, to: Point) -> Place? {
+  if not @changed.is_empty() { @catch_up() }
+  (dx, dy) = (Int(to.x) - from.x, Int(to.y) - from.y)
+  for eighths in [4, 2, 6] {
+    (column, row) =
+      (cell_of(from.x + ((dx * eighths) >> 3)), cell_of(from.y + ((dy * eighths) >> 3)))
+    number = @blocked.number(place_of(column, row))
+    if number > solid and @blocked.tiles[number][row & (tile_side - 1)] & bit_of(column) != 0 {
+      return place_of(column, row)
+    }
+  }
+
+  @scan_from_last_obstacle(from, to)
+}
+
+simd fn Grid.scan_from_last_obstacle(edit self, from: Point, to: Point) -> Place? {
   line = Line(from, to)
-  var row = cell_of(from.y)
-  while @blocked.find_under(line, row, cell_of(to.y)) is some(place) {
+  last = @last_obstacle_row
+  found = if line.first_row < last < line.last_row {
+    start = if from.y < to.y {
+      max(last - tile_side, line.first_row)
+    } else {
+      min(last + tile_side, line.last_row)
+    }
+
+    @scan_rows(line, start, cell_of(to.y)) else @scan_rows(line, start, cell_of(from.y))
+  } else {
+    @scan_rows(line, cell_of(from.y), cell_of(to.y))
+  }
+
+  if found is some(place) { @last_obstacle_row = place.y * tile_side + tile_side / 2 }
+  found
+}
+
+simd fn Grid.scan(edit self, from: Point, to: Point) -> Place? {
+  @scan_rows(Line(from, to), cell_of(from.y), cell_of(to.y))
+}
+
+inline fn Grid.scan_rows(edit self, line: Line, from_row: Int, to_row: Int) -> Place? {
+  var row = from_row
+  while @blocked.find_under(line, row, to_row) is some(place) {
     if @blocked.number(place) != solid {
-      if @changed.is_empty() { return false }
+      if @changed.is_empty() { return place }
       @catch_up()
     }
 
@@ -88,12 +135,7 @@ pub simd fn Grid.is_clear(edit self, from: Point, to: Point) -> Bool {
     row = row.clamp(place.y * tile_side, place.y * tile_side + tile_side - 1)
   }
 
-  true
-}
-
-// The same as `is_clear`, for a short line from an open point.
-pub inline fn Grid.is_hop_clear(edit self, from: Point, to: Point) -> Bool {
-  @room.has(to) and (@blocked.is_blank_near(from, to) or @is_clear(from, to))
+  none
 }
 
 // Returns the first open column from `from` to `to`, in a row.

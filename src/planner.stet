@@ -223,6 +223,6 @@ fn Planner.end_trip(edit self) {
 // Follows the removal of some dominoes from the grid.
 fn Planner.note_gone(edit self, first: Id, last: Id) {
   for id in first..=last { @standing.remove(id) }
-  @trail.forget(first, last)
+  @trail.forget(@field.dominoes, first, last)
   @scout = Scout(@position())
 }

@@ -2,7 +2,9 @@
 // trip. Deep in a spiral it has hundreds of corners, and few of them change from trip to trip. So
 // each corner keeps the shade of the dominoes that it goes around, and what's in that isn't tried.
 import bitset { BitSet }
-import ./dominoes { Id }
+import ./bitmap { Place, tile_side }
+import ./cells { cell_size, stamp_radius }
+import ./dominoes { Dominoes, Id }
 import ./field { Field }
 import ./geometry { Point, mm }
 import ./grid { Grid }
@@ -18,14 +20,22 @@ pub type Trail {
   unchanged: Int = 0,         // how many points the last pass left where they were
 }
 
-// The points from the one after next up to `shaded_until` are known to be in the shade.
-data View { has_looked: Bool = false, shade: Shade? = none, shaded_until: Int = 0 }
+// The points from the one after next up to `hidden_until` are known to be hidden from a corner:
+// by its shade, or else by dominoes that stand in the area `watched`.
+data View {
+  has_looked: Bool = false,
+  shade: Shade? = none,
+  hidden_until: Int = 0,
+  watched: Area? = none,
+}
+
+data Area { left: i32, top: i32, right: i32, bottom: i32 }
 
 // A corner with fewer than this many after it isn't worth finding a shade for.
 const few_corners = 6
 
 // This limits the work of a pass, however long the trail is.
-const max_shaded_at_once = 64
+const max_hidden_at_once = 64
 
 // How far inside a corner to look for the dominoes that it goes around.
 const look_aside = 100 * mm
@@ -39,9 +49,21 @@ pub inline fn Trail.end(self) -> Point { @points[@points.size - 1] }
 pub inline fn Trail.push(edit self, point: Point) { @points.push(point) }
 
 // Has to be told of all dominoes that were taken out, before the next shortening.
-pub fn Trail.forget(edit self, first: Id, last: Id) {
+pub fn Trail.forget(edit self, dominoes: Dominoes, first: Id, last: Id) {
+  if @views.all(view => view.shade is none) { return }
+  var gone = Area.around(dominoes.center(first), 0)
+  for id in first..=last { gone = gone.with(Area.around(dominoes.center(id), 0)) }
+
   for edit view in @views {
-    if view.shade is some(shade) and shade.needs_any_of(first, last) { view = View {} }
+    if view.shade is some(shade) and shade.needs_any_of(first, last) {
+      view = View {}
+    } else if view.watched is some(area) and area.meets(gone) {
+      if (Int(last) - first + 1).any_below(
+        at => area.meets(Area.around(dominoes.center(first + at), 0))
+      ) {
+        (view.hidden_until, view.watched) = (0, none)
+      }
+    }
   }
 }
 
@@ -100,11 +122,19 @@ inline fn Trail.longest_leap(
   }
 
   if edit @views.get(at) is some(view) and view.shade is some(shade) {
-    var until = max(min(view.shaded_until, @unchanged), at + 2)
-    limit = min(@views.size, until + max_shaded_at_once)
-    while until < limit and shade.has(@points[until]) { until += 1 }
-    view.shaded_until = until
+    var until = max(min(view.hidden_until, @unchanged), at + 2)
+    limit = min(@views.size, until + max_hidden_at_once)
+    while until < limit {
+      if not shade.has(@points[until]) {
+        obstacle = grid.obstacle_between(from, @points[until]) else break
+        area = Area.of_blockers(obstacle)
+        view.watched = area.with(view.watched else area)
+      }
 
+      until += 1
+    }
+
+    view.hidden_until = until
     while leap > 1 and at + leap >= until {
       if not shade.has(@points[at + leap]) and grid.is_clear(from, @points[at + leap]) {
         return leap
@@ -124,4 +154,33 @@ inline fn Trail.longest_leap(
 fn shade_at(way: [Point], field: Field, standing: BitSet) -> Shade? {
   aside = if turn(way[0], way[1], way[2]) > 0 { look_aside } else { -look_aside }
   Shade.find(field, standing, eye: way[0], spot: way[0].moved(way[0].heading_to(way[1]), 0, aside))
+}
+
+// Returns the area of all the dominoes that can block a cell of a tile.
+fn Area.of_blockers(place: Place) -> Area {
+  span = tile_side * cell_size
+  middle = Point(place.x * span + span / 2, place.y * span + span / 2)
+  Area.around(middle, i32(span / 2 + stamp_radius * cell_size))
+}
+
+inline fn Area.around(middle: Point, reach: i32) -> Area {
+  Area {
+    left: middle.x - reach,
+    top: middle.y - reach,
+    right: middle.x + reach,
+    bottom: middle.y + reach,
+  }
+}
+
+inline fn Area.with(self, other: Area) -> Area {
+  Area {
+    left: min(@left, other.left),
+    top: min(@top, other.top),
+    right: max(@right, other.right),
+    bottom: max(@bottom, other.bottom),
+  }
+}
+
+inline fn Area.meets(self, other: Area) -> Bool {
+  (@left <= other.right) & (other.left <= @right) & (@top <= other.bottom) & (other.top <= @bottom)
 }

@@ -30,7 +30,7 @@ test "a trail into a spiral is shortened as a plain way is, while the spiral is 
     piece = field.dominoes.at(id)
     grid.unblock(piece.center)
     standing.remove(id)
-    trail.forget(id, id)
+    trail.forget(field.dominoes, id, id)
     way.push(piece.center.moved(piece.heading, 0, 900))
     trail.push(way[way.size - 1])
     if id % 25 > 1 { continue }
