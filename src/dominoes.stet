@@ -1,20 +1,26 @@
 // A list of dominoes, packed into a word each.
 import ./domino { Domino }
-import ./geometry { Point }
+import ./geometry { Point, coordinate_bits }
 
 // A domino's position in the list.
 pub type Id = u32
 
-// Each coordinate has 26 bits, which is over three times the largest floor in both directions.
+// From the top down, a word has y, x and the heading.
 pub type Packed = Int
-const coordinate_bits = 26
-const heading_bits = 12
+const heading_bits = 64 - 2 * coordinate_bits
+const y_shift = 64 - coordinate_bits
 
 pub inline fn pack(piece: Domino) -> Packed {
-  (x, y) = (Int(piece.center.x), Int(piece.center.y))
-  limit = 1 << (coordinate_bits - 1)
-  if not (-limit <= x < limit and -limit <= y < limit) { panic("a domino is near the floor") }
-  (y << (coordinate_bits + heading_bits)) + ((x + limit) << heading_bits) + piece.heading
+  x = Int(piece.center.x) & ((1 << coordinate_bits) - 1)
+  (Int(piece.center.y) << y_shift) | (x << heading_bits) | piece.heading
+}
+
+pub inline fn unpack(word: Packed) -> Domino {
+  Domino { center: center_of(word), heading: u16(word & ((1 << heading_bits) - 1)) }
+}
+
+pub inline fn center_of(word: Packed) -> Point {
+  Point { x: i32((word <<% coordinate_bits) >> y_shift), y: i32(word >> y_shift) }
 }
 
 pub data Dominoes { packed: List<Packed> }
@@ -25,15 +31,9 @@ pub fn Dominoes.of(pieces: [Domino]) -> Dominoes {
 
 pub fn Dominoes.count(self) -> Size { @packed.size }
 
-pub inline fn Dominoes.at(self, id: Int) -> Domino {
-  Domino { center: @center(id), heading: u16(@packed[id] & ((1 << heading_bits) - 1)) }
-}
+pub inline fn Dominoes.at(self, id: Int) -> Domino { unpack(@packed[id]) }
 
-pub inline fn Dominoes.center(self, id: Int) -> Point {
-  word = @packed[id]
-  x = ((word >> heading_bits) & ((1 << coordinate_bits) - 1)) - (1 << (coordinate_bits - 1))
-  Point(x, word >> (coordinate_bits + heading_bits))
-}
+pub inline fn Dominoes.center(self, id: Int) -> Point { center_of(@packed[id]) }
 
 // Returns the least and the greatest y among some dominoes.
 pub inline fn Dominoes.vertical_extent(self, first: Int, last: Int) -> (Int, Int) {
@@ -42,7 +42,7 @@ pub inline fn Dominoes.vertical_extent(self, first: Int, last: Int) -> (Int, Int
     (least, greatest) = (min(least, word), max(greatest, word))
   }
 
-  (least >> (coordinate_bits + heading_bits), greatest >> (coordinate_bits + heading_bits))
+  (least >> y_shift, greatest >> y_shift)
 }
 
 test "a domino comes back as it went in" (x: i16, y: i16, heading: geometry.Heading) {

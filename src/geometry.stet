@@ -5,9 +5,14 @@ import math { tau }
 
 pub const mm = 10
 
-pub data Point { x: i32, y: i32 }
+// This is over three times the largest floor in both directions, and no product of two overflows.
+pub const coordinate_bits = 26
+const coordinate_limit = 1 << (coordinate_bits - 1)
+pub type Coordinate = i32 where -coordinate_limit <= it < coordinate_limit
 
-pub fn Point.new(x: Int, y: Int) -> Point { Point { x: i32(x), y: i32(y) } }
+pub data Point { x: Coordinate, y: Coordinate }
+
+pub inline fn Point.new(x: Int, y: Int) -> Point { Point { x: i32(x), y: i32(y) } }
 
 // A point is shown as the artist writes it, in whole millimeters.
 pub Point is Shown {
@@ -114,8 +119,10 @@ pub inline fn Point.nearest_to(x: F64, y: F64) -> Point {
   Point { x: nearest_coordinate(x), y: nearest_coordinate(y) }
 }
 
-inline fn nearest_coordinate(number: F64) -> i32 {
-  i32(number.round().to_int(i32.min_value(), i32.max_value()) else panic("it's near the floor"))
+inline fn nearest_coordinate(number: F64) -> Coordinate {
+  i32(
+    number.round().to_int(-coordinate_limit, coordinate_limit - 1) else panic("it's near the floor")
+  )
 }
 
 pub inline fn nearest(number: F64) -> Int {

@@ -139,7 +139,7 @@ inline fn Grid.scan_rows(edit self, line: Line, from_row: Int, to_row: Int) -> P
 }
 
 // Returns the first open column from `from` to `to`, in a row.
-pub fn Grid.first_open(edit self, row: Int, from: Int, to: Int) -> Int? {
+pub inline fn Grid.first_open(edit self, row: Int, from: Int, to: Int) -> Int? {
   if not wall_cells <= row <= @room.last_row { return none }
   last = min(to, @room.last_column)
   var column = max(from, wall_cells)
@@ -157,7 +157,7 @@ pub fn Grid.first_open(edit self, row: Int, from: Int, to: Int) -> Int? {
 }
 
 // Returns the last of the open columns that follow an open cell.
-pub fn Grid.open_until(edit self, row: Int, from: Int) -> Int {
+pub inline fn Grid.open_until(edit self, row: Int, from: Int) -> Int {
   last = @room.last_column
   var column = from
   while column <= last {
@@ -171,7 +171,7 @@ pub fn Grid.open_until(edit self, row: Int, from: Int) -> Int {
 }
 
 // Returns the first of the open columns that lead up to an open cell.
-pub fn Grid.open_since(edit self, row: Int, from: Int) -> Int {
+pub inline fn Grid.open_since(edit self, row: Int, from: Int) -> Int {
   var column = from
   while column >= wall_cells {
     x = column >> tile_bits

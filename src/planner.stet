@@ -224,5 +224,5 @@ fn Planner.end_trip(edit self) {
 fn Planner.note_gone(edit self, first: Id, last: Id) {
   for id in first..=last { @standing.remove(id) }
   @trail.forget(@field.dominoes, first, last)
-  @scout = Scout(@position())
+  @scout.start_again(@position())
 }

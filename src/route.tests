@@ -3,6 +3,9 @@ import random
 import ./domino { Domino }
 import ./dominoes { Dominoes }
 import ./geometry { Floor }
+import ./plain/geometry as plain_geometry
+import ./plain/grid as plain_grid
+import ./plain/route as plain
 
 const side = 8000
 
@@ -59,5 +62,29 @@ test "a way is found just when there is one, and it stays on open cells" (seed: 
     way = found else continue
     expect way.first() == from and way.last() == to
     for at in 1..way.size { expect_open_line(edit open, way[at - 1], way[at]) }
+  }
+}
+
+fn plain_point(point: Point) -> plain_geometry.Point { plain_geometry.Point(point.x, point.y) }
+
+test "the way is the one that the plain version finds, even after failed searches" (seed: u64) {
+  var rng = random.new(seed)
+  centers = List.filled_by(20 + rng.below(20), _ => Point(rng.below(side), rng.below(side)))
+  var open = grid_with(centers)
+  var model = plain_grid.Grid(plain_geometry.Floor { width: side, depth: side })
+  for center in centers { model.block(plain_point(center)) }
+
+  ends =
+    List.filled_by(60, _ => Point(rng.below(side), rng.below(side))).filter(p => open.is_open(p))
+  from = ends.first() else return
+  var scout = Scout(from), plain_scout = plain.Scout(plain_point(from))
+  for to in ends.last_items(6) {
+    found = scout.find(edit open, to)
+    expect found.map(way => way.map(corner => plain_point(corner)))
+      == plain_scout.find(model, plain_point(to))
+    if found is not none {
+      scout.start_again(from)
+      plain_scout = plain.Scout(plain_point(from))
+    }
   }
 }
