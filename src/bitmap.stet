@@ -1,8 +1,8 @@
 // A bit for each cell of the floor, packed into square tiles. Only tiles with something in them are
 // stored, and a line is tested against several rows of a tile at once.
 import hint
-import ./cells { Line, cell_of, cell_size, half_widths, stamp_radius }
-import ./geometry { Floor, Point }
+import ./cells { Cell, Line, cell_size, half_widths, stamp_radius }
+import ./geometry { Floor }
 
 pub const tile_bits = 5
 pub const tile_side = 1 << tile_bits
@@ -148,12 +148,12 @@ const stamp_rows: List<u32> = List.filled_by(2 * stamp_middle + 1, row => {
   u32(((1 << (2 * half_width + 1)) - 1) << (stamp_radius - half_width))
 })
 
-// Returns true if two points are close together, and no cell of the box between them is set. That's
+// Returns true if two cells are close together, and no cell of the box between them is set. That's
 // a quick way to see that most short lines are clear.
-pub inline fn Bitmap.is_blank_near(self, a: Point, b: Point) -> Bool {
-  (left, right) = (cell_of(min(a.x, b.x)), cell_of(max(a.x, b.x)))
-  (top, bottom) = (cell_of(min(a.y, b.y)), cell_of(max(a.y, b.y)))
-  if bottom - top >= 8 or right - left >= 8 { return false }
+pub inline fn Bitmap.is_blank_near(self, a: Cell, b: Cell) -> Bool {
+  (left, right) = (min(a.column, b.column), max(a.column, b.column))
+  (top, bottom) = (min(a.row, b.row), max(a.row, b.row))
+  if max(bottom - top, right - left) >= 8 { return false }
 
   columns = ((u64(2) << (right - left)) - 1) << (left & (tile_side - 1))
   (first, last) = (place_of(left, top), place_of(right, bottom))
@@ -173,8 +173,10 @@ pub inline fn Bitmap.is_blank_near(self, a: Point, b: Point) -> Bool {
 inline fn Bitmap.is_blank_in(self, place: Place, top: Int, bottom: Int, columns: u32) -> Bool {
   (first, last) = (top & (tile_side - 1), bottom & (tile_side - 1))
   words = @tiles[@number(place)]
-  var hits: u32 = 0
-  for row in first..=last { hits |= words[row] }
+
+  // The last row stands in for any that a shorter box lacks, which saves a branch for each.
+  var hits = words[first] | words[min(first + 1, last)] | words[min(first + 2, last)] | words[last]
+  for row in first + 3..last { hits |= words[row] }
   hits & columns == 0
 }
 

@@ -1,5 +1,6 @@
 import random
-import ./geometry { max_side }
+import ./cells { cell_of }
+import ./geometry { Point, max_side }
 import ./plain/geometry as plain_geometry
 import ./plain/grid as plain_grid
 import ./plain/route as plain_route
@@ -8,7 +9,7 @@ fn plain_point(point: Point) -> plain_geometry.Point { plain_geometry.Point(poin
 
 fn Bitmap.is_clear(self, a: Point, b: Point) -> Bool {
   is_clear = @find_under(Line(a, b), cell_of(a.y), cell_of(b.y)) is none
-  expect is_clear or not @is_blank_near(a, b)
+  expect is_clear or not @is_blank_near(Cell.of(a), Cell.of(b))
   is_clear
 }
 

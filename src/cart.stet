@@ -2,6 +2,7 @@
 // to either side above their tops. It doesn't trust the plan: an order that would have it touch a
 // wall or a domino is a panic.
 import bitset { BitSet }
+import hint
 import parallel
 import ./cells { Room }
 import ./dominoes { Dominoes, Id }
@@ -179,7 +180,8 @@ inline fn Cart.drive(edit self, room: Room, to: Point) {
   @position = to
 }
 
-inline fn Cart.lay(edit self, room: Room, dominoes: Dominoes, id: Int, stretch: Stretch) {
+fn Cart.lay(edit self, room: Room, dominoes: Dominoes, id: Int, stretch: Stretch) {
+  hint.no_inline()
   piece = dominoes.at(id)
   @drive(room, stand_for(piece, stretch.side))
 
@@ -194,13 +196,37 @@ inline fn Cart.lay(edit self, room: Room, dominoes: Dominoes, id: Int, stretch: 
 
 // Lays all of a stretch but its first domino.
 simd fn Cart.lay_rest(edit self, room: Room, dominoes: Dominoes, stretch: Stretch) {
-  var cart = self
+  var position = @position, heading = @heading, rolled = 0, easy = 0
   for done in 1..stretch.count() {
-    cart.lay(room, dominoes, stretch.first + done * stretch.step(), stretch)
+    id = stretch.first + done * stretch.step()
+    piece = dominoes.at(id)
+    (stand, next_heading) = (stand_for(piece, stretch.side), piece.fall_heading(heading))
+    if is_easy_hop(position, heading, stand, next_heading) and room.has(stand) {
+      rolled += position.distance_to(stand)
+      (position, heading, easy) = (stand, next_heading, easy + 1)
+    } else {
+      (@position, @heading) = (position, heading)
+      @lay(room, dominoes, id, stretch)
+      (position, heading) = (@position, @heading)
+    }
   }
 
-  self = cart
+  (@position, @heading) = (position, heading)
+  @rolled += rolled
+  @clock += easy * (ticks_to_feed + ticks_to_lower)
+  @hopper -= easy
 }
+
+// Says whether the wheels are sure to be ready before the dispenser, so that their exact time
+// doesn't matter. Such a hop takes at most 3 ticks to turn, 11 to roll and 6 to line up.
+inline fn is_easy_hop(from: Point, heading: Heading, to: Point, next_heading: Heading) -> Bool {
+  (ahead, aside) = from.offset_of(to, heading)
+  (2 * mm <= ahead <= 50 * mm)
+    & (5 * aside.abs() <= ahead)
+    & (turn_between(heading, next_heading).abs() <= 150)
+}
+
+expect 3 + 11 + 6 <= ticks_to_feed
 
 inline fn ticks_to_turn(from: Heading, to: Heading) -> Int {
   turn_between(from, to).abs().ceil_div(turn_per_tick)

@@ -1,7 +1,9 @@
 import sim
 import tasks
 import ./domino { Domino }
-import ./itinerary { Order }
+import ./geometry { turned }
+import ./itinerary { Order, Side }
+import ./orders { ids_of }
 
 const floor = Floor { width: 9000, depth: 9000 }
 
@@ -78,4 +80,25 @@ test "the cart won't hit a wall, overfill or stay out" {
   expect is_refused([[to(400), to(1000)]])
   expect is_refused([[lay(0, 0), lay(0, 0), lay(0, 0), lay(0, 0), to(1000)]])
   expect is_refused([[to(1200)]])
+}
+
+test "a stretch takes as long as its dominoes do one by one" (
+  heading: Heading,
+  hops: [(u8, i8, i8); 6],
+) {
+  var piece = Domino { center: Point(6000, 6000), heading }, pieces = List<Domino>()
+  for (pitch, aside, bend) in hops {
+    pieces.push(piece)
+    center = piece.center.moved(piece.heading, 3 * Int(pitch), aside)
+    piece = Domino { center, heading: turned(piece.heading, 2 * Int(bend)) }
+  }
+
+  (room, dominoes) = (Room(Floor { width: 20_000, depth: 20_000 }), Dominoes.of(pieces))
+  stretch = Stretch { first: each(0, 5), last: 3, side: each(Side.all) }
+  var together = Cart { position: Point(6000, 6000), heading: 0, hopper: 6, clock: 0 }
+  together.lay(room, dominoes, stretch.first, stretch)
+  var singly = copy together
+  together.lay_rest(room, dominoes, stretch)
+  for id in ids_of(stretch)[1..] { singly.lay(room, dominoes, id, stretch) }
+  expect together == singly
 }

@@ -1,6 +1,6 @@
 // The floor's square centimeters, and which of them a domino blocks or a straight line crosses.
 import ./domino
-import ./geometry { Floor, Point, mm }
+import ./geometry { Coordinate, Floor, Point, mm }
 
 pub const cell_size = 10 * mm
 pub const cart_radius = 50 * mm
@@ -15,7 +15,18 @@ pub const stamp_radius = 7
 
 pub const wall_cells = cart_radius / cell_size
 
-pub fn cell_of(coordinate: Int) -> Int { coordinate.floor_div(cell_size) }
+// Dividing a small number that isn't negative takes only a multiplication and a shift.
+pub inline fn cell_of(coordinate: Int) -> Int {
+  Int(u32(coordinate + cells_of_bias * cell_size) / cell_size) - cells_of_bias
+}
+
+const cells_of_bias = 1 << 19
+
+pub data Cell { column: Int, row: Int }
+
+pub inline fn Cell.of(point: Point) -> Cell {
+  Cell { column: cell_of(point.x), row: cell_of(point.y) }
+}
 
 // The cells in which the cart's center is clear of the walls. The first is `wall_cells`, both ways.
 pub data Room { last_column: Int, last_row: Int }
@@ -27,9 +38,13 @@ pub fn Room.new(floor: Floor) -> Room {
   }
 }
 
-pub fn Room.has(self, point: Point) -> Bool {
+pub inline fn Room.has(self, point: Point) -> Bool {
   (wall_cells * cell_size <= point.x < (@last_column + 1) * cell_size)
     and (wall_cells * cell_size <= point.y < (@last_row + 1) * cell_size)
+}
+
+pub inline fn Room.has_cell(self, cell: Cell) -> Bool {
+  wall_cells <= cell.column <= @last_column and wall_cells <= cell.row <= @last_row
 }
 
 // The cells under a straight line, which are the same in both directions. In each row they run from
@@ -84,7 +99,7 @@ pub proof fn stamp_is_wide_enough(cart: Point, center: Point) {
 }
 
 // Two coordinates are at least as far apart as the whole cells between them.
-proof fn cells_are_no_farther(a: i32, b: i32) {
+proof fn cells_are_no_farther(a: Coordinate, b: Coordinate) {
   claim every cells in 0..=stamp_radius {
     if (cell_of(a) - cell_of(b)).abs() > cells {
       (Int(a) - b) * (Int(a) - b) >= cells * cells * cell_size * cell_size

@@ -1,6 +1,6 @@
 // A domino's shape, and what it touches when it stands or falls.
 import hint
-import ./geometry { Heading, Point, half_turn, mm, quarter_turn, turn_between, turned }
+import ./geometry { Heading, Point, mm, opposite, quarter_turn, turn_between, turned }
 
 pub const height = 48 * mm
 pub const width = 24 * mm
@@ -46,7 +46,7 @@ pub inline fn Domino.falls_backward(self, push: Heading) -> Bool {
 }
 
 pub inline fn Domino.fall_heading(self, push: Heading) -> Heading {
-  if @falls_backward(push) { turned(@heading, half_turn) } else { @heading }
+  if @falls_backward(push) { opposite(@heading) } else { @heading }
 }
 
 // A domino's lane is the strip of its own width that runs through it. Returns how far ahead of its

@@ -5,6 +5,11 @@ import ./geometry { Point, coordinate_bits }
 // A domino's position in the list.
 pub type Id = u32
 
+// Dominoes that follow one another on a branch.
+pub data Run { branch: Int, first: Id, last: Id }
+
+pub fn Run.count(self) -> Int { Int(@last) - @first + 1 }
+
 // From the top down, a word has y, x and the heading.
 pub type Packed = Int
 const heading_bits = 64 - 2 * coordinate_bits

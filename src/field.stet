@@ -4,7 +4,7 @@ import bitset { BitSet }
 import parallel
 import ./domino
 import ./dominoes { Dominoes, Id }
-import ./geometry { Heading, Point, mm, turn_between }
+import ./geometry { Heading, Point, is_beyond, mm, turn_between }
 
 // The floor is cut into squares of about 40 cm, which are hashed into slots.
 const square_bits = 12
@@ -135,11 +135,6 @@ inline fn Field.each_cluster_in<E>(
       }
     }
   }
-}
-
-// Says whether two numbers are both below a range, or both above it.
-inline fn is_beyond(a: Int, b: Int, low: Int, high: Int) -> Bool {
-  (max(a, b) < low) | (min(a, b) > high)
 }
 
 inline fn square_of(point: Point) -> (Int, Int) {

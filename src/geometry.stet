@@ -97,6 +97,10 @@ pub fn turned(heading: Heading, angle: Int) -> Heading {
   u16((Int(heading) + angle).floor_mod(full_turn))
 }
 
+pub inline fn opposite(heading: Heading) -> Heading {
+  if heading < half_turn { heading + half_turn } else { heading - half_turn }
+}
+
 // Returns the shortest turn from one heading to another, which is negative to the left.
 pub fn turn_between(from: Heading, to: Heading) -> Int {
   claim -half_turn <= result < half_turn and turned(from, result) == to
@@ -141,6 +145,11 @@ const directions: List<(i16, i16)> =
 inline fn cos_and_sin(heading: Heading) -> (Int, Int) {
   (cos, sin) = directions[heading]
   (cos, sin)
+}
+
+// Says whether two numbers are both below a range, or both above it.
+pub inline fn is_beyond(a: Int, b: Int, low: Int, high: Int) -> Bool {
+  (max(a, b) < low) | (min(a, b) > high)
 }
 
 pub inline fn divide_rounding(number: Int, divisor: Int) -> Int {

@@ -5,11 +5,10 @@
 // Taking a domino out only clears the bit of its center. A tile of blocked cells is worked out from
 // those bits when a question depends on it. Until then it may have too many cells blocked, but
 // never too few, so a cell that it calls open is open.
-import bitset { BitSet }
 import hint
 import ./bitmap { Bitmap, Place, Tile, blank, place_of, solid, tile_bits, tile_side }
-import ./cells { Line, Room, cell_of, stamp_radius, wall_cells }
-import ./dominoes { Dominoes }
+import ./cells { Cell, Line, Room, cell_of, stamp_radius, wall_cells }
+import ./dominoes { Dominoes, Id, Packed, Run, center_of }
 import ./geometry { Floor, Point }
 
 // The centers are entered this far to the right and down, so that a tile of blocked cells depends
@@ -19,51 +18,77 @@ const center_shift = tile_side / 2
 pub type Grid {
   room: Room,
   centers: Bitmap,
-  doubles: Map<(Int, Int), Int> = Map(),  // how many more centers a cell has than one
-  blocked: Bitmap,                        // A solid tile is one that hasn't been worked out.
-  changed: List<Place> = [],              // tiles of centers that `blocked` is behind
+  doubles: Map<Cell, Int> = Map(),  // how many more centers a cell has than one
+  blocked: Bitmap,                  // A solid tile is one that hasn't been worked out.
+  changed: List<Place> = [],        // tiles of centers that `blocked` is behind
   last_obstacle_row: Int = 0,
 }
 
-pub fn Grid.new(floor: Floor, dominoes: Dominoes, standing: BitSet) -> Grid {
+pub fn Grid.new(floor: Floor, dominoes: Dominoes, standing: [Run]) -> Grid {
   var grid = Grid { room: Room(floor), centers: Bitmap(floor), blocked: Bitmap(floor) }
-  for id in 0..dominoes.count() {
-    if standing.has(id) { grid.enter(dominoes.center(id)) }
-  }
-
+  for run in standing { grid.enter(dominoes.packed[run.first..Int(run.last) + 1]) }
   grid
 }
 
-inline fn Grid.enter(edit self, center: Point) {
-  (column, row) = (cell_of(center.x) + center_shift, cell_of(center.y) + center_shift)
-  place = place_of(column, row)
-  var number = @centers.number(place)
-  if number == blank {
+simd fn Grid.enter(edit self, pieces: [Packed]) {
+  var at = 0
+  while at < pieces.size {
+    place = tile_of(shifted_cell(pieces[at]))
+    if @centers.number(place) == blank {
+      each_dependent(place, dependent => @blocked.share(dependent, solid))
+    }
+
     number = @centers.own_number(place)
-    each_dependent(place, dependent => @blocked.share(dependent, solid))
+    edit tile = @centers.tiles[number]
+    while at < pieces.size {
+      cell = shifted_cell(pieces[at])
+      if tile_of(cell) != place { break }
+      edit word = tile[cell.row & (tile_side - 1)]
+      if word & bit_of(cell.column) != 0 { add_double(edit @doubles, cell) }
+      word |= bit_of(cell.column)
+      at += 1
+    }
   }
-
-  edit word = @centers.tiles[number][row & (tile_side - 1)]
-  if word & bit_of(column) != 0 { @doubles.increment((column, row)) }
-  word |= bit_of(column)
 }
 
-// Takes out a domino that stands at `center`.
-pub inline fn Grid.unblock(edit self, center: Point) {
-  (column, row) = (cell_of(center.x) + center_shift, cell_of(center.y) + center_shift)
-  if not @doubles.is_empty() and @take_double(column, row) { return }
+// Takes out the dominoes from `first` to `last`.
+pub simd fn Grid.unblock(edit self, dominoes: Dominoes, first: Id, last: Id) {
+  pieces = dominoes.packed[first..Int(last) + 1]
+  var at = 0
+  while at < pieces.size {
+    place = tile_of(shifted_cell(pieces[at]))
+    if @changed.last() != place { @changed.push(place) }
+    number = @centers.number(place)
+    edit tile = @centers.tiles[number]
+    while at < pieces.size {
+      cell = shifted_cell(pieces[at])
+      if tile_of(cell) != place { break }
+      if @doubles.is_empty() or not take_double(edit @doubles, cell) {
+        tile[cell.row & (tile_side - 1)] &= ~bit_of(cell.column)
+      }
 
-  place = place_of(column, row)
-  number = @centers.number(place)
-  @centers.tiles[number][row & (tile_side - 1)] &= ~bit_of(column)
-  if @changed.last() != place { @changed.push(place) }
+      at += 1
+    }
+  }
 }
 
-fn Grid.take_double(edit self, column: Int, row: Int) -> Bool {
+inline fn shifted_cell(piece: Packed) -> Cell {
+  cell = Cell.of(center_of(piece))
+  Cell { column: cell.column + center_shift, row: cell.row + center_shift }
+}
+
+inline fn tile_of(cell: Cell) -> Place { place_of(cell.column, cell.row) }
+
+fn add_double(edit doubles: Map<Cell, Int>, cell: Cell) {
   hint.no_inline()
-  edit count = @doubles.get((column, row)) else return false
+  doubles.increment(cell)
+}
+
+fn take_double(edit doubles: Map<Cell, Int>, cell: Cell) -> Bool {
+  hint.no_inline()
+  edit count = doubles.get(cell) else return false
   count -= 1
-  if count == 0 { @doubles.swap_remove((column, row)) }
+  if count == 0 { doubles.swap_remove(cell) }
   true
 }
 
@@ -78,9 +103,15 @@ pub inline fn Grid.is_clear(edit self, from: Point, to: Point) -> Bool {
   @room.has(from) and @room.has(to) and @obstacle_between(from, to) is none
 }
 
-// The same, for a short line from an open point. It's most likely clear.
-pub inline fn Grid.is_hop_clear(edit self, from: Point, to: Point) -> Bool {
-  @room.has(to) and (@blocked.is_blank_near(from, to) or @scan(from, to) is none)
+// Returns true if the cells are close together, and all between them are known to be open. It's
+// much quicker than `is_clear`, but false says nothing.
+pub inline fn Grid.is_surely_open(self, from: Cell, to: Cell) -> Bool {
+  @room.has_cell(to) and @blocked.is_blank_near(from, to)
+}
+
+// The same as `is_clear`, for a line that's most likely clear. It puts off catching up.
+pub fn Grid.is_hop_clear(edit self, from: Point, to: Point) -> Bool {
+  @room.has(from) and @room.has(to) and @scan(from, to) is none
 }
 
 // Returns a tile with a blocked cell under the line between two points, which are clear of the

@@ -2,9 +2,9 @@
 // a grid of its own, and looks at every cell under every line that the cart rolls along.
 import parallel
 import ./bitmap { Bitmap }
-import ./cells { Line, cell_of, cell_size, stamp_radius }
+import ./cells { Cell, Line, cell_of, cell_size, stamp_radius }
 import ./dominoes { Dominoes }
-import ./geometry { Floor, Point }
+import ./geometry { Floor, Point, is_beyond }
 import ./itinerary { Itinerary, Stretch, boom_length, stand_for }
 
 // The floor is cut into bands from side to side, which are checked apart.
@@ -127,20 +127,33 @@ simd fn lay_in_band(
   (top, bottom) =
     (band.first * cell_size - surroundings, (band.last + 1) * cell_size + surroundings)
   (step, count) = (stretch.step(), stretch.count())
-  var piece = dominoes.at(stretch.first)
-  for done in 1..=count {
+  var done = 0
+  while done < count {
+    var piece = dominoes.at(stretch.first + done * step)
+    var from = stand_for(piece, stretch.side), from_cell = Cell.of(from)
+
     // The line to the next stand begins at this one. After the last, it has no length.
-    next = if done < count { dominoes.at(stretch.first + done * step) } else { piece }
-    if max(piece.center.y, next.center.y) >= top and min(piece.center.y, next.center.y) < bottom {
+    while done < count {
+      done += 1
+      next = dominoes.at(stretch.first + min(done, count - 1) * step)
+      if is_beyond(piece.center.y, next.center.y, top, bottom) { break }
+
       blocked.stamp(cell_of(piece.center.x), cell_of(piece.center.y))
-      (from, to) = (stand_for(piece, stretch.side), stand_for(next, stretch.side))
-      if not blocked.is_blank_near(from, to)
-          and blocked.find_under(Line(from, to), cell_of(from.y), cell_of(to.y)) is not none {
+      to = stand_for(next, stretch.side)
+      to_cell = Cell.of(to)
+      if not blocked.is_blank_near(from_cell, to_cell)
+          and blocked.find_under(Line(from, to), from_cell.row, to_cell.row) is not none {
         return false
       }
+
+      (piece, from, from_cell) = (next, to, to_cell)
     }
 
-    piece = next
+    while done + 1 < count {
+      id = stretch.first + done * step
+      if not is_beyond(dominoes.center(id).y, dominoes.center(id + step).y, top, bottom) { break }
+      done += 1
+    }
   }
 
   true

@@ -1,7 +1,7 @@
 // What the cart is told to do.
 import ./domino { Domino }
 import ./dominoes { Id }
-import ./geometry { Point, mm }
+import ./geometry { Point, full_turn, mm }
 
 pub data Itinerary {
   corners: List<Corner>,  // The first is the depot, and each comes after its previous one.
@@ -33,12 +33,18 @@ pub fn Trip.count(self) -> Int {
 
 pub const boom_length = 90 * mm
 
-pub table Side | aside: Int {
-  left         | -boom_length
-  right        | boom_length
-}
+pub type Side = left | right
 
 // Returns the place from which a domino is laid.
 pub inline fn stand_for(piece: Domino, side: Side) -> Point {
-  piece.center.moved(piece.heading, 0, side.aside)
+  (dx, dy) = boom_offsets[piece.heading][Int(side)]
+  Point(piece.center.x + dx, piece.center.y + dy)
 }
+
+const boom_offsets: List<[(i16, i16); 2]> = List.filled_by(full_turn, heading => {
+  (left, right) = (
+    Point(0, 0).moved(u16(heading), 0, -boom_length),
+    Point(0, 0).moved(u16(heading), 0, boom_length),
+  )
+  [(i16(left.x), i16(left.y)), (i16(right.x), i16(right.y))]
+})

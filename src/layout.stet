@@ -2,7 +2,7 @@
 import parallel
 import ./domino { Domino }
 import ./drawing { Branch, Drawing }
-import ./dominoes { Dominoes, Id, Packed, pack }
+import ./dominoes { Dominoes, Id, Packed, Run, pack }
 import ./field { Field }
 import ./geometry { Point, mm, turn_between, turned }
 import ./spacing { Span }
@@ -15,11 +15,6 @@ pub data Layout {
   starts: List<Id>,
   finales: List<List<Id>>,  // the marked dominoes
 }
-
-// Dominoes that follow one another on a branch.
-pub data Run { branch: Int, first: Id, last: Id }
-
-pub fn Run.count(self) -> Int { Int(@last) - @first + 1 }
 
 pub fn Layout.branch_of(self, id: Id) -> Int { @runs.partition_point(run => run.last < id) }
 

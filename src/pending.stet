@@ -1,7 +1,6 @@
 // The runs that are still standing, with an index for finding their nearest ends.
-import ./dominoes { Dominoes, Id }
+import ./dominoes { Dominoes, Id, Run }
 import ./geometry { Floor, Point }
-import ./layout { Run }
 
 // The floor is cut into about as many square buckets as there were runs.
 pub type Pending {

@@ -3,15 +3,15 @@
 // choice can spoil a later one, and the way back to the depot is never cut off. Played in reverse,
 // that's a way to lay them.
 import bitset { BitSet }
-import ./cells { Room }
+import ./cells { Cell, Room }
 import ./drawing { Capacity, mistake }
 import ./domino { Domino }
-import ./dominoes { Dominoes, Id }
+import ./dominoes { Dominoes, Id, Run }
 import ./field { Field }
 import ./geometry { Floor, Point }
 import ./grid { Grid }
 import ./itinerary { Itinerary, Order, Side, Stretch, Trip, stand_for }
-import ./layout { Layout, Run }
+import ./layout { Layout }
 import ./pending { Nearest, Pending }
 import ./route { Scout }
 import ./trail { Trail }
@@ -36,7 +36,7 @@ pub fn plan(arranged: Layout, floor: Floor, depot: Point, capacity: Capacity) ->
     standing,
     field: arranged.field,
     capacity,
-    grid: Grid(floor, dominoes, standing),
+    grid: Grid(floor, dominoes, pending),
     trail: Trail(depot),
     scout: Scout(depot),
   }
@@ -111,7 +111,7 @@ fn Planner.break_in(edit self) -> Bool {
 fn Planner.give_up_shortest(edit self) {
   shortest = @pending.runs.find_min_by(run => run.count()) else panic("something is still standing")
   run = @pending.swap_remove(@field.dominoes, shortest)
-  for id in run.first..=run.last { @grid.unblock(@field.dominoes.center(id)) }
+  @grid.unblock(@field.dominoes, run.first, run.last)
   @note_gone(run.first, run.last)
   @unreachable.push(run)
 }
@@ -173,21 +173,30 @@ simd fn walk_along(
   edit grid: Grid,
   edit trail: Trail,
 ) -> Int {
-  var position = trail.end()
-  grid.unblock(dominoes.center(first))
-  for count in 1..at_most {
+  var position = trail.end(), cell = Cell.of(position), count = 1, taken_out = 0
+  while count < at_most {
     piece = dominoes.at(first + count * step)
+    if nearer_side(piece, position) != side { break }
+
+    // The grid can do without the latest dominoes' being taken out until something's in the way.
     stand = stand_for(piece, side)
-    if nearer_side(piece, position) != side or not grid.is_hop_clear(position, stand) {
-      return count
+    next_cell = Cell.of(stand)
+    if not grid.is_surely_open(cell, next_cell) {
+      take_out(edit grid, dominoes, first + taken_out * step, first + (count - 1) * step)
+      taken_out = count
+      if not grid.is_hop_clear(position, stand) { return count }
     }
 
-    grid.unblock(piece.center)
     trail.push(stand)
-    position = stand
+    (position, cell, count) = (stand, next_cell, count + 1)
   }
 
-  at_most
+  take_out(edit grid, dominoes, first + taken_out * step, first + (count - 1) * step)
+  count
+}
+
+fn take_out(edit grid: Grid, dominoes: Dominoes, from: Int, to: Int) {
+  grid.unblock(dominoes, u32(min(from, to)), u32(max(from, to)))
 }
 
 // Returns a way to the nearer of a domino's stands, or else to the other.

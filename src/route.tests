@@ -1,7 +1,6 @@
-import bitset { BitSet }
 import random
 import ./domino { Domino }
-import ./dominoes { Dominoes }
+import ./dominoes { Dominoes, Run }
 import ./geometry { Floor }
 import ./plain/geometry as plain_geometry
 import ./plain/grid as plain_grid
@@ -11,7 +10,11 @@ const side = 8000
 
 fn grid_with(centers: [Point]) -> Grid {
   dominoes = Dominoes.of(centers.map(center => Domino { center, heading: 0 }))
-  Grid(Floor { width: side, depth: side }, dominoes, BitSet.new().complement(centers.size))
+  Grid(Floor { width: side, depth: side }, dominoes, List.filled_by(centers.size, id => Run {
+    branch: 0,
+    first: u32(id),
+    last: u32(id),
+  }))
 }
 
 fn way_past_fence(length: Int, from: Point, to: Point) -> List<Point>? {

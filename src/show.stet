@@ -1,9 +1,9 @@
 // A whole show: the drawing is arranged, laid and toppled, and then judged by what really fell.
 import ./cart { Logbook }
 import ./drawing { Drawing, mistake }
-import ./dominoes { Id }
+import ./dominoes { Id, Run }
 import ./falls { Fall }
-import ./layout { Layout, Run }
+import ./layout { Layout }
 import ./planner
 import ./topple { Toppling }
 

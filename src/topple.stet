@@ -6,7 +6,7 @@ import ./domino { Domino }
 import ./dominoes { Dominoes, Id }
 import ./falls { Fall, Falls }
 import ./field { Field }
-import ./geometry { half_turn, turned }
+import ./geometry { opposite }
 import ./tipping { ticks_to_cross, ticks_to_fall }
 
 pub data Toppling {
@@ -23,7 +23,7 @@ pub fn Toppling.ticks(self) -> Int {
 
 // Returns the domino, facing the way that it falls.
 pub inline fn pose(piece: Domino, is_backward: Bool) -> Domino {
-  if is_backward { piece.facing(turned(piece.heading, half_turn)) } else { piece }
+  if is_backward { piece.facing(opposite(piece.heading)) } else { piece }
 }
 
 // Each domino that has fallen was laid, and was either started or struck.

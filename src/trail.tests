@@ -18,9 +18,10 @@ fn spiral(gap: Int) -> Text {
 test "a trail into a spiral is shortened as a plain way is, while the spiral is taken out" {
   set_time_limit(120s)
   drawn = drawing.parse(spiral(gap: each(185, 200, 230)))
-  field = layout.arrange(drawn).field
+  arranged = layout.arrange(drawn)
+  field = arranged.field
   var standing = BitSet.new().complement(field.dominoes.count())
-  var grid = Grid(drawn.floor, field.dominoes, standing), scout = Scout(drawn.depot)
+  var grid = Grid(drawn.floor, field.dominoes, arranged.runs), scout = Scout(drawn.depot)
   var way =
     scout.find(edit grid, Point(13_000, 13_000)) else panic("the cart fits between the turns")
   var trail = Trail(drawn.depot), shaded = 0
@@ -28,7 +29,7 @@ test "a trail into a spiral is shortened as a plain way is, while the spiral is 
 
   for id in 0..u32(field.dominoes.count()) {
     piece = field.dominoes.at(id)
-    grid.unblock(piece.center)
+    grid.unblock(field.dominoes, id, id)
     standing.remove(id)
     trail.forget(field.dominoes, id, id)
     way.push(piece.center.moved(piece.heading, 0, 900))
