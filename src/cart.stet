@@ -114,11 +114,11 @@ pub fn Logbook.placement(self, floor: Floor, dominoes: Dominoes, count: Int) -> 
 }
 
 fn Laid.replay(self, room: Room, dominoes: Dominoes, count: Int) -> Placement {
-  last = u32(@stretch.first + (count - 1) * @stretch.step())
+  part = @stretch.part(0, count)
   position = stand_for(dominoes.at(@stretch.first), @stretch.side)
   var cart = Cart { position, heading: @heading, hopper: count - 1, clock: @tick }
-  cart.lay_rest(room, dominoes, Stretch { ..@stretch, last })
-  Placement { center: dominoes.center(last), stand: cart.position, tick: cart.clock }
+  cart.lay_rest(room, dominoes, part)
+  Placement { center: dominoes.center(part.last), stand: cart.position, tick: cart.clock }
 }
 
 // What every trip needs to know.

@@ -1,6 +1,6 @@
 // A list of dominoes, packed into a word each.
 import ./domino { Domino }
-import ./geometry { Point, coordinate_bits }
+import ./geometry { Area, Point, coordinate_bits }
 
 // A domino's position in the list.
 pub type Id = u32
@@ -40,14 +40,14 @@ pub inline fn Dominoes.at(self, id: Int) -> Domino { unpack(@packed[id]) }
 
 pub inline fn Dominoes.center(self, id: Int) -> Point { center_of(@packed[id]) }
 
-// Returns the least and the greatest y among some dominoes.
-pub inline fn Dominoes.vertical_extent(self, first: Int, last: Int) -> (Int, Int) {
-  var least = Int.max_value(), greatest = Int.min_value()
-  for word in @packed[first..last + 1] {
-    (least, greatest) = (min(least, word), max(greatest, word))
+// Returns the least area that has the centers from one domino to another.
+pub simd fn Dominoes.extent(self, from: Id, to: Id) -> Area {
+  var area = Area.around(@center(from), 0)
+  for word in @packed[min(from, to)..Int(max(from, to)) + 1] {
+    area = area.with(Area.around(center_of(word), 0))
   }
 
-  (least >> y_shift, greatest >> y_shift)
+  area
 }
 
 test "a domino comes back as it went in" (x: i16, y: i16, heading: geometry.Heading) {

@@ -87,6 +87,35 @@ pub fn Floor.has(self, point: Point, margin: Int) -> Bool {
   margin <= point.x <= @width - margin and margin <= point.y <= @depth - margin
 }
 
+// A rectangle that's square to the walls, with its edges.
+pub data Area { left: i32, top: i32, right: i32, bottom: i32 }
+
+pub inline fn Area.around(middle: Point, reach: i32) -> Area {
+  Area {
+    left: middle.x - reach,
+    top: middle.y - reach,
+    right: middle.x + reach,
+    bottom: middle.y + reach,
+  }
+}
+
+pub inline fn Area.with(self, other: Area) -> Area {
+  Area {
+    left: min(@left, other.left),
+    top: min(@top, other.top),
+    right: max(@right, other.right),
+    bottom: max(@bottom, other.bottom),
+  }
+}
+
+pub inline fn Area.meets(self, other: Area) -> Bool {
+  (@left <= other.right) & (other.left <= @right) & (@top <= other.bottom) & (other.top <= @bottom)
+}
+
+pub fn Area.is_on(self, floor: Floor, margin: Int) -> Bool {
+  floor.has(Point(@left, @top), margin) and floor.has(Point(@right, @bottom), margin)
+}
+
 // Headings are in tenths of a degree.
 pub const full_turn = 3600
 pub const half_turn = full_turn / 2

@@ -51,9 +51,9 @@ simd fn Grid.enter(edit self, pieces: [Packed]) {
   }
 }
 
-// Takes out the dominoes from `first` to `last`.
-pub simd fn Grid.unblock(edit self, dominoes: Dominoes, first: Id, last: Id) {
-  pieces = dominoes.packed[first..Int(last) + 1]
+// Takes out the dominoes from one to another, either of which may be the lower.
+pub simd fn Grid.unblock(edit self, dominoes: Dominoes, from: Id, to: Id) {
+  pieces = dominoes.packed[min(from, to)..Int(max(from, to)) + 1]
   var at = 0
   while at < pieces.size {
     place = tile_of(shifted_cell(pieces[at]))

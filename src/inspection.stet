@@ -84,13 +84,12 @@ data Rows { first: Int, last: Int }
 const surroundings = max(boom_length, stamp_radius * cell_size) + cell_size
 
 // Returns the rows that a step may roll in or block.
-simd fn extent_of(step: Step, dominoes: Dominoes) -> Rows {
+fn extent_of(step: Step, dominoes: Dominoes) -> Rows {
   match step {
     :roll(from, to) => Rows { first: cell_of(min(from.y, to.y)), last: cell_of(max(from.y, to.y)) }
     :lay(stretch) => {
-      (top, bottom) =
-        dominoes.vertical_extent(min(stretch.first, stretch.last), max(stretch.first, stretch.last))
-      Rows { first: cell_of(top - surroundings), last: cell_of(bottom + surroundings) }
+      area = dominoes.extent(stretch.first, stretch.last)
+      Rows { first: cell_of(area.top - surroundings), last: cell_of(area.bottom + surroundings) }
     }
   }
 }

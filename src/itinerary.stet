@@ -27,6 +27,12 @@ pub fn Stretch.step(self) -> Int {
   if @last < @first { -1 } else { 1 }
 }
 
+// Returns `count` of its dominoes, after the first `skipped`.
+pub fn Stretch.part(self, skipped: Int, count: Int) -> Stretch {
+  first = @first + skipped * @step()
+  Stretch { first: u32(first), last: u32(first + (count - 1) * @step()), side: @side }
+}
+
 pub fn Trip.count(self) -> Int {
   @orders.sum(order => if order is :lay(stretch) { Int(stretch.count()) } else { 0 })
 }

@@ -1,12 +1,13 @@
 import ./cart
-import ./orders { ids_of }
+import ./layout
+import ./orders { ids_of, plan_for }
 
 // Plans a drawing, has the cart follow the plan, and returns each branch's count of dominoes that
 // were left out.
 fn left_out(text: Str) -> List<Int> {
   drawn = drawing.parse(text)
   arranged = layout.arrange(drawn)
-  planned = plan(arranged, drawn.floor, drawn.depot, drawn.hopper)
+  planned = plan_for(drawn, arranged)
   done = cart.run(drawn.floor, drawn.hopper, arranged.field.dominoes, planned.itinerary)
   expect done.refills.size == done.laid_count().ceil_div(drawn.hopper)
 

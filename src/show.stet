@@ -1,10 +1,12 @@
 // A whole show: the drawing is arranged, laid and toppled, and then judged by what really fell.
+import parallel
 import ./cart { Logbook }
 import ./drawing { Drawing, mistake }
 import ./dominoes { Id, Run }
 import ./falls { Fall }
+import ./grid { Grid }
 import ./layout { Layout }
-import ./planner
+import ./planner { Survey }
 import ./topple { Toppling }
 
 pub data Show {
@@ -17,15 +19,29 @@ pub data Show {
 
 pub fn perform(take drawn: Drawing) -> Show {
   arranged = layout.arrange(drawn)
-  plan = planner.plan(arranged, drawn.floor, drawn.depot, drawn.hopper)
-  needed = arranged.field.dominoes.count() - plan.unreachable.sum(run => run.count())
+  (field, floor) = (arranged.field, drawn.floor)
+  survey = Survey(floor, field.dominoes, arranged.runs)
+  grid = Grid(floor, field.dominoes, survey.within)
+
+  // The toppling goes ahead as if the planner will give up on nothing.
+  (plan, if_all_laid) = parallel.both_complete(
+    () => planner.plan(field, survey, grid, floor, drawn.depot, drawn.hopper),
+    () => topple.topple(field, planner.ids_in(survey.within), arranged.starts),
+  )
+
+  needed = field.dominoes.count() - plan.unreachable.sum(run => run.count())
   if drawn.supply is some(supply) and supply < needed {
     fail mistake("the drawing needs {needed} dominoes, but the supply has {supply}")
   }
 
-  logbook = cart.run(drawn.floor, drawn.hopper, arranged.field.dominoes, plan.itinerary)
+  logbook = cart.run(floor, drawn.hopper, field.dominoes, plan.itinerary)
   laid = logbook.laid_ids(logbook.taken)
-  toppling = topple.topple(arranged.field, laid, arranged.starts)
+  toppling = if laid == planner.ids_in(survey.within) {
+    if_all_laid
+  } else {
+    topple.topple(field, laid, arranged.starts)
+  }
+
   Show { drawing: drawn, layout: arranged, unreachable: plan.unreachable, logbook, toppling }
 }
 

@@ -6,7 +6,7 @@ import ./bitmap { Place, tile_side }
 import ./cells { cell_size, stamp_radius }
 import ./dominoes { Dominoes, Id }
 import ./field { Field }
-import ./geometry { Point, mm }
+import ./geometry { Area, Point, mm }
 import ./grid { Grid }
 import ./itinerary { Corner }
 import ./route { shorter_leap }
@@ -29,8 +29,6 @@ data View {
   watched: Area? = none,
 }
 
-data Area { left: i32, top: i32, right: i32, bottom: i32 }
-
 // A corner with fewer than this many after it isn't worth finding a shade for.
 const few_corners = 6
 
@@ -51,8 +49,7 @@ pub inline fn Trail.push(edit self, point: Point) { @points.push(point) }
 // Has to be told of all dominoes that were taken out, before the next shortening.
 pub fn Trail.forget(edit self, dominoes: Dominoes, first: Id, last: Id) {
   if @views.all(view => view.shade is none) { return }
-  var gone = Area.around(dominoes.center(first), 0)
-  for id in first..=last { gone = gone.with(Area.around(dominoes.center(id), 0)) }
+  gone = dominoes.extent(first, last)
 
   for edit view in @views {
     if view.shade is some(shade) and shade.needs_any_of(first, last) {
@@ -127,7 +124,7 @@ inline fn Trail.longest_leap(
     while until < limit {
       if not shade.has(@points[until]) {
         obstacle = grid.obstacle_between(from, @points[until]) else break
-        area = Area.of_blockers(obstacle)
+        area = blockers_of(obstacle)
         view.watched = area.with(view.watched else area)
       }
 
@@ -157,30 +154,8 @@ fn shade_at(way: [Point], field: Field, standing: BitSet) -> Shade? {
 }
 
 // Returns the area of all the dominoes that can block a cell of a tile.
-fn Area.of_blockers(place: Place) -> Area {
+fn blockers_of(place: Place) -> Area {
   span = tile_side * cell_size
   middle = Point(place.x * span + span / 2, place.y * span + span / 2)
   Area.around(middle, i32(span / 2 + stamp_radius * cell_size))
-}
-
-inline fn Area.around(middle: Point, reach: i32) -> Area {
-  Area {
-    left: middle.x - reach,
-    top: middle.y - reach,
-    right: middle.x + reach,
-    bottom: middle.y + reach,
-  }
-}
-
-inline fn Area.with(self, other: Area) -> Area {
-  Area {
-    left: min(@left, other.left),
-    top: min(@top, other.top),
-    right: max(@right, other.right),
-    bottom: max(@bottom, other.bottom),
-  }
-}
-
-inline fn Area.meets(self, other: Area) -> Bool {
-  (@left <= other.right) & (other.left <= @right) & (@top <= other.bottom) & (other.top <= @bottom)
 }
