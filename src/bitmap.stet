@@ -184,14 +184,14 @@ inline fn Bitmap.is_blank_in(self, place: Place, top: Int, bottom: Int, columns:
 // which may be above it, and the place is in the first row of tiles that has one.
 pub simd fn Bitmap.find_under(self, line: Line, from_row: Int, to_row: Int) -> Place? {
   (top, bottom) = (min(from_row, to_row), max(from_row, to_row))
-  step = if from_row <= to_row { 1 } else { -1 }
+  (step, last_y) = (if from_row <= to_row { 1 } else { -1 }, to_row >> tile_bits)
   var y = from_row >> tile_bits
+  var span = line.span_of(y * tile_side, tile_side)
   loop {
-    (first, last) = (max(top, y * tile_side), min(bottom, y * tile_side + tile_side - 1))
-    (enters, leaves) = (line.column_at(F64(first)), line.column_at(F64(last + 1)))
-    last_x = Int(max(enters, leaves)) >> tile_bits
-    x = @next_in_use(y, Int(min(enters, leaves)) >> tile_bits, last_x)
+    (first_x, last_x) = (span.first() >> tile_bits, span.last() >> tile_bits)
+    x = @next_in_use(y, first_x, last_x)
     if x <= last_x {
+      (first, last) = (max(top, y * tile_side), min(bottom, y * tile_side + tile_side - 1))
       found = if last - first < 8 {
         @find_in_rows<8>(line, first, last, x, last_x)
       } else {
@@ -201,13 +201,14 @@ pub simd fn Bitmap.find_under(self, line: Line, from_row: Int, to_row: Int) -> P
       if found is not none { return found }
     }
 
-    if y == to_row >> tile_bits { return none }
+    if y == last_y { return none }
     y += step
+    span.advance(step)
   }
 }
 
 // Tests up to n rows of a row of tiles, side by side.
-inline fn Bitmap.find_in_rows<n>(
+simd fn Bitmap.find_in_rows<n>(
   self,
   line: Line,
   first: Int,

@@ -52,8 +52,8 @@ pub inline fn Room.has_cell(self, cell: Cell) -> Bool {
 pub data Line {
   first_row: Int,
   last_row: Int,
-  left: F64,
-  right: F64,
+  left: i32,
+  right: i32,
   crossing: F64,  // the column, with its fraction, at the bottom of the first row
   slope: F64,     // columns for each row
 }
@@ -63,9 +63,9 @@ pub data Line {
 pub inline fn Line.new(a: Point, b: Point) -> Line {
   (top, bottom) = if a.y <= b.y { (a, b) } else { (b, a) }
   (first_row, last_row) = (cell_of(top.y), cell_of(bottom.y))
-  (left, right) = (F64(cell_of(min(a.x, b.x))), F64(cell_of(max(a.x, b.x))))
+  (left, right) = (i32(cell_of(min(a.x, b.x))), i32(cell_of(max(a.x, b.x))))
   if first_row == last_row {
-    return Line { first_row, last_row, left, right, crossing: right, slope: right - left }
+    return Line { first_row, last_row, left, right, crossing: F64(right), slope: F64(right - left) }
   }
 
   (dx, dy) = (Int(bottom.x) - top.x, Int(bottom.y) - top.y)
@@ -78,7 +78,38 @@ pub inline fn Line.new(a: Point, b: Point) -> Line {
 // Returns the column at the top edge of a row, or at the line's end if it stops short of that.
 pub inline fn Line.column_at(self, row: F64) -> i32 {
   column = @crossing + @slope * (row - F64(@first_row + 1))
-  i32(min(max(column, @left), @right).to_int_clamped(0, 1 << 20))
+  min(max(i32(column.to_int_clamped(0, 1 << 20)), @left), @right)
+}
+
+// The columns that a line is within, in a band of rows, with up to one to spare on each side. The
+// numbers have 20 bits after the point.
+pub type Span { low: Int, high: Int, stride: Int, left: Int, right: Int }
+
+const span_bits = 20
+
+pub inline fn Line.span_of(self, first_row: Int, rows: Int) -> Span {
+  scale = F64(1 << span_bits)
+  enters = ((@crossing + @slope * F64(first_row - @first_row - 1)) * scale).to_int_clamped(
+    -1 << 56,
+    1 << 56,
+  )
+  stride = (@slope * F64(rows) * scale).to_int_clamped(-1 << 56, 1 << 56)
+  Span {
+    low: enters + min(stride, 0) - (1 << (span_bits - 4)),
+    high: enters + max(stride, 0) + (1 << (span_bits - 4)),
+    stride,
+    left: @left,
+    right: @right,
+  }
+}
+
+pub inline fn Span.first(self) -> Int { max(@low >> span_bits, @left) }
+
+pub inline fn Span.last(self) -> Int { min(@high >> span_bits, @right) }
+
+// Moves on to the next band down, or up if the step is -1.
+pub inline fn Span.advance(edit self, step: Int) {
+  (@low, @high) = (@low + step * @stride, @high + step * @stride)
 }
 
 pub spec fn are_apart(cart: Point, center: Point) -> Bool {

@@ -133,19 +133,10 @@ pub fn Grid.obstacle_between(edit self, from: Point, to: Point) -> Place? {
 
 simd fn Grid.scan_from_last_obstacle(edit self, from: Point, to: Point) -> Place? {
   line = Line(from, to)
-  last = @last_obstacle_row
-  found = if line.first_row < last < line.last_row {
-    start = if from.y < to.y {
-      max(last - tile_side, line.first_row)
-    } else {
-      min(last + tile_side, line.last_row)
-    }
-
-    @scan_rows(line, start, cell_of(to.y)) else @scan_rows(line, start, cell_of(from.y))
-  } else {
-    @scan_rows(line, cell_of(from.y), cell_of(to.y))
-  }
-
+  start = (@last_obstacle_row + if from.y < to.y { -tile_side } else { tile_side }).clamp(
+    line.first_row, line.last_row,
+  )
+  found = @scan_rows(line, start, cell_of(to.y)) else @scan_rows(line, start, cell_of(from.y))
   if found is some(place) { @last_obstacle_row = place.y * tile_side + tile_side / 2 }
   found
 }
@@ -227,9 +218,19 @@ inline fn Grid.word(edit self, x: Int, row: Int) -> u32 {
 fn Grid.catch_up(edit self) {
   hint.no_inline()
   while @changed.pop() is some(place) {
-    if is_blank(@centers.tiles[@centers.number(place)]) { @centers.share(place, blank) }
+    number = @centers.number(place)
+    if number == blank { continue }
+    if not is_blank(@centers.tiles[number]) {
+      each_dependent(place, dependent => {
+        if @blocked.number(dependent) != solid { @blocked.share(dependent, solid) }
+      })
+
+      continue
+    }
+
+    @centers.share(place, blank)
     each_dependent(place, dependent => {
-      has_centers = @sources_of(dependent).any(number => number != blank)
+      has_centers = @sources_of(dependent).any(source => source != blank)
       @blocked.share(dependent, if has_centers { solid } else { blank })
     })
   }

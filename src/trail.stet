@@ -120,7 +120,9 @@ inline fn Trail.longest_leap(
 
   if edit @views.get(at) is some(view) and view.shade is some(shade) {
     var until = max(min(view.hidden_until, @unchanged), at + 2)
-    limit = min(@views.size, until + max_hidden_at_once)
+
+    // The last third often changes, and only one leap lands in it.
+    limit = min(at + shorter_leap(@views.size - at) + 1, until + max_hidden_at_once)
     while until < limit {
       if not shade.has(@points[until]) {
         obstacle = grid.obstacle_between(from, @points[until]) else break
