@@ -52,7 +52,7 @@ fn hops_meet(pieces: [Domino], one: Int, other: Int) -> Bool {
 
 test "a domino in single file meets none but those that follow it" (seed: u64) {
   pieces = tangle(seed)
-  for id in Field(Dominoes.of(pieces)).in_single_file.list() {
+  for id in Field(Dominoes.of(pieces)).in_single_file().list() {
     piece = pieces[id]
     var last_in_range = id
     while pieces.get(last_in_range + 1) is some(next)
@@ -73,5 +73,5 @@ test "lanes that are 40 mm apart are in single file" (heading: Heading) {
     Domino { center: Point(0, 0).moved(heading, 240 * (at % 50), 400 * (at / 50)), heading }
   })
 
-  expect Field(Dominoes.of(pieces)).in_single_file.count() == 200
+  expect Field(Dominoes.of(pieces)).in_single_file().count() == 200
 }

@@ -1,4 +1,5 @@
 // Turns a drawing into a place for each domino, balanced so that the finales should coincide.
+import bitset { BitSet }
 import parallel
 import ./domino { Domino }
 import ./drawing { Branch, Drawing }
@@ -18,13 +19,8 @@ pub data Layout {
 
 pub fn Layout.branch_of(self, id: Id) -> Int { @runs.partition_point(run => run.last < id) }
 
+// The dominoes may be in each other's way, until `check_room` says otherwise.
 pub fn arrange(drawn: Drawing) -> Layout {
-  arranged = place(drawn)
-  arranged.check_room(drawn)
-  arranged
-}
-
-fn place(drawn: Drawing) -> Layout {
   tracks = trace_tracks(drawn.branches)
   legs = cut_legs(drawn.branches, tracks)
   spacings = space_legs(legs, tracks, schedule(legs, tracks, drawn.finales.size))
@@ -91,22 +87,10 @@ fn space_leg(leg: Leg, tracks: [Track], begins: Int, ends: Int) -> Spacing {
   Spacing { pitches, begins, ends: begins + spaced.ticks }
 }
 
-// Fails with the first domino that has no room.
-fn Layout.check_room(self, drawn: Drawing) {
-  count = @field.dominoes.count()
-  parallel.each_index(count.ceil_div(batch_size), batch => {
-    for id in batch * batch_size..min((batch + 1) * batch_size, count) {
-      if drawn.floor.has(@field.dominoes.center(id), domino.radius)
-          and @field.in_single_file.has(id) {
-        continue
-      }
-
-      @check_place(drawn, u32(id))
-    }
-  })
+// Fails with the first domino that has no room. Those that are known to have some are skipped.
+pub fn Layout.check_room(self, drawn: Drawing, skipped: BitSet) {
+  for id in skipped.complement(@field.dominoes.count()).iter() { @check_place(drawn, u32(id)) }
 }
-
-const batch_size = 1 << 13
 
 fn Layout.check_place(self, drawn: Drawing, id: Id) {
   piece = @field.dominoes.at(id)

@@ -1,16 +1,24 @@
-import bitset { BitSet }
+import ./crew
 import ./geometry { Point }
 import ./topple
 
 fn arranged(paths: Str) -> Layout {
-  arrange(drawing.parse("floor 4000 3000\ndepot 99,99\n{paths}"))
+  drawn = drawing.parse("floor 4000 3000\ndepot 99,99\n{paths}")
+  layout = arrange(drawn)
+  _ = crew.work(drawn, layout)
+  layout
 }
 
 // Topples the whole layout, and returns when each finale's marks fall.
 fn finale_ticks(paths: Str) -> List<List<Size?>> {
   layout = arranged(paths)
   count = layout.field.dominoes.count()
-  toppling = topple.topple(layout.field, BitSet.new().complement(count), layout.starts)
+  toppling = topple.topple(
+    layout.field,
+    layout.field.in_single_file(),
+    BitSet.new().complement(count),
+    layout.starts,
+  )
   expect count.all_below(id => toppling.falls.has(u32(id)))
   layout.finales.map(marks => marks.map(id => toppling.falls.get(id)?.tick))
 }

@@ -1,17 +1,7 @@
-// Helpers that make an itinerary, and spell it out a line and a domino at a time.
+// Helpers that spell an itinerary out, a line and a domino at a time.
 import ./dominoes { Dominoes, Id }
-import ./drawing { Drawing }
 import ./geometry { Point }
-import ./grid { Grid }
 import ./itinerary { Itinerary, Stretch, stand_for }
-import ./layout { Layout }
-import ./planner { Plan, Survey }
-
-pub fn plan_for(drawn: Drawing, arranged: Layout) -> Plan {
-  survey = Survey(drawn.floor, arranged.field.dominoes, arranged.runs)
-  grid = Grid(drawn.floor, arranged.field.dominoes, survey.within)
-  planner.plan(arranged.field, survey, grid, drawn.floor, drawn.depot, drawn.hopper)
-}
 
 pub type Move = drive(Point) | lay(Id)
 

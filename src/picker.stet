@@ -1,9 +1,10 @@
 // Chooses the order of the work. It goes backward: it begins with every domino standing, and has
 // the cart pick up whichever it can get to. Picking up only frees floor, so no choice can spoil a
 // later one, and the way back to the depot is never cut off.
-import ./cells { Cell }
+import ./cells { Cell, Room }
 import ./domino { Domino }
 import ./dominoes { Dominoes, Id, Run }
+import ./drawing { mistake }
 import ./geometry { Floor, Point }
 import ./grid { Grid }
 import ./itinerary { Side, Stretch, stand_for }
@@ -18,28 +19,30 @@ pub type Picker {
   pending: Pending,  // what's still standing
   position: Point,
   scout: Scout,
+  pub readonly is_stuck: Bool = false,  // It can't get to the end of any run.
 }
 
-// The grid has the dominoes of the runs.
-pub fn Picker.new(
-  floor: Floor,
-  dominoes: Dominoes,
-  runs: [Run],
-  take grid: Grid,
-  depot: Point,
-) -> Picker {
+pub fn Picker.new(floor: Floor, dominoes: Dominoes, runs: [Run], depot: Point) -> Picker {
+  if not Room(floor).has(depot) { fail mistake("the depot is too close to a wall, or past it") }
+  var grid = Grid(floor, dominoes, runs)
+  if not grid.is_open(depot) { fail mistake("the depot is too close to a path") }
   Picker { grid, pending: Pending(floor, dominoes, runs), position: depot, scout: Scout(depot) }
 }
 
 pub fn Picker.is_done(self) -> Bool { @pending.runs.is_empty() }
 
-// Returns the next moves, for at least `count` dominoes if there are that many left.
+// Returns the next moves, until they have `count` dominoes or it's stuck or done.
 pub fn Picker.go_on(edit self, dominoes: Dominoes, count: Int) -> List<Move> {
   var moves = List<Move>(), done = 0
+  if replace(edit @is_stuck, false) {
+    done += @break_in(dominoes, edit moves) else @give_up_shortest(dominoes, edit moves)
+  }
+
   while done < count and not @is_done() {
-    done += @gather_from_an_end(dominoes, edit moves)
-      else @break_in(dominoes, edit moves)
-      else @give_up_shortest(dominoes, edit moves)
+    done += @gather_from_an_end(dominoes, edit moves) else {
+      @is_stuck = true
+      break
+    }
   }
 
   moves

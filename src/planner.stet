@@ -1,129 +1,19 @@
 // Plans the cart's trips. The picker chooses an order in which to pick the finished layout up, and
 // this cuts that into hopperfuls, with a way from the depot for each. Played in reverse, that's a
-// way to lay them. The two work side by side, each with its own grid.
+// way to lay them. The planner has a grid of its own, since the picker may be far ahead.
 import bitset { BitSet }
-import parallel
-import ./cells { Room, cart_radius, cell_size }
 import ./dominoes { Dominoes, Id, Run }
-import ./drawing { Capacity, mistake }
+import ./drawing { Capacity, Drawing }
 import ./field { Field }
-import ./geometry { Floor, Point }
 import ./grid { Grid }
-import ./itinerary { Itinerary, Order, Side, Stretch, Trip, boom_length, stand_for }
-import ./picker { Move, Picker }
+import ./itinerary { Itinerary, Order, Stretch, Trip, stand_for }
+import ./picker { Move }
+import ./survey { Survey }
 import ./trail { Trail }
 
 pub data Plan { itinerary: Itinerary, unreachable: List<Run> }
 
-// The parts of the runs that the cart could lay on an empty floor. The walls rule out the others.
-pub data Survey { within: List<Run> = [], beyond: List<Run> = [] }
-
-pub fn Survey.new(floor: Floor, dominoes: Dominoes, runs: [Run]) -> Survey {
-  room = Room(floor)
-  var survey = Survey {}
-  for run in runs {
-    if dominoes.extent(run.first, run.last)
-        .is_on(floor, margin: cart_radius + cell_size + boom_length) {
-      survey.within.push(run)
-      continue
-    }
-
-    var first = run.first, is_within = has_a_stand(room, dominoes, first)
-    for id in run.first..=run.last {
-      if id < run.last and has_a_stand(room, dominoes, id + 1) == is_within { continue }
-
-      edit kind = if is_within { survey.within } else { survey.beyond }
-      kind.push(Run { branch: run.branch, first, last: id })
-      (first, is_within) = (id + 1, not is_within)
-    }
-  }
-
-  survey
-}
-
-fn has_a_stand(room: Room, dominoes: Dominoes, id: Id) -> Bool {
-  Side.all.any(side => room.has(stand_for(dominoes.at(id), side)))
-}
-
-pub fn ids_in(runs: [Run]) -> BitSet {
-  var ids = BitSet.new()
-  for run in runs { _ = ids.add_range(run.first, Int(run.last) + 1) }
-  ids
-}
-
-// The picker hands over its moves in batches of at least this many dominoes.
-const batch_size = 1 << 12
-
-// The grid has the dominoes that are within reach.
-pub fn plan(
-  field: Field,
-  survey: Survey,
-  take grid: Grid,
-  floor: Floor,
-  depot: Point,
-  capacity: Capacity,
-) -> Plan {
-  if not Room(floor).has(depot) { fail mistake("the depot is too close to a wall, or past it") }
-  if not grid.is_open(depot) { fail mistake("the depot is too close to a path") }
-
-  done = parallel.work_through(
-    Agenda { picker: Picker(floor, field.dominoes, survey.within, grid, depot) },
-    at_once: 2,
-    next: (edit agenda) => agenda.next_job(),
-    run: (take job) => match take job {
-      :set_up => Job.follow(Planner(field.dominoes, survey, floor, depot, capacity), [])
-      :pick(taken, _) => {
-        var chooser = taken
-        moves = chooser.go_on(field.dominoes, batch_size)
-        Job.pick(chooser, moves)
-      }
-      :follow(taken, moves) => {
-        var planner = taken
-        for move in moves { planner.follow(field, move) }
-        Job.follow(planner, [])
-      }
-    },
-    finish: (edit agenda, take job) => agenda.finish(job),
-  )
-
-  var planner = take done.planner else panic("every job has finished")
-  if planner.carried > 0 { planner.end_trip(field) }
-  planner.trips.reverse()
-  planner.unreachable.sort_by(run => run.first)
-  itinerary = Itinerary { corners: planner.trail.corners.take(), trips: take planner.trips }
-  Plan { itinerary, unreachable: take planner.unreachable }
-}
-
-// The picker and the planner are each here unless they're out on a job.
-type Agenda {
-  picker: Picker?,
-  planner: Planner? = none,
-  has_set_up: Bool = false,
-  moves: List<Move> = [],
-}
-
-// A job comes back with what it took out, and with the moves that it has made.
-type Job = set_up | pick(Picker, List<Move>) | follow(Planner, List<Move>)
-
-fn Agenda.next_job(edit self) -> Job? {
-  if @picker.take() is some(chooser) and not chooser.is_done() { return :pick(chooser, []) }
-  if not replace(edit @has_set_up, true) { return :set_up }
-  if @moves.is_empty() { return none }
-  :follow(try @planner.take(), @moves.take())
-}
-
-fn Agenda.finish(edit self, take job: Job) {
-  match take job {
-    :set_up => {}
-    :pick(chooser, moves) => {
-      @picker = chooser
-      @moves.append(moves)
-    }
-    :follow(planner, _) => @planner = planner
-  }
-}
-
-type Planner {
+pub type Planner {
   capacity: Capacity,
   grid: Grid,
   standing: BitSet,
@@ -135,23 +25,26 @@ type Planner {
   unreachable: List<Run>,
 }
 
-fn Planner.new(
-  dominoes: Dominoes,
-  survey: Survey,
-  floor: Floor,
-  depot: Point,
-  capacity: Capacity,
-) -> Planner {
+pub fn Planner.new(drawn: Drawing, dominoes: Dominoes, walls: Survey) -> Planner {
   Planner {
-    capacity,
-    grid: Grid(floor, dominoes, survey.within),
-    standing: ids_in(survey.within),
-    trail: Trail(depot),
-    unreachable: survey.beyond,
+    capacity: drawn.hopper,
+    grid: Grid(drawn.floor, dominoes, walls.within),
+    standing: survey.ids_in(walls.within),
+    trail: Trail(drawn.depot),
+    unreachable: walls.beyond,
   }
 }
 
-fn Planner.follow(edit self, field: Field, move: Move) {
+// Returns the plan, once it has followed all of the picker's moves.
+pub fn Planner.finish(take self, field: Field) -> Plan {
+  if @carried > 0 { @end_trip(field) }
+  @trips.reverse()
+  @unreachable.sort_by(run => run.first)
+  itinerary = Itinerary { corners: @trail.corners.take(), trips: take @trips }
+  Plan { itinerary, unreachable: take @unreachable }
+}
+
+pub fn Planner.follow(edit self, field: Field, move: Move) {
   match move {
     :give_up(run) => {
       @take_out(field, run.first, run.last)

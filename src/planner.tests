@@ -1,13 +1,14 @@
 import ./cart
+import ./crew
 import ./layout
-import ./orders { ids_of, plan_for }
+import ./orders { ids_of }
 
 // Plans a drawing, has the cart follow the plan, and returns each branch's count of dominoes that
 // were left out.
 fn left_out(text: Str) -> List<Int> {
   drawn = drawing.parse(text)
   arranged = layout.arrange(drawn)
-  planned = plan_for(drawn, arranged)
+  planned = crew.work(drawn, arranged).0
   done = cart.run(drawn.floor, drawn.hopper, arranged.field.dominoes, planned.itinerary)
   expect done.refills.size == done.laid_count().ceil_div(drawn.hopper)
 

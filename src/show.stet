@@ -1,12 +1,10 @@
 // A whole show: the drawing is arranged, laid and toppled, and then judged by what really fell.
-import parallel
 import ./cart { Logbook }
+import ./crew
 import ./drawing { Drawing, mistake }
 import ./dominoes { Id, Run }
 import ./falls { Fall }
-import ./grid { Grid }
 import ./layout { Layout }
-import ./planner { Survey }
 import ./topple { Toppling }
 
 pub data Show {
@@ -19,29 +17,13 @@ pub data Show {
 
 pub fn perform(take drawn: Drawing) -> Show {
   arranged = layout.arrange(drawn)
-  (field, floor) = (arranged.field, drawn.floor)
-  survey = Survey(floor, field.dominoes, arranged.runs)
-  grid = Grid(floor, field.dominoes, survey.within)
-
-  // The toppling goes ahead as if the planner will give up on nothing.
-  (plan, if_all_laid) = parallel.both_complete(
-    () => planner.plan(field, survey, grid, floor, drawn.depot, drawn.hopper),
-    () => topple.topple(field, planner.ids_in(survey.within), arranged.starts),
-  )
-
-  needed = field.dominoes.count() - plan.unreachable.sum(run => run.count())
+  (plan, toppling) = crew.work(drawn, arranged)
+  needed = arranged.field.dominoes.count() - plan.unreachable.sum(run => run.count())
   if drawn.supply is some(supply) and supply < needed {
     fail mistake("the drawing needs {needed} dominoes, but the supply has {supply}")
   }
 
-  logbook = cart.run(floor, drawn.hopper, field.dominoes, plan.itinerary)
-  laid = logbook.laid_ids(logbook.taken)
-  toppling = if laid == planner.ids_in(survey.within) {
-    if_all_laid
-  } else {
-    topple.topple(field, laid, arranged.starts)
-  }
-
+  logbook = cart.run(drawn.floor, drawn.hopper, arranged.field.dominoes, plan.itinerary)
   Show { drawing: drawn, layout: arranged, unreachable: plan.unreachable, logbook, toppling }
 }
 

@@ -3,7 +3,7 @@ import random { Rng }
 import ./dominoes { Dominoes }
 import ./geometry { Point }
 import ./itinerary { Itinerary }
-import ./orders { ids_of, moves_of, plan_for }
+import ./orders { ids_of, moves_of }
 
 // Draws a small tree that's crowded by the walls, with a finale on two of its tips.
 fn sketch(edit rng: Rng) -> Text {
@@ -47,7 +47,7 @@ test "the cart's body never meets a standing domino or a wall" (seed: u64) {
   var rng = random.new(seed)
   drawn = drawing.parse(sketch(edit rng))
   arranged = layout.arrange(drawn)
-  plan = plan_for(drawn, arranged)
+  plan = crew.work(drawn, arranged).0
   expect_no_crossing(drawn, arranged.field.dominoes, plan.itinerary)
 }
 

@@ -48,7 +48,7 @@ data Contact { delay: Int, strike: Strike }
 // The calendar has a list for each tick, and wraps around after longer than a fall takes.
 const calendar_size = 128
 
-pub simd fn topple(field: Field, laid: BitSet, starts: [Id]) -> Toppling {
+pub simd fn topple(field: Field, in_single_file: BitSet, laid: BitSet, starts: [Id]) -> Toppling {
   tested claim all_have_causes(field.dominoes, laid, starts, result.falls)
 
   var toppling = Toppling { falls: Falls(field.dominoes.count()) }
@@ -65,7 +65,7 @@ pub simd fn topple(field: Field, laid: BitSet, starts: [Id]) -> Toppling {
       fell += 1
 
       is_found = not strike.is_backward
-        and field.in_single_file.has(strike.target)
+        and in_single_file.has(strike.target)
         and find_contacts_ahead(field.dominoes, strike.target, edit contacts)
       if not is_found { find_contacts(field, toppling.falls, strike, edit contacts) }
       for contact in contacts {

@@ -8,6 +8,10 @@ fn field_of(spots: [(Int, Int)]) -> Field {
   Field(Dominoes.of(spots.map(((x, y)) => Domino { center: Point(x, y), heading: 0 })))
 }
 
+fn topple_from(field: Field, laid: BitSet, starts: [Id]) -> Toppling {
+  topple(field, field.in_single_file(), laid, starts)
+}
+
 fn all(count: Size) -> BitSet { BitSet.new().complement(count) }
 
 fn Toppling.fall_ticks(self, count: Int) -> List<Size?> {
@@ -15,28 +19,28 @@ fn Toppling.fall_ticks(self, count: Int) -> List<Size?> {
 }
 
 test "a run falls as far as its first wide gap" {
-  toppling = topple(field_of([(0, 0), (240, 0), (480, 0), (1100, 0)]), all(4), [0])
+  toppling = topple_from(field_of([(0, 0), (240, 0), (480, 0), (1100, 0)]), all(4), [0])
   expect toppling.fall_ticks(4) == [0, 25, 50, none]
   expect toppling.ticks() == 50 + tipping.reach_after.size - 1
 }
 
 test "nothing falls unless it's started" {
-  expect topple(field_of([(0, 0), (240, 0)]), all(2), []).fall_ticks(2) == [none, none]
+  expect topple_from(field_of([(0, 0), (240, 0)]), all(2), []).fall_ticks(2) == [none, none]
 }
 
 test "a domino that wasn't laid neither falls nor strikes" {
   run = field_of([(0, 0), (380, 0), (760, 0)])
-  expect topple(run, BitSet.of([0, 2]), [0]).fall_ticks(3) == [0, none, none]
-  expect topple(run, BitSet.of([1, 2]), [0]).fall_ticks(3) == [none, none, none]
+  expect topple_from(run, BitSet.of([0, 2]), [0]).fall_ticks(3) == [0, none, none]
+  expect topple_from(run, BitSet.of([1, 2]), [0]).fall_ticks(3) == [none, none, none]
 }
 
 test "one domino can strike two" {
   fork = field_of([(0, 0), (240, -140), (240, 140)])
-  expect topple(fork, all(3), [0]).fall_ticks(3) == [0, 25, 25]
+  expect topple_from(fork, all(3), [0]).fall_ticks(3) == [0, 25, 25]
 }
 
 test "however long the run, only a few dominoes are in motion" {
-  toppling = topple(field_of(List.filled_by(500, i => (240 * i, 0))), all(500), [0])
+  toppling = topple_from(field_of(List.filled_by(500, i => (240 * i, 0))), all(500), [0])
   expect toppling.falls.get(499)?.tick == 499 * 25
   expect toppling.most_in_motion == 4
 }
@@ -56,7 +60,7 @@ test "in a jumble, each domino falls just when it's first struck" (
     Domino { center: Point(5 * Int(x), 5 * Int(y)), heading }
   })))
 
-  falls = topple(field, all(jumble.size), [0]).falls
+  falls = topple_from(field, all(jumble.size), [0]).falls
   for target in 1..jumble.size {
     contacts = List.filled_by(jumble.size, striker => contact_tick(field, falls, striker, target))
     expect falls.get(u32(target))?.tick == contacts.filter_map(tick => tick).min()
@@ -80,7 +84,7 @@ test "ties are settled as in the plain version" (spots: List<(u8, u8, u8)>) {
     }
   })
 
-  toppling = topple(Field(Dominoes.of(pieces)), all(pieces.size), [0, 1])
+  toppling = topple_from(Field(Dominoes.of(pieces)), all(pieces.size), [0, 1])
   expected = plain.topple(plain_field.Field(copies), List.filled(pieces.size, true), [0, 1])
   expect (toppling.ticks(), toppling.most_in_motion) == (expected.ticks, expected.most_in_motion)
   for id, piece in pieces {

@@ -1,0 +1,130 @@
+// Does the four long jobs of a show side by side: checking that the dominoes have room, choosing
+// their order, planning the trips and toppling. The outcome is that of doing them in turn.
+import bitset { BitSet }
+import parallel
+import ./drawing { Drawing, Mistake }
+import ./layout { Layout }
+import ./picker { Move, Picker }
+import ./planner { Plan, Planner }
+import ./survey { Survey }
+import ./topple { Toppling }
+
+// The picker hands over its moves in batches of about this many dominoes.
+const batch_size = 1 << 12
+
+// Fewer dominoes than this aren't worth a second thread.
+const few_dominoes = 1 << 12
+
+// Returns the plan, and the toppling of all that it lays.
+pub fn work(drawn: Drawing, arranged: Layout) -> (Plan, Toppling) {
+  (field, walls) = (arranged.field, Survey(drawn.floor, arranged.field.dominoes, arranged.runs))
+
+  // This refuses the drawing, before a grid is given a domino that's off the floor.
+  if walls.has_collision { arranged.check_room(drawn, skipped: BitSet.new()) }
+
+  var agenda = parallel.work_through(
+    Agenda {},
+    at_once: if field.dominoes.count() < few_dominoes { 1 } else { 3 },
+    next: (edit agenda) => agenda.next_job(),
+    run: (take job) => run(job, drawn, arranged, walls) catch e { :refused(e) },
+    finish: (edit agenda, take outcome) => agenda.finish(outcome),
+  )
+
+  if agenda.refusal is some(mistake) { fail mistake }
+  (some(planned), some((in_single_file, toppled))) = (
+    agenda.planner.take(),
+    agenda.toppled.take(),
+  ) else {
+    panic("every job has been done")
+  }
+
+  // The toppling went ahead as if the picker would give up on nothing.
+  plan = planned.finish(field)
+  if plan.unreachable.size == walls.beyond.size { return (plan, toppled) }
+  laid = survey.ids_in(plan.unreachable).complement(field.dominoes.count())
+  (plan, topple.topple(field, in_single_file, laid, arranged.starts))
+}
+
+type Job =
+  | check
+  | set_up_picker
+  | set_up_planner
+  | pick(Picker)
+  | follow(Planner, List<Move>)
+  | topple(in_single_file: BitSet)
+
+type Outcome =
+  | refused(Mistake)
+  | checked(in_single_file: BitSet, Mistake?)
+  | picked(Picker, List<Move>)
+  | followed(Planner)
+  | toppled(in_single_file: BitSet, Toppling)
+
+fn run(take job: Job, drawn: Drawing, arranged: Layout, walls: Survey) -> Outcome {
+  field = arranged.field
+  match take job {
+    :check => {
+      in_single_file = field.in_single_file()
+      arranged.check_room(drawn, in_single_file) catch e { return :checked(in_single_file, e) }
+      :checked(in_single_file, none)
+    }
+    :set_up_picker => :picked(Picker(drawn.floor, field.dominoes, walls.within, drawn.depot), [])
+    :set_up_planner => :followed(Planner(drawn, field.dominoes, walls))
+    :pick(taken) => {
+      var chooser = taken
+      moves = chooser.go_on(field.dominoes, batch_size)
+      :picked(chooser, moves)
+    }
+    :follow(taken, moves) => {
+      var follower = taken
+      for move in moves { follower.follow(field, move) }
+      :followed(follower)
+    }
+    :topple(in_single_file) => {
+      toppled = topple.topple(field, in_single_file, survey.ids_in(walls.within), arranged.starts)
+      :toppled(in_single_file, toppled)
+    }
+  }
+}
+
+// The picker and the planner are here once they're set up, unless they're out on a job.
+type Agenda {
+  waiting: List<Job> = [:set_up_planner, :set_up_picker, :check],  // The last goes first.
+  is_checked: Bool = false,
+  refusal: Mistake? = none,
+  picker: Picker? = none,
+  moves: List<Move> = [],
+  planner: Planner? = none,
+  toppled: (BitSet, Toppling)? = none,
+}
+
+fn Agenda.next_job(edit self) -> Job? {
+  if @refusal is not none { return none }
+  if @waiting.pop() is some(job) { return job }
+
+  // Runs that cross can keep a stuck picker busy for long, so it waits to hear that none do.
+  if @picker is some(chooser) and not chooser.is_done() and (@is_checked or not chooser.is_stuck) {
+    return :pick(try @picker.take())
+  }
+
+  if @moves.is_empty() { return none }
+  :follow(try @planner.take(), @moves.take())
+}
+
+fn Agenda.finish(edit self, take outcome: Outcome) {
+  match take outcome {
+    // Of two mistakes, the one that the check finds is reported.
+    :refused(mistake) => @refusal = @refusal else mistake
+    :checked(_, some(mistake)) => @refusal = mistake
+    :checked(in_single_file, none) => {
+      @is_checked = true
+      @waiting.insert(0, :topple(in_single_file))
+    }
+    :picked(chooser, moves) => {
+      @picker = chooser
+      @moves.append(moves)
+    }
+    :followed(follower) => @planner = follower
+    :toppled(in_single_file, toppled) => @toppled = (in_single_file, toppled)
+  }
+}
