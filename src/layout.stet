@@ -6,6 +6,7 @@ import ./drawing { Branch, Drawing }
 import ./dominoes { Dominoes, Id, Packed, Run, pack }
 import ./field { Field }
 import ./geometry { Point, mm, turn_between, turned }
+import ./sharing
 import ./spacing { Span }
 import ./timing
 import ./track { Track }
@@ -23,7 +24,12 @@ pub fn Layout.branch_of(self, id: Id) -> Int { @runs.partition_point(run => run.
 pub fn arrange(drawn: Drawing) -> Layout {
   tracks = trace_tracks(drawn.branches)
   legs = cut_legs(drawn.branches, tracks)
-  spacings = space_legs(legs, tracks, schedule(legs, tracks, drawn.finales.size))
+  groups = sharing.groups(
+    legs.size,
+    at => 20 + (legs[at].span.to - legs[at].span.from) / spacing.max_pitch,
+  )
+  ends = schedule(legs, groups, tracks, drawn.finales.size)
+  spacings = space_legs(legs, groups, tracks, ends)
 
   // A leg has a domino at the end of each pitch, and a branch's first leg has one before those.
   var runs = List<Run>(), starts = List<Id>(), bounds: List<Int> = [0]
@@ -39,8 +45,12 @@ pub fn arrange(drawn: Drawing) -> Layout {
   }
 
   var packed = List<Packed>.filled(bounds[legs.size], 0)
-  parallel.parts(edit packed, bounds, (at, edit part) => {
-    stand_along(tracks[legs[at].branch], legs[at].span.from, spacings[at].pitches, edit part)
+  parallel.parts(edit packed, groups.map(at => bounds[at]), (group, edit part) => {
+    offset = bounds[groups[group]]
+    for at in groups[group]..groups[group + 1] {
+      edit places = part[bounds[at] - offset..bounds[at + 1] - offset]
+      stand_along(tracks[legs[at].branch], legs[at].span.from, spacings[at].pitches, edit places)
+    }
   })
 
   Layout { field: Field(Dominoes { packed }), runs, starts, finales }
@@ -61,14 +71,23 @@ data Spacing { pitches: List<u8>, begins: Int, ends: Int }
 
 // Each leg counts from when the one before really ends, so that small errors don't add up. That's
 // nearly always when it should, so the legs are spaced side by side, and then put right.
-fn space_legs(legs: [Leg], tracks: [Track], ends: [Int]) -> List<Spacing> {
-  var spacings = parallel.filled_by(legs.size, at => {
+fn space_legs(legs: [Leg], groups: [Int], tracks: [Track], ends: [Int]) -> List<Spacing> {
+  var spacings = sharing.map(groups, at => {
     space_leg(legs[at], tracks, legs[at].begins(previous => ends[previous]), ends[at])
   })
 
   begins = legs.map(leg => leg.begins(previous => spacings[previous].ends))
-  spacings.parallel_each((at, edit spaced) => {
-    if spaced.begins != begins[at] { spaced = space_leg(legs[at], tracks, begins[at], ends[at]) }
+  redo = sharing.groups(legs.size, at => if spacings[at].begins == begins[at] {
+    0
+  } else {
+    spacings[at].pitches.size
+  })
+
+  parallel.parts(edit spacings, redo, (group, edit part) => {
+    for offset, edit spaced in part {
+      at = redo[group] + offset
+      if spaced.begins != begins[at] { spaced = space_leg(legs[at], tracks, begins[at], ends[at]) }
+    }
   })
 
   for at, leg in legs {
@@ -136,9 +155,15 @@ const lead_in = 100 * mm
 
 // A branch has to wait for its parent's track, but the starts can be traced side by side.
 fn trace_tracks(branches: [Branch]) -> List<Track> {
-  var starts = parallel.map(branches, branch => {
-    if branch.parent is not none { return none }
-    some(Track(branch.points)) catch _ { none }
+  groups = sharing.groups(branches.size, at => if branches[at].parent is none {
+    4 * branches[at].points.size
+  } else {
+    0
+  })
+
+  var starts = sharing.map(groups, at => {
+    if branches[at].parent is not none { return none }
+    some(Track(branches[at].points)) catch _ { none }
   })
 
   var tracks = List<Track>()
@@ -218,11 +243,14 @@ fn leg_ends(branch: Branch) -> List<(Int, Int?)> {
   ends
 }
 
-fn schedule(legs: [Leg], tracks: [Track], finale_count: Int) -> List<Int> {
-  timed = parallel.map(legs, leg => timing.Leg {
-    previous: leg.previous,
-    fewest_ticks: leg.handover + spacing.fewest_ticks(tracks[leg.branch], leg.span),
-    most_ticks: leg.handover + spacing.most_ticks(tracks[leg.branch], leg.span),
+fn schedule(legs: [Leg], groups: [Int], tracks: [Track], finale_count: Int) -> List<Int> {
+  timed = sharing.map(groups, at => {
+    leg = legs[at]
+    timing.Leg {
+      previous: leg.previous,
+      fewest_ticks: leg.handover + spacing.fewest_ticks(tracks[leg.branch], leg.span),
+      most_ticks: leg.handover + spacing.most_ticks(tracks[leg.branch], leg.span),
+    }
   })
 
   var finales = List.filled(finale_count, List<Int>())

@@ -32,7 +32,7 @@ pub spec fn is_safely_spaced(stations: [Int], from: Int, to: Int) -> Bool {
 
 // When `pace` aims at no time at all, or at more than is possible, it spaces the dominoes evenly.
 pub fn fewest_ticks(track: Track, span: Span) -> Int {
-  even_ticks(track, span, count_hops(span.to - span.from, ticks: 0, guess: 0))
+  even_ticks(track, span, first_count(span.to - span.from, ticks: 0))
 }
 
 pub fn most_ticks(track: Track, span: Span) -> Int {
@@ -85,7 +85,7 @@ fn Span.slowest_aim(self) -> Int { (@to - @from) / min_pitch * slowest_hop }
 simd fn pace(track: Track, span: Span, aim: Int) -> Spaced {
   claim is_safely_spaced(result.stations, span.from, span.to)
 
-  var left = span.to - span.from, hops = 1, hop = 0
+  var left = span.to - span.from, hops = first_count(span.to - span.from, aim) + 1, hop = 0
   var stations: List<Int> = [span.from], watch = Stopwatch(track, span.from)
   stations.reserve(left / min_pitch)
   while left > 0 {
@@ -206,6 +206,14 @@ inline fn count_hops(distance: Int, ticks: Int, guess: Int) -> Int {
   }
 
   hops
+}
+
+// The same as `count_hops` from a guess of 0. More hops go farther, so it can halve its way there.
+fn first_count(distance: Int, ticks: Int) -> Int {
+  (fewest, most) = (distance.ceil_div(max_pitch), distance / min_pitch)
+  fewest + (most - fewest).partition_point(more => {
+    covered(fewest + more, ticks) + covered(fewest + more + 1, ticks) < 2 * distance
+  })
 }
 
 // The hop takes its share of the time, and of the distance that the hops would otherwise miss by.

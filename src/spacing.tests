@@ -78,3 +78,9 @@ test "so is a short one, of any length" {
     expect_as_plain([Point(0, 0), Point(length, length / 3)], length % 101)
   }
 }
+
+test "one more hop always goes farther in the same time" {
+  for hop in quickest_hop..slowest_hop {
+    expect pitch_for(hop) > hop * (pitch_for(hop + 1) - pitch_for(hop))
+  }
+}

@@ -151,7 +151,7 @@ inline fn Trail.longest_leap(
 
 // Looks for a shade on the side of a way's first corner that the way goes on to turn to.
 fn shade_at(way: [Point], field: Field, standing: BitSet) -> Shade? {
-  aside = if turn(way[0], way[1], way[2]) > 0 { look_aside } else { -look_aside }
+  aside = if turn(way[0], way[1], way[way.size - 1]) > 0 { look_aside } else { -look_aside }
   Shade.find(field, standing, eye: way[0], spot: way[0].moved(way[0].heading_to(way[1]), 0, aside))
 }
 
