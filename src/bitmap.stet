@@ -124,6 +124,21 @@ pub inline fn Bitmap.previous_in_use(self, y: Int, from: Int) -> Int {
   x
 }
 
+// Goes along a row of cells a tile at a time, to the first with a set cell, or else to the edge of
+// the district or the column of places `stop`. Returns that column, and the row's word there.
+pub inline fn Bitmap.first_word(self, row: Int, from: Int, step: Int, stop: Int) -> (Int, u32) {
+  start = Place { x: from & ~(district_side - 1), y: row >> tile_bits }
+  numbers =
+    @numbers[Int(@districts[@district_of(start)]) + offset_in_district(start)..][..district_side]
+  last = (stop - start.x).clamp(0, district_side - 1)
+  var at = from - start.x
+  loop {
+    word = @tiles[numbers[at]][row & (tile_side - 1)]
+    if word != 0 or at == last { return (start.x + at, word) }
+    at += step
+  }
+}
+
 // Sets the cells that a domino in this one blocks.
 pub inline fn Bitmap.stamp(edit self, column: Int, row: Int) {
   first = place_of(max(column - stamp_radius, 0), max(row - stamp_radius, 0))

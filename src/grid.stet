@@ -180,29 +180,31 @@ pub inline fn Grid.first_open(edit self, row: Int, from: Int, to: Int) -> Int? {
 
 // Returns the last of the open columns that follow an open cell.
 pub inline fn Grid.open_until(edit self, row: Int, from: Int) -> Int {
-  last = @room.last_column
-  var column = from
-  while column <= last {
-    x = column >> tile_bits
-    blocked = @word(x, row) >> (column & (tile_side - 1))
-    if blocked != 0 { return min(column + blocked.trailing_zeros() - 1, last) }
-    column = @blocked.next_in_use(row >> tile_bits, x + 1, last >> tile_bits) * tile_side
+  last_x = @room.last_column >> tile_bits
+  var x = from >> tile_bits
+  var blocked = @word(x, row) & (u32.max_value() <<% (from & (tile_side - 1)))
+  while blocked == 0 {
+    x = @blocked.next_in_use(row >> tile_bits, x + 1, last_x)
+    if x > last_x { return @room.last_column }
+    (x, blocked) = @blocked.first_word(row, x, step: 1, stop: last_x)
+    if blocked != 0 { blocked = @word(x, row) }
   }
 
-  last
+  min(x * tile_side + blocked.trailing_zeros() - 1, @room.last_column)
 }
 
 // Returns the first of the open columns that lead up to an open cell.
 pub inline fn Grid.open_since(edit self, row: Int, from: Int) -> Int {
-  var column = from
-  while column >= wall_cells {
-    x = column >> tile_bits
-    blocked = @word(x, row) <<% (tile_side - 1 - (column & (tile_side - 1)))
-    if blocked != 0 { return max(column - blocked.leading_zeros() + 1, wall_cells) }
-    column = @blocked.previous_in_use(row >> tile_bits, x - 1) * tile_side + tile_side - 1
+  var x = from >> tile_bits
+  var blocked = @word(x, row) & (u32.max_value() >> (tile_side - 1 - (from & (tile_side - 1))))
+  while blocked == 0 {
+    x = @blocked.previous_in_use(row >> tile_bits, x - 1)
+    if x < 0 { return wall_cells }
+    (x, blocked) = @blocked.first_word(row, x, step: -1, stop: 0)
+    if blocked != 0 { blocked = @word(x, row) }
   }
 
-  wall_cells
+  max(x * tile_side + tile_side - blocked.leading_zeros(), wall_cells)
 }
 
 // Returns the blocked cells of a row, in one column of tiles.

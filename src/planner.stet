@@ -16,7 +16,7 @@ pub data Plan { itinerary: Itinerary, unreachable: List<Run> }
 pub type Planner {
   capacity: Capacity,
   grid: Grid,
-  standing: BitSet,
+  gone: BitSet,  // the dominoes that aren't in the grid
   trail: Trail,  // a clear way from the depot to the latest stand
   carried: Int = 0,
   orders: List<Order> = [],  // the present trip, last order first
@@ -29,7 +29,7 @@ pub fn Planner.new(drawn: Drawing, dominoes: Dominoes, walls: Survey) -> Planner
   Planner {
     capacity: drawn.hopper,
     grid: Grid(drawn.floor, dominoes, walls.within),
-    standing: survey.ids_in(walls.within),
+    gone: survey.ids_in(walls.beyond),
     trail: Trail(drawn.depot),
     unreachable: walls.beyond,
   }
@@ -70,7 +70,7 @@ pub fn Planner.follow(edit self, field: Field, move: Move) {
 fn Planner.pick_up(edit self, field: Field, stretch: Stretch) {
   for done in 0..stretch.count() {
     @trail.push(stand_for(field.dominoes.at(stretch.first + done * stretch.step()), stretch.side))
-    if done == 0 and @carried == 0 { @way_home = @trail.shorten(edit @grid, field, @standing) }
+    if done == 0 and @carried == 0 { @way_home = @trail.shorten(edit @grid, field, @gone) }
   }
 
   @orders.push(:lay(Stretch { ..stretch, first: stretch.last, last: stretch.first }))
@@ -80,7 +80,7 @@ fn Planner.pick_up(edit self, field: Field, stretch: Stretch) {
 }
 
 fn Planner.end_trip(edit self, field: Field) {
-  way_out = @trail.shorten(edit @grid, field, @standing)
+  way_out = @trail.shorten(edit @grid, field, @gone)
   @trips.push(Trip { way_out, orders: @orders.reversed(), way_home: @way_home })
   @orders.clear()
   @carried = 0
@@ -88,6 +88,6 @@ fn Planner.end_trip(edit self, field: Field) {
 
 fn Planner.take_out(edit self, field: Field, first: Id, last: Id) {
   @grid.unblock(field.dominoes, first, last)
-  for id in first..=last { @standing.remove(id) }
+  _ = @gone.add_range(first, Int(last) + 1)
   @trail.forget(field.dominoes, first, last)
 }

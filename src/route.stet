@@ -22,8 +22,9 @@ pub fn Scout.find(edit self, edit grid: Grid, to: Point) -> List<Point>? {
   if grid.is_clear(@from, to) { return [@from, to] }
 
   // Searching from both ends in turn gives up as soon as the smaller enclosure is exhausted.
-  if not replace(edit @has_set_out, true) { @outward.begin(edit grid, @from) }
-  @inward.begin(edit grid, to)
+  goal = if @has_set_out { @inward.first_strip_from(to) } else { none }
+  if not replace(edit @has_set_out, true) { @outward.begin(strip_at(edit grid, @from)) }
+  @inward.begin(goal else strip_at(edit grid, to))
   @outward.aim_at(to, @inward.strips[0])
   @inward.aim_at(@from, @outward.strips[0])
   loop {
@@ -67,26 +68,41 @@ type Search {
 
 // The search enters a strip at the column `entry`, from its parent, after `cost` cells. The first
 // strip is its own parent.
-data Strip { row: i32, first: i32, last: i32, entry: i32, cost: Int, parent: u32, next: u32 }
+data Strip {
+  row: i32,
+  first: i32,
+  last: i32,
+  entry: i32,
+  cost: Int = 0,
+  parent: u32 = 0,
+  next: u32 = end_of_chain,
+}
 
 const end_of_chain = u32.max_value()
 const first_slot_count = 64
 
-fn Search.begin(edit self, edit grid: Grid, start: Point) {
-  (entry, row) = (cell_of(start.x), cell_of(start.y))
+fn strip_at(edit grid: Grid, point: Point) -> Strip {
+  (entry, row) = (cell_of(point.x), cell_of(point.y))
+  (first, last) = (grid.open_since(row, entry), grid.open_until(row, entry))
+  Strip { row: i32(row), first: i32(first), last: i32(last), entry: i32(entry) }
+}
+
+// Goals that fail often come in a row, and this saves scanning that again.
+fn Search.first_strip_from(self, point: Point) -> Strip? {
+  (strip, column) = (@strips[0], i32(cell_of(point.x)))
+  if cell_of(point.y) == strip.row and strip.first <= column <= strip.last {
+    Strip { ..strip, entry: column }
+  } else {
+    none
+  }
+}
+
+fn Search.begin(edit self, start: Strip) {
   @strips.clear()
   @queue.clear()
   @best = none
   @rehash(first_slot_count)
-  @add(
-    row,
-    grid.open_since(row, entry),
-    grid.open_until(row, entry),
-    entry,
-    cost: 0,
-    parent: 0,
-    priority: 0,
-  )
+  @add(start, priority: 0)
 }
 
 fn Search.aim_at(edit self, goal: Point, strip: Strip) {
@@ -119,30 +135,11 @@ fn Search.rehash(edit self, slot_count: Int) {
   }
 }
 
-inline fn Search.add(
-  edit self,
-  row: Int,
-  first: Int,
-  last: Int,
-  entry: Int,
-  cost: Int,
-  parent: u32,
-  priority: Int,
-) {
+inline fn Search.add(edit self, strip: Strip, priority: Int) {
   if 2 * @strips.size >= @slots.size { @rehash(4 * @slots.size) }
-  (at, slot) = (u32(@strips.size), @slot_of(row, last))
-  next = replace(edit @slots[slot], at)
-  @strips.push(Strip {
-    row: i32(row),
-    first: i32(first),
-    last: i32(last),
-    entry: i32(entry),
-    cost,
-    parent,
-    next,
-  })
-
-  if (row == @goal_row) & (last == @goal_last) { @found = at }
+  (at, slot) = (u32(@strips.size), @slot_of(strip.row, strip.last))
+  @strips.push(Strip { ..strip, next: replace(edit @slots[slot], at) })
+  if (strip.row == @goal_row) & (strip.last == @goal_last) { @found = at }
 
   // In a corridor, the strip that was added last is the next to be looked past.
   if priority < (@best?.0 else @queue.peek()?.0 else Int.max_value()) {
@@ -197,7 +194,16 @@ inline fn Search.look_along(
 
     // Counting what's left double finds a good way much sooner than A* would find the best.
     to_go = (entry - @goal_column).abs() + (row - @goal_row).abs()
-    @add(row, first, last, entry, cost, parent, priority: cost + 2 * to_go)
+    next = Strip {
+      row: i32(row),
+      first: i32(first),
+      last: i32(last),
+      entry: i32(entry),
+      cost,
+      parent,
+    }
+
+    @add(next, priority: cost + 2 * to_go)
   }
 }
 

@@ -18,27 +18,27 @@ const max_dominoes_each_way = 100
 expect max_stray.pow(2) + (max_step / 2).pow(2) < (clearance - mm).pow(2)
 
 // Returns the shade of the standing domino that's nearest to `spot`, and of those in line with it.
-pub fn Shade.find(field: Field, standing: BitSet, eye: Point, spot: Point) -> Shade? {
+pub fn Shade.find(field: Field, gone: BitSet, eye: Point, spot: Point) -> Shade? {
   var nearest: Id? = none, least = Int.max_value()
   field.each_near(spot, clearance, id => {
     distance = field.dominoes.center(id).squared_distance(spot)
-    if standing.has(id) and distance < least { (nearest, least) = (id, distance) }
+    if not gone.has(id) and distance < least { (nearest, least) = (id, distance) }
   })
 
   middle = try nearest
-  (first, back) = end_of_line(field, standing, middle, step: -1)
-  (last, front) = end_of_line(field, standing, middle, step: 1)
+  (first, back) = end_of_line(field, gone, middle, step: -1)
+  (last, front) = end_of_line(field, gone, middle, step: 1)
   (left, right) = if turn(eye, back, front) > 0 { (back, front) } else { (front, back) }
   if turn(eye, left, right) > 0 { Shade { eye, left, right, first, last } } else { none }
 }
 
 // Follows the line that a domino faces along, as far as the next ones keep close to it. Returns
 // the last of them, and the point of the line that's level with it.
-fn end_of_line(field: Field, standing: BitSet, from: Id, step: Int) -> (Id, Point) {
+fn end_of_line(field: Field, gone: BitSet, from: Id, step: Int) -> (Id, Point) {
   start = field.dominoes.at(from)
   var id = Int(from), reached = 0
   for _ in 0..max_dominoes_each_way {
-    if not standing.has(id + step) { break }
+    if not 0 <= id + step < field.dominoes.count() or gone.has(id + step) { break }
     (along, aside) = start.center.offset_of(field.dominoes.center(id + step), start.heading)
     if aside.abs() > max_stray or not 0 < (along - reached) * step <= max_step { break }
     (id, reached) = (id + step, along)

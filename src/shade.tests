@@ -11,7 +11,7 @@ test "no line into a shade is clear" (heading: Heading, bend: i8, pitch: u8, x: 
     piece = Domino { center, heading: turned(piece.heading, bend) }
   }
 
-  (field, standing) = (Field(Dominoes.of(pieces)), BitSet.new().complement(12))
+  field = Field(Dominoes.of(pieces))
   var grid = Grid(Floor { width: 12_000, depth: 12_000 }, field.dominoes, [
     Run { branch: 0, first: 0, last: 11 },
   ])
@@ -20,7 +20,8 @@ test "no line into a shade is clear" (heading: Heading, bend: i8, pitch: u8, x: 
     5 * Int(x),
     if y < 0 { Int(y) - 900 } else { Int(y) + 900 },
   )
-  shade = Shade.find(field, standing, eye, spot: pieces[6].center) else panic("it's beside them")
+  shade =
+    Shade.find(field, BitSet.new(), eye, spot: pieces[6].center) else panic("it's beside them")
   for bearing in 0..3600 by 20 {
     target = eye.moved(u16(bearing), 900 + bearing % 7 * 500)
     if shade.has(target) { expect not grid.is_clear(eye, target) }

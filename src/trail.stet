@@ -65,10 +65,10 @@ pub fn Trail.forget(edit self, dominoes: Dominoes, first: Id, last: Id) {
 }
 
 // Leaves the corners that `route.shorten` would, and returns the way through them.
-pub fn Trail.shorten(edit self, edit grid: Grid, field: Field, standing: BitSet) -> u32 {
+pub fn Trail.shorten(edit self, edit grid: Grid, field: Field, gone: BitSet) -> u32 {
   loop {
     size = @points.size
-    @cut_corners(edit grid, field, standing)
+    @cut_corners(edit grid, field, gone)
     @numbers.truncate(@unchanged)
     if @points.size == size { break }
   }
@@ -83,10 +83,10 @@ pub fn Trail.shorten(edit self, edit grid: Grid, field: Field, standing: BitSet)
 }
 
 // Makes one pass, and moves the corners that it keeps down over the others.
-fn Trail.cut_corners(edit self, edit grid: Grid, field: Field, standing: BitSet) {
+fn Trail.cut_corners(edit self, edit grid: Grid, field: Field, gone: BitSet) {
   var at = 0, kept = 0, kept_views = 0, unchanged = @points.size
   loop {
-    leap = @longest_leap(at, edit grid, field, standing)
+    leap = @longest_leap(at, edit grid, field, gone)
     if at != kept {
       @points[kept] = @points[at]
       if at < @views.size { @views[kept] = @views[at] }
@@ -110,12 +110,12 @@ inline fn Trail.longest_leap(
   at: Int,
   edit grid: Grid,
   field: Field,
-  standing: BitSet,
+  gone: BitSet,
 ) -> Int {
   from = @points[at]
   var leap = @points.size - 1 - at
   if at + few_corners < @views.size and not @views[at].has_looked {
-    @views[at] = View { has_looked: true, shade: shade_at(@points[at..], field, standing) }
+    @views[at] = View { has_looked: true, shade: shade_at(@points[at..], field, gone) }
   }
 
   if edit @views.get(at) is some(view) and view.shade is some(shade) {
@@ -150,9 +150,9 @@ inline fn Trail.longest_leap(
 }
 
 // Looks for a shade on the side of a way's first corner that the way goes on to turn to.
-fn shade_at(way: [Point], field: Field, standing: BitSet) -> Shade? {
+fn shade_at(way: [Point], field: Field, gone: BitSet) -> Shade? {
   aside = if turn(way[0], way[1], way[way.size - 1]) > 0 { look_aside } else { -look_aside }
-  Shade.find(field, standing, eye: way[0], spot: way[0].moved(way[0].heading_to(way[1]), 0, aside))
+  Shade.find(field, gone, eye: way[0], spot: way[0].moved(way[0].heading_to(way[1]), 0, aside))
 }
 
 // Returns the area of all the dominoes that can block a cell of a tile.
