@@ -39,7 +39,7 @@ pub fn work(drawn: Drawing, arranged: Layout) -> (Plan, Toppling) {
   }
 
   // The toppling went ahead as if the picker would give up on nothing.
-  plan = planned.finish(field)
+  plan = planned.finish()
   if plan.unreachable.size == walls.beyond.size { return (plan, toppled) }
   laid = survey.ids_in(plan.unreachable).complement(field.dominoes.count())
   (plan, topple.topple(field, in_single_file, laid, arranged.starts))
@@ -68,8 +68,8 @@ fn run(take job: Job, drawn: Drawing, arranged: Layout, walls: Survey) -> Outcom
       arranged.check_room(drawn, in_single_file) catch e { return :checked(in_single_file, e) }
       :checked(in_single_file, none)
     }
-    :set_up_picker => :picked(Picker(drawn.floor, field.dominoes, walls.within, drawn.depot), [])
-    :set_up_planner => :followed(Planner(drawn, field.dominoes, walls))
+    :set_up_picker => :picked(Picker(drawn.floor, field, walls, drawn.depot), [])
+    :set_up_planner => :followed(Planner(drawn, field, walls))
     :pick(taken) => {
       var chooser = taken
       moves = chooser.go_on(field.dominoes, batch_size)
@@ -77,7 +77,7 @@ fn run(take job: Job, drawn: Drawing, arranged: Layout, walls: Survey) -> Outcom
     }
     :follow(taken, moves) => {
       var follower = taken
-      for move in moves { follower.follow(field, move) }
+      for move in moves { follower.follow(move) }
       :followed(follower)
     }
     :topple(in_single_file) => {
@@ -103,7 +103,7 @@ fn Agenda.next_job(edit self) -> Job? {
   if @waiting.pop() is some(job) { return job }
 
   // Runs that cross can keep a stuck picker busy for long, so it waits to hear that none do.
-  if @picker is some(chooser) and not chooser.is_done() and (@is_checked or not chooser.is_stuck) {
+  if @picker is some(chooser) and (@is_checked or not chooser.is_stuck) {
     return :pick(try @picker.take())
   }
 
@@ -121,7 +121,7 @@ fn Agenda.finish(edit self, take outcome: Outcome) {
       @waiting.insert(0, :topple(in_single_file))
     }
     :picked(chooser, moves) => {
-      @picker = chooser
+      if not chooser.is_done() { @picker = chooser }
       @moves.append(moves)
     }
     :followed(follower) => @planner = follower

@@ -3,12 +3,16 @@ part single_file
 
 import bitset { BitSet }
 import parallel
+import ./bitmap { Place, place_of, tile_side }
+import ./cells { cell_of, cell_size }
 import ./domino
 import ./dominoes { Dominoes, Id }
 import ./geometry { Heading, Point, is_beyond, mm, turn_between }
 
-// The floor is cut into squares of about 40 cm, which are hashed into slots.
-const square_bits = 12
+// The floor is cut into squares, which are hashed into slots. They're the size of a bitmap's tiles,
+// and are shifted up and to the left by half of that.
+const square_side = tile_side * cell_size
+pub const square_shift = tile_side / 2  // in cells
 
 // A domino that's farther than this from the one before is the first of another run.
 const longest_hop = 40 * mm
@@ -68,7 +72,7 @@ inline fn slack_of(dominoes: Dominoes, first: Int, end: Int) -> u16 {
   (dx, dy) = (Int(finish.x) - start.x, Int(finish.y) - start.y)
   squared_length = dx * dx + dy * dy
   if squared_length == 0 {
-    return if end - first == 1 { 0 } else { 2 << square_bits }
+    return if end - first == 1 { 0 } else { 2 * square_side }
   }
 
   // These are how far they stray to the side and past the ends, times the line's length.
@@ -111,27 +115,43 @@ inline fn Field.each_cluster_in<E>(
   bottom: Int,
   visit: fn(Cluster, Point, Point) fails E,
 ) {
-  for row in (top >> square_bits)..=(bottom >> square_bits) {
-    for column in (left >> square_bits)..=(right >> square_bits) {
-      var at = @slots[slot_of((column, row), @slots.size)]
-      while at != end_of_chain {
-        cluster = @clusters[at]
-        start = @dominoes.center(cluster.first)
-        if square_of(start) == (column, row) {
-          visit(cluster, start, @dominoes.center(Int(cluster.first) + cluster.count - 1))
-        }
-
-        at = cluster.next
-      }
+  (first, last) = (square_at(left, top), square_at(right, bottom))
+  for y in first.y..=last.y {
+    for x in first.x..=last.x {
+      @each_cluster_of(Place { x, y }, (cluster, start) => {
+        visit(cluster, start, @dominoes.center(Int(cluster.first) + cluster.count - 1))
+      })
     }
   }
 }
 
-inline fn square_of(point: Point) -> (Int, Int) {
-  (Int(point.x) >> square_bits, Int(point.y) >> square_bits)
+// Visits the first domino of each cluster in a square, and the one after its last.
+pub inline fn Field.each_range_in(self, square: Place, visit: fn(Int, Int)) {
+  @each_cluster_of(square, (cluster, _) => visit(cluster.first, Int(cluster.first) + cluster.count))
+}
+
+// Visits each square that has a domino, at least once.
+pub inline fn Field.each_square(self, visit: fn(Place)) {
+  for cluster in @clusters { visit(square_of(@dominoes.center(cluster.first))) }
+}
+
+inline fn Field.each_cluster_of<E>(self, square: Place, visit: fn(Cluster, Point) fails E) {
+  var at = @slots[slot_of(square, @slots.size)]
+  while at != end_of_chain {
+    cluster = @clusters[at]
+    start = @dominoes.center(cluster.first)
+    if square_of(start) == square { visit(cluster, start) }
+    at = cluster.next
+  }
+}
+
+inline fn square_of(point: Point) -> Place { square_at(point.x, point.y) }
+
+inline fn square_at(x: Int, y: Int) -> Place {
+  place_of(cell_of(x) + square_shift, cell_of(y) + square_shift)
 }
 
 // Neighbors in a row get neighboring slots, so that a search reads few cache lines.
-inline fn slot_of(square: (Int, Int), slot_count: Int) -> Int {
-  (square.0 + square.1 * 0x9e37_79b1) & (slot_count - 1)
+inline fn slot_of(square: Place, slot_count: Int) -> Int {
+  (square.x + square.y * 0x9e37_79b1) & (slot_count - 1)
 }

@@ -4,85 +4,99 @@
 //
 // Taking a domino out only clears the bit of its center. A tile of blocked cells is worked out from
 // those bits when a question depends on it. Until then it may have too many cells blocked, but
-// never too few, so a cell that it calls open is open.
+// never too few, so a cell that it calls open is open. The centers are themselves read from the
+// field when they're first needed, so only the tiles that the cart is working in take memory.
+import bitset { BitSet }
 import hint
 import ./bitmap { Bitmap, Place, Tile, blank, place_of, solid, tile_bits, tile_side }
 import ./cells { Cell, Line, Room, cell_of, stamp_radius, wall_cells }
-import ./dominoes { Dominoes, Id, Packed, Run, center_of }
+import ./dominoes { Id, Packed, center_of }
+import ./field { Field, square_shift }
 import ./geometry { Floor, Point }
 
-// The centers are entered this far to the right and down, so that a tile of blocked cells depends
-// on four tiles of centers and not on nine.
-const center_shift = tile_side / 2
-
+// In both bitmaps, a solid tile is one that hasn't been worked out.
 pub type Grid {
+  pub readonly field: Frozen<Field>,
+  pub readonly gone: BitSet,  // the dominoes that aren't in the grid
   room: Room,
+
+  // These tiles are the field's squares. Since they're shifted, a tile of blocked cells depends on
+  // four of them and not on nine.
   centers: Bitmap,
   doubles: Map<Cell, Int> = Map(),  // how many more centers a cell has than one
-  blocked: Bitmap,                  // A solid tile is one that hasn't been worked out.
-  changed: List<Place> = [],        // tiles of centers that `blocked` is behind
+
+  blocked: Bitmap,
+  changed: List<Place> = [],  // tiles of centers that `blocked` is behind
   last_obstacle_row: Int = 0,
 }
 
-pub fn Grid.new(floor: Floor, dominoes: Dominoes, standing: [Run]) -> Grid {
-  var grid = Grid { room: Room(floor), centers: Bitmap(floor), blocked: Bitmap(floor) }
-  for run in standing { grid.enter(dominoes.packed[run.first..Int(run.last) + 1]) }
-  grid
+// All of the field's dominoes have to be on the floor.
+pub fn Grid.new(floor: Floor, take field: Frozen<Field>, take gone: BitSet) -> Grid {
+  var centers = Bitmap(floor), blocked = Bitmap(floor)
+  field.each_square(place => {
+    if centers.number(place) == solid { return }
+    centers.share(place, solid)
+    each_dependent(place, dependent => {
+      if blocked.number(dependent) == blank { blocked.share(dependent, solid) }
+    })
+  })
+
+  Grid { field, gone, room: Room(floor), centers, blocked }
 }
 
-simd fn Grid.enter(edit self, pieces: [Packed]) {
-  var at = 0
-  while at < pieces.size {
-    place = tile_of(shifted_cell(pieces[at]))
-    if @centers.number(place) == blank {
-      each_dependent(place, dependent => @blocked.share(dependent, solid))
-    }
+// Returns the number of a tile of centers.
+inline fn Grid.centers_at(edit self, place: Place) -> u32 {
+  number = @centers.number(place)
+  if number == solid { @read_centers(place) } else { number }
+}
 
-    number = @centers.own_number(place)
-    edit tile = @centers.tiles[number]
-    while at < pieces.size {
-      cell = shifted_cell(pieces[at])
-      if tile_of(cell) != place { break }
+simd fn Grid.read_centers(edit self, place: Place) -> u32 {
+  var tile: Tile = [0; tile_side], doubles = List<Cell>()
+  @field.each_range_in(place, (first, end) => {
+    for at, piece in @field.dominoes.packed[first..end] {
+      if @gone.has(first + at) { continue }
+      cell = shifted_cell(piece)
       edit word = tile[cell.row & (tile_side - 1)]
-      if word & bit_of(cell.column) != 0 { add_double(edit @doubles, cell) }
+      if word & bit_of(cell.column) != 0 { doubles.push(cell) }
       word |= bit_of(cell.column)
-      at += 1
     }
-  }
+  })
+
+  for cell in doubles { @doubles.increment(cell) }
+  number = @centers.own_number(place)
+  @centers.tiles[number] = tile
+  number
 }
 
 // Takes out the dominoes from one to another, either of which may be the lower.
-pub simd fn Grid.unblock(edit self, dominoes: Dominoes, from: Id, to: Id) {
-  pieces = dominoes.packed[min(from, to)..Int(max(from, to)) + 1]
-  var at = 0
-  while at < pieces.size {
-    place = tile_of(shifted_cell(pieces[at]))
+pub simd fn Grid.unblock(edit self, from: Id, to: Id) {
+  (first, end) = (Int(min(from, to)), Int(max(from, to)) + 1)
+  var id = first
+  while id < end {
+    place = tile_of(shifted_cell(@field.dominoes.packed[id]))
     if @changed.last() != place { @changed.push(place) }
-    number = @centers.number(place)
+    number = @centers_at(place)
     edit tile = @centers.tiles[number]
-    while at < pieces.size {
-      cell = shifted_cell(pieces[at])
+    for piece in @field.dominoes.packed[id..end] {
+      cell = shifted_cell(piece)
       if tile_of(cell) != place { break }
       if @doubles.is_empty() or not take_double(edit @doubles, cell) {
         tile[cell.row & (tile_side - 1)] &= ~bit_of(cell.column)
       }
 
-      at += 1
+      id += 1
     }
   }
+
+  _ = @gone.add_range(first, end)
 }
 
 inline fn shifted_cell(piece: Packed) -> Cell {
   cell = Cell.of(center_of(piece))
-  Cell { column: cell.column + center_shift, row: cell.row + center_shift }
+  Cell { column: cell.column + square_shift, row: cell.row + square_shift }
 }
 
 inline fn tile_of(cell: Cell) -> Place { place_of(cell.column, cell.row) }
-
-fn add_double(edit doubles: Map<Cell, Int>, cell: Cell) {
-  hint.no_inline()
-  doubles.increment(cell)
-}
 
 fn take_double(edit doubles: Map<Cell, Int>, cell: Cell) -> Bool {
   hint.no_inline()
@@ -232,7 +246,7 @@ fn Grid.catch_up(edit self) {
 
     @centers.share(place, blank)
     each_dependent(place, dependent => {
-      has_centers = @sources_of(dependent).any(source => source != blank)
+      has_centers = sources_of(dependent).any(source => @centers.number(source) != blank)
       @blocked.share(dependent, if has_centers { solid } else { blank })
     })
   }
@@ -246,19 +260,16 @@ inline fn each_dependent(place: Place, visit: fn(Place)) {
 }
 
 // Returns the four tiles of centers that a tile of blocked cells depends on, in reading order.
-inline fn Grid.sources_of(self, place: Place) -> [u32; 4] {
+inline fn sources_of(place: Place) -> [Place; 4] {
   (x, y) = (place.x, place.y)
-  [
-    @centers.number(place),
-    @centers.number(Place { x: x + 1, y }),
-    @centers.number(Place { x, y: y + 1 }),
-    @centers.number(Place { x: x + 1, y: y + 1 }),
-  ]
+  [place, Place { x: x + 1, y }, Place { x, y: y + 1 }, Place { x: x + 1, y: y + 1 }]
 }
 
 // Replaces a solid tile by the cells that are really blocked, and returns its number.
 simd fn Grid.work_out(edit self, place: Place) -> u32 {
-  [a, b, c, d] = @sources_of(place)
+  sources = sources_of(place)
+  (a, b) = (@centers_at(sources[0]), @centers_at(sources[1]))
+  (c, d) = (@centers_at(sources[2]), @centers_at(sources[3]))
   var window = [u64(0); 2 * tile_side]
   join(@centers.tiles[a], @centers.tiles[b], edit window[..tile_side])
   join(@centers.tiles[c], @centers.tiles[d], edit window[tile_side..])
@@ -266,13 +277,13 @@ simd fn Grid.work_out(edit self, place: Place) -> u32 {
   // The stamp's half widths are 7 7 7 6 6 5 4 2, so the nearer rows are widened more times.
   var tile: Tile = [0; tile_side]
   for k in 0..tile_side {
-    at = center_shift + k
+    at = square_shift + k
     var wide = window[at] | rows_beside(window, at, 1) | rows_beside(window, at, 2)
     wide = widened(wide) | rows_beside(window, at, 3) | rows_beside(window, at, 4)
     wide = widened(wide) | rows_beside(window, at, 5)
     wide = widened(wide) | rows_beside(window, at, 6)
     wide = widened(widened(wide)) | rows_beside(window, at, stamp_radius)
-    tile[k] = u32.wrap(widened(widened(wide)) >> center_shift)
+    tile[k] = u32.wrap(widened(widened(wide)) >> square_shift)
   }
 
   if is_blank(tile) {

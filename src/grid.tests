@@ -1,4 +1,5 @@
 import ./domino { Domino }
+import ./dominoes { Dominoes }
 
 type Coordinate = Int where 0 <= it <= 14_000
 
@@ -16,14 +17,9 @@ fn is_blocked_in_model(column: Int, row: Int, centers: [Point]) -> Bool {
 }
 
 fn grid_on(area: Floor, centers: [Point]) -> Grid {
-  Grid(area, dominoes_at(centers), [Run { branch: 0, first: 0, last: u32(centers.size - 1) }])
+  dominoes = Dominoes.of(centers.map(center => Domino { center, heading: 0 }))
+  Grid(area, Frozen.of(Field(dominoes)), BitSet.new())
 }
-
-fn dominoes_at(centers: [Point]) -> Dominoes {
-  Dominoes.of(centers.map(center => Domino { center, heading: 0 }))
-}
-
-fn Grid.take_out(edit self, center: Point) { @unblock(dominoes_at([center]), 0, 0) }
 
 fn grid_with(centers: [Point]) -> Grid { grid_on(floor, centers) }
 
@@ -55,7 +51,7 @@ test "taking a domino out leaves a distant one's cells blocked" (
   kept = Point(6300 + Int(x), 4000 + Int(y))
   taken = kept.moved(bearing, 1800)
   var grid = grid_with([kept, taken])
-  grid.take_out(taken)
+  grid.unblock(1, 1)
   for row in 10..70 {
     for column in 35..95 {
       expect grid.is_cell_open(column, row) == not is_blocked_in_model(column, row, [kept])
@@ -67,7 +63,7 @@ test "taking a domino out of a crowd opens just its own cells" (spots: [(u8, u8)
   centers = spots.map(((x, y)) => Point(5500 + 7 * Int(x), 7 * Int(y)))
   var grid = grid_with(centers)
   expect not grid.is_open(centers[0])
-  grid.take_out(centers[0])
+  grid.unblock(0, 0)
   for row in 0..27 {
     for column in 45..82 {
       expect grid.is_cell_open(column, row) == not is_blocked_in_model(column, row, centers[1..])
@@ -85,9 +81,9 @@ test "a run across a hectare takes under 200 KB" {
 test "a cell with two centers stays blocked until both are out" {
   (first, second) = (Point(3005, 3050), Point(3090, 3050))
   var grid = grid_with([first, second])
-  grid.take_out(first)
+  grid.unblock(0, 0)
   expect not grid.is_clear(Point(2000, 3000), Point(4000, 3000))
-  grid.take_out(second)
+  grid.unblock(1, 1)
   expect grid.is_clear(Point(2000, 3000), Point(4000, 3000))
 }
 

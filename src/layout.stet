@@ -12,7 +12,7 @@ import ./timing
 import ./track { Track }
 
 pub data Layout {
-  field: Field,
+  field: Frozen<Field>,
   runs: List<Run>,  // one for each branch
   starts: List<Id>,
   finales: List<List<Id>>,  // the marked dominoes
@@ -53,7 +53,7 @@ pub fn arrange(drawn: Drawing) -> Layout {
     }
   })
 
-  Layout { field: Field(Dominoes { packed }), runs, starts, finales }
+  Layout { field: Frozen.of(Field(Dominoes { packed })), runs, starts, finales }
 }
 
 simd fn stand_along(path: Track, from: Int, pitches: [u8], edit places: [Packed]) {

@@ -5,7 +5,7 @@
 import cli
 import io
 import system
-import ./drawing
+import ./drawing { Drawing }
 import ./frames { each_frame }
 import ./report
 import ./show { Show }
@@ -27,10 +27,14 @@ Options is cli.Cli { file as "DRAWING", svg as "--svg FOLDER" }
 fn main() -> u8 {
   options = cli.read<Options>("dominocart") catch e { return cli.report(e) }
   input = io.reader_or_stdin(options.file?.path()).read_all() catch e { return stop(2, "{e}") }
-  text = input.utf8() else return stop(2, "the drawing isn't UTF-8 text")
-  shown = show.perform(drawing.parse(text)) catch e { return stop(2, e.message) }
+  shown = show.perform(read_drawing(input)) catch e { return stop(2, e.message) }
   present(shown, options) catch e { return stop(3, "output was lost: {e}") }
   if shown.is_flawless() { 0 } else { 1 }
+}
+
+// This takes the text, so that it's freed before the show.
+fn read_drawing(take input: List<u8>) -> Drawing {
+  drawing.parse(input.utf8() else fail drawing.mistake("the drawing isn't UTF-8 text"))
 }
 
 fn present(shown: Show, options: Options) {

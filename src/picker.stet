@@ -5,11 +5,13 @@ import ./cells { Cell, Room }
 import ./domino { Domino }
 import ./dominoes { Dominoes, Id, Run }
 import ./drawing { mistake }
+import ./field { Field }
 import ./geometry { Floor, Point }
 import ./grid { Grid }
 import ./itinerary { Side, Stretch, stand_for }
 import ./pending { Nearest, Pending }
 import ./route { Scout }
+import ./survey { Survey }
 
 // To pick up a stretch, the cart goes by the corners to the stand of its first domino.
 pub type Move = pick_up(corners: List<Point>, Stretch) | give_up(Run)
@@ -22,11 +24,16 @@ pub type Picker {
   pub readonly is_stuck: Bool = false,  // It can't get to the end of any run.
 }
 
-pub fn Picker.new(floor: Floor, dominoes: Dominoes, runs: [Run], depot: Point) -> Picker {
+pub fn Picker.new(floor: Floor, field: Frozen<Field>, walls: Survey, depot: Point) -> Picker {
   if not Room(floor).has(depot) { fail mistake("the depot is too close to a wall, or past it") }
-  var grid = Grid(floor, dominoes, runs)
+  var grid = Grid(floor, field, survey.ids_in(walls.beyond))
   if not grid.is_open(depot) { fail mistake("the depot is too close to a path") }
-  Picker { grid, pending: Pending(floor, dominoes, runs), position: depot, scout: Scout(depot) }
+  Picker {
+    grid,
+    pending: Pending(floor, field.dominoes, walls.within),
+    position: depot,
+    scout: Scout(depot),
+  }
 }
 
 pub fn Picker.is_done(self) -> Bool { @pending.runs.is_empty() }
@@ -73,7 +80,7 @@ fn Picker.break_in(edit self, dominoes: Dominoes, edit moves: List<Move>) -> Int
 fn Picker.give_up_shortest(edit self, dominoes: Dominoes, edit moves: List<Move>) -> Int {
   shortest = @pending.runs.find_min_by(run => run.count()) else panic("something is still standing")
   run = @pending.swap_remove(dominoes, shortest)
-  @grid.unblock(dominoes, run.first, run.last)
+  @grid.unblock(run.first, run.last)
   @scout.start_again(@position)
   moves.push(:give_up(run))
   run.count()
@@ -136,7 +143,7 @@ simd fn walk_along(dominoes: Dominoes, whole: Stretch, edit grid: Grid) -> Stret
     stand = stand_for(piece, whole.side)
     next_cell = Cell.of(stand)
     if not grid.is_surely_open(cell, next_cell) {
-      grid.unblock(dominoes, u32(first_in_grid), u32(next - step))
+      grid.unblock(u32(first_in_grid), u32(next - step))
       first_in_grid = next
       if not grid.is_hop_clear(position, stand) { break }
     }
@@ -144,6 +151,6 @@ simd fn walk_along(dominoes: Dominoes, whole: Stretch, edit grid: Grid) -> Stret
     (position, cell, next) = (stand, next_cell, next + step)
   }
 
-  if first_in_grid != next { grid.unblock(dominoes, u32(first_in_grid), u32(next - step)) }
+  if first_in_grid != next { grid.unblock(u32(first_in_grid), u32(next - step)) }
   Stretch { ..whole, last: u32(next - step) }
 }

@@ -1,8 +1,7 @@
 // Plans the cart's trips. The picker chooses an order in which to pick the finished layout up, and
 // this cuts that into hopperfuls, with a way from the depot for each. Played in reverse, that's a
 // way to lay them. The planner has a grid of its own, since the picker may be far ahead.
-import bitset { BitSet }
-import ./dominoes { Dominoes, Id, Run }
+import ./dominoes { Id, Run }
 import ./drawing { Capacity, Drawing }
 import ./field { Field }
 import ./grid { Grid }
@@ -16,7 +15,6 @@ pub data Plan { itinerary: Itinerary, unreachable: List<Run> }
 pub type Planner {
   capacity: Capacity,
   grid: Grid,
-  gone: BitSet,  // the dominoes that aren't in the grid
   trail: Trail,  // a clear way from the depot to the latest stand
   carried: Int = 0,
   orders: List<Order> = [],  // the present trip, last order first
@@ -25,29 +23,28 @@ pub type Planner {
   unreachable: List<Run>,
 }
 
-pub fn Planner.new(drawn: Drawing, dominoes: Dominoes, walls: Survey) -> Planner {
+pub fn Planner.new(drawn: Drawing, field: Frozen<Field>, walls: Survey) -> Planner {
   Planner {
     capacity: drawn.hopper,
-    grid: Grid(drawn.floor, dominoes, walls.within),
-    gone: survey.ids_in(walls.beyond),
+    grid: Grid(drawn.floor, field, survey.ids_in(walls.beyond)),
     trail: Trail(drawn.depot),
     unreachable: walls.beyond,
   }
 }
 
 // Returns the plan, once it has followed all of the picker's moves.
-pub fn Planner.finish(take self, field: Field) -> Plan {
-  if @carried > 0 { @end_trip(field) }
+pub fn Planner.finish(take self) -> Plan {
+  if @carried > 0 { @end_trip() }
   @trips.reverse()
   @unreachable.sort_by(run => run.first)
   itinerary = Itinerary { corners: @trail.corners.take(), trips: take @trips }
   Plan { itinerary, unreachable: take @unreachable }
 }
 
-pub fn Planner.follow(edit self, field: Field, move: Move) {
+pub fn Planner.follow(edit self, move: Move) {
   match move {
     :give_up(run) => {
-      @take_out(field, run.first, run.last)
+      @take_out(run.first, run.last)
       @unreachable.push(run)
     }
     :pick_up(corners, stretch) => {
@@ -59,7 +56,7 @@ pub fn Planner.follow(edit self, field: Field, move: Move) {
       var done = 0
       while done < stretch.count() {
         count = min(stretch.count() - done, @capacity - @carried)
-        @pick_up(field, stretch.part(done, count))
+        @pick_up(stretch.part(done, count))
         done += count
       }
     }
@@ -67,27 +64,28 @@ pub fn Planner.follow(edit self, field: Field, move: Move) {
 }
 
 // The stretch fits in the hopper.
-fn Planner.pick_up(edit self, field: Field, stretch: Stretch) {
+fn Planner.pick_up(edit self, stretch: Stretch) {
   for done in 0..stretch.count() {
-    @trail.push(stand_for(field.dominoes.at(stretch.first + done * stretch.step()), stretch.side))
-    if done == 0 and @carried == 0 { @way_home = @trail.shorten(edit @grid, field, @gone) }
+    @trail.push(
+      stand_for(@grid.field.dominoes.at(stretch.first + done * stretch.step()), stretch.side)
+    )
+    if done == 0 and @carried == 0 { @way_home = @trail.shorten(edit @grid) }
   }
 
   @orders.push(:lay(Stretch { ..stretch, first: stretch.last, last: stretch.first }))
-  @take_out(field, min(stretch.first, stretch.last), max(stretch.first, stretch.last))
+  @take_out(min(stretch.first, stretch.last), max(stretch.first, stretch.last))
   @carried += stretch.count()
-  if @carried == @capacity { @end_trip(field) }
+  if @carried == @capacity { @end_trip() }
 }
 
-fn Planner.end_trip(edit self, field: Field) {
-  way_out = @trail.shorten(edit @grid, field, @gone)
+fn Planner.end_trip(edit self) {
+  way_out = @trail.shorten(edit @grid)
   @trips.push(Trip { way_out, orders: @orders.reversed(), way_home: @way_home })
   @orders.clear()
   @carried = 0
 }
 
-fn Planner.take_out(edit self, field: Field, first: Id, last: Id) {
-  @grid.unblock(field.dominoes, first, last)
-  _ = @gone.add_range(first, Int(last) + 1)
-  @trail.forget(field.dominoes, first, last)
+fn Planner.take_out(edit self, first: Id, last: Id) {
+  @grid.unblock(first, last)
+  @trail.forget(@grid.field.dominoes, first, last)
 }

@@ -1,6 +1,8 @@
+import bitset { BitSet }
 import random
 import ./domino { Domino }
-import ./dominoes { Dominoes, Run }
+import ./dominoes { Dominoes }
+import ./field { Field }
 import ./geometry { Floor }
 import ./plain/geometry as plain_geometry
 import ./plain/grid as plain_grid
@@ -10,11 +12,7 @@ const side = 8000
 
 fn grid_with(centers: [Point]) -> Grid {
   dominoes = Dominoes.of(centers.map(center => Domino { center, heading: 0 }))
-  Grid(Floor { width: side, depth: side }, dominoes, List.filled_by(centers.size, id => Run {
-    branch: 0,
-    first: u32(id),
-    last: u32(id),
-  }))
+  Grid(Floor { width: side, depth: side }, Frozen.of(Field(dominoes)), BitSet.new())
 }
 
 fn way_past_fence(length: Int, from: Point, to: Point) -> List<Point>? {

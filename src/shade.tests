@@ -1,5 +1,5 @@
 import ./domino { Domino }
-import ./dominoes { Dominoes, Run }
+import ./dominoes { Dominoes }
 import ./geometry { Floor, Heading, turned }
 import ./grid { Grid }
 
@@ -12,9 +12,7 @@ test "no line into a shade is clear" (heading: Heading, bend: i8, pitch: u8, x: 
   }
 
   field = Field(Dominoes.of(pieces))
-  var grid = Grid(Floor { width: 12_000, depth: 12_000 }, field.dominoes, [
-    Run { branch: 0, first: 0, last: 11 },
-  ])
+  var grid = Grid(Floor { width: 12_000, depth: 12_000 }, Frozen.of(field), BitSet.new())
   eye = pieces[6].center.moved(
     pieces[6].heading,
     5 * Int(x),

@@ -65,10 +65,10 @@ pub fn Trail.forget(edit self, dominoes: Dominoes, first: Id, last: Id) {
 }
 
 // Leaves the corners that `route.shorten` would, and returns the way through them.
-pub fn Trail.shorten(edit self, edit grid: Grid, field: Field, gone: BitSet) -> u32 {
+pub fn Trail.shorten(edit self, edit grid: Grid) -> u32 {
   loop {
     size = @points.size
-    @cut_corners(edit grid, field, gone)
+    @cut_corners(edit grid)
     @numbers.truncate(@unchanged)
     if @points.size == size { break }
   }
@@ -83,10 +83,10 @@ pub fn Trail.shorten(edit self, edit grid: Grid, field: Field, gone: BitSet) -> 
 }
 
 // Makes one pass, and moves the corners that it keeps down over the others.
-fn Trail.cut_corners(edit self, edit grid: Grid, field: Field, gone: BitSet) {
+fn Trail.cut_corners(edit self, edit grid: Grid) {
   var at = 0, kept = 0, kept_views = 0, unchanged = @points.size
   loop {
-    leap = @longest_leap(at, edit grid, field, gone)
+    leap = @longest_leap(at, edit grid)
     if at != kept {
       @points[kept] = @points[at]
       if at < @views.size { @views[kept] = @views[at] }
@@ -105,17 +105,11 @@ fn Trail.cut_corners(edit self, edit grid: Grid, field: Field, gone: BitSet) {
 }
 
 // Returns how many points ahead the next corner to keep is.
-inline fn Trail.longest_leap(
-  edit self,
-  at: Int,
-  edit grid: Grid,
-  field: Field,
-  gone: BitSet,
-) -> Int {
+inline fn Trail.longest_leap(edit self, at: Int, edit grid: Grid) -> Int {
   from = @points[at]
   var leap = @points.size - 1 - at
   if at + few_corners < @views.size and not @views[at].has_looked {
-    @views[at] = View { has_looked: true, shade: shade_at(@points[at..], field, gone) }
+    @views[at] = View { has_looked: true, shade: shade_at(@points[at..], grid.field, grid.gone) }
   }
 
   if edit @views.get(at) is some(view) and view.shade is some(shade) {

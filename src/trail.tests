@@ -20,8 +20,7 @@ test "a trail into a spiral is shortened as a plain way is, while the spiral is 
   drawn = drawing.parse(spiral(gap: each(185, 200, 230)))
   arranged = layout.arrange(drawn)
   field = arranged.field
-  var gone = BitSet.new()
-  var grid = Grid(drawn.floor, field.dominoes, arranged.runs), scout = Scout(drawn.depot)
+  var grid = Grid(drawn.floor, field, BitSet.new()), scout = Scout(drawn.depot)
   var way =
     scout.find(edit grid, Point(13_000, 13_000)) else panic("the cart fits between the turns")
   var trail = Trail(drawn.depot), shaded = 0
@@ -29,15 +28,14 @@ test "a trail into a spiral is shortened as a plain way is, while the spiral is 
 
   for id in 0..u32(field.dominoes.count()) {
     piece = field.dominoes.at(id)
-    grid.unblock(field.dominoes, id, id)
-    gone.add(id)
+    grid.unblock(id, id)
     trail.forget(field.dominoes, id, id)
     way.push(piece.center.moved(piece.heading, 0, 900))
     trail.push(way[way.size - 1])
     if id % 25 > 1 { continue }
 
     way = route.shorten(edit grid, way)
-    var at = trail.shorten(edit grid, field, gone)
+    var at = trail.shorten(edit grid)
     for point in reverse way {
       expect trail.corners[at].point == point
       at = trail.corners[at].previous
