@@ -3,18 +3,28 @@ import ./dominoes { Id }
 
 pub data Fall { tick: Size, is_backward: Bool }
 
-// A fall is stored as a code, which has 4 bytes unless the toppling has gone on for weeks.
-pub type Falls { codes: List<u32>, long_codes: Map<Id, Int> = Map() }
+// A fall is stored as a code, which has 4 bytes unless the toppling has gone on for weeks. The
+// codes are in pages, since the system takes longer to provide one large list.
+pub type Falls { pages: List<List<u32>>, long_codes: Map<Id, Int> = Map() }
 
+const page_size = 1 << 13
 const not_fallen = 0
 const too_long = u32.max_value()
 
-pub fn Falls.new(count: Size) -> Falls { Falls { codes: List.filled(count, u32(not_fallen)) } }
+pub fn Falls.new(count: Size) -> Falls {
+  pages = List.filled_by(count.ceil_div(page_size), page => {
+    List.filled(min(count - page * page_size, page_size), u32(not_fallen))
+  })
 
-pub inline fn Falls.has(self, id: Id) -> Bool { @codes[id] != not_fallen }
+  Falls { pages }
+}
+
+inline fn Falls.code(self, id: Id) -> edit u32 { @pages[id / page_size][id % page_size] }
+
+pub inline fn Falls.has(self, id: Id) -> Bool { @code(id) != not_fallen }
 
 pub inline fn Falls.get(self, id: Id) -> Fall? {
-  short = @codes[id]
+  short = @code(id)
   if short == not_fallen { return none }
   code = if short < too_long { Int(short) } else { @long_codes.get(id) else panic("it was kept") }
   Fall { tick: (code - 1) >> 1, is_backward: (code - 1) & 1 == 1 }
@@ -22,19 +32,19 @@ pub inline fn Falls.get(self, id: Id) -> Fall? {
 
 pub inline fn Falls.set(edit self, id: Id, fall: Fall) {
   code = 1 + 2 * fall.tick + Int(fall.is_backward)
-  if code < too_long { @codes[id] = u32(code) } else { @set_long(id, code) }
+  if code < too_long { @code(id) = u32(code) } else { @set_long(id, code) }
 }
 
 // Returns how many had begun to fall by a tick.
 pub simd fn Falls.count_by(self, tick: Size) -> Int {
   last_code = 2 + 2 * tick
   last_short = u32(min(last_code, too_long - 1))
-  @codes.count(code => (code != not_fallen) & (code <= last_short))
+  @pages.sum(page => page.count(code => (code != not_fallen) & (code <= last_short)))
     + @long_codes.count((_, code) => code <= last_code)
 }
 
 fn Falls.set_long(edit self, id: Id, code: Int) {
-  @codes[id] = too_long
+  @code(id) = too_long
   @long_codes[id] = code
 }
 

@@ -22,6 +22,14 @@ pub fn Layout.branch_of(self, id: Id) -> Int { @runs.partition_point(run => run.
 
 // The dominoes may be in each other's way, until `check_room` says otherwise.
 pub fn arrange(drawn: Drawing) -> Layout {
+  Placed { dominoes, runs, starts, finales } = place(drawn)
+  Layout { field: Frozen.of(Field(dominoes)), runs, starts, finales }
+}
+
+// A layout before it's indexed, by when the tracks have been freed.
+data Placed { dominoes: Dominoes, runs: List<Run>, starts: List<Id>, finales: List<List<Id>> }
+
+fn place(drawn: Drawing) -> Placed {
   tracks = trace_tracks(drawn.branches)
   legs = cut_legs(drawn.branches, tracks)
   groups = sharing.groups(
@@ -53,7 +61,7 @@ pub fn arrange(drawn: Drawing) -> Layout {
     }
   })
 
-  Layout { field: Frozen.of(Field(Dominoes { packed })), runs, starts, finales }
+  Placed { dominoes: Dominoes { packed }, runs, starts, finales }
 }
 
 simd fn stand_along(path: Track, from: Int, pitches: [u8], edit places: [Packed]) {

@@ -127,7 +127,7 @@ type Stopwatch {
   ticks: Int = 0,
   station: Int,
   mark: Bookmark,
-  straight_until: Int = -1,
+  straight_until: F64 = 0.0,
   latest: Domino,  // the last one that had to be placed, at `latest_station`
   latest_station: Int,
 }
@@ -141,7 +141,7 @@ inline fn Stopwatch.new(track: Track, station: Int) -> Stopwatch {
 inline fn Stopwatch.hop(edit self, track: Track, pitch: Int) {
   from = @station
   @station += pitch
-  if @station <= @straight_until and straight_ticks[pitch] > 0 {
+  if F64(@station) < @straight_until and straight_ticks[pitch] > 0 {
     @ticks += straight_ticks[pitch]
     return
   }

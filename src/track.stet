@@ -14,8 +14,22 @@ const max_corner_cut = 200 * mm
 pub data SharpTurn { corner: Point }
 
 pub type Track {
-  arcs: List<Arc>,
+  pieces: List<Piece>,               // one for each point after the first
   pub readonly stations: List<Int>,  // how far along the track each of its points is passed
+}
+
+// A straight, and then a bend that lasts until the next piece. The arc is where the straight
+// begins, but has the bend's curvature.
+data Piece { start: Arc, straight_length: F64 }
+
+inline fn Piece.bend_begins(self) -> F64 { @start.begins + @straight_length }
+
+inline fn Piece.domino_at(self, along: Int) -> Domino {
+  if F64(along) < @bend_begins() {
+    return @start.straight_on(F64(along) - @start.begins).first_domino()
+  }
+
+  @start.straight_on(@straight_length).domino_at(along)
 }
 
 // A straight part has no curvature. The last three fields follow from the angle.
@@ -36,55 +50,50 @@ pub fn Track.new(points: [Point]) -> Track {
   first = points[0]
   var side = Side(first, points[1]), previous_cut = 0.0
   var pen = straight(begins: 0.0, F64(first.x), F64(first.y), side.angle)
-  var arcs = List<Arc>(), stations: List<Int> = [0]
-  arcs.reserve_exact(2 * points.size - 2)
+  var pieces = List<Piece>(), stations: List<Int> = [0]
+  pieces.reserve_exact(points.size - 1)
+  stations.reserve_exact(points.size - 1)
   for at in 1..points.size {
     next_side = if at + 1 < points.size { Side(points[at], points[at + 1]) } else { side }
     bend = bend_at(points, at, side, next_side)
-    add_arc(edit arcs, pen)
-    pen = pen.straight_on(side.length - previous_cut - bend.cut)
-    stations.push(nearest(pen.begins + bend.length / 2.0))
-
     pen.curvature = bend.curvature
-    add_arc(edit arcs, pen)
+    straight_length = side.length - previous_cut - bend.cut
+    pieces.push(Piece { start: pen, straight_length })
+    pen = pen.straight_on(straight_length)
+    stations.push(nearest(pen.begins + bend.length / 2.0))
     if bend.curvature != 0.0 { pen = pen.past_bend(bend.length) }
     (side, previous_cut) = (next_side, bend.cut)
   }
 
-  Track { arcs, stations }
-}
-
-// Stations are whole numbers, so an arc that has none on it is left out.
-fn add_arc(edit arcs: List<Arc>, arc: Arc) {
-  if arcs.last() is some(last) and last.begins.ceil() >= arc.begins { arcs.pop() }
-  arcs.push(arc)
+  Track { pieces, stations }
 }
 
 pub fn Track.length(self) -> Int { @stations[@stations.size - 1] }
 
 // Returns a domino that stands this far along the track, and faces along it.
 pub fn Track.domino_at(self, along: Int) -> Domino {
-  @arcs[@bookmark_at(along).arc].domino_at(along)
+  @pieces[@bookmark_at(along).piece].domino_at(along)
 }
 
 // Saves searching for each of a series of nearby stations.
-pub type Bookmark { arc: Int }
+pub type Bookmark { piece: Int }
 
 pub fn Track.bookmark_at(self, along: Int) -> Bookmark {
-  Bookmark { arc: @arcs[1..].partition_point(later => later.begins <= F64(along)) }
+  Bookmark { piece: @pieces[1..].partition_point(later => later.start.begins <= F64(along)) }
 }
 
 // The same as `domino_at`, for a station that's at or after the bookmark, which it moves there.
 pub inline fn Track.next_domino(self, edit mark: Bookmark, along: Int) -> Domino {
-  while mark.arc + 1 < @arcs.size and @arcs[mark.arc + 1].begins <= F64(along) { mark.arc += 1 }
-  @arcs[mark.arc].domino_at(along)
+  while @pieces.get(mark.piece + 1) is some(next) and next.start.begins <= F64(along) {
+    mark.piece += 1
+  }
+
+  @pieces[mark.piece].domino_at(along)
 }
 
-// Returns the last station of the straight that the bookmark is on, or -1 if it's on a bend.
-pub inline fn Track.straight_until(self, mark: Bookmark) -> Int {
-  if @arcs[mark.arc].curvature != 0.0 { return -1 }
-  next = @arcs.get(mark.arc + 1) else return Int.max_value()
-  nearest(next.begins.ceil()) - 1
+// The track is straight from the bookmark's station to any that's less than this.
+pub inline fn Track.straight_until(self, mark: Bookmark) -> F64 {
+  @pieces[mark.piece].bend_begins()
 }
 
 // `cut` is how much of the straight line on each side of the corner the bend replaces.

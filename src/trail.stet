@@ -50,16 +50,17 @@ pub inline fn Trail.push(edit self, point: Point) { @points.push(point) }
 pub fn Trail.forget(edit self, dominoes: Dominoes, first: Id, last: Id) {
   if @views.all(view => view.shade is none) { return }
   gone = dominoes.extent(first, last)
+  parts = List.filled_by((Int(last) - first) / 16 + 1, part => {
+    dominoes.extent(u32(first + 16 * part), u32(min(first + 16 * part + 15, last)))
+  })
 
   for edit view in @views {
     if view.shade is some(shade) and shade.needs_any_of(first, last) {
       view = View {}
-    } else if view.watched is some(area) and area.meets(gone) {
-      if (Int(last) - first + 1).any_below(
-        at => area.meets(Area.around(dominoes.center(first + at), 0))
-      ) {
-        (view.hidden_until, view.watched) = (0, none)
-      }
+    } else if view.watched is some(area)
+        and area.meets(gone)
+        and parts.any(part => area.meets(part)) {
+      (view.hidden_until, view.watched) = (0, none)
     }
   }
 }
