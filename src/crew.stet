@@ -20,7 +20,7 @@ pub fn work(drawn: Drawing, arranged: Layout) -> (Plan, Toppling) {
   (field, walls) = (arranged.field, Survey(drawn.floor, arranged.field.dominoes, arranged.runs))
 
   // This refuses the drawing, before a grid is given a domino that's off the floor.
-  if walls.has_collision { arranged.check_room(drawn, skipped: BitSet.new()) }
+  if walls.has_collision { arranged.check_room(drawn) }
 
   var agenda = parallel.work_through(
     Agenda {},
@@ -55,7 +55,8 @@ type Job =
 
 type Outcome =
   | refused(Mistake)
-  | checked(in_single_file: BitSet, Mistake?)
+  | has_no_room(Mistake)
+  | checked(in_single_file: BitSet)
   | picked(Picker, List<Move>)
   | followed(Planner)
   | toppled(in_single_file: BitSet, Toppling)
@@ -63,11 +64,7 @@ type Outcome =
 fn run(take job: Job, drawn: Drawing, arranged: Layout, walls: Survey) -> Outcome {
   field = arranged.field
   match take job {
-    :check => {
-      in_single_file = field.in_single_file()
-      arranged.check_room(drawn, in_single_file) catch e { return :checked(in_single_file, e) }
-      :checked(in_single_file, none)
-    }
+    :check => Outcome.checked(arranged.check_room(drawn)) catch e { :has_no_room(e) }
     :set_up_picker => :picked(Picker(drawn.floor, field, walls, drawn.depot), [])
     :set_up_planner => :followed(Planner(drawn, field, walls))
     :pick(taken) => {
@@ -115,8 +112,8 @@ fn Agenda.finish(edit self, take outcome: Outcome) {
   match take outcome {
     // Of two mistakes, the one that the check finds is reported.
     :refused(mistake) => @refusal = @refusal else mistake
-    :checked(_, some(mistake)) => @refusal = mistake
-    :checked(in_single_file, none) => {
+    :has_no_room(mistake) => @refusal = mistake
+    :checked(in_single_file) => {
       @is_checked = true
       @waiting.insert(0, :topple(in_single_file))
     }

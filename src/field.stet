@@ -1,7 +1,6 @@
 // All of a layout's dominoes, with an index for finding those near a point.
 part single_file
 
-import bitset { BitSet }
 import parallel
 import ./bitmap { Place, place_of, tile_side }
 import ./cells { cell_of, cell_size }
@@ -25,7 +24,7 @@ const max_cluster_size = 64
 const end_of_chain = u32.max_value()
 
 // The work is shared out in batches of this many dominoes.
-const batch_size = 1 << 13
+pub const batch_size = 1 << 13
 
 pub type Field { pub readonly dominoes: Dominoes, clusters: List<Cluster>, slots: List<u32> }
 

@@ -1,3 +1,4 @@
+import bitset { BitSet }
 import random
 import ./domino { Domino }
 import ./geometry { turned }
@@ -15,6 +16,10 @@ test "finds just the dominoes that a full scan does" (spots: List<(i8, i8)>, ran
 
     expect found.sorted() == expected
   }
+}
+
+fn in_single_file(pieces: [Domino]) -> BitSet {
+  BitSet.of_words(Field(Dominoes.of(pieces)).single_file_bits(0))
 }
 
 // Returns wandering runs, which may come close, cross, or be too tight or too slack.
@@ -52,7 +57,7 @@ fn hops_meet(pieces: [Domino], one: Int, other: Int) -> Bool {
 
 test "a domino in single file meets none but those that follow it" (seed: u64) {
   pieces = tangle(seed)
-  for id in Field(Dominoes.of(pieces)).in_single_file().list() {
+  for id in in_single_file(pieces).list() {
     piece = pieces[id]
     var last_in_range = id
     while pieces.get(last_in_range + 1) is some(next)
@@ -73,5 +78,5 @@ test "lanes that are 40 mm apart are in single file" (heading: Heading) {
     Domino { center: Point(0, 0).moved(heading, 240 * (at % 50), 400 * (at / 50)), heading }
   })
 
-  expect Field(Dominoes.of(pieces)).in_single_file().count() == 200
+  expect in_single_file(pieces).count() == 200
 }

@@ -4,7 +4,7 @@ import parallel
 import ./domino { Domino }
 import ./drawing { Branch, Drawing }
 import ./dominoes { Dominoes, Id, Packed, Run, pack }
-import ./field { Field }
+import ./field { Field, batch_size }
 import ./geometry { Point, mm, turn_between, turned }
 import ./sharing
 import ./spacing { Span }
@@ -114,9 +114,21 @@ fn space_leg(leg: Leg, tracks: [Track], begins: Int, ends: Int) -> Spacing {
   Spacing { pitches, begins, ends: begins + spaced.ticks }
 }
 
-// Fails with the first domino that has no room. Those that are known to have some are skipped.
-pub fn Layout.check_room(self, drawn: Drawing, skipped: BitSet) {
-  for id in skipped.complement(@field.dominoes.count()).iter() { @check_place(drawn, u32(id)) }
+// Fails with the first domino that has no room, or else returns those that are in single file. It
+// goes a batch at a time, since a heap of dominoes would take long to look through.
+pub fn Layout.check_room(self, drawn: Drawing) -> ignorable BitSet {
+  count = @field.dominoes.count()
+  var in_single_file = List<u64>()
+  for first in 0..count by batch_size {
+    last = min(first + batch_size, count) - 1
+    words = @field.single_file_bits(first / batch_size)
+    is_on_floor = @field.dominoes.extent(u32(first), u32(last)).is_on(drawn.floor, domino.radius)
+    sure = if is_on_floor { BitSet.of_words(words) } else { BitSet.new() }
+    for at in sure.complement(last + 1 - first).iter() { @check_place(drawn, u32(first + at)) }
+    in_single_file.extend(words)
+  }
+
+  BitSet.of_words(in_single_file)
 }
 
 fn Layout.check_place(self, drawn: Drawing, id: Id) {

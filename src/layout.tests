@@ -1,11 +1,10 @@
-import ./crew
 import ./geometry { Point }
 import ./topple
 
 fn arranged(paths: Str) -> Layout {
   drawn = drawing.parse("floor 4000 3000\ndepot 99,99\n{paths}")
   layout = arrange(drawn)
-  _ = crew.work(drawn, layout)
+  layout.check_room(drawn)
   layout
 }
 
@@ -15,7 +14,7 @@ fn finale_ticks(paths: Str) -> List<List<Size?>> {
   count = layout.field.dominoes.count()
   toppling = topple.topple(
     layout.field,
-    layout.field.in_single_file(),
+    BitSet.of_words(layout.field.single_file_bits(0)),
     BitSet.new().complement(count),
     layout.starts,
   )

@@ -97,3 +97,12 @@ test "input that can't be used is refused" with scenarios {
     expect run_command("binary") == refusal("the drawing isn't UTF-8 text")
   })
 }
+
+test "of two mistakes, the one in the runs is reported before the depot's" with scenarios {
+  with_tool(() => {
+    crossing = "start a 150,100 900,100\nstart b 700,20 700,700"
+    expect report_on(crossing).stderr.starts_with("dominocart: line 4: b runs into a")
+    expect report_on("start a 150,100 900,100\nstart b 700,300 700,1000")
+      == refusal("line 4: b runs into a wall at 700,1000")
+  })
+}

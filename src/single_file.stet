@@ -2,14 +2,10 @@
 // search for their neighbors.
 part of field
 
-// Such a domino overlaps none, and its hop to the next crosses no other hop. If it falls forward,
-// it can strike only those that follow it, which are farther from it one by one.
-pub fn Field.in_single_file(self) -> BitSet {
-  words = List.filled_by(@dominoes.count().ceil_div(batch_size), batch => @single_file_bits(batch))
-  BitSet.of_words(words.flatten())
-}
-
-simd fn Field.single_file_bits(self, batch: Int) -> List<u64> {
+// Returns a bit for each domino of a batch, which is set if it's in single file. Such a domino
+// overlaps none, and its hop to the next crosses no other hop. If it falls forward, it can strike
+// only those that follow it, which are farther from it one by one.
+pub simd fn Field.single_file_bits(self, batch: Int) -> List<u64> {
   var words = List.filled(batch_size / 64, u64(0))
   from = @clusters.partition_point(cluster => cluster.first < batch * batch_size)
   to = @clusters.partition_point(cluster => cluster.first < (batch + 1) * batch_size)

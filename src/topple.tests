@@ -9,7 +9,7 @@ fn field_of(spots: [(Int, Int)]) -> Field {
 }
 
 fn topple_from(field: Field, laid: BitSet, starts: [Id]) -> Toppling {
-  topple(field, field.in_single_file(), laid, starts)
+  topple(field, BitSet.of_words(field.single_file_bits(0)), laid, starts)
 }
 
 fn all(count: Size) -> BitSet { BitSet.new().complement(count) }

@@ -28,3 +28,13 @@ grep -q 'together, within 0 ms' report
 awk -f "$(dirname "$0")/record.awk" > record
 "$PROGRAM" record > report
 [ "$(cksum < report)" = '960224058 983926' ]
+
+# A heap of runs in one place is refused for the first of them that has no room.
+awk 'BEGIN {
+  print "floor 10000 2000\ndepot 100,100"
+  for (i = 0; i < 2000; i++) print "start run" i " 500,1000 9000,1000"
+}' > heap
+code=0
+"$PROGRAM" heap 2> errors || code=$?
+[ "$code" = 2 ]
+grep -q 'line 4: run1 runs into run0 at 500,1000' errors
