@@ -18,13 +18,16 @@ const ticks_to_lower = 5
 const ticks_to_load = 2
 
 // What the cart did, in order.
-pub data Logbook {
-  refills: List<Refill> = [],
-  laid: List<Laid> = [],
-  taken: Int = 0,  // from the supply
-  rolled: Int = 0,
-  clock: Int = 0,
+pub type Logbook {
+  pub readonly refills: List<Refill> = [],
+  pub readonly laid: List<Laid> = [],
+  pub readonly taken: Int = 0,  // from the supply
+  pub readonly rolled: Int = 0,
+  pub readonly clock: Int = 0,
 }
+  // Each domino that left the supply did so at a refill stop, and is on the floor.
+  claim @taken == @refills.sum(refill => refill.count)
+  claim @taken == count_of(@laid)
 
 pub data Refill { tick: Int, count: Int, first: Id? }
 
@@ -33,7 +36,13 @@ pub data Laid { stretch: Stretch, tick: Int, heading: Heading }
 
 pub data Placement { center: Point, stand: Point, tick: Int }
 
-pub fn Logbook.laid_count(self) -> Int { @laid.sum(laid => Int(laid.stretch.count())) }
+pub fn Logbook.laid_count(self) -> Int {
+  claim result == @taken
+
+  @laid.sum(entry => Int(entry.stretch.count()))
+}
+
+spec fn count_of(laid: [Laid]) -> Int { laid.sum(entry => Int(entry.stretch.count())) }
 
 // Returns the first `count` dominoes that were laid.
 pub fn Logbook.laid_ids(self, count: Int) -> BitSet {
@@ -54,10 +63,7 @@ pub fn Logbook.laid_ids(self, count: Int) -> BitSet {
 }
 
 pub fn run(floor: Floor, capacity: Int, dominoes: Dominoes, plan: Itinerary) -> Logbook {
-  // Each domino that left the supply did so at a refill stop, and is on the floor.
-  tested claim result.taken == result.refills.sum(refill => refill.count)
-  tested claim result.taken == result.laid_count()
-  tested claim result.taken == plan.trips.sum(trip => trip.count())
+  claim result.taken == plan.trips.sum(trip => trip.count())
 
   if plan.trips.any(trip => trip.count() > capacity) {
     panic("a trip needs more than the hopper holds")
@@ -72,33 +78,47 @@ pub fn run(floor: Floor, capacity: Int, dominoes: Dominoes, plan: Itinerary) -> 
 
   // All that one trip leaves for the next is the cart's heading, which its way home nearly always
   // settles. So they're driven side by side, and one that began the wrong way is driven again.
-  guess = parallel.filled_by(plan.trips.size, at => {
+  guesses = parallel.filled_by(plan.trips.size, at => {
     heading = if at == 0 { 0 } else { yard.ways[plan.trips[at - 1].way_home].home.last_heading }
-    (heading, yard.drive_trip(plan.trips[at], heading))
+    yard.drive_trip(plan.trips[at], heading)
   })
 
   var book = Logbook {}, heading: Heading = 0
-  for at, (assumed, driven) in take guess {
-    (cart, laid) = if assumed == heading {
-      driven
+  for at, guess in guesses {
+    invariant book.taken == plan.trips[..at].sum(trip => trip.count())
+
+    driven = if guess.first_heading == heading {
+      guess
     } else {
       yard.drive_trip(plan.trips[at], heading)
     }
 
-    count = plan.trips[at].count()
-    book.refills.push(Refill { tick: book.clock, count, first: laid.first()?.stretch.first })
-    for entry in laid {
-      book.laid.push(Laid { ..entry, tick: book.clock + entry.tick })
-    }
-
-    book.taken += count
-    book.rolled += cart.rolled
-    book.clock += cart.clock
-    heading = cart.heading
+    book.add(driven)
+    heading = driven.cart.heading
   }
 
   if not inspection.is_safe(floor, dominoes, plan) { panic("the cart would hit a domino") }
   book
+}
+
+fn Logbook.add(edit self, trip: Driven) {
+  claim @taken == old @taken + trip.loaded
+
+  @refills.push(Refill {
+    tick: @clock,
+    count: trip.loaded,
+    first: trip.laid.first()?.stretch.first,
+  })
+
+  for done, entry in trip.laid {
+    invariant count_of(@laid) == @taken + count_of(trip.laid[..done])
+
+    @laid.push(Laid { ..entry, tick: @clock + entry.tick })
+  }
+
+  @taken += trip.loaded
+  @rolled += trip.cart.rolled
+  @clock += trip.cart.clock
 }
 
 // Returns the laying of the domino that brought the number laid to `count`.
@@ -124,8 +144,13 @@ fn Laid.replay(self, room: Room, dominoes: Dominoes, count: Int) -> Placement {
 // What every trip needs to know.
 data Yard { room: Room, dominoes: read Dominoes, corners: [Corner], ways: List<Way> }
 
-// Returns the cart at the end of a trip that begins at tick 0, and what it laid.
-fn Yard.drive_trip(self, trip: Trip, heading: Heading) -> (Cart, List<Laid>) {
+// A trip that began at tick 0, with the cart as it was at the end.
+type Driven { first_heading: Heading, loaded: Int, laid: List<Laid>, cart: Cart }
+  claim @loaded == count_of(@laid)
+
+fn Yard.drive_trip(self, trip: Trip, heading: Heading) -> Driven {
+  claim result.loaded == trip.count()
+
   // Nothing is fed while the hopper is open.
   count = trip.count()
   var cart = Cart {
@@ -150,7 +175,7 @@ fn Yard.drive_trip(self, trip: Trip, heading: Heading) -> (Cart, List<Laid>) {
 
   if cart.position != @corners[trip.way_home].point { panic("a trip doesn't end at the depot") }
   cart.follow(@ways[trip.way_home].home)
-  (cart, laid)
+  Driven { first_heading: heading, loaded: count, laid, cart }
 }
 
 data Cart {
