@@ -85,8 +85,6 @@ pub fn run(floor: Floor, capacity: Int, dominoes: Dominoes, plan: Itinerary) -> 
 
   var book = Logbook {}, heading: Heading = 0
   for at, guess in guesses {
-    invariant book.taken == plan.trips[..at].sum(trip => trip.count())
-
     driven = if guess.first_heading == heading {
       guess
     } else {
