@@ -1,6 +1,5 @@
 // A bit for each cell of the floor, packed into square tiles. Only tiles with something in them are
 // stored, and a line is tested against several rows of a tile at once.
-import hint
 import ./cells { Cell, Line, cell_size, half_widths, stamp_radius }
 import ./geometry { Floor }
 
@@ -71,7 +70,6 @@ pub fn Bitmap.share(edit self, place: Place, number: u32) {
 }
 
 fn Bitmap.add_tile(edit self, place: Place) -> u32 {
-  hint.no_inline()
   number = @spare.pop() else u32(@tiles.size)
   if number == @tiles.size { @tiles.push([0; tile_side]) } else { @tiles[number] = [0; tile_side] }
   _ = @set_number(place, number)

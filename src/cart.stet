@@ -2,7 +2,6 @@
 // to either side above their tops. It doesn't trust the plan: an order that would have it touch a
 // wall or a domino is a panic.
 import bitset { BitSet }
-import hint
 import parallel
 import ./cells { Room }
 import ./dominoes { Dominoes, Id }
@@ -204,7 +203,6 @@ inline fn Cart.drive(edit self, room: Room, to: Point) {
 }
 
 fn Cart.lay(edit self, room: Room, dominoes: Dominoes, id: Int, stretch: Stretch) {
-  hint.no_inline()
   piece = dominoes.at(id)
   @drive(room, stand_for(piece, stretch.side))
 

@@ -1,5 +1,4 @@
 // A domino's shape, and what it touches when it stands or falls.
-import hint
 import ./geometry { Heading, Point, mm, opposite, quarter_turn, turn_between, turned }
 
 pub const height = 48 * mm
@@ -76,7 +75,6 @@ const extents: List<(i8, i8)> = List.filled_by(4 * tabled_turn * tabled_aside, a
 
 // Returns the extent of a domino that's level with the lane's own, and turned from it.
 fn extent_at(aside: Int, turn: Int) -> (Int, Int)? {
-  hint.no_inline()
   corners = Domino { center: Point(0, aside), heading: turned(0, turn) }.outline()
   var near = Int.max_value(), far = Int.min_value()
   for i, corner in corners {

@@ -1,6 +1,5 @@
 // Points and headings on the floor. Lengths are in tenths of a millimeter. As on a screen, x runs
 // to the right and y runs down, so headings turn clockwise.
-import hint
 import math { tau }
 
 pub const mm = 10
@@ -66,10 +65,7 @@ pub inline fn Point.heading_to(self, other: Point) -> Heading {
   u16(if dy < 0 and from_right > 0 { full_turn - from_right } else { from_right })
 }
 
-fn exact_heading(dx: Int, dy: Int) -> Heading {
-  hint.no_inline()
-  heading_of(F64(dy).atan2(F64(dx)))
-}
+fn exact_heading(dx: Int, dy: Int) -> Heading { heading_of(F64(dy).atan2(F64(dx))) }
 
 // Says whether a small error could make a number round the other way.
 pub inline fn is_close_call(number: F64) -> Bool {

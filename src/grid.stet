@@ -7,7 +7,6 @@
 // never too few, so a cell that it calls open is open. The centers are themselves read from the
 // field when they're first needed, so only the tiles that the cart is working in take memory.
 import bitset { BitSet }
-import hint
 import ./bitmap { Bitmap, Place, Tile, blank, place_of, solid, tile_bits, tile_side }
 import ./cells { Cell, Line, Room, cell_of, stamp_radius, wall_cells }
 import ./dominoes { Id, Packed, center_of }
@@ -99,7 +98,6 @@ inline fn shifted_cell(piece: Packed) -> Cell {
 inline fn tile_of(cell: Cell) -> Place { place_of(cell.column, cell.row) }
 
 fn take_double(edit doubles: Map<Cell, Int>, cell: Cell) -> Bool {
-  hint.no_inline()
   edit count = doubles.get(cell) else return false
   count -= 1
   if count == 0 { doubles.swap_remove(cell) }
@@ -232,7 +230,6 @@ inline fn Grid.word(edit self, x: Int, row: Int) -> u32 {
 
 // Forgets the tiles of blocked cells that are out of date.
 fn Grid.catch_up(edit self) {
-  hint.no_inline()
   while @changed.pop() is some(place) {
     number = @centers.number(place)
     if number == blank { continue }

@@ -1,6 +1,5 @@
 // The line that a branch's dominoes stand on: the drawn points, joined up, with each corner rounded
 // to an arc. Floats stay in here, and what comes out is whole numbers.
-import hint
 import math { pi, tau }
 import ./domino { Domino }
 import ./geometry { Heading, Point, heading_of, is_close_call, mm, nearest }
@@ -145,7 +144,6 @@ inline fn Arc.straight_on(self, length: F64) -> Arc {
 
 // Returns the straight arc that leaves a curved one at `length` along it.
 fn Arc.past_bend(self, length: F64) -> Arc {
-  hint.no_inline()
   half_turn = @curvature * length / 2.0
   chord = if half_turn == 0.0 { length } else { length * half_turn.sin() / half_turn }
   straight(

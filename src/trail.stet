@@ -42,8 +42,6 @@ pub fn Trail.new(depot: Point) -> Trail {
   Trail { points: [depot], corners: [Corner { point: depot, previous: 0 }] }
 }
 
-pub inline fn Trail.end(self) -> Point { @points[@points.size - 1] }
-
 pub inline fn Trail.push(edit self, point: Point) { @points.push(point) }
 
 // Has to be told of all dominoes that were taken out, before the next shortening.
