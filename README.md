@@ -37,25 +37,32 @@ Closer dominoes fall faster: a meter takes from 0.7 to 1.25 seconds. So spacing 
 | Step | In src/ |
 |-|-|
 | Choose when each fork and mark should fall, and space the dominoes to match | layout, track, timing, spacing |
-| Order the work by picking the finished layout up, and reversing that | planner, route |
-| Drive the cart, tick by tick, over a grid with a bit for each square centimeter | cart, grid |
-| Topple by geometry alone, updating only the dominoes in motion | topple, tipping, domino, field |
+| Index the dominoes, and pick out those in single file, which need no search for neighbors | dominoes, field, single_file |
+| Order the work by picking the finished layout up, over a grid with a bit for each square centimeter | survey, picker, pending, route, grid, bitmap, cells |
+| Cut that into trips from the depot, and reverse them | planner, trail, shade, itinerary |
+| Drive the cart, and check that it touches nothing | cart, inspection |
+| Topple by geometry alone, with work only for the dominoes in motion | topple, falls, tipping, domino |
+| Share the work among the cores | crew, sharing |
 | Judge and present the result | show, report, frames, text_picture, svg_picture |
 
-A million dominoes on a floor of 100 by 100 m take 5 to 12 seconds, and about 100 MB.
+The output is the same on any number of cores. `awk -f test/record.awk` prints a drawing of 916,555 dominoes, which takes about 0.13 seconds and 29 MB on four cores, or 0.33 seconds and 25 MB on one.
+
+src/plain/ has the plain version of the program, which takes 7 seconds and 102 MB for that. It's only for the tests, and is the easier one to read. To change what the program does, change both.
 
 ## What's proved
 
-- The number of dominoes laid equals the number taken from the supply, and the refill stops add up to it.
-- A domino falls only if it's a start, or one that fell before it could strike it. One that isn't listed as laid never falls. The geometry of what can strike what, and the moment that it does, are only tested.
-- Whatever time it's asked for, the spacing puts each domino 14 to 38 mm along the track from the one before. That these always fell each other, even on the tightest bend, is only tested.
-- A finale is judged to be together just when all of its marks fell, within the tolerance of each other.
+- The number of dominoes that the cart logs as laid equals the number taken from the supply, and the refill stops add up to it. It's logged a stretch at a time, and counting a stretch's dominoes is only tested.
+- Whatever time it's asked for, the spacing puts each domino 14 to 38 mm along the track from the one before. Standing them at those places is only tested, and so is that they always fell each other, even on the tightest bend.
+- A finale is judged to be together just when all of its marks fell, within the tolerance of each other. Keeping and looking up the times of their falls is only tested.
+- Outside the pattern of cells that a domino blocks, the cart's center is at least 63 mm from the domino's, which is its own radius and a domino's.
 
 ## What's checked on every run
 
-- The cart looks at its grid at every tick that it rolls and every domino that it lays, and the program panics if it's in a blocked cell. It's proved that this check is enough: the cart's center stays 63 mm from the center of every domino that it has laid, which is its own radius and a domino's. That the planner's routes never set the check off is only tested.
-- No two dominoes overlap, and none stands in a wall. Otherwise the drawing is refused.
+- Before anything is printed, the cart's whole itinerary is gone through on a grid of its own. The program panics if a line that it rolls along has a cell that's blocked by a wall, or by a domino that it has laid by then. That this check misses no such cell is only tested, and so is that the planner's routes never set it off.
+- No two dominoes overlap, and none stands in a wall. Otherwise the drawing is refused. That those in single file can skip the check for overlaps is only tested.
 
 ## What's only tested
 
-Everything else, including that each domino is either laid once or reported as out of reach, and that balancing makes finales coincide. The grid, the routes, the schedule and the toppling are each compared with a plain, slow version.
+Everything else. That includes that a domino falls only if it was laid, and is a start or was struck by one that fell before it. It also includes that each domino is either laid once or reported as out of reach, and that balancing makes finales coincide.
+
+The frames and the report are compared with the plain version's, on the examples and on generated drawings. The contacts, the tracks, the spacing, the schedule, the grid, the routes and the toppling are each compared with a plain version too.

@@ -27,6 +27,7 @@ grep -q 'together, within 0 ms' report
 # The checksum is of what the plain version writes.
 awk -f "$(dirname "$0")/record.awk" > record
 "$PROGRAM" record > report
+STET_CORES=1 "$PROGRAM" record | cmp - report
 [ "$(cksum < report)" = '960224058 983926' ]
 
 # A heap of runs in one place is refused for the first of them that has no room.
