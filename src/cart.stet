@@ -7,7 +7,8 @@ import ./cells { Room }
 import ./dominoes { Dominoes, Id }
 import ./geometry { Floor, Heading, Point, mm, turn_between }
 import ./inspection
-import ./itinerary { Corner, Itinerary, Stretch, Trip, stand_for }
+import ./itinerary { Corner, Itinerary, Stretch, Trip, lays_in, stand_for }
+import ./moves { Move, laid_by, laying, rolling, stand_of }
 
 pub const ms_per_tick = 10
 const roll_per_tick = 5 * mm
@@ -23,9 +24,14 @@ pub type Logbook {
   pub readonly taken: Int = 0,  // from the supply
   pub readonly rolled: Int = 0,
   pub readonly clock: Int = 0,
+  pub readonly moves: ProofOnly<List<Move>> = proof_only([]),  // each one, as the cart made it
 }
-  // Each domino that left the supply did so at a refill stop, and is on the floor.
+  // Each domino that left the supply did so at a refill stop, and was set down by the cart.
   claim @taken == @refills.sum(refill => refill.count)
+  claim @taken == laid_by(@moves).size
+
+  // The stretches in the log have just the dominoes that it set down, in order.
+  claim laid_by(@moves) == ids_in(@laid)
   claim @taken == count_of(@laid)
 
 pub data Refill { tick: Int, count: Int, first: Id? }
@@ -42,6 +48,10 @@ pub fn Logbook.laid_count(self) -> Int {
 }
 
 spec fn count_of(laid: [Laid]) -> Int { laid.sum(entry => Int(entry.stretch.count())) }
+
+pub spec fn ids_in(laid: [Laid]) -> [Int] {
+  laid.flat_map(entry => entry.stretch.ids(entry.stretch.count()))
+}
 
 // Returns the first `count` dominoes that were laid.
 pub fn Logbook.laid_ids(self, count: Int) -> BitSet {
@@ -62,7 +72,11 @@ pub fn Logbook.laid_ids(self, count: Int) -> BitSet {
 }
 
 pub fn run(floor: Floor, capacity: Int, dominoes: Dominoes, plan: Itinerary) -> Logbook {
-  claim result.taken == plan.trips.sum(trip => trip.count())
+  claim result.taken == plan.trips.sum(trip => lays_in(trip.orders))
+
+  // It makes just the moves of the plan, without a jump, from the depot and back.
+  claim result.moves == moves.of_plan(dominoes, plan)
+  claim moves.lead(result.moves, moves.point_of(plan.corners, 0), moves.point_of(plan.corners, 0))
 
   if plan.trips.any(trip => trip.count() > capacity) {
     panic("a trip needs more than the hopper holds")
@@ -83,13 +97,20 @@ pub fn run(floor: Floor, capacity: Int, dominoes: Dominoes, plan: Itinerary) -> 
   })
 
   var book = Logbook {}, heading: Heading = 0
+  spec depot = moves.point_of(plan.corners, 0)
   for at, guess in guesses {
+    invariant moves.lead(book.moves, depot, depot)
+    invariant book.taken == plan.trips[..at].sum(trip => lays_in(trip.orders))
+    invariant book.moves
+      == plan.trips[..at].flat_map(trip => moves.of_trip(dominoes, plan.corners, trip))
+
     driven = if guess.first_heading == heading {
       guess
     } else {
       yard.drive_trip(plan.trips[at], heading)
     }
 
+    proof moves.leads_join(book.moves, driven.cart.moves, depot, depot, depot)
     book.add(driven)
     heading = driven.cart.heading
   }
@@ -100,6 +121,7 @@ pub fn run(floor: Floor, capacity: Int, dominoes: Dominoes, plan: Itinerary) -> 
 
 fn Logbook.add(edit self, trip: Driven) {
   claim @taken == old @taken + trip.loaded
+  claim @moves == old @moves + trip.cart.moves
 
   @refills.push(Refill {
     tick: @clock,
@@ -109,6 +131,7 @@ fn Logbook.add(edit self, trip: Driven) {
 
   for done, entry in trip.laid {
     invariant count_of(@laid) == @taken + count_of(trip.laid[..done])
+    invariant ids_in(@laid) == laid_by(@moves) + ids_in(trip.laid[..done])
 
     @laid.push(Laid { ..entry, tick: @clock + entry.tick })
   }
@@ -116,6 +139,7 @@ fn Logbook.add(edit self, trip: Driven) {
   @taken += trip.loaded
   @rolled += trip.cart.rolled
   @clock += trip.cart.clock
+  @moves = proof_only(@moves + trip.cart.moves)
 }
 
 // Returns the laying of the domino that brought the number laid to `count`.
@@ -143,10 +167,17 @@ data Yard { room: Room, dominoes: read Dominoes, corners: [Corner], ways: List<W
 
 // A trip that began at tick 0, with the cart as it was at the end.
 type Driven { first_heading: Heading, loaded: Int, laid: List<Laid>, cart: Cart }
-  claim @loaded == count_of(@laid)
+  // The cart set down all that it was loaded with, and came home with an empty hopper.
+  claim @loaded == laid_by(@cart.moves).size and @cart.hopper == 0
+  claim laid_by(@cart.moves) == ids_in(@laid) and @loaded == count_of(@laid)
 
 fn Yard.drive_trip(self, trip: Trip, heading: Heading) -> Driven {
-  claim result.loaded == trip.count()
+  proved require are_ways_of(@corners, @ways)
+  claim result.loaded == lays_in(trip.orders)
+  claim result.cart.moves == moves.of_trip(@dominoes, @corners, trip)
+  claim moves.lead(result.cart.moves, moves.point_of(@corners, 0), moves.point_of(@corners, 0)) by {
+    moves.trip_is_unbroken(@dominoes, @corners, trip)
+  }
 
   // Nothing is fed while the hopper is open.
   count = trip.count()
@@ -159,7 +190,17 @@ fn Yard.drive_trip(self, trip: Trip, heading: Heading) -> Driven {
 
   var laid = List<Laid>()
   cart.follow(@ways[trip.way_out].out)
-  for order in trip.orders {
+  spec start = cart.position
+  for at, order in trip.orders {
+    invariant cart.position == moves.position_after(@dominoes, start, trip.orders[..at])
+    invariant cart.moves
+      == moves.way_out(@corners, trip.way_out)
+        + moves.of_orders(@dominoes, start, trip.orders[..at])
+    invariant laid_by(cart.moves) == ids_in(laid)
+    invariant laid_by(cart.moves).size == count_of(laid)
+      and count_of(laid) == lays_in(trip.orders[..at])
+    invariant cart.hopper == count - count_of(laid)
+
     match order {
       :drive(to) => cart.drive(@room, to)
       :lay(stretch) => {
@@ -182,6 +223,7 @@ data Cart {
   feed_ticks: Int = 0,  // how far the next domino has come along the boom
   clock: Int,
   rolled: Int = 0,
+  moves: ProofOnly<List<Move>> = proof_only([]),
 }
 
 // The wheels and the dispenser share this clock, so the next domino is fed while the cart moves.
@@ -191,6 +233,10 @@ inline fn Cart.tick(edit self, ticks: Int) {
 }
 
 inline fn Cart.follow(edit self, drive: Drive) {
+  claim @moves == old @moves + drive.moves
+  claim @hopper == old @hopper and @position == old @position
+
+  @moves = proof_only(@moves + drive.moves)
   if drive.length == 0 { return }
   @tick(ticks_to_turn(@heading, drive.first_heading) + drive.ticks)
   @heading = drive.last_heading
@@ -203,6 +249,10 @@ inline fn Cart.drive(edit self, room: Room, to: Point) {
 }
 
 fn Cart.lay(edit self, room: Room, dominoes: Dominoes, id: Int, stretch: Stretch) {
+  claim @position == stand_of(dominoes, id, stretch.side)
+  claim @moves == old @moves + rolling(old @position, @position) + laying(id, @position)
+  claim @hopper == old @hopper - 1
+
   piece = dominoes.at(id)
   @drive(room, stand_for(piece, stretch.side))
 
@@ -213,16 +263,27 @@ fn Cart.lay(edit self, room: Room, dominoes: Dominoes, id: Int, stretch: Stretch
   @clock += ticks_to_feed - @feed_ticks + ticks_to_lower
   @hopper -= 1
   @feed_ticks = 0
+  @moves = proof_only(@moves + laying(id, @position))
 }
 
 // Lays all of a stretch but its first domino.
 simd fn Cart.lay_rest(edit self, room: Room, dominoes: Dominoes, stretch: Stretch) {
+  proved require @position == stand_of(dominoes, stretch.first, stretch.side)
+  claim @position == stand_of(dominoes, stretch.last, stretch.side)
+  claim @moves == old @moves + moves.of_hops(dominoes, stretch, stretch.count() - 1)
+  claim @hopper == old @hopper - (stretch.count() - 1)
+
   var position = @position, heading = @heading, rolled = 0, easy = 0
   for done in 1..stretch.count() {
+    invariant position == stand_of(dominoes, stretch.id_after(done - 1), stretch.side)
+    invariant @moves == old @moves + moves.of_hops(dominoes, stretch, done - 1)
+    invariant @hopper - easy == old @hopper - (done - 1)
+
     id = stretch.first + done * stretch.step()
     piece = dominoes.at(id)
     (stand, next_heading) = (stand_for(piece, stretch.side), piece.fall_heading(heading))
     if is_easy_hop(position, heading, stand, next_heading) and room.has(stand) {
+      @moves = proof_only(@moves + rolling(position, stand) + laying(id, stand))
       rolled += position.distance_to(stand)
       (position, heading, easy) = (stand, next_heading, easy + 1)
     } else {
@@ -260,10 +321,13 @@ data Drive {
   last_heading: Heading = 0,
   ticks: Int = 0,
   length: Int = 0,
+  moves: ProofOnly<List<Move>> = proof_only([]),
 }
 
 inline fn straight_drive(room: Room, from: Point, to: Point) -> Drive {
-  if to == from { return Drive {} }
+  claim result.moves == rolling(from, to)
+
+  if to == from { return Drive { moves: proof_only(rolling(from, to)) } }
   if not room.has(to) { panic("the cart would hit a wall") }
   (heading, length) = (from.heading_to(to), from.distance_to(to))
   Drive {
@@ -271,26 +335,44 @@ inline fn straight_drive(room: Room, from: Point, to: Point) -> Drive {
     last_heading: heading,
     ticks: length.ceil_div(roll_per_tick),
     length,
+    moves: proof_only(rolling(from, to)),
   }
 }
 
 fn Drive.then(self, next: Drive) -> Drive {
-  if @length == 0 { return next }
-  if next.length == 0 { return self }
+  claim result.moves == @moves + next.moves
+
+  both: ProofOnly<List<Move>> = proof_only(@moves + next.moves)
+  if @length == 0 { return Drive { ..next, moves: both } }
+  if next.length == 0 { return Drive { ..self, moves: both } }
   Drive {
     first_heading: @first_heading,
     last_heading: next.last_heading,
     ticks: @ticks + ticks_to_turn(@last_heading, next.first_heading) + next.ticks,
     length: @length + next.length,
+    moves: both,
   }
 }
 
 // From the depot to a corner, and back.
 data Way { out: Drive = Drive {}, home: Drive = Drive {} }
 
+spec fn are_ways_of(corners: [Corner], ways: [Way]) -> Bool {
+  ways.size == corners.size and moves.is_tree(corners) and every at, way in ways {
+    way.out.moves == moves.way_out(corners, at) and way.home.moves == moves.way_home(corners, at)
+  }
+}
+
 fn measure_ways(room: Room, corners: [Corner]) -> List<Way> {
+  claim are_ways_of(corners, result)
+
   var ways: List<Way> = [Way {}]
-  for corner in corners[1..] {
+  for done, corner in corners[1..] {
+    invariant ways.size == done + 1 and every at in 1..done + 1 { corners[at].previous < at }
+    invariant every at, way in ways {
+      way.out.moves == moves.way_out(corners, at) and way.home.moves == moves.way_home(corners, at)
+    }
+
     (before, from) = (ways[corner.previous], corners[corner.previous].point)
     ways.push(Way {
       out: before.out.then(straight_drive(room, from, corner.point)),

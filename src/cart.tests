@@ -57,12 +57,22 @@ test "each refill takes just what the trip lays" {
   expect book.taken == 3
 }
 
+// A record with a field that's only for proofs has no `==`, so these list the other fields.
+fn Logbook.entries(self) -> (List<Refill>, List<Laid>, Int, Int, Int) {
+  (@refills, @laid, @taken, @rolled, @clock)
+}
+
+fn Cart.state(self) -> (Point, Heading, Int, Int, Int, Int) {
+  (@position, @heading, @hopper, @feed_ticks, @clock, @rolled)
+}
+
 test "a way through the corners is driven as the same orders would be" {
   by_ways = follow([
     Trip { way_out: 0, orders: [lay(2, 2), to(1000)], way_home: 0 },
     Trip { way_out: 1, orders: [lay(1, 0)], way_home: 1 },
   ])
-  expect by_ways == obey([[lay(2, 2), to(1000)], [to(1200), lay(1, 0), to(1000)]])
+  by_orders = obey([[lay(2, 2), to(1000)], [to(1200), lay(1, 0), to(1000)]])
+  expect by_ways.entries() == by_orders.entries()
 }
 
 fn is_refused(trips: [List<Order>]) -> Bool {
@@ -100,5 +110,5 @@ test "a stretch takes as long as its dominoes do one by one" (
   var singly = copy together
   together.lay_rest(room, dominoes, stretch)
   for id in ids_of(stretch)[1..] { singly.lay(room, dominoes, id, stretch) }
-  expect together == singly
+  expect together.state() == singly.state()
 }

@@ -1,6 +1,6 @@
 // A list of dominoes, packed into a word each.
 import ./domino { Domino }
-import ./geometry { Area, Point, coordinate_bits }
+import ./geometry { Area, Point, coordinate_bits, full_turn }
 
 // A domino's position in the list.
 pub type Id = u32
@@ -25,6 +25,8 @@ pub inline fn unpack(word: Packed) -> Domino {
 }
 
 pub inline fn center_of(word: Packed) -> Point {
+  claim never panics
+
   Point { x: i32((word <<% coordinate_bits) >> y_shift), y: i32(word >> y_shift) }
 }
 
@@ -36,9 +38,25 @@ pub fn Dominoes.of(pieces: [Domino]) -> Dominoes {
 
 pub fn Dominoes.count(self) -> Size { @packed.size }
 
-pub inline fn Dominoes.at(self, id: Int) -> Domino { unpack(@packed[id]) }
+pub inline fn Dominoes.at(self, id: Int) -> Domino {
+  claim result == @piece(id)
 
-pub inline fn Dominoes.center(self, id: Int) -> Point { center_of(@packed[id]) }
+  unpack(@packed[id])
+}
+
+pub inline fn Dominoes.center(self, id: Int) -> Point {
+  claim result == @piece(id).center
+
+  center_of(@packed[id])
+}
+
+// This is `at` for claims, which need a value for any number.
+pub spec fn Dominoes.piece(self, id: Int) -> Domino {
+  opaque
+
+  word = @packed.get(id) else 0
+  Domino { center: center_of(word), heading: u16((word & ((1 << heading_bits) - 1)) % full_turn) }
+}
 
 // Returns the least area that has the centers from one domino to another.
 pub simd fn Dominoes.extent(self, from: Id, to: Id) -> Area {

@@ -9,6 +9,8 @@ pub const coordinate_bits = 26
 const coordinate_limit = 1 << (coordinate_bits - 1)
 pub type Coordinate = i32 where -coordinate_limit <= it < coordinate_limit
 
+pub spec fn is_coordinate(number: Int) -> Bool { -coordinate_limit <= number < coordinate_limit }
+
 pub data Point { x: Coordinate, y: Coordinate }
 
 pub inline fn Point.new(x: Int, y: Int) -> Point { Point { x: i32(x), y: i32(y) } }

@@ -1,7 +1,7 @@
 // What the cart is told to do.
 import ./domino { Domino }
 import ./dominoes { Id }
-import ./geometry { Point, full_turn, mm }
+import ./geometry { Point, full_turn, is_coordinate, mm }
 
 pub data Itinerary {
   corners: List<Corner>,  // The first is the depot, and each comes after its previous one.
@@ -27,6 +27,18 @@ pub fn Stretch.step(self) -> Int {
   if @last < @first { -1 } else { 1 }
 }
 
+pub spec fn Stretch.id_after(self, done: Int) -> Int {
+  if @last < @first { @first - done } else { @first + done }
+}
+
+// Returns the first `count` of its dominoes.
+pub spec fn Stretch.ids(self, count: Int) -> [Int] {
+  claim result.size == max(count, 0)
+  decreases count
+
+  if count <= 0 { [] } else { @ids(count - 1) + [@id_after(count - 1)] }
+}
+
 // Returns `count` of its dominoes, after the first `skipped`.
 pub fn Stretch.part(self, skipped: Int, count: Int) -> Stretch {
   first = @first + skipped * @step()
@@ -34,7 +46,15 @@ pub fn Stretch.part(self, skipped: Int, count: Int) -> Stretch {
 }
 
 pub fn Trip.count(self) -> Int {
+  claim result == lays_in(@orders)
+
   @orders.sum(order => if order is :lay(stretch) { Int(stretch.count()) } else { 0 })
+}
+
+pub spec fn lays_in(orders: [Order]) -> Int {
+  claim result >= 0
+
+  orders.sum(order => if order is :lay(stretch) { Int(stretch.count()) } else { 0 })
 }
 
 pub const boom_length = 90 * mm
@@ -43,11 +63,26 @@ pub type Side = left | right
 
 // Returns the place from which a domino is laid.
 pub inline fn stand_for(piece: Domino, side: Side) -> Point {
+  claim result == stand_beside(piece, side)
+
   (dx, dy) = boom_offsets[piece.heading][Int(side)]
   Point(piece.center.x + dx, piece.center.y + dy)
 }
 
-const boom_offsets: List<[(i16, i16); 2]> = List.filled_by(full_turn, heading => {
+// This is `stand_for` for claims, which need a value even where that would overflow.
+pub spec fn stand_beside(piece: Domino, side: Side) -> Point {
+  opaque
+
+  claim (result.y - piece.center.y).abs() <= boom_length
+
+  (dx, dy) = boom_offsets[piece.heading][Int(side)]
+  (x, y) = (piece.center.x + dx, piece.center.y + dy)
+  if is_coordinate(x) and is_coordinate(y) { Point { x: i32(x), y: i32(y) } } else { piece.center }
+}
+
+type Offset = i16 where -boom_length <= it <= boom_length
+
+const boom_offsets: List<[(Offset, Offset); 2]> = List.filled_by(full_turn, heading => {
   (left, right) = (
     Point(0, 0).moved(u16(heading), 0, -boom_length),
     Point(0, 0).moved(u16(heading), 0, boom_length),
