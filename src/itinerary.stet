@@ -45,6 +45,12 @@ pub fn Stretch.part(self, skipped: Int, count: Int) -> Stretch {
   Stretch { first: u32(first), last: u32(first + (count - 1) * @step()), side: @side }
 }
 
+pub fn Itinerary.count(self) -> Int {
+  claim result == @trips.sum(trip => lays_in(trip.orders))
+
+  @trips.sum(trip => trip.count())
+}
+
 pub fn Trip.count(self) -> Int {
   claim result == lays_in(@orders)
 

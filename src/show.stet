@@ -1,4 +1,5 @@
 // A whole show: the drawing is arranged, laid and toppled, and then judged by what really fell.
+import ./audit { all_are_accounted_for }
 import ./cart { Logbook }
 import ./crew
 import ./drawing { Drawing, mistake }
@@ -7,23 +8,32 @@ import ./falls { Fall }
 import ./layout { Layout }
 import ./topple { Toppling }
 
-pub data Show {
-  drawing: Drawing,
-  layout: Layout,
-  unreachable: List<Run>,
-  logbook: Logbook,
-  toppling: Toppling,
+pub type Show {
+  pub readonly drawing: Drawing,
+  pub readonly layout: Layout,
+  pub readonly unreachable: List<Run>,
+  pub readonly logbook: Logbook,
+  pub readonly toppling: Toppling,
 }
+  // Every domino is either laid once, or reported with its branch as out of reach.
+  claim all_are_accounted_for(@layout, @logbook.moves, @unreachable)
+
+  // No more are taken than the supply has.
+  claim if @drawing.supply is some(supply) { @logbook.taken <= supply }
 
 pub fn perform(take drawn: Drawing) -> Show {
   arranged = layout.arrange(drawn)
   (plan, toppling) = crew.work(drawn, arranged)
-  needed = arranged.field.dominoes.count() - plan.unreachable.sum(run => run.count())
+  needed = plan.itinerary.count()
   if drawn.supply is some(supply) and supply < needed {
     fail mistake("the drawing needs {needed} dominoes, but the supply has {supply}")
   }
 
   logbook = cart.run(drawn.floor, drawn.hopper, arranged.field.dominoes, plan.itinerary)
+  if not audit.passes(arranged, logbook, plan.unreachable) {
+    panic("a domino would be laid twice, or be neither laid nor reported")
+  }
+
   Show { drawing: drawn, layout: arranged, unreachable: plan.unreachable, logbook, toppling }
 }
 
