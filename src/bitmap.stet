@@ -1,6 +1,8 @@
 // A bit for each cell of the floor, packed into square tiles. Only tiles with something in them are
 // stored, and a line is tested against several rows of a tile at once.
-import ./cells { Cell, Line, cell_size, half_widths, stamp_radius }
+part stamps
+
+import ./cells { Cell, Line, cell_size, half_widths, is_in_stamp, stamp_radius }
 import ./geometry { Floor }
 
 pub const tile_bits = 5
@@ -32,6 +34,8 @@ pub type Bitmap {
 
 // There are two tiles to spare on the right and at the bottom.
 pub fn Bitmap.new(floor: Floor) -> Bitmap {
+  claim result.has_only_stamps()
+
   span = tile_side * cell_size
   (across, down) = (floor.width / span + 3, floor.depth / span + 3)
   (districts_across, words_across) = (across.ceil_div(district_side), across.ceil_div(64))
@@ -54,11 +58,20 @@ pub fn place_of(column: Int, row: Int) -> Place {
 }
 
 pub inline fn Bitmap.number(self, place: Place) -> u32 {
+  claim result == @number_at(place.x, place.y)
+
   @numbers[Int(@districts[@district_of(place)]) + offset_in_district(place)]
 }
 
 // Returns the number of a tile that's this place's alone, and so can be changed.
 pub inline fn Bitmap.own_number(edit self, place: Place) -> u32 {
+  claim if (old self).has_only_stamps() {
+    @has_only_stamps()
+      and @has_all_of(old self)
+      and result > solid
+      and result == @number_at(place.x, place.y)
+  }
+
   number = @number(place)
   if number > solid { number } else { @add_tile(place) }
 }
@@ -70,9 +83,22 @@ pub fn Bitmap.share(edit self, place: Place, number: u32) {
 }
 
 fn Bitmap.add_tile(edit self, place: Place) -> u32 {
+  claim if (old self).has_only_stamps() and (old self).number_at(place.x, place.y) == blank {
+    @has_only_stamps()
+      and @has_all_of(old self)
+      and result > solid
+      and result == @number_at(place.x, place.y)
+  }
+
   number = @spare.pop() else u32(@tiles.size)
   if number == @tiles.size { @tiles.push([0; tile_side]) } else { @tiles[number] = [0; tile_side] }
   _ = @set_number(place, number)
+  prove if (old self).has_only_stamps() and (old self).number_at(place.x, place.y) == blank {
+    every x: Int, y: Int {
+      (old self).number_at(x, y) == blank or @number_at(x, y) == (old self).number_at(x, y)
+    }
+  }
+
   number
 }
 
@@ -135,62 +161,6 @@ pub inline fn Bitmap.first_word(self, row: Int, from: Int, step: Int, stop: Int)
     if word != 0 or at == last { return (start.x + at, word) }
     at += step
   }
-}
-
-// Sets the cells that a domino in this one blocks.
-pub inline fn Bitmap.stamp(edit self, column: Int, row: Int) {
-  first = place_of(max(column - stamp_radius, 0), max(row - stamp_radius, 0))
-  last = place_of(column + stamp_radius, row + stamp_radius)
-  for y in first.y..=last.y {
-    rows = stamp_rows[stamp_middle - (row - y * tile_side)..][..tile_side]
-    for x in first.x..=last.x {
-      shift = column - stamp_radius - x * tile_side
-      (left, right) = (max(shift, 0) & 31, max(-shift, 0) & 31)
-      number = @own_number(Place { x, y })
-      edit tile = @tiles[number]
-      for k in 0..tile_side { tile[k] |= (rows[k] <<% left) >> right }
-    }
-  }
-}
-
-// The stamp has blank rows above and below it, so that a tile's worth can be cut at any offset.
-const stamp_middle = tile_side + stamp_radius
-
-const stamp_rows: List<u32> = List.filled_by(2 * stamp_middle + 1, row => {
-  half_width = half_widths.get((row - stamp_middle).abs()) else return 0
-  u32(((1 << (2 * half_width + 1)) - 1) << (stamp_radius - half_width))
-})
-
-// Returns true if two cells are close together, and no cell of the box between them is set. That's
-// a quick way to see that most short lines are clear.
-pub inline fn Bitmap.is_blank_near(self, a: Cell, b: Cell) -> Bool {
-  (left, right) = (min(a.column, b.column), max(a.column, b.column))
-  (top, bottom) = (min(a.row, b.row), max(a.row, b.row))
-  if max(bottom - top, right - left) >= 8 { return false }
-
-  columns = ((u64(2) << (right - left)) - 1) << (left & (tile_side - 1))
-  (first, last) = (place_of(left, top), place_of(right, bottom))
-  if first == last { return @is_blank_in(first, top, bottom, u32.wrap(columns)) }
-  for y in first.y..=last.y {
-    (from, to) = (max(top, y * tile_side), min(bottom, y * tile_side + tile_side - 1))
-    if not @is_blank_in(Place { x: first.x, y }, from, to, u32.wrap(columns)) { return false }
-    if not @is_blank_in(Place { x: last.x, y }, from, to, u32(columns >> tile_side)) {
-      return false
-    }
-  }
-
-  true
-}
-
-// Looks at some columns in up to 8 rows of a tile.
-inline fn Bitmap.is_blank_in(self, place: Place, top: Int, bottom: Int, columns: u32) -> Bool {
-  (first, last) = (top & (tile_side - 1), bottom & (tile_side - 1))
-  words = @tiles[@number(place)]
-
-  // The last row stands in for any that a shorter box lacks, which saves a branch for each.
-  var hits = words[first] | words[min(first + 1, last)] | words[min(first + 2, last)] | words[last]
-  for row in first + 3..last { hits |= words[row] }
-  hits & columns == 0
 }
 
 // Returns the place of a set cell under the line. It looks from one of the line's rows to another,

@@ -19,7 +19,7 @@ test "a line is clear just when it is in the plain grid" (seed: u64) {
   var plain = plain_grid.Grid(plain_geometry.Floor { width: 12_000, depth: 12_000 })
   for _ in 0..rng.below(12) {
     center = Point(rng.below(12_000), rng.below(12_000))
-    bits.stamp(cell_of(center.x), cell_of(center.y))
+    bits.stamp(Cell.of(center))
     plain.block(plain_point(center))
   }
 

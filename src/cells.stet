@@ -17,6 +17,8 @@ pub const wall_cells = cart_radius / cell_size
 
 // Dividing a small number that isn't negative takes only a multiplication and a shift.
 pub inline fn cell_of(coordinate: Int) -> Int {
+  claim result == coordinate.floor_div(cell_size)
+
   Int(u32(coordinate + cells_of_bias * cell_size) / cell_size) - cells_of_bias
 }
 
@@ -25,7 +27,13 @@ const cells_of_bias = 1 << 19
 pub data Cell { column: Int, row: Int }
 
 pub inline fn Cell.of(point: Point) -> Cell {
+  claim result == cell_at(point)
+
   Cell { column: cell_of(point.x), row: cell_of(point.y) }
+}
+
+pub spec fn cell_at(point: Point) -> Cell {
+  Cell { column: Int(point.x).floor_div(cell_size), row: Int(point.y).floor_div(cell_size) }
 }
 
 // The cells in which the cart's center is clear of the walls. The first is `wall_cells`, both ways.
@@ -117,13 +125,14 @@ pub spec fn are_apart(cart: Point, center: Point) -> Bool {
   dx * dx + dy * dy >= clearance * clearance
 }
 
-spec fn is_in_stamp(center: Point, column: Int, row: Int) -> Bool {
-  down = (row - cell_of(center.y)).abs()
-  down <= stamp_radius and (column - cell_of(center.x)).abs() <= half_widths[down]
+pub spec fn is_in_stamp(middle: Cell, column: Int, row: Int) -> Bool {
+  down = (row - middle.row).abs()
+  down <= stamp_radius and (column - middle.column).abs() <= half_widths[down]
 }
 
 pub proof fn stamp_is_wide_enough(cart: Point, center: Point) {
-  claim are_apart(cart, center) or is_in_stamp(center, cell_of(cart.x), cell_of(cart.y))
+  claim are_apart(cart, center)
+    or is_in_stamp(cell_at(center), cell_at(cart).column, cell_at(cart).row)
 
   cells_are_no_farther(cart.x, center.x)
   cells_are_no_farther(cart.y, center.y)
@@ -132,7 +141,7 @@ pub proof fn stamp_is_wide_enough(cart: Point, center: Point) {
 // Two coordinates are at least as far apart as the whole cells between them.
 proof fn cells_are_no_farther(a: Coordinate, b: Coordinate) {
   claim every cells in 0..=stamp_radius {
-    if (cell_of(a) - cell_of(b)).abs() > cells {
+    if (Int(a).floor_div(cell_size) - Int(b).floor_div(cell_size)).abs() > cells {
       (Int(a) - b) * (Int(a) - b) >= cells * cells * cell_size * cell_size
     }
   } by {

@@ -123,6 +123,9 @@ simd fn lay_in_band(
   stretch: Stretch,
   band: Rows,
 ) -> Bool {
+  proved require blocked.has_only_stamps()
+  claim blocked.has_only_stamps()
+
   (top, bottom) =
     (band.first * cell_size - surroundings, (band.last + 1) * cell_size + surroundings)
   (step, count) = (stretch.step(), stretch.count())
@@ -137,7 +140,7 @@ simd fn lay_in_band(
       next = dominoes.at(stretch.first + min(done, count - 1) * step)
       if is_beyond(piece.center.y, next.center.y, top, bottom) { break }
 
-      blocked.stamp(cell_of(piece.center.x), cell_of(piece.center.y))
+      blocked.stamp(Cell.of(piece.center))
       to = stand_for(next, stretch.side)
       to_cell = Cell.of(to)
       if not blocked.is_blank_near(from_cell, to_cell)
