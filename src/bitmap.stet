@@ -2,8 +2,9 @@
 // stored, and a line is tested against several rows of a tile at once.
 part stamps
 
-import ./cells { Cell, Line, cell_size, half_widths, is_in_stamp, stamp_radius }
-import ./geometry { Floor }
+import ./cells { Cell, Line, cell_at, cell_of, cell_size, half_widths, is_in_stamp, stamp_radius }
+import ./geometry { Floor, Point }
+import ./segment { Segment, is_on_line }
 
 pub const tile_bits = 5
 pub const tile_side = 1 << tile_bits

@@ -10,6 +10,8 @@ fn plain_point(point: Point) -> plain_geometry.Point { plain_geometry.Point(poin
 fn Bitmap.is_clear(self, a: Point, b: Point) -> Bool {
   is_clear = @find_under(Line(a, b), cell_of(a.y), cell_of(b.y)) is none
   expect is_clear or not @is_blank_near(Cell.of(a), Cell.of(b))
+  rows = (cell_of(min(a.y, b.y)), cell_of(max(a.y, b.y)))
+  expect @is_blank_under(Segment(a, b), rows.0, rows.1) == is_clear
   is_clear
 }
 

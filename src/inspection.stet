@@ -2,10 +2,11 @@
 // a grid of its own, and looks at every cell under every line that the cart rolls along.
 import parallel
 import ./bitmap { Bitmap }
-import ./cells { Cell, Line, cell_of, cell_size, stamp_radius }
+import ./cells { Cell, cell_of, cell_size, stamp_radius }
 import ./dominoes { Dominoes }
 import ./geometry { Floor, Point, is_beyond }
 import ./itinerary { Itinerary, Stretch, boom_length, stand_for }
+import ./segment { Segment }
 
 // The floor is cut into bands from side to side, which are checked apart.
 const dominoes_per_band = 1 << 15
@@ -106,7 +107,7 @@ fn is_band_safe(
     (first, last) = (max(extent.first, band.first), min(extent.last, band.last))
     if first > last { continue }
     is_clear = match steps[at] {
-      :roll(from, to) => blocked.find_under(Line(from, to), first, last) is none
+      :roll(from, to) => blocked.is_blank_under(Segment(from, to), first, last)
       :lay(stretch) => lay_in_band(edit blocked, dominoes, stretch, band)
     }
 
@@ -144,7 +145,11 @@ simd fn lay_in_band(
       to = stand_for(next, stretch.side)
       to_cell = Cell.of(to)
       if not blocked.is_blank_near(from_cell, to_cell)
-          and blocked.find_under(Line(from, to), from_cell.row, to_cell.row) is not none {
+          and not blocked.is_blank_under(
+            Segment(from, to),
+            min(from_cell.row, to_cell.row),
+            max(from_cell.row, to_cell.row),
+          ) {
         return false
       }
 

@@ -192,7 +192,7 @@ proof fn columns_are_whole(first: Int, more: Int) {
   }
 }
 
-// Looks at some columns in up to 8 rows of a tile.
+// Looks at some columns in some rows of a tile.
 inline fn Bitmap.is_blank_in(self, place: Place, top: Int, bottom: Int, columns: u32) -> Bool {
   proved require top >> tile_bits == place.y and bottom >> tile_bits == place.y and top <= bottom
   claim every column: Int, row: Int {
@@ -223,4 +223,76 @@ inline fn Bitmap.is_blank_in(self, place: Place, top: Int, bottom: Int, columns:
   }
 
   hits & columns == 0
+}
+
+pub spec fn Bitmap.has_point(self, point: Point) -> Bool {
+  @has(cell_at(point).column, cell_at(point).row)
+}
+
+// Says whether no cell is set under the part of a line that's in some of its rows. It looks at the
+// box around as many rows as it can at once, and at fewer while that has a set cell.
+pub simd fn Bitmap.is_blank_under(self, line: Segment, first_row: Int, last_row: Int) -> Bool {
+  proved require @has_only_stamps()
+  claim every point: Point {
+    if result
+        and is_on_line(point, line.top, line.bottom)
+        and first_row <= cell_at(point).row <= last_row {
+      not @has_point(point)
+    }
+  }
+
+  var top = first_row, enters = line.x_at(first_row * cell_size), rows = tile_side
+  while top <= last_row {
+    invariant rows >= 1 and enters == line.crossing(top * cell_size)
+    invariant every point: Point {
+      if is_on_line(point, line.top, line.bottom) and first_row <= cell_at(point).row < top {
+        not @has_point(point)
+      }
+    }
+
+    bottom = min(min(top + rows - 1, last_row), (top >> tile_bits) * tile_side + tile_side - 1)
+    leaves = line.x_at((bottom + 1) * cell_size)
+    if @is_blank_across(cell_of(min(enters, leaves)), top, cell_of(max(enters, leaves)), bottom) {
+      prove every point: Point {
+        if is_on_line(point, line.top, line.bottom) and top <= cell_at(point).row <= bottom {
+          not @has_point(point)
+        }
+      } by {
+        segment.is_between_crossings(point, line, top * cell_size, (bottom + 1) * cell_size)
+      }
+
+      (top, enters, rows) = (bottom + 1, leaves, min(2 * rows, tile_side))
+    } else if bottom > top {
+      rows = (bottom - top + 1) / 2
+    } else {
+      return false
+    }
+  }
+
+  true
+}
+
+// Looks at a box that's within one row of tiles.
+inline fn Bitmap.is_blank_across(self, left: Int, top: Int, right: Int, bottom: Int) -> Bool {
+  proved require @has_only_stamps() and top >> tile_bits == bottom >> tile_bits and top <= bottom
+  proved require left <= right
+  claim if result { @is_blank_box(left, top, right, bottom) }
+
+  for x in left >> tile_bits..(right >> tile_bits) + 1 {
+    invariant @is_blank_box(left, top, min(right, x * tile_side - 1), bottom)
+
+    place = Place { x, y: top >> tile_bits }
+    if @number(place) == blank { continue }
+    columns = bits_between(max(left - x * tile_side, 0), min(right - x * tile_side, tile_side - 1))
+    if not @is_blank_in(place, top, bottom, columns) { return false }
+  }
+
+  true
+}
+
+inline fn bits_between(low: Int, high: Int) -> u32 {
+  require 0 <= low <= high < 32
+  claim every bit in 0..32 { has_bit32(result, bit) == (low <= bit <= high) }
+
+  (u32.max_value() <<% low) & (u32.max_value() >> (31 - high))
 }
