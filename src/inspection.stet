@@ -7,6 +7,7 @@ import ./dominoes { Dominoes }
 import ./geometry { Floor, Point, is_beyond }
 import ./itinerary { Itinerary, Stretch, boom_length, stand_for }
 import ./segment { Segment }
+import ./steps { Step }
 
 // The floor is cut into bands from side to side, which are checked apart.
 const dominoes_per_band = 1 << 15
@@ -16,66 +17,17 @@ pub fn is_safe(floor: Floor, dominoes: Dominoes, plan: Itinerary) -> Bool {
 }
 
 fn is_safe_in_bands(floor: Floor, dominoes: Dominoes, plan: Itinerary, count: Int) -> Bool {
-  steps = list_steps(dominoes, plan)
-  extents = parallel.map(steps, step => extent_of(step, dominoes))
+  listed = steps.list(dominoes, plan)
+  extents = parallel.map(listed, step => extent_of(step, dominoes))
   depth = (cell_of(floor.depth) + 1).ceil_div(count)
   verdicts = parallel.filled_by(count, band => {
-    is_band_safe(floor, dominoes, steps, extents, Rows {
+    is_band_safe(floor, dominoes, listed, extents, Rows {
       first: band * depth,
       last: band * depth + depth - 1,
     })
   })
 
   not verdicts.has(false)
-}
-
-// For a stretch, the cart is at the first stand already.
-type Step = roll(Point, Point) | lay(Stretch)
-
-// Nothing that's laid is taken away, so a line that several ways share is clear for all of them if
-// it's clear for the last. It's listed only then.
-fn list_steps(dominoes: Dominoes, plan: Itinerary) -> List<Step> {
-  var last_uses = List.filled(plan.corners.size, -1), steps = List<Step>()
-  for at, trip in reverse plan.trips {
-    for (way, use) in [(trip.way_home, 2 * at + 1), (trip.way_out, 2 * at)] {
-      var corner = way
-      while corner != 0 and last_uses[corner] < 0 {
-        last_uses[corner] = use
-        corner = plan.corners[corner].previous
-      }
-    }
-  }
-
-  for at, trip in plan.trips {
-    list_way(plan, last_uses, trip.way_out, 2 * at, edit steps)
-    var position = plan.corners[trip.way_out].point
-    for order in trip.orders {
-      next = match order {
-        :drive(to) => to
-        :lay(stretch) => stand_for(dominoes.at(stretch.first), stretch.side)
-      }
-
-      steps.push(:roll(position, next))
-      position = next
-      if order is :lay(stretch) {
-        steps.push(:lay(stretch))
-        position = stand_for(dominoes.at(stretch.last), stretch.side)
-      }
-    }
-
-    list_way(plan, last_uses, trip.way_home, 2 * at + 1, edit steps)
-  }
-
-  steps
-}
-
-fn list_way(plan: Itinerary, last_uses: [Int], way: u32, use: Int, edit steps: List<Step>) {
-  var at = way
-  while last_uses[at] == use {
-    corner = plan.corners[at]
-    steps.push(:roll(plan.corners[corner.previous].point, corner.point))
-    at = corner.previous
-  }
 }
 
 // Rows of cells.
@@ -98,15 +50,15 @@ fn extent_of(step: Step, dominoes: Dominoes) -> Rows {
 fn is_band_safe(
   floor: Floor,
   dominoes: Dominoes,
-  steps: [Step],
+  listed: [Step],
   extents: [Rows],
   band: Rows,
 ) -> Bool {
   var blocked = Bitmap(floor)
-  for at, extent in extents {
+  for at, extent in reverse extents {
     (first, last) = (max(extent.first, band.first), min(extent.last, band.last))
     if first > last { continue }
-    is_clear = match steps[at] {
+    is_clear = match listed[at] {
       :roll(from, to) => blocked.is_blank_under(Segment(from, to), first, last)
       :lay(stretch) => lay_in_band(edit blocked, dominoes, stretch, band)
     }

@@ -1,9 +1,11 @@
 // An itinerary spelled out, a line and a domino at a time. It's only for claims.
-part proofs/unbroken
+part proofs/clearance, proofs/unbroken
 
+import ./cells { are_apart }
 import ./dominoes { Dominoes }
 import ./geometry { Point }
 import ./itinerary { Corner, Itinerary, Order, Side, Stretch, Trip, stand_beside }
+import ./segment { is_on_line }
 
 // The cart either rolls along a straight line, or stays where it is and lays a domino.
 pub spec data Move { from: Point, to: Point, lays: Int? }
@@ -15,6 +17,19 @@ pub spec fn laying(id: Int, stand: Point) -> [Move] { [Move { from: stand, to: s
 // Returns the dominoes that are set down, in order.
 pub spec fn laid_by(moves: [Move]) -> [Int] {
   moves.flat_map(move => if move.lays is some(id) { [id] } else { [] })
+}
+
+// At every point of every move, the cart is clear of each domino that it has laid, or is laying.
+pub spec fn keep_clear(dominoes: Dominoes, moves: [Move]) -> Bool {
+  every now, move in moves {
+    every earlier in 0..=now {
+      every point: Point {
+        if moves[earlier].lays is some(id) and is_on_line(point, move.from, move.to) {
+          are_apart(point, dominoes.piece(id).center)
+        }
+      }
+    }
+  }
 }
 
 // Each move begins where the one before ended, so none is left out.
