@@ -78,6 +78,9 @@ pub fn run(floor: Floor, capacity: Int, dominoes: Dominoes, plan: Itinerary) -> 
   claim result.moves == moves.of_plan(dominoes, plan)
   claim moves.lead(result.moves, moves.point_of(plan.corners, 0), moves.point_of(plan.corners, 0))
 
+  // It never touches a domino that it has laid. A plan that would have it do so is a panic.
+  claim moves.keep_clear(dominoes, result.moves)
+
   if plan.trips.any(trip => trip.count() > capacity) {
     panic("a trip needs more than the hopper holds")
   }

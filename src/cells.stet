@@ -8,6 +8,12 @@ pub const cart_radius = 50 * mm
 // With their centers this far apart, the cart can't be touching a domino.
 pub const clearance = cart_radius + domino.radius
 
+// That's 63 mm, which clears a domino's corner with more to spare than a point is rounded by.
+claim clearance == 63 * mm
+
+claim (domino.width / 2).power(2) + (domino.thickness / 2).power(2)
+  < (clearance - cart_radius - 2).power(2)
+
 // A domino blocks this many cells on each side of its own column, in its own row and in each row
 // farther from it. They're all the cells with a point too close to some point of its own cell.
 pub const half_widths = [7, 7, 7, 6, 6, 5, 4, 2]

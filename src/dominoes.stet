@@ -60,8 +60,17 @@ pub spec fn Dominoes.piece(self, id: Int) -> Domino {
 
 // Returns the least area that has the centers from one domino to another.
 pub simd fn Dominoes.extent(self, from: Id, to: Id) -> Area {
+  claim every id in min(from, to)..=max(from, to) {
+    result.top <= @piece(id).center.y <= result.bottom
+  }
+
   var area = Area.around(@center(from), 0)
-  for word in @packed[min(from, to)..Int(max(from, to)) + 1] {
+  for done, word in @packed[min(from, to)..Int(max(from, to)) + 1] {
+    invariant every id in min(from, to)..min(from, to) + done {
+      area.top <= @piece(id).center.y <= area.bottom
+    }
+
+    prove center_of(word) == @piece(min(from, to) + done).center
     area = area.with(Area.around(center_of(word), 0))
   }
 

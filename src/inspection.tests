@@ -74,3 +74,20 @@ test "a plan passes just when each of its lines is clear in a plain grid" {
 
   expect 10 < safe < 390
 }
+
+test "a line that goes past the top or the left wall doesn't pass, since the grid ends there" {
+  beside_wall = Dominoes.of([Domino { center: Point(200, 200), heading: 900 }])
+  depot = Corner { point: Point(3000, 3000), previous: 0 }
+  orders: List<Order> = [:lay(Stretch { first: 0, last: 0, side: :left }), :drive(depot.point)]
+  detour: List<Order> = [:drive(each(Point(-10, 3000), Point(3000, -10))), :drive(depot.point)]
+
+  floor = Floor { width: side, depth: side }
+  for (followed, is_expected) in [(orders, true), (orders + detour, false)] {
+    plan = Itinerary {
+      corners: [depot],
+      trips: [Trip { way_out: 0, orders: followed, way_home: 0 }],
+    }
+
+    expect is_safe(floor, beside_wall, plan) == is_expected
+  }
+}

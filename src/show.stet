@@ -6,6 +6,7 @@ import ./drawing { Drawing, mistake }
 import ./dominoes { Id, Run }
 import ./falls { Fall }
 import ./layout { Layout }
+import ./moves
 import ./topple { Toppling }
 
 pub type Show {
@@ -15,6 +16,9 @@ pub type Show {
   pub readonly logbook: Logbook,
   pub readonly toppling: Toppling,
 }
+  // The cart never crosses a standing domino.
+  claim moves.keep_clear(@layout.field.dominoes, @logbook.moves)
+
   // Every domino is either laid once, or reported with its branch as out of reach.
   claim all_are_accounted_for(@layout, @logbook.moves, @unreachable)
 

@@ -35,13 +35,16 @@ pub spec fn Bitmap.has_all_of(self, earlier: Bitmap) -> Bool {
   }
 }
 
+pub spec fn Bitmap.has_stamp(self, middle: Cell) -> Bool {
+  every column: Int, row: Int {
+    if column >= 0 and row >= 0 and is_in_stamp(middle, column, row) { @has(column, row) }
+  }
+}
+
 // Sets the cells that a domino in this one blocks.
 pub inline fn Bitmap.stamp(edit self, middle: Cell) {
   proved require @has_only_stamps()
-  claim @has_only_stamps() and @has_all_of(old self)
-  claim every column: Int, row: Int {
-    if column >= 0 and row >= 0 and is_in_stamp(middle, column, row) { @has(column, row) }
-  }
+  claim @has_only_stamps() and @has_all_of(old self) and @has_stamp(middle)
 
   first = place_of(max(middle.column - stamp_radius, 0), max(middle.row - stamp_radius, 0))
   last = place_of(middle.column + stamp_radius, middle.row + stamp_radius)
