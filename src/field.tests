@@ -8,8 +8,8 @@ test "finds just the dominoes that a full scan does" (spots: List<(i8, i8)>, ran
   field = Field(Dominoes.of(pieces))
   reach = 10 * Int(range)
   for piece in pieces {
-    var found = List<Int>(), expected = List<Int>()
-    field.each_near(piece.center, reach, id => found.push(id))
+    found = field.near(piece.center, u16(reach)).map(id => Int(id))
+    var expected = List<Int>()
     for id, other in pieces {
       if other.center.squared_distance(piece.center) < reach * reach { expected.push(id) }
     }

@@ -25,6 +25,15 @@ pub fn Point.squared_distance(self, other: Point) -> Int {
   dx * dx + dy * dy
 }
 
+// Says whether two points are less than `range` apart.
+pub spec fn is_within(a: Point, b: Point, range: Int) -> Bool {
+  opaque
+
+  claim if result and range >= 0 { (a.x - b.x).abs() < range and (a.y - b.y).abs() < range }
+
+  (b.x - a.x) * (b.x - a.x) + (b.y - a.y) * (b.y - a.y) < range * range
+}
+
 // Returns the point that's `ahead` along the heading, and `aside` to the right of it.
 pub inline fn Point.moved(self, heading: Heading, ahead: Int, aside: Int = 0) -> Point {
   (cos, sin) = cos_and_sin(heading)

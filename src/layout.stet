@@ -137,11 +137,8 @@ fn Layout.check_place(self, drawn: Drawing, id: Id) {
     fail drawn.branches[@branch_of(id)].mistake("runs into a wall at {piece.center}")
   }
 
-  var in_the_way = List<Id>()
-  @field.each_near(piece.center, 2 * spacing.max_pitch, other => {
-    if other < id and (piece.overlaps(@field.dominoes.at(other)) or @hops_cross(other, id)) {
-      in_the_way.push(other)
-    }
+  in_the_way = @field.near(piece.center, 2 * spacing.max_pitch).filter(other => {
+    other < id and (piece.overlaps(@field.dominoes.at(other)) or @hops_cross(other, id))
   })
 
   first = in_the_way.min_by(other => @field.rank(other)) else return

@@ -19,13 +19,8 @@ expect max_stray.pow(2) + (max_step / 2).pow(2) < (clearance - mm).pow(2)
 
 // Returns the shade of the standing domino that's nearest to `spot`, and of those in line with it.
 pub fn Shade.find(field: Field, gone: BitSet, eye: Point, spot: Point) -> Shade? {
-  var nearest: Id? = none, least = Int.max_value()
-  field.each_near(spot, clearance, id => {
-    distance = field.dominoes.center(id).squared_distance(spot)
-    if not gone.has(id) and distance < least { (nearest, least) = (id, distance) }
-  })
-
-  middle = try nearest
+  standing = field.near(spot, clearance).filter(id => not gone.has(id))
+  middle = try standing.min_by(id => field.dominoes.center(id).squared_distance(spot))
   (first, back) = end_of_line(field, gone, middle, step: -1)
   (last, front) = end_of_line(field, gone, middle, step: 1)
   (left, right) = if turn(eye, back, front) > 0 { (back, front) } else { (front, back) }

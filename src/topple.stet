@@ -113,10 +113,10 @@ inline fn find_contacts_ahead(
 simd fn find_contacts(field: Field, falls: Falls, striker: Strike, edit contacts: List<Contact>) {
   piece = pose(field.dominoes.at(striker.target), striker.is_backward)
   contacts.clear()
-  field.each_near(piece.center, domino.strike_range, id => {
-    if falls.has(id) { return }
+  for id in field.near(piece.center, domino.strike_range) {
+    if falls.has(id) { continue }
     if contact_of(piece, id, field.dominoes.at(id)) is some(contact) { contacts.push(contact) }
-  })
+  }
 
   contacts.sort_by(contact => field.rank(contact.strike.target))
 }

@@ -1,0 +1,127 @@
+// Shows that the field's index leads to every domino.
+part of field
+
+spec fn Cluster.has(self, id: Int) -> Bool { @first <= id < @first + @count }
+
+spec fn square_with(x: Int, y: Int) -> Place {
+  Place {
+    x: (x.floor_div(cell_size) + square_shift) >> tile_bits,
+    y: (y.floor_div(cell_size) + square_shift) >> tile_bits,
+  }
+}
+
+spec fn home_of(dominoes: Dominoes, id: Int) -> Place {
+  square_with(dominoes.piece(id).center.x, dominoes.piece(id).center.y)
+}
+
+spec fn slot_for(square: Place, slot_count: Int) -> Int {
+  opaque
+
+  (square.x + square.y * 0x9e37_79b1) & (slot_count - 1)
+}
+
+// Says whether a point is within `slack` of the box between two others.
+spec fn is_by(point: Point, start: Point, finish: Point, slack: Int) -> Bool {
+  min(start.x, finish.x) - slack <= point.x <= max(start.x, finish.x) + slack
+    and min(start.y, finish.y) - slack <= point.y <= max(start.y, finish.y) + slack
+}
+
+spec fn is_tight(dominoes: Dominoes, first: Int, count: Int, slack: Int) -> Bool {
+  (start, finish) = (dominoes.piece(first).center, dominoes.piece(first + count - 1).center)
+  every id in first..first + count {
+    home_of(dominoes, id) == home_of(dominoes, first)
+      and is_by(dominoes.piece(id).center, start, finish, slack)
+  }
+}
+
+spec fn are_clusters_of(dominoes: Dominoes, clusters: [Cluster], from: Int, to: Int) -> Bool {
+  (every cluster in clusters {
+    is_tight(dominoes, cluster.first, cluster.count, cluster.slack)
+  })
+    and every id in from..to {
+      any cluster in clusters { cluster.has(id) }
+    }
+}
+
+// Says whether the chain from one cluster on comes to another. Each leads to an earlier one.
+spec fn leads_to(clusters: [Cluster], from: Int, to: Int) -> Bool {
+  decreases from
+
+  cluster = clusters.get(from) else return false
+  from != end_of_chain
+    and (from == to or cluster.next < from and leads_to(clusters, cluster.next, to))
+}
+
+spec fn is_indexed(dominoes: Dominoes, clusters: [Cluster], slots: [u32], at: Int) -> Bool {
+  clusters.get(at) is some(cluster)
+    and slots.get(slot_for(home_of(dominoes, cluster.first), slots.size)) is some(head)
+    and leads_to(clusters, head, at)
+}
+
+proof fn chain_is_kept(before: [Cluster], after: [Cluster], from: Int, to: Int) {
+  require before.size == after.size,
+    every at in 0..min(from + 1, before.size) { after[at] == before[at] }
+  claim if leads_to(before, from, to) { leads_to(after, from, to) }
+  decreases from
+
+  if before.get(from) is some(cluster) and cluster.next < from {
+    chain_is_kept(before, after, cluster.next, to)
+  }
+}
+
+spec fn strays_within(point: Point, start: Point, finish: Point, aside: Int, past: Int) -> Bool {
+  (x, y, dx, dy) = (point.x - start.x, point.y - start.y, finish.x - start.x, finish.y - start.y)
+  -aside <= x * dy - y * dx <= aside and -past <= x * dx + y * dy <= dx * dx + dy * dy + past
+}
+
+// `along` and `across` are where a point is by a line from 0,0 to dx,dy, times the line's length.
+// If it's within `aside` of that, and within `past` of its ends, it's within `slack` of its box.
+proof fn strays_no_farther(
+  x: Int,
+  y: Int,
+  dx: Int,
+  dy: Int,
+  aside: Int,
+  past: Int,
+  root: Int,
+  slack: Int,
+) {
+  spec squared = dx * dx + dy * dy
+  spec along = x * dx + y * dy
+  spec across = x * dy - y * dx
+
+  require root > 0, root * root <= squared < (root + 1) * (root + 1)
+  require past >= 0, across.abs() <= aside, -past <= along <= squared + past
+  require slack >= 0, aside + past <= slack * root
+
+  claim min(dx, 0) - slack <= x <= max(dx, 0) + slack
+
+  prove dx.abs() <= root and dy.abs() <= root
+  prove x * squared == along * dx + across * dy
+  product_is_within(across, aside, dy, root)
+  inside = along.clamp(0, squared)
+  product_is_within(along - inside, past, dx, root)
+  prove min(dx, 0) * squared <= inside * dx <= max(dx, 0) * squared
+  mul_monotonic(aside + past, slack * root, root)
+  mul_monotonic(root * root, squared, slack)
+  prove (min(dx, 0) - slack) * squared <= x * squared <= (max(dx, 0) + slack) * squared
+}
+
+proof fn product_is_within(a: Int, a_limit: Int, b: Int, b_limit: Int) {
+  require a.abs() <= a_limit, b.abs() <= b_limit
+  claim -(a_limit * b_limit) <= a * b <= a_limit * b_limit
+}
+
+spec fn lists(found: [Id], id: Int) -> Bool {
+  any listed in found { listed == id }
+}
+
+spec fn Field.is_wanted(self, id: Int, point: Point, range: Int) -> Bool {
+  is_within(@dominoes.piece(id).center, point, range)
+}
+
+spec fn Field.has_wanted(self, cluster: Cluster, point: Point, range: Int, found: [Id]) -> Bool {
+  every id in Int(cluster.first)..cluster.first + cluster.count {
+    if @is_wanted(id, point, range) { lists(found, id) }
+  }
+}
