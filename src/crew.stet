@@ -7,7 +7,7 @@ import ./layout { Layout }
 import ./picker { Move, Picker }
 import ./planner { Plan, Planner }
 import ./survey { Survey }
-import ./topple { Toppling }
+import ./topple { Scene, Toppling }
 
 // The picker hands over its moves in batches of about this many dominoes.
 const batch_size = 1 << 12
@@ -31,10 +31,7 @@ pub fn work(drawn: Drawing, arranged: Layout) -> (Plan, Toppling) {
   )
 
   if agenda.refusal is some(mistake) { fail mistake }
-  (some(planned), some((in_single_file, toppled))) = (
-    agenda.planner.take(),
-    agenda.toppled.take(),
-  ) else {
+  (some(planned), some(toppled)) = (agenda.planner.take(), agenda.toppled.take()) else {
     panic("every job has been done")
   }
 
@@ -42,7 +39,7 @@ pub fn work(drawn: Drawing, arranged: Layout) -> (Plan, Toppling) {
   plan = planned.finish()
   if plan.unreachable.size == walls.beyond.size { return (plan, toppled) }
   laid = survey.ids_in(plan.unreachable).complement(field.dominoes.count())
-  (plan, topple.topple(field, in_single_file, laid, arranged.starts))
+  (plan, topple.topple(Scene { ..toppled.scene, laid }))
 }
 
 type Job =
@@ -59,7 +56,7 @@ type Outcome =
   | checked(in_single_file: BitSet)
   | picked(Picker, List<Move>)
   | followed(Planner)
-  | toppled(in_single_file: BitSet, Toppling)
+  | toppled(Toppling)
 
 fn run(take job: Job, drawn: Drawing, arranged: Layout, walls: Survey) -> Outcome {
   field = arranged.field
@@ -78,8 +75,8 @@ fn run(take job: Job, drawn: Drawing, arranged: Layout, walls: Survey) -> Outcom
       :followed(follower)
     }
     :topple(in_single_file) => {
-      toppled = topple.topple(field, in_single_file, survey.ids_in(walls.within), arranged.starts)
-      :toppled(in_single_file, toppled)
+      laid = survey.ids_in(walls.within)
+      :toppled(topple.topple(Scene { field, in_single_file, laid, starts: arranged.starts }))
     }
   }
 }
@@ -92,7 +89,7 @@ type Agenda {
   picker: Picker? = none,
   moves: List<Move> = [],
   planner: Planner? = none,
-  toppled: (BitSet, Toppling)? = none,
+  toppled: Toppling? = none,
 }
 
 fn Agenda.next_job(edit self) -> Job? {
@@ -122,6 +119,6 @@ fn Agenda.finish(edit self, take outcome: Outcome) {
       @moves.append(moves)
     }
     :followed(follower) => @planner = follower
-    :toppled(in_single_file, toppled) => @toppled = (in_single_file, toppled)
+    :toppled(toppled) => @toppled = toppled
   }
 }

@@ -29,6 +29,10 @@ pub fn Domino.outline(self, ahead: Int = 0) -> [Point; 4] {
 
 // Returns how far its top has to travel to strike the other, or none if it would miss.
 pub inline fn Domino.gap_to(self, other: Domino) -> Int? {
+  claim never panics
+  claim terminates
+  claim if result is some(gap) { 0 <= gap < height }
+
   (near, far) = try @extent_in_lane(other)
   gap = max(near - thickness / 2, 0)
   if far > thickness / 2 and gap < height { gap } else { none }

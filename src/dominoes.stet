@@ -39,7 +39,7 @@ pub fn Dominoes.of(pieces: [Domino]) -> Dominoes {
 pub fn Dominoes.count(self) -> Size { @packed.size }
 
 pub inline fn Dominoes.at(self, id: Int) -> Domino {
-  claim result == @piece(id)
+  claim result == @piece(id) and 0 <= id < @packed.size
 
   unpack(@packed[id])
 }

@@ -6,12 +6,34 @@ pub data Fall { tick: Size, is_backward: Bool }
 // A fall is stored as a code, which has 4 bytes unless the toppling has gone on for weeks. The
 // codes are in pages, since the system takes longer to provide one large list.
 pub type Falls { pages: List<List<u32>>, long_codes: Map<Id, Int> = Map() }
+  claim every id: Id {
+    if @short_code(id) == too_long {
+      @long_codes.get(id) is some(code) and 0 < code <= 2 + (2 << 56)
+    }
+  }
+
+// This is `get` for claims, which need a value for any number.
+pub spec fn Falls.of(self, id: Int) -> Fall? {
+  opaque
+
+  key = try u32.of(id)
+  short = @short_code(key)
+  code = if short < too_long { Int(short) } else { @long_codes.get(key) else not_fallen }
+  Fall { tick: try Size.of((code - 1) >> 1), is_backward: (code - 1) & 1 == 1 }
+}
+
+spec fn Falls.short_code(self, id: Id) -> u32 {
+  page = @pages.get(id / page_size) else return not_fallen
+  page.get(id % page_size) else not_fallen
+}
 
 const page_size = 1 << 13
 const not_fallen = 0
 const too_long = u32.max_value()
 
 pub fn Falls.new(count: Size) -> Falls {
+  claim every id: Int { result.of(id) is none }
+
   pages = List.filled_by(count.ceil_div(page_size), page => {
     List.filled(min(count - page * page_size, page_size), u32(not_fallen))
   })
@@ -21,9 +43,15 @@ pub fn Falls.new(count: Size) -> Falls {
 
 inline fn Falls.code(self, id: Id) -> edit u32 { @pages[id / page_size][id % page_size] }
 
-pub inline fn Falls.has(self, id: Id) -> Bool { @code(id) != not_fallen }
+pub inline fn Falls.has(self, id: Id) -> Bool {
+  claim result == (@of(id) is not none)
+
+  @code(id) != not_fallen
+}
 
 pub inline fn Falls.get(self, id: Id) -> Fall? {
+  claim result == @of(id)
+
   short = @code(id)
   if short == not_fallen { return none }
   code = if short < too_long { Int(short) } else { @long_codes.get(id) else panic("it was kept") }
@@ -31,6 +59,9 @@ pub inline fn Falls.get(self, id: Id) -> Fall? {
 }
 
 pub inline fn Falls.set(edit self, id: Id, fall: Fall) {
+  claim @of(id) == fall
+  claim every other: Int { other == id or @of(other) == (old self).of(other) }
+
   code = 1 + 2 * fall.tick + Int(fall.is_backward)
   if code < too_long { @code(id) = u32(code) } else { @set_long(id, code) }
 }
@@ -44,6 +75,8 @@ pub simd fn Falls.count_by(self, tick: Size) -> Int {
 }
 
 fn Falls.set_long(edit self, id: Id, code: Int) {
+  require too_long <= code <= 2 + (2 << 56)
+
   @code(id) = too_long
   @long_codes[id] = code
 }

@@ -12,12 +12,13 @@ fn arranged(paths: Str) -> Layout {
 fn finale_ticks(paths: Str) -> List<List<Size?>> {
   layout = arranged(paths)
   count = layout.field.dominoes.count()
-  toppling = topple.topple(
-    layout.field,
-    BitSet.of_words(layout.field.single_file_bits(0)),
-    BitSet.new().complement(count),
-    layout.starts,
-  )
+  toppling = topple.topple(topple.Scene {
+    field: layout.field,
+    in_single_file: BitSet.of_words(layout.field.single_file_bits(0)),
+    laid: BitSet.new().complement(count),
+    starts: layout.starts,
+  })
+
   expect count.all_below(id => toppling.falls.has(u32(id)))
   layout.finales.map(marks => marks.map(id => toppling.falls.get(id)?.tick))
 }

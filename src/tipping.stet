@@ -37,9 +37,17 @@ fn trace_fall() -> List<Int> {
 }
 
 // Returns the time from a domino's being struck to its striking one that's `gap` away.
-pub inline fn ticks_to_cross(gap: Int) -> Int { crossing_ticks[gap] }
+pub inline fn ticks_to_cross(gap: Int) -> Int {
+  require 0 <= gap < domino.height
+  claim never panics
+  claim 1 <= result <= ticks_to_fall
 
-const crossing_ticks: List<u8> = List.filled_by(domino.height, gap => {
+  crossing_ticks[gap]
+}
+
+type Delay = u8 where 1 <= it <= ticks_to_fall
+
+const crossing_ticks: List<Delay> = List.filled_by(domino.height, gap => {
   u8(1 + reach_after[1..].partition_point(reach => reach < gap))
 })
 

@@ -1,20 +1,29 @@
 // Topples the dominoes that were laid. It knows nothing of paths: a domino strikes whatever stands
 // in its way. Only the dominoes in motion take any work. Every fall is alike, so when one begins,
 // the strikes that it will make are put down for the ticks that they're due at.
+part proofs/calendar
+
 import bitset { BitSet }
 import ./domino { Domino }
 import ./dominoes { Dominoes, Id }
 import ./falls { Fall, Falls }
 import ./field { Field }
-import ./geometry { opposite }
+import ./geometry { is_within, opposite }
 import ./tipping { ticks_to_cross, ticks_to_fall }
 
-pub data Toppling {
-  falls: Falls,
-  fallen_count: Int = 0,
-  last_strike: Int = 0,
-  most_in_motion: Int = 0,
+// It keeps what it was given, so that its claims can be about that.
+pub type Toppling {
+  pub readonly scene: Scene,
+  pub readonly falls: Falls,
+  pub readonly fallen_count: Int,
+  pub readonly last_strike: Int,
+  pub readonly most_in_motion: Int,
 }
+  claim all_have_causes(@scene, @falls)
+  claim all_starts_fall(@scene, @falls) and none_is_spared(@scene, @falls)
+  claim @fallen_count == count_of(@falls, @scene.field.dominoes.packed.size)
+
+pub data Scene { field: Frozen<Field>, in_single_file: BitSet, laid: BitSet, starts: List<Id> }
 
 // Returns when the last domino lay flat.
 pub fn Toppling.ticks(self) -> Int {
@@ -26,18 +35,85 @@ pub inline fn pose(piece: Domino, is_backward: Bool) -> Domino {
   if is_backward { piece.facing(opposite(piece.heading)) } else { piece }
 }
 
-// Each domino that has fallen was laid, and was either started or struck.
-pub spec fn all_have_causes(dominoes: Dominoes, laid: BitSet, starts: [Id], falls: Falls) -> Bool {
-  every id in 0..dominoes.count() {
-    if falls.get(u32(id)) is some(fall) {
-      laid.has(id)
-        and (fall.tick == 0 and starts.has(u32(id)) or any striker in 0..dominoes.count() {
-          falls.get(u32(striker)) is some(earlier)
-            and earlier.tick < fall.tick
-            and pose(dominoes.at(striker), earlier.is_backward).gap_to(dominoes.at(id)) is not none
-        })
+// Each domino that has fallen was laid. Either it was started, or it fell just when and as another
+// one's fall struck it.
+pub spec fn all_have_causes(scene: Scene, falls: Falls) -> Bool {
+  every id: Id {
+    if falls.of(id) is some(fall) {
+      scene.has(id) and has_a_cause(scene, falls, id, fall.tick, fall.is_backward)
     }
   }
+}
+
+pub spec fn has_a_cause(scene: Scene, falls: Falls, id: Id, tick: Int, is_backward: Bool) -> Bool {
+  tick == 0 and not is_backward and scene.starts.has(id) or any striker: Id {
+    falls.of(striker) is some(earlier)
+      and blow(scene.field.dominoes, striker, earlier.is_backward, id) is some(struck)
+      and tick == earlier.tick + struck.delay
+      and is_backward == struck.is_backward
+  }
+}
+
+// Each start that was laid falls at once.
+pub spec fn all_starts_fall(scene: Scene, falls: Falls) -> Bool {
+  every start in scene.starts { not scene.has(start) or has_fallen_by(falls, start, 0) }
+}
+
+// Each laid domino that's struck has fallen by then, unless the striker passes it over.
+pub spec fn none_is_spared(scene: Scene, falls: Falls) -> Bool {
+  every striker: Id, target: Id {
+    if falls.of(striker) is some(fall)
+        and is_due(scene, striker, fall.is_backward, target) is some(delay) {
+      has_fallen_by(falls, target, fall.tick + delay)
+    }
+  }
+}
+
+// Returns how long after its own fall one domino has to have felled another, if it does.
+// - It passes over those that are out of its range. That it can't reach them is only tested.
+// - If it's in single file, it also passes over all but those that follow it. That's only tested
+//   too.
+pub spec fn is_due(scene: Scene, striker: Id, is_backward: Bool, target: Id) -> Int? {
+  opaque
+
+  claim if result is some(delay) { 1 <= delay <= ticks_to_fall and scene.has(target) }
+
+  dominoes = scene.field.dominoes
+  is_looked_at = if scene.in_single_file.has(striker) and not is_backward {
+    striker < target and every id in striker + 1..=target { is_in_range(dominoes, striker, id) }
+  } else {
+    is_in_range(dominoes, striker, target)
+  }
+
+  if not (scene.has(target) and is_looked_at) { return none }
+  blow(dominoes, striker, is_backward, target)?.delay
+}
+
+spec fn is_in_range(dominoes: Dominoes, striker: Int, target: Int) -> Bool {
+  is_within(dominoes.piece(target).center, dominoes.piece(striker).center, domino.strike_range)
+}
+
+pub spec data Blow { delay: Int, is_backward: Bool }
+
+// Returns when and how a falling domino strikes another, by their geometry and the tipping model.
+pub spec fn blow(dominoes: Dominoes, striker: Id, is_backward: Bool, target: Id) -> Blow? {
+  opaque
+
+  claim if result is some(struck) { 1 <= struck.delay <= ticks_to_fall }
+
+  (falling, other) = (pose(dominoes.piece(striker), is_backward), dominoes.piece(target))
+  gap = try falling.gap_to(other)
+  Blow { delay: ticks_to_cross(gap), is_backward: other.falls_backward(falling.heading) }
+}
+
+pub spec fn Scene.has(self, id: Id) -> Bool { id < @field.dominoes.packed.size and @laid.has(id) }
+
+pub spec fn has_fallen_by(falls: Falls, id: Id, tick: Int) -> Bool {
+  falls.of(id) is some(fall) and fall.tick <= tick
+}
+
+pub spec fn count_of(falls: Falls, size: Int) -> Int {
+  range_list(0, size).count(id => falls.of(id) is not none)
 }
 
 data Strike { target: Id, is_backward: Bool }
@@ -48,59 +124,134 @@ data Contact { delay: Int, strike: Strike }
 // The calendar has a list for each tick, and wraps around after longer than a fall takes.
 const calendar_size = 128
 
-pub simd fn topple(field: Field, in_single_file: BitSet, laid: BitSet, starts: [Id]) -> Toppling {
-  tested claim all_have_causes(field.dominoes, laid, starts, result.falls)
+type Calendar = List<List<Strike>>
 
-  var toppling = Toppling { falls: Falls(field.dominoes.count()) }
+pub simd fn topple(take scene: Scene) -> Toppling {
+  claim identical(result.scene, old scene)
+
+  var falls = Falls(scene.field.dominoes.count()), fallen_count = 0, last_strike = 0
   var calendar = List.filled(calendar_size, List<Strike>()), fell_at = [0; calendar_size]
-  var due = List<Strike>(), contacts = List<Contact>(), tick = 0, in_motion = 0
-  calendar[0] = starts.map(target => Strike { target, is_backward: false })
-  while tick == 0 or in_motion > 0 {
+  var due = List<Strike>(), contacts = List<Contact>()
+  var tick: Size = 0, in_motion = 0, most_in_motion = 0
+  calendar[0] = scene.starts.map(target => Strike { target, is_backward: false })
+  while tick <= last_strike + ticks_to_fall {
+    invariant due.is_empty() and calendar.size == calendar_size and last_strike >= 0
+    invariant is_sound(scene, falls, calendar, tick)
+      and is_complete(scene, falls, calendar, [], tick)
+    invariant every id: Id {
+      if falls.of(id) is some(fall) { fall.tick <= last_strike and fall.tick <= tick }
+    }
+
+    invariant fallen_count == count_of(falls, scene.field.dominoes.packed.size)
+
     // The strikes are in the order that their strikers fell, and the first on a target counts.
     swap(edit due, edit calendar[tick % calendar_size])
     var fell = 0
-    for strike in due {
-      if toppling.falls.has(strike.target) or not laid.has(strike.target) { continue }
-      toppling.falls.set(strike.target, Fall { tick, is_backward: strike.is_backward })
+    for at, strike in due {
+      invariant calendar.size == calendar_size and calendar[tick % calendar_size].is_empty()
+      invariant is_sound(scene, falls, calendar, tick)
+        and is_complete(scene, falls, calendar, due[at..], tick)
+      invariant every each in due {
+        has_a_cause(scene, falls, each.target, tick, each.is_backward)
+      }
+
+      invariant fell >= 0 and every id: Id {
+        if falls.of(id) is some(fall) {
+          fall.tick <= tick and (fell > 0 or fall.tick <= last_strike)
+        }
+      }
+
+      invariant fallen_count + fell == count_of(falls, scene.field.dominoes.packed.size)
+
+      if falls.has(strike.target) or not scene.laid.has(strike.target) { continue }
+      spec unstruck = falls
+      spec booked = calendar
+      falls.set(strike.target, Fall { tick, is_backward: strike.is_backward })
       fell += 1
 
-      is_found = not strike.is_backward
-        and in_single_file.has(strike.target)
-        and find_contacts_ahead(field.dominoes, strike.target, edit contacts)
-      if not is_found { find_contacts(field, toppling.falls, strike, edit contacts) }
-      for contact in contacts {
-        calendar[(tick + contact.delay) % calendar_size].push(contact.strike)
-      }
+      find_contacts(scene, falls, strike, edit contacts)
+      book(edit calendar, tick, contacts)
+      proof one_more_fall(scene, unstruck, falls, booked, calendar, due[at..], contacts, tick)
     }
 
     due.clear()
     fell_at[tick % calendar_size] = fell
     in_motion += fell - fell_at[(tick + calendar_size - ticks_to_fall) % calendar_size]
-    toppling.most_in_motion = max(toppling.most_in_motion, in_motion)
-    toppling.fallen_count += fell
-    if fell > 0 { toppling.last_strike = tick }
+    most_in_motion = max(most_in_motion, in_motion)
+    fallen_count += fell
+    if fell > 0 { last_strike = tick }
     tick += 1
   }
 
-  toppling
+  Toppling { scene, falls, fallen_count, last_strike, most_in_motion }
+}
+
+inline fn book(edit calendar: Calendar, tick: Size, contacts: [Contact]) {
+  proved require calendar.size == calendar_size
+    and every contact in contacts { 1 <= contact.delay <= ticks_to_fall }
+  claim adds(old calendar, calendar, tick, contacts)
+
+  for at, contact in contacts {
+    invariant adds(old calendar, calendar, tick, contacts[..at])
+
+    calendar[(tick + contact.delay) % calendar_size].push(contact.strike)
+  }
+}
+
+// Lists the strikes of a domino that has just begun to fall.
+inline fn find_contacts(scene: Scene, falls: Falls, striker: Strike, edit contacts: List<Contact>) {
+  claim striker.target < scene.field.dominoes.packed.size
+  claim are_real(scene.field.dominoes, striker, contacts)
+  claim every target: Id {
+    if is_due(scene, striker.target, striker.is_backward, target) is some(delay)
+        and falls.of(target) is none {
+      has_contact(contacts, target, delay)
+    }
+  }
+
+  is_found = not striker.is_backward
+    and scene.in_single_file.has(striker.target)
+    and find_contacts_ahead(scene.field.dominoes, striker, edit contacts)
+  if not is_found {
+    find_contacts_around(scene.field, falls, striker, edit contacts)
+  }
 }
 
 // Lists the strikes of a domino in single file that falls forward. Returns false if their order
 // isn't settled by their delays.
 inline fn find_contacts_ahead(
   dominoes: Dominoes,
-  striker: Id,
+  striker: Strike,
   edit contacts: List<Contact>,
 ) -> Bool {
-  piece = dominoes.at(striker)
+  proved require not striker.is_backward
+  claim striker.target < dominoes.packed.size and are_real(dominoes, striker, contacts)
+  claim every target: Id {
+    if result
+        and striker.target < target < dominoes.packed.size
+        and (every id in striker.target + 1..=target {
+          is_in_range(dominoes, striker.target, id)
+        }) {
+      covers(dominoes, striker, contacts, target)
+    }
+  }
+
+  piece = dominoes.at(striker.target)
   contacts.clear()
   var latest = 0
-  for id in Int(striker) + 1..dominoes.count() {
+  for id in Int(striker.target) + 1..dominoes.count() {
+    invariant are_real(dominoes, striker, contacts)
+    invariant every done: Id {
+      if striker.target < done < id { covers(dominoes, striker, contacts, done) }
+    }
+
     other = dominoes.at(id)
     if other.center.squared_distance(piece.center) >= domino.strike_range * domino.strike_range {
+      prove not is_in_range(dominoes, striker.target, id)
       break
     }
 
+    proof unfold blow(dominoes, striker.target, false, u32(id))
     contact = contact_of(piece, u32(id), other) else continue
     if replace(edit latest, contact.delay) >= contact.delay { return false }
     contacts.push(contact)
@@ -110,11 +261,32 @@ inline fn find_contacts_ahead(
 }
 
 // Lists the strikes of any domino, in the order of their targets' ranks.
-simd fn find_contacts(field: Field, falls: Falls, striker: Strike, edit contacts: List<Contact>) {
+simd fn find_contacts_around(
+  field: Field,
+  falls: Falls,
+  striker: Strike,
+  edit contacts: List<Contact>,
+) {
+  claim striker.target < field.dominoes.packed.size and are_real(field.dominoes, striker, contacts)
+  claim every target: Id {
+    if target < field.dominoes.packed.size
+        and is_in_range(field.dominoes, striker.target, target)
+        and falls.of(target) is none {
+      covers(field.dominoes, striker, contacts, target)
+    }
+  }
+
   piece = pose(field.dominoes.at(striker.target), striker.is_backward)
   contacts.clear()
-  for id in field.near(piece.center, domino.strike_range) {
+  near = field.near(piece.center, domino.strike_range)
+  for at, id in near {
+    invariant are_real(field.dominoes, striker, contacts)
+    invariant every done in near[..at] {
+      falls.of(done) is not none or covers(field.dominoes, striker, contacts, done)
+    }
+
     if falls.has(id) { continue }
+    proof unfold blow(field.dominoes, striker.target, striker.is_backward, id)
     if contact_of(piece, id, field.dominoes.at(id)) is some(contact) { contacts.push(contact) }
   }
 

@@ -9,7 +9,8 @@ fn field_of(spots: [(Int, Int)]) -> Field {
 }
 
 fn topple_from(field: Field, laid: BitSet, starts: [Id]) -> Toppling {
-  topple(field, BitSet.of_words(field.single_file_bits(0)), laid, starts)
+  in_single_file = BitSet.of_words(field.single_file_bits(0))
+  topple(Scene { field: Frozen.of(field), in_single_file, laid, starts })
 }
 
 fn all(count: Size) -> BitSet { BitSet.new().complement(count) }
