@@ -55,20 +55,39 @@ pub spec fn ids_in(laid: [Laid]) -> [Int] {
 
 // Returns the first `count` dominoes that were laid.
 pub fn Logbook.laid_ids(self, count: Int) -> BitSet {
+  claim every id: Int {
+    if count == @taken { result.has(id) == laid_by(@moves).has(id) }
+  }
+
   var ids = BitSet.new(), left = count
-  for laid in @laid {
-    if left == 0 { break }
-    (first, part) = (Int(laid.stretch.first), min(left, laid.stretch.count()))
-    _ = if laid.stretch.step() > 0 {
-      ids.add_range(first, first + part)
-    } else {
-      ids.add_range(first + 1 - part, first + 1)
+  for at, laid in @laid {
+    invariant if count == @taken {
+      left == count_of(@laid[at..]) and every id: Int { ids.has(id) == ids_in(@laid[..at]).has(id) }
     }
 
+    if left == 0 { break }
+    part = min(left, laid.stretch.count())
+    add_first(edit ids, laid.stretch, part)
     left -= part
   }
 
   ids
+}
+
+fn add_first(edit ids: BitSet, stretch: Stretch, count: Int) {
+  claim every id: Int {
+    ids.has(id) == ((old ids).has(id) or stretch.ids(count).has(id))
+  }
+
+  first = if stretch.step() > 0 { Int(stretch.first) } else { stretch.first + 1 - count }
+  add_range(edit ids, first, first + count)
+}
+
+fn add_range(edit ids: BitSet, from: Size, to: Size) {
+  require from <= to
+  claim every id: Int { ids.has(id) == ((old ids).has(id) or from <= id < to) }
+
+  _ = ids.add_range(from, to)
 }
 
 pub fn run(floor: Floor, capacity: Int, dominoes: Dominoes, plan: Itinerary) -> Logbook {

@@ -15,7 +15,7 @@ const batch_size = 1 << 12
 // Fewer dominoes than this aren't worth a second thread.
 const few_dominoes = 1 << 12
 
-// Returns the plan, and the toppling of all that it lays.
+// Returns the plan, and the toppling of all that it would lay if the picker gave up on nothing.
 pub fn work(drawn: Drawing, arranged: Layout) -> (Plan, Toppling) {
   (field, walls) = (arranged.field, Survey(drawn.floor, arranged.field.dominoes, arranged.runs))
 
@@ -35,11 +35,7 @@ pub fn work(drawn: Drawing, arranged: Layout) -> (Plan, Toppling) {
     panic("every job has been done")
   }
 
-  // The toppling went ahead as if the picker would give up on nothing.
-  plan = planned.finish()
-  if plan.unreachable.size == walls.beyond.size { return (plan, toppled) }
-  laid = survey.ids_in(plan.unreachable).complement(field.dominoes.count())
-  (plan, topple.topple(Scene { ..toppled.scene, laid }))
+  (planned.finish(), toppled)
 }
 
 type Job =

@@ -34,6 +34,11 @@ pub spec fn Stretch.id_after(self, done: Int) -> Int {
 // Returns the first `count` of its dominoes.
 pub spec fn Stretch.ids(self, count: Int) -> [Int] {
   claim result.size == max(count, 0)
+  claim every id: Int {
+    result.has(id)
+      == if @last < @first { @first - count < id <= @first } else { @first <= id < @first + count }
+  }
+
   decreases count
 
   if count <= 0 { [] } else { @ids(count - 1) + [@id_after(count - 1)] }

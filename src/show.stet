@@ -4,10 +4,10 @@ import ./cart { Logbook }
 import ./crew
 import ./drawing { Drawing, mistake }
 import ./dominoes { Id, Run }
-import ./falls { Fall }
+import ./falls { Fall, Falls }
 import ./layout { Layout }
-import ./moves
-import ./topple { Toppling }
+import ./moves { Move, laid_by }
+import ./topple { Scene, Toppling }
 
 pub type Show {
   pub readonly drawing: Drawing,
@@ -22,12 +22,21 @@ pub type Show {
   // Every domino is either laid once, or reported with its branch as out of reach.
   claim all_are_accounted_for(@layout, @logbook.moves, @unreachable)
 
+  // The toppling is of this layout, and of just the dominoes that the cart set down.
+  claim is_scene_of(@toppling.scene, @layout, @logbook.moves)
+
   // No more are taken than the supply has.
   claim if @drawing.supply is some(supply) { @logbook.taken <= supply }
 
+spec fn is_scene_of(scene: Scene, arranged: Layout, made: [Move]) -> Bool {
+  scene.field.dominoes == arranged.field.dominoes
+    and scene.starts == arranged.starts
+    and every id: Int { scene.laid.has(id) == laid_by(made).has(id) }
+}
+
 pub fn perform(take drawn: Drawing) -> Show {
   arranged = layout.arrange(drawn)
-  (plan, toppling) = crew.work(drawn, arranged)
+  (plan, early) = crew.work(drawn, arranged)
   needed = plan.itinerary.count()
   if drawn.supply is some(supply) and supply < needed {
     fail mistake("the drawing needs {needed} dominoes, but the supply has {supply}")
@@ -38,17 +47,48 @@ pub fn perform(take drawn: Drawing) -> Show {
     panic("a domino would be laid twice, or be neither laid nor reported")
   }
 
+  toppling = topple_laid(arranged, logbook, early)
   Show { drawing: drawn, layout: arranged, unreachable: plan.unreachable, logbook, toppling }
 }
 
+// The crew's toppling went ahead of the cart, so it only counts if it had what the cart went on to
+// lay. It doesn't if the picker gave up on anything.
+fn topple_laid(arranged: Layout, book: Logbook, take early: Toppling) -> Toppling {
+  claim is_scene_of(result.scene, arranged, book.moves)
+
+  (laid, scene) = (book.laid_ids(book.laid_count()), early.scene)
+  if laid.has_all(scene.laid)
+      and scene.laid.has_all(laid)
+      and scene.starts == arranged.starts
+      and scene.field.dominoes == arranged.field.dominoes {
+    return early
+  }
+
+  topple.topple(Scene { ..scene, field: arranged.field, laid, starts: arranged.starts })
+}
+
 pub fn Show.is_flawless(self) -> Bool {
+  spec falls = @toppling.falls
+  claim result
+    == (@unreachable.is_empty()
+      and (every id in 0..@layout.field.dominoes.packed.size { falls.of(id) is not none })
+      and every marks in @layout.finales { fell_together(falls, marks, @drawing.tolerance) })
+
   @unreachable.is_empty()
-    and @toppling.fallen_count == @logbook.laid_count()
+    and @toppling.fallen_count == @layout.field.dominoes.count()
     and @layout.finales.all(marks => @verdict(marks) is :together(_))
 }
 
 pub fn Show.verdict(self, marks: [Id]) -> Verdict {
-  judge(marks.map(id => @toppling.falls.get(id)), @drawing.tolerance)
+  claim (result is :together(_)) == fell_together(@toppling.falls, marks, @drawing.tolerance)
+
+  falls = marks.map(id => @toppling.falls.get(id))
+  prove every at, id in marks { falls[at] == @toppling.falls.of(id) }
+  judge(falls, @drawing.tolerance)
+}
+
+spec fn fell_together(falls: Falls, marks: [Id], tolerance: Int) -> Bool {
+  every a in marks, b in marks { fell_within(falls.of(a), falls.of(b), tolerance) }
 }
 
 // The number is the time from the first mark's fall to the last one's.

@@ -77,3 +77,17 @@ test "a finale is judged by its earliest and latest marks" {
   expect judge(falls[..3], tolerance: 9) == :apart(10)
   expect judge([falls[0], falls[3]], tolerance: 999) == :incomplete
 }
+
+test "a run that the picker gave up on isn't toppled, though the crew's early toppling had it" {
+  drawn = drawing.parse("""
+    floor 2000 290
+    depot 100,100
+    start long 500,100 1900,100
+    start short 1000,190 1300,190
+    """)
+  shown = perform(drawn)
+  (long, short) = (shown.layout.runs[0], shown.layout.runs[1])
+  expect crew.work(drawn, shown.layout).1.fallen_count == long.count() + short.count()
+  expect shown.unreachable == [short] and shown.toppling.fallen_count == long.count()
+  expect shown.toppling.falls.get(short.first) is none and not shown.is_flawless()
+}
