@@ -1,26 +1,9 @@
 // Performs random drawings, and checks the rules with plain geometry and no grid.
-import random { Rng }
 import ./dominoes { Dominoes }
 import ./geometry { Point }
 import ./itinerary { Itinerary }
 import ./orders { ids_of, moves_of }
-
-// Draws a small tree that's crowded by the walls, with a finale on two of its tips.
-fn sketch(edit rng: Rng) -> Text {
-  depth = 500 + rng.below(500)
-  var text = "floor 1300 {depth}\ndepot 70,70\nhopper {1 + rng.below(40)}\n"
-  text.add("start a {15 + rng.below(200)},{depth / 2} 300,{depth / 2}\n")
-  for half, name in ["b", "c"] {
-    text.add("branch {name} from a {650 + rng.below(100)},{depth * (1 + half) / 3}\n")
-    for quarter in 2 * half..2 * half + 2 {
-      y = depth * quarter / 4 + 15 + rng.below(depth / 4 - 30)
-      mark = if quarter % 2 == 0 { "*x" } else { "" }
-      text.add("branch {name}{quarter} from {name} {1100 + rng.below(185)},{y} {mark}\n")
-    }
-  }
-
-  text
-}
+import ./sketches
 
 fn distance_to_line(point: Point, from: Point, to: Point) -> F64 {
   (dx, dy) = (F64(to.x - from.x), F64(to.y - from.y))
@@ -43,17 +26,28 @@ fn expect_no_crossing(drawn: Drawing, dominoes: Dominoes, plan: Itinerary) {
   }
 }
 
-test "the cart's body never meets a standing domino or a wall" (seed: u64) {
-  var rng = random.new(seed)
-  drawn = drawing.parse(sketch(edit rng))
-  arranged = layout.arrange(drawn)
-  plan = crew.work(drawn, arranged).0
-  expect_no_crossing(drawn, arranged.field.dominoes, plan.itinerary)
+fn any_sketch(seed: u64) -> Drawing {
+  drawing.parse(
+    each(sketches.tree(seed), sketches.figures(seed), sketches.nest(seed), sketches.corridor(seed))
+  )
 }
 
-test "every domino is laid once or reported, and a whole layout all falls" (seed: u64) {
-  var rng = random.new(seed)
-  shown = perform(drawing.parse(sketch(edit rng)))
+// A figure can be drawn with no room, which is refused.
+fn try_to_perform(drawn: Drawing) -> Show? {
+  perform(drawn) catch e {
+    expect e.message.contains(" runs into ") or e.message.contains(" turns too sharply ")
+    none
+  }
+}
+
+test "the cart's body never meets a standing domino or a wall" (seed: u64) {
+  set_time_limit(120s)
+  drawn = any_sketch(seed)
+  shown = try_to_perform(drawn) else return
+  expect_no_crossing(drawn, shown.layout.field.dominoes, crew.work(drawn, shown.layout).0.itinerary)
+}
+
+fn expect_all_accounted_for(shown: Show) {
   var accounted = shown.logbook.laid.flat_map(laid => ids_of(laid.stretch))
   for run in shown.unreachable {
     for id in run.first..=run.last {
@@ -64,7 +58,19 @@ test "every domino is laid once or reported, and a whole layout all falls" (seed
 
   expect accounted.sorted() == List.filled_by(shown.layout.field.dominoes.count(), id => u32(id))
   expect shown.logbook.refills.sum(refill => refill.count) == shown.logbook.laid_count()
-  if shown.unreachable.is_empty() { expect shown.toppling.fallen_count == accounted.size }
+}
+
+test "every domino is laid once or reported" (seed: u64) {
+  set_time_limit(120s)
+  expect_all_accounted_for(try_to_perform(any_sketch(seed)) else return)
+}
+
+test "a tree that's all laid all falls" (seed: u64) {
+  shown = perform(drawing.parse(sketches.tree(seed)))
+  expect_all_accounted_for(shown)
+  if shown.unreachable.is_empty() {
+    expect shown.toppling.fallen_count == shown.layout.field.dominoes.count()
+  }
 }
 
 fn falls_at(ticks: [Size?]) -> List<Fall?> {

@@ -1,0 +1,152 @@
+// Generates drawings for the tests.
+import random { Rng }
+
+// Draws a small tree that's crowded by the walls, with a finale on two of its tips.
+pub fn tree(seed: u64) -> Text {
+  var rng = random.new(seed)
+  depth = 500 + rng.below(500)
+  var text = "floor 1300 {depth}\ndepot 70,70\nhopper {1 + rng.below(40)}\n"
+  text.add("start a {15 + rng.below(200)},{depth / 2} 300,{depth / 2}\n")
+  for half, name in ["b", "c"] {
+    text.add("branch {name} from a {650 + rng.below(100)},{depth * (1 + half) / 3}\n")
+    for quarter in 2 * half..2 * half + 2 {
+      y = depth * quarter / 4 + 15 + rng.below(depth / 4 - 30)
+      mark = if quarter % 2 == 0 { "*x" } else { "" }
+      text.add("branch {name}{quarter} from {name} {1100 + rng.below(185)},{y} {mark}\n")
+    }
+  }
+
+  text
+}
+
+// A drawing that's made up of figures, which are turned and moved into place.
+type Sketch { rng: Rng, text: Text = "", x: Int = 0, y: Int = 0, angle: F64 = 0.0 }
+
+// Half of the figures are square to the walls, since that's when distances tie.
+fn Sketch.move_to(edit self, x: Int, y: Int) {
+  (@x, @y) = (x + @rng.below(200), y + @rng.below(200))
+  @angle = F64(if @rng.below(2) == 0 { 90 * @rng.below(4) } else { @rng.below(360) }).to_radians()
+}
+
+// A point that would be past the top or the left wall is put near it instead.
+fn Sketch.at(self, ahead: Int, aside: Int) -> Text {
+  (cos, sin) = (@angle.cos(), @angle.sin())
+  x = @x + (F64(ahead) * cos - F64(aside) * sin).round().to_int_clamped()
+  y = @y + (F64(ahead) * sin + F64(aside) * cos).round().to_int_clamped()
+  "{max(x, 14)},{max(y, 14)}"
+}
+
+fn Sketch.lanes(edit self, name: Str) {
+  gap = 25 + if @rng.below(2) == 0 { @rng.below(30) } else { @rng.below(150) }
+  for lane in 0..2 + @rng.below(4) {
+    (near, far) = (-150 - @rng.below(200), 150 + @rng.below(200))
+    (from, to) = if @rng.below(4) == 0 { (far, near) } else { (near, far) }
+    aside = gap * (lane - 2)
+    @text.add("start {name}{lane} {@at(from, aside)} {@at(to, aside)} *{name}\n")
+  }
+}
+
+fn Sketch.spiral(edit self, name: Str) {
+  gap = F64(30 + @rng.below(180))
+  var points = List<Text>(), angle = 0.0
+  for _ in 0..8 + @rng.below(16) {
+    radius = 130.0 + gap * angle / 6.28
+    points.push(
+      @at((radius * angle.cos()).to_int_clamped(), (radius * angle.sin()).to_int_clamped())
+    )
+    angle += 100.0 / radius
+  }
+
+  if @rng.below(2) == 0 { points.reverse() }
+  @text.add("start {name} {points.join(" ")}\n")
+}
+
+fn Sketch.fork(edit self, name: Str) {
+  @text.add("start {name} {@at(-400, 0)} {@at(-350 + @rng.below(200), 0)}\n")
+  for side in [-1, 1] {
+    aside = side * (40 + @rng.below(150))
+    end = @at(300 + @rng.below(200), aside)
+    @text.add("branch {name}_{side} from {name} {@at(150, aside)} {end} *{name}\n")
+  }
+}
+
+// One run points at another's side or end, from close enough to fell it.
+fn Sketch.collision(edit self, name: Str) {
+  @text.add("start {name}_a {@at(-300, 0)} {@at(300, 0)}\n")
+  (ahead, gap) = (@rng.below(640) - 320, 22 + @rng.below(40))
+  @text.add(
+    "start {name}_b {@at(ahead + @rng.below(200), 100 + @rng.below(200))} {@at(ahead, gap)}\n"
+  )
+}
+
+fn Sketch.figure(edit self, number: Int) {
+  match @rng.below(4) {
+    0 => @lanes("lanes{number}")
+    1 => @spiral("spiral{number}")
+    2 => @fork("fork{number}")
+    else => @collision("collision{number}")
+  }
+}
+
+// Two figures side by side, which may run into the walls or each other.
+pub fn figures(seed: u64) -> Text {
+  var made = Sketch { rng: random.new(seed) }
+  made.text = "floor 2700 {1100 + made.rng.below(900)}\ndepot 2600,{60 + made.rng.below(900)}\n"
+  made.text.add("hopper {1 + made.rng.below(120)}\n")
+  for place in 0..2 {
+    made.move_to(450 + 1100 * place, 350)
+    made.figure(place)
+  }
+
+  made.text
+}
+
+// Up to four rings, one inside another, whose gaps are too narrow for the cart. The outermost may
+// be close to the walls.
+pub fn nest(seed: u64) -> Text {
+  var made = Sketch { rng: random.new(seed), x: 700, y: 700 }
+  made.text = "floor 1600 1400\ndepot 1530,{60 + made.rng.below(1200)}\n"
+  made.text.add("hopper {1 + made.rng.below(120)}\n")
+  var half = 680 - made.rng.below(200)
+  for ring in 0..2 + made.rng.below(3) {
+    if half < 150 { break }
+    made.angle = F64(90 * made.rng.below(4)).to_radians()
+    gap = 15 + made.rng.below(40)
+    corners = [
+      (half, gap),
+      (half, half),
+      (-half, half),
+      (-half, -half),
+      (half, -half),
+      (half, -gap),
+    ]
+    points = corners.map(((ahead, aside)) => made.at(ahead, aside))
+    made.text.add("start ring{ring} {points.join(" ")}\n")
+    half -= 30 + made.rng.below(150)
+  }
+
+  made.text
+}
+
+// Lanes along a floor that's so narrow that they often block each other, and all that's behind
+// them.
+pub fn corridor(seed: u64) -> Text {
+  var rng = random.new(seed)
+  depth = 240 + rng.below(200)
+  var text =
+    "floor 2200 {depth}\ndepot {[70, 2130][rng.below(2)]},{depth / 2}\nhopper {1 + rng.below(40)}\n"
+  var y = 20 + rng.below(100)
+  while y < depth - 14 {
+    var x = 200 + rng.below(700)
+    while x < 1900 {
+      end = min(x + 30 + rng.below(500), 2000)
+      (from, to) = if rng.below(2) == 0 { (x, end) } else { (end, x) }
+      text.add("start lane{x}_{y} {from},{y} {to},{y}\n")
+      x = end + 30 + rng.below(900)
+    }
+
+    y += 30 + rng.below(120)
+  }
+
+  text
+}
