@@ -24,7 +24,7 @@
 - The cart is 100 mm across, and lays from 90 mm to the left or right of a domino. It rolls at 0.5 m/s, and lays at most four dominoes a second. Its routes are short, but not always the shortest.
 - The grid rounds toward safety, so the cart may refuse to come within 86 mm of a domino's center.
 - A branch may be laid from either end, or in several stretches.
-- A domino is out of reach if the walls leave no room on either side of it. If stretches block each other whatever the order, the shortest is left out whole, until the rest can be laid.
+- A domino is out of reach if the walls leave no room on either side of it. If stretches block each other whatever the order, the shortest is left out whole, until the rest can be laid. Then any of those that can be laid after all are put back, the last first.
 - The first load is the odd one, and every later load fills the hopper.
 - A supply that's too small, or a depot with no room for the cart, is refused before anything is laid.
 - A floor is at most a kilometer on a side, so that places fit in 32 bits.

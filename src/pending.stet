@@ -50,6 +50,13 @@ pub fn Pending.swap_remove(edit self, dominoes: Dominoes, at: Int) -> ignorable 
   removed
 }
 
+// Takes the dominoes from `low` to `high` out of a run, and keeps what's on each side of them.
+pub fn Pending.cut_out(edit self, dominoes: Dominoes, at: Int, low: Id, high: Id) {
+  run = @swap_remove(dominoes, at)
+  if run.first < low { @push(dominoes, Run { ..run, last: low - 1 }) }
+  if high < run.last { @push(dominoes, Run { ..run, first: high + 1 }) }
+}
+
 fn Pending.bucket_of(self, point: Point) -> Int {
   (Int(point.y) >> @side_bits) * @across + (Int(point.x) >> @side_bits)
 }

@@ -22,6 +22,7 @@ pub type Picker {
   position: Point,
   scout: Scout,
   pub readonly is_stuck: Bool = false,  // It can't get to the end of any run.
+  in_the_way: List<Run> = [],           // what it's going to give up on, the next one last
 }
 
 pub fn Picker.new(floor: Floor, field: Frozen<Field>, walls: Survey, depot: Point) -> Picker {
@@ -42,7 +43,7 @@ pub fn Picker.is_done(self) -> Bool { @pending.runs.is_empty() }
 pub fn Picker.go_on(edit self, dominoes: Dominoes, count: Int) -> List<Move> {
   var moves = List<Move>(), done = 0
   if replace(edit @is_stuck, false) {
-    done += @break_in(dominoes, edit moves) else @give_up_shortest(dominoes, edit moves)
+    done += @break_in(dominoes, edit moves) else @give_up(dominoes, edit moves)
   }
 
   while done < count and not @is_done() {
@@ -76,14 +77,65 @@ fn Picker.break_in(edit self, dominoes: Dominoes, edit moves: List<Move>) -> Int
   none
 }
 
-// All that's left is in its own way, so no order lays all of it.
-fn Picker.give_up_shortest(edit self, dominoes: Dominoes, edit moves: List<Move>) -> Int {
-  shortest = @pending.runs.find_min_by(run => run.count()) else panic("something is still standing")
-  run = @pending.swap_remove(dominoes, shortest)
-  @grid.unblock(run.first, run.last)
-  @scout.start_again(@position)
+// No order lays all that's left.
+fn Picker.give_up(edit self, dominoes: Dominoes, edit moves: List<Move>) -> Int {
+  if @in_the_way.is_empty() {
+    @in_the_way = @needed_of(dominoes, @suspects(dominoes)).reversed()
+  }
+
+  run = @in_the_way.pop() else panic("something is in the way")
+  @take_out(dominoes, run)
   moves.push(:give_up(run))
   run.count()
+}
+
+// Returns what it would leave out, if it took the shortest run each time that it was stuck.
+fn Picker.suspects(self, dominoes: Dominoes) -> List<Run> {
+  var trial = copy self, runs = List<Run>()
+  while trial.pending.runs.min_by(run => run.count()) is some(shortest) {
+    runs.push(shortest)
+    trial.go_on_without(dominoes, runs.last_items(1))
+  }
+
+  runs
+}
+
+// Leaving out all the suspects would be enough, but a short one may only be behind the others. This
+// spares each that it can, the later ones first, and tries half of them at once.
+fn Picker.needed_of(self, dominoes: Dominoes, suspects: [Run]) -> List<Run> {
+  if @is_done() { return [] }
+  if suspects.size <= 1 { return suspects }
+  (earlier, later) = (suspects[..suspects.size / 2], suspects[suspects.size / 2..])
+  needed = @without(dominoes, earlier).needed_of(dominoes, later)
+  @without(dominoes, needed).needed_of(dominoes, earlier) + needed
+}
+
+fn Picker.without(self, dominoes: Dominoes, runs: [Run]) -> Picker {
+  var trial = copy self
+  if not runs.is_empty() { trial.go_on_without(dominoes, runs) }
+  trial
+}
+
+// Takes some runs out, and then picks up all that it can.
+fn Picker.go_on_without(edit self, dominoes: Dominoes, runs: [Run]) {
+  for run in runs { @take_out(dominoes, run) }
+  var moves = List<Move>()
+  while (@gather_from_an_end(dominoes, edit moves) else @break_in(dominoes, edit moves))
+      is not none {
+    moves.clear()
+  }
+}
+
+// Takes out what's still standing of a run.
+fn Picker.take_out(edit self, dominoes: Dominoes, run: Run) {
+  while @pending.runs.find_where(other => other.first <= run.last and run.first <= other.last)
+      is some(at) {
+    (low, high) = (max(run.first, @pending.runs[at].first), min(run.last, @pending.runs[at].last))
+    @grid.unblock(low, high)
+    @pending.cut_out(dominoes, at, low, high)
+  }
+
+  @scout.start_again(@position)
 }
 
 // Picks up as many in a row as it can from a pending run, and returns how many, unless that's none.
@@ -101,9 +153,7 @@ fn Picker.gather(edit self, dominoes: Dominoes, at: Int, from: Id, edit moves: L
 
   if next == from { return none }
   (low, high) = (min(from, u32(next - step)), max(from, u32(next - step)))
-  @pending.swap_remove(dominoes, at)
-  if run.first < low { @pending.push(dominoes, Run { ..run, last: low - 1 }) }
-  if high < run.last { @pending.push(dominoes, Run { ..run, first: high + 1 }) }
+  @pending.cut_out(dominoes, at, low, high)
   Int(high) - low + 1
 }
 

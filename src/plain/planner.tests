@@ -29,8 +29,10 @@ pub fn plan(arranged: Layout, floor: Floor, depot: Point, capacity: Capacity) ->
   planner.stand_up(arranged.runs)
   if not planner.grid.is_open(depot) { fail mistake("the depot is too close to a path") }
 
-  while not planner.pending.is_empty() {
-    if not planner.gather_from_an_end() and not planner.break_in() { planner.give_up_shortest() }
+  planner.gather_all()
+  for run in planner.runs_in_the_way() {
+    planner.give_up(run)
+    planner.gather_all()
   }
 
   if planner.carried > 0 { planner.end_trip() }
@@ -101,10 +103,42 @@ fn Planner.break_in(edit self) -> Bool {
   false
 }
 
-// All that's left is in its own way, so no order lays all of it.
-fn Planner.give_up_shortest(edit self) {
-  shortest = @pending.find_min_by(run => run.count()) else panic("something is still standing")
-  run = @pending.swap_remove(shortest)
+fn Planner.gather_all(edit self) {
+  while @gather_from_an_end() or @break_in() {}
+}
+
+// No order lays all that's left. It leaves out the shortest run until the rest can be laid, and
+// then spares each of those that it can, the last first.
+fn Planner.runs_in_the_way(self) -> List<Run> {
+  var trial = copy self, runs = List<Run>()
+  while trial.pending.find_min_by(run => run.count()) is some(at) {
+    shortest = copy trial.pending[at]
+    runs.push(shortest)
+    trial.give_up(shortest)
+    trial.gather_all()
+  }
+
+  for spared in reverse 0..runs.size {
+    trial = copy self
+    for at, run in runs {
+      if at != spared { trial.give_up(run) }
+    }
+
+    trial.gather_all()
+    if trial.pending.is_empty() { runs.remove(spared) }
+  }
+
+  runs
+}
+
+fn Planner.give_up(edit self, run: Run) {
+  at = @pending.find_where(other => other.first <= run.first and run.last <= other.last) else {
+    panic("all of it is still standing")
+  }
+
+  whole = @pending.swap_remove(at)
+  if whole.first < run.first { @pending.push(Run { ..whole, last: run.first - 1 }) }
+  if run.last < whole.last { @pending.push(Run { ..whole, first: run.last + 1 }) }
   for id in run.first..=run.last { @remove(id) }
   @unreachable.push(run)
 }
