@@ -1,6 +1,7 @@
 // Compares all that the program writes with what the plain version does.
 import ./drawing
 import ./frames { each_frame }
+import ./layout
 import ./plain/whole as plain
 import ./report
 import ./show
@@ -33,4 +34,24 @@ test "generated drawings come out as in the plain version" (seed: u64) {
 test "so do nested runs and crowded corridors" (seed: u64) {
   set_time_limit(120s)
   expect_same(each(sketches.nest(seed), sketches.corridor(seed)))
+}
+
+// Most large drawings have a figure with no room, so this takes the first from a seed on that
+// doesn't.
+fn festival_with_room(seed: u64, lanes: Int) -> Text {
+  for tries in 0..100 {
+    text = sketches.festival(seed +% u64(tries), lanes)
+    drawn = drawing.parse(text)
+    _ = layout.arrange(drawn).check_room(drawn) catch _ { continue }
+    return text
+  }
+
+  panic("most figures have room")
+}
+
+test "so do drawings that are large enough for several batches and bands" (seed: u64) {
+  set_time_limit(300s)
+  text = festival_with_room(seed, lanes: 70)
+  expect layout.arrange(drawing.parse(text)).field.dominoes.count() >= 2 << 15
+  expect output(text, frame_count: 1, size: 50) == plain.output(text, frame_count: 1, size: 50)
 }

@@ -22,27 +22,22 @@ pub fn work(drawn: Drawing, arranged: Layout) -> (Plan, Toppling) {
   // This refuses the drawing, before a grid is given a domino that's off the floor.
   if walls.has_collision { arranged.check_room(drawn) }
 
-  var agenda = parallel.work_through(
-    Agenda {},
+  agenda = parallel.work_through(
+    Agenda { batch_size },
     at_once: if field.dominoes.count() < few_dominoes { 1 } else { 3 },
     next: (edit agenda) => agenda.next_job(),
     run: (take job) => run(job, drawn, arranged, walls) catch e { :refused(e) },
     finish: (edit agenda, take outcome) => agenda.finish(outcome),
   )
 
-  if agenda.refusal is some(mistake) { fail mistake }
-  (some(planned), some(toppled)) = (agenda.planner.take(), agenda.toppled.take()) else {
-    panic("every job has been done")
-  }
-
-  (planned.finish(), toppled)
+  agenda.results()
 }
 
 type Job =
   | check
   | set_up_picker
   | set_up_planner
-  | pick(Picker)
+  | pick(Picker, count: Int)
   | follow(Planner, List<Move>)
   | topple(in_single_file: BitSet)
 
@@ -60,9 +55,9 @@ fn run(take job: Job, drawn: Drawing, arranged: Layout, walls: Survey) -> Outcom
     :check => Outcome.checked(arranged.check_room(drawn)) catch e { :has_no_room(e) }
     :set_up_picker => :picked(Picker(drawn.floor, field, walls, drawn.depot), [])
     :set_up_planner => :followed(Planner(drawn, field, walls))
-    :pick(taken) => {
+    :pick(taken, count) => {
       var chooser = taken
-      moves = chooser.go_on(field.dominoes, batch_size)
+      moves = chooser.go_on(field.dominoes, count)
       :picked(chooser, moves)
     }
     :follow(taken, moves) => {
@@ -79,6 +74,7 @@ fn run(take job: Job, drawn: Drawing, arranged: Layout, walls: Survey) -> Outcom
 
 // The picker and the planner are here once they're set up, unless they're out on a job.
 type Agenda {
+  batch_size: Int,
   waiting: List<Job> = [:set_up_planner, :set_up_picker, :check],  // The last goes first.
   is_checked: Bool = false,
   refusal: Mistake? = none,
@@ -94,7 +90,7 @@ fn Agenda.next_job(edit self) -> Job? {
 
   // Runs that cross can keep a stuck picker busy for long, so it waits to hear that none do.
   if @picker is some(chooser) and (@is_checked or not chooser.is_stuck) {
-    return :pick(try @picker.take())
+    return :pick(try @picker.take(), @batch_size)
   }
 
   if @moves.is_empty() { return none }
@@ -117,4 +113,13 @@ fn Agenda.finish(edit self, take outcome: Outcome) {
     :followed(follower) => @planner = follower
     :toppled(toppled) => @toppled = toppled
   }
+}
+
+fn Agenda.results(take self) -> (Plan, Toppling) {
+  if @refusal is some(mistake) { fail mistake }
+  (some(planned), some(toppled)) = (@planner.take(), @toppled.take()) else {
+    panic("every job has been done")
+  }
+
+  (planned.finish(), toppled)
 }

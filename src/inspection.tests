@@ -1,11 +1,15 @@
 import random { Rng }
+import ./crew
 import ./domino { Domino }
+import ./drawing
+import ./layout
 import ./geometry { turned }
 import ./itinerary { Corner, Order, Side, Trip }
 import ./orders { moves_of }
 import ./plain/geometry as plain_geometry
 import ./plain/grid as plain_grid
 import ./plain/route as plain_route
+import ./sketches
 
 const side = 16_000
 
@@ -48,8 +52,8 @@ fn reckless_plan(edit rng: Rng) -> Itinerary {
 
 fn plain_point(point: Point) -> plain_geometry.Point { plain_geometry.Point(point.x, point.y) }
 
-fn is_safe_in_model(dominoes: Dominoes, plan: Itinerary) -> Bool {
-  var grid = plain_grid.Grid(plain_geometry.Floor { width: side, depth: side })
+fn is_safe_in_model(floor: Floor, dominoes: Dominoes, plan: Itinerary) -> Bool {
+  var grid = plain_grid.Grid(plain_geometry.Floor { width: floor.width, depth: floor.depth })
   var position = plain_point(plan.corners[0].point)
   for move in moves_of(plan, dominoes) {
     if move is :lay(id) { grid.block(plain_point(dominoes.center(id))) }
@@ -66,7 +70,7 @@ test "a plan passes just when each of its lines is clear in a plain grid" {
   for seed in 0..400 {
     var rng = random.new(u64(seed))
     (dominoes, plan) = (scatter(edit rng), reckless_plan(edit rng))
-    expected = is_safe_in_model(dominoes, plan)
+    expected = is_safe_in_model(Floor { width: side, depth: side }, dominoes, plan)
     expect is_safe_in_bands(Floor { width: side, depth: side }, dominoes, plan, 1 + seed % 20)
       == expected
     safe += Int(expected)
@@ -89,5 +93,23 @@ test "a line that goes past the top or the left wall doesn't pass, since the gri
     }
 
     expect is_safe(floor, beside_wall, plan) == is_expected
+  }
+}
+
+test "a real plan passes in any number of bands, and with shortcuts only if it does in a plain grid" (
+  seed: u64,
+) {
+  set_time_limit(120s)
+  drawn = drawing.parse(each(sketches.of_each_kind(seed)))
+  arranged = layout.arrange(drawn) catch _ { return }
+  var plan = (crew.work(drawn, arranged) catch _ { return }).0.itinerary
+  dominoes = arranged.field.dominoes
+  for count in [1, 2, 7, 16] { expect is_safe_in_bands(drawn.floor, dominoes, plan, count) }
+
+  // The cart now drives straight from the depot to each corner.
+  for edit corner in plan.corners { corner.previous = 0 }
+  expected = is_safe_in_model(drawn.floor, dominoes, plan)
+  for count in [1, 2, 7, 16] {
+    expect is_safe_in_bands(drawn.floor, dominoes, plan, count) == expected
   }
 }

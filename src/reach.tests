@@ -113,9 +113,7 @@ fn expect_none_left_out_needlessly(text: Str) -> Int {
 
 test "no run that's reported could have been laid along with the rest" (seed: u64) {
   set_time_limit(120s)
-  _ = expect_none_left_out_needlessly(
-    each(sketches.tree(seed), sketches.figures(seed), sketches.nest(seed), sketches.corridor(seed))
-  )
+  _ = expect_none_left_out_needlessly(each(sketches.of_each_kind(seed)))
 }
 
 test "a short run isn't left out for being behind two that block each other" {

@@ -26,11 +26,7 @@ fn expect_no_crossing(drawn: Drawing, dominoes: Dominoes, plan: Itinerary) {
   }
 }
 
-fn any_sketch(seed: u64) -> Drawing {
-  drawing.parse(
-    each(sketches.tree(seed), sketches.figures(seed), sketches.nest(seed), sketches.corridor(seed))
-  )
-}
+fn any_sketch(seed: u64) -> Drawing { drawing.parse(each(sketches.of_each_kind(seed))) }
 
 // A figure can be drawn with no room, which is refused.
 fn try_to_perform(drawn: Drawing) -> Show? {

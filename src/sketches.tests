@@ -150,3 +150,30 @@ pub fn corridor(seed: u64) -> Text {
 
   text
 }
+
+// Returns one of each kind, for `each`.
+pub fn of_each_kind(seed: u64) -> List<Text> {
+  [tree(seed), figures(seed), nest(seed), corridor(seed)]
+}
+
+// Rows of figures, far enough apart that they have room, above lanes that have most of the
+// dominoes. There are about 1,000 dominoes for each lane.
+pub fn festival(seed: u64, lanes: Int) -> Text {
+  var made = Sketch { rng: random.new(seed) }
+  made.text = "floor 30000 {6000 + 300 * lanes}\ndepot {100 + made.rng.below(29_000)},100\n"
+  made.text.add("hopper {20 + made.rng.below(400)}\n")
+  for place in 0..30 {
+    made.move_to(1500 + 1800 * (place % 15), 1500 + 1800 * (place / 15))
+    made.figure(place)
+  }
+
+  var y = 5000
+  for lane in 0..lanes {
+    (near, far) = (500 + made.rng.below(2000), 26_000 + made.rng.below(2000))
+    (from, to) = if made.rng.below(4) == 0 { (far, near) } else { (near, far) }
+    made.text.add("start long{lane} {from},{y} {to},{y} *long\n")
+    y += 26 + made.rng.below([30, 250][made.rng.below(2)])
+  }
+
+  made.text
+}
