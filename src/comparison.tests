@@ -49,9 +49,10 @@ fn festival_with_room(seed: u64, lanes: Int) -> Text {
   panic("most figures have room")
 }
 
-test "so do drawings that are large enough for several batches and bands" (seed: u64) {
+// Each takes a second or two, so there are only a few.
+test "so do drawings that are large enough for several batches and bands" {
   set_time_limit(300s)
-  text = festival_with_room(seed, lanes: 70)
+  text = festival_with_room(u64(100 * each(0..6)), lanes: 70)
   expect layout.arrange(drawing.parse(text)).field.dominoes.count() >= 2 << 15
   expect output(text, frame_count: 1, size: 50) == plain.output(text, frame_count: 1, size: 50)
 }
