@@ -29,7 +29,7 @@ fn result_of(arranged: Layout, results: (Plan, Toppling)) -> Result {
 }
 
 fn expect_same_in_any_order(text: Str, seed: u64) {
-  drawn = drawing.parse(text)
+  drawn = drawing.parse(text) catch _ { return }
   arranged = layout.arrange(drawn) catch _ { return }
   in_turn = result_of(arranged, work(drawn, arranged)) catch e { :refused(e) }
   var rng = random.new(seed)

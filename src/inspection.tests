@@ -100,7 +100,7 @@ test "a real plan passes in any number of bands, and with shortcuts only if it d
   seed: u64,
 ) {
   set_time_limit(120s)
-  drawn = drawing.parse(each(sketches.of_each_kind(seed)))
+  drawn = drawing.parse(each(sketches.of_each_kind(seed))) catch _ { return }
   arranged = layout.arrange(drawn) catch _ { return }
   var plan = (crew.work(drawn, arranged) catch _ { return }).0.itinerary
   dominoes = arranged.field.dominoes

@@ -1,8 +1,10 @@
 // Performs random drawings, and checks the rules with plain geometry and no grid.
+import bitset { BitSet }
 import ./dominoes { Dominoes }
 import ./geometry { Point }
 import ./itinerary { Itinerary }
 import ./orders { ids_of, moves_of }
+import ./plain/whole as plain
 import ./sketches
 
 fn distance_to_line(point: Point, from: Point, to: Point) -> F64 {
@@ -26,21 +28,21 @@ fn expect_no_crossing(drawn: Drawing, dominoes: Dominoes, plan: Itinerary) {
   }
 }
 
-fn any_sketch(seed: u64) -> Drawing { drawing.parse(each(sketches.of_each_kind(seed))) }
-
-// A figure can be drawn with no room, which is refused.
-fn try_to_perform(drawn: Drawing) -> Show? {
-  perform(drawn) catch e {
-    expect e.message.contains(" runs into ") or e.message.contains(" turns too sharply ")
+// A figure can be drawn with no room, or be squashed against a wall. That has to be refused just as
+// the plain version refuses it.
+fn perform_any_sketch(seed: u64) -> Show? {
+  text = each(sketches.of_each_kind(seed))
+  perform(drawing.parse(text)) catch e {
+    expect e.message == plain.output(text, frame_count: 0, size: 1)
     none
   }
 }
 
 test "the cart's body never meets a standing domino or a wall" (seed: u64) {
   set_time_limit(120s)
-  drawn = any_sketch(seed)
-  shown = try_to_perform(drawn) else return
-  expect_no_crossing(drawn, shown.layout.field.dominoes, crew.work(drawn, shown.layout).0.itinerary)
+  shown = perform_any_sketch(seed) else return
+  plan = crew.work(shown.drawing, shown.layout).0
+  expect_no_crossing(shown.drawing, shown.layout.field.dominoes, plan.itinerary)
 }
 
 fn expect_all_accounted_for(shown: Show) {
@@ -58,7 +60,7 @@ fn expect_all_accounted_for(shown: Show) {
 
 test "every domino is laid once or reported" (seed: u64) {
   set_time_limit(120s)
-  expect_all_accounted_for(try_to_perform(any_sketch(seed)) else return)
+  expect_all_accounted_for(perform_any_sketch(seed) else return)
 }
 
 test "a tree that's all laid all falls" (seed: u64) {
@@ -66,6 +68,34 @@ test "a tree that's all laid all falls" (seed: u64) {
   expect_all_accounted_for(shown)
   if shown.unreachable.is_empty() {
     expect shown.toppling.fallen_count == shown.layout.field.dominoes.count()
+  }
+}
+
+// With none in single file, the toppling's claims leave out no domino that's in range.
+test "skipping the search for those in single file changes no fall" (seed: u64) {
+  set_time_limit(120s)
+  shown = perform_any_sketch(seed) else return
+  searched = topple.topple(Scene { ..shown.toppling.scene, in_single_file: BitSet.new() })
+  for id in 0..shown.layout.field.dominoes.count() {
+    expect shown.toppling.falls.get(u32(id)) == searched.falls.get(u32(id))
+  }
+}
+
+test "no domino stands on another or in a wall, and each can fell the next" (seed: u64) {
+  set_time_limit(120s)
+  shown = perform_any_sketch(seed) else return
+  dominoes = shown.layout.field.dominoes
+  for run in shown.layout.runs {
+    for id in run.first..=run.last {
+      piece = dominoes.at(id)
+      expect piece.outline().all(corner => shown.drawing.floor.has(corner, margin: 0))
+      expect Int(id).all_below(earlier => not piece.overlaps(dominoes.at(earlier)))
+      if id < run.last { expect piece.gap_to(dominoes.at(id + 1)) is not none }
+    }
+
+    if shown.drawing.branches[run.branch].parent is some(parent) {
+      expect dominoes.at(shown.layout.runs[parent].last).gap_to(dominoes.at(run.first)) is not none
+    }
   }
 }
 
