@@ -94,11 +94,6 @@ fn Bitmap.add_tile(edit self, place: Place) -> u32 {
   number = @spare.pop() else u32(@tiles.size)
   if number == @tiles.size { @tiles.push([0; tile_side]) } else { @tiles[number] = [0; tile_side] }
   _ = @set_number(place, number)
-  prove if (old self).has_only_stamps() and (old self).number_at(place.x, place.y) == blank {
-    every x: Int, y: Int {
-      (old self).number_at(x, y) == blank or @number_at(x, y) == (old self).number_at(x, y)
-    }
-  }
 
   number
 }

@@ -121,10 +121,7 @@ pub fn run(floor: Floor, capacity: Int, dominoes: Dominoes, plan: Itinerary) -> 
   var book = Logbook {}, heading: Heading = 0
   spec depot = moves.point_of(plan.corners, 0)
   for at, guess in guesses {
-    invariant moves.lead(book.moves, depot, depot)
     invariant book.taken == plan.trips[..at].sum(trip => lays_in(trip.orders))
-    invariant book.moves
-      == plan.trips[..at].flat_map(trip => moves.of_trip(dominoes, plan.corners, trip))
 
     driven = if guess.first_heading == heading {
       guess
@@ -299,7 +296,6 @@ simd fn Cart.lay_rest(edit self, room: Room, dominoes: Dominoes, stretch: Stretc
   for done in 1..stretch.count() {
     invariant position == stand_of(dominoes, stretch.id_after(done - 1), stretch.side)
     invariant @moves == old @moves + moves.of_hops(dominoes, stretch, done - 1)
-    invariant @hopper - easy == old @hopper - (done - 1)
 
     id = stretch.first + done * stretch.step()
     piece = dominoes.at(id)

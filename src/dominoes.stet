@@ -65,12 +65,7 @@ pub simd fn Dominoes.extent(self, from: Id, to: Id) -> Area {
   }
 
   var area = Area.around(@center(from), 0)
-  for done, word in @packed[min(from, to)..Int(max(from, to)) + 1] {
-    invariant every id in min(from, to)..min(from, to) + done {
-      area.top <= @piece(id).center.y <= area.bottom
-    }
-
-    prove center_of(word) == @piece(min(from, to) + done).center
+  for word in @packed[min(from, to)..Int(max(from, to)) + 1] {
     area = area.with(Area.around(center_of(word), 0))
   }
 

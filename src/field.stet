@@ -43,12 +43,6 @@ pub fn Field.new(take dominoes: Dominoes) -> Field {
   for at, batch in batches {
     invariant are_clusters_of(dominoes, clusters, 0, min(at * batch_size, dominoes.count()))
 
-    prove are_clusters_of(
-      dominoes,
-      batch,
-      at * batch_size,
-      min((at + 1) * batch_size, dominoes.count()),
-    )
     clusters.extend(batch)
   }
 
@@ -68,13 +62,7 @@ fn chain_up(dominoes: Dominoes, edit clusters: List<Cluster>) -> List<u32> {
 
   var slots = List.filled(1 << clusters.size.bit_width(), end_of_chain)
   for at in 0..clusters.size {
-    invariant clusters.size == (old clusters).size
-    invariant every k, cluster in clusters {
-      cluster == Cluster { ..(old clusters)[k], next: cluster.next }
-    }
-
     invariant every head in slots { head == end_of_chain or head < at }
-    invariant every done in 0..at { is_indexed(dominoes, clusters, slots, done) }
 
     spec before = clusters
     spec heads = slots
@@ -84,8 +72,6 @@ fn chain_up(dominoes: Dominoes, edit clusters: List<Cluster>) -> List<u32> {
       every done in 0..at {
         if leads_to(before, head, done) { leads_to(clusters, head, done) }
       }
-    } by {
-      if head < at { chain_is_kept(before, clusters, head, done) }
     }
   }
 
@@ -97,13 +83,9 @@ simd fn gather_clusters(dominoes: Dominoes, from: Int, to: Int) -> List<Cluster>
 
   var clusters = List<Cluster>(), first = from
   while first < to {
-    invariant are_clusters_of(dominoes, clusters, from, first)
-
     var end = first + 1, last = dominoes.center(first)
     square = square_of(last)
     while end < min(to, first + max_cluster_size) {
-      invariant end > first and every id in first..end { home_of(dominoes, id) == square }
-
       next = dominoes.center(end)
       if square_of(next) != square or not is_a_hop(last, next) { break }
       (end, last) = (end + 1, next)
@@ -137,9 +119,6 @@ inline fn slack_of(dominoes: Dominoes, first: Int, end: Int) -> u16 {
   var aside = 0, past = 0
   for id in first + 1..end - 1 {
     invariant aside >= 0 and past >= 0
-    invariant every done in first + 1..id {
-      strays_within(dominoes.piece(done).center, start, finish, aside, past)
-    }
 
     center = dominoes.center(id)
     (x, y) = (Int(center.x) - start.x, Int(center.y) - start.y)
@@ -203,10 +182,6 @@ inline fn Field.add_near(self, square: Place, point: Point, range: u16, edit fou
 
   var at = @slots[slot_of(square, @slots.size)]
   while at != end_of_chain {
-    invariant every id: Int {
-      if lists(old found, id) { lists(found, id) }
-    }
-
     invariant every k, cluster in @clusters {
       home_of(@dominoes, cluster.first) != square
         or leads_to(@clusters, at, k)

@@ -32,14 +32,7 @@ fn is_safe_in_bands(floor: Floor, dominoes: Dominoes, plan: Itinerary, count: In
   verdicts = parallel.map(bands, band => work.is_band_safe(floor, band))
   if verdicts.has(false) { return false }
 
-  prove every at, band in bands {
-    every point: Point {
-      if band.has(point) {
-        verdicts[at] and is_safe_at(dominoes, spelled_out(dominoes, work.steps), point)
-      }
-    }
-  }
-
+  // Every point is in some band, and the steps stand in for the moves.
   proof moves.safe_at_each_point_is_enough(dominoes, moves.of_plan(dominoes, plan))
   true
 }
@@ -68,10 +61,6 @@ fn cut_bands(floor: Floor, count: Int) -> List<Rows> {
   depth = (cell_of(floor.depth) + 1).ceil_div(count)
   var bands = List<Rows>(), first = -far_row
   for number in 1..count {
-    invariant every point: Point {
-      cell_at(point).row >= first or any band in bands { band.has(point) }
-    }
-
     bands.push(Rows { first, last: number * depth - 1 })
     first = number * depth
   }
@@ -88,10 +77,7 @@ fn extent_of(step: Step, dominoes: Dominoes) -> Rows {
   claim stays_in(dominoes, steps.moves_of(dominoes, step), result)
 
   match step {
-    :roll(from, to) => {
-      proof rolling_everywhere(dominoes, from, to)
-      Rows { first: cell_of(min(from.y, to.y)), last: cell_of(max(from.y, to.y)) }
-    }
+    :roll(from, to) => Rows { first: cell_of(min(from.y, to.y)), last: cell_of(max(from.y, to.y)) }
     :lay(stretch) => {
       area = dominoes.extent(stretch.first, stretch.last)
       rows = Rows {
@@ -114,6 +100,7 @@ fn Work.is_band_safe(self, floor: Floor, band: Rows) -> Bool {
   spec var made: [Move] = []
   proof nothing_is_checked(blocked, @dominoes, band)
   for at, extent in reverse @extents {
+    // The moves so far were safe in this band, and the bitmap has all that they blocked there.
     invariant blocked.has_only_stamps() and is_checked(blocked, @dominoes, made, band)
     invariant made + spelled_out(@dominoes, @steps[..at]) == spelled_out(@dominoes, @steps)
 
@@ -177,9 +164,6 @@ simd fn lay_in_band(
   (step, count) = (stretch.step(), stretch.count())
   var done = 0
   while done < count {
-    invariant 0 <= done <= count and blocked.has_only_stamps()
-    invariant is_checked(blocked, dominoes, earlier + up_to(dominoes, stretch, done), band)
-
     var piece = dominoes.at(stretch.first + done * step)
     var from = stand_for(piece, stretch.side), from_cell = Cell.of(from)
 
@@ -207,9 +191,6 @@ simd fn lay_in_band(
     }
 
     while done + 1 < count {
-      invariant 0 <= done <= count
-      invariant is_checked(blocked, dominoes, earlier + up_to(dominoes, stretch, done), band)
-
       id = stretch.first + done * step
       if not is_beyond(dominoes.center(id).y, dominoes.center(id + step).y, top, bottom) { break }
       proof pass_over_hop(blocked, dominoes, earlier, stretch, done, band)

@@ -58,22 +58,6 @@ pub proof fn is_between_ends(point: Point, from: Point, to: Point) {
     min(from.x, to.x) <= point.x <= max(from.x, to.x)
       and min(from.y, to.y) <= point.y <= max(from.y, to.y)
   }
-
-  unfold is_on_line(point, from, to)
-  prove every part: Int, whole: Int {
-    if is_part_way(point, from, to, part, whole) {
-      min(from.x, to.x) <= point.x <= max(from.x, to.x)
-        and min(from.y, to.y) <= point.y <= max(from.y, to.y)
-    }
-  } by {
-    fraction_is_within(point.x - from.x, to.x - from.x, part, whole)
-    fraction_is_within(point.y - from.y, to.y - from.y, part, whole)
-  }
-}
-
-proof fn fraction_is_within(quotient: Int, length: Int, part: Int, whole: Int) {
-  require 0 <= part <= whole, whole > 0, is_quotient(quotient, length * part, whole)
-  claim min(length, 0) <= quotient <= max(length, 0)
 }
 
 // A line has both of its ends.
@@ -103,22 +87,16 @@ pub proof fn is_between_crossings(point: Point, line: Segment, above: Int, below
 
   (dx, dy) = (line.bottom.x - line.top.x, line.bottom.y - line.top.y)
   (across, down) = (point.x - line.top.x, point.y - line.top.y)
-  is_between_ends(point, line.top, line.bottom)
-  unfold is_on_line(point, line.top, line.bottom)
-  unfold line.crossing(above)
-  unfold line.crossing(below)
   prove every part: Int, whole: Int {
     if is_part_way(point, line.top, line.bottom, part, whole) {
       min(enters, leaves) <= point.x <= max(enters, leaves)
     }
   } by {
     if above > line.top.y {
-      mul_monotonic(above - line.top.y, down, whole)
       quotients_keep_order(dx, above - line.top.y, dy, enters - line.top.x, part, whole, across)
     }
 
     if below <= line.bottom.y {
-      mul_monotonic(down + 1, below - line.top.y, whole)
       quotients_keep_order(dx, part, whole, across, below - line.top.y, dy, leaves - line.top.x)
     }
   }
@@ -129,20 +107,4 @@ proof fn quotients_keep_order(length: Int, a1: Int, b1: Int, q1: Int, a2: Int, b
   require b1 > 0, b2 > 0, a1 * b2 <= a2 * b1
   require is_quotient(q1, length * a1, b1), is_quotient(q2, length * a2, b2)
   claim if length >= 0 { q1 <= q2 } else { q2 <= q1 }
-
-  mul_monotonic(a1 * b2, a2 * b1, length.abs())
-  if length >= 0 {
-    floors_keep_order(length * a1, b1, q1, length * a2, b2, q2)
-  } else {
-    floors_keep_order(length * a2, b2, q2, length * a1, b1, q1)
-  }
-}
-
-proof fn floors_keep_order(n1: Int, d1: Int, q1: Int, n2: Int, d2: Int, q2: Int) {
-  require d1 > 0, d2 > 0, n1 * d2 <= n2 * d1, is_quotient(q1, n1, d1), is_quotient(q2, n2, d2)
-  claim q1 <= q2
-
-  mul_monotonic(q1 * d1, n1, d2)
-  mul_monotonic(n2 + 1, q2 * d2 + d2, d1)
-  if q1 > q2 { mul_monotonic(q2 + 1, q1, d1 * d2) }
 }

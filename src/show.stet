@@ -83,7 +83,6 @@ pub fn Show.verdict(self, marks: [Id]) -> Verdict {
   claim (result is :together(_)) == fell_together(@toppling.falls, marks, @drawing.tolerance)
 
   falls = marks.map(id => @toppling.falls.get(id))
-  prove every at, id in marks { falls[at] == @toppling.falls.of(id) }
   judge(falls, @drawing.tolerance)
 }
 

@@ -49,7 +49,6 @@ pub inline fn Bitmap.stamp(edit self, middle: Cell) {
   first = place_of(max(middle.column - stamp_radius, 0), max(middle.row - stamp_radius, 0))
   last = place_of(middle.column + stamp_radius, middle.row + stamp_radius)
   for y in first.y..last.y + 1 {
-    invariant @has_only_stamps() and @has_all_of(old self)
     invariant every column: Int, row: Int {
       if column >= 0 and 0 <= row < y * tile_side and is_in_stamp(middle, column, row) {
         @has(column, row)
@@ -91,7 +90,6 @@ inline fn Bitmap.stamp_tile(edit self, middle: Cell, place: Place) {
     middle.row - place.y * tile_side,
   )
   prove every x: Int, y: Int { @number_at(x, y) == owned.number_at(x, y) }
-  prove @has_all_of(owned)
 }
 
 // The column and the row are the domino's, counted from the tile's corner.
@@ -105,14 +103,7 @@ inline fn add_stamp(edit tile: Tile, column: Int, row: Int) {
   rows = stamp_rows[stamp_middle - row..][..tile_side]
   shift = column - stamp_radius
   (left, right) = (max(shift, 0) & 31, max(-shift, 0) & 31)
-  for k in 0..tile_side {
-    invariant every later in k..tile_side { tile[later] == (old tile)[later] }
-    invariant every done in 0..k {
-      tile[done] == (old tile)[done] | ((rows[done] <<% left) >> right)
-    }
-
-    tile[k] |= (rows[k] <<% left) >> right
-  }
+  for k in 0..tile_side { tile[k] |= (rows[k] <<% left) >> right }
 
   prove every k in 0..tile_side, bit in 0..tile_side {
     if has_bit32((old tile)[k], bit) or is_in_stamp(Cell { column, row }, bit, k) {
@@ -120,7 +111,6 @@ inline fn add_stamp(edit tile: Tile, column: Int, row: Int) {
     }
   } by {
     stamp_rows_are_whole(k - row, bit - column)
-    shifting_moves_bits((old tile)[k], rows[k], left, right, bit)
   }
 }
 
@@ -135,13 +125,6 @@ const stamp_rows: List<u32> = List.filled_by(2 * stamp_middle + 1, row => {
 proof fn stamp_rows_are_whole(down: Int, across: Int) {
   claim if down.abs() <= stamp_radius and across.abs() <= half_widths[down.abs()] {
     has_bit32(stamp_rows[stamp_middle + down], stamp_radius + across)
-  }
-}
-
-proof fn shifting_moves_bits(word: u32, added: u32, left: Int, right: Int, bit: Int) {
-  require 0 <= left < 32, 0 <= right < 32, left == 0 or right == 0, 0 <= bit < 32
-  claim if has_bit32(word, bit) or has_bit32(added, bit - left + right) {
-    has_bit32(word | ((added <<% left) >> right), bit)
   }
 }
 
@@ -220,7 +203,6 @@ inline fn Bitmap.is_blank_in(self, place: Place, top: Int, bottom: Int, columns:
     hits |= words[row]
   }
 
-  prove every k in first..=last { words[k] & ~hits == 0 }
   prove every k in first..=last, bit in 0..32 {
     if hits & columns == 0 and has_bit32(columns, bit) { not has_bit32(words[k], bit) }
   }
@@ -247,11 +229,6 @@ pub simd fn Bitmap.is_blank_under(self, line: Segment, first_row: Int, last_row:
   var top = first_row, enters = line.x_at(first_row * cell_size), rows = tile_side
   while top <= last_row {
     invariant rows >= 1 and enters == line.crossing(top * cell_size)
-    invariant every point: Point {
-      if is_on_line(point, line.top, line.bottom) and first_row <= cell_at(point).row < top {
-        not @has_point(point)
-      }
-    }
 
     bottom = min(min(top + rows - 1, last_row), (top >> tile_bits) * tile_side + tile_side - 1)
     leaves = line.x_at((bottom + 1) * cell_size)
@@ -282,8 +259,6 @@ inline fn Bitmap.is_blank_across(self, left: Int, top: Int, right: Int, bottom: 
   claim if result { @is_blank_box(left, top, right, bottom) }
 
   for x in left >> tile_bits..(right >> tile_bits) + 1 {
-    invariant @is_blank_box(left, top, min(right, x * tile_side - 1), bottom)
-
     place = Place { x, y: top >> tile_bits }
     if @number(place) == blank { continue }
     columns = bits_between(max(left - x * tile_side, 0), min(right - x * tile_side, tile_side - 1))

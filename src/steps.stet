@@ -36,7 +36,6 @@ pub fn list(dominoes: Dominoes, plan: Itinerary) -> List<Step> {
 
   var listing = Listing { is_listed: List.filled(plan.corners.size, false) }
   for at, trip in reverse plan.trips {
-    invariant listing.is_true(dominoes, plan.corners)
     invariant listing.made
       == plan.trips[at..].flat_map(later => moves.of_trip(dominoes, plan.corners, later))
 
@@ -116,8 +115,6 @@ fn Listing.add_step(edit self, _dominoes: Dominoes, _corners: [Corner], step: St
   claim @made == moves_of(_dominoes, step) + old @made
 
   spec added = moves_of(_dominoes, step)
-  proof join_everywhere(_dominoes, added, @made)
-  proof join_everywhere(_dominoes, added, spelled_out(_dominoes, @steps))
   @steps.push(step)
   @made = proof_only(added + @made)
 }
@@ -143,11 +140,6 @@ fn Listing.add_way(
     corner = corners[at]
     from = corners[corner.previous].point
     proof join_everywhere(_dominoes, rolling(from, corner.point), spelled_out(_dominoes, @steps))
-    prove every point: Point {
-      visits(rolling(from, corner.point), point) == is_on_line(point, from, corner.point)
-    } by {
-      moves.rolling_at(_dominoes, from, corner.point, point)
-    }
 
     @steps.push(:roll(from, corner.point))
     @is_listed[at] = true
@@ -160,7 +152,6 @@ fn Listing.add_way(
       and if visits(along, point) { visits(spelled_out(_dominoes, @steps), point) }
   } by {
     listed_way_is_visited(self, _dominoes, corners, way, point)
-    moves.harmless_at(_dominoes, along, point)
   }
 
   proof join_everywhere(_dominoes, along, @made)
@@ -186,15 +177,10 @@ proof fn listed_way_is_visited(
 
   decreases way
 
-  moves.nothing_at(dominoes, point)
   if way > 0 and corners[way].previous < way {
     previous = Int(corners[way].previous)
     (from, to) = (point_of(corners, previous), corners[way].point)
     listed_way_is_visited(listing, dominoes, corners, previous, point)
-    moves.join_at(dominoes, moves.way_out(corners, previous), rolling(from, to), point)
-    moves.join_at(dominoes, rolling(to, from), moves.way_home(corners, previous), point)
-    moves.rolling_at(dominoes, from, to, point)
-    moves.rolling_at(dominoes, to, from, point)
     segment.is_on_line_back(point, to, from)
   }
 }

@@ -191,9 +191,7 @@ inline fn book(edit calendar: Calendar, tick: Size, contacts: [Contact]) {
     and every contact in contacts { 1 <= contact.delay <= ticks_to_fall }
   claim adds(old calendar, calendar, tick, contacts)
 
-  for at, contact in contacts {
-    invariant adds(old calendar, calendar, tick, contacts[..at])
-
+  for contact in contacts {
     calendar[(tick + contact.delay) % calendar_size].push(contact.strike)
   }
 }
@@ -240,14 +238,12 @@ inline fn find_contacts_ahead(
   contacts.clear()
   var latest = 0
   for id in Int(striker.target) + 1..dominoes.count() {
-    invariant are_real(dominoes, striker, contacts)
     invariant every done: Id {
       if striker.target < done < id { covers(dominoes, striker, contacts, done) }
     }
 
     other = dominoes.at(id)
     if other.center.squared_distance(piece.center) >= domino.strike_range * domino.strike_range {
-      prove not is_in_range(dominoes, striker.target, id)
       break
     }
 

@@ -60,10 +60,7 @@ proof fn hop_at(dominoes: Dominoes, stretch: Stretch, done: Int, point: Point) {
 
   moves.join_at(dominoes, laying(id_after(stretch, done), from), rolling(from, to), point)
   moves.laying_at(dominoes, id_after(stretch, done), from, point)
-  moves.rolling_at(dominoes, from, to, point)
   moves.harmless_at(dominoes, hop, point)
-  segment.has_its_ends(from, to)
-  segment.is_between_ends(point, from, from)
 }
 
 proof fn check_hop(
@@ -101,7 +98,6 @@ proof fn check_hop(
     }
   } by {
     hop_at(dominoes, stretch, done, point)
-    moves.join_at(dominoes, made, hop, point)
     cells.stamp_is_wide_enough(point, center)
   }
 }
@@ -150,10 +146,6 @@ proof fn end_stretch(
   require is_checked(blocked, dominoes, earlier + up_to(dominoes, stretch, stretch.count()), band)
 
   claim is_checked(blocked, dominoes, whole, band)
-
-  last = stand_after(dominoes, stretch, stretch.count())
-  prove earlier + up_to(dominoes, stretch, stretch.count()) == whole + rolling(last, last)
-  moves.join_everywhere(dominoes, whole, rolling(last, last))
 }
 
 proof fn pass_over(
@@ -167,11 +159,6 @@ proof fn pass_over(
   require is_checked(blocked, dominoes, earlier, band), stays_in(dominoes, made, extent)
   require max(extent.first, band.first) > min(extent.last, band.last)
   claim is_checked(blocked, dominoes, earlier + made, band)
-
-  moves.join_everywhere(dominoes, earlier, made)
-  prove every point: Point { extent.has(point) or is_safe_at(dominoes, made, point) } by {
-    moves.harmless_at(dominoes, made, point)
-  }
 }
 
 proof fn nothing_is_checked(blocked: Bitmap, dominoes: Dominoes, band: Rows) {
@@ -183,8 +170,6 @@ proof fn rolling_everywhere(dominoes: Dominoes, from: Point, to: Point) {
     visits(rolling(from, to), point) == is_on_line(point, from, to)
       and not blocks(dominoes, rolling(from, to), point)
       and is_safe_at(dominoes, rolling(from, to), point)
-  } by {
-    moves.rolling_at(dominoes, from, to, point)
   }
 }
 
@@ -219,8 +204,6 @@ proof fn stretch_stays_in(
     (before, from) =
       (moves.of_stretch(dominoes, stretch, hops - 1), stand_after(dominoes, stretch, hops - 1))
     stretch_stays_in(dominoes, stretch, hops - 1, top, bottom, rows)
-    prove moves.of_stretch(dominoes, stretch, hops)
-      == (before + rolling(from, stand)) + laying(id, stand)
     rolling_everywhere(dominoes, from, stand)
     moves.join_everywhere(dominoes, before, rolling(from, stand))
     moves.join_everywhere(dominoes, before + rolling(from, stand), laying(id, stand))

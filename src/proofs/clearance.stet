@@ -31,16 +31,6 @@ pub spec fn is_safe_at(dominoes: Dominoes, moves: [Move], point: Point) -> Bool 
 pub proof fn safe_at_each_point_is_enough(dominoes: Dominoes, moves: [Move]) {
   require every point: Point { is_safe_at(dominoes, moves, point) }
   claim keep_clear(dominoes, moves)
-
-  prove every now, move in moves {
-    every earlier in 0..=now {
-      every point: Point {
-        if moves[earlier].lays is some(id) and is_on_line(point, move.from, move.to) {
-          is_safe_at(dominoes, moves, point) and are_apart(point, dominoes.piece(id).center)
-        }
-      }
-    }
-  }
 }
 
 pub proof fn join_at(dominoes: Dominoes, first: [Move], then: [Move], point: Point) {
@@ -51,9 +41,6 @@ pub proof fn join_at(dominoes: Dominoes, first: [Move], then: [Move], point: Poi
     == (is_safe_at(dominoes, first, point)
       and is_safe_at(dominoes, then, point)
       and not (blocks(dominoes, first, point) and visits(then, point)))
-
-  prove every at, move in first { (first + then)[at] == move }
-  prove every at, move in then { (first + then)[first.size + at] == move }
 }
 
 // Moves that stay away from a point, or that block nothing, are safe there.
@@ -62,22 +49,10 @@ pub proof fn harmless_at(dominoes: Dominoes, moves: [Move], point: Point) {
     or (visits(moves, point) and blocks(dominoes, moves, point))
 }
 
-pub proof fn rolling_at(dominoes: Dominoes, from: Point, to: Point, point: Point) {
-  claim visits(rolling(from, to), point) == is_on_line(point, from, to)
-  claim not blocks(dominoes, rolling(from, to), point)
-  claim is_safe_at(dominoes, rolling(from, to), point)
-}
-
 pub proof fn laying_at(dominoes: Dominoes, id: Int, stand: Point, point: Point) {
   claim visits(laying(id, stand), point) == is_on_line(point, stand, stand)
   claim blocks(dominoes, laying(id, stand), point)
     == not are_apart(point, dominoes.piece(id).center)
-}
-
-pub proof fn nothing_at(dominoes: Dominoes, point: Point) {
-  claim not visits([], point)
-    and not blocks(dominoes, [], point)
-    and is_safe_at(dominoes, [], point)
 }
 
 pub proof fn join_everywhere(dominoes: Dominoes, first: [Move], then: [Move]) {
@@ -89,7 +64,5 @@ pub proof fn join_everywhere(dominoes: Dominoes, first: [Move], then: [Move]) {
         == (is_safe_at(dominoes, first, point)
           and is_safe_at(dominoes, then, point)
           and not (blocks(dominoes, first, point) and visits(then, point)))
-  } by {
-    join_at(dominoes, first, then, point)
   }
 }

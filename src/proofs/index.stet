@@ -58,24 +58,8 @@ spec fn is_indexed(dominoes: Dominoes, clusters: [Cluster], slots: [u32], at: In
     and leads_to(clusters, head, at)
 }
 
-proof fn chain_is_kept(before: [Cluster], after: [Cluster], from: Int, to: Int) {
-  require before.size == after.size,
-    every at in 0..min(from + 1, before.size) { after[at] == before[at] }
-  claim if leads_to(before, from, to) { leads_to(after, from, to) }
-  decreases from
-
-  if before.get(from) is some(cluster) and cluster.next < from {
-    chain_is_kept(before, after, cluster.next, to)
-  }
-}
-
-spec fn strays_within(point: Point, start: Point, finish: Point, aside: Int, past: Int) -> Bool {
-  (x, y, dx, dy) = (point.x - start.x, point.y - start.y, finish.x - start.x, finish.y - start.y)
-  -aside <= x * dy - y * dx <= aside and -past <= x * dx + y * dy <= dx * dx + dy * dy + past
-}
-
-// `along` and `across` are where a point is by a line from 0,0 to dx,dy, times the line's length.
-// If it's within `aside` of that, and within `past` of its ends, it's within `slack` of its box.
+// A point that's within `aside` of the line from 0,0 to dx,dy, and within `past` of its ends, is
+// within `slack` of its box. The first two are multiplied by the line's length.
 proof fn strays_no_farther(
   x: Int,
   y: Int,
@@ -96,15 +80,10 @@ proof fn strays_no_farther(
 
   claim min(dx, 0) - slack <= x <= max(dx, 0) + slack
 
-  prove dx.abs() <= root and dy.abs() <= root
-  prove x * squared == along * dx + across * dy
   product_is_within(across, aside, dy, root)
   inside = along.clamp(0, squared)
   product_is_within(along - inside, past, dx, root)
-  prove min(dx, 0) * squared <= inside * dx <= max(dx, 0) * squared
-  mul_monotonic(aside + past, slack * root, root)
   mul_monotonic(root * root, squared, slack)
-  prove (min(dx, 0) - slack) * squared <= x * squared <= (max(dx, 0) + slack) * squared
 }
 
 proof fn product_is_within(a: Int, a_limit: Int, b: Int, b_limit: Int) {

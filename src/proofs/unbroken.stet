@@ -20,7 +20,6 @@ proof fn ways_are_unbroken(corners: [Corner], way: Int) {
     (depot, middle, end) =
       (point_of(corners, 0), point_of(corners, previous), point_of(corners, way))
     ways_are_unbroken(corners, previous)
-    leads_join(way_out(corners, previous), rolling(middle, end), depot, middle, end)
     leads_join(rolling(end, middle), way_home(corners, previous), end, middle, depot)
   }
 }
@@ -86,5 +85,4 @@ pub proof fn trip_is_unbroken(dominoes: Dominoes, corners: [Corner], trip: Trip)
   ways_are_unbroken(corners, trip.way_home)
   orders_are_unbroken(dominoes, start, trip.orders)
   leads_join(out, work, depot, start, end)
-  leads_join(out + work, way_home(corners, trip.way_home), depot, end, depot)
 }
