@@ -3,6 +3,7 @@
 ## Open questions about the spec
 - **What shape is the cart?** The spec doesn't say. Here it's round, turns on the spot, and sets each domino down beside itself from a boom that rides above the dominoes' tops. "Crossing" a domino means touching it with the body.
 - **Should the rest be laid when part of a branch is out of reach?** Here it is, so that the artist has only the gap to fill by hand.
+- **Which run is left out when some block each other?** Here the shorter ones are, but never one that could be laid along with the rest. That doesn't always lay the most dominoes.
 - **How close is "the same moment"?** Here it's 10 ms, unless the drawing gives its own tolerance.
 
 ## Rules that must always hold
@@ -12,6 +13,7 @@
 4. The number laid equals the number taken from the supply.
 5. Places that I marked alike fall together if spacing can bring that about, and I'm never told that they did when they didn't.
 6. Balancing never stands two dominoes on each other, or too far apart for one to fell the next.
+7. A stretch that's reported as out of reach couldn't have been laid whole along with the rest.
 
 ## Other rules
 - A domino is 48 by 24 by 8 mm. Every strike gives the same kick, even from the side, and a domino tips along its own axis. Walls and fallen dominoes don't slow one down.

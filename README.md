@@ -40,29 +40,43 @@ Closer dominoes fall faster: a meter takes from 0.7 to 1.25 seconds. So spacing 
 | Index the dominoes, and pick out those in single file, which need no search for neighbors | dominoes, field, single_file |
 | Order the work by picking the finished layout up, over a grid with a bit for each square centimeter | survey, picker, pending, route, grid, bitmap, cells |
 | Cut that into trips from the depot, and reverse them | planner, trail, shade, itinerary |
-| Drive the cart, and check that it touches nothing | cart, inspection |
+| Drive the cart, and check that it touches nothing | cart, inspection, steps, stamps, segment |
+| Check that each domino was laid once or reported | audit |
 | Topple by geometry alone, with work only for the dominoes in motion | topple, falls, tipping, domino |
 | Share the work among the cores | crew, sharing |
 | Judge and present the result | show, report, frames, text_picture, svg_picture |
 
 The output is the same on any number of cores. `awk -f test/record.awk` prints a drawing of 916,555 dominoes, which takes about 0.13 seconds and 29 MB on four cores, or 0.33 seconds and 25 MB on one.
 
+src/moves.stet spells out what the cart does, for the claims, and src/proofs/ has the longer proofs. Neither is built into the program.
+
 src/plain/ has the plain version of the program, which takes 7 seconds and 102 MB for that. It's only for the tests, and is the easier one to read. To change what the program does, change both.
 
 ## What's proved
 
-- The number of dominoes that the cart logs as laid equals the number taken from the supply, and the refill stops add up to it. It's logged a stretch at a time, and counting a stretch's dominoes is only tested.
-- Whatever time it's asked for, the spacing puts each domino 14 to 38 mm along the track from the one before. Standing them at those places is only tested, and so is that they always fell each other, even on the tightest bend.
-- A finale is judged to be together just when all of its marks fell, within the tolerance of each other. Keeping and looking up the times of their falls is only tested.
-- Outside the pattern of cells that a domino blocks, the cart's center is at least 63 mm from the domino's, which is its own radius and a domino's.
+Most of these are claims on the types `Show`, `Logbook` and `Toppling`, so they hold for any show that main presents. They stop there: reading the drawing, and writing the report and the frames, are only tested.
+
+- **The number laid equals the number taken.** The cart sets down as many dominoes as it took from the supply, counted one by one, and ends each trip with an empty hopper. The refill stops add up to that number, it's no more than the supply has, and the log lists just those dominoes, in order.
+- **A domino falls only when it's started or struck.** It was set down by the cart, and either it's a start and fell at once, or it fell at the very tick that another's fall reached it, away from the push. Those that are toppled are just those that the cart set down.
+- **What's started or struck does fall.** Each start that was laid falls at once, and a laid domino has fallen by the time that another's fall reaches it. The proof leaves out two kinds of strike: from 67 mm away or more, and by a domino in single file on any but those that follow it. That there are no such strikes is only tested.
+- Both of those take as given how far one domino has to lean to touch another, which way that pushes it, and how long it takes. That geometry and the tipping model are only tested.
+- **A finale is judged to be together** just when all of its marks fell, within the tolerance of each other. A show is judged flawless just when nothing is out of reach, every domino fell and every finale was together. Choosing the domino for each mark is only tested.
+- **Whatever time it's asked for, the spacing** puts each domino 14 to 38 mm along the track from the one before. Standing them at those places is only tested, and so is that they always fell each other, even on the tightest bend.
 
 ## What's checked on every run
 
-- Before anything is printed, the cart's whole itinerary is gone through on a grid of its own. The program panics if a line that it rolls along has a cell that's blocked by a wall, or by a domino that it has laid by then. That this check misses no such cell is only tested, and so is that the planner's routes never set it off.
-- No two dominoes overlap, and none stands in a wall. Otherwise the drawing is refused. That those in single file can skip the check for overlaps is only tested.
+The first two checks come before anything is printed, and the program panics if one fails. Each is proved to be enough for its rule. That the planner never sets one off is only tested.
+
+- **The cart never crosses a standing domino.** At every point of every line that it rolls along, to a tenth of a millimeter, its center is at least 63 mm from the center of each domino that it has laid or is laying. That's its own radius and a domino's. The proof goes from the bits of the inspection's grid up to the cart's moves, which are proved to join up without a jump. That they begin at the drawing's depot is only tested.
+- **Each domino is either laid once, or reported once** as part of its own branch.
+- The program also panics if the cart would hit a wall or overfill its hopper. Those checks are only tested.
+- No two dominoes overlap, and none stands in a wall. Otherwise the drawing is refused. The search for a domino's neighbors is proved to miss none. The rest of the check is only tested, and so is that those in single file can skip it.
 
 ## What's only tested
 
-Everything else. That includes that a domino falls only if it was laid, and is a start or was struck by one that fell before it. It also includes that each domino is either laid once or reported as out of reach, and that balancing makes finales coincide.
+Everything else. That includes that balancing makes finales coincide, and these:
 
-The frames and the report are compared with the plain version's, on the examples and on generated drawings. The contacts, the tracks, the spacing, the schedule, the grid, the routes and the toppling are each compared with a plain version too.
+- **What's reported as out of reach really is.** The tests flood the floor, and find that each reported stretch either has no room beside it for the walls, or can't all be laid along with what was. Part of it might be, since a stretch is left out whole.
+- **The rules hold by plain geometry,** with no grid, on generated trees, forks, close lanes, spirals, nested rings and crowded corridors.
+- **The frames and the report are the plain version's,** on the examples, on those generated drawings, and on six generated ones of over 65,000 dominoes. The contacts, the tracks, the spacing, the schedule, the grid, the routes and the toppling are each compared with a plain version too.
+- **Sharing the work changes nothing.** The tests hand out the crew's jobs in small batches that end in any order, and test/threads.sh runs generated drawings through the built program on 1, 2, 3 and 8 cores.

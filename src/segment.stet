@@ -60,11 +60,14 @@ pub proof fn is_between_ends(point: Point, from: Point, to: Point) {
   }
 }
 
-// A line has both of its ends.
-pub proof fn has_its_ends(from: Point, to: Point) {
-  claim is_on_line(from, from, to) and is_on_line(to, from, to)
+// Nothing rests on this. It shows that a rule about the points of a line leaves none of it out.
+pub proof fn has_every_fraction(point: Point, from: Point, to: Point, part: u32, whole: u32) {
+  require part <= whole, whole > 0
+  require point.x == from.x + Int((to.x - from.x) * part).floor_div(whole)
+  require point.y == from.y + Int((to.y - from.y) * part).floor_div(whole)
+  claim is_on_line(point, from, to)
 
-  prove is_part_way(from, from, to, 0, 1) and is_part_way(to, from, to, 1, 1)
+  prove is_part_way(point, from, to, part, whole)
 }
 
 pub proof fn is_on_line_back(point: Point, from: Point, to: Point) {
