@@ -52,3 +52,21 @@ test "floats give the exact cells, even on the largest floor" (seed: u64) {
       == cell_of(top.x + (dx * (100 * row - top.y)).floor_div(dy))
   }
 }
+
+test "a long line across empty districts is clear just when the planner finds it so" (seed: u64) {
+  var rng = random.new(seed), bits = Bitmap(Floor { width: 400_000, depth: 400_000 })
+  (a, b) =
+    (Point(rng.below(400_000), rng.below(400_000)), Point(rng.below(400_000), rng.below(400_000)))
+  expect bits.is_clear(a, b)
+
+  // Each domino is near the line, and about half are in its way.
+  for _ in 0..20 {
+    (part, aside) = (rng.below(1001), rng.below(3001) - 1500)
+    center = Point(a.x + Int(b.x - a.x) * part / 1000, a.y + Int(b.y - a.y) * part / 1000)
+      .moved(a.heading_to(b), 0, aside)
+    if not Floor { width: 400_000, depth: 400_000 }.has(center, margin: 0) { continue }
+    var stamped = copy bits
+    stamped.stamp(Cell.of(center))
+    if stamped.is_clear(a, b) { bits = stamped } else { expect aside.abs() < 1000 }
+  }
+}

@@ -230,17 +230,25 @@ pub simd fn Bitmap.is_blank_under(self, line: Segment, first_row: Int, last_row:
   while top <= last_row {
     invariant rows >= 1 and enters == line.crossing(top * cell_size)
 
+    if (top == first_row or top % district_span == 0) and last_row - top >= district_span {
+      below = (top >> (tile_bits + district_bits)) * district_span + district_span
+      beyond = line.x_at(below * cell_size)
+      if @are_districts_empty(
+        cell_of(min(enters, beyond)),
+        top,
+        cell_of(max(enters, beyond)),
+        below - 1,
+      ) {
+        proof is_blank_between(self, line, top, below - 1)
+        (top, enters) = (below, beyond)
+        continue
+      }
+    }
+
     bottom = min(min(top + rows - 1, last_row), (top >> tile_bits) * tile_side + tile_side - 1)
     leaves = line.x_at((bottom + 1) * cell_size)
     if @is_blank_across(cell_of(min(enters, leaves)), top, cell_of(max(enters, leaves)), bottom) {
-      prove every point: Point {
-        if is_on_line(point, line.top, line.bottom) and top <= cell_at(point).row <= bottom {
-          not @has_point(point)
-        }
-      } by {
-        segment.is_between_crossings(point, line, top * cell_size, (bottom + 1) * cell_size)
-      }
-
+      proof is_blank_between(self, line, top, bottom)
       (top, enters, rows) = (bottom + 1, leaves, min(2 * rows, tile_side))
     } else if bottom > top {
       rows = (bottom - top + 1) / 2
@@ -250,6 +258,37 @@ pub simd fn Bitmap.is_blank_under(self, line: Segment, first_row: Int, last_row:
   }
 
   true
+}
+
+proof fn is_blank_between(bits: Bitmap, line: Segment, top: Int, bottom: Int) {
+  spec enters = line.crossing(top * cell_size).floor_div(cell_size)
+  spec leaves = line.crossing((bottom + 1) * cell_size).floor_div(cell_size)
+
+  require bits.is_blank_box(min(enters, leaves), top, max(enters, leaves), bottom)
+
+  claim every point: Point {
+    if is_on_line(point, line.top, line.bottom) and top <= cell_at(point).row <= bottom {
+      not bits.has_point(point)
+    }
+  } by {
+    segment.is_between_crossings(point, line, top * cell_size, (bottom + 1) * cell_size)
+  }
+}
+
+const district_span = district_side * tile_side  // in cells
+
+// Looks at a box that's within one row of districts. That's a quick way across empty floor.
+inline fn Bitmap.are_districts_empty(self, left: Int, top: Int, right: Int, bottom: Int) -> Bool {
+  proved require @has_only_stamps()
+    and top.floor_div(district_span) == bottom.floor_div(district_span)
+  claim if result { @is_blank_box(left, top, right, bottom) }
+
+  (first, last) = (@district_of(place_of(left, top)), @district_of(place_of(right, top)))
+  prove every row in top..=bottom {
+    row >> tile_bits >> district_bits == top >> tile_bits >> district_bits
+  }
+
+  @districts[first..last + 1].all(start => start == 0)
 }
 
 // Looks at a box that's within one row of tiles.
