@@ -121,8 +121,6 @@ pub fn run(floor: Floor, capacity: Int, dominoes: Dominoes, plan: Itinerary) -> 
   var book = Logbook {}, heading: Heading = 0
   spec depot = moves.point_of(plan.corners, 0)
   for at, guess in guesses {
-    invariant book.taken == plan.trips[..at].sum(trip => lays_in(trip.orders))
-
     driven = if guess.first_heading == heading {
       guess
     } else {

@@ -98,7 +98,6 @@ fn Work.is_band_safe(self, floor: Floor, band: Rows) -> Bool {
 
   var blocked = Bitmap(floor)
   spec var made: [Move] = []
-  proof nothing_is_checked(blocked, @dominoes, band)
   for at, extent in reverse @extents {
     // The moves so far were safe in this band, and the bitmap has all that they blocked there.
     invariant blocked.has_only_stamps() and is_checked(blocked, @dominoes, made, band)

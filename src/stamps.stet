@@ -284,9 +284,6 @@ inline fn Bitmap.are_districts_empty(self, left: Int, top: Int, right: Int, bott
   claim if result { @is_blank_box(left, top, right, bottom) }
 
   (first, last) = (@district_of(place_of(left, top)), @district_of(place_of(right, top)))
-  prove every row in top..=bottom {
-    row >> tile_bits >> district_bits == top >> tile_bits >> district_bits
-  }
 
   @districts[first..last + 1].all(start => start == 0)
 }

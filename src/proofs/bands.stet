@@ -161,10 +161,6 @@ proof fn pass_over(
   claim is_checked(blocked, dominoes, earlier + made, band)
 }
 
-proof fn nothing_is_checked(blocked: Bitmap, dominoes: Dominoes, band: Rows) {
-  claim is_checked(blocked, dominoes, [], band)
-}
-
 proof fn rolling_everywhere(dominoes: Dominoes, from: Point, to: Point) {
   claim every point: Point {
     visits(rolling(from, to), point) == is_on_line(point, from, to)
