@@ -85,3 +85,8 @@ expect complaint("start 1,1")
 
 expect complaint("start a\nbranch b from a\nbranch c from a\nbranch d from a")
   == "line 4: a already forks in two"
+
+test "a line that continues a run can begin with a mark" {
+  drawing = parse("{room}start a 1,1 2,2 *x 3,3\n  *x 4,4")
+  expect drawing.branches[0].marks == [Mark { point: 1, finale: 0 }, Mark { point: 2, finale: 0 }]
+}
