@@ -90,3 +90,16 @@ test "a line that continues a run can begin with a mark" {
   drawing = parse("{room}start a 1,1 2,2 *x 3,3\n  *x 4,4")
   expect drawing.branches[0].marks == [Mark { point: 1, finale: 0 }, Mark { point: 2, finale: 0 }]
 }
+
+test "where a run's lines are broken makes no difference" (places: List<(u8, Bool, Bool, Bool)>) {
+  var whole = "{room}start a", broken = "{room}start a"
+  for at, (y, is_marked, breaks_before, breaks_after) in places {
+    mark = if is_marked { "*x" } else { "" }
+    whole.add(" {at % 900},{y} {mark}")
+    broken.add(if breaks_before { "\n" } else { " " })
+    broken.add("{at % 900},{y}{if breaks_after { "\n" } else { " " }}{mark}")
+  }
+
+  expect complaint(broken) == complaint(whole)
+  if complaint(whole) == "accepted" { expect parse(broken) == parse(whole) }
+}
