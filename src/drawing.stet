@@ -77,7 +77,7 @@ fn Draft.read_line(edit self, words: [Str], line: Int) {
       @add_branch(name, found, line)
       @add_places(words[4..])
     }
-    [first, ..] if first[0].is_digit() => @add_places(words)
+    [first, ..] if first[0] is '0'..='9' | '*' => @add_places(words)
     [first, ..] => fail mistake("expected {usage(first)}")
   }
 }
