@@ -80,3 +80,13 @@ test "runs can't cross, even if each would fit through a gap in the other" {
     """)
     == "line 4: b runs into a at 709,481"
 }
+
+test "nor can one cross another where a branch begins" {
+  expect complaint("""
+    start a 500,1000 1000,1000
+    branch b from a 1500,1000
+    start c 1012,829 1012,1209 *x
+    start long 500,2500 3000,2500 *x
+    """)
+    == "line 5: c runs into a at 1012,981"
+}
