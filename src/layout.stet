@@ -138,7 +138,7 @@ fn Layout.check_place(self, drawn: Drawing, id: Id) {
   }
 
   in_the_way = @field.near(piece.center, 2 * spacing.max_pitch).filter(other => {
-    other < id and (piece.overlaps(@field.dominoes.at(other)) or @hops_cross(other, id))
+    other < id and (piece.overlaps(@field.dominoes.at(other)) or @hops_cross(drawn, other, id))
   })
 
   first = in_the_way.min_by(other => @field.rank(other)) else return
@@ -149,14 +149,25 @@ fn Layout.check_place(self, drawn: Drawing, id: Id) {
 
 // Widely spaced runs could thread through each other without overlapping, and then fell each other
 // sideways. This says whether the hops from two dominoes to their next ones do that.
-fn Layout.hops_cross(self, earlier: Id, later: Id) -> Bool {
+fn Layout.hops_cross(self, drawn: Drawing, earlier: Id, later: Id) -> Bool {
   pieces = @field.dominoes
-  if later - earlier < 2 or later + 1 == pieces.count() { return false }
-  (a, b) = (pieces.center(earlier), pieces.center(earlier + 1))
-  (c, d) = (pieces.center(later), pieces.center(later + 1))
-  is_right_turn(a, b, c) != is_right_turn(a, b, d)
-    and is_right_turn(c, d, a) != is_right_turn(c, d, b)
-    and [earlier, later].all(id => id < @runs[@branch_of(id)].last)
+  @any_next(
+    drawn,
+    earlier,
+    one => one != later and @any_next(drawn, later, other => {
+      (a, b) = (pieces.center(earlier), pieces.center(one))
+      (c, d) = (pieces.center(later), pieces.center(other))
+      is_right_turn(a, b, c) != is_right_turn(a, b, d)
+        and is_right_turn(c, d, a) != is_right_turn(c, d, b)
+    }),
+  )
+}
+
+// A domino's next is the following one of its run, or else the first of each of the run's branches.
+inline fn Layout.any_next(self, drawn: Drawing, id: Id, is_wanted: fn(Id) -> Bool) -> Bool {
+  run = @runs[@branch_of(id)]
+  if id < run.last { return is_wanted(id + 1) }
+  drawn.branches[run.branch].children.any(child => is_wanted(@runs[child].first))
 }
 
 fn is_right_turn(a: Point, b: Point, c: Point) -> Bool {

@@ -63,7 +63,8 @@ fn Layout.check_room(self, drawn: Drawing) {
       }
 
       @field.each_near(piece.center, 2 * spacing.max_pitch, other => {
-        if other < id and (piece.overlaps(@field.dominoes[other]) or @hops_cross(other, id)) {
+        if other < id
+            and (piece.overlaps(@field.dominoes[other]) or @hops_cross(drawn, other, id)) {
           name = if other >= run.first { "itself" } else { drawn.branches[@branch_of(other)].name }
           fail branch.mistake("runs into {name} at {piece.center}")
         }
@@ -74,14 +75,26 @@ fn Layout.check_room(self, drawn: Drawing) {
 
 // Widely spaced runs could thread through each other without overlapping, and then fell each other
 // sideways. This says whether the hops from two dominoes to their next ones do that.
-fn Layout.hops_cross(self, earlier: Id, later: Id) -> Bool {
+fn Layout.hops_cross(self, drawn: Drawing, earlier: Id, later: Id) -> Bool {
   pieces = @field.dominoes
-  if later - earlier < 2 or later + 1 == pieces.size { return false }
-  (a, b) = (pieces[earlier].center, pieces[earlier + 1].center)
-  (c, d) = (pieces[later].center, pieces[later + 1].center)
-  is_right_turn(a, b, c) != is_right_turn(a, b, d)
-    and is_right_turn(c, d, a) != is_right_turn(c, d, b)
-    and [earlier, later].all(id => id < @runs[@branch_of(id)].last)
+  for one in @next_ones(drawn, earlier).filter(id => id != later) {
+    for other in @next_ones(drawn, later) {
+      (a, b) = (pieces[earlier].center, pieces[one].center)
+      (c, d) = (pieces[later].center, pieces[other].center)
+      if is_right_turn(a, b, c) != is_right_turn(a, b, d)
+          and is_right_turn(c, d, a) != is_right_turn(c, d, b) {
+        return true
+      }
+    }
+  }
+
+  false
+}
+
+fn Layout.next_ones(self, drawn: Drawing, id: Id) -> List<Id> {
+  run = @runs[@branch_of(id)]
+  if id < run.last { return [id + 1] }
+  drawn.branches[run.branch].children.map(child => @runs[child].first)
 }
 
 fn is_right_turn(a: Point, b: Point, c: Point) -> Bool {
