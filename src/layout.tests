@@ -71,6 +71,11 @@ test "a drawing that dominoes can't follow is refused" {
     .starts_with("line 3: a runs into itself")
 }
 
+test "a branch's first point can be close to where it begins" {
+  expect complaint("start a 500,500 1000,500\nbranch b from a 1100,500 2000,500") == "accepted"
+  expect complaint("start a 500,500 500,1000\nbranch b from a 500,1124") == "accepted"
+}
+
 test "runs can't cross, even if each would fit through a gap in the other" {
   // The long run stretches the others to their widest spacing, which leaves gaps of 30 mm.
   expect complaint("""
