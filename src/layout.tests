@@ -76,6 +76,22 @@ test "a branch's first point can be close to where it begins" {
   expect complaint("start a 500,500 500,1000\nbranch b from a 500,1124") == "accepted"
 }
 
+test "a gentle path can be cut into a run and a branch, however close its points are" (
+  heading: Heading,
+  swerve: i8,
+) {
+  for step in 700..2000 by 40 {
+    var points: List<Point> = [Point(20_000, 15_000)]
+    for at in 0..6 {
+      points.push(points[at].moved(turned(heading, at * (swerve / 4)), step))
+    }
+
+    words = points.map(point => "{point}")
+    expect complaint("start a {words[..3].join(" ")}\nbranch b from a {words[3..].join(" ")}")
+      == "accepted"
+  }
+}
+
 test "runs can't cross, even if each would fit through a gap in the other" {
   // The long run stretches the others to their widest spacing, which leaves gaps of 30 mm.
   expect complaint("""
