@@ -19,7 +19,7 @@
 - A domino is 48 by 24 by 8 mm. Every strike gives the same kick, even from the side, and a domino tips along its own axis. Walls and fallen dominoes don't slow one down.
 - A place "falls" or "arrives" when its domino is struck. A mark on a corner is at the middle of the bend.
 - A run can fall into another that's near it. That isn't refused, and the report gives the times that result, and what's left standing.
-- A branch runs straight for up to 100 mm before it heads for its first point. At a fork, the two leave 15 degrees to each side.
+- A branch runs straight for up to 100 mm before it heads for its first point, and for less if that leaves no room to turn. At a fork, the two leave 15 degrees to each side.
 - A run with no finale gets a middling spacing.
 - A finale that can't coincide is brought as close as spacing allows. If finales conflict, the one that's marked first in the drawing wins. A stretch of only a dozen or so dominoes may miss its time by a few ms.
 - A name that marks only one place is refused, as a likely misspelling. A point takes one mark, and marks are at least 14 mm from each other and from the run's first domino.

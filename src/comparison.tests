@@ -26,6 +26,17 @@ fn expect_same(text: Str) {
 
 test "the examples come out as in the plain version" { expect_same(each(fork, garden)) }
 
+test "so does a fork whose first points are close to it" {
+  x = each(1030, 1080, 1120)
+  expect_same("""
+    floor 2000 1000
+    depot 100,100
+    start a 500,500 1000,500
+    branch b from a {x},450 1500,200 *x
+    branch c from a {x},560 1500,900 *x
+    """)
+}
+
 test "generated drawings come out as in the plain version" (seed: u64) {
   set_time_limit(120s)
   expect_same(sketches.figures(seed))

@@ -76,6 +76,11 @@ test "a branch's first point can be close to where it begins" {
   expect complaint("start a 500,500 500,1000\nbranch b from a 500,1124") == "accepted"
 }
 
+test "a sharp corner past a close first point is the one that's named" {
+  expect complaint("start a 500,500 1000,500\nbranch b from a 1100,500 2000,500 1500,520")
+    == "line 4: b turns too sharply at 2000,500"
+}
+
 test "a gentle path can be cut into a run and a branch, however close its points are" (
   heading: Heading,
   swerve: i8,

@@ -10,7 +10,8 @@ pub const min_bend_radius = 60 * mm
 // A bend begins at most this far before its corner.
 const max_corner_cut = 200 * mm
 
-pub data SharpTurn { corner: Point }
+// `at` is the corner's position among the points.
+pub data SharpTurn { corner: Point, at: Int }
 
 pub type Track {
   pieces: List<Piece>,               // one for each point after the first
@@ -118,7 +119,7 @@ fn bend_at(points: [Point], at: Int, before: Side, after: Side) -> Bend {
   room_after = after.length / if at == points.size - 2 { 1.0 } else { 2.0 }
   cut = min(min(room_before, room_after), F64(max_corner_cut))
   radius = cut / (turn.abs() / 2.0).tan()
-  if radius.round() < F64(min_bend_radius) { fail SharpTurn { corner: points[at] } }
+  if radius.round() < F64(min_bend_radius) { fail SharpTurn { corner: points[at], at } }
 
   length = radius * turn.abs()
   Bend { cut, length, curvature: turn / length }

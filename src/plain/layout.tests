@@ -2,10 +2,10 @@
 import ./domino { Domino }
 import ./drawing { Branch, Drawing }
 import ./field { Field, Id }
-import ./geometry { Point, mm, turn_between, turned }
+import ./geometry { Heading, Point, mm, turn_between, turned }
 import ./spacing { Span }
 import ./timing
-import ./track { Track }
+import ./track { SharpTurn, Track }
 
 pub data Layout {
   field: Field,
@@ -106,24 +106,44 @@ fn is_right_turn(a: Point, b: Point, c: Point) -> Bool {
 const handover_pitch = 24 * mm
 const fork_offset = 14 * mm
 const fork_angle = 150
-const lead_in = 100 * mm
+const lead_ins = [100, 90, 80, 70, 60, 50, 40, 30, 20, 10]  // in mm
 
 fn trace_tracks(branches: [Branch]) -> List<Track> {
   var tracks = List<Track>()
   for at, branch in branches {
-    var points = copy branch.points
-    if branch.parent is some(parent) {
-      tip = tracks[parent].domino_at(tracks[parent].length())
-      side = fork_side(branches, at, branches[parent].children, tip)
-      first = tip.center.moved(tip.heading, handover_pitch, side * fork_offset)
-      points.insert(0, first)
-      points.insert(1, first.moved(turned(tip.heading, side * fork_angle), lead_in))
+    path = trace_track(branches, at, tracks) catch e {
+      fail branch.mistake("turns too sharply at {e.corner}")
     }
 
-    tracks.push(Track(points) catch e { fail branch.mistake("turns too sharply at {e.corner}") })
+    tracks.push(path)
   }
 
   tracks
+}
+
+fn trace_track(branches: [Branch], at: Int, earlier: [Track]) -> Track {
+  branch = branches[at]
+  parent = branch.parent else return Track(branch.points)
+  tip = earlier[parent].domino_at(earlier[parent].length())
+  side = fork_side(branches, at, branches[parent].children, tip)
+  first = tip.center.moved(tip.heading, handover_pitch, side * fork_offset)
+  trace_from(first, turned(tip.heading, side * fork_angle), branch.points)
+}
+
+// The lead-in is the longest that leaves room to turn to the first point. If none will do, this
+// fails with the farthest corner that any got to.
+fn trace_from(first: Point, heading: Heading, points: [Point]) -> Track {
+  var failures = List<SharpTurn>()
+  for lead_in in lead_ins {
+    var all: List<Point> = [first, first.moved(heading, lead_in * mm)]
+    all.extend(points)
+    return Track(all) catch e {
+      failures.push(e)
+      continue
+    }
+  }
+
+  fail failures.min_by(failure => -failure.at) else panic("each one failed")
 }
 
 // Returns -1 for the left branch of a fork, 1 for the right, and 0 for a branch that's alone.
