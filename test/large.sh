@@ -39,3 +39,18 @@ code=0
 "$PROGRAM" heap 2> errors || code=$?
 [ "$code" = 2 ]
 grep -q 'line 4: run1 runs into run0 at 500,1000' errors
+
+# Two lanes with 2,000 finales, of which every other one is beyond what spacing can do.
+awk 'BEGIN {
+  print "floor 700000 1000\ndepot 100,100"
+  for (lane = 0; lane < 2; lane++) {
+    x = 500
+    y = 500 + 300 * lane
+    print "start lane" lane " " x "," y
+    for (i = 0; i < 2000; i++) print (x += lane && i % 2 ? 450 : 200) "," y " *mark" i
+  }
+}' > lanes
+code=0
+timeout 30 "$PROGRAM" lanes > report || code=$?
+[ "$code" = 1 ]
+[ "$(grep -c '^  \*mark' report)" = 2000 ]
