@@ -1,3 +1,4 @@
+import random
 import ./plain/timing as plain
 
 fn leg(previous: Int?, fewest_ticks: Int, most_ticks: Int) -> Leg {
@@ -71,4 +72,28 @@ test "the schedule is the plain version's" (sketches: List<Sketch>) {
   }
 
   expect schedule(legs, finales) == plain.schedule(copies, finales)
+}
+
+// The time limit is what's tested. It's many times what this takes.
+test "thousands of finales are soon scheduled, however they conflict" {
+  set_time_limit(30s)
+  var rng = random.new(u64(each(0..2))), legs = List<Leg>()
+  var finales = List.filled(3000, List<Int>())
+  for _ in 0..each(2, 3) {
+    for at, edit members in finales {
+      fewest = 100 + rng.below(200)
+      members.push(legs.size)
+      legs.push(leg(if at > 0 { legs.size - 1 } else { none }, fewest, fewest * 7 / 4))
+    }
+  }
+
+  for at in 0..finales.size - 1 {
+    if rng.below(10) == 0 { finales.swap(at, at + 1) }
+  }
+
+  ends = schedule(legs, finales)
+  for at, timed in legs {
+    begins = if timed.previous is some(previous) { ends[previous] } else { 0 }
+    expect timed.fewest_ticks <= ends[at] - begins <= timed.most_ticks
+  }
 }
