@@ -11,115 +11,110 @@ pub data Leg { previous: Int?, fewest_ticks: Int, most_ticks: Int }
 pub fn schedule(legs: [Leg], finales: [List<Int>]) -> List<Int> {
   var network = Network {}
   for leg in legs { network.add_leg(leg) }
-  horizon = network.windows.map(window => window.latest).max() else return []
-  for members in finales { network.add_finale(members, horizon) }
+  for members in finales { network.add_finale(members, network.least_spread(members)) }
 
   // The middle of a window leaves the spacing the most room on both sides.
-  for moment in legs.size..network.windows.size { network.fix_in_middle(moment) }
+  for moment in legs.size..network.late.ticks.size { network.fix_in_middle(moment) }
   for end in 0..legs.size { network.fix_in_middle(end) }
-  network.windows[..legs.size].map(window => window.earliest)
+  network.late.ticks[..legs.size].list()
 }
 
-data Window { earliest: Int, latest: Int }
+// The events are the legs' ends, and then the finales' moments. Each has a window, with just the
+// ticks that some schedule uses. Its start is negated in `early`, so that both sides only go down.
+type Network { early: Limits = Limits {}, late: Limits = Limits {} }
 
-// The other event comes from `least` to `most` ticks after the one that has the tie.
-data Tie { other: Int, least: Int, most: Int }
+fn Network.earliest(self, event: Int) -> Int { -@early.ticks[event] }
 
-// The events are the legs' ends, and then the finales' moments.
-type Network {
-  windows: List<Window> = [],
-  ties: List<List<Tie>> = [],
+fn Network.latest(self, event: Int) -> Int { @late.ticks[event] }
 
-  // Scratch space for `narrow`, which notes each window as it was before it changed it.
-  former: List<(Int, Window)> = [],
-  frontier: List<Int> = [],
-  next: List<Int> = [],
-  queued_in: List<Int> = [],  // the last round that put each event in `next`
-  round: Int = 0,
+fn Network.add_event(edit self, earliest: Int, latest: Int) -> Int {
+  @early.add(-earliest)
+  @late.add(latest)
+  @late.ticks.size - 1
 }
 
-fn Network.add_event(edit self, window: Window) -> Int {
-  @windows.push(window)
-  @ties.push([])
-  @queued_in.push(0)
-  @windows.size - 1
+// The second event comes from `least` to `most` ticks after the first.
+fn Network.tie(edit self, first: Int, second: Int, least: Int, most: Int) {
+  @early.tie(first, second, -most, -least)
+  @late.tie(first, second, least, most)
 }
 
 fn Network.add_leg(edit self, leg: Leg) {
-  start = if leg.previous is some(at) { @windows[at] } else { Window { earliest: 0, latest: 0 } }
-  end = @add_event(start.later_by(leg.fewest_ticks, leg.most_ticks))
+  (earliest, latest) = if leg.previous is some(at) { (@earliest(at), @latest(at)) } else { (0, 0) }
+  end = @add_event(earliest + leg.fewest_ticks, latest + leg.most_ticks)
   if leg.previous is some(at) { @tie(at, end, leg.fewest_ticks, leg.most_ticks) }
 }
 
-// Ties the members to one moment, with the least spread that's possible.
-fn Network.add_finale(edit self, members: [Int], horizon: Int) {
-  moment = @add_event(Window { earliest: 0, latest: horizon })
-  var too_small = -1, enough = horizon
-  while enough - too_small > 1 {
-    spread = if too_small < 0 { 0 } else { (too_small + enough) / 2 }
-    if @allows(moment, members, spread) { enough = spread } else { too_small = spread }
-  }
-
-  for member in members { @tie(moment, member, 0, enough) }
-  if not @narrow(members) { panic("that spread was allowed") }
-}
-
-fn Network.allows(edit self, moment: Int, members: [Int], spread: Int) -> Bool {
+// Ties the members to one moment. The spread has to be one that's possible.
+fn Network.add_finale(edit self, members: [Int], spread: Int) {
+  last = members.map(member => @earliest(member)).max() else return
+  (earliest, latest) = (max(last - spread, 0), @late.lowest_of(members))
+  @narrow(members, earliest, latest + spread)
+  moment = @add_event(earliest, latest)
   for member in members { @tie(moment, member, 0, spread) }
-  is_possible = @narrow(members)
-
-  for (event, window) in @former { @windows[event] = window }
-  for member in members { @ties[member].pop() }
-  @ties[moment].clear()
-  is_possible
 }
 
-fn Network.tie(edit self, first: Int, second: Int, least: Int, most: Int) {
-  @ties[first].push(Tie { other: second, least, most })
-  @ties[second].push(Tie { other: first, least: -most, most: -least })
+// Has the last of the members end as soon as it can, and sees how late the first can then be. To
+// put off the last would put off the first by no more, so that's as close as they come.
+fn Network.least_spread(edit self, members: [Int]) -> Int {
+  last = members.map(member => @earliest(member)).max() else return 0
+  former = @late.lower(members, last)
+  first = @late.lowest_of(members)
+  for (event, tick) in former { @late.ticks[event] = tick }
+  last - first
 }
 
 fn Network.fix_in_middle(edit self, event: Int) {
-  middle = (@windows[event].earliest + @windows[event].latest) / 2
-  @windows[event] = Window { earliest: middle, latest: middle }
-  if not @narrow([event]) { panic("any tick of a narrowed window works") }
+  middle = (@earliest(event) + @latest(event)) / 2
+  @narrow([event], middle, middle)
 }
 
-// Passes changes on until each window has only ticks that some schedule uses, or returns false if
-// there's no schedule. As in Bellman-Ford, it settles in a round for each event or never does.
-fn Network.narrow(edit self, changed: [Int]) -> Bool {
-  @former.clear()
-  @next.clear()
-  @next.extend(changed)
-  first_round = @round + 1
-  for _ in 0..=@windows.size {
-    swap(edit @frontier, edit @next)
-    @next.clear()
-    @round += 1
-    for event in @frontier {
-      for tie in @ties[event] {
-        window = @windows[tie.other]
-        narrowed = window.within(@windows[event].later_by(tie.least, tie.most))
-        if narrowed.earliest > narrowed.latest { return false }
-        if narrowed == window { continue }
+fn Network.narrow(edit self, events: [Int], earliest: Int, latest: Int) {
+  _ = @early.lower(events, -earliest)
+  _ = @late.lower(events, latest)
+}
 
-        @windows[tie.other] = narrowed
-        last_round = replace(edit @queued_in[tie.other], @round)
-        if last_round < first_round { @former.push((tie.other, window)) }
-        if last_round < @round { @next.push(tie.other) }
-      }
-    }
+// An upper limit for each event. Between calls, they're in keeping with all of the ties.
+type Limits { ticks: List<Int> = [], ties: List<List<Tie>> = [] }
 
-    if @next.is_empty() { return true }
+// The other event's limit is at most `most` above that of the one that has the tie.
+data Tie { other: Int, most: Int }
+
+fn Limits.add(edit self, tick: Int) {
+  @ticks.push(tick)
+  @ties.push([])
+}
+
+fn Limits.tie(edit self, first: Int, second: Int, least: Int, most: Int) {
+  require least <= @ticks[second] - @ticks[first] <= most
+
+  @ties[first].push(Tie { other: second, most })
+  @ties[second].push(Tie { other: first, most: -least })
+}
+
+fn Limits.lowest_of(self, events: [Int]) -> Int {
+  events.map(event => @ticks[event]).min() else panic("there's an event")
+}
+
+// Lowers some limits and passes that on, and returns those that changed, as they were. A drop never
+// grows as it's passed on. So, as in Dijkstra's search, the largest goes first and each drops once.
+fn Limits.lower(edit self, events: [Int], to: Int) -> List<(Int, Int)> {
+  var drops = Heap<Drop>(), former = List<(Int, Int)>()
+  for event in events { @offer(edit drops, event, to) }
+  while drops.pop((a, b) => a.size > b.size) is some(drop) {
+    if drop.to >= @ticks[drop.event] { continue }
+    former.push((drop.event, replace(edit @ticks[drop.event], drop.to)))
+    for tie in @ties[drop.event] { @offer(edit drops, tie.other, drop.to + tie.most) }
   }
 
-  false
+  former
 }
 
-fn Window.later_by(self, least: Int, most: Int) -> Window {
-  Window { earliest: @earliest + least, latest: @latest + most }
-}
+data Drop { event: Int, to: Int, size: Int }
 
-fn Window.within(self, other: Window) -> Window {
-  Window { earliest: max(@earliest, other.earliest), latest: min(@latest, other.latest) }
+inline fn Limits.offer(self, edit drops: Heap<Drop>, event: Int, to: Int) {
+  size = @ticks[event] - to
+  if size > 0 {
+    drops.push(Drop { event, to, size }, (a, b) => a.size > b.size)
+  }
 }

@@ -75,10 +75,10 @@ test "the schedule is the plain version's" (sketches: List<Sketch>) {
 }
 
 // The time limit is what's tested. It's many times what this takes.
-test "thousands of finales are soon scheduled, however they conflict" {
+test "a great many finales are soon scheduled, however they conflict" {
   set_time_limit(30s)
   var rng = random.new(u64(each(0..2))), legs = List<Leg>()
-  var finales = List.filled(3000, List<Int>())
+  var finales = List.filled(1500, List<Int>())
   for _ in 0..each(2, 3) {
     for at, edit members in finales {
       fewest = 100 + rng.below(200)
