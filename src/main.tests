@@ -65,6 +65,28 @@ test "a finale that spacing can't balance is a flaw, unless it's tolerated" with
   })
 }
 
+test "one finale uses its tolerance if that lets another coincide" with scenarios {
+  with_tool(() => {
+    ended = report_on("""
+      tolerance 100
+      start a 200,300 900,300 *x 1300,300 *y
+      start b 200,700 900,700 *x 1800,700 *y
+      """)
+    expect ended.exit_code == 0 and ended.stdout.count("together") == 2
+  })
+}
+
+test "a finale that can't coincide anyway doesn't spoil one that can" with scenarios {
+  with_tool(() => {
+    ended = report_on("""
+      start a 200,300 300,300 *x 900,300 *y
+      start b 200,700 1200,700 *x
+      start c 1400,300 1810,300 *y
+      """)
+    expect ended.stdout.count("APART") == 1 and ended.stdout.count("together, within 0 ms") == 1
+  })
+}
+
 test "a run that's cut short by another falling into its side is a flaw" with scenarios {
   with_tool(() => {
     ended = run_command("", input: """
