@@ -48,7 +48,7 @@ fn spreads(ends: [Int], finales: [List<Int>]) -> List<Int> {
 
 data Sketch { previous: u8, fewest: u8, spare: u8, finale: u8 }
 
-test "no other schedule brings the finales closer" (sketches: [Sketch; 6]) {
+fn small_show(sketches: [Sketch]) -> (List<Leg>, List<List<Int>>) {
   var legs = List<Leg>(), finales: List<List<Int>> = [[], [], []]
   for at, sketch in sketches {
     (previous, fewest) = (Int(sketch.previous) % (at + 1), 1 + Int(sketch.fewest) % 4)
@@ -56,9 +56,25 @@ test "no other schedule brings the finales closer" (sketches: [Sketch; 6]) {
     if sketch.finale % 4 < 3 { finales[sketch.finale % 4].push(at) }
   }
 
+  (legs, finales)
+}
+
+test "no other schedule brings the finales closer" (sketches: [Sketch; 6]) {
+  (legs, finales) = small_show(sketches)
   (chosen, possible) = (schedule(legs, finales), all_schedules(legs))
   expect possible.has(chosen)
   expect possible.all(ends => spreads(chosen, finales) <= spreads(ends, finales))
+}
+
+test "no finale is apart unless earlier ones that are together leave it no choice" (
+  sketches: [Sketch; 6],
+) {
+  (legs, finales) = small_show(sketches)
+  possible = all_schedules(legs).map(ends => spreads(ends, finales))
+  for tolerance in 0..4 {
+    together = spreads(schedule(legs, finales), finales).map(spread => spread <= tolerance)
+    expect possible.all(other => together >= other.map(spread => spread <= tolerance))
+  }
 }
 
 test "the schedule is the plain version's" (sketches: List<Sketch>) {
