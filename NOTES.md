@@ -21,7 +21,7 @@
 - A run can fall into another that's near it. That isn't refused, and the report gives the times that result, and what's left standing.
 - A branch runs straight for up to 100 mm before it heads for its first point, and for less if that leaves no room to turn. At a fork, the two leave 15 degrees to each side.
 - A run with no finale gets a middling spacing.
-- A finale that can't coincide is brought as close as spacing allows. If finales conflict, the one that's marked first in the drawing wins. A stretch of only a dozen or so dominoes may miss its time by a few ms.
+- If finales conflict, the one that's marked first in the drawing wins, but it gives up as much of the tolerance as lets a later one coincide. A finale that can't coincide is brought as close as spacing allows, once those that can have been. A stretch of only a dozen or so dominoes may miss its time by a few ms.
 - A name that marks only one place is refused, as a likely misspelling. A point takes one mark, and marks are at least 14 mm from each other and from the run's first domino.
 - The cart is 100 mm across, and lays from 90 mm to the left or right of a domino. It rolls at 0.5 m/s, and lays at most four dominoes a second. Its routes are short, but not always the shortest.
 - The grid rounds toward safety, so the cart may refuse to come within 86 mm of a domino's center.

@@ -36,7 +36,7 @@ fn place(drawn: Drawing) -> Placed {
     legs.size,
     at => 20 + (legs[at].span.to - legs[at].span.from) / spacing.max_pitch,
   )
-  ends = schedule(legs, groups, tracks, drawn.finales.size)
+  ends = schedule(legs, groups, tracks, drawn)
   spacings = space_legs(legs, groups, tracks, ends)
 
   // A leg has a domino at the end of each pitch, and a branch's first leg has one before those.
@@ -285,7 +285,7 @@ fn leg_ends(branch: Branch) -> List<(Int, Int?)> {
   ends
 }
 
-fn schedule(legs: [Leg], groups: [Int], tracks: [Track], finale_count: Int) -> List<Int> {
+fn schedule(legs: [Leg], groups: [Int], tracks: [Track], drawn: Drawing) -> List<Int> {
   timed = sharing.map(groups, at => {
     leg = legs[at]
     timing.Leg {
@@ -295,10 +295,10 @@ fn schedule(legs: [Leg], groups: [Int], tracks: [Track], finale_count: Int) -> L
     }
   })
 
-  var finales = List.filled(finale_count, List<Int>())
+  var finales = List.filled(drawn.finales.size, List<Int>())
   for at, leg in legs {
     if leg.finale is some(finale) { finales[finale].push(at) }
   }
 
-  timing.schedule(timed, finales)
+  timing.schedule(timed, finales, drawn.tolerance)
 }

@@ -6,15 +6,28 @@
 // begins at tick 0.
 pub data Leg { previous: Int?, fewest_ticks: Int, most_ticks: Int }
 
-// Returns each leg's end. A finale lists legs that should end together. If they can't, they end as
-// close together as the finales before it allow.
-pub fn schedule(legs: [Leg], finales: [List<Int>]) -> List<Int> {
+// Returns each leg's end. A finale lists legs that should end together, which is within the
+// tolerance. Each does if it can along with the earlier ones that do. Then each is brought as close
+// as it can be, beginning with those that are together.
+pub fn schedule(legs: [Leg], finales: [List<Int>], tolerance: Int) -> List<Int> {
   var network = Network {}
   for leg in legs { network.add_leg(leg) }
-  for members in finales { network.add_finale(members, network.least_spread(members)) }
+  horizon = network.late.ticks.max() else return []
+  var together = List<List<Int>>(), apart = List<List<Int>>()
+  for members in finales {
+    if network.least_spread(members) <= tolerance {
+      network.add_finale(members, min(tolerance, horizon))
+      together.push(members)
+    } else {
+      apart.push(members)
+    }
+  }
+
+  first_moment = network.late.ticks.size
+  for members in together + apart { network.add_finale(members, network.least_spread(members)) }
 
   // The middle of a window leaves the spacing the most room on both sides.
-  for moment in legs.size..network.late.ticks.size { network.fix_in_middle(moment) }
+  for moment in first_moment..network.late.ticks.size { network.fix_in_middle(moment) }
   for end in 0..legs.size { network.fix_in_middle(end) }
   network.late.ticks[..legs.size].list()
 }

@@ -6,24 +6,25 @@ fn leg(previous: Int?, fewest_ticks: Int, most_ticks: Int) -> Leg {
 }
 
 test "a leg with no finale takes a middling time" {
-  expect schedule([leg(none, 10, 20), leg(0, 100, 200)], []) == [15, 165]
+  expect schedule([leg(none, 10, 20), leg(0, 100, 200)], [], 10) == [15, 165]
 }
 
 test "a short branch is slowed, and a long one is hurried" {
-  expect schedule([leg(none, 10, 10), leg(0, 50, 90), leg(0, 80, 140)], [[1, 2]]) == [10, 95, 95]
+  expect schedule([leg(none, 10, 10), leg(0, 50, 90), leg(0, 80, 140)], [[1, 2]], 10)
+    == [10, 95, 95]
 }
 
 test "a finale that can't coincide comes as close as it can" {
-  expect schedule([leg(none, 50, 90), leg(none, 100, 180)], [[0, 1]]) == [90, 100]
+  expect schedule([leg(none, 50, 90), leg(none, 100, 180)], [[0, 1]], 10) == [90, 100]
 }
 
 test "an earlier finale makes room for a later one" {
   legs = [leg(none, 10, 30), leg(none, 10, 30), leg(0, 10, 10), leg(none, 40, 50)]
-  expect schedule(legs, [[0, 1], [2, 3]]) == [30, 30, 40, 40]
+  expect schedule(legs, [[0, 1], [2, 3]], 10) == [30, 30, 40, 40]
 }
 
 test "a near miss is found without narrowing a wide window tick by tick" {
-  ends = schedule([leg(none, 1, 1_000_000_000), leg(0, 5, 5), leg(0, 6, 6)], [[1, 2]])
+  ends = schedule([leg(none, 1, 1_000_000_000), leg(0, 5, 5), leg(0, 6, 6)], [[1, 2]], 10)
   expect ends[1..] == [ends[0] + 5, ends[0] + 6]
 }
 
@@ -59,11 +60,20 @@ fn small_show(sketches: [Sketch]) -> (List<Leg>, List<List<Int>>) {
   (legs, finales)
 }
 
-test "no other schedule brings the finales closer" (sketches: [Sketch; 6]) {
+test "if any spread is tolerated, no other schedule brings the finales closer" (
+  sketches: [Sketch; 6],
+) {
   (legs, finales) = small_show(sketches)
-  (chosen, possible) = (schedule(legs, finales), all_schedules(legs))
+  (chosen, possible) = (schedule(legs, finales, Int.max_value()), all_schedules(legs))
   expect possible.has(chosen)
   expect possible.all(ends => spreads(chosen, finales) <= spreads(ends, finales))
+}
+
+// Which finales are apart counts first, then the spreads of the others, and then their own.
+fn rank(found: [Int], tolerance: Int) -> List<Int> {
+  found.map(spread => Int(spread > tolerance))
+    + found.filter(spread => spread <= tolerance)
+    + found.filter(spread => spread > tolerance)
 }
 
 test "no finale is apart unless earlier ones that are together leave it no choice" (
@@ -72,12 +82,13 @@ test "no finale is apart unless earlier ones that are together leave it no choic
   (legs, finales) = small_show(sketches)
   possible = all_schedules(legs).map(ends => spreads(ends, finales))
   for tolerance in 0..4 {
-    together = spreads(schedule(legs, finales), finales).map(spread => spread <= tolerance)
-    expect possible.all(other => together >= other.map(spread => spread <= tolerance))
+    chosen = spreads(schedule(legs, finales, tolerance), finales)
+    expect possible.has(chosen)
+    expect possible.all(other => rank(chosen, tolerance) <= rank(other, tolerance))
   }
 }
 
-test "the schedule is the plain version's" (sketches: List<Sketch>) {
+test "the schedule is the plain version's" (sketches: List<Sketch>, tolerance: u8) {
   var legs = List<Leg>(), copies = List<plain.Leg>(), finales = List.filled(5, List<Int>())
   for at, sketch in sketches {
     place = Int(sketch.previous) % (at + 1)
@@ -87,7 +98,7 @@ test "the schedule is the plain version's" (sketches: List<Sketch>) {
     if sketch.finale % 8 < 5 { finales[sketch.finale % 8].push(at) }
   }
 
-  expect schedule(legs, finales) == plain.schedule(copies, finales)
+  expect schedule(legs, finales, tolerance) == plain.schedule(copies, finales, tolerance)
 }
 
 // The time limit is what's tested. It's many times what this takes.
@@ -107,7 +118,7 @@ test "a great many finales are soon scheduled, however they conflict" {
     if rng.below(10) == 0 { finales.swap(at, at + 1) }
   }
 
-  ends = schedule(legs, finales)
+  ends = schedule(legs, finales, 10)
   for at, timed in legs {
     begins = if timed.previous is some(previous) { ends[previous] } else { 0 }
     expect timed.fewest_ticks <= ends[at] - begins <= timed.most_ticks

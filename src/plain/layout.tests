@@ -24,7 +24,7 @@ pub fn Layout.branch_of(self, id: Id) -> Int { @runs.partition_point(run => run.
 pub fn arrange(drawn: Drawing) -> Layout {
   tracks = trace_tracks(drawn.branches)
   legs = cut_legs(drawn.branches, tracks)
-  ends = schedule(legs, tracks, drawn.finales.size)
+  ends = schedule(legs, tracks, drawn)
 
   var dominoes = List<Domino>(), runs = List<Run>(), starts = List<Id>(), arrivals = List<Int>()
   var finales = List.filled(drawn.finales.size, List<Id>())
@@ -196,8 +196,8 @@ fn leg_ends(branch: Branch) -> List<(Int, Int?)> {
   ends
 }
 
-fn schedule(legs: [Leg], tracks: [Track], finale_count: Int) -> List<Int> {
-  var timed = List<timing.Leg>(), finales = List.filled(finale_count, List<Int>())
+fn schedule(legs: [Leg], tracks: [Track], drawn: Drawing) -> List<Int> {
+  var timed = List<timing.Leg>(), finales = List.filled(drawn.finales.size, List<Int>())
   for at, leg in legs {
     timed.push(timing.Leg {
       previous: leg.previous,
@@ -208,5 +208,5 @@ fn schedule(legs: [Leg], tracks: [Track], finale_count: Int) -> List<Int> {
     if leg.finale is some(finale) { finales[finale].push(at) }
   }
 
-  timing.schedule(timed, finales)
+  timing.schedule(timed, finales, drawn.tolerance)
 }

@@ -6,16 +6,27 @@
 // begins at tick 0.
 pub data Leg { previous: Int?, fewest_ticks: Int, most_ticks: Int }
 
-// Returns each leg's end. A finale lists legs that should end together. If they can't, they end as
-// close together as the finales before it allow.
-pub fn schedule(legs: [Leg], finales: [List<Int>]) -> List<Int> {
+// Returns each leg's end. A finale lists legs that should end together, which is within the
+// tolerance. Each does if it can along with the earlier ones that do. Then each is brought as close
+// as it can be, beginning with those that are together.
+pub fn schedule(legs: [Leg], finales: [List<Int>], tolerance: Int) -> List<Int> {
   var network = Network {}
   for leg in legs { network.add_leg(leg) }
   horizon = network.windows.map(window => window.latest).max() else return []
-  for members in finales { network.add_finale(members, horizon) }
+  var together = List<List<Int>>(), apart = List<List<Int>>()
+  for members in finales {
+    if network.try_finale(members, min(tolerance, horizon), horizon) {
+      together.push(members)
+    } else {
+      apart.push(members)
+    }
+  }
+
+  first_moment = network.windows.size
+  for members in together + apart { network.add_finale(members, horizon) }
 
   // The middle of a window leaves the spacing the most room on both sides.
-  for moment in legs.size..network.windows.size { network.fix_in_middle(moment) }
+  for moment in first_moment..network.windows.size { network.fix_in_middle(moment) }
   for end in 0..legs.size { network.fix_in_middle(end) }
   network.windows[..legs.size].map(window => window.earliest)
 }
@@ -49,7 +60,19 @@ fn Network.add_finale(edit self, members: [Int], horizon: Int) {
     if @allows(moment, members, spread) { enough = spread } else { too_small = spread }
   }
 
-  for member in members { @tie(moment, member, 0, enough) }
+  @hold_together(moment, members, enough)
+}
+
+// Keeps the members within a spread, or returns false if they can't be.
+fn Network.try_finale(edit self, members: [Int], spread: Int, horizon: Int) -> Bool {
+  moment = @add_event(Window { earliest: 0, latest: horizon })
+  if not @allows(moment, members, spread) { return false }
+  @hold_together(moment, members, spread)
+  true
+}
+
+fn Network.hold_together(edit self, moment: Int, members: [Int], spread: Int) {
+  for member in members { @tie(moment, member, 0, spread) }
   if not narrow(edit @windows, @ties, members) { panic("that spread was allowed") }
 }
 
