@@ -23,6 +23,11 @@ fn finale_ticks(paths: Str) -> List<List<Size?>> {
   layout.finales.map(marks => marks.map(id => toppling.falls.get(id)?.tick))
 }
 
+fn spread_of(ticks: [Size?]) -> Int {
+  fallen = ticks.filter_map(tick => tick)
+  (fallen.max() else 0) - (fallen.min() else 0)
+}
+
 type Reach = Int where 2300 <= it <= 3400
 
 test "branches of different lengths arrive together" (x: Reach) {
@@ -40,6 +45,11 @@ test "marks along the way coincide too, from separate starts" {
     start b 300,900 1700,900 *first 2900,900 *second
     """)
   expect ticks[0][0] == ticks[0][1] and ticks[1][0] == ticks[1][1]
+}
+
+test "two short runs of nearly the same length arrive within the default tolerance" {
+  ticks = finale_ticks("start a 500,500 528,500 *x\nstart b 500,900 529,900 *x")
+  expect spread_of(ticks[0]) <= 10
 }
 
 test "the left branch takes the left of a fork, whichever is drawn first" {
