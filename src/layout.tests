@@ -52,6 +52,19 @@ test "two short runs of nearly the same length arrive within the default toleran
   expect spread_of(ticks[0]) <= 10
 }
 
+// From 28 mm on, a run has a choice of spacings. Up to a quarter longer is well within balancing.
+test "so do any two short runs of like lengths" {
+  set_time_limit(120s)
+  for short in 28..160 {
+    for long in short..=short + short / 4 {
+      lines = ["start a 500,500 {500 + short},500 *x", "start b 500,900 {500 + long},900 *x"]
+      for text in [lines.join("\n"), lines.reversed().join("\n")] {
+        expect spread_of(finale_ticks(text)[0]) <= 10
+      }
+    }
+  }
+}
+
 test "the left branch takes the left of a fork, whichever is drawn first" {
   (up, down) = ("branch up from a 1500,500\n", "branch down from a 1500,1500\n")
   is_up_first = each(true, false)
