@@ -37,6 +37,16 @@ test "so does a fork whose first points are close to it" {
     """)
 }
 
+test "so does a finale of runs that are too short to time exactly" {
+  expect_same("""
+    floor 1000 700
+    depot 100,100
+    start a 500,200 {each(528, 533, 537)},200 *x
+    start b 500,350 534,350 *x
+    start c 500,500 538,500 *x
+    """)
+}
+
 test "generated drawings come out as in the plain version" (seed: u64) {
   set_time_limit(120s)
   expect_same(sketches.figures(seed))

@@ -37,7 +37,7 @@ fn place(drawn: Drawing) -> Placed {
     at => 20 + (legs[at].span.to - legs[at].span.from) / spacing.max_pitch,
   )
   ends = schedule(legs, groups, tracks, drawn)
-  spacings = space_legs(legs, groups, tracks, ends)
+  spacings = space_legs(legs, groups, tracks, ends, drawn.tolerance)
 
   // A leg has a domino at the end of each pitch, and a branch's first leg has one before those.
   var runs = List<Run>(), starts = List<Id>(), bounds: List<Int> = [0]
@@ -79,7 +79,13 @@ data Spacing { pitches: List<u8>, begins: Int, ends: Int }
 
 // Each leg counts from when the one before really ends, so that small errors don't add up. That's
 // nearly always when it should, so the legs are spaced side by side, and then put right.
-fn space_legs(legs: [Leg], groups: [Int], tracks: [Track], ends: [Int]) -> List<Spacing> {
+fn space_legs(
+  legs: [Leg],
+  groups: [Int],
+  tracks: [Track],
+  ends: [Int],
+  tolerance: Int,
+) -> List<Spacing> {
   var spacings = sharing.map(groups, at => {
     space_leg(legs[at], tracks, legs[at].begins(previous => ends[previous]), ends[at])
   })
@@ -98,13 +104,41 @@ fn space_legs(legs: [Leg], groups: [Int], tracks: [Track], ends: [Int]) -> List<
     }
   })
 
+  var finales = Map<Int, Arrivals>()
   for at, leg in legs {
     real = leg.begins(previous => spacings[previous].ends)
-    if spacings[at].begins != real { spacings[at] = space_leg(leg, tracks, real, ends[at]) }
+    edit spaced = spacings[at]
+    if spaced.begins != real { spaced = space_leg(leg, tracks, real, ends[at]) }
+
+    // A short leg can't take just any time, so two marks may miss theirs on opposite sides. If that
+    // parts them, the later one tries missing as the first did.
+    finale = leg.finale else continue
+    first = Arrivals {
+      first_miss: spaced.ends - ends[at],
+      earliest: spaced.ends,
+      latest: spaced.ends,
+    }
+
+    edit arrivals = finales.get_or_insert(finale, first)
+    if arrivals.first_miss != 0 and arrivals.with(spaced.ends).spread() > tolerance {
+      other = space_leg(leg, tracks, real, ends[at] + arrivals.first_miss)
+      if arrivals.with(other.ends).spread() <= tolerance { spaced = other }
+    }
+
+    arrivals = arrivals.with(spaced.ends)
   }
 
   spacings
 }
+
+// When a finale's marks fall, of those that have been spaced.
+data Arrivals { first_miss: Int, earliest: Int, latest: Int }
+
+fn Arrivals.with(self, tick: Int) -> Arrivals {
+  Arrivals { ..self, earliest: min(@earliest, tick), latest: max(@latest, tick) }
+}
+
+fn Arrivals.spread(self) -> Int { @latest - @earliest }
 
 fn space_leg(leg: Leg, tracks: [Track], begins: Int, ends: Int) -> Spacing {
   spaced = spacing.space(tracks[leg.branch], leg.span, ends - begins)

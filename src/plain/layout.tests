@@ -28,6 +28,7 @@ pub fn arrange(drawn: Drawing) -> Layout {
 
   var dominoes = List<Domino>(), runs = List<Run>(), starts = List<Id>(), arrivals = List<Int>()
   var finales = List.filled(drawn.finales.size, List<Id>())
+  var marked_legs = List.filled(drawn.finales.size, List<Int>())
   for at, leg in legs {
     path = tracks[leg.branch]
     if leg.span.from == 0 {
@@ -39,7 +40,21 @@ pub fn arrange(drawn: Drawing) -> Layout {
 
     // This counts from when the leg before really ends, so that small errors don't add up.
     begins = leg.handover + if leg.previous is some(previous) { arrivals[previous] } else { 0 }
-    spaced = spacing.space(path, leg.span, ends[at] - begins)
+    var spaced = spacing.space(path, leg.span, ends[at] - begins)
+
+    // A short leg can't take just any time, so two marks may miss theirs on opposite sides. If that
+    // parts them, the later one tries missing as the first did.
+    if leg.finale is some(finale) {
+      others = marked_legs[finale].map(other => arrivals[other])
+      if marked_legs[finale].first() is some(first)
+          and spread_of(others + [begins + spaced.ticks]) > drawn.tolerance {
+        retry = spacing.space(path, leg.span, ends[at] + arrivals[first] - ends[first] - begins)
+        if spread_of(others + [begins + retry.ticks]) <= drawn.tolerance { spaced = retry }
+      }
+
+      marked_legs[finale].push(at)
+    }
+
     arrivals.push(begins + spaced.ticks)
     for station in spaced.stations[1..] { dominoes.push(path.domino_at(station)) }
 
@@ -52,6 +67,8 @@ pub fn arrange(drawn: Drawing) -> Layout {
   arranged.check_room(drawn)
   arranged
 }
+
+fn spread_of(ticks: [Int]) -> Int { (ticks.max() else 0) - (ticks.min() else 0) }
 
 fn Layout.check_room(self, drawn: Drawing) {
   for run in @runs {
