@@ -46,7 +46,7 @@ Closer dominoes fall faster: a meter takes from 0.7 to 1.25 seconds. So spacing 
 | Share the work among the cores | crew, sharing |
 | Judge and present the result | show, report, frames, text_picture, svg_picture |
 
-The output is the same on any number of cores. `awk -f test/record.awk` prints a drawing of 916,555 dominoes, which takes about 0.13 seconds and 29 MB on four cores, or 0.33 seconds and 25 MB on one.
+The output is the same on any number of cores. `awk -f test/record.awk` prints a drawing of 916,555 dominoes, which takes about 0.13 seconds and 29 MB on four cores, or 0.33 seconds and 25 MB on one. Finales that follow one another along the same runs take time as the square of their number: about 1.5 seconds for 2,000.
 
 src/moves.stet spells out what the cart does, for the claims, and src/proofs/ has the longer proofs. Neither is built into the program.
 
@@ -54,7 +54,7 @@ src/plain/ has the plain version of the program, which takes 7 seconds and 102 M
 
 ## What's proved
 
-Most of these are claims on the types `Show`, `Logbook` and `Toppling`, so they hold for any show that main presents. They stop there: reading the drawing, and writing the report and the frames, are only tested.
+Most of these are claims on the types `Show`, `Logbook` and `Toppling`, so they hold for any show that main presents. They stop there. Reading the drawing is only tested, and so are that the layout follows it, with the right dominoes as its starts, and writing the report and the frames.
 
 - **The number laid equals the number taken.** The cart sets down as many dominoes as it took from the supply, counted one by one, and ends each trip with an empty hopper. The refill stops add up to that number, it's no more than the supply has, and the log lists just those dominoes, in order.
 - **A domino falls only when it's started or struck.** It was set down by the cart, and either it's a start and fell at once, or it fell at the very tick that another's fall reached it, away from the push. Those that are toppled are just those that the cart set down.
@@ -67,7 +67,7 @@ Most of these are claims on the types `Show`, `Logbook` and `Toppling`, so they 
 
 The first two checks come before anything is printed, and the program panics if one fails. Each is proved to be enough for its rule. That the planner never sets one off is only tested.
 
-- **The cart never crosses a standing domino.** At every point of every line that it rolls along, to a tenth of a millimeter, its center is at least 63 mm from the center of each domino that it has laid or is laying. That's its own radius and a domino's. The proof goes from the bits of the inspection's grid up to the cart's moves, which are proved to join up without a jump. That they begin at the drawing's depot is only tested.
+- **The cart never crosses a standing domino.** At every point of every line that it rolls along, to a tenth of a millimeter, its center is at least 63 mm from the center of each domino that it has laid or is laying. That's its own radius and a domino's. The proof goes from the bits of the inspection's grid up to the cart's moves, which are proved to join up without a jump, and to end where they began. That this is the drawing's depot is checked too.
 - **Each domino is either laid once, or reported once** as part of its own branch.
 - The program also panics if the cart would hit a wall or overfill its hopper. Those checks are only tested.
 - No two dominoes overlap, and none stands in a wall. Otherwise the drawing is refused. The search for a domino's neighbors is proved to miss none. The rest of the check is only tested, and so is that those in single file can skip it.
@@ -79,4 +79,5 @@ Everything else. That includes that balancing makes finales coincide, and these:
 - **What's reported as out of reach really is.** The tests flood the floor, and find that each reported stretch either has no room beside it for the walls, or can't all be laid along with what was. Part of it might be, since a stretch is left out whole.
 - **The rules hold by plain geometry,** with no grid, on generated trees, forks, close lanes, spirals, nested rings and crowded corridors.
 - **The frames and the report are the plain version's,** on the examples, on those generated drawings, and on six generated ones of over 65,000 dominoes. The contacts, the tracks, the spacing, the schedule, the grid, the routes and the toppling are each compared with a plain version too.
+- **No other schedule has more of the earlier finales together,** or has them closer. The tests compare it with every schedule of small shows. NOTES.md says where the spacing can fall short of it.
 - **Sharing the work changes nothing.** The tests hand out the crew's jobs in small batches that end in any order, and test/threads.sh runs generated drawings through the built program on 1, 2, 3 and 8 cores.
