@@ -1,6 +1,7 @@
 // Topples the dominoes that were laid. It knows nothing of paths: a domino strikes whatever stands
 // in its way. Only the dominoes in motion take any work. Every fall is alike, so when one begins,
-// the strikes that it will make are put down for the ticks that they're due at.
+// the strikes that it will make are put down for the ticks that they're due at. A timer holds its
+// domino for a while between the first strike and the fall.
 part proofs/calendar
 
 import bitset { BitSet }
@@ -23,7 +24,15 @@ pub type Toppling {
   claim all_starts_fall(@scene, @falls) and none_is_spared(@scene, @falls)
   claim @fallen_count == count_of(@falls, @scene.field.dominoes.packed.size)
 
-pub data Scene { field: Frozen<Field>, in_single_file: BitSet, laid: BitSet, starts: List<Id> }
+pub data Scene {
+  field: Frozen<Field>,
+  in_single_file: BitSet,
+  laid: BitSet,
+  starts: List<Id>,
+  waits: Map<Id, Size> = Map(),  // for each timer's domino
+}
+
+pub inline fn Scene.wait_of(self, id: Id) -> Size { @waits.get(id) else 0 }
 
 // Returns when the last domino lay flat.
 pub fn Toppling.ticks(self) -> Int {
@@ -35,12 +44,13 @@ pub inline fn pose(piece: Domino, is_backward: Bool) -> Domino {
   if is_backward { piece.facing(opposite(piece.heading)) } else { piece }
 }
 
-// Each domino that has fallen was laid. Either it was started, or it fell just when and as another
-// one's fall struck it.
+// Each domino that has fallen was laid. It fell the way that it was started or struck, and just
+// its wait after that.
 pub spec fn all_have_causes(scene: Scene, falls: Falls) -> Bool {
   every id: Id {
     if falls.of(id) is some(fall) {
-      scene.has(id) and has_a_cause(scene, falls, id, fall.tick, fall.is_backward)
+      scene.has(id)
+        and has_a_cause(scene, falls, id, fall.tick - scene.wait_of(id), fall.is_backward)
     }
   }
 }
@@ -54,22 +64,25 @@ pub spec fn has_a_cause(scene: Scene, falls: Falls, id: Id, tick: Int, is_backwa
   }
 }
 
-// Each start that was laid falls at once.
+// Each start that was laid falls as soon as it has waited.
 pub spec fn all_starts_fall(scene: Scene, falls: Falls) -> Bool {
-  every start in scene.starts { not scene.has(start) or has_fallen_by(falls, start, 0) }
+  every start in scene.starts {
+    not scene.has(start) or is_set_off_by(scene, falls, start, 0)
+  }
 }
 
-// Each laid domino that's struck has fallen by then, unless the striker passes it over.
+// Each laid domino that's struck has fallen by then, plus its wait, unless the striker passes it
+// over.
 pub spec fn none_is_spared(scene: Scene, falls: Falls) -> Bool {
   every striker: Id, target: Id {
     if falls.of(striker) is some(fall)
         and is_due(scene, striker, fall.is_backward, target) is some(delay) {
-      has_fallen_by(falls, target, fall.tick + delay)
+      is_set_off_by(scene, falls, target, fall.tick + delay)
     }
   }
 }
 
-// Returns how long after its own fall one domino has to have felled another, if it does.
+// Returns how long after its own fall one domino has to have set off another, if it does.
 // - It passes over those that are out of its range. That it can't reach them is only tested.
 // - If it's in single file, it also passes over all but those that follow it. That's only tested
 //   too.
@@ -108,8 +121,8 @@ pub spec fn blow(dominoes: Dominoes, striker: Id, is_backward: Bool, target: Id)
 
 pub spec fn Scene.has(self, id: Id) -> Bool { id < @field.dominoes.packed.size and @laid.has(id) }
 
-pub spec fn has_fallen_by(falls: Falls, id: Id, tick: Int) -> Bool {
-  falls.of(id) is some(fall) and fall.tick <= tick
+pub spec fn is_set_off_by(scene: Scene, falls: Falls, id: Id, tick: Int) -> Bool {
+  falls.of(id) is some(fall) and fall.tick <= tick + scene.wait_of(id)
 }
 
 pub spec fn count_of(falls: Falls, size: Int) -> Int {
@@ -121,6 +134,13 @@ data Strike { target: Id, is_backward: Bool }
 // A strike that's due after a delay.
 data Contact { delay: Int, strike: Strike }
 
+// A strike that a timer holds until a tick.
+data Hold { until: Size, strike: Strike }
+
+fn ends_sooner(a: Hold, b: Hold) -> Bool {
+  a.until < b.until or a.until == b.until and a.strike.target < b.strike.target
+}
+
 // The calendar has a list for each tick, and wraps around after longer than a fall takes.
 const calendar_size = 128
 
@@ -131,10 +151,10 @@ pub simd fn topple(take scene: Scene) -> Toppling {
 
   var falls = Falls(scene.field.dominoes.count()), fallen_count = 0, last_strike = 0
   var calendar = List.filled(calendar_size, List<Strike>()), fell_at = [0; calendar_size]
-  var due = List<Strike>(), contacts = List<Contact>()
+  var due = List<Strike>(), contacts = List<Contact>(), holds = Heap<Hold>()
   var tick: Size = 0, in_motion = 0, most_in_motion = 0
   calendar[0] = scene.starts.map(target => Strike { target, is_backward: false })
-  while tick <= last_strike + ticks_to_fall {
+  while tick <= last_strike + ticks_to_fall or not holds.is_empty() {
     invariant due.is_empty() and calendar.size == calendar_size and last_strike >= 0
     invariant is_sound(scene, falls, calendar, tick)
       and is_complete(scene, falls, calendar, [], tick)
@@ -143,6 +163,11 @@ pub simd fn topple(take scene: Scene) -> Toppling {
     }
 
     invariant fallen_count == count_of(falls, scene.field.dominoes.packed.size)
+
+    // While nothing is in motion, there's nothing to do until the next timer lets go.
+    if tick > last_strike + ticks_to_fall and holds.peek() is some(next) {
+      (tick, fell_at) = (next.until, [0; calendar_size])
+    }
 
     // The strikes are in the order that their strikers fell, and the first on a target counts.
     swap(edit due, edit calendar[tick % calendar_size])
@@ -161,24 +186,35 @@ pub simd fn topple(take scene: Scene) -> Toppling {
         }
       }
 
-      invariant fallen_count + fell == count_of(falls, scene.field.dominoes.packed.size)
+      invariant fallen_count == count_of(falls, scene.field.dominoes.packed.size)
 
       if falls.has(strike.target) or not scene.laid.has(strike.target) { continue }
       spec unstruck = falls
       spec booked = calendar
-      falls.set(strike.target, Fall { tick, is_backward: strike.is_backward })
-      fell += 1
+      until = tick + scene.wait_of(strike.target)
+      falls.set(strike.target, Fall { tick: until, is_backward: strike.is_backward })
+      fallen_count += 1
+      if until > tick {
+        holds.push(Hold { until, strike }, ends_sooner)
+        continue
+      }
 
+      fell += 1
       find_contacts(scene, falls, strike, edit contacts)
       book(edit calendar, tick, contacts)
       proof one_more_fall(scene, unstruck, falls, booked, calendar, due[at..], contacts, tick)
     }
 
     due.clear()
+    while holds.peek()?.until == tick and holds.pop(ends_sooner) is some(hold) {
+      fell += 1
+      find_contacts(scene, falls, hold.strike, edit contacts)
+      book(edit calendar, tick, contacts)
+    }
+
     fell_at[tick % calendar_size] = fell
     in_motion += fell - fell_at[(tick + calendar_size - ticks_to_fall) % calendar_size]
     most_in_motion = max(most_in_motion, in_motion)
-    fallen_count += fell
     if fell > 0 { last_strike = tick }
     tick += 1
   }

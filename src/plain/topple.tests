@@ -17,18 +17,20 @@ pub data Toppling {
 // Its neighbors aren't looked at again until its top has traveled as far as `next_gap`.
 data Falling { id: Id, motion: Motion = Motion(), next_gap: Int = 0 }
 
-pub fn topple(field: Field, is_laid: [Bool], starts: [Id]) -> Toppling {
+pub fn topple(field: Field, is_laid: [Bool], starts: [Id], waits: Map<Id, Int>) -> Toppling {
   require is_laid.size == field.dominoes.size
 
   var falls = List<Fall?>.filled(is_laid.size, none), moving = List<Falling>()
   for id in starts {
     if not is_laid[id] { continue }
-    falls[id] = Fall { tick: 0, heading: field.dominoes[id].heading, striker: none }
-    moving.push(Falling { id })
+    wait = waits.get(id) else 0
+    falls[id] = Fall { tick: wait, heading: field.dominoes[id].heading, striker: none }
+    if wait == 0 { moving.push(Falling { id }) }
   }
 
   var tick = 0, most_in_motion = 0, near = List<Id>()
-  while not moving.is_empty() {
+  held = waits.keys().filter(id => waits.get(id) != 0).sorted()
+  while not moving.is_empty() or held.any(id => falls[id] is some(fall) and fall.tick > tick) {
     tick += 1
     moving_count = moving.size
     most_in_motion = max(most_in_motion, moving_count)
@@ -39,11 +41,15 @@ pub fn topple(field: Field, is_laid: [Bool], starts: [Id]) -> Toppling {
 
       near.clear()
       field.each_near(field.dominoes[falling.id].center, domino.strike_range, id => near.push(id))
-      next_gap = strike(field.dominoes, is_laid, falling, near, tick, edit falls, edit moving)
+      next_gap =
+        strike(field.dominoes, is_laid, waits, falling, near, tick, edit falls, edit moving)
       moving[at].next_gap = next_gap
     }
 
     moving.retain(falling => not falling.motion.is_flat())
+    for id in held {
+      if falls[id]?.tick == tick { moving.push(Falling { id }) }
+    }
   }
 
   Toppling { falls, ticks: tick, most_in_motion }
@@ -53,6 +59,7 @@ pub fn topple(field: Field, is_laid: [Bool], starts: [Id]) -> Toppling {
 fn strike(
   dominoes: [Domino],
   is_laid: [Bool],
+  waits: Map<Id, Int>,
   striker: Falling,
   neighbors: [Id],
   tick: Int,
@@ -70,8 +77,9 @@ fn strike(
       continue
     }
 
-    falls[id] = Fall { tick, heading: dominoes[id].fall_heading(pose.heading), striker: striker.id }
-    moving.push(Falling { id })
+    (wait, heading) = (waits.get(id) else 0, dominoes[id].fall_heading(pose.heading))
+    falls[id] = Fall { tick: tick + wait, heading, striker: striker.id }
+    if wait == 0 { moving.push(Falling { id }) }
   }
 
   next_gap

@@ -23,6 +23,7 @@ spec fn is_sound(scene: Scene, falls: Falls, calendar: [List<Strike>], now: Int)
 
 // A domino that has to fall by a tick has fallen, or a strike on it is due now or booked for then.
 spec fn is_in_hand(
+  scene: Scene,
   falls: Falls,
   calendar: [List<Strike>],
   due: [Strike],
@@ -30,7 +31,7 @@ spec fn is_in_hand(
   target: Id,
   tick: Int,
 ) -> Bool {
-  has_fallen_by(falls, target, tick)
+  is_set_off_by(scene, falls, target, tick)
     or tick == now and due.any(strike => strike.target == target)
     or now <= tick < now + calendar_size and has_strike_on(calendar, tick, target)
 }
@@ -43,12 +44,12 @@ spec fn is_complete(
   now: Int,
 ) -> Bool {
   (every start in scene.starts {
-    not scene.has(start) or is_in_hand(falls, calendar, due, now, start, 0)
+    not scene.has(start) or is_in_hand(scene, falls, calendar, due, now, start, 0)
   })
     and every striker: Id, target: Id {
       if falls.of(striker) is some(fall)
           and is_due(scene, striker, fall.is_backward, target) is some(delay) {
-        is_in_hand(falls, calendar, due, now, target, fall.tick + delay)
+        is_in_hand(scene, falls, calendar, due, now, target, fall.tick + delay)
       }
     }
 }
