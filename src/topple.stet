@@ -61,6 +61,7 @@ pub spec fn has_a_cause(scene: Scene, falls: Falls, id: Id, tick: Int, is_backwa
       and blow(scene.field.dominoes, striker, earlier.is_backward, id) is some(struck)
       and tick == earlier.tick + struck.delay
       and is_backward == struck.is_backward
+      and not is_shielded(scene, striker, earlier.is_backward, id)
   }
 }
 
@@ -83,6 +84,7 @@ pub spec fn none_is_spared(scene: Scene, falls: Falls) -> Bool {
 }
 
 // Returns how long after its own fall one domino has to have set off another, if it does.
+// - It doesn't strike those that a timer shields.
 // - It passes over those that are out of its range. That it can't reach them is only tested.
 // - If it's in single file, it also passes over all but those that follow it. That's only tested
 //   too.
@@ -99,14 +101,28 @@ pub spec fn is_due(scene: Scene, striker: Id, is_backward: Bool, target: Id) -> 
   }
 
   if not (scene.has(target) and is_looked_at) { return none }
+  if is_shielded(scene, striker, is_backward, target) { return none }
   blow(dominoes, striker, is_backward, target)?.delay
+}
+
+// A falling domino that reaches a timer's domino strikes nothing farther off.
+pub spec fn is_shielded(scene: Scene, striker: Id, is_backward: Bool, target: Id) -> Bool {
+  dominoes = scene.field.dominoes
+  any timer: Id {
+    scene.waits.has(timer)
+      and scene.has(timer)
+      and is_in_range(dominoes, striker, timer)
+      and blow(dominoes, striker, is_backward, timer) is some(caught)
+      and blow(dominoes, striker, is_backward, target) is some(struck)
+      and caught.gap < struck.gap
+  }
 }
 
 spec fn is_in_range(dominoes: Dominoes, striker: Int, target: Int) -> Bool {
   is_within(dominoes.piece(target).center, dominoes.piece(striker).center, domino.strike_range)
 }
 
-pub spec data Blow { delay: Int, is_backward: Bool }
+pub spec data Blow { gap: Int, delay: Int, is_backward: Bool }
 
 // Returns when and how a falling domino strikes another, by their geometry and the tipping model.
 pub spec fn blow(dominoes: Dominoes, striker: Id, is_backward: Bool, target: Id) -> Blow? {
@@ -116,7 +132,7 @@ pub spec fn blow(dominoes: Dominoes, striker: Id, is_backward: Bool, target: Id)
 
   (falling, other) = (pose(dominoes.piece(striker), is_backward), dominoes.piece(target))
   gap = try falling.gap_to(other)
-  Blow { delay: ticks_to_cross(gap), is_backward: other.falls_backward(falling.heading) }
+  Blow { gap, delay: ticks_to_cross(gap), is_backward: other.falls_backward(falling.heading) }
 }
 
 pub spec fn Scene.has(self, id: Id) -> Bool { id < @field.dominoes.packed.size and @laid.has(id) }
@@ -153,6 +169,7 @@ pub simd fn topple(take scene: Scene) -> Toppling {
   var calendar = List.filled(calendar_size, List<Strike>()), fell_at = [0; calendar_size]
   var due = List<Strike>(), contacts = List<Contact>(), holds = Heap<Hold>()
   var tick: Size = 0, in_motion = 0, most_in_motion = 0
+  by_timers = near_timers(scene)
   calendar[0] = scene.starts.map(target => Strike { target, is_backward: false })
   while tick <= last_strike + ticks_to_fall or not holds.is_empty() {
     invariant due.is_empty() and calendar.size == calendar_size and last_strike >= 0
@@ -201,6 +218,7 @@ pub simd fn topple(take scene: Scene) -> Toppling {
 
       fell += 1
       find_contacts(scene, falls, strike, edit contacts)
+      if by_timers.has(strike.target) { drop_shielded(scene, strike, edit contacts) }
       book(edit calendar, tick, contacts)
       proof one_more_fall(scene, unstruck, falls, booked, calendar, due[at..], contacts, tick)
     }
@@ -209,6 +227,7 @@ pub simd fn topple(take scene: Scene) -> Toppling {
     while holds.peek()?.until == tick and holds.pop(ends_sooner) is some(hold) {
       fell += 1
       find_contacts(scene, falls, hold.strike, edit contacts)
+      drop_shielded(scene, hold.strike, edit contacts)
       book(edit calendar, tick, contacts)
     }
 
@@ -323,6 +342,31 @@ simd fn find_contacts_around(
   }
 
   contacts.sort_by(contact => field.rank(contact.strike.target))
+}
+
+// Returns the dominoes that have a timer's domino in range.
+fn near_timers(scene: Scene) -> BitSet {
+  var found = BitSet.new()
+  for timer, _ in scene.waits {
+    for id in scene.field.near(scene.field.dominoes.center(timer), domino.strike_range) {
+      found.add(id)
+    }
+  }
+
+  found
+}
+
+// A timer shields those beyond it even once it has let go, or a short wait could be overtaken.
+fn drop_shielded(scene: Scene, striker: Strike, edit contacts: List<Contact>) {
+  dominoes = scene.field.dominoes
+  piece = pose(dominoes.at(striker.target), striker.is_backward)
+  for id in scene.field.near(piece.center, domino.strike_range) {
+    if not (scene.waits.has(id) and scene.laid.has(id)) { continue }
+    reach = piece.gap_to(dominoes.at(id)) else continue
+    contacts.retain(
+      contact => piece.gap_to(dominoes.at(contact.strike.target)) is some(gap) and gap <= reach
+    )
+  }
 }
 
 inline fn contact_of(falling: Domino, target: Id, other: Domino) -> Contact? {

@@ -79,6 +79,29 @@ test "a timer's domino falls the way that it was first struck, whatever strikes 
   expect toppling.falls.get(1) == Fall { tick: 348, is_backward: true }
 }
 
+test "the fall doesn't reach over a timer's domino, however short or long its wait" {
+  run = field_of(List.filled_by(7, i => (140 * i, 0)))
+  for wait in 0..200 {
+    expect topple_from(run, all(7), [0], [(3, wait)]).fall_ticks(7)
+      == [0, 10, 20, 30 + wait, 40 + wait, 50 + wait, 60 + wait]
+  }
+}
+
+test "a timer whose domino wasn't laid stops nothing" {
+  run = field_of([(0, 0), (140, 0), (280, 0)])
+  expect topple_from(run, BitSet.of([0, 2]), [0], [(1, 500)]).fall_ticks(3) == [0, none, 32]
+}
+
+test "a timer doesn't shield one that's just as near" {
+  fork = field_of([(0, 0), (240, -140), (240, 140)])
+  expect topple_from(fork, all(3), [0], [(1, 500)]).fall_ticks(3) == [0, 525, 25]
+}
+
+test "another run can fall into those beyond a timer" {
+  runs = field_of([(0, 0), (240, 0), (480, 140), (240, 300)])
+  expect topple_from(runs, all(4), [0, 3], [(1, 500)]).fall_ticks(4) == [0, 525, 25, 0]
+}
+
 // The time limit is what's tested. A tick at a time, this would take minutes.
 test "long waits take no longer than short ones" {
   set_time_limit(20s)
@@ -104,7 +127,12 @@ fn waits_among(count: Int, timers: [(u8, u8)]) -> List<(Id, Size)> {
 fn contact_tick(toppling: Toppling, striker: Int, target: Int) -> Int? {
   (field, fall) = (toppling.scene.field, try toppling.falls.get(u32(striker)))
   falling = pose(field.dominoes.at(striker), fall.is_backward)
-  fall.tick + tipping.ticks_to_cross(try falling.gap_to(field.dominoes.at(target)))
+  gap = try falling.gap_to(field.dominoes.at(target))
+  for timer, _ in toppling.scene.waits {
+    if falling.gap_to(field.dominoes.at(timer)) is some(nearer) and nearer < gap { return none }
+  }
+
+  fall.tick + tipping.ticks_to_cross(gap)
 }
 
 test "in a jumble, each domino falls just its wait after it's first struck" (

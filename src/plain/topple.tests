@@ -68,10 +68,13 @@ fn strike(
 ) -> Int {
   fall = falls[striker.id] else panic("a domino in motion has a fall")
   pose = dominoes[striker.id].facing(fall.heading)
+  timers = neighbors.filter(id => is_laid[id] and waits.has(id))
+  gaps_to_timers = timers.filter_map(id => pose.gap_to(dominoes[id]))
   var next_gap = Int.max_value()
   for id in neighbors {
     if not is_laid[id] or falls[id] is not none { continue }
     gap = pose.gap_to(dominoes[id]) else continue
+    if gaps_to_timers.any(nearer => nearer < gap) { continue }
     if gap > striker.motion.reach() {
       next_gap = min(next_gap, gap)
       continue
