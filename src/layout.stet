@@ -334,5 +334,5 @@ fn schedule(legs: [Leg], groups: [Int], tracks: [Track], drawn: Drawing) -> List
     if leg.finale is some(finale) { finales[finale].push(at) }
   }
 
-  timing.schedule(timed, finales, drawn.tolerance)
+  timing.schedule(timed, [], finales, drawn.tolerance).ends
 }

@@ -6,13 +6,32 @@
 // begins at tick 0.
 pub data Leg { previous: Int?, fewest_ticks: Int, most_ticks: Int }
 
-// Returns each leg's end. A finale lists legs that should end together, which is within the
-// tolerance. Each does if it can along with the earlier ones that do. Then each is brought as close
-// as it can be, beginning with those that are together.
-pub fn schedule(legs: [Leg], finales: [List<Int>], tolerance: Int) -> List<Int> {
+// A timer adds a wait to a leg's time.
+pub data Timer { leg: Int, least: Size, most: Size } where least <= most
+
+// When each leg ends, and how long each timer waits.
+pub data Schedule { ends: List<Int>, waits: List<Size> }
+
+// A finale lists legs that should end together, which is within the tolerance. Each does if it can
+// along with the earlier ones that do. Then each is brought as close as it can be, beginning with
+// those that are together. Then each wait is made as short as it can be, beginning with the last.
+pub fn schedule(
+  take legs: List<Leg>,
+  timers: [Timer],
+  finales: [List<Int>],
+  tolerance: Int,
+) -> Schedule {
+  claim result.waits.size == timers.size
+  claim every at, timer in timers { timer.least <= result.waits[at] <= timer.most }
+
+  for timer in timers {
+    legs[timer.leg].fewest_ticks += timer.least
+    legs[timer.leg].most_ticks += timer.most
+  }
+
   var network = Network {}
   for leg in legs { network.add_leg(leg) }
-  horizon = network.late.ticks.max() else return []
+  horizon = network.late.ticks.max() else 0
   var together = List<List<Int>>(), apart = List<List<Int>>()
   for members in finales {
     if network.least_spread(members) <= tolerance {
@@ -26,10 +45,15 @@ pub fn schedule(legs: [Leg], finales: [List<Int>], tolerance: Int) -> List<Int> 
   first_moment = network.late.ticks.size
   for members in together + apart { network.add_finale(members, network.least_spread(members)) }
 
+  var waits = timers.map(timer => timer.most)
+  for at, timer in reverse timers {
+    waits[at] -= network.shorten(timer.leg, edit legs[timer.leg], timer.most - timer.least)
+  }
+
   // The middle of a window leaves the spacing the most room on both sides.
   for moment in first_moment..network.late.ticks.size { network.fix_in_middle(moment) }
   for end in 0..legs.size { network.fix_in_middle(end) }
-  network.late.ticks[..legs.size].list()
+  Schedule { ends: network.late.ticks[..legs.size].list(), waits }
 }
 
 // The events are the legs' ends, and then the finales' moments. Each has a window, with just the
@@ -67,14 +91,35 @@ fn Network.add_finale(edit self, members: [Int], spread: Int) {
   for member in members { @tie(moment, member, 0, spread) }
 }
 
-// Has the last of the members end as soon as it can, and sees how late the first can then be. To
-// put off the last would put off the first by no more, so that's as close as they come.
-fn Network.least_spread(edit self, members: [Int]) -> Int {
-  last = members.map(member => @earliest(member)).max() else return 0
-  former = @late.lower(members, last)
-  first = @late.lowest_of(members)
+fn Network.least_spread(edit self, members: [Int]) -> Int { @least_time(members, members) }
+
+// Has the last of `to` come as soon as it can, and sees how late the first of `from` can then be.
+// To put off the last would put off the first by no more, so that's as close as they come.
+fn Network.least_time(edit self, from: [Int], to: [Int]) -> Int {
+  last = to.map(event => @earliest(event)).max() else return 0
+  former = @late.lower(to, last)
+  first = @late.lowest_of(from)
   for (event, tick) in former { @late.ticks[event] = tick }
   last - first
+}
+
+// Takes as much as it can off the most that a leg may last, up to `spare`, and returns how much.
+fn Network.shorten(edit self, end: Int, edit leg: Leg, spare: Size) -> Size {
+  claim result <= spare
+
+  if spare == 0 { return 0 }
+  needed = if leg.previous is some(at) { @least_time([at], [end]) } else { @earliest(end) }
+  cut = min(spare, leg.most_ticks - needed)
+  leg.most_ticks -= cut
+  if leg.previous is some(at) {
+    _ = @early.lower([at], leg.most_ticks - @earliest(end))
+    _ = @late.lower([end], @latest(at) + leg.most_ticks)
+    @tie(at, end, leg.fewest_ticks, leg.most_ticks)
+  } else {
+    _ = @late.lower([end], leg.most_ticks)
+  }
+
+  cut
 }
 
 fn Network.fix_in_middle(edit self, event: Int) {

@@ -225,5 +225,5 @@ fn schedule(legs: [Leg], tracks: [Track], drawn: Drawing) -> List<Int> {
     if leg.finale is some(finale) { finales[finale].push(at) }
   }
 
-  timing.schedule(timed, finales, drawn.tolerance)
+  timing.schedule(timed, [], finales, drawn.tolerance).ends
 }

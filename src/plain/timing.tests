@@ -6,15 +6,34 @@
 // begins at tick 0.
 pub data Leg { previous: Int?, fewest_ticks: Int, most_ticks: Int }
 
-// Returns each leg's end. A finale lists legs that should end together, which is within the
-// tolerance. Each does if it can along with the earlier ones that do. Then each is brought as close
-// as it can be, beginning with those that are together.
-pub fn schedule(legs: [Leg], finales: [List<Int>], tolerance: Int) -> List<Int> {
-  var network = Network {}
-  for leg in legs { network.add_leg(leg) }
-  horizon = network.windows.map(window => window.latest).max() else return []
+// A timer adds a wait to a leg's time.
+pub data Timer { leg: Int, least: Int, most: Int }
+
+// When each leg ends, and how long each timer waits.
+pub data Schedule { ends: List<Int>, waits: List<Int> }
+
+// A finale lists legs that should end together, which is within the tolerance. Each does if it can
+// along with the earlier ones that do. Then each is brought as close as it can be, beginning with
+// those that are together. Then each wait is made as short as it can be, beginning with the last.
+pub fn schedule(legs: [Leg], timers: [Timer], finales: [List<Int>], tolerance: Int) -> Schedule {
+  var network = Network {}, ends = List<Int>(), pauses = List.filled(timers.size, (0, 0))
+  origin = network.add_event(Window { earliest: 0, latest: 0 })
+  for at, leg in legs {
+    start = if leg.previous is some(previous) { ends[previous] } else { origin }
+    var end = network.add_after(start, leg.fewest_ticks, leg.most_ticks)
+    for number, timer in timers {
+      if timer.leg != at { continue }
+      pauses[number] = (end, network.add_after(end, timer.least, timer.most))
+      end = pauses[number].1
+    }
+
+    ends.push(end)
+  }
+
+  horizon = network.windows.map(window => window.latest).max() else 0
   var together = List<List<Int>>(), apart = List<List<Int>>()
-  for members in finales {
+  for marked in finales {
+    members = marked.map(at => ends[at])
     if network.try_finale(members, min(tolerance, horizon), horizon) {
       together.push(members)
     } else {
@@ -25,10 +44,15 @@ pub fn schedule(legs: [Leg], finales: [List<Int>], tolerance: Int) -> List<Int> 
   first_moment = network.windows.size
   for members in together + apart { network.add_finale(members, horizon) }
 
+  var waits = List.filled(timers.size, 0)
+  for at, (struck, let_go) in reverse pauses {
+    waits[at] = network.fix_shortest(struck, let_go, timers[at])
+  }
+
   // The middle of a window leaves the spacing the most room on both sides.
   for moment in first_moment..network.windows.size { network.fix_in_middle(moment) }
-  for end in 0..legs.size { network.fix_in_middle(end) }
-  network.windows[..legs.size].map(window => window.earliest)
+  for end in ends { network.fix_in_middle(end) }
+  Schedule { ends: ends.map(end => network.windows[end].earliest), waits }
 }
 
 data Window { earliest: Int, latest: Int }
@@ -36,7 +60,7 @@ data Window { earliest: Int, latest: Int }
 // The other event comes from `least` to `most` ticks after the one that has the tie.
 data Tie { other: Int, least: Int, most: Int }
 
-// The events are the legs' ends, and then the finales' moments.
+// The events are tick 0, the legs' ends before and after each wait, and then the finales' moments.
 type Network { windows: List<Window> = [], ties: List<List<Tie>> = [] }
 
 fn Network.add_event(edit self, window: Window) -> Int {
@@ -45,10 +69,23 @@ fn Network.add_event(edit self, window: Window) -> Int {
   @windows.size - 1
 }
 
-fn Network.add_leg(edit self, leg: Leg) {
-  start = if leg.previous is some(at) { @windows[at] } else { Window { earliest: 0, latest: 0 } }
-  end = @add_event(start.later_by(leg.fewest_ticks, leg.most_ticks))
-  if leg.previous is some(at) { @tie(at, end, leg.fewest_ticks, leg.most_ticks) }
+fn Network.add_after(edit self, start: Int, least: Int, most: Int) -> Int {
+  end = @add_event(@windows[start].later_by(least, most))
+  @tie(start, end, least, most)
+  end
+}
+
+// Holds a timer to the shortest wait that's possible, and returns that.
+fn Network.fix_shortest(edit self, struck: Int, let_go: Int, timer: Timer) -> Int {
+  wait = timer.least + (timer.most - timer.least).partition_point(more => {
+    var trial = copy self
+    trial.tie(struck, let_go, timer.least, timer.least + more)
+    not narrow(edit trial.windows, trial.ties, [struck, let_go])
+  })
+
+  @tie(struck, let_go, wait, wait)
+  if not narrow(edit @windows, @ties, [struck, let_go]) { panic("that wait was possible") }
+  wait
 }
 
 // Ties the members to one moment, with the least spread that's possible.
