@@ -67,7 +67,13 @@ fn run(take job: Job, drawn: Drawing, arranged: Layout, walls: Survey) -> Outcom
     }
     :topple(in_single_file) => {
       laid = survey.ids_in(walls.within)
-      :toppled(topple.topple(Scene { field, in_single_file, laid, starts: arranged.starts }))
+      :toppled(topple.topple(Scene {
+        field,
+        in_single_file,
+        laid,
+        starts: arranged.starts,
+        waits: arranged.waits,
+      }))
     }
   }
 }

@@ -103,3 +103,53 @@ test "where a run's lines are broken makes no difference" (places: List<(u8, Boo
   expect complaint(broken) == complaint(whole)
   if complaint(whole) == "accepted" { expect parse(broken) == parse(whole) }
 }
+
+test "a point takes a wait and a mark in either order, and a line can begin with a wait" {
+  drawing = parse("""
+    {room}start a 1,1 wait 0 2,2 *x wait 60000 3,3 wait 5..9 *x 4,4
+      wait 7..7 5,5
+    """)
+  expect drawing.branches[0].points.size == 5
+  expect drawing.branches[0].marks == [Mark { point: 1, finale: 0 }, Mark { point: 2, finale: 0 }]
+  expect drawing.branches[0].waits == [
+    Wait { point: 0, least: 0, most: 0 },
+    Wait { point: 1, least: 60_000, most: 60_000 },
+    Wait { point: 2, least: 5, most: 9 },
+    Wait { point: 3, least: 7, most: 7 },
+  ]
+}
+
+test "a run or a finale can be called wait" {
+  drawing = parse("{room}start wait 1,1 2,2 *wait\nbranch b from wait 3,3 *wait wait 4")
+  expect drawing.branches.map(branch => branch.waits.size) == [0, 1]
+}
+
+test complaint_in_room {
+  "wait 5"                                       => "line 3: these points have no start or branch"
+  "start a wait 5 1,1 2,2"                       => "line 3: wait has to follow a point"
+  "start a 1,1 2,2\nbranch b from a\nwait 5 3,3" => "line 5: wait has to follow a point"
+  "start a 1,1 2,2 wait 5 *x\nwait 5"            => "line 4: 2,2 already has a wait"
+  "start a 1,1 2,2 *x wait 5 *y"                 => "line 3: *y has to follow a point"
+  "start a 1,1 2,2 wait\n5"                      => "line 3: expected wait MS or wait MS..MS"
+  "start a 1,1 2,2 wait 6..5"                    => "line 3: wait 6..5 runs backward"
+}
+
+test "a wait's time is whole milliseconds, up to a minute" {
+  time = each(
+    "-1",
+    "60001",
+    "1.5",
+    "2,2",
+    "*x",
+    "wait",
+    "..",
+    "5..",
+    "..5",
+    "1..2..3",
+    "1...3",
+    "0..60001",
+    "-1..5",
+  )
+  expect complaint_in_room("start a 1,1 wait {time} 3,3")
+    == "line 3: expected a wait of whole ms from 0 to 60000, but found \"{time}\""
+}

@@ -2,13 +2,13 @@
 import bitset { BitSet }
 import parallel
 import ./domino { Domino }
-import ./drawing { Branch, Drawing }
+import ./drawing { Branch, Drawing, Wait }
 import ./dominoes { Dominoes, Id, Packed, Run, pack }
 import ./field { Field, batch_size }
 import ./geometry { Heading, Point, mm, turn_between, turned }
 import ./sharing
 import ./spacing { Span }
-import ./timing
+import ./timing { Schedule }
 import ./track { SharpTurn, Track }
 
 pub data Layout {
@@ -16,28 +16,36 @@ pub data Layout {
   runs: List<Run>,  // one for each branch
   starts: List<Id>,
   finales: List<List<Id>>,  // the marked dominoes
+  waits: Map<Id, Size>,     // for each timer's domino, in the drawing's order
 }
 
 pub fn Layout.branch_of(self, id: Id) -> Int { @runs.partition_point(run => run.last < id) }
 
 // The dominoes may be in each other's way, until `check_room` says otherwise.
 pub fn arrange(drawn: Drawing) -> Layout {
-  Placed { dominoes, runs, starts, finales } = place(drawn)
-  Layout { field: Frozen.of(Field(dominoes)), runs, starts, finales }
+  Placed { dominoes, runs, starts, finales, waits } = place(drawn)
+  Layout { field: Frozen.of(Field(dominoes)), runs, starts, finales, waits }
 }
 
 // A layout before it's indexed, by when the tracks have been freed.
-data Placed { dominoes: Dominoes, runs: List<Run>, starts: List<Id>, finales: List<List<Id>> }
+data Placed {
+  dominoes: Dominoes,
+  runs: List<Run>,
+  starts: List<Id>,
+  finales: List<List<Id>>,
+  waits: Map<Id, Size>,
+}
 
 fn place(drawn: Drawing) -> Placed {
   tracks = trace_tracks(drawn.branches)
-  legs = cut_legs(drawn.branches, tracks)
+  var (legs, timers) = cut_legs(drawn.branches, tracks)
   groups = sharing.groups(
     legs.size,
     at => 20 + (legs[at].span.to - legs[at].span.from) / spacing.max_pitch,
   )
-  ends = schedule(legs, groups, tracks, drawn)
-  spacings = space_legs(legs, groups, tracks, ends, drawn.tolerance)
+  planned = schedule(legs, timers, groups, tracks, drawn)
+  for at, timer in timers { legs[timer.leg].waited += planned.waits[at] }
+  spacings = space_legs(legs, groups, tracks, planned.ends, drawn.tolerance)
 
   // A leg has a domino at the end of each pitch, and a branch's first leg has one before those.
   var runs = List<Run>(), starts = List<Id>(), bounds: List<Int> = [0]
@@ -52,6 +60,12 @@ fn place(drawn: Drawing) -> Placed {
     if leg.finale is some(finale) { finales[finale].push(last) }
   }
 
+  var waits = Map<Id, Size>()
+  for at, timer in timers {
+    id = if timer.is_late_start { bounds[timer.leg] } else { bounds[timer.leg + 1] - 1 }
+    waits[u32(id)] = planned.waits[at]
+  }
+
   var packed = List<Packed>.filled(bounds[legs.size], 0)
   parallel.parts(edit packed, groups.map(at => bounds[at]), (group, edit part) => {
     offset = bounds[groups[group]]
@@ -61,7 +75,7 @@ fn place(drawn: Drawing) -> Placed {
     }
   })
 
-  Placed { dominoes: Dominoes { packed }, runs, starts, finales }
+  Placed { dominoes: Dominoes { packed }, runs, starts, finales, waits }
 }
 
 simd fn stand_along(path: Track, from: Int, pitches: [u8], edit places: [Packed]) {
@@ -276,15 +290,20 @@ fn bearing(tip: Domino, branch: Branch) -> Int {
   turn_between(tip.heading, tip.center.heading_to(branch.points[0]))
 }
 
-// A branch is cut into legs at its marks. `handover` is the time of the hop from its parent.
-data Leg { branch: Int, span: Span, previous: Int?, handover: Int, finale: Int? }
+// A branch is cut into legs at its marks and timers. `handover` is the time of the hop from its
+// parent, and `waited` is that of its timers, once they're set.
+data Leg { branch: Int, span: Span, previous: Int?, handover: Int, finale: Int?, waited: Int = 0 }
 
+// A timer holds the last domino of a leg, or for a late start, the first.
+data Timer { leg: Int, is_late_start: Bool, wait: Wait }
+
+// It makes no difference to the spacing where a leg waits, so this counts that as coming first.
 fn Leg.begins(self, end_of: fn(Int) -> Int) -> Int {
-  @handover + if @previous is some(previous) { end_of(previous) } else { 0 }
+  @handover + @waited + if @previous is some(previous) { end_of(previous) } else { 0 }
 }
 
-fn cut_legs(branches: [Branch], tracks: [Track]) -> List<Leg> {
-  var legs = List<Leg>(), last_legs = List<Int>()
+fn cut_legs(branches: [Branch], tracks: [Track]) -> (List<Leg>, List<Timer>) {
+  var legs = List<Leg>(), timers = List<Timer>(), last_legs = List<Int>()
   for at, branch in branches {
     var from = 0, previous: Int? = none, handover = 0
     if branch.parent is some(parent) {
@@ -293,8 +312,14 @@ fn cut_legs(branches: [Branch], tracks: [Track]) -> List<Leg> {
       handover = spacing.hop_ticks(tip, tracks[at].domino_at(0))
     }
 
+    ends = leg_ends(branch)
+    for wait in branch.waits {
+      leg = legs.size + ends.partition_point(((point, _)) => point < wait.point)
+      timers.push(Timer { leg, is_late_start: is_late_start(branch, wait), wait })
+    }
+
     drawn_stations = tracks[at].stations.last_items(branch.points.size)  // without the lead-in's
-    for (point, finale) in leg_ends(branch) {
+    for (point, finale) in ends {
       to = drawn_stations[point]
       if to - from < spacing.min_pitch {
         fail branch.mistake("has no room for a domino before {branch.points[point]}")
@@ -307,19 +332,34 @@ fn cut_legs(branches: [Branch], tracks: [Track]) -> List<Leg> {
     last_legs.push(legs.size - 1)
   }
 
-  legs
+  (legs, timers)
 }
+
+fn is_late_start(branch: Branch, wait: Wait) -> Bool { branch.parent is none and wait.point == 0 }
 
 // Returns the points that legs end at, each with its finale if it's marked.
 fn leg_ends(branch: Branch) -> List<(Int, Int?)> {
   var ends = List<(Int, Int?)>()
   for mark in branch.marks { ends.push((mark.point, mark.finale)) }
-  last = branch.points.size - 1
-  if branch.marks.last()?.point != last { ends.push((last, none)) }
+  for wait in branch.waits {
+    if not is_late_start(branch, wait) { ends.push((wait.point, none)) }
+  }
+
+  ends.push((branch.points.size - 1, none))
+
+  // Of those at one point, this keeps the first, which has any finale.
+  ends.sort_by(((point, _)) => point)
+  ends.dedup_by(((point, _)) => point)
   ends
 }
 
-fn schedule(legs: [Leg], groups: [Int], tracks: [Track], drawn: Drawing) -> List<Int> {
+fn schedule(
+  legs: [Leg],
+  timers: [Timer],
+  groups: [Int],
+  tracks: [Track],
+  drawn: Drawing,
+) -> Schedule {
   timed = sharing.map(groups, at => {
     leg = legs[at]
     timing.Leg {
@@ -334,5 +374,11 @@ fn schedule(legs: [Leg], groups: [Int], tracks: [Track], drawn: Drawing) -> List
     if leg.finale is some(finale) { finales[finale].push(at) }
   }
 
-  timing.schedule(timed, [], finales, drawn.tolerance).ends
+  ranges = timers.map(timer => timing.Timer {
+    leg: timer.leg,
+    least: timer.wait.least,
+    most: timer.wait.most,
+  })
+
+  timing.schedule(timed, ranges, finales, drawn.tolerance)
 }

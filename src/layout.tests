@@ -17,6 +17,7 @@ fn finale_ticks(paths: Str) -> List<List<Size?>> {
     in_single_file: BitSet.of_words(layout.field.single_file_bits(0)),
     laid: BitSet.new().complement(count),
     starts: layout.starts,
+    waits: layout.waits,
   })
 
   expect count.all_below(id => toppling.falls.has(u32(id)))
@@ -65,6 +66,25 @@ test "so do any two short runs of like lengths" {
   }
 }
 
+test "a timer balances what spacing can't, wherever it is" {
+  short = each(
+    "500,600 wait 0..5000 1500,600",
+    "500,600 900,600 wait 0..5000 1500,600",
+    "500,600 1500,600 wait 0..5000",
+  )
+  expect finale_ticks("start short {short} *end\nstart long 500,1200 3500,1200 *end")
+    == [[2110, 2110]]
+}
+
+test "each timer gets the domino at its point" {
+  layout = arranged("""
+    start a 500,500 wait 1 514,500 wait 2 700,500 *x 900,500 *x wait 3 1000,500 wait 4..9
+    branch b from a 1200,500 wait 5 1500,500
+    """)
+  expect layout.waits.map((id, wait) => "{layout.field.dominoes.center(id)} {wait}")
+    == ["500,500 1", "514,500 2", "900,500 3", "1000,500 4", "1200,500 5"]
+}
+
 test "the left branch takes the left of a fork, whichever is drawn first" {
   (up, down) = ("branch up from a 1500,500\n", "branch down from a 1500,1500\n")
   is_up_first = each(true, false)
@@ -92,6 +112,17 @@ test "a drawing that dominoes can't follow is refused" {
     .starts_with("line 4: b runs into a at 700,4")
   expect complaint("start a 500,500 1500,500 1500,900 900,900 900,300")
     .starts_with("line 3: a runs into itself")
+}
+
+test "a wait keeps its distance as a mark does, and only a wait can be on a start's first point" {
+  expect complaint("start a 500,500 {each("", "wait 5")} 513,500 wait 5 900,500")
+    == "line 3: a has no room for a domino before 513,500"
+  expect complaint("start a 500,500 600,500 *x 613,500 wait 5 900,500 *x")
+    == "line 3: a has no room for a domino before 613,500"
+  expect complaint("start a 500,500 600,500 wait 5 613,500")
+    == "line 3: a has no room for a domino before 613,500"
+  expect complaint("start a 500,500 wait 5 *x 900,500 *x")
+    == "line 3: a has no room for a domino before 500,500"
 }
 
 test "a branch's first point can be close to where it begins" {

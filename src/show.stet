@@ -34,6 +34,7 @@ pub type Show {
 spec fn is_scene_of(scene: Scene, arranged: Layout, made: [Move]) -> Bool {
   scene.field.dominoes == arranged.field.dominoes
     and scene.starts == arranged.starts
+    and scene.waits == arranged.waits
     and every id: Int { scene.laid.has(id) == laid_by(made).has(id) }
 }
 
@@ -64,11 +65,18 @@ fn topple_laid(arranged: Layout, book: Logbook, take early: Toppling) -> Topplin
   if laid.has_all(scene.laid)
       and scene.laid.has_all(laid)
       and scene.starts == arranged.starts
+      and scene.waits == arranged.waits
       and scene.field.dominoes == arranged.field.dominoes {
     return early
   }
 
-  topple.topple(Scene { ..scene, field: arranged.field, laid, starts: arranged.starts })
+  topple.topple(Scene {
+    ..scene,
+    field: arranged.field,
+    laid,
+    starts: arranged.starts,
+    waits: arranged.waits,
+  })
 }
 
 pub fn Show.is_flawless(self) -> Bool {

@@ -29,7 +29,7 @@ pub data Scene {
   in_single_file: BitSet,
   laid: BitSet,
   starts: List<Id>,
-  waits: Map<Id, Size> = Map(),  // for each timer's domino
+  waits: Map<Id, Size>,  // for each timer's domino
 }
 
 pub inline fn Scene.wait_of(self, id: Id) -> Size { @waits.get(id) else 0 }

@@ -20,10 +20,14 @@ pub data Branch {
   children: List<Int> = [],
   points: List<Point> = [],
   marks: List<Mark> = [],
+  waits: List<Wait> = [],
 }
 
 // Positions in the branch's points, and in the drawing's finales.
 pub data Mark { point: Int, finale: Int }
+
+// A timer at one of the branch's points, and the range of milliseconds that it may be set to.
+pub data Wait { point: Int, least: Size, most: Size }
 
 // Something that the artist has to change before anything is laid.
 pub data Mistake { message: Text }
@@ -34,6 +38,7 @@ pub fn mistake(message: Str) -> Mistake { Mistake { message } }
 
 const default_hopper = 200
 const default_tolerance = 10
+const longest_wait = 60_000
 
 pub fn parse(text: Str) -> Drawing {
   var draft = Draft {}
@@ -77,7 +82,7 @@ fn Draft.read_line(edit self, words: [Str], line: Int) {
       @add_branch(name, found, line)
       @add_places(words[4..])
     }
-    [first, ..] if first[0] is '0'..='9' | '*' => @add_places(words)
+    [first, ..] if first[0] is '0'..='9' | '*' or first == "wait" => @add_places(words)
     [first, ..] => fail mistake("expected {usage(first)}")
   }
 }
@@ -112,10 +117,16 @@ fn Draft.add_branch(edit self, name: Str, parent: Int?, line: Int) {
   @branches.push(Branch { name, line, parent })
 }
 
-// Adds points and marks to the latest branch.
+// Adds points, marks and waits to the latest branch.
 fn Draft.add_places(edit self, words: [Str]) {
   edit branch = @branches.last() else fail mistake("these points have no start or branch")
-  for word in words {
+  for at, word in words {
+    if at > 0 and words[at - 1] == "wait" { continue }
+    if word == "wait" {
+      branch.add_wait(words.get(at + 1) else fail mistake("expected wait MS or wait MS..MS"))
+      continue
+    }
+
     name = word.strip_prefix("*") else {
       place = point(word)
       if branch.points.last() == place { fail mistake("{place} comes twice in a row") }
@@ -135,6 +146,24 @@ fn Draft.add_places(edit self, words: [Str]) {
       finale: @finale_numbers.get_or_insert(name, next_number),
     })
   }
+}
+
+fn Branch.add_wait(edit self, range: Str) {
+  latest = @points.size - 1
+  if latest < 0 { fail mistake("wait has to follow a point") }
+  if @waits.last()?.point == latest { fail mistake("{@points[latest]} already has a wait") }
+
+  (from, to) = range.cut_text("..")
+  (some(least), some(most)) = (wait_time(from), wait_time(to else from))
+    else fail mistake("expected a wait of whole ms from 0 to {longest_wait}, but found \"{range}\"")
+
+  if least > most { fail mistake("wait {range} runs backward") }
+  @waits.push(Wait { point: latest, least, most })
+}
+
+fn wait_time(word: Str) -> Size? {
+  ms = try word.to_int()
+  if 0 <= ms <= longest_wait { ms } else { none }
 }
 
 fn Draft.finish(take self) -> Drawing {

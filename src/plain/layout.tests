@@ -1,10 +1,10 @@
 // Turns a drawing into a place for each domino, balanced so that the finales should coincide.
 import ./domino { Domino }
-import ./drawing { Branch, Drawing }
+import ./drawing { Branch, Drawing, Wait }
 import ./field { Field, Id }
 import ./geometry { Heading, Point, mm, turn_between, turned }
 import ./spacing { Span }
-import ./timing
+import ./timing { Schedule }
 import ./track { SharpTurn, Track }
 
 pub data Layout {
@@ -12,6 +12,7 @@ pub data Layout {
   runs: List<Run>,  // one for each branch
   starts: List<Id>,
   finales: List<List<Id>>,  // the marked dominoes
+  waits: Map<Id, Int>,      // for each timer's domino, in the drawing's order
 }
 
 // Dominoes that follow one another on a branch.
@@ -24,22 +25,27 @@ pub fn Layout.branch_of(self, id: Id) -> Int { @runs.partition_point(run => run.
 pub fn arrange(drawn: Drawing) -> Layout {
   tracks = trace_tracks(drawn.branches)
   legs = cut_legs(drawn.branches, tracks)
-  ends = schedule(legs, tracks, drawn)
+  Schedule { ends, waits } = schedule(legs, tracks, drawn)
 
   var dominoes = List<Domino>(), runs = List<Run>(), starts = List<Id>(), arrivals = List<Int>()
   var finales = List.filled(drawn.finales.size, List<Id>())
   var marked_legs = List.filled(drawn.finales.size, List<Int>())
+  var timers = List<Id>()
   for at, leg in legs {
-    path = tracks[leg.branch]
+    (path, earlier_timers) = (tracks[leg.branch], timers.size)
+    waited = waits[earlier_timers..earlier_timers + leg.waits().size].sum()
     if leg.span.from == 0 {
       first = u32(dominoes.size)
       dominoes.push(path.domino_at(0))
       runs.push(Run { branch: leg.branch, first, last: first })
       if leg.previous is none { starts.push(first) }
+      if leg.late_start is not none { timers.push(first) }
     }
 
     // This counts from when the leg before really ends, so that small errors don't add up.
-    begins = leg.handover + if leg.previous is some(previous) { arrivals[previous] } else { 0 }
+    begins = leg.handover
+      + waited
+      + if leg.previous is some(previous) { arrivals[previous] } else { 0 }
     var spaced = spacing.space(path, leg.span, ends[at] - begins)
 
     // A short leg can't take just any time, so two marks may miss theirs on opposite sides. If that
@@ -61,9 +67,17 @@ pub fn arrange(drawn: Drawing) -> Layout {
     last = u32(dominoes.size - 1)
     runs[leg.branch].last = last
     if leg.finale is some(finale) { finales[finale].push(last) }
+    if leg.wait is not none { timers.push(last) }
   }
 
-  arranged = Layout { field: Field(dominoes), runs, starts, finales }
+  arranged = Layout {
+    field: Field(dominoes),
+    runs,
+    starts,
+    finales,
+    waits: Map.of_pairs(List.filled_by(timers.size, at => (timers[at], waits[at]))),
+  }
+
   arranged.check_room(drawn)
   arranged
 }
@@ -174,8 +188,19 @@ fn bearing(tip: Domino, branch: Branch) -> Int {
   turn_between(tip.heading, tip.center.heading_to(branch.points[0]))
 }
 
-// A branch is cut into legs at its marks. `handover` is the time of the hop from its parent.
-data Leg { branch: Int, span: Span, previous: Int?, handover: Int, finale: Int? }
+// A branch is cut into legs at its marks and timers. `handover` is the time of the hop from its
+// parent. A late start holds the leg's first domino, and a wait holds its last.
+data Leg {
+  branch: Int,
+  span: Span,
+  previous: Int?,
+  handover: Int,
+  finale: Int?,
+  late_start: Wait?,
+  wait: Wait?,
+}
+
+fn Leg.waits(self) -> List<Wait> { [@late_start, @wait].filter_map(wait => wait) }
 
 fn cut_legs(branches: [Branch], tracks: [Track]) -> List<Leg> {
   var legs = List<Leg>(), last_legs = List<Int>()
@@ -188,13 +213,26 @@ fn cut_legs(branches: [Branch], tracks: [Track]) -> List<Leg> {
     }
 
     drawn_stations = tracks[at].stations.last_items(branch.points.size)  // without the lead-in's
-    for (point, finale) in leg_ends(branch) {
-      to = drawn_stations[point]
+    var late_start: Wait? = none
+    for point, to in drawn_stations {
+      finale = branch.marks.first_where(mark => mark.point == point)?.finale
+      var wait: Wait? = branch.waits.first_where(each => each.point == point)
+      if point == 0 and branch.parent is none { late_start = wait.take() }
+      if finale is none and wait is none and point < branch.points.size - 1 { continue }
       if to - from < spacing.min_pitch {
         fail branch.mistake("has no room for a domino before {branch.points[point]}")
       }
 
-      legs.push(Leg { branch: at, span: Span { from, to }, previous, handover, finale })
+      legs.push(Leg {
+        branch: at,
+        span: Span { from, to },
+        previous,
+        handover,
+        finale,
+        late_start: late_start.take(),
+        wait,
+      })
+
       (from, previous, handover) = (to, legs.size - 1, 0)
     }
 
@@ -204,16 +242,8 @@ fn cut_legs(branches: [Branch], tracks: [Track]) -> List<Leg> {
   legs
 }
 
-// Returns the points that legs end at, each with its finale if it's marked.
-fn leg_ends(branch: Branch) -> List<(Int, Int?)> {
-  var ends = List<(Int, Int?)>()
-  for mark in branch.marks { ends.push((mark.point, mark.finale)) }
-  last = branch.points.size - 1
-  if branch.marks.last()?.point != last { ends.push((last, none)) }
-  ends
-}
-
-fn schedule(legs: [Leg], tracks: [Track], drawn: Drawing) -> List<Int> {
+fn schedule(legs: [Leg], tracks: [Track], drawn: Drawing) -> Schedule {
+  var timers = List<timing.Timer>()
   var timed = List<timing.Leg>(), finales = List.filled(drawn.finales.size, List<Int>())
   for at, leg in legs {
     timed.push(timing.Leg {
@@ -223,7 +253,10 @@ fn schedule(legs: [Leg], tracks: [Track], drawn: Drawing) -> List<Int> {
     })
 
     if leg.finale is some(finale) { finales[finale].push(at) }
+    for wait in leg.waits() {
+      timers.push(timing.Timer { leg: at, least: wait.least, most: wait.most })
+    }
   }
 
-  timing.schedule(timed, [], finales, drawn.tolerance).ends
+  timing.schedule(timed, timers, finales, drawn.tolerance)
 }

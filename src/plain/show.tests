@@ -25,7 +25,7 @@ pub fn perform(take drawn: Drawing) -> Show {
   finished = cart.run(drawn.floor, drawn.depot, drawn.hopper, arranged.field.dominoes, plan.trips)
   var is_laid = List.filled(arranged.field.dominoes.size, false)
   for placed in finished.laid { is_laid[placed.id] = true }
-  toppling = topple.topple(arranged.field, is_laid, arranged.starts, Map())
+  toppling = topple.topple(arranged.field, is_laid, arranged.starts, arranged.waits)
   Show { drawing: drawn, layout: arranged, unreachable: plan.unreachable, cart: finished, toppling }
 }
 
