@@ -8,6 +8,7 @@ import ./show { Show }
 table Section   | title: Str {
   laying_order  | "Laying order"
   refill_stops  | "Refill stops"
+  timers        | "Timers"
   arrivals      | "Arrival times"
   finales       | "Finales"
   out_of_reach  | "Out of the cart's reach"
@@ -31,6 +32,7 @@ fn write_section(shown: Show, section: Section) -> Text {
   match section {
     :laying_order => laying_order(shown, edit rows)
     :refill_stops => refill_stops(shown, edit rows)
+    :timers => timers(shown, edit rows)
     :arrivals => for run in shown.layout.runs { arrival(shown, run.last, edit rows) }
     :finales => finales(shown, edit rows)
     :out_of_reach => out_of_reach(shown, edit rows)
@@ -109,6 +111,22 @@ fn refill_stops(shown: Show, edit rows: Rows) {
     rows.end_cell()
     rows.text.add("for ")
     add_place(shown, refill.first else panic("every trip lays something"), edit rows.text)
+    rows.end_row()
+  }
+}
+
+fn timers(shown: Show, edit rows: Rows) {
+  for id, wait in shown.layout.waits {
+    add_place(shown, id, edit rows.text)
+    rows.end_cell()
+    rows.text.add("waits {wait} ms")
+    rows.end_cell()
+    if shown.toppling.falls.get(id) is some(fall) {
+      rows.text.add("lets go at {fall_time(fall.tick)}")
+    } else {
+      rows.text.add("never lets go")
+    }
+
     rows.end_row()
   }
 }

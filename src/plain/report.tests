@@ -9,6 +9,7 @@ pub fn write(shown: Show) -> Text {
   [
     section("Laying order", laying_order(shown)),
     section("Refill stops", refill_stops(shown)),
+    section("Timers", timers(shown)),
     section("Arrival times", arrivals(shown)),
     section("Finales", finales(shown)),
     section("Out of the cart's reach", out_of_reach(shown)),
@@ -54,6 +55,16 @@ fn refill_stops(shown: Show) -> List<Row> {
     next = place_of(shown, shown.cart.laid[laid_before].id)
     rows.push([cart_time(refill.tick), "load {refill.count}", "for {next}"])
     laid_before += refill.count
+  }
+
+  rows
+}
+
+fn timers(shown: Show) -> List<Row> {
+  var rows = List<Row>()
+  for id, wait in shown.layout.waits {
+    outcome = shown.toppling.falls[id].map(fall => "lets go at {fall_time(fall.tick)}")
+    rows.push([place_of(shown, id), "waits {wait} ms", outcome else "never lets go"])
   }
 
   rows
