@@ -57,6 +57,11 @@ test "so do nested runs and crowded corridors" (seed: u64) {
   expect_same(each(sketches.nest(seed), sketches.corridor(seed)))
 }
 
+test "so do drawings with timers" (seed: u64) {
+  set_time_limit(120s)
+  expect_same(sketches.with_timers(each(sketches.of_each_kind(seed) + [Text(garden)]), seed))
+}
+
 // Most large drawings have a figure with no room, so this takes the first from a seed on that
 // doesn't.
 fn festival_with_room(seed: u64, lanes: Int) -> Text {

@@ -1,16 +1,18 @@
+import random { Rng }
 import ./geometry { Heading, Point }
-import ./topple
+import ./topple { Toppling }
+
+const room = "floor 4000 3000\ndepot 99,99\n"
 
 fn arranged(paths: Str) -> Layout {
-  drawn = drawing.parse("floor 4000 3000\ndepot 99,99\n{paths}")
+  drawn = drawing.parse("{room}{paths}")
   layout = arrange(drawn)
   layout.check_room(drawn)
   layout
 }
 
-// Topples the whole layout, and returns when each finale's marks fall.
-fn finale_ticks(paths: Str) -> List<List<Size?>> {
-  layout = arranged(paths)
+// Topples the whole layout.
+fn toppled(layout: Layout) -> Toppling {
   count = layout.field.dominoes.count()
   toppling = topple.topple(topple.Scene {
     field: layout.field,
@@ -21,6 +23,13 @@ fn finale_ticks(paths: Str) -> List<List<Size?>> {
   })
 
   expect count.all_below(id => toppling.falls.has(u32(id)))
+  toppling
+}
+
+// Returns when each finale's marks fall.
+fn finale_ticks(paths: Str) -> List<List<Size?>> {
+  layout = arranged(paths)
+  toppling = toppled(layout)
   layout.finales.map(marks => marks.map(id => toppling.falls.get(id)?.tick))
 }
 
@@ -193,4 +202,67 @@ test "a run across a path is refused, wherever it crosses and whichever is drawn
     all.insert(place % 4, "start d {spot.moved(across, -1710)} {spot.moved(across, 2080)} *x")
     expect complaint(all.join("\n")).contains("runs into")
   }
+}
+
+// Each domino has to fall just its wait after the one before it on its run strikes it. Returns
+// false if the drawing is refused.
+fn expect_no_slip(paths: Str) -> Bool {
+  layout = arranged(paths) catch _ { return false }
+  (dominoes, falls) = (layout.field.dominoes, toppled(layout).falls)
+  for at, branch in drawing.parse("{room}{paths}").branches {
+    run = layout.runs[at]
+    for id in run.first..=run.last {
+      before = if id > run.first { id - 1 } else { layout.runs[branch.parent else continue].last }
+      hop = spacing.hop_ticks(dominoes.at(before), dominoes.at(id))
+      expect falls.get(id)?.tick
+        == falls.get(before).map(fall => fall.tick + hop + (layout.waits.get(id) else 0))
+    }
+  }
+
+  true
+}
+
+// The lone run is so short or so long that the other is as close or as wide as it can be, or
+// between.
+test "the fall never slips past a timer on the tightest bends" (
+  heading: Heading,
+  pace: u8,
+  wait: u8,
+) {
+  for side in 126..150 {
+    corners = [(0, 0), (62, 0), (62, side), (62 + side, side), (62 + side, 0), (2 * side + 62, 0)]
+    points =
+      corners.map(((ahead, aside)) => Point(15_000, 15_000).moved(heading, 10 * ahead, 10 * aside))
+    words = points.map(point => "{point} wait {wait}")
+    expect expect_no_slip(
+      "start a {words.join(" ")} *x\nstart lone 300,300 {320 + 6 * Int(pace)},300 *x"
+    )
+  }
+}
+
+test "nor does it at a fork, however close to it the timers are" (seed: u64) {
+  var rng = random.new(seed), accepted = 0
+  for _ in 0..100 {
+    (heading, bend) = (u16(rng.below(3600)), rng.below(1801) - 900)
+    (corner, onward) = (Point(15_000, 15_000), turned(heading, bend))
+    (tip, wait) =
+      (corner.moved(onward, 150 + bend.abs() * 6 / 10), rng.below([20, 200][rng.below(2)]))
+    var paths = "start a {corner.moved(heading, -700)} {corner} {maybe_wait(edit rng, wait)}"
+    paths.add(" {tip} {maybe_wait(edit rng, wait)}\n")
+    for side in [-1, 1] {
+      (away, ahead) = (turned(onward, side * 150), 150 + rng.below(300))
+      first = tip.moved(onward, 240, side * 140).moved(away, ahead)
+      end = first.moved(turned(away, side * rng.below(ahead / 2)), 1500)
+      paths.add("branch b{side} from a {first} {maybe_wait(edit rng, wait)} {end} *x\n")
+    }
+
+    lone = "start lone 300,300 {320 + rng.below(2) * rng.below(900)},300 *x"
+    accepted += Int(expect_no_slip(paths + lone))
+  }
+
+  expect accepted >= 25
+}
+
+fn maybe_wait(edit rng: Rng, wait: Int) -> Text {
+  if rng.below(2) == 0 { "wait {wait}" } else { "" }
 }

@@ -123,3 +123,19 @@ test "a run that the picker gave up on isn't toppled, though the crew's early to
   expect shown.unreachable == [short] and shown.toppling.fallen_count == long.count()
   expect shown.toppling.falls.get(short.first) is none and not shown.is_flawless()
 }
+
+test "each timer's wait is within its range, and its domino is the one at its point" (seed: u64) {
+  shown = perform(drawing.parse(sketches.with_timers(sketches.tree(seed), seed)))
+  ids = shown.layout.waits.keys()
+  var at = 0
+  for number, branch in shown.drawing.branches {
+    for drawn in branch.waits {
+      expect shown.layout.waits.get(ids[at]) is some(wait) and drawn.least <= wait <= drawn.most
+      expect shown.layout.branch_of(ids[at]) == number
+      expect shown.layout.field.dominoes.center(ids[at]).distance_to(branch.points[drawn.point]) < 5
+      at += 1
+    }
+  }
+
+  expect at == ids.size
+}

@@ -151,6 +151,25 @@ pub fn corridor(seed: u64) -> Text {
   text
 }
 
+// Gives about a third of a drawing's points a wait, which may be fixed or have a range.
+pub fn with_timers(text: Str, seed: u64) -> Text {
+  var rng = random.new(seed), timed = ""
+  for line in text.lines() {
+    for word in line.words() {
+      timed.add("{word} ")
+      if not word.has(',') or line.starts_with("depot") or rng.below(3) > 0 { continue }
+      least = rng.below([1, 30, 400][rng.below(3)])
+      timed.add(
+        if rng.below(3) == 0 { "wait {least} " } else { "wait {least}..{least + rng.below(900)} " }
+      )
+    }
+
+    timed.add("\n")
+  }
+
+  timed
+}
+
 // Returns one of each kind, for `each`.
 pub fn of_each_kind(seed: u64) -> List<Text> {
   [tree(seed), figures(seed), nest(seed), corridor(seed)]
