@@ -47,6 +47,20 @@ test "so does a finale of runs that are too short to time exactly" {
     """)
 }
 
+test "so does one whose timers are set again, since those runs missed their times" (
+  lengths: [u8; 3],
+  tolerance: u8,
+) {
+  expect_same("""
+    floor 1200 700
+    depot 100,100
+    tolerance {tolerance % 8}
+    start a 300,200 wait 0..50 {314 + Int(lengths[0] % 90)},200 *x 700,200 *y
+    start b 300,350 {314 + Int(lengths[1] % 90)},350 *x wait 2..90 600,350 wait 0..500 *y
+    start c 300,500 wait 9 {314 + Int(lengths[2] % 90)},500 *x
+    """)
+}
+
 test "generated drawings come out as in the plain version" (seed: u64) {
   set_time_limit(120s)
   expect_same(sketches.figures(seed))

@@ -43,9 +43,10 @@ fn place(drawn: Drawing) -> Placed {
     legs.size,
     at => 20 + (legs[at].span.to - legs[at].span.from) / spacing.max_pitch,
   )
-  planned = schedule(legs, timers, groups, tracks, drawn)
+  planned = schedule(legs, timers, drawn, time_legs(legs, groups, tracks))
   for at, timer in timers { legs[timer.leg].waited += planned.waits[at] }
   spacings = space_legs(legs, groups, tracks, planned.ends, drawn.tolerance)
+  settings = final_waits(legs, timers, drawn, planned, spacings)
 
   // A leg has a domino at the end of each pitch, and a branch's first leg has one before those.
   var runs = List<Run>(), starts = List<Id>(), bounds: List<Int> = [0]
@@ -63,7 +64,7 @@ fn place(drawn: Drawing) -> Placed {
   var waits = Map<Id, Size>()
   for at, timer in timers {
     id = if timer.is_late_start { bounds[timer.leg] } else { bounds[timer.leg + 1] - 1 }
-    waits[u32(id)] = planned.waits[at]
+    waits[u32(id)] = settings[at]
   }
 
   var packed = List<Packed>.filled(bounds[legs.size], 0)
@@ -353,14 +354,8 @@ fn leg_ends(branch: Branch) -> List<(Int, Int?)> {
   ends
 }
 
-fn schedule(
-  legs: [Leg],
-  timers: [Timer],
-  groups: [Int],
-  tracks: [Track],
-  drawn: Drawing,
-) -> Schedule {
-  timed = sharing.map(groups, at => {
+fn time_legs(legs: [Leg], groups: [Int], tracks: [Track]) -> List<timing.Leg> {
+  sharing.map(groups, at => {
     leg = legs[at]
     timing.Leg {
       previous: leg.previous,
@@ -368,17 +363,51 @@ fn schedule(
       most_ticks: leg.handover + spacing.most_ticks(tracks[leg.branch], leg.span),
     }
   })
+}
 
+fn schedule(
+  legs: [Leg],
+  timers: [Timer],
+  drawn: Drawing,
+  take timed: List<timing.Leg>,
+) -> Schedule {
+  ranges = timers.map(timer => {
+    timing.Timer { leg: timer.leg, least: timer.wait.least, most: timer.wait.most }
+  })
+
+  timing.schedule(timed, ranges, marked_legs(legs, drawn), drawn.tolerance)
+}
+
+fn marked_legs(legs: [Leg], drawn: Drawing) -> List<List<Int>> {
   var finales = List.filled(drawn.finales.size, List<Int>())
   for at, leg in legs {
     if leg.finale is some(finale) { finales[finale].push(at) }
   }
 
-  ranges = timers.map(timer => timing.Timer {
-    leg: timer.leg,
-    least: timer.wait.least,
-    most: timer.wait.most,
+  finales
+}
+
+// The shortest waits leave the spacing no room to make up for a short leg that misses its time. If
+// that parts a finale, the timers are set again, for the times that the legs really take.
+fn final_waits(
+  legs: [Leg],
+  timers: [Timer],
+  drawn: Drawing,
+  planned: Schedule,
+  spacings: [Spacing],
+) -> List<Size> {
+  is_parted = not timers.is_empty() and marked_legs(legs, drawn).any(members => {
+    meant = spread_of(members.map(at => planned.ends[at]))
+    spread_of(members.map(at => spacings[at].ends)) > max(meant, drawn.tolerance)
   })
 
-  timing.schedule(timed, ranges, finales, drawn.tolerance)
+  if not is_parted { return planned.waits }
+  real = List.filled_by(legs.size, at => {
+    ticks = legs[at].handover + spacings[at].ends - spacings[at].begins
+    timing.Leg { previous: legs[at].previous, fewest_ticks: ticks, most_ticks: ticks }
+  })
+
+  schedule(legs, timers, drawn, real).waits
 }
+
+fn spread_of(ticks: [Int]) -> Int { (ticks.max() else 0) - (ticks.min() else 0) }

@@ -25,12 +25,15 @@ pub fn Layout.branch_of(self, id: Id) -> Int { @runs.partition_point(run => run.
 pub fn arrange(drawn: Drawing) -> Layout {
   tracks = trace_tracks(drawn.branches)
   legs = cut_legs(drawn.branches, tracks)
-  Schedule { ends, waits } = schedule(legs, tracks, drawn)
+  Schedule { ends, waits } = schedule(legs, drawn, at => {
+    (path, span) = (tracks[legs[at].branch], legs[at].span)
+    (spacing.fewest_ticks(path, span), spacing.most_ticks(path, span))
+  })
 
   var dominoes = List<Domino>(), runs = List<Run>(), starts = List<Id>(), arrivals = List<Int>()
   var finales = List.filled(drawn.finales.size, List<Id>())
   var marked_legs = List.filled(drawn.finales.size, List<Int>())
-  var timers = List<Id>()
+  var timers = List<Id>(), spaced_ticks = List<Int>()
   for at, leg in legs {
     (path, earlier_timers) = (tracks[leg.branch], timers.size)
     waited = waits[earlier_timers..earlier_timers + leg.waits().size].sum()
@@ -62,6 +65,7 @@ pub fn arrange(drawn: Drawing) -> Layout {
     }
 
     arrivals.push(begins + spaced.ticks)
+    spaced_ticks.push(spaced.ticks)
     for station in spaced.stations[1..] { dominoes.push(path.domino_at(station)) }
 
     last = u32(dominoes.size - 1)
@@ -70,12 +74,25 @@ pub fn arrange(drawn: Drawing) -> Layout {
     if leg.wait is not none { timers.push(last) }
   }
 
+  // If legs that missed their times have parted a finale, the timers are set again for this
+  // spacing.
+  is_parted = marked_legs.any(members => {
+    real = spread_of(members.map(at => arrivals[at]))
+    real > drawn.tolerance and real > spread_of(members.map(at => ends[at]))
+  })
+
+  settings = if is_parted {
+    schedule(legs, drawn, at => (spaced_ticks[at], spaced_ticks[at])).waits
+  } else {
+    waits
+  }
+
   arranged = Layout {
     field: Field(dominoes),
     runs,
     starts,
     finales,
-    waits: Map.of_pairs(List.filled_by(timers.size, at => (timers[at], waits[at]))),
+    waits: Map.of_pairs(List.filled_by(timers.size, at => (timers[at], settings[at]))),
   }
 
   arranged.check_room(drawn)
@@ -242,14 +259,16 @@ fn cut_legs(branches: [Branch], tracks: [Track]) -> List<Leg> {
   legs
 }
 
-fn schedule(legs: [Leg], tracks: [Track], drawn: Drawing) -> Schedule {
+// `span_ticks` gives the fewest and the most ticks that a leg's span can take.
+fn schedule(legs: [Leg], drawn: Drawing, span_ticks: fn(Int) -> (Int, Int)) -> Schedule {
   var timers = List<timing.Timer>()
   var timed = List<timing.Leg>(), finales = List.filled(drawn.finales.size, List<Int>())
   for at, leg in legs {
+    (fewest, most) = span_ticks(at)
     timed.push(timing.Leg {
       previous: leg.previous,
-      fewest_ticks: leg.handover + spacing.fewest_ticks(tracks[leg.branch], leg.span),
-      most_ticks: leg.handover + spacing.most_ticks(tracks[leg.branch], leg.span),
+      fewest_ticks: leg.handover + fewest,
+      most_ticks: leg.handover + most,
     })
 
     if leg.finale is some(finale) { finales[finale].push(at) }
