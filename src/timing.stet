@@ -24,9 +24,12 @@ pub fn schedule(
   claim result.waits.size == timers.size
   claim every at, timer in timers { timer.least <= result.waits[at] <= timer.most }
 
-  for timer in timers {
+  // A timer with no finale after it can't be needed, so there's no call to search for its wait.
+  matters = lead_to_finales(legs, finales)
+  var waits = timers.map(timer => if matters[timer.leg] { timer.most } else { timer.least })
+  for at, timer in timers {
     legs[timer.leg].fewest_ticks += timer.least
-    legs[timer.leg].most_ticks += timer.most
+    legs[timer.leg].most_ticks += waits[at]
   }
 
   var network = Network {}
@@ -45,15 +48,37 @@ pub fn schedule(
   first_moment = network.late.ticks.size
   for members in together + apart { network.add_finale(members, network.least_spread(members)) }
 
-  var waits = timers.map(timer => timer.most)
   for at, timer in reverse timers {
-    waits[at] -= network.shorten(timer.leg, edit legs[timer.leg], timer.most - timer.least)
+    waits[at] -= network.shorten(timer.leg, edit legs[timer.leg], waits[at] - timer.least)
   }
 
   // The middle of a window leaves the spacing the most room on both sides.
   for moment in first_moment..network.late.ticks.size { network.fix_in_middle(moment) }
-  for end in 0..legs.size { network.fix_in_middle(end) }
-  Schedule { ends: network.late.ticks[..legs.size].list(), waits }
+
+  // With the moments fixed, choosing a leg's end only narrows those that come after it.
+  var ends = List<Int>()
+  for end, leg in legs {
+    begins = if leg.previous is some(at) { ends[at] } else { 0 }
+    earliest = max(network.earliest(end), begins + leg.fewest_ticks)
+    latest = min(network.latest(end), begins + leg.most_ticks)
+    ends.push((earliest + latest) / 2)
+  }
+
+  Schedule { ends, waits }
+}
+
+// Says of each leg whether it or one that comes after it is in a finale.
+fn lead_to_finales(legs: [Leg], finales: [List<Int>]) -> List<Bool> {
+  var leads = List.filled(legs.size, false)
+  for members in finales {
+    for member in members { leads[member] = true }
+  }
+
+  for at, leg in reverse legs {
+    if leads[at] and leg.previous is some(previous) { leads[previous] = true }
+  }
+
+  leads
 }
 
 // The events are the legs' ends, and then the finales' moments. Each has a window, with just the
