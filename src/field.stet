@@ -147,6 +147,8 @@ pub inline fn Field.near(self, point: Point, range: u16) -> List<Id> {
     }
   }
 
+  claim @are_wanted(result, point, range)
+
   (x, y) = (Int(point.x), Int(point.y))
   (first, last) = (square_at(x - range, y - range), square_at(x + range, y + range))
   var found = List<Id>()
@@ -172,6 +174,7 @@ pub inline fn Field.near(self, point: Point, range: u16) -> List<Id> {
 }
 
 inline fn Field.add_near(self, square: Place, point: Point, range: u16, edit found: List<Id>) {
+  claim if @are_wanted(old found, point, range) { @are_wanted(found, point, range) }
   claim every id: Int {
     if lists(old found, id) { lists(found, id) }
   }
@@ -210,6 +213,7 @@ inline fn Field.add_members(
   }
 
   claim @has_wanted(cluster, point, range, found)
+  claim if @are_wanted(old found, point, range) { @are_wanted(found, point, range) }
 
   end = Int(cluster.first) + cluster.count
   (start, finish) = (@dominoes.center(cluster.first), @dominoes.center(end - 1))

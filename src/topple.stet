@@ -107,15 +107,19 @@ pub spec fn is_due(scene: Scene, striker: Id, is_backward: Bool, target: Id) -> 
 
 // A falling domino that reaches a timer's domino strikes nothing farther off.
 pub spec fn is_shielded(scene: Scene, striker: Id, is_backward: Bool, target: Id) -> Bool {
+  opaque
+
+  any timer: Id { shields(scene, timer, striker, is_backward, target) }
+}
+
+spec fn shields(scene: Scene, timer: Id, striker: Id, is_backward: Bool, target: Id) -> Bool {
   dominoes = scene.field.dominoes
-  any timer: Id {
-    scene.waits.has(timer)
-      and scene.has(timer)
-      and is_in_range(dominoes, striker, timer)
-      and blow(dominoes, striker, is_backward, timer) is some(caught)
-      and blow(dominoes, striker, is_backward, target) is some(struck)
-      and caught.gap < struck.gap
-  }
+  scene.waits.has(timer)
+    and scene.has(timer)
+    and is_in_range(dominoes, striker, timer)
+    and blow(dominoes, striker, is_backward, timer) is some(caught)
+    and blow(dominoes, striker, is_backward, target) is some(struck)
+    and caught.gap < struck.gap
 }
 
 spec fn is_in_range(dominoes: Dominoes, striker: Int, target: Int) -> Bool {
@@ -172,17 +176,16 @@ pub simd fn topple(take scene: Scene) -> Toppling {
   by_timers = near_timers(scene)
   calendar[0] = scene.starts.map(target => Strike { target, is_backward: false })
   while tick <= last_strike + ticks_to_fall or not holds.is_empty() {
-    invariant due.is_empty() and calendar.size == calendar_size and last_strike >= 0
-    invariant is_sound(scene, falls, calendar, tick)
-      and is_complete(scene, falls, calendar, [], tick)
-    invariant every id: Id {
-      if falls.of(id) is some(fall) { fall.tick <= last_strike and fall.tick <= tick }
-    }
-
+    invariant due.is_empty() and calendar.size == calendar_size and 0 <= last_strike <= tick
+    invariant is_sound(scene, falls, calendar, tick) and ends_by(calendar, tick, last_strike)
+    invariant is_complete(scene, falls, calendar, [], holds.items(), tick)
+    invariant are_waiting(scene, falls, holds.items(), tick) and is_heap(holds.items(), ends_sooner)
     invariant fallen_count == count_of(falls, scene.field.dominoes.packed.size)
 
     // While nothing is in motion, there's nothing to do until the next timer lets go.
     if tick > last_strike + ticks_to_fall and holds.peek() is some(next) {
+      proof first_ends_soonest(holds.items())
+      proof nothing_is_due(scene, falls, calendar, holds.items(), tick, last_strike, next.until)
       (tick, fell_at) = (next.until, [0; calendar_size])
     }
 
@@ -192,15 +195,12 @@ pub simd fn topple(take scene: Scene) -> Toppling {
     for at, strike in due {
       invariant calendar.size == calendar_size and calendar[tick % calendar_size].is_empty()
       invariant is_sound(scene, falls, calendar, tick)
-        and is_complete(scene, falls, calendar, due[at..], tick)
+      invariant fell >= 0 and ends_by(calendar, tick, if fell > 0 { tick } else { last_strike })
+      invariant is_complete(scene, falls, calendar, due[at..], holds.items(), tick)
+      invariant are_waiting(scene, falls, holds.items(), tick)
+        and is_heap(holds.items(), ends_sooner)
       invariant every each in due {
         has_a_cause(scene, falls, each.target, tick, each.is_backward)
-      }
-
-      invariant fell >= 0 and every id: Id {
-        if falls.of(id) is some(fall) {
-          fall.tick <= tick and (fell > 0 or fall.tick <= last_strike)
-        }
       }
 
       invariant fallen_count == count_of(falls, scene.field.dominoes.packed.size)
@@ -208,29 +208,43 @@ pub simd fn topple(take scene: Scene) -> Toppling {
       if falls.has(strike.target) or not scene.laid.has(strike.target) { continue }
       spec unstruck = falls
       spec booked = calendar
-      until = tick + scene.wait_of(strike.target)
-      falls.set(strike.target, Fall { tick: until, is_backward: strike.is_backward })
+      spec held = holds.items()
+      hold = Hold { until: tick + scene.wait_of(strike.target), strike }
+      falls.set(strike.target, Fall { tick: hold.until, is_backward: strike.is_backward })
       fallen_count += 1
-      if until > tick {
-        holds.push(Hold { until, strike }, ends_sooner)
+      proof one_more_set_off(scene, unstruck, falls, calendar, due[at..], held, hold, tick)
+      if hold.until > tick {
+        holds.push(hold, ends_sooner)
+        proof same_holds(scene, falls, calendar, due[at + 1..], held + [hold], holds.items(), tick)
         continue
       }
 
       fell += 1
-      find_contacts(scene, falls, strike, edit contacts)
-      if by_timers.has(strike.target) { drop_shielded(scene, strike, edit contacts) }
+      find_contacts(scene, by_timers, falls, strike, edit contacts)
       book(edit calendar, tick, contacts)
-      proof one_more_fall(scene, unstruck, falls, booked, calendar, due[at..], contacts, tick)
+      proof one_more_fall(scene, falls, booked, calendar, due[at + 1..], held, hold, contacts)
     }
 
     due.clear()
-    while holds.peek()?.until == tick and holds.pop(ends_sooner) is some(hold) {
+    while holds.peek()?.until == tick {
+      invariant calendar.size == calendar_size and calendar[tick % calendar_size].is_empty()
+      invariant is_sound(scene, falls, calendar, tick)
+      invariant fell >= 0 and ends_by(calendar, tick, if fell > 0 { tick } else { last_strike })
+      invariant is_complete(scene, falls, calendar, [], holds.items(), tick)
+      invariant are_waiting(scene, falls, holds.items(), tick)
+        and is_heap(holds.items(), ends_sooner)
+
+      spec booked = calendar
+      spec held = holds.items()
+      hold = holds.pop(ends_sooner) else panic("it was just seen")
+      proof same_holds(scene, falls, calendar, [], held, holds.items() + [hold], tick)
       fell += 1
-      find_contacts(scene, falls, hold.strike, edit contacts)
-      drop_shielded(scene, hold.strike, edit contacts)
+      find_contacts(scene, by_timers, falls, hold.strike, edit contacts)
       book(edit calendar, tick, contacts)
+      proof one_more_fall(scene, falls, booked, calendar, [], holds.items(), hold, contacts)
     }
 
+    proof first_ends_soonest(holds.items())
     fell_at[tick % calendar_size] = fell
     in_motion += fell - fell_at[(tick + calendar_size - ticks_to_fall) % calendar_size]
     most_in_motion = max(most_in_motion, in_motion)
@@ -252,9 +266,17 @@ inline fn book(edit calendar: Calendar, tick: Size, contacts: [Contact]) {
 }
 
 // Lists the strikes of a domino that has just begun to fall.
-inline fn find_contacts(scene: Scene, falls: Falls, striker: Strike, edit contacts: List<Contact>) {
+inline fn find_contacts(
+  scene: Scene,
+  by_timers: BitSet,
+  falls: Falls,
+  striker: Strike,
+  edit contacts: List<Contact>,
+) {
+  proved require has_all_near_timers(scene, by_timers)
   claim striker.target < scene.field.dominoes.packed.size
   claim are_real(scene.field.dominoes, striker, contacts)
+    and are_unshielded(scene, striker, contacts)
   claim every target: Id {
     if is_due(scene, striker.target, striker.is_backward, target) is some(delay)
         and falls.of(target) is none {
@@ -267,6 +289,10 @@ inline fn find_contacts(scene: Scene, falls: Falls, striker: Strike, edit contac
     and find_contacts_ahead(scene.field.dominoes, striker, edit contacts)
   if not is_found {
     find_contacts_around(scene.field, falls, striker, edit contacts)
+  }
+
+  if by_timers.has(striker.target) {
+    contacts.retain(contact => not is_past_a_timer(scene, striker, contact.strike.target))
   }
 }
 
@@ -346,10 +372,27 @@ simd fn find_contacts_around(
 
 // Returns the dominoes that have a timer's domino in range.
 fn near_timers(scene: Scene) -> BitSet {
+  claim has_all_near_timers(scene, result)
+
   var found = BitSet.new()
-  for timer, _ in scene.waits {
-    for id in scene.field.near(scene.field.dominoes.center(timer), domino.strike_range) {
+  timers = scene.waits.keys()
+  for at, timer in timers {
+    invariant every done in timers[..at] { has_all_near(scene.field.dominoes, done, found) }
+
+    near = scene.field.near(scene.field.dominoes.center(timer), domino.strike_range)
+    spec before = found
+    for count, id in near {
+      invariant (every done in near[..count] { found.has(done) }) and every other: Int {
+        if before.has(other) { found.has(other) }
+      }
+
       found.add(id)
+    }
+
+    prove every id: Id {
+      is_in_range(scene.field.dominoes, id, timer) == is_in_range(scene.field.dominoes, timer, id)
+    } by {
+      in_range_both_ways(scene.field.dominoes, id, timer)
     }
   }
 
@@ -357,16 +400,39 @@ fn near_timers(scene: Scene) -> BitSet {
 }
 
 // A timer shields those beyond it even once it has let go, or a short wait could be overtaken.
-fn drop_shielded(scene: Scene, striker: Strike, edit contacts: List<Contact>) {
+fn is_past_a_timer(scene: Scene, striker: Strike, target: Id) -> Bool {
+  claim result == is_shielded(scene, striker.target, striker.is_backward, target)
+
+  proof unfold is_shielded(scene, striker.target, striker.is_backward, target)
   dominoes = scene.field.dominoes
-  piece = pose(dominoes.at(striker.target), striker.is_backward)
-  for id in scene.field.near(piece.center, domino.strike_range) {
-    if not (scene.waits.has(id) and scene.laid.has(id)) { continue }
-    reach = piece.gap_to(dominoes.at(id)) else continue
-    contacts.retain(
-      contact => piece.gap_to(dominoes.at(contact.strike.target)) is some(gap) and gap <= reach
-    )
+  near = scene.field.near(dominoes.center(striker.target), domino.strike_range)
+  for at, id in near {
+    invariant every done in near[..at] {
+      not shields(scene, done, striker.target, striker.is_backward, target)
+    }
+
+    if scene.waits.has(id) and scene.laid.has(id) and is_nearer(dominoes, striker, id, target) {
+      prove shields(scene, id, striker.target, striker.is_backward, target)
+      return true
+    }
   }
+
+  false
+}
+
+// Says whether a falling domino would reach two others, and one before the other.
+fn is_nearer(dominoes: Dominoes, striker: Strike, one: Id, other: Id) -> Bool {
+  claim result
+    == (blow(dominoes, striker.target, striker.is_backward, one) is some(first)
+      and blow(dominoes, striker.target, striker.is_backward, other) is some(second)
+      and first.gap < second.gap)
+
+  piece = pose(dominoes.at(striker.target), striker.is_backward)
+  proof unfold blow(dominoes, striker.target, striker.is_backward, one)
+  proof unfold blow(dominoes, striker.target, striker.is_backward, other)
+  piece.gap_to(dominoes.at(one)) is some(near)
+    and piece.gap_to(dominoes.at(other)) is some(far)
+    and near < far
 }
 
 inline fn contact_of(falling: Domino, target: Id, other: Domino) -> Contact? {

@@ -21,7 +21,32 @@ spec fn is_sound(scene: Scene, falls: Falls, calendar: [List<Strike>], now: Int)
   }
 }
 
-// A domino that has to fall by a tick has fallen, or a strike on it is due now or booked for then.
+// Nothing is booked for longer than a fall takes after the last one began.
+spec fn ends_by(calendar: [List<Strike>], now: Int, last_strike: Int) -> Bool {
+  every tick in now..now + calendar_size {
+    every strike: Strike {
+      if is_booked(calendar, tick, strike) { tick <= last_strike + ticks_to_fall }
+    }
+  }
+}
+
+// Each domino with a fall has been set off by now, and those that are held fall when they're let
+// go.
+spec fn are_waiting(scene: Scene, falls: Falls, holds: [Hold], now: Int) -> Bool {
+  (every id: Id { falls.of(id) is none or is_set_off_by(scene, falls, id, now) })
+    and every hold in holds {
+      hold.until >= now
+        and falls.of(hold.strike.target)
+          == Fall { tick: hold.until, is_backward: hold.strike.is_backward }
+    }
+}
+
+spec fn is_held(holds: [Hold], id: Id) -> Bool {
+  any hold in holds { hold.strike.target == id }
+}
+
+// A domino that has to be set off by a tick has been, or a strike on it is due now or booked for
+// then.
 spec fn is_in_hand(
   scene: Scene,
   falls: Falls,
@@ -41,6 +66,7 @@ spec fn is_complete(
   falls: Falls,
   calendar: [List<Strike>],
   due: [Strike],
+  holds: [Hold],
   now: Int,
 ) -> Bool {
   (every start in scene.starts {
@@ -49,7 +75,8 @@ spec fn is_complete(
     and every striker: Id, target: Id {
       if falls.of(striker) is some(fall)
           and is_due(scene, striker, fall.is_backward, target) is some(delay) {
-        is_in_hand(scene, falls, calendar, due, now, target, fall.tick + delay)
+        is_held(holds, striker)
+          or is_in_hand(scene, falls, calendar, due, now, target, fall.tick + delay)
       }
     }
 }
@@ -75,6 +102,32 @@ spec fn are_real(dominoes: Dominoes, striker: Strike, contacts: [Contact]) -> Bo
   }
 }
 
+spec fn are_unshielded(scene: Scene, striker: Strike, contacts: [Contact]) -> Bool {
+  every contact in contacts {
+    not is_shielded(scene, striker.target, striker.is_backward, contact.strike.target)
+  }
+}
+
+spec fn has_all_near_timers(scene: Scene, found: BitSet) -> Bool {
+  every timer: Id {
+    if scene.waits.has(timer) { has_all_near(scene.field.dominoes, timer, found) }
+  }
+}
+
+spec fn has_all_near(dominoes: Dominoes, timer: Id, found: BitSet) -> Bool {
+  every id: Id {
+    if id < dominoes.packed.size and is_in_range(dominoes, id, timer) { found.has(id) }
+  }
+}
+
+proof fn in_range_both_ways(dominoes: Dominoes, one: Id, other: Id) {
+  claim is_in_range(dominoes, one, other) == is_in_range(dominoes, other, one)
+
+  (a, b) = (dominoes.piece(one).center, dominoes.piece(other).center)
+  unfold is_within(a, b, domino.strike_range)
+  unfold is_within(b, a, domino.strike_range)
+}
+
 spec fn has_contact(contacts: [Contact], target: Id, delay: Int) -> Bool {
   any contact in contacts { contact.strike.target == target and contact.delay == delay }
 }
@@ -85,44 +138,34 @@ spec fn covers(dominoes: Dominoes, striker: Strike, contacts: [Contact], target:
   }
 }
 
-// The first of the strikes that are due has felled its target, whose own strikes have been booked.
-proof fn one_more_fall(
+// The first of the strikes that are due has set off its target, which is held for its wait, if any.
+proof fn one_more_set_off(
   scene: Scene,
   unstruck: Falls,
   falls: Falls,
-  booked: [List<Strike>],
   calendar: [List<Strike>],
   due: [Strike],
-  contacts: [Contact],
+  holds: [Hold],
+  hold: Hold,
   now: Size,
 ) {
-  require due.size > 0
-
-  spec strike = due[0]
+  spec strike = hold.strike
   spec size = scene.field.dominoes.packed.size
 
+  require due.size > 0, due[0] == strike, hold.until == now + scene.wait_of(strike.target)
   require scene.has(strike.target), unstruck.of(strike.target) is none
-  require falls.of(strike.target) == Fall { tick: now, is_backward: strike.is_backward }
+  require falls.of(strike.target) == Fall { tick: hold.until, is_backward: strike.is_backward }
   require every other: Int {
     other == strike.target or falls.of(other) == unstruck.of(other)
   }
 
-  require every id: Id {
-    if unstruck.of(id) is some(fall) { fall.tick <= now }
-  }
-
   require has_a_cause(scene, unstruck, strike.target, now, strike.is_backward)
-  require is_sound(scene, unstruck, booked, now), is_complete(scene, unstruck, booked, due, now)
-  require adds(booked, calendar, now, contacts), are_real(scene.field.dominoes, strike, contacts)
-  require every target: Id {
-    if is_due(scene, strike.target, strike.is_backward, target) is some(delay)
-        and falls.of(target) is none {
-      has_contact(contacts, target, delay)
-    }
-  }
+  require is_sound(scene, unstruck, calendar, now), are_waiting(scene, unstruck, holds, now)
+  require is_complete(scene, unstruck, calendar, due, holds, now)
 
   claim is_sound(scene, falls, calendar, now)
-  claim is_complete(scene, falls, calendar, due[1..], now)
+  claim are_waiting(scene, falls, holds + [hold], now)
+  claim is_complete(scene, falls, calendar, due[1..], holds + [hold], now)
   claim every id: Id, is_backward: Bool {
     if has_a_cause(scene, unstruck, id, now, is_backward) {
       has_a_cause(scene, falls, id, now, is_backward)
@@ -137,4 +180,81 @@ proof fn one_more_fall(
     id => falls.of(id) is not none,
     id => unstruck.of(id) is not none,
   )
+}
+
+// A domino has been let go, and its own strikes have been booked.
+proof fn one_more_fall(
+  scene: Scene,
+  falls: Falls,
+  booked: [List<Strike>],
+  calendar: [List<Strike>],
+  due: [Strike],
+  holds: [Hold],
+  hold: Hold,
+  contacts: [Contact],
+) {
+  spec strike = hold.strike
+  spec now = hold.until
+
+  require is_sound(scene, falls, booked, now), are_waiting(scene, falls, holds + [hold], now)
+  require is_complete(scene, falls, booked, due, holds + [hold], now)
+  require ends_by(booked, now, now), adds(booked, calendar, now, contacts)
+  require are_real(scene.field.dominoes, strike, contacts), are_unshielded(scene, strike, contacts)
+  require every target: Id {
+    if is_due(scene, strike.target, strike.is_backward, target) is some(delay)
+        and falls.of(target) is none {
+      has_contact(contacts, target, delay)
+    }
+  }
+
+  claim is_sound(scene, falls, calendar, now)
+  claim ends_by(calendar, now, now)
+  claim are_waiting(scene, falls, holds, now)
+  claim is_complete(scene, falls, calendar, due, holds, now)
+}
+
+// The order of the holds makes no difference.
+proof fn same_holds(
+  scene: Scene,
+  falls: Falls,
+  calendar: [List<Strike>],
+  due: [Strike],
+  before: [Hold],
+  after: [Hold],
+  now: Int,
+) {
+  require is_permutation(after, before), are_waiting(scene, falls, before, now)
+  require is_complete(scene, falls, calendar, due, before, now)
+  claim are_waiting(scene, falls, after, now)
+  claim is_complete(scene, falls, calendar, due, after, now)
+}
+
+proof fn first_ends_soonest(holds: [Hold]) {
+  require is_heap(holds, ends_sooner)
+  claim every hold in holds { holds[0].until <= hold.until }
+}
+
+// Once the last fall is over, the calendar is empty, and time can skip to when a hold ends.
+proof fn nothing_is_due(
+  scene: Scene,
+  falls: Falls,
+  calendar: [List<Strike>],
+  holds: [Hold],
+  now: Size,
+  last_strike: Int,
+  later: Size,
+) {
+  require calendar.size == calendar_size, last_strike + ticks_to_fall < now <= later
+  require is_sound(scene, falls, calendar, now), ends_by(calendar, now, last_strike)
+  require is_complete(scene, falls, calendar, [], holds, now), are_waiting(scene, falls, holds, now)
+  require every hold in holds { later <= hold.until }
+  claim is_sound(scene, falls, calendar, later)
+  claim ends_by(calendar, later, last_strike)
+  claim is_complete(scene, falls, calendar, [], holds, later)
+  claim are_waiting(scene, falls, holds, later)
+
+  prove every tick: Int, strike: Strike { not is_booked(calendar, tick, strike) } by {
+    same_slot = now + (tick - now).floor_mod(calendar_size)
+    prove not is_booked(calendar, same_slot, strike)
+  }
 }

@@ -104,3 +104,7 @@ spec fn Field.has_wanted(self, cluster: Cluster, point: Point, range: Int, found
     if @is_wanted(id, point, range) { lists(found, id) }
   }
 }
+
+spec fn Field.are_wanted(self, ids: [Id], point: Point, range: Int) -> Bool {
+  every id in ids { id < @dominoes.packed.size and @is_wanted(id, point, range) }
+}
