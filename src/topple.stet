@@ -391,8 +391,6 @@ fn near_timers(scene: Scene) -> BitSet {
 
     prove every id: Id {
       is_in_range(scene.field.dominoes, id, timer) == is_in_range(scene.field.dominoes, timer, id)
-    } by {
-      in_range_both_ways(scene.field.dominoes, id, timer)
     }
   }
 
@@ -403,7 +401,6 @@ fn near_timers(scene: Scene) -> BitSet {
 fn is_past_a_timer(scene: Scene, striker: Strike, target: Id) -> Bool {
   claim result == is_shielded(scene, striker.target, striker.is_backward, target)
 
-  proof unfold is_shielded(scene, striker.target, striker.is_backward, target)
   dominoes = scene.field.dominoes
   near = scene.field.near(dominoes.center(striker.target), domino.strike_range)
   for at, id in near {
@@ -412,7 +409,6 @@ fn is_past_a_timer(scene: Scene, striker: Strike, target: Id) -> Bool {
     }
 
     if scene.waits.has(id) and scene.laid.has(id) and is_nearer(dominoes, striker, id, target) {
-      prove shields(scene, id, striker.target, striker.is_backward, target)
       return true
     }
   }
@@ -428,8 +424,6 @@ fn is_nearer(dominoes: Dominoes, striker: Strike, one: Id, other: Id) -> Bool {
       and first.gap < second.gap)
 
   piece = pose(dominoes.at(striker.target), striker.is_backward)
-  proof unfold blow(dominoes, striker.target, striker.is_backward, one)
-  proof unfold blow(dominoes, striker.target, striker.is_backward, other)
   piece.gap_to(dominoes.at(one)) is some(near)
     and piece.gap_to(dominoes.at(other)) is some(far)
     and near < far

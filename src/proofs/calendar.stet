@@ -120,14 +120,6 @@ spec fn has_all_near(dominoes: Dominoes, timer: Id, found: BitSet) -> Bool {
   }
 }
 
-proof fn in_range_both_ways(dominoes: Dominoes, one: Id, other: Id) {
-  claim is_in_range(dominoes, one, other) == is_in_range(dominoes, other, one)
-
-  (a, b) = (dominoes.piece(one).center, dominoes.piece(other).center)
-  unfold is_within(a, b, domino.strike_range)
-  unfold is_within(b, a, domino.strike_range)
-}
-
 spec fn has_contact(contacts: [Contact], target: Id, delay: Int) -> Bool {
   any contact in contacts { contact.strike.target == target and contact.delay == delay }
 }
