@@ -1,6 +1,7 @@
 # Notes
 
 ## Open questions about the spec
+- **Do rule 5's limits cover two marks at the default tolerance?** As settled they don't, but such a finale can be APART by 11 ms if its runs are about 10 cm long and each is cut in two, by a branch or a timer. The first part misses its time, and the second is too short to make that up. About one in 1,000 random drawings of that kind does it, with or without timers. It's left, since mending it would change the spacing.
 - **May a late start be marked too?** A wait may be on a start's first point, but the ticket doesn't say that a mark may. Here a mark there is still refused, with or without a wait.
 
 ## Rules that must always hold

@@ -1,6 +1,6 @@
 # dominocart
 
-You draw branching domino runs, and mark the places that should fall at the same moment. This tool spaces the dominoes so that they do, finds an order in which a simulated cart can lay them without crossing its own work, and then topples them to check. It prints frames, the laying order, refill stops and arrival times.
+You draw branching domino runs, and mark the places that should fall at the same moment. This tool spaces the dominoes so that they do, finds an order in which a simulated cart can lay them without crossing its own work, and then topples them to check. It prints frames, the laying order, refill stops, timer settings and arrival times.
 
     stet build -o tmp/dominocart
     tmp/dominocart examples/fork.txt
@@ -27,16 +27,39 @@ It exits with 0 if everything was laid and fell and every finale coincided, with
 - A `start` is a run that's pushed by hand. All of them are pushed at once.
 - A `branch` carries on from the end of a run above it. Two from the same run make a fork.
 - `*name` marks the point before it, at the end of a run or along it. Marks of one name are a finale.
-- A line of just points and marks continues the run above.
+- `wait 400` or `wait 0..5000` puts a timer at the point before it.
+- A line of just points, marks and waits continues the run above.
 - Corners are rounded for you, down to a radius of 60 mm. Runs can't cross.
 
-Closer dominoes fall faster: a meter takes from 0.7 to 1.25 seconds. So spacing can balance a branch against one that's up to about 1.75 times as long.
+Closer dominoes fall faster: a meter takes from 0.7 to 1.25 seconds. So spacing can balance a branch against one that's up to about 1.75 times as long. Past that, it takes a timer.
+
+## Timers
+
+A timer is a catch that holds one domino. When that's first pushed or struck, it stands for its wait, and then falls the way that it was first pushed. The fall can't reach over it, though another run can still fall into those beyond. It takes no floor space, and nothing from the supply.
+
+    start stem 300,1000 wait 400 900,1000
+    branch near from stem 1200,700 1500,700 wait 0..3000 *bang
+    branch far from stem 1200,1300 3700,1300 *bang
+
+- `wait 400` holds the domino for 400 ms. On a start's first point, as here, that makes a late start.
+- `wait 0..3000` leaves the setting to the tool. Times are whole ms from 0 to 60000.
+- A point may have a mark and a wait, in either order. Its time is when it's let go.
+
+The tool uses the waits as well as the spacing to bring the finales together. A pause looks like a failure, so it then makes each wait as short as it can without widening a finale. It takes the last in the drawing first, so one timer before a fork does the work of two after it, and one that isn't needed gets the least of its range. If the ranges aren't enough, the finale is APART, and as close as it can be.
+
+The drawing above is examples/timers.txt, and its report has the settings:
+
+    Timers
+      stem at 300,1000  waits 400 ms   lets go at 0.400 s
+      near at 1500,700  waits 1169 ms  lets go at 3.007 s
+
+One that's never pushed or struck, or whose domino wasn't laid, ends with `never lets go`.
 
 ## How it works
 
 | Step | In src/ |
 |-|-|
-| Choose when each fork and mark should fall, and space the dominoes to match | layout, track, timing, spacing |
+| Choose when each fork and mark should fall, set the timers, and space the dominoes to match | layout, track, timing, spacing |
 | Index the dominoes, and pick out those in single file, which need no search for neighbors | dominoes, field, single_file |
 | Order the work by picking the finished layout up, over a grid with a bit for each square centimeter | survey, picker, pending, route, grid, bitmap, cells |
 | Cut that into trips from the depot, and reverse them | planner, trail, shade, itinerary |
@@ -46,7 +69,7 @@ Closer dominoes fall faster: a meter takes from 0.7 to 1.25 seconds. So spacing 
 | Share the work among the cores | crew, sharing |
 | Judge and present the result | show, report, frames, text_picture, svg_picture |
 
-The output is the same on any number of cores. `awk -f test/record.awk` prints a drawing of 916,555 dominoes, which takes about 0.13 seconds and 29 MB on four cores, or 0.33 seconds and 25 MB on one. Finales that follow one another along the same runs take time as the square of their number: about 1.5 seconds for 2,000.
+The output is the same on any number of cores. `awk -f test/record.awk` prints a drawing of 916,555 dominoes, which takes about 0.13 seconds and 29 MB on four cores, or 0.33 seconds and 25 MB on one. Finales that follow one another along the same runs take time as the square of their number: about 1.5 seconds for 2,000. So do ranged timers on the way to a finale: about 1 second for 5,000 along one run, and 20 for 20,000. How long a timer waits costs nothing.
 
 src/moves.stet spells out what the cart does, for the claims, and src/proofs/ has the longer proofs. Neither is built into the program.
 
@@ -54,12 +77,13 @@ src/plain/ has the plain version of the program, which takes 7 seconds and 102 M
 
 ## What's proved
 
-Most of these are claims on the types `Show`, `Logbook` and `Toppling`, so they hold for any show that main presents. They stop there. Reading the drawing is only tested, and so are that the layout follows it, with the right dominoes as its starts, and writing the report and the frames.
+Most of these are claims on the types `Show`, `Logbook` and `Toppling`, so they hold for any show that main presents. They stop there. Reading the drawing is only tested, and so are that the layout follows it, with the right dominoes as its starts and timers, and writing the report and the frames.
 
 - **The number laid equals the number taken.** The cart sets down as many dominoes as it took from the supply, counted one by one, and ends each trip with an empty hopper. The refill stops add up to that number, it's no more than the supply has, and the log lists just those dominoes, in order.
-- **A domino falls only when it's started or struck.** It was set down by the cart, and either it's a start and fell at once, or it fell at the very tick that another's fall reached it, away from the push. Those that are toppled are just those that the cart set down.
-- **What's started or struck does fall.** Each start that was laid falls at once, and a laid domino has fallen by the time that another's fall reaches it. The proof leaves out two kinds of strike: from 67 mm away or more, and by a domino in single file on any but those that follow it. That there are no such strikes is only tested.
-- Both of those take as given how far one domino has to lean to touch another, which way that pushes it, and how long it takes. That geometry and the tipping model are only tested.
+- **A domino falls only when it's started or struck.** It was set down by the cart, and either it's a start and fell at once, or it fell at the very tick that another's fall reached it, away from the push. A timer's domino fell exactly its wait later than that. Those that are toppled are just those that the cart set down.
+- **What's started or struck does fall.** Each start that was laid falls at once, and a laid domino has fallen by the time that another's fall reaches it, unless a timer shields it. A timer's domino has its wait on top, so that counts from the first strike. The proof leaves out two kinds of strike: from 67 mm away or more, and by a domino in single file on any but those that follow it. That there are no such strikes is only tested.
+- **A falling domino that reaches a timer's domino fells nothing farther off.** That leaves out a timer 67 mm away or more, and that it can't reach one is only tested.
+- Those three take as given how far one domino has to lean to touch another, which way that pushes it, and how long it takes. That geometry and the tipping model are only tested.
 - **A finale is judged to be together** just when all of its marks fell, within the tolerance of each other. A show is judged flawless just when nothing is out of reach, every domino fell and every finale was together. Choosing the domino for each mark is only tested.
 - **Whatever time it's asked for, the spacing** puts each domino 14 to 38 mm along the track from the one before. Standing them at those places is only tested, and so is that they always fell each other, even on the tightest bend.
 
@@ -69,6 +93,7 @@ The first two checks come before anything is printed, and the program panics if 
 
 - **The cart never crosses a standing domino.** At every point of every line that it rolls along, to a tenth of a millimeter, its center is at least 63 mm from the center of each domino that it has laid or is laying. That's its own radius and a domino's. The proof goes from the bits of the inspection's grid up to the cart's moves, which are proved to join up without a jump, and to end where they began. That this is the drawing's depot is checked too.
 - **Each domino is either laid once, or reported once** as part of its own branch.
+- **Each wait that the schedule chooses is within its timer's range.** That the ranges are the drawing's, and that each wait goes to the right domino, is only tested.
 - The program also panics if the cart would hit a wall or overfill its hopper. Those checks are only tested.
 - No two dominoes overlap, and none stands in a wall. Otherwise the drawing is refused. The search for a domino's neighbors is proved to miss none. The rest of the check is only tested, and so is that those in single file can skip it.
 
@@ -78,6 +103,7 @@ Everything else. That includes that balancing makes finales coincide, and these:
 
 - **What's reported as out of reach really is.** The tests flood the floor, and find that each reported stretch either has no room beside it for the walls, or can't all be laid along with what was. Part of it might be, since a stretch is left out whole.
 - **The rules hold by plain geometry,** with no grid, on generated trees, forks, close lanes, spirals, nested rings and crowded corridors.
-- **The frames and the report are the plain version's,** on the examples, on those generated drawings, and on six generated ones of over 65,000 dominoes. The contacts, the tracks, the spacing, the schedule, the grid, the routes and the toppling are each compared with a plain version too.
-- **No other schedule has more of the earlier finales together,** or has them closer. The tests compare it with every schedule of small shows. NOTES.md says where the spacing can fall short of it.
+- **The fall never slips past a timer along its run.** On the tightest bends and at forks, each domino falls just its wait after the one before it strikes it.
+- **The frames and the report are the plain version's,** on the examples, on those generated drawings with and without timers, and on six generated ones of over 65,000 dominoes. The contacts, the tracks, the spacing, the schedule, the grid, the routes and the toppling are each compared with a plain version too.
+- **No other schedule has more of the earlier finales together,** or has them closer, or as close with shorter waits. The tests compare it with every schedule of small shows. NOTES.md says where the spacing can fall short of it.
 - **Sharing the work changes nothing.** The tests hand out the crew's jobs in small batches that end in any order, and test/threads.sh runs generated drawings through the built program on 1, 2, 3 and 8 cores.

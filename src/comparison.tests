@@ -11,6 +11,7 @@ import ./text_picture
 
 const fork: Str = embed "../examples/fork.txt"
 const garden: Str = embed "../examples/garden.txt"
+const timers: Str = embed "../examples/timers.txt"
 
 fn output(text: Str, frame_count: Int, size: Int) -> Text {
   shown = show.perform(drawing.parse(text)) catch e { return e.message }
@@ -24,7 +25,7 @@ fn expect_same(text: Str) {
   expect output(text, frame_count: 3, size: 50) == plain.output(text, frame_count: 3, size: 50)
 }
 
-test "the examples come out as in the plain version" { expect_same(each(fork, garden)) }
+test "the examples come out as in the plain version" { expect_same(each(fork, garden, timers)) }
 
 test "so does a fork whose first points are close to it" {
   x = each(1030, 1080, 1120)

@@ -10,6 +10,9 @@ diff "$here/fork.report" report
 [ "$(grep -c 'together, within 0 ms' report)" = 2 ]
 grep -q '0 standing' film/frame-0004.svg
 
+"$PROGRAM" "$here/../examples/timers.txt" > report
+grep -q '^  near at 1500,700  waits 1169 ms  lets go at 3.007 s$' report
+
 code=0
 "$PROGRAM" "$here/../examples/fork.txt" > /dev/full 2> errors || code=$?
 [ "$code" = 3 ]
