@@ -19,6 +19,7 @@ const ticks_to_load = 2
 
 // What the cart did, in order.
 pub type Logbook {
+  pub readonly position: Point,  // where it ended
   pub readonly refills: List<Refill> = [],
   pub readonly laid: List<Laid> = [],
   pub readonly taken: Int = 0,  // from the supply
@@ -34,7 +35,7 @@ pub type Logbook {
   claim laid_by(@moves) == ids_in(@laid)
   claim @taken == count_of(@laid)
 
-pub data Refill { tick: Int, count: Int, first: Id? }
+pub data Refill { tick: Int, count: Int, first: Id }
 
 // The tick and the heading are the cart's as it laid the stretch's first domino.
 pub data Laid { stretch: Stretch, tick: Int, heading: Heading }
@@ -93,9 +94,9 @@ fn add_range(edit ids: BitSet, from: Size, to: Size) {
 pub fn run(floor: Floor, capacity: Int, dominoes: Dominoes, plan: Itinerary) -> Logbook {
   claim result.taken == plan.trips.sum(trip => lays_in(trip.orders))
 
-  // It makes just the moves of the plan, without a jump, from the depot and back.
+  // It makes just the moves of the plan, without a jump, from the depot to where it's said to end.
   claim result.moves == moves.of_plan(dominoes, plan)
-  claim moves.lead(result.moves, moves.point_of(plan.corners, 0), moves.point_of(plan.corners, 0))
+  claim moves.lead(result.moves, moves.point_of(plan.corners, 0), result.position)
 
   // It never touches a domino that it has laid. A plan that would have it do so is a panic.
   claim moves.keep_clear(dominoes, result.moves)
@@ -114,20 +115,26 @@ pub fn run(floor: Floor, capacity: Int, dominoes: Dominoes, plan: Itinerary) -> 
   // All that one trip leaves for the next is the cart's heading, which its way home nearly always
   // settles. So they're driven side by side, and one that began the wrong way is driven again.
   guesses = parallel.filled_by(plan.trips.size, at => {
-    heading = if at == 0 { 0 } else { yard.ways[plan.trips[at - 1].way_home].home.last_heading }
+    heading = if at > 0 and plan.trips[at - 1].way_home is some(way) {
+      yard.ways[way].home.last_heading
+    } else {
+      0
+    }
+
     yard.drive_trip(plan.trips[at], heading)
   })
 
-  var book = Logbook {}, heading: Heading = 0
-  spec depot = moves.point_of(plan.corners, 0)
+  depot = plan.corners[0].point
+  var book = Logbook { position: depot }, heading: Heading = 0
   for at, guess in guesses {
+    if book.position != depot { panic("a trip doesn't begin at the depot") }
     driven = if guess.first_heading == heading {
       guess
     } else {
       yard.drive_trip(plan.trips[at], heading)
     }
 
-    proof moves.leads_join(book.moves, driven.cart.moves, depot, depot, depot)
+    proof moves.leads_join(book.moves, driven.cart.moves, depot, depot, driven.cart.position)
     book.add(driven)
     heading = driven.cart.heading
   }
@@ -138,13 +145,11 @@ pub fn run(floor: Floor, capacity: Int, dominoes: Dominoes, plan: Itinerary) -> 
 
 fn Logbook.add(edit self, trip: Driven) {
   claim @taken == old @taken + trip.loaded
-  claim @moves == old @moves + trip.cart.moves
+  claim @moves == old @moves + trip.cart.moves and @position == trip.cart.position
 
-  @refills.push(Refill {
-    tick: @clock,
-    count: trip.loaded,
-    first: trip.laid.first()?.stretch.first,
-  })
+  if trip.laid.first() is some(entry) {
+    @refills.push(Refill { tick: @clock, count: trip.loaded, first: entry.stretch.first })
+  }
 
   for done, entry in trip.laid {
     invariant count_of(@laid) == @taken + count_of(trip.laid[..done])
@@ -153,6 +158,7 @@ fn Logbook.add(edit self, trip: Driven) {
     @laid.push(Laid { ..entry, tick: @clock + entry.tick })
   }
 
+  @position = trip.cart.position
   @taken += trip.loaded
   @rolled += trip.cart.rolled
   @clock += trip.cart.clock
@@ -184,7 +190,7 @@ data Yard { room: Room, dominoes: read Dominoes, corners: [Corner], ways: List<W
 
 // A trip that began at tick 0, with the cart as it was at the end.
 type Driven { first_heading: Heading, loaded: Int, laid: List<Laid>, cart: Cart }
-  // The cart set down all that it was loaded with, and came home with an empty hopper.
+  // The cart set down all that it was loaded with, and ended with an empty hopper.
   claim @loaded == laid_by(@cart.moves).size and @cart.hopper == 0
   claim laid_by(@cart.moves) == ids_in(@laid) and @loaded == count_of(@laid)
 
@@ -192,7 +198,7 @@ fn Yard.drive_trip(self, trip: Trip, heading: Heading) -> Driven {
   proved require are_ways_of(@corners, @ways)
   claim result.loaded == lays_in(trip.orders)
   claim result.cart.moves == moves.of_trip(@dominoes, @corners, trip)
-  claim moves.lead(result.cart.moves, moves.point_of(@corners, 0), moves.point_of(@corners, 0)) by {
+  claim moves.lead(result.cart.moves, moves.point_of(@corners, 0), result.cart.position) by {
     moves.trip_is_unbroken(@dominoes, @corners, trip)
   }
 
@@ -228,8 +234,12 @@ fn Yard.drive_trip(self, trip: Trip, heading: Heading) -> Driven {
     }
   }
 
-  if cart.position != @corners[trip.way_home].point { panic("a trip doesn't end at the depot") }
-  cart.follow(@ways[trip.way_home].home)
+  if trip.way_home is some(way) {
+    if cart.position != @corners[way].point { panic("a trip doesn't end at the depot") }
+    cart.follow(@ways[way].home)
+    cart.position = @corners[0].point
+  }
+
   Driven { first_heading: heading, loaded: count, laid, cart }
 }
 

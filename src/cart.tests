@@ -23,10 +23,12 @@ fn follow(trips: List<Trip>) -> Logbook {
   run(floor, 3, row, Itinerary { corners: corners.list(), trips })
 }
 
-// Each trip has all of its driving in its orders.
-fn obey(trips: [List<Order>]) -> Logbook {
-  follow(trips.map(orders => Trip { way_out: 0, orders, way_home: 0 }))
-}
+// These trips have all of their driving in their orders.
+fn round_trip(orders: List<Order>) -> Trip { Trip { way_out: 0, orders, way_home: 0 } }
+
+fn one_way(orders: List<Order>) -> Trip { Trip { way_out: 0, orders, way_home: none } }
+
+fn obey(trips: [List<Order>]) -> Logbook { follow(trips.map(round_trip)) }
 
 fn to(x: Int, y: Int = 1000) -> Order { :drive(Point(x, y)) }
 
@@ -75,9 +77,11 @@ test "a way through the corners is driven as the same orders would be" {
   expect by_ways.entries() == by_orders.entries()
 }
 
-fn is_refused(trips: [List<Order>]) -> Bool {
+fn is_refused(trips: [List<Order>]) -> Bool { is_plan_refused(trips.map(round_trip)) }
+
+fn is_plan_refused(trips: List<Trip>) -> Bool {
   sim.allow_panics(1)
-  _ = tasks.isolated(() => obey(trips).clock) catch _ { return true }
+  _ = tasks.isolated(() => follow(trips).clock) catch _ { return true }
   false
 }
 
@@ -90,6 +94,26 @@ test "the cart won't hit a wall, overfill or stay out" {
   expect is_refused([[to(400), to(1000)]])
   expect is_refused([[lay(0, 0), lay(0, 0), lay(0, 0), lay(0, 0), to(1000)]])
   expect is_refused([[to(1200)]])
+}
+
+test "a last trip with no way home leaves the cart where its orders do" {
+  book = follow([one_way([lay(0, 0), to(6200)])])
+  expect book.position == Point(6200, 1000)
+
+  // It loads in 2 ticks, lays in 25, and rolls on in 100.
+  expect (book.rolled, book.clock) == (200 + 5000, 2 + 25 + 100)
+  expect obey([[lay(0, 0), to(1000)]]).position == corners[0].point
+}
+
+test "a trip that lays nothing has no refill stop" {
+  book = follow([one_way([to(6000)])])
+  expect book.refills.is_empty() and (book.rolled, book.clock) == (5000, 100)
+}
+
+test "a cart that stays out can't cross a domino, hit a wall or make another trip" {
+  expect is_plan_refused([one_way([lay(0, 0), to(1200, 3000)])])
+  expect is_plan_refused([one_way([to(400)])])
+  expect is_plan_refused([one_way([lay(0, 0)]), round_trip([lay(2, 2), to(1000)])])
 }
 
 test "a stretch takes as long as its dominoes do one by one" (

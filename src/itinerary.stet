@@ -12,8 +12,9 @@ pub data Itinerary {
 // named by its last corner.
 pub data Corner { point: Point, previous: u32 }
 
-// The cart is loaded at the depot, drives out, follows the orders, and drives home.
-pub data Trip { way_out: u32, orders: List<Order>, way_home: u32 }
+// The cart is loaded at the depot, drives out, follows the orders, and drives home. The last
+// trip may have no way home, and then the cart stays where its orders leave it.
+pub data Trip { way_out: u32, orders: List<Order>, way_home: u32? }
 
 pub type Order = drive(Point) | lay(Stretch)
 

@@ -45,7 +45,7 @@ pub spec fn of_plan(dominoes: Dominoes, plan: Itinerary) -> [Move] {
 pub spec fn of_trip(dominoes: Dominoes, corners: [Corner], trip: Trip) -> [Move] {
   way_out(corners, trip.way_out)
     + of_orders(dominoes, point_of(corners, trip.way_out), trip.orders)
-    + way_home(corners, trip.way_home)
+    + if trip.way_home is some(way) { way_home(corners, way) } else { [] }
 }
 
 pub spec fn point_of(corners: [Corner], at: Int) -> Point {

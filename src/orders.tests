@@ -22,7 +22,7 @@ pub fn moves_of(plan: Itinerary, dominoes: Dominoes) -> List<Move> {
       }
     }
 
-    moves.extend(way_to_depot(plan, trip.way_home))
+    if trip.way_home is some(way) { moves.extend(way_to_depot(plan, way)) }
   }
 
   moves

@@ -110,7 +110,7 @@ fn refill_stops(shown: Show, edit rows: Rows) {
     rows.text.add("load {refill.count}")
     rows.end_cell()
     rows.text.add("for ")
-    add_place(shown, refill.first else panic("every trip lays something"), edit rows.text)
+    add_place(shown, refill.first, edit rows.text)
     rows.end_row()
   }
 }

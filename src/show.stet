@@ -48,6 +48,7 @@ pub fn perform(take drawn: Drawing) -> Show {
 
   if plan.itinerary.corners[0].point != drawn.depot { panic("the cart would begin elsewhere") }
   logbook = cart.run(drawn.floor, drawn.hopper, arranged.field.dominoes, plan.itinerary)
+  if logbook.position != drawn.depot { panic("the cart would end elsewhere") }
   if not audit.passes(arranged, logbook, plan.unreachable) {
     panic("a domino would be laid twice, or be neither laid nor reported")
   }

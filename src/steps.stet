@@ -76,7 +76,10 @@ fn Listing.add_trip(edit self, dominoes: Dominoes, corners: [Corner], trip: Trip
   claim @is_true(dominoes, corners)
   claim @made == moves.of_trip(dominoes, corners, trip) + old @made
 
-  @add_way(dominoes, corners, trip.way_home, proof_only(moves.way_home(corners, trip.way_home)))
+  if trip.way_home is some(way) {
+    @add_way(dominoes, corners, way, proof_only(moves.way_home(corners, way)))
+  }
+
   start = corners[trip.way_out].point
   spec whole = moves.of_orders(dominoes, start, trip.orders) + @made
   for at, order in reverse trip.orders {

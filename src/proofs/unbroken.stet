@@ -1,4 +1,4 @@
-// Shows that a trip's moves lead from the depot back to it, with no jump.
+// Shows that a trip's moves lead from the depot to where it ends, with no jump.
 part of moves
 
 pub proof fn leads_join(first: [Move], then: [Move], from: Point, middle: Point, to: Point) {
@@ -73,16 +73,20 @@ proof fn orders_are_unbroken(dominoes: Dominoes, start: Point, orders: [Order]) 
 pub proof fn trip_is_unbroken(dominoes: Dominoes, corners: [Corner], trip: Trip) {
   spec depot = point_of(corners, 0)
   spec start = point_of(corners, trip.way_out)
-  spec end = point_of(corners, trip.way_home)
+  spec end = position_after(dominoes, start, trip.orders)
 
-  require is_tree(corners), trip.way_out < corners.size, trip.way_home < corners.size
-  require position_after(dominoes, start, trip.orders) == end
+  require is_tree(corners), trip.way_out < corners.size
+  require if trip.way_home is some(way) { way < corners.size and point_of(corners, way) == end }
 
-  claim lead(of_trip(dominoes, corners, trip), depot, depot)
+  claim lead(
+    of_trip(dominoes, corners, trip),
+    depot,
+    if trip.way_home is none { end } else { depot },
+  )
 
   (out, work) = (way_out(corners, trip.way_out), of_orders(dominoes, start, trip.orders))
   ways_are_unbroken(corners, trip.way_out)
-  ways_are_unbroken(corners, trip.way_home)
+  if trip.way_home is some(way) { ways_are_unbroken(corners, way) }
   orders_are_unbroken(dominoes, start, trip.orders)
   leads_join(out, work, depot, start, end)
 }
