@@ -6,6 +6,7 @@ pub type Capacity = Int where it >= 1
 pub data Drawing {
   floor: Floor,
   depot: Point,
+  park: Point?,
   hopper: Capacity,
   supply: Int?,
   tolerance: Int,
@@ -55,6 +56,7 @@ pub fn parse(text: Str) -> Drawing {
 type Draft {
   floor: Floor? = none,
   depot: Point? = none,
+  park: Point? = none,
   hopper: Int? = none,
   supply: Int? = none,
   tolerance: Int? = none,
@@ -70,6 +72,7 @@ fn Draft.read_line(edit self, words: [Str], line: Int) {
       set_once(edit @floor, "floor", Floor { width: length(width, 1), depth: length(depth, 1) })
     }
     ["depot", place] => set_once(edit @depot, "depot", point(place))
+    ["park", place] => set_once(edit @park, "park", point(place))
     ["hopper", count] => set_once(edit @hopper, "hopper", number(count, 1))
     ["supply", count] => set_once(edit @supply, "supply", number(count, 0))
     ["tolerance", ms] => set_once(edit @tolerance, "tolerance", number(ms, 0))
@@ -90,6 +93,7 @@ fn Draft.read_line(edit self, words: [Str], line: Int) {
 table usage(keyword: Str) -> Str {
   "floor"     => "floor WIDTH DEPTH"
   "depot"     => "depot X,Y"
+  "park"      => "park X,Y"
   "hopper"    => "hopper COUNT"
   "supply"    => "supply COUNT"
   "tolerance" => "tolerance MS"
@@ -184,6 +188,7 @@ fn Draft.finish(take self) -> Drawing {
   Drawing {
     floor,
     depot,
+    park: @park,
     hopper: @hopper else default_hopper,
     supply: @supply,
     tolerance: @tolerance else default_tolerance,

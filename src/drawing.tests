@@ -12,6 +12,7 @@ test "reads every part of the format" {
     start stem 1,2 3,4 *bang
       5,6
     branch tip from stem 7,8 *bang
+    park 90,100
     """)
   stem = Branch {
     name: "stem",
@@ -33,6 +34,7 @@ test "reads every part of the format" {
   expect drawing == Drawing {
     floor: Floor { width: 9000, depth: 8000 },
     depot: Point(700, 800),
+    park: Point(900, 1000),
     hopper: 5,
     supply: 60,
     tolerance: 3,
@@ -41,9 +43,9 @@ test "reads every part of the format" {
   }
 }
 
-test "the hopper, the supply and the tolerance are optional" {
+test "the parking spot, the hopper, the supply and the tolerance are optional" {
   drawing = parse("{room}start a 1,1 2,2")
-  expect (drawing.hopper, drawing.supply, drawing.tolerance) == (200, none, 10)
+  expect (drawing.park, drawing.hopper, drawing.supply, drawing.tolerance) == (none, 200, none, 10)
 }
 
 fn complaint(text: Str) -> Text {
@@ -152,4 +154,17 @@ test "a wait's time is whole milliseconds, up to a minute" {
   )
   expect complaint_in_room("start a 1,1 wait {time} 3,3")
     == "line 3: expected a wait of whole ms from 0 to 60000, but found \"{time}\""
+}
+
+test "park can come first, or between the lines of a run" {
+  drawing = parse(each("park 5,6\n{room}start a 1,1 2,2", "{room}start a 1,1\npark 5,6\n2,2"))
+  expect drawing.park == Point(50, 60) and drawing.branches[0].points.size == 2
+}
+
+test complaint_in_room {
+  "park"               => "line 3: expected park X,Y"
+  "park 1,1 2,2"       => "line 3: expected park X,Y"
+  "park 5"             => `line 3: expected a point X,Y, but found "5"`
+  "park 5,-1"          => `line 3: expected a whole number from 0 up, but found "-1"`
+  "park 1,1\npark 1,1" => "line 4: park is given twice"
 }

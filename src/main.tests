@@ -423,3 +423,32 @@ test "the frames include the waits, and show a waiting domino as standing" with 
       and frames.contains("#     ____|||||      #")
   })
 }
+
+const hall = "floor 6000 2000\ndepot 200,200\n"
+const lane = "start a 500,900 1500,900\n"
+
+fn report_only(drawn: Str) -> CommandResult { run_command("--frames 0", input: drawn) }
+
+test "a second or a malformed park is refused" with scenarios {
+  with_tool(() => {
+    expect report_only("{hall}park 900,200\n{lane}park 1200,200\n")
+      == refusal("line 5: park is given twice")
+    expect report_only("{hall}park 900 200\n{lane}") == refusal("line 3: expected park X,Y")
+  })
+}
+
+test "the cart has to fit at the parking spot" with scenarios {
+  with_tool(() => {
+    expect report_only("{hall}park 500,880\n{lane}")
+      == refusal("the parking spot is too close to a path")
+    expect report_only("{hall}park 7000,200\n{lane}")
+      == refusal("the parking spot is too close to a wall, or past it")
+  })
+}
+
+test "of two mistakes, the depot's is reported before the parking spot's" with scenarios {
+  with_tool(() => {
+    expect report_on("park 0,0\nstart a 150,100 900,100")
+      == refusal("the depot is too close to a path")
+  })
+}

@@ -4,9 +4,9 @@
 import ./cells { Cell, Room }
 import ./domino { Domino }
 import ./dominoes { Dominoes, Id, Run }
-import ./drawing { mistake }
+import ./drawing { Drawing, mistake }
 import ./field { Field }
-import ./geometry { Floor, Point }
+import ./geometry { Point }
 import ./grid { Grid }
 import ./itinerary { Side, Stretch, stand_for }
 import ./pending { Nearest, Pending }
@@ -25,16 +25,25 @@ pub type Picker {
   in_the_way: List<Run> = [],           // what it's going to give up on, the next one last
 }
 
-pub fn Picker.new(floor: Floor, field: Frozen<Field>, walls: Survey, depot: Point) -> Picker {
-  if not Room(floor).has(depot) { fail mistake("the depot is too close to a wall, or past it") }
-  var grid = Grid(floor, field, survey.ids_in(walls.beyond))
-  if not grid.is_open(depot) { fail mistake("the depot is too close to a path") }
+pub fn Picker.new(drawn: Drawing, field: Frozen<Field>, walls: Survey) -> Picker {
+  var grid = Grid(drawn.floor, field, survey.ids_in(walls.beyond))
+  check_place("the depot", drawn.depot, Room(drawn.floor), edit grid)
+  if drawn.park is some(spot) {
+    check_place("the parking spot", spot, Room(drawn.floor), edit grid)
+  }
+
   Picker {
     grid,
-    pending: Pending(floor, field.dominoes, walls.within),
-    position: depot,
-    scout: Scout(depot),
+    pending: Pending(drawn.floor, field.dominoes, walls.within),
+    position: drawn.depot,
+    scout: Scout(drawn.depot),
   }
+}
+
+// Refuses a place where the cart has no room to stand.
+fn check_place(name: Str, place: Point, room: Room, edit grid: Grid) {
+  if not room.has(place) { fail mistake("{name} is too close to a wall, or past it") }
+  if not grid.is_open(place) { fail mistake("{name} is too close to a path") }
 }
 
 pub fn Picker.is_done(self) -> Bool { @pending.runs.is_empty() }

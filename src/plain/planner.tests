@@ -3,16 +3,17 @@
 // choice can spoil a later one, and the way back to the depot is never cut off. Played in reverse,
 // that's a way to lay them.
 import ./cart { Order, Trip, stands_for }
-import ./drawing { Capacity, mistake }
+import ./drawing { Capacity, Drawing, mistake }
 import ./field { Field, Id }
-import ./geometry { Floor, Point }
+import ./geometry { Point }
 import ./grid { Grid }
 import ./layout { Layout, Run }
 import ./route { Scout }
 
 pub data Plan { trips: List<Trip>, unreachable: List<Run> }
 
-pub fn plan(arranged: Layout, floor: Floor, depot: Point, capacity: Capacity) -> Plan {
+pub fn plan(arranged: Layout, drawn: Drawing) -> Plan {
+  (floor, depot, capacity) = (drawn.floor, drawn.depot, drawn.hopper)
   var planner = Planner {
     field: arranged.field,
     capacity,
@@ -28,6 +29,13 @@ pub fn plan(arranged: Layout, floor: Floor, depot: Point, capacity: Capacity) ->
 
   planner.stand_up(arranged.runs)
   if not planner.grid.is_open(depot) { fail mistake("the depot is too close to a path") }
+  if drawn.park is some(spot) {
+    if not Grid(floor).is_open(spot) {
+      fail mistake("the parking spot is too close to a wall, or past it")
+    }
+
+    if not planner.grid.is_open(spot) { fail mistake("the parking spot is too close to a path") }
+  }
 
   planner.gather_all()
   for run in planner.runs_in_the_way() {

@@ -16,7 +16,7 @@ pub data Show {
 
 pub fn perform(take drawn: Drawing) -> Show {
   arranged = layout.arrange(drawn)
-  plan = planner.plan(arranged, drawn.floor, drawn.depot, drawn.hopper)
+  plan = planner.plan(arranged, drawn)
   needed = arranged.field.dominoes.size - plan.unreachable.sum(run => run.count())
   if drawn.supply is some(supply) and supply < needed {
     fail mistake("the drawing needs {needed} dominoes, but the supply has {supply}")
