@@ -2,17 +2,21 @@
 // this cuts that into hopperfuls, with a way from the depot for each. Played in reverse, that's a
 // way to lay them. The planner has a grid of its own, since the picker may be far ahead.
 import ./dominoes { Id, Run }
-import ./drawing { Capacity, Drawing }
+import ./drawing { Capacity, Drawing, mistake }
 import ./field { Field }
+import ./geometry { Floor, Point }
 import ./grid { Grid }
 import ./itinerary { Itinerary, Order, Stretch, Trip, stand_for }
 import ./picker { Move }
+import ./route { Scout }
 import ./survey { Survey }
 import ./trail { Trail }
 
 pub data Plan { itinerary: Itinerary, unreachable: List<Run> }
 
 pub type Planner {
+  floor: Floor,
+  spot: Point?,  // where the cart parks, unless that's at the depot
   capacity: Capacity,
   grid: Grid,
   trail: Trail,  // a clear way from the depot to the latest stand
@@ -25,6 +29,8 @@ pub type Planner {
 
 pub fn Planner.new(drawn: Drawing, field: Frozen<Field>, walls: Survey) -> Planner {
   Planner {
+    floor: drawn.floor,
+    spot: if drawn.park == drawn.depot { none } else { drawn.park },
     capacity: drawn.hopper,
     grid: Grid(drawn.floor, field, survey.ids_in(walls.beyond)),
     trail: Trail(drawn.depot),
@@ -37,8 +43,23 @@ pub fn Planner.finish(take self) -> Plan {
   if @carried > 0 { @end_trip() }
   @trips.reverse()
   @unreachable.sort_by(run => run.first)
+  if @spot is some(spot) { @park(spot) }
   itinerary = Itinerary { corners: @trail.corners.take(), trips: take @trips }
   Plan { itinerary, unreachable: take @unreachable }
+}
+
+// Has the last trip end with a drive to the spot, in place of its way home. All that's laid is
+// standing by then, so that takes a new grid.
+fn Planner.park(edit self, spot: Point) {
+  if @trips.is_empty() { @trips.push(Trip { way_out: 0, orders: [], way_home: 0 }) }
+  edit trip = @trips[@trips.size - 1]
+  way_home = trip.way_home.take() else panic("every trip has had a way home")
+  var grid = Grid(@floor, copy @grid.field, survey.ids_in(@unreachable))
+  var scout = Scout(@trail.corners[way_home].point)
+  way = scout.find(edit grid, spot)
+    else fail mistake("the cart can't get to the parking spot once the dominoes are laid")
+
+  for corner in way[1..] { trip.orders.push(:drive(corner)) }
 }
 
 pub fn Planner.follow(edit self, move: Move) {

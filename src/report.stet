@@ -197,10 +197,11 @@ fn add_span(shown: Show, first: Id, last: Id, count: Int, edit rows: Rows) {
 fn totals(shown: Show) -> Text {
   done = shown.logbook
   meters = divide_rounding(done.rolled, 1000 * mm).with_commas()
+  parked = if shown.drawing.park is some(spot) { ", and parked at {spot}" } else { "" }
   (fallen, time) = (shown.toppling.fallen_count.with_commas(), fall_time(shown.toppling.ticks()))
   """
     Took {dominoes(done.taken)} from the supply, and laid {done.laid_count().with_commas()}.
-    The cart drove {meters} m in {cart_time(done.clock)}.
+    The cart drove {meters} m in {cart_time(done.clock)}{parked}.
     {fallen} fell in {time}, with at most {shown.toppling.most_in_motion} in motion at once.
 
     """

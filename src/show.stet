@@ -19,8 +19,9 @@ pub type Show {
   // The cart never crosses a standing domino.
   claim moves.keep_clear(@layout.field.dominoes, @logbook.moves)
 
-  // Those are all of its moves: they lead from the drawing's depot and back, without a jump.
-  claim moves.lead(@logbook.moves, @drawing.depot, @drawing.depot)
+  // Those are all of its moves: they lead without a jump from the drawing's depot to its parking
+  // spot, or back to the depot if it has none.
+  claim moves.lead(@logbook.moves, @drawing.depot, @drawing.park else @drawing.depot)
 
   // Every domino is either laid once, or reported with its branch as out of reach.
   claim all_are_accounted_for(@layout, @logbook.moves, @unreachable)
@@ -48,7 +49,7 @@ pub fn perform(take drawn: Drawing) -> Show {
 
   if plan.itinerary.corners[0].point != drawn.depot { panic("the cart would begin elsewhere") }
   logbook = cart.run(drawn.floor, drawn.hopper, arranged.field.dominoes, plan.itinerary)
-  if logbook.position != drawn.depot { panic("the cart would end elsewhere") }
+  if logbook.position != (drawn.park else drawn.depot) { panic("the cart would end elsewhere") }
   if not audit.passes(arranged, logbook, plan.unreachable) {
     panic("a domino would be laid twice, or be neither laid nor reported")
   }

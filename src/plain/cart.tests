@@ -16,7 +16,7 @@ const boom_length = 90 * mm
 
 pub type Order = drive(Point) | lay(Id)
 
-// A trip begins and ends at the depot.
+// A trip begins at the depot. The last ends wherever the cart is to finish.
 pub type Trip = List<Order>
 
 // Returns the two places, to its left and right, from which a domino can be laid.
@@ -44,22 +44,29 @@ pub type Cart {
 }
 
 // Returns the cart as it is after the last trip.
-pub fn run(floor: Floor, depot: Point, capacity: Int, dominoes: [Domino], trips: [Trip]) -> Cart {
+pub fn run(
+  floor: Floor,
+  depot: Point,
+  end: Point,
+  capacity: Int,
+  dominoes: [Domino],
+  trips: [Trip],
+) -> Cart {
   var cart = Cart { grid: Grid(floor), position: depot }
   for trips_done, trip in trips {
+    if cart.position != depot { panic("a trip doesn't begin at the depot") }
     count = count_lays(trip)
     if count > capacity { panic("a trip needs more than the hopper holds") }
-    cart.refill(count)
+    if count > 0 { cart.refill(count) }
     for at, order in trip {
       match order {
         :drive(to) => cart.drive(to)
         :lay(id) => cart.lay(id, dominoes[id])
       }
     }
-
-    if cart.position != depot { panic("a trip doesn't end at the depot") }
   }
 
+  if cart.position != end { panic("the cart ends in the wrong place") }
   cart
 }
 

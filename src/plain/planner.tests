@@ -46,7 +46,29 @@ pub fn plan(arranged: Layout, drawn: Drawing) -> Plan {
   if planner.carried > 0 { planner.end_trip() }
   planner.trips.reverse()
   planner.unreachable.sort_by(run => run.first)
-  Plan { trips: take planner.trips, unreachable: take planner.unreachable }
+  var trips = take planner.trips
+  if drawn.park is some(spot) and spot != depot { park(edit trips, drawn, arranged.field, spot) }
+  Plan { trips, unreachable: take planner.unreachable }
+}
+
+// After its last domino, or from the depot if it has none, the cart drives to the spot.
+fn park(edit trips: List<Trip>, drawn: Drawing, field: Field, spot: Point) {
+  var last = trips.pop() else []
+  while last.last() is some(:drive(_)) { last.pop() }
+
+  var grid = Grid(drawn.floor), position = drawn.depot
+  for order in trips.join([]) + last {
+    match order {
+      :drive(to) => position = to
+      :lay(id) => grid.block(field.dominoes[id].center)
+    }
+  }
+
+  var scout = Scout(position)
+  way = scout.find(grid, spot)
+    else fail mistake("the cart can't get to the parking spot once the dominoes are laid")
+
+  trips.push(last + way[1..].map(corner => Order.drive(corner)))
 }
 
 type Planner {

@@ -118,10 +118,11 @@ fn left_standing(shown: Show) -> List<Row> {
 fn totals(shown: Show) -> Text {
   done = shown.cart
   meters = divide_rounding(done.rolled, 1000 * mm).with_commas()
+  parked = if shown.drawing.park is some(spot) { ", and parked at {spot}" } else { "" }
   (fallen, time) = (shown.fallen_count().with_commas(), fall_time(shown.toppling.ticks))
   """
     Took {dominoes(done.taken)} from the supply, and laid {done.laid.size.with_commas()}.
-    The cart drove {meters} m in {cart_time(done.clock)}.
+    The cart drove {meters} m in {cart_time(done.clock)}{parked}.
     {fallen} fell in {time}, with at most {shown.toppling.most_in_motion} in motion at once.
 
     """

@@ -22,7 +22,9 @@ pub fn perform(take drawn: Drawing) -> Show {
     fail mistake("the drawing needs {needed} dominoes, but the supply has {supply}")
   }
 
-  finished = cart.run(drawn.floor, drawn.depot, drawn.hopper, arranged.field.dominoes, plan.trips)
+  end = drawn.park else drawn.depot
+  finished =
+    cart.run(drawn.floor, drawn.depot, end, drawn.hopper, arranged.field.dominoes, plan.trips)
   var is_laid = List.filled(arranged.field.dominoes.size, false)
   for placed in finished.laid { is_laid[placed.id] = true }
   toppling = topple.topple(arranged.field, is_laid, arranged.starts, arranged.waits)
