@@ -77,6 +77,12 @@ test "so do drawings with timers" (seed: u64) {
   expect_same(sketches.with_timers(each(sketches.of_each_kind(seed) + [Text(garden)]), seed))
 }
 
+test "so do drawings with a parking spot" (seed: u64) {
+  set_time_limit(120s)
+  text = each(sketches.of_each_kind(seed))
+  expect_same("{text}park {sketches.spots(text, seed, 1)[0]}")
+}
+
 // Most large drawings have a figure with no room, so this takes the first from a seed on that
 // doesn't.
 fn festival_with_room(seed: u64, lanes: Int) -> Text {

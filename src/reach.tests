@@ -126,3 +126,42 @@ test "a short run isn't left out for being behind two that block each other" {
     """)
     == 1
 }
+
+// Returns how many of the spots that have room are shut off.
+fn expect_just_shut_off_spots_refused(text: Str, seed: u64) -> Int {
+  shown = show.perform(drawing.parse(text)) catch _ { return 0 }
+  var flood = Flood(shown.drawing), shut_off = 0
+  for piece in shown.pieces(shown.logbook.laid.flat_map(entry => ids_of(entry.stretch))) {
+    for cell in flood.cells_near(piece) { flood.obstacles[cell] += 1 }
+  }
+
+  flood.spread_from(flood.cell_at(shown.drawing.depot) else panic("the depot is on the floor"))
+  for spot in sketches.spots(text, seed, 4) {
+    drawn = drawing.parse("{text}park {spot}")
+    cell = flood.cell_at(drawn.park else panic("it parks")) else panic("the spot is on the floor")
+    _ = show.perform(drawn) catch e {
+      if e.message.starts_with("the parking spot is too close") { continue }
+      expect e.message.starts_with("the cart can't get to") and not flood.is_reached[cell]
+      shut_off += 1
+      continue
+    }
+
+    expect flood.is_reached[cell]
+  }
+
+  shut_off
+}
+
+test "a spot with room is refused just if what was laid shuts it off" (seed: u64) {
+  set_time_limit(120s)
+  _ = expect_just_shut_off_spots_refused(each(sketches.of_each_kind(seed)), seed)
+}
+
+test "some of the generated spots are shut off" {
+  var shut_off = 0
+  for seed in 0..12 {
+    shut_off += expect_just_shut_off_spots_refused(sketches.nest(u64(seed)), u64(seed))
+  }
+
+  expect shut_off > 5
+}

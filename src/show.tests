@@ -1,11 +1,15 @@
 // Performs random drawings, and checks the rules with plain geometry and no grid.
 import bitset { BitSet }
 import ./dominoes { Dominoes }
+import ./frames { each_frame }
 import ./geometry { Point }
 import ./itinerary { Itinerary }
 import ./orders { ids_of, moves_of }
 import ./plain/whole as plain
+import ./report
 import ./sketches
+import ./svg_picture
+import ./text_picture
 
 fn distance_to_line(point: Point, from: Point, to: Point) -> F64 {
   (dx, dy) = (F64(to.x - from.x), F64(to.y - from.y))
@@ -138,4 +142,98 @@ test "each timer's wait is within its range, and its domino is the one at its po
   }
 
   expect at == ids.size
+}
+
+fn perform_with_any_spot(seed: u64) -> Show? {
+  text = each(sketches.of_each_kind(seed))
+  for spot in sketches.spots(text, seed, 8) {
+    return perform(drawing.parse("{text}park {spot}")) catch _ { continue }
+  }
+
+  none
+}
+
+test "a parked cart got to its spot, and its distance and time include that" (seed: u64) {
+  set_time_limit(120s)
+  shown = perform_with_any_spot(seed) else return
+  (drawn, dominoes, book) = (shown.drawing, shown.layout.field.dominoes, shown.logbook)
+  plan = crew.work(drawn, shown.layout).0.itinerary
+  expect_no_crossing(drawn, dominoes, plan)
+
+  var position = drawn.depot, rolled = 0, since_laying = List<Int>()
+  for move in moves_of(plan, dominoes) {
+    :drive(to) = move else {
+      since_laying.clear()
+      continue
+    }
+
+    length = position.squared_distance(to).isqrt()
+    if length > 0 { since_laying.push(length) }
+    (position, rolled) = (to, rolled + length)
+  }
+
+  expect position == drawn.park and book.rolled == rolled
+
+  // It rolls 5 mm in a tick, and turns onto a line in at most 30.
+  ticks = book.clock - (book.placement(drawn.floor, dominoes, book.taken)?.tick else 0)
+  rolling = since_laying.sum(length => length.ceil_div(50))
+  expect rolling <= ticks <= rolling + 30 * since_laying.size
+}
+
+fn all_but_the_carts_line(shown: Show) -> List<Text> {
+  var all = List<Text>()
+  each_frame(shown, 2, frame => {
+    all.extend([text_picture.draw(shown, frame, 50), svg_picture.draw(shown, frame)])
+  })
+
+  for line in report.write(shown).join("").lines() {
+    if not line.starts_with("The cart drove") { all.push(line) }
+  }
+
+  all
+}
+
+test "parking changes nothing but the cart's line" (seed: u64) {
+  set_time_limit(120s)
+  parked = perform_with_any_spot(seed) else return
+  unparked = perform(Drawing { ..parked.drawing, park: none })
+  expect all_but_the_carts_line(parked) == all_but_the_carts_line(unparked)
+  expect parked.is_flawless() == unparked.is_flawless()
+}
+
+test "parking at the depot is the usual drive home" (seed: u64) {
+  set_time_limit(120s)
+  home = perform_any_sketch(seed) else return
+  parked = perform(Drawing { ..home.drawing, park: home.drawing.depot })
+  expect (parked.logbook.rolled, parked.logbook.clock) == (home.logbook.rolled, home.logbook.clock)
+}
+
+fn complaint_of_room(take drawn: Drawing) -> Text? {
+  _ = perform(drawn) catch e {
+    return if e.message.contains("too close") { e.message } else { none }
+  }
+
+  none
+}
+
+test "a spot has no room just if a depot there would have none" (seed: u64) {
+  set_time_limit(120s)
+  text = each(sketches.of_each_kind(seed))
+  _ = perform(drawing.parse(text)) catch _ { return }
+  drawn = drawing.parse("{text}park {sketches.spots(text, seed, 1)[0]}")
+  as_depot = Drawing { ..drawn, depot: drawn.park else panic("it parks"), park: none }
+  expect complaint_of_room(drawn)
+    == complaint_of_room(as_depot).map(message => message.replace("depot", "parking spot"))
+}
+
+test "a run that was left out is no obstacle, but the spot can't be on it" {
+  corridor = """
+    floor 3000 290
+    depot 100,100
+    start long 500,100 1900,100
+    start short 1000,190 1300,190
+    """
+  expect perform(drawing.parse("{corridor}\npark 2500,200")).logbook.position == Point(25_000, 2000)
+  expect complaint_of_room(drawing.parse("{corridor}\npark 1100,200"))
+    == "the parking spot is too close to a path"
 }

@@ -1,5 +1,7 @@
 // Generates drawings for the tests.
 import random { Rng }
+import ./drawing
+import ./geometry { mm }
 
 // Draws a small tree that's crowded by the walls, with a finale on two of its tips.
 pub fn tree(seed: u64) -> Text {
@@ -168,6 +170,13 @@ pub fn with_timers(text: Str, seed: u64) -> Text {
   }
 
   timed
+}
+
+// Returns places all over a drawing's floor, as X,Y.
+pub fn spots(text: Str, seed: u64, count: Int) -> List<Text> {
+  floor = drawing.parse(text).floor
+  var rng = random.new(~seed)
+  List.filled_by(count, _ => "{rng.below(floor.width / mm)},{rng.below(floor.depth / mm)}")
 }
 
 // Returns one of each kind, for `each`.

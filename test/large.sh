@@ -30,6 +30,24 @@ awk -f "$(dirname "$0")/record.awk" > record
 STET_CORES=1 "$PROGRAM" record | cmp - report
 [ "$(cksum < report)" = '960224058 983926' ]
 
+# Parking in the middle of one of its spirals changes only the cart's line.
+(cat record; echo 'park 53000,5500') | timeout 10 "$PROGRAM" > parked
+grep -q ', and parked at 53000,5500\.$' parked
+[ "$(grep -v '^The cart drove' parked | cksum)" = "$(grep -v '^The cart drove' report | cksum)" ]
+
+# On the largest floor, the cart parks behind a run that leaves a gap at the wall, but not behind
+# one that doesn't.
+fence() {
+  printf 'floor 1000000 1000000\ndepot 200,999000\nhopper 100000\npark 999900,200\n'
+  echo "start fence 500000,60 $1"
+}
+fence 500000,999000 | timeout 10 "$PROGRAM" > report
+grep -q ', and parked at 999900,200\.$' report
+code=0
+fence 500000,999940 | timeout 10 "$PROGRAM" 2> errors || code=$?
+[ "$code" = 2 ]
+grep -q "can't get to the parking spot" errors
+
 # A heap of runs in one place is refused for the first of them that has no room.
 awk 'BEGIN {
   print "floor 10000 2000\ndepot 100,100"
