@@ -8,7 +8,7 @@ import ./dominoes { Dominoes, Id }
 import ./geometry { Floor, Heading, Point, mm, turn_between }
 import ./inspection
 import ./itinerary { Corner, Itinerary, Stretch, Trip, lays_in, stand_for }
-import ./moves { Move, laid_by, laying, rolling, stand_of }
+import ./moves { Move, laid_by, laying, length_of, rolling, stand_of }
 
 pub const ms_per_tick = 10
 const roll_per_tick = 5 * mm
@@ -34,6 +34,9 @@ pub type Logbook {
   // The stretches in the log have just the dominoes that it set down, in order.
   claim laid_by(@moves) == ids_in(@laid)
   claim @taken == count_of(@laid)
+
+  // The distance counts every move.
+  claim @rolled == length_of(@moves)
 
 pub data Refill { tick: Int, count: Int, first: Id }
 
@@ -193,6 +196,7 @@ type Driven { first_heading: Heading, loaded: Int, laid: List<Laid>, cart: Cart 
   // The cart set down all that it was loaded with, and ended with an empty hopper.
   claim @loaded == laid_by(@cart.moves).size and @cart.hopper == 0
   claim laid_by(@cart.moves) == ids_in(@laid) and @loaded == count_of(@laid)
+  claim @cart.rolled == length_of(@cart.moves)
 
 fn Yard.drive_trip(self, trip: Trip, heading: Heading) -> Driven {
   proved require are_ways_of(@corners, @ways)
@@ -223,6 +227,7 @@ fn Yard.drive_trip(self, trip: Trip, heading: Heading) -> Driven {
     invariant laid_by(cart.moves).size == count_of(laid)
       and count_of(laid) == lays_in(trip.orders[..at])
     invariant cart.hopper == count - count_of(laid)
+    invariant cart.rolled == length_of(cart.moves)
 
     match order {
       :drive(to) => cart.drive(@room, to)
@@ -262,6 +267,7 @@ inline fn Cart.tick(edit self, ticks: Int) {
 inline fn Cart.follow(edit self, drive: Drive) {
   claim @moves == old @moves + drive.moves
   claim @hopper == old @hopper and @position == old @position
+  claim @rolled == old @rolled + drive.length
 
   @moves = proof_only(@moves + drive.moves)
   if drive.length == 0 { return }
@@ -279,6 +285,7 @@ fn Cart.lay(edit self, room: Room, dominoes: Dominoes, id: Int, stretch: Stretch
   claim @position == stand_of(dominoes, id, stretch.side)
   claim @moves == old @moves + rolling(old @position, @position) + laying(id, @position)
   claim @hopper == old @hopper - 1
+  claim @rolled - length_of(@moves) == old @rolled - length_of(old @moves)
 
   piece = dominoes.at(id)
   @drive(room, stand_for(piece, stretch.side))
@@ -299,11 +306,13 @@ simd fn Cart.lay_rest(edit self, room: Room, dominoes: Dominoes, stretch: Stretc
   claim @position == stand_of(dominoes, stretch.last, stretch.side)
   claim @moves == old @moves + moves.of_hops(dominoes, stretch, stretch.count() - 1)
   claim @hopper == old @hopper - (stretch.count() - 1)
+  claim @rolled - length_of(@moves) == old @rolled - length_of(old @moves)
 
   var position = @position, heading = @heading, rolled = 0, easy = 0
   for done in 1..stretch.count() {
     invariant position == stand_of(dominoes, stretch.id_after(done - 1), stretch.side)
     invariant @moves == old @moves + moves.of_hops(dominoes, stretch, done - 1)
+    invariant @rolled + rolled - length_of(@moves) == old @rolled - length_of(old @moves)
 
     id = stretch.first + done * stretch.step()
     piece = dominoes.at(id)
@@ -351,7 +360,7 @@ data Drive {
 }
 
 inline fn straight_drive(room: Room, from: Point, to: Point) -> Drive {
-  claim result.moves == rolling(from, to)
+  claim result.moves == rolling(from, to) and result.length == length_of(result.moves)
 
   if to == from { return Drive { moves: proof_only(rolling(from, to)) } }
   if not room.has(to) { panic("the cart would hit a wall") }
@@ -366,7 +375,7 @@ inline fn straight_drive(room: Room, from: Point, to: Point) -> Drive {
 }
 
 fn Drive.then(self, next: Drive) -> Drive {
-  claim result.moves == @moves + next.moves
+  claim result.moves == @moves + next.moves and result.length == @length + next.length
 
   both: ProofOnly<List<Move>> = proof_only(@moves + next.moves)
   if @length == 0 { return Drive { ..next, moves: both } }
@@ -385,9 +394,11 @@ data Way { out: Drive = Drive {}, home: Drive = Drive {} }
 
 spec fn are_ways_of(corners: [Corner], ways: [Way]) -> Bool {
   ways.size == corners.size and moves.is_tree(corners) and every at, way in ways {
-    way.out.moves == moves.way_out(corners, at) and way.home.moves == moves.way_home(corners, at)
+    way.out.is_along(moves.way_out(corners, at)) and way.home.is_along(moves.way_home(corners, at))
   }
 }
+
+spec fn Drive.is_along(self, made: [Move]) -> Bool { @moves == made and @length == length_of(made) }
 
 fn measure_ways(room: Room, corners: [Corner]) -> List<Way> {
   claim are_ways_of(corners, result)
@@ -396,7 +407,8 @@ fn measure_ways(room: Room, corners: [Corner]) -> List<Way> {
   for done, corner in corners[1..] {
     invariant ways.size == done + 1 and every at in 1..done + 1 { corners[at].previous < at }
     invariant every at, way in ways {
-      way.out.moves == moves.way_out(corners, at) and way.home.moves == moves.way_home(corners, at)
+      way.out.is_along(moves.way_out(corners, at))
+        and way.home.is_along(moves.way_home(corners, at))
     }
 
     (before, from) = (ways[corner.previous], corners[corner.previous].point)

@@ -19,6 +19,11 @@ pub spec fn laid_by(moves: [Move]) -> [Int] {
   moves.flat_map(move => if move.lays is some(id) { [id] } else { [] })
 }
 
+// Returns how far the cart rolls.
+pub spec fn length_of(moves: [Move]) -> Int {
+  moves.sum(move => if move.from == move.to { 0 } else { move.from.distance_to(move.to) })
+}
+
 // At every point of every move, the cart is clear of each domino that it has laid, or is laying.
 pub spec fn keep_clear(dominoes: Dominoes, moves: [Move]) -> Bool {
   every now, move in moves {

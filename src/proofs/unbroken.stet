@@ -86,7 +86,10 @@ pub proof fn trip_is_unbroken(dominoes: Dominoes, corners: [Corner], trip: Trip)
 
   (out, work) = (way_out(corners, trip.way_out), of_orders(dominoes, start, trip.orders))
   ways_are_unbroken(corners, trip.way_out)
-  if trip.way_home is some(way) { ways_are_unbroken(corners, way) }
   orders_are_unbroken(dominoes, start, trip.orders)
   leads_join(out, work, depot, start, end)
+  if trip.way_home is some(way) {
+    ways_are_unbroken(corners, way)
+    leads_join(out + work, way_home(corners, way), depot, end, depot)
+  }
 }
