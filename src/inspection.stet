@@ -108,6 +108,7 @@ fn Work.is_band_safe(self, floor: Floor, band: Rows) -> Bool {
     spec made = earlier + latest
     (first, last) = (max(extent.first, band.first), min(extent.last, band.last))
     if first > last {
+      // A step that stays out of this band can neither visit nor block any of it.
       proof pass_over(blocked, @dominoes, earlier, latest, extent, band)
       continue
     }

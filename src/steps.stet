@@ -83,7 +83,6 @@ fn Listing.add_trip(edit self, dominoes: Dominoes, corners: [Corner], trip: Trip
   start = corners[trip.way_out].point
   spec whole = moves.of_orders(dominoes, start, trip.orders) + @made
   for at, order in reverse trip.orders {
-    invariant @is_true(dominoes, corners)
     invariant moves.of_orders(dominoes, start, trip.orders[..at]) + @made == whole
 
     from = position_after(dominoes, start, trip.orders[..at])
