@@ -14,7 +14,8 @@ It exits with 0 if everything was laid and fell and every finale coincided, with
 ## A drawing
 
     floor 2400 1200   # millimeters, with 0,0 at the top left
-    depot 150,150     # where the cart starts, refills and ends
+    depot 150,150     # where the cart starts and refills
+    park 2250,150     # where it ends (the depot by default)
     hopper 60         # how many it carries (200 by default)
     supply 500        # how many there are (no limit by default)
     tolerance 5       # how many ms a finale may be spread over (10 by default)
@@ -55,6 +56,14 @@ The drawing above is examples/timers.txt, and its report has the settings:
 
 One that's never pushed or struck, or whose domino wasn't laid, ends with `never lets go`.
 
+## Parking
+
+`park X,Y` gets the cart out of the shot. After its last domino, it drives around the runs to that spot, without calling at the depot, and stays there. With nothing to lay, it drives there from the depot. Its line in the report counts that drive in place of the drive home, and nothing else in the report or the frames changes:
+
+    The cart drove 8 m in 0:00:27, and parked at 5900,200.
+
+The spot may be the depot itself. Like the depot, it's refused if it's too close to a wall or a path. It's also refused if the finished runs shut it off from the depot, as when it's inside a ring, since the laying isn't reordered to suit it.
+
 ## How it works
 
 | Step | In src/ |
@@ -62,7 +71,7 @@ One that's never pushed or struck, or whose domino wasn't laid, ends with `never
 | Choose when each fork and mark should fall, set the timers, and space the dominoes to match | layout, track, timing, spacing |
 | Index the dominoes, and pick out those in single file, which need no search for neighbors | dominoes, field, single_file |
 | Order the work by picking the finished layout up, over a grid with a bit for each square centimeter | survey, picker, pending, route, grid, bitmap, cells |
-| Cut that into trips from the depot, and reverse them | planner, trail, shade, itinerary |
+| Cut that into trips from the depot, reverse them, and find a way to the parking spot | planner, trail, shade, itinerary |
 | Drive the cart, and check that it touches nothing | cart, inspection, steps, stamps, segment |
 | Check that each domino was laid once or reported | audit |
 | Topple by geometry alone, with work only for the dominoes in motion | topple, falls, tipping, domino |
@@ -80,6 +89,7 @@ src/plain/ has the plain version of the program, which takes 7 seconds and 102 M
 Most of these are claims on the types `Show`, `Logbook` and `Toppling`, so they hold for any show that main presents. They stop there. Reading the drawing is only tested, and so are that the layout follows it, with the right dominoes as its starts and timers, and writing the report and the frames.
 
 - **The number laid equals the number taken.** The cart sets down as many dominoes as it took from the supply, counted one by one, and ends each trip with an empty hopper. The refill stops add up to that number, it's no more than the supply has, and the log lists just those dominoes, in order.
+- **The cart's distance counts every line that it rolls along,** including those to the parking spot. Measuring one line is only tested, and so is the cart's time.
 - **A domino falls only when it's started or struck.** It was set down by the cart, and either it's a start and fell at once, or it fell at the very tick that another's fall reached it, away from the push. A timer's domino fell exactly its wait later than that. Those that are toppled are just those that the cart set down.
 - **What's started or struck does fall.** Each start that was laid falls at once, and a laid domino has fallen by the time that another's fall reaches it, unless a timer shields it. A timer's domino has its wait on top, so that counts from the first strike. The proof leaves out two kinds of strike: from 67 mm away or more, and by a domino in single file on any but those that follow it. That there are no such strikes is only tested.
 - **A falling domino that reaches a timer's domino fells nothing farther off.** That leaves out a timer 67 mm away or more, and that it can't reach one is only tested.
@@ -89,9 +99,10 @@ Most of these are claims on the types `Show`, `Logbook` and `Toppling`, so they 
 
 ## What's checked on every run
 
-The first two checks come before anything is printed, and the program panics if one fails. Each is proved to be enough for its rule. That the planner never sets one off is only tested.
+The first three checks come before anything is printed, and the program panics if one fails. Each is proved to be enough for its rule. That the planner never sets one off is only tested.
 
-- **The cart never crosses a standing domino.** At every point of every line that it rolls along, to a tenth of a millimeter, its center is at least 63 mm from the center of each domino that it has laid or is laying. That's its own radius and a domino's. The proof goes from the bits of the inspection's grid up to the cart's moves, which are proved to join up without a jump, and to end where they began. That this is the drawing's depot is checked too.
+- **The cart never crosses a standing domino.** At every point of every line that it rolls along, to a tenth of a millimeter, its center is at least 63 mm from the center of each domino that it has laid or is laying. That's its own radius and a domino's. The proof goes from the bits of the inspection's grid up to the cart's moves, including the drive to the parking spot.
+- **The cart begins at the depot, and its last move ends on the parking spot,** or at the depot if there's none. Its moves are proved to join up without a jump.
 - **Each domino is either laid once, or reported once** as part of its own branch.
 - **Each wait that the schedule chooses is within its timer's range.** That the ranges are the drawing's, and that each wait goes to the right domino, is only tested.
 - The program also panics if the cart would hit a wall or overfill its hopper. Those checks are only tested.
@@ -102,8 +113,9 @@ The first two checks come before anything is printed, and the program panics if 
 Everything else. That includes that balancing makes finales coincide, and these:
 
 - **What's reported as out of reach really is.** The tests flood the floor, and find that each reported stretch either has no room beside it for the walls, or can't all be laid along with what was. Part of it might be, since a stretch is left out whole.
+- **A parking spot that has room is refused just if what was laid shuts it off,** by the same flood. Parking changes nothing but the cart's line, whose time includes the drive to the spot.
 - **The rules hold by plain geometry,** with no grid, on generated trees, forks, close lanes, spirals, nested rings and crowded corridors.
 - **The fall never slips past a timer along its run.** On the tightest bends and at forks, each domino falls just its wait after the one before it strikes it.
-- **The frames and the report are the plain version's,** on the examples, on those generated drawings with and without timers, and on six generated ones of over 65,000 dominoes. The contacts, the tracks, the spacing, the schedule, the grid, the routes and the toppling are each compared with a plain version too.
+- **The frames and the report are the plain version's,** on the examples, on those generated drawings with and without timers or a parking spot, and on six generated ones of over 65,000 dominoes. The contacts, the tracks, the spacing, the schedule, the grid, the routes and the toppling are each compared with a plain version too.
 - **No other schedule has more of the earlier finales together,** or has them closer, or as close with shorter waits. The tests compare it with every schedule of small shows. NOTES.md says where the spacing can fall short of it.
 - **Sharing the work changes nothing.** The tests hand out the crew's jobs in small batches that end in any order, and test/threads.sh runs generated drawings through the built program on 1, 2, 3 and 8 cores.
