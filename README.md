@@ -86,27 +86,32 @@ src/plain/ has the plain version of the program, which takes 7 seconds and 102 M
 
 ## What's proved
 
-Most of these are claims on the types `Show`, `Logbook` and `Toppling`, so they hold for any show that main presents. They stop there. Reading the drawing is only tested, and so are that the layout follows it, with the right dominoes as its starts and timers, and writing the report and the frames.
+These rules are about the dominoes as the tool placed them, and what the cart and the toppling then did. The steps before and after are only tested: reading the drawing, not refusing a good one, placing the dominoes along it with the right ones as starts, timers and marks, and writing the report and the frames.
 
-- **The number laid equals the number taken.** The cart sets down as many dominoes as it took from the supply, counted one by one, and ends each trip with an empty hopper. The refill stops add up to that number, it's no more than the supply has, and the log lists just those dominoes, in order.
+- **The number laid equals the number taken.** The cart sets down as many dominoes as it took from the supply, and ends each trip with an empty hopper. The refill stops add up to that number, and it's no more than the supply has. The laying order has just those dominoes, in the order that they were set down.
 - **The cart's distance counts every line that it rolls along,** including those to the parking spot. Measuring one line is only tested, and so is the cart's time.
-- **A domino falls only when it's started or struck.** It was set down by the cart, and either it's a start and fell at once, or it fell at the very tick that another's fall reached it, away from the push. A timer's domino fell exactly its wait later than that. Those that are toppled are just those that the cart set down.
-- **What's started or struck does fall.** Each start that was laid falls at once, and a laid domino has fallen by the time that another's fall reaches it, unless a timer shields it. A timer's domino has its wait on top, so that counts from the first strike. The proof leaves out two kinds of strike: from 67 mm away or more, and by a domino in single file on any but those that follow it. That there are no such strikes is only tested.
-- **A falling domino that reaches a timer's domino fells nothing farther off.** That leaves out a timer 67 mm away or more, and that it can't reach one is only tested.
-- Those three take as given how far one domino has to lean to touch another, which way that pushes it, and how long it takes. That geometry and the tipping model are only tested.
-- **A finale is judged to be together** just when all of its marks fell, within the tolerance of each other. A show is judged flawless just when nothing is out of reach, every domino fell and every finale was together. Choosing the domino for each mark is only tested.
-- **Whatever time it's asked for, the spacing** puts each domino 14 to 38 mm along the track from the one before. Standing them at those places is only tested, and so is that they always fell each other, even on the tightest bend.
+- **A finale is judged to be together just when all of its marks fell within the tolerance of each other.** The spread that's printed beside it is only tested. A show is judged flawless just when nothing is reported as out of reach, every domino fell and every finale was together.
+- **Along a run, each domino's place is 14 to 38 mm past the one before,** whatever time the spacing aims for. That leaves out the step from a run to its branch. That each domino fells the next, even on the tightest bend, is only tested.
+
+Three more are about the toppling. What they call a strike comes from the dominoes' geometry and the tipping model, which say whether one reaches another, when, and which way it pushes. Those are only tested, and so is that no domino can reach one whose center is 67 mm or more from its own.
+
+- **A domino falls only when it's started or struck,** and only if the cart set it down. A start falls at once, and any other falls at the very millisecond of a strike, away from the push. A timer's domino falls exactly its wait later.
+- **What's started or struck does fall,** at the first push or strike, or at a timer its wait after that, unless the next rule shields it. This is proved for the starts, and for a domino that falls forward onto the next ones of its own run. That every strike on another run is noticed, as at a fork or where two runs pass close, is only tested.
+- **A falling domino that reaches a timer's domino fells nothing farther off.**
 
 ## What's checked on every run
 
-The first three checks come before anything is printed, and the program panics if one fails. Each is proved to be enough for its rule. That the planner never sets one off is only tested.
+These checks come before anything is printed. The program panics if one of the first four fails, and each of those is proved to be enough for its rule. That no drawing makes one fail is only tested.
 
-- **The cart never crosses a standing domino.** At every point of every line that it rolls along, to a tenth of a millimeter, its center is at least 63 mm from the center of each domino that it has laid or is laying. That's its own radius and a domino's. The proof goes from the bits of the inspection's grid up to the cart's moves, including the drive to the parking spot.
-- **The cart begins at the depot, and its last move ends on the parking spot,** or at the depot if there's none. Its moves are proved to join up without a jump.
-- **Each domino is either laid once, or reported once** as part of its own branch.
-- **Each wait that the schedule chooses is within its timer's range.** That the ranges are the drawing's, and that each wait goes to the right domino, is only tested.
-- The program also panics if the cart would hit a wall or overfill its hopper. Those checks are only tested.
-- No two dominoes overlap, and none stands in a wall. Otherwise the drawing is refused. The search for a domino's neighbors is proved to miss none. The rest of the check is only tested, and so is that those in single file can skip it.
+- **The cart never crosses a standing domino.** Wherever it rolls, even to the parking spot, its center is at least 63 mm from the center of each domino that it has laid or is laying. That's its own radius and a domino's, and it holds at every point, to a tenth of a millimeter. The boom isn't counted, since it rides above the dominoes.
+- **The cart begins at the depot, and its last move ends on the parking spot,** or at the depot if there's none. Its moves join up without a jump.
+- **Each domino is either laid once, or reported once** as out of reach, with its own branch.
+- **Each wait that the tool chooses is within its timer's range.** That the range is the one drawn, and that the wait goes to the right domino, is only tested.
+
+The other checks are only tested:
+
+- The program panics if the cart would hit a wall or overfill its hopper.
+- A drawing is refused if two dominoes would overlap, or one would stand in a wall.
 
 ## What's only tested
 
@@ -115,7 +120,7 @@ Everything else. That includes that balancing makes finales coincide, and these:
 - **What's reported as out of reach really is.** The tests flood the floor, and find that each reported stretch either has no room beside it for the walls, or can't all be laid along with what was. Part of it might be, since a stretch is left out whole.
 - **A parking spot that has room is refused just if what was laid shuts it off,** by the same flood. Parking changes nothing but the cart's line, whose time includes the drive to the spot.
 - **The rules hold by plain geometry,** with no grid, on generated trees, forks, close lanes, spirals, nested rings and crowded corridors.
-- **The fall never slips past a timer along its run.** On the tightest bends and at forks, each domino falls just its wait after the one before it strikes it.
+- **The fall never slips past a timer along its run.** On the tightest bends and at forks, each domino falls just its wait after the one before it strikes it. The other branch of a narrow fork can still fell those beyond the timer.
 - **The frames and the report are the plain version's,** on the examples, on those generated drawings with and without timers or a parking spot, and on six generated ones of over 65,000 dominoes. The contacts, the tracks, the spacing, the schedule, the grid, the routes and the toppling are each compared with a plain version too.
-- **No other schedule has more of the earlier finales together,** or has them closer, or as close with shorter waits. The tests compare it with every schedule of small shows. NOTES.md says where the spacing can fall short of it.
+- **No other schedule has more of the earlier finales together,** or has them closer, or as close with shorter waits. The tests compare it with every schedule of small shows. The spacing can fall short of the schedule, and so part a finale. NOTES.md and REVIEWS.md say where.
 - **Sharing the work changes nothing.** The tests hand out the crew's jobs in small batches that end in any order, and test/threads.sh runs generated drawings through the built program on 1, 2, 3 and 8 cores.
