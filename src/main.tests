@@ -591,3 +591,12 @@ test "the drive goes around a run that's in the way" with scenarios {
     expect report_only("{hall}{fence}park 2110,60").stdout.contains("drove 8 m in 0:00:33, and")
   })
 }
+
+test "a finale on a long wavy run is together, whichever run is written first" with scenarios {
+  with_tool(() => {
+    corners = List.filled_by(41, at => "{500 + 100 * at},{500 + 100 * (at % 2)}")
+    (straight, wavy) = ("start a 500,1500 6340,1500 *x\n", "start b {corners.join(" ")} *x\n")
+    ended = report_only("floor 7000 2000\ndepot 100,100\n{each(straight + wavy, wavy + straight)}")
+    expect ended.exit_code == 0 and ended.stdout.contains("together, within 0 ms")
+  })
+}
