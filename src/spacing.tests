@@ -1,3 +1,4 @@
+import random
 import ./geometry { Heading, Point }
 import ./plain/geometry as plain_geometry
 import ./plain/spacing as plain
@@ -83,4 +84,20 @@ test "one more hop always goes farther in the same time" {
   for hop in quickest_hop..slowest_hop {
     expect pitch_for(hop) > hop * (pitch_for(hop + 1) - pitch_for(hop))
   }
+}
+
+// The slowest times are left out. There the dominoes have no room to slide, and one more of them
+// can change the time by tens of ms.
+test "a long run takes the time that it's asked for, however it bends" (seed: u64) {
+  set_time_limit(120s)
+  var rng = random.new(seed)
+  (ahead, aside) = (1000 + rng.below(2000), 1000 + rng.below(2000))
+  jitter = rng.below(2) * 200
+  track = Track(List.filled_by(20 + rng.below(30), at => {
+    Point((ahead + jitter) * at + rng.below(jitter + 1), aside * (at % 2))
+  })) catch _ {
+    return
+  }
+
+  for slowness in 0..=95 { expect lateness(track, slowness).abs() <= 6 }
 }
