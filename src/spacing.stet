@@ -15,6 +15,9 @@ const slowest_hop = ticks_to_cross(max_pitch - domino.thickness)
 const max_trim_ticks = 12
 const max_slide = 1 * mm
 
+// A short span can't take just any time, and may miss by this much.
+const usual_miss = 6
+
 // A piece of track, with a domino fixed at each end.
 pub data Span { from: Size, to: Size } where to - from >= min_pitch
 
@@ -72,7 +75,43 @@ pub fn space(track: Track, span: Span, ticks: Int) -> Spaced {
     if late.abs() < (best.ticks - ticks).abs() { best = attempt }
   }
 
+  if (best.ticks - ticks).abs() <= usual_miss { best } else { evened(track, span, best, ticks) }
+}
+
+// On a wavy run, the next aim up can put every domino elsewhere on its bend, so that the time
+// jumps, and `pace` leaves many too far apart to slide. This tries the even spacings that come
+// closest.
+fn evened(track: Track, span: Span, take best: Spaced, ticks: Int) -> Spaced {
+  proved require is_safely_spaced(best.stations, span.from, span.to)
+  claim is_safely_spaced(result.stations, span.from, span.to)
+
+  length = span.to - span.from
+  (fewest, most) = (length.ceil_div(max_pitch), first_count(length, ticks: 0))
+  nearest =
+    fewest + (most - fewest).partition_point(more => even_ticks(track, span, fewest + more) > ticks)
+  for hops in max(nearest - 3, fewest)..=min(nearest + 3, most) {
+    attempt = trimmed(track, span, evenly(track, span, hops), ticks, max_ticks: Int.max_value())
+    if (attempt.ticks - ticks).abs() < (best.ticks - ticks).abs() { best = attempt }
+  }
+
   best
+}
+
+// The spacing that `even_ticks` times.
+fn evenly(track: Track, span: Span, hops: Int) -> Spaced {
+  require hops * min_pitch <= span.to - span.from <= hops * max_pitch
+  claim is_safely_spaced(result.stations, span.from, span.to)
+
+  var left = span.to - span.from, stations: List<Int> = [span.from]
+  for done in 0..hops {
+    invariant (hops - done) * min_pitch <= left <= (hops - done) * max_pitch
+    invariant is_safely_spaced(stations, span.from, span.to - left)
+
+    left -= divide_rounding(left, hops - done)
+    stations.push(span.to - left)
+  }
+
+  Spaced { stations, ticks: even_ticks(track, span, hops) }
 }
 
 pub inline fn hop_ticks(from: Domino, to: Domino) -> Int {
@@ -161,13 +200,19 @@ const straight_ticks: List<u8> = List.filled_by(max_pitch + 1, pitch => {
 
 // One domino more or fewer changes the time by about 10 ticks. To get closer than that, this slides
 // single dominoes by a hair, wherever that makes their two hops round to a better total.
-fn trimmed(track: Track, span: Span, take spaced: Spaced, ticks: Int) -> Spaced {
+fn trimmed(
+  track: Track,
+  span: Span,
+  take spaced: Spaced,
+  ticks: Int,
+  max_ticks: Int = max_trim_ticks,
+) -> Spaced {
   proved require is_safely_spaced(spaced.stations, span.from, span.to)
   claim is_safely_spaced(result.stations, span.from, span.to)
 
   for at in reverse 1..spaced.stations.size - 1 {
     late = spaced.ticks - ticks
-    if not 0 < late.abs() <= max_trim_ticks { break }
+    if not 0 < late.abs() <= max_ticks { break }
 
     (before, after) = (spaced.stations[at - 1], spaced.stations[at + 1])
     (first, last) = (track.domino_at(before), track.domino_at(after))

@@ -101,3 +101,8 @@ test "a long run takes the time that it's asked for, however it bends" (seed: u6
 
   for slowness in 0..=95 { expect lateness(track, slowness).abs() <= 6 }
 }
+
+test "a wavy run is spaced as in the plain version" {
+  points = List.filled_by(41, at => Point(1000 * at, 1000 * (at % 2)))
+  for slowness in 75..=100 { expect_as_plain(points, slowness) }
+}

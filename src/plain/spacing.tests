@@ -15,6 +15,9 @@ const slowest_hop = ticks_to_cross(max_pitch - domino.thickness)
 const max_trim_ticks = 12
 const max_slide = 1 * mm
 
+// A short span can't take just any time, and may miss by this much.
+const usual_miss = 6
+
 // A piece of track, with a domino fixed at each end.
 pub data Span { from: Size, to: Size } where to - from >= min_pitch
 
@@ -44,7 +47,33 @@ pub fn space(track: Track, span: Span, ticks: Int) -> Spaced {
     if late.abs() < (best.ticks - ticks).abs() { best = attempt }
   }
 
+  if (best.ticks - ticks).abs() <= usual_miss { best } else { evened(track, span, best, ticks) }
+}
+
+// On a wavy run, the next aim up can put every domino elsewhere on its bend, so that the time
+// jumps, and `pace` leaves many too far apart to slide. This tries the even spacings that come
+// closest.
+fn evened(track: Track, span: Span, take best: Spaced, ticks: Int) -> Spaced {
+  length = span.to - span.from
+  (fewest, most) = (length.ceil_div(max_pitch), count_hops(length, ticks: 0, guess: 0))
+  nearest = fewest
+    + (most - fewest).partition_point(more => evenly(track, span, fewest + more).ticks > ticks)
+  for hops in max(nearest - 3, fewest)..=min(nearest + 3, most) {
+    attempt = trimmed(track, span, evenly(track, span, hops), ticks, max_ticks: Int.max_value())
+    if (attempt.ticks - ticks).abs() < (best.ticks - ticks).abs() { best = attempt }
+  }
+
   best
+}
+
+fn evenly(track: Track, span: Span, hops: Int) -> Spaced {
+  var stations: List<Int> = [span.from], ticks = 0
+  for done in 0..hops {
+    stations.push(stations[done] + divide_rounding(span.to - stations[done], hops - done))
+    ticks += hop_ticks(track.domino_at(stations[done]), track.domino_at(stations[done + 1]))
+  }
+
+  Spaced { stations, ticks }
 }
 
 pub fn hop_ticks(from: Domino, to: Domino) -> Int {
@@ -71,10 +100,16 @@ fn pace(track: Track, span: Span, aim: Int) -> Spaced {
 
 // One domino more or fewer changes the time by about 10 ticks. To get closer than that, this slides
 // single dominoes by a hair, wherever that makes their two hops round to a better total.
-fn trimmed(track: Track, span: Span, take spaced: Spaced, ticks: Int) -> Spaced {
+fn trimmed(
+  track: Track,
+  span: Span,
+  take spaced: Spaced,
+  ticks: Int,
+  max_ticks: Int = max_trim_ticks,
+) -> Spaced {
   for at in reverse 1..spaced.stations.size - 1 {
     late = spaced.ticks - ticks
-    if not 0 < late.abs() <= max_trim_ticks { break }
+    if not 0 < late.abs() <= max_ticks { break }
 
     (before, after) = (spaced.stations[at - 1], spaced.stations[at + 1])
     (first, last) = (track.domino_at(before), track.domino_at(after))
