@@ -95,3 +95,16 @@ awk 'BEGIN {
 }' > starts
 timeout 30 "$PROGRAM" starts > report
 grep -q 'together, within 0 ms' report
+
+# A spiral of 150 turns is laid from the inside out, and as soon from one corner as from another.
+for depot in 91800,200 200,200; do
+  awk -v depot="$depot" 'BEGIN {
+    print "floor 92000 92000\ndepot " depot "\nhopper 60\nstart s"
+    for (angle = 0; angle < 150 * 6.2832; angle += 150 / radius) {
+      radius = 200 + 300 * angle / 6.2832
+      printf "%d,%d\n", 46000 + radius * cos(angle), 46000 + radius * sin(angle)
+    }
+  }' > spiral
+  timeout 10 "$PROGRAM" spiral > report
+  grep -q '  s  1,009,737 dominoes from 46200,46000 to ' report
+done
