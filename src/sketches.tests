@@ -205,3 +205,55 @@ pub fn festival(seed: u64, lanes: Int) -> Text {
 
   made.text
 }
+
+// A spiral is a line from its inner end to its outer one, with the ways that it might be drawn.
+fn Sketch.coils(edit self) -> List<Text> {
+  (gap, hand) = (130 + @rng.below(200), [-1, 1][@rng.below(2)])
+  var points = List<Text>()
+  if @rng.below(2) == 0 {
+    var ahead = 0, aside = 0
+    for side in 0..=12 + @rng.below(9) {
+      points.push(@at(ahead, hand * aside))
+      length = gap * (side / 2 + 1) * if side % 4 < 2 { 1 } else { -1 }
+      if side % 2 == 0 { ahead += length } else { aside += length }
+    }
+  } else {
+    var angle = 0.0
+    last = 6.29 * (3.0 + F64(@rng.below(3)) * @rng.float())
+    while angle < last {
+      radius = 200.0 + F64(gap) * angle / 6.28
+      (ahead, aside) = (radius * angle.cos(), radius * angle.sin())
+      points.push(@at(ahead.to_int_clamped(), hand * aside.to_int_clamped()))
+      angle += 250.0 / radius
+    }
+  }
+
+  points
+}
+
+// A spiral of three to five turns around 3100,3100 or so, with the depot outside it. It's round or
+// square, drawn inward or outward, and may be cut into a start and branches. Returns whether it's
+// drawn outward too.
+pub fn spiral(seed: u64) -> (Text, Bool) {
+  var made = Sketch { rng: random.new(seed) }
+  made.move_to(3000, 3000)
+  var points = made.coils()
+  is_outward = made.rng.below(2) == 0
+  if not is_outward { points.reverse() }
+
+  (along, edge) = (100 + made.rng.below(6000), [100, 6100][made.rng.below(2)])
+  depot = if made.rng.below(2) == 0 { "{along},{edge}" } else { "{edge},{along}" }
+  var text = "floor 6200 6200\ndepot {depot}\nhopper {50 + made.rng.below(200)}\nstart s0"
+  var branches = 0
+  odds = [3, 12, 1000][made.rng.below(3)]
+  for at, point in points {
+    if at >= 2 and made.rng.below(odds) == 0 {
+      branches += 1
+      text.add("\nbranch s{branches} from s{branches - 1}")
+    }
+
+    text.add(" {point}")
+  }
+
+  ("{text}\n", is_outward)
+}
