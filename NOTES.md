@@ -33,6 +33,7 @@
 - The cart is round and 100 mm across, and turns on the spot. It lays from 90 mm to the left or right of a domino, by a boom that rides above the dominoes' tops, so "crossing" one means touching it with the body. It rolls at 0.5 m/s, and lays at most four dominoes a second. Its routes are short, but not always the shortest.
 - The grid rounds toward safety, so the cart may refuse to come within 86 mm of a domino's center.
 - A branch may be laid from either end, or in several stretches.
+- A spiral is laid toward the depot: from the inside out, unless the depot is in its middle. That goes for any run that turns one and a half times or more past its domino that's nearest to the depot, counting the branches that carry it on. What stands inside it is laid first. A run with a spiral at each end is laid in two stretches, and so is a spiral whose outer end the cart can't get to once the rest stands.
 - A domino is out of reach if the walls leave no room on either side of it. The rest of its branch is still laid. If stretches block each other whatever the order, the shortest is left out whole, until the rest can be laid. Then any of those that can be laid after all are put back, the last first. That doesn't always lay the most dominoes.
 - The first load is the odd one, and every later load fills the hopper.
 - A supply that's too small, or a depot or a parking spot with no room for the cart, is refused before anything is laid. If both have no room, the depot is named. A run that's left out for blocking another still takes up room there.

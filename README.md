@@ -70,7 +70,7 @@ The spot may be the depot itself. Like the depot, it's refused if it's too close
 |-|-|
 | Choose when each fork and mark should fall, set the timers, and space the dominoes to match | layout, track, timing, spacing |
 | Index the dominoes, and pick out those in single file, which need no search for neighbors | dominoes, field, single_file |
-| Order the work by picking the finished layout up, over a grid with a bit for each square centimeter | survey, picker, pending, route, grid, bitmap, cells |
+| Order the work by picking the finished layout up, over a grid with a bit for each square centimeter | survey, spirals, picker, pending, route, grid, bitmap, cells |
 | Cut that into trips from the depot, reverse them, and find a way to the parking spot | planner, trail, shade, itinerary |
 | Drive the cart, and check that it touches nothing | cart, inspection, steps, stamps, segment |
 | Check that each domino was laid once or reported | audit |
@@ -119,6 +119,7 @@ Everything else. That includes that balancing makes finales coincide, and these:
 
 - **What's reported as out of reach really is.** The tests flood the floor, and find that each reported stretch either has no room beside it for the walls, or can't all be laid along with what was. Part of it might be, since a stretch is left out whole.
 - **A parking spot that has room is refused just if what was laid shuts it off,** by the same flood. Parking changes nothing but the cart's line, whose time includes the drive to the spot.
+- **A spiral is laid from the inside out,** round or square, drawn either way, and whole or cut into branches.
 - **The rules hold by plain geometry,** with no grid, on generated trees, forks, close lanes, spirals, nested rings and crowded corridors.
 - **The fall never slips past a timer along its run.** On the tightest bends and at forks, each domino falls just its wait after the one before it strikes it. The other branch of a narrow fork can still fell those beyond the timer.
 - **The frames and the report are the plain version's,** on the examples, on those generated drawings with and without timers or a parking spot, and on six generated ones of over 65,000 dominoes. The contacts, the tracks, the spacing, the schedule, the grid, the routes and the toppling are each compared with a plain version too.

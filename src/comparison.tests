@@ -103,3 +103,8 @@ test "so do drawings that are large enough for several batches and bands" {
   expect layout.arrange(drawing.parse(text)).field.dominoes.count() >= 2 << 15
   expect output(text, frame_count: 1, size: 50) == plain.output(text, frame_count: 1, size: 50)
 }
+
+test "so do spirals" (seed: u64) {
+  set_time_limit(120s)
+  expect_same(sketches.spiral(seed).0)
+}

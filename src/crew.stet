@@ -53,7 +53,7 @@ fn run(take job: Job, drawn: Drawing, arranged: Layout, walls: Survey) -> Outcom
   field = arranged.field
   match take job {
     :check => Outcome.checked(arranged.check_room(drawn)) catch e { :has_no_room(e) }
-    :set_up_picker => :picked(Picker(drawn, field, walls), [])
+    :set_up_picker => :picked(Picker(drawn, arranged, walls), [])
     :set_up_planner => :followed(Planner(drawn, field, walls))
     :pick(taken, count) => {
       var chooser = taken

@@ -10,6 +10,8 @@ pub data Run { branch: Int, first: Id, last: Id }
 
 pub fn Run.count(self) -> Int { Int(@last) - @first + 1 }
 
+pub fn Run.has(self, id: Id) -> Bool { @first <= id <= @last }
+
 // From the top down, a word has y, x and the heading.
 pub type Packed = Int
 const heading_bits = 64 - 2 * coordinate_bits

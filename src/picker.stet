@@ -5,12 +5,13 @@ import ./cells { Cell, Room }
 import ./domino { Domino }
 import ./dominoes { Dominoes, Id, Run }
 import ./drawing { Drawing, mistake }
-import ./field { Field }
 import ./geometry { Point }
 import ./grid { Grid }
 import ./itinerary { Side, Stretch, stand_for }
+import ./layout { Layout }
 import ./pending { Nearest, Pending }
 import ./route { Scout }
+import ./spirals { Spiral }
 import ./survey { Survey }
 
 // To pick up a stretch, the cart goes by the corners to the stand of its first domino.
@@ -19,22 +20,30 @@ pub type Move = pick_up(corners: List<Point>, Stretch) | give_up(Run)
 pub type Picker {
   grid: Grid,
   pending: Pending,  // what's still standing
+  spirals: Frozen<List<Spiral>>,
+  held: Frozen<Map<Id, Id>>,  // ends that it passes over until another domino is gone
   position: Point,
   scout: Scout,
   pub readonly is_stuck: Bool = false,  // It can't get to the end of any run.
   in_the_way: List<Run> = [],           // what it's going to give up on, the next one last
 }
 
-pub fn Picker.new(drawn: Drawing, field: Frozen<Field>, walls: Survey) -> Picker {
+pub fn Picker.new(drawn: Drawing, arranged: Layout, walls: Survey) -> Picker {
+  field = arranged.field
   var grid = Grid(drawn.floor, field, survey.ids_in(walls.beyond))
   check_place("the depot", drawn.depot, Room(drawn.floor), edit grid)
   if drawn.park is some(spot) {
     check_place("the parking spot", spot, Room(drawn.floor), edit grid)
   }
 
+  standing = Pending(drawn.floor, field.dominoes, walls.within)
+  found = spirals.find(drawn, field.dominoes, arranged.runs)
+  held = spirals.held_ends(found, field.dominoes, standing)
   Picker {
     grid,
-    pending: Pending(drawn.floor, field.dominoes, walls.within),
+    pending: standing,
+    spirals: Frozen.of(found),
+    held: Frozen.of(held),
     position: drawn.depot,
     scout: Scout(drawn.depot),
   }
@@ -69,21 +78,47 @@ pub fn Picker.go_on(edit self, dominoes: Dominoes, count: Int) -> List<Move> {
 fn Picker.gather_from_an_end(edit self, dominoes: Dominoes, edit moves: List<Move>) -> Int? {
   var nearest = Nearest(@position)
   while nearest.next(@pending) is some((at, id)) {
+    if @is_held(id) { continue }
     if @gather(dominoes, at, id, edit moves) is some(count) { return count }
   }
 
   none
 }
 
+fn Picker.is_held(self, id: Id) -> Bool {
+  @held.get(id) is some(other) and not @grid.gone.has(other)
+}
+
 // Starts in the middle of a run, as it must when the run curls around both of its own ends.
 fn Picker.break_in(edit self, dominoes: Dominoes, edit moves: List<Move>) -> Int? {
+  if @break_into_spirals(dominoes, edit moves) is some(count) { return count }
   for at, run in copy @pending.runs {
-    for id in run.first + 1..run.last {
+    for id in run.first..=run.last {
+      if (id == run.first or id == run.last) and not @is_held(id) { continue }
       if @gather(dominoes, at, id, edit moves) is some(count) { return count }
     }
   }
 
   none
+}
+
+// Picks up what it can of each spiral, from the outside in, though it can't begin at the end.
+fn Picker.break_into_spirals(edit self, dominoes: Dominoes, edit moves: List<Move>) -> Int? {
+  var done = 0, at = 0
+  for spiral in copy @spirals {
+    for coil in spiral {
+      for id in coil.ids() {
+        if @grid.gone.has(id) { continue }
+        if not (@pending.runs.get(at)?.has(id) else false) {
+          at = @pending.runs.find_where(run => run.has(id)) else panic("it's standing")
+        }
+
+        done += @gather(dominoes, at, id, edit moves, coil.step()) else 0
+      }
+    }
+  }
+
+  if done > 0 { done } else { none }
 }
 
 // No order lays all that's left.
@@ -148,9 +183,17 @@ fn Picker.take_out(edit self, dominoes: Dominoes, run: Run) {
 }
 
 // Picks up as many in a row as it can from a pending run, and returns how many, unless that's none.
-fn Picker.gather(edit self, dominoes: Dominoes, at: Int, from: Id, edit moves: List<Move>) -> Int? {
+fn Picker.gather(
+  edit self,
+  dominoes: Dominoes,
+  at: Int,
+  from: Id,
+  edit moves: List<Move>,
+  onward: Int? = none,
+) -> Int? {
   run = @pending.runs[at]
-  (step, end) = if from == run.last { (-1, run.first) } else { (1, run.last) }
+  step = onward else if from == run.last { -1 } else { 1 }
+  end = if step < 0 { run.first } else { run.last }
   var next = Int(from)
   while run.first <= next <= run.last and @way_to(dominoes, u32(next)) is some((side, corners)) {
     stretch = walk_along(dominoes, Stretch { first: u32(next), last: end, side }, edit @grid)

@@ -1,5 +1,8 @@
 import ./drawing
+import ./geometry { Point, nearest }
 import ./orders { ids_of }
+import ./plain/whole as plain
+import ./report
 import ./show
 import ./sketches
 
@@ -22,4 +25,83 @@ test "most of the generated spirals can be laid" {
       .filled_by(30, seed => sketches.spiral(u64(seed)).0)
       .count(text => laid_order(text) is not none)
     >= 20
+}
+
+// Returns a square spiral's points, from the inside out. A `hand` of -1 turns it half around.
+fn square(x: Int, y: Int, sides: Int, hand: Int = 1, gap: Int = 300) -> List<Text> {
+  List.filled_by(sides + 1, side => {
+    far = gap * (side / 4 + 1)
+    (right, down) = [(gap - far, gap - far), (far, gap - far), (far, far), (-far, far)][side % 4]
+    "{x + hand * right},{y + hand * down}"
+  })
+}
+
+// Returns the report's laying order, without the times and the counts.
+fn stretches(text: Str) -> List<Text> {
+  shown = show.perform(drawing.parse(text))
+  written = report.write(shown).join("")
+  expect shown.unreachable.is_empty()
+  expect plain.output(text, frame_count: 0, size: 1).starts_with(written)
+  written.cut_text("\n\n").0.lines()[1..].map(line => {
+    words = line.words().list()
+    "{words[1]} {words[5]} {words[7]}"
+  })
+}
+
+const floor = "floor 6000 4000\n"
+
+fn any_depot() -> Text { "{floor}depot {each(100, 2000, 5900)},{each(100, 3900)}\n" }
+
+test "what stands inside a spiral is laid before it" {
+  coils = square(2000, 2000, 14, gap: 400)[1..].join(" ")
+  order = stretches("{any_depot()}start s {coils}\nstart inside 1900,2000 2100,2000")
+  expect order.size == 2 and order[0].starts_with("inside") and order[1] == "s 2400,2000 3600,3600"
+}
+
+test "a spiral that begins at a fork is laid from the inside out" {
+  order = stretches("""
+    {any_depot()}start stem 3200,3700 3200,3000
+    branch aside from stem 3500,2600 3900,2600
+    branch s from stem 3150,2500 {square(2000, 1700, 13).reversed().join(" ")}
+    """)
+  expect order.filter(line => line.starts_with("s ")) == ["s 2000,1700 3186,2976"]
+}
+
+test "so are both of two that wind around each other" {
+  arms = [1.0, -1.0].map(
+    hand => List
+      .filled_by(58, at => {
+        (angle, radius) = (F64(at) / 3.0, 300.0 + 25.0 * F64(at))
+        Point(
+          20_000 + nearest(10.0 * hand * radius * angle.cos()),
+          20_000 + nearest(10.0 * hand * radius * angle.sin()),
+        )
+      })
+      .map(point => "{point}")
+      .join(" ")
+  )
+
+  order = stretches("{any_depot()}start a {arms[0]}\nstart b {arms[1]}").sorted()
+  expect order.size == 2
+    and order[0].starts_with("a 2300,2000")
+    and order[1].starts_with("b 1700,2000")
+}
+
+test "so are both of two that are on one run" {
+  (one, other) = (square(1500, 2000, 13), square(4500, 2000, 13, hand: -1))
+  order = stretches("{any_depot()}start s {one.join(" ")} {other.reversed().join(" ")}")
+  expect order.size == 2
+  expect order.any(line => line.starts_with("s 1500,2000"))
+    and order.any(line => line.starts_with("s 4500,2000"))
+}
+
+test "so is one whose outer end the cart can't get to at first" {
+  hook = "3200,1100 3200,800 2900,800 2900,1040 3100,1040"
+  order = stretches("{any_depot()}start s {square(2000, 2000, 12).join(" ")} {hook}")
+  expect order == ["s 3100,1040 2921,988", "s 2000,2000 2906,958"]
+}
+
+test "a spiral around the depot is laid from the outside in" {
+  expect stretches("{floor}depot 2000,2150\nstart s {square(2000, 2000, 14).join(" ")}")
+    == ["s 3200,3200 2000,2000"]
 }

@@ -9,6 +9,7 @@ import ./geometry { Point }
 import ./grid { Grid }
 import ./layout { Layout, Run }
 import ./route { Scout }
+import ./spirals { Spiral }
 
 pub data Plan { trips: List<Trip>, unreachable: List<Run> }
 
@@ -37,6 +38,9 @@ pub fn plan(arranged: Layout, drawn: Drawing) -> Plan {
     if not planner.grid.is_open(spot) { fail mistake("the parking spot is too close to a path") }
   }
 
+  ends = planner.pending.flat_map(run => [run.first, run.last])
+  planner.spirals = spirals.find(drawn, arranged)
+  planner.held = spirals.held_ends(planner.spirals, arranged, ends)
   planner.gather_all()
   for run in planner.runs_in_the_way() {
     planner.give_up(run)
@@ -77,7 +81,9 @@ type Planner {
   grid: Grid,
   is_standing: List<Bool>,
   pending: List<Run> = [],  // what's still standing
-  trail: List<Point>,       // a clear way from the depot to the latest stand
+  spirals: List<Spiral> = [],
+  held: Map<Id, Id> = Map(),  // ends that it passes over until another domino is gone
+  trail: List<Point>,         // a clear way from the depot to the latest stand
   scout: Scout,
   carried: Int = 0,
   orders: List<Order> = [],  // the present trip, last order first
@@ -116,16 +122,33 @@ fn Planner.gather_from_an_end(edit self) -> Bool {
 
   var nearest = Heap.of(ends, (a, b) => a < b)
   while nearest.pop((a, b) => a < b) is some((_, at, id)) {
-    if @gather(at, id) { return true }
+    if not @is_held(id) and @gather(at, id) { return true }
   }
 
   false
 }
 
+fn Planner.is_held(self, id: Id) -> Bool { @held.get(id) is some(other) and @is_standing[other] }
+
+// Picks up what it can of each spiral, from the outside in, though it can't begin at the end.
+fn Planner.break_into_spirals(edit self) -> Bool {
+  var has_gathered = false
+  for coil in @spirals.flat_map(spiral => spiral) {
+    for id in coil {
+      if not @is_standing[id] { continue }
+      at = @pending.find_where(run => run.first <= id <= run.last) else panic("it's standing")
+      if @gather(at, id, onward: Int(coil[1]) - coil[0]) { has_gathered = true }
+    }
+  }
+
+  has_gathered
+}
+
 // Starts in the middle of a run, as it must when the run curls around both of its own ends.
 fn Planner.break_in(edit self) -> Bool {
   for at, run in copy @pending {
-    for id in run.first + 1..run.last {
+    for id in run.first..=run.last {
+      if (id == run.first or id == run.last) and not @is_held(id) { continue }
       if @gather(at, id) { return true }
     }
   }
@@ -134,7 +157,7 @@ fn Planner.break_in(edit self) -> Bool {
 }
 
 fn Planner.gather_all(edit self) {
-  while @gather_from_an_end() or @break_in() {}
+  while @gather_from_an_end() or @break_into_spirals() or @break_in() {}
 }
 
 // No order lays all that's left. It leaves out the shortest run until the rest can be laid, and
@@ -174,9 +197,9 @@ fn Planner.give_up(edit self, run: Run) {
 }
 
 // Picks up as many in a row as it can from a pending run, and returns false if that's none.
-fn Planner.gather(edit self, at: Int, from: Id) -> Bool {
+fn Planner.gather(edit self, at: Int, from: Id, onward: Int? = none) -> Bool {
   run = @pending[at]
-  step = if from == run.last { -1 } else { 1 }
+  step = onward else if from == run.last { -1 } else { 1 }
   var next = Int(from)
   while run.first <= next <= run.last and @pick_up(u32(next)) { next += step }
   if next == from { return false }
