@@ -104,9 +104,10 @@ fn Picker.break_in(edit self, dominoes: Dominoes, edit moves: List<Move>) -> Int
 
 // Picks up what it can of each spiral, from the outside in, though it can't begin at the end.
 fn Picker.break_into_spirals(edit self, dominoes: Dominoes, edit moves: List<Move>) -> Int? {
-  var done = 0, at = 0
-  for spiral in copy @spirals {
-    for coil in spiral {
+  var left = @spirals.filter(spiral => not @grid.gone.has(spirals.eye_of(spiral))), done = 0, at = 0
+  while left.find_min_by(spiral => @position.squared_distance(dominoes.center(spiral[0].outer)))
+      is some(nearest) {
+    for coil in left.swap_remove(nearest) {
       for id in coil.ids() {
         if @grid.gone.has(id) { continue }
         if not (@pending.runs.get(at)?.has(id) else false) {

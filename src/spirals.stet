@@ -23,6 +23,8 @@ pub fn Coil.ids(self) -> List<Id> {
 // Its coils, from the outside in.
 pub type Spiral = List<Coil>
 
+pub fn eye_of(spiral: Spiral) -> Id { spiral[spiral.size - 1].inner }
+
 pub fn find(drawn: Drawing, dominoes: Dominoes, runs: [Run]) -> List<Spiral> {
   parts = runs.map(run => {
     before = drawn.branches[run.branch].parent.map(parent => runs[parent].last) else run.first
@@ -140,7 +142,7 @@ fn chains_of(branches: [Branch], parts: [Part]) -> List<List<Part>> {
 pub fn held_ends(spirals: [Spiral], dominoes: Dominoes, standing: Pending) -> Map<Id, Id> {
   var held = Map<Id, Id>()
   for spiral in spirals {
-    eye = spiral[spiral.size - 1].inner
+    eye = eye_of(spiral)
     (center, squared_radius) = (dominoes.center(eye), squared_radius_of(spiral, eye, dominoes))
     var nearest = Nearest(center)
     while nearest.next(standing) is some((_, id))

@@ -105,3 +105,16 @@ test "a spiral around the depot is laid from the outside in" {
   expect stretches("{floor}depot 2000,2150\nstart s {square(2000, 2000, 14).join(" ")}")
     == ["s 3200,3200 2000,2000"]
 }
+
+test "of several such spirals, the one that's nearest to the depot is laid last" {
+  var text = "floor 12000 4000\ndepot {each(100, 11_900)},100\n"
+  for x in [5000, 2000, 8000] {
+    hook = [(1200, 1100), (1200, 800), (900, 800), (900, 1040), (1100, 1040)]
+    points = square(x, 2000, 12) + hook.map(((right, y)) => "{x + right},{y}")
+    text.add("start s{x} {points.join(" ")}\n")
+  }
+
+  names = stretches(text).last_items(3).map(line => Text(line.cut(' ').0))
+  from_the_left: List<Text> = ["s2000", "s5000", "s8000"]
+  expect names == if text.contains("depot 100,") { from_the_left.reversed() } else { from_the_left }
+}

@@ -132,12 +132,17 @@ fn Planner.is_held(self, id: Id) -> Bool { @held.get(id) is some(other) and @is_
 
 // Picks up what it can of each spiral, from the outside in, though it can't begin at the end.
 fn Planner.break_into_spirals(edit self) -> Bool {
+  var left = @spirals.filter(spiral => spiral.last()?.last() is some(eye) and @is_standing[eye])
   var has_gathered = false
-  for coil in @spirals.flat_map(spiral => spiral) {
-    for id in coil {
-      if not @is_standing[id] { continue }
-      at = @pending.find_where(run => run.first <= id <= run.last) else panic("it's standing")
-      if @gather(at, id, onward: Int(coil[1]) - coil[0]) { has_gathered = true }
+  while left.find_min_by(
+    spiral => @position().squared_distance(@field.dominoes[spiral[0][0]].center)
+  ) is some(nearest) {
+    for coil in left.swap_remove(nearest) {
+      for id in coil {
+        if not @is_standing[id] { continue }
+        at = @pending.find_where(run => run.first <= id <= run.last) else panic("it's standing")
+        if @gather(at, id, onward: Int(coil[1]) - coil[0]) { has_gathered = true }
+      }
     }
   }
 
