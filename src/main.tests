@@ -656,3 +656,23 @@ test "so it is when the depot is nearer to its inner end" with scenarios {
     expect ended.stdout.contains("  s  3,722 dominoes from 3000,3000 to 600,600\n\nRefill stops")
   })
 }
+
+const stage = "floor 4000 2000\ndepot 100,100\n"
+
+test "long runs that end in timers or in short branches are together" with scenarios {
+  with_tool(() => {
+    timers = """
+      start a 500,500 2500,500 wait 100 2549,500 *x
+      start b 500,1000 2500,1000 wait 100 2533,1000 wait 100 2555,1000 *x
+      """
+    branches = """
+      start a 500,500 2500,500
+      branch a2 from a 2557,500 *x
+      start b 500,1000 2500,1000
+      branch b2 from b 2562,1000
+      branch b3 from b2 2602,1000 *x
+      """
+    ended = report_only("{stage}{each(timers, branches)}")
+    expect ended.exit_code == 0 and ended.stdout.contains("together, within 0 ms")
+  })
+}
