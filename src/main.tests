@@ -676,3 +676,15 @@ test "long runs that end in timers or in short branches are together" with scena
     expect ended.exit_code == 0 and ended.stdout.contains("together, within 0 ms")
   })
 }
+
+test "the first finale isn't given up for a later one" with scenarios {
+  with_tool(() => {
+    ended = report_only("""
+      {stage}start a 500,500 1470,500 *x 2780,500 *y
+      start b 500,1000 1430,1000 wait 0 1460,1000 *x 2190,1000 *y
+      """)
+    verdicts = ended.stdout.lines().filter(line => line.starts_with("  *"))
+    expect verdicts.map(line => line.words().list().join(" "))
+      == ["*x together, within 10 ms", "*y together, within 10 ms"]
+  })
+}
