@@ -1,0 +1,112 @@
+// Checks the rules for finales by when the marks really fall, on generated runs. A run is a list of
+// stretches, and each but the last ends in a timer or a branch.
+import bitset { BitSet }
+import random { Rng }
+import ./drawing
+import ./layout
+import ./topple
+
+// `joint` comes between the stretch before and this one. A wavy one has that many corners.
+data Stretch { joint: Joint, length: Int, corners: Int = 0, mark: Text = "" }
+type Joint = plain | timer(least: Int, most: Int) | branch
+
+fn long(edit rng: Rng, length: Int) -> Stretch {
+  Stretch { joint: :plain, length, corners: if rng.below(3) == 0 { length / 400 * 2 } else { 0 } }
+}
+
+fn short(edit rng: Rng) -> Stretch {
+  wait = rng.below(20)
+  match rng.below(5) {
+    0 | 1 => Stretch { joint: :branch, length: 40 + rng.below(60) }
+    2 => Stretch { joint: :timer(wait, wait + rng.below(5)), length: 15 + rng.below(60) }
+    else => Stretch { joint: :timer(wait, wait), length: 15 + rng.below(60) }
+  }
+}
+
+// A long stretch and up to three short ones, with a mark at the end.
+fn tailed(edit rng: Rng, length: Int, mark: Str) -> List<Stretch> {
+  var run: List<Stretch> = [long(edit rng, length)]
+  for _ in 0..rng.below(4) { run.push(short(edit rng)) }
+  run[run.size - 1].mark = mark
+  run
+}
+
+fn lines_of(runs: [List<Stretch>]) -> Text {
+  var text = ""
+  for lane, run in runs {
+    var x = 500, name = "r{lane}"
+    y = 500 + 500 * lane
+    text.add("start {name} {x},{y}")
+    for at, stretch in run {
+      match stretch.joint {
+        :plain => {}
+        :timer(least, most) => text.add(" wait {least}..{most}")
+        :branch => {
+          text.add("\nbranch r{lane}_{at} from {name}")
+          name = "r{lane}_{at}"
+        }
+      }
+
+      for corner in 1..stretch.corners {
+        text.add(" {x + 150 * corner},{y + 100 * Int(corner % 2 == 0)}")
+      }
+
+      x += stretch.length
+      text.add(" {x},{y} {stretch.mark}")
+    }
+
+    text.add("\n")
+  }
+
+  text
+}
+
+// Returns when the marks of the first finale fall.
+fn first_ticks(runs: [List<Stretch>], tolerance: Int) -> List<Int> {
+  drawn = drawing.parse("floor 30000 4000\ndepot 99,99\ntolerance {tolerance}\n{lines_of(runs)}")
+  arranged = layout.arrange(drawn)
+  toppling = topple.topple(topple.Scene {
+    field: arranged.field,
+    in_single_file: arranged.check_room(drawn),
+    laid: BitSet.new().complement(arranged.field.dominoes.count()),
+    starts: arranged.starts,
+    waits: arranged.waits,
+  })
+
+  arranged.finales[0].map(id => Int(toppling.falls.get(id)?.tick else panic("every domino falls")))
+}
+
+fn is_first_together(runs: [List<Stretch>], tolerance: Int) -> Bool {
+  ticks = first_ticks(runs, tolerance).sorted()
+  ticks[ticks.size - 1] - ticks[0] <= tolerance
+}
+
+test "long runs of like lengths are together, whatever they end in and in any order" (seed: u64) {
+  set_time_limit(120s)
+  var rng = random.new(seed), runs = List<List<Stretch>>()
+  for _ in 0..2 + rng.below(4) { runs.push(tailed(edit rng, 1900 + rng.below(200), "*x")) }
+  tolerance = each(10, 0)
+  expect is_first_together(runs, tolerance) and is_first_together(runs.reversed(), tolerance)
+}
+
+// Returns when a run's mark falls if it's hurried or slowed for a run of this length.
+fn tick_beside(run: [Stretch], length: Int) -> Int {
+  first_ticks([run.list(), [Stretch { joint: :plain, length, mark: "*x" }]], tolerance: 10)[0]
+}
+
+test "two runs are together if either can be as late as the other is early" (seed: u64) {
+  set_time_limit(120s)
+  var rng = random.new(seed)
+  near = tailed(edit rng, 100 + rng.below(1500), "*x")
+  slowest = tick_beside(near, 20_000)
+
+  // The far run is shortened from beyond the limit to a little within it.
+  var far = tailed(edit rng, 0, "*x"), tried = 0
+  for length in reverse 20..slowest * 3 / 2 by 7 {
+    far[0].length = length
+    if tick_beside(far, 14) > slowest + 10 { continue }
+    expect is_first_together([near, far], 10) and is_first_together([far, near], 10)
+    tried += 1
+    if tried == 8 { break }
+  }
+}
