@@ -110,3 +110,53 @@ test "two runs are together if either can be as late as the other is early" (see
     if tried == 8 { break }
   }
 }
+
+fn without_later_marks(take runs: List<List<Stretch>>) -> List<List<Stretch>> {
+  for edit run in runs {
+    for edit stretch in run {
+      if stretch.mark != "*x" { stretch.mark = "" }
+    }
+  }
+
+  runs
+}
+
+fn expect_first_kept(runs: [List<Stretch>], tolerance: Int) {
+  if is_first_together(without_later_marks(runs), tolerance) {
+    expect is_first_together(runs, tolerance)
+  }
+}
+
+// The second needs some of the first's tolerance, or more. The first's runs may be of any length.
+test "later finales never part a first one that's together by itself" (seed: u64) {
+  set_time_limit(120s)
+  var rng = random.new(seed), runs = List<List<Stretch>>()
+  length = 20 + rng.below([60, 1500][rng.below(2)])
+  for lane in 0..2 + rng.below(2) {
+    var run = tailed(edit rng, length + rng.below(length / 2), "*x")
+    onward = if lane == 0 { 1275 + rng.below(40) } else { 730 }
+    run.push(Stretch { joint: :plain, length: onward, mark: "*y" })
+    run.extend(tailed(edit rng, 700 + rng.below(750), "*z"))
+    runs.push(run)
+  }
+
+  expect_first_kept(runs, each(10, 3, 0))
+}
+
+// A mark fixes a domino in place, which can cost a run at its limit 10 ms or so.
+test "nor does a later mark on the way to it, with a meter or more of run to make up for that" (
+  seed: u64,
+) {
+  set_time_limit(120s)
+  var rng = random.new(seed)
+  near = [Stretch { joint: :plain, length: 1000 + rng.below(1500), mark: "*x" }]
+  (before, after) = (100 + rng.below(800), Stretch { joint: :plain, length: 500, mark: "*y" })
+  for more in -20..20 by 4 {
+    length = tick_beside(near, 20_000) * 10_000 / 7020 + more
+    far = [Stretch { joint: :plain, length, mark: "*x" }]
+    for (whole, cut) in [(near, far), (far, near)] {
+      rest = Stretch { ..cut[0], length: cut[0].length - before }
+      expect_first_kept([[whole[0], after], [Stretch { ..after, length: before }, rest]], 10)
+    }
+  }
+}
