@@ -215,12 +215,14 @@ fn trimmed(
     if not 0 < late.abs() <= max_ticks { break }
 
     (before, after) = (spaced.stations[at - 1], spaced.stations[at + 1])
-    (first, last) = (track.domino_at(before), track.domino_at(after))
     station = spaced.stations[at]
-    present = ticks_through(first, track.domino_at(station), last)
+    var mark = track.bookmark_at(before), ahead = copy mark
+    first = track.next_domino(edit mark, before)
+    (middle, last) = (track.next_domino(edit ahead, station), track.next_domino(edit ahead, after))
+    present = ticks_through(first, middle, last)
     for slid in station - max_slide..=station + max_slide {
       if not is_safe_pitch(slid - before) or not is_safe_pitch(after - slid) { continue }
-      change = ticks_through(first, track.domino_at(slid), last) - present
+      change = ticks_through(first, track.next_domino(edit mark, slid), last) - present
       if (late + change).abs() < late.abs() {
         spaced.stations[at] = slid
         spaced.ticks += change
