@@ -68,7 +68,7 @@ The spot may be the depot itself. Like the depot, it's refused if it's too close
 
 | Step | In src/ |
 |-|-|
-| Choose when each fork and mark should fall, set the timers, and space the dominoes to match | layout, track, timing, spacing |
+| Choose when each fork and mark should fall, set the timers, and space the dominoes to match | layout, track, timing, fitting, spacing |
 | Index the dominoes, and pick out those in single file, which need no search for neighbors | dominoes, field, single_file |
 | Order the work by picking the finished layout up, over a grid with a bit for each square centimeter | survey, spirals, picker, pending, route, grid, bitmap, cells |
 | Cut that into trips from the depot, reverse them, and find a way to the parking spot | planner, trail, shade, itinerary |

@@ -4,6 +4,9 @@ import bitset { BitSet }
 import random { Rng }
 import ./drawing
 import ./layout
+import ./plain/whole as plain
+import ./report
+import ./show
 import ./topple
 
 // `joint` comes between the stretch before and this one. A wavy one has that many corners.
@@ -159,4 +162,17 @@ test "nor does a later mark on the way to it, with a meter or more of run to mak
       expect_first_kept([[whole[0], after], [Stretch { ..after, length: before }, rest]], 10)
     }
   }
+}
+
+test "the report is the plain version's" (seed: u64) {
+  set_time_limit(120s)
+  var rng = random.new(seed), runs = List<List<Stretch>>()
+  length = 20 + rng.below([60, 400][rng.below(2)])
+  for _ in 0..2 + rng.below(2) {
+    runs.push(["*x", "*y"].flat_map(mark => tailed(edit rng, length + rng.below(length), mark)))
+  }
+
+  text = "floor 4000 2000\ndepot 99,99\ntolerance {each(10, 0)}\n{lines_of(runs)}"
+  written = report.write(show.perform(drawing.parse(text))).join("")
+  expect plain.output(text, frame_count: 0, size: 1).starts_with(written)
 }

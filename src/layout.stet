@@ -5,6 +5,7 @@ import ./domino { Domino }
 import ./drawing { Branch, Drawing, Wait }
 import ./dominoes { Dominoes, Id, Packed, Run, pack }
 import ./field { Field, batch_size }
+import ./fitting { spread_of }
 import ./geometry { Heading, Point, mm, turn_between, turned }
 import ./sharing
 import ./spacing { Span }
@@ -38,15 +39,20 @@ data Placed {
 
 fn place(drawn: Drawing) -> Placed {
   tracks = trace_tracks(drawn.branches)
-  var (legs, timers) = cut_legs(drawn.branches, tracks)
+  (legs, timers) = cut_legs(drawn.branches, tracks)
   groups = sharing.groups(
     legs.size,
     at => 20 + (legs[at].span.to - legs[at].span.from) / spacing.max_pitch,
   )
-  planned = schedule(legs, timers, drawn, time_legs(legs, groups, tracks))
-  for at, timer in timers { legs[timer.leg].waited += planned.waits[at] }
-  spacings = space_legs(legs, groups, tracks, planned.ends, drawn.tolerance)
-  settings = final_waits(legs, timers, drawn, planned, spacings)
+  course = Course {
+    tracks,
+    groups,
+    timers,
+    finale_count: drawn.finales.size,
+    tolerance: drawn.tolerance,
+  }
+
+  Balance { spacings, settled } = course.balance(legs, time_legs(legs, groups, tracks))
 
   // A leg has a domino at the end of each pitch, and a branch's first leg has one before those.
   var runs = List<Run>(), starts = List<Id>(), bounds: List<Int> = [0]
@@ -64,7 +70,7 @@ fn place(drawn: Drawing) -> Placed {
   var waits = Map<Id, Size>()
   for at, timer in timers {
     id = if timer.is_late_start { bounds[timer.leg] } else { bounds[timer.leg + 1] - 1 }
-    waits[u32(id)] = settings[at]
+    waits[u32(id)] = settled.waits[at]
   }
 
   var packed = List<Packed>.filled(bounds[legs.size], 0)
@@ -365,21 +371,30 @@ fn time_legs(legs: [Leg], groups: [Int], tracks: [Track]) -> List<timing.Leg> {
   })
 }
 
-fn schedule(
-  legs: [Leg],
-  timers: [Timer],
-  drawn: Drawing,
-  take timed: List<timing.Leg>,
-) -> Schedule {
-  ranges = timers.map(timer => {
-    timing.Timer { leg: timer.leg, least: timer.wait.least, most: timer.wait.most }
-  })
+// What stays the same while a drawing's legs are balanced.
+data Course { tracks: [Track], groups: [Int], timers: [Timer], finale_count: Int, tolerance: Int }
 
-  timing.schedule(timed, ranges, marked_legs(legs, drawn), drawn.tolerance)
+// The legs' spacings, and the ends and the waits that they lead to.
+data Balance { spacings: List<Spacing>, settled: Schedule }
+
+// `timed` has the times that each leg's spacing is taken to be able to take.
+fn Course.balance(self, take legs: List<Leg>, timed: [timing.Leg]) -> Balance {
+  finales = @marked_legs(legs)
+  planned = @schedule(timed, finales)
+  for at, timer in @timers { legs[timer.leg].waited += planned.waits[at] }
+  spacings = space_legs(legs, @groups, @tracks, planned.ends, @tolerance)
+  ends = spacings.map(spaced => spaced.ends)
+  if not @is_parted(ends, planned, finales) {
+    return Balance { spacings, settled: Schedule { ends, waits: planned.waits } }
+  }
+
+  reset = @with_timers_reset(legs, spacings, finales)
+  if not @is_parted(reset.settled.ends, planned, finales) { return reset }
+  @better(reset, @fitted(legs, timed, planned, finales), finales)
 }
 
-fn marked_legs(legs: [Leg], drawn: Drawing) -> List<List<Int>> {
-  var finales = List.filled(drawn.finales.size, List<Int>())
+fn Course.marked_legs(self, legs: [Leg]) -> List<List<Int>> {
+  var finales = List.filled(@finale_count, List<Int>())
   for at, leg in legs {
     if leg.finale is some(finale) { finales[finale].push(at) }
   }
@@ -387,27 +402,107 @@ fn marked_legs(legs: [Leg], drawn: Drawing) -> List<List<Int>> {
   finales
 }
 
-// The shortest waits leave the spacing no room to make up for a short leg that misses its time. If
-// that parts a finale, the timers are set again, for the times that the legs really take.
-fn final_waits(
-  legs: [Leg],
-  timers: [Timer],
-  drawn: Drawing,
-  planned: Schedule,
-  spacings: [Spacing],
-) -> List<Size> {
-  is_parted = not timers.is_empty() and marked_legs(legs, drawn).any(members => {
-    meant = spread_of(members.map(at => planned.ends[at]))
-    spread_of(members.map(at => spacings[at].ends)) > max(meant, drawn.tolerance)
+fn Course.schedule(self, take timed: List<timing.Leg>, finales: [List<Int>]) -> Schedule {
+  ranges = @timers.map(timer => {
+    timing.Timer { leg: timer.leg, least: timer.wait.least, most: timer.wait.most }
   })
 
-  if not is_parted { return planned.waits }
-  real = List.filled_by(legs.size, at => {
+  timing.schedule(timed, ranges, finales, @tolerance)
+}
+
+// Says whether legs that missed their times have parted a finale, or widened one that's apart.
+fn Course.is_parted(self, ends: [Int], planned: Schedule, finales: [List<Int>]) -> Bool {
+  finales.any(
+    members => spread_of(ends, members) > max(spread_of(planned.ends, members), @tolerance)
+  )
+}
+
+// The shortest waits leave the spacing no room to make up for a short leg that misses its time. So
+// this sets the timers again, for the times that the legs really take.
+fn Course.with_timers_reset(
+  self,
+  legs: [Leg],
+  take spacings: List<Spacing>,
+  finales: [List<Int>],
+) -> Balance {
+  real = real_times(legs, spacings)
+  Balance { spacings, settled: @schedule(real, finales) }
+}
+
+fn real_times(legs: [Leg], spacings: [Spacing]) -> List<timing.Leg> {
+  List.filled_by(legs.size, at => {
     ticks = legs[at].handover + spacings[at].ends - spacings[at].begins
     timing.Leg { previous: legs[at].previous, fewest_ticks: ticks, most_ticks: ticks }
   })
-
-  schedule(legs, timers, drawn, real).waits
 }
 
-fn spread_of(ticks: [Int]) -> Int { (ticks.max() else 0) - (ticks.min() else 0) }
+// Spaces the legs again, for ends near the planned ones that they can keep to exactly.
+fn Course.fitted(
+  self,
+  take legs: List<Leg>,
+  timed: [timing.Leg],
+  planned: Schedule,
+  finales: [List<Int>],
+) -> Balance {
+  var trials = timed.map(range => Trials { range })
+  for timer in @timers {
+    trials[timer.leg].least_wait += timer.wait.least
+    trials[timer.leg].most_wait += timer.wait.most
+  }
+
+  found = fitting.fit(
+    legs.map(leg => leg.previous),
+    planned.ends,
+    finales,
+    @tolerance,
+    (at, ticks) => {
+      trials[at].shortest_wait(legs[at], @tracks, ticks) is not none
+    },
+  )
+
+  ends = List.filled_by(legs.size, at => found[at] else planned.ends[at])
+  for at, edit leg in legs {
+    if found[at] is none { continue }
+    ticks = ends[at] - (leg.previous.map(previous => ends[previous]) else 0)
+    leg.waited = trials[at].shortest_wait(leg, @tracks, ticks) else panic("it was found to fit")
+  }
+
+  // No mark may leave its new end to keep another company.
+  spacings = space_legs(legs, @groups, @tracks, ends, tolerance: Int.max_value())
+  @with_timers_reset(legs, spacings, finales)
+}
+
+// Which times a leg's spacing was found to take exactly, and which it misses.
+data Trials {
+  range: timing.Leg,
+  least_wait: Int = 0,
+  most_wait: Int = 0,
+  hits: Map<Int, Bool> = Map(),
+}
+
+// Returns the least that the leg's timers can wait, if it's to take just this long with them.
+fn Trials.shortest_wait(edit self, leg: Leg, tracks: [Track], ticks: Int) -> Int? {
+  for wait in max(@least_wait, ticks - @range.most_ticks)..=min(
+    @most_wait,
+    ticks - @range.fewest_ticks,
+  ) {
+    if @is_hit(tracks[leg.branch], leg.span, ticks - wait - leg.handover) { return wait }
+  }
+
+  none
+}
+
+fn Trials.is_hit(edit self, path: Track, span: Span, ticks: Int) -> Bool {
+  @hits.get_or_insert_by(ticks, () => spacing.space(path, span, ticks).ticks == ticks)
+}
+
+// As in a schedule, which finales are apart counts first, then the others' spreads, and then
+// theirs.
+fn Course.better(self, take one: Balance, take other: Balance, finales: [List<Int>]) -> Balance {
+  if @rank(other, finales) < @rank(one, finales) { other } else { one }
+}
+
+fn Course.rank(self, balance: Balance, finales: [List<Int>]) -> List<Int> {
+  spreads = finales.map(members => spread_of(balance.settled.ends, members))
+  spreads.map(spread => Int(spread > @tolerance)) + spreads.sorted_by(spread => spread > @tolerance)
+}

@@ -108,3 +108,16 @@ for depot in 91800,200 200,200; do
   timeout 10 "$PROGRAM" spiral > report
   grep -q '  s  1,009,737 dominoes from 46200,46000 to ' report
 done
+
+# 10,000 runs that each end in two short stretches are together with no tolerance.
+awk 'BEGIN {
+  print "floor 200000 50000\ndepot 200,200\ntolerance 0"
+  for (i = 0; i < 10000; i++) {
+    x = 500 + 1900 * int(i / 100)
+    y = 500 + 480 * (i % 100)
+    printf "start run%d %d,%d %d,%d wait 9 %d,%d wait 9 %d,%d *all\n",
+      i, x, y, x + 1500, y, x + 1520 + i % 41, y, x + 1580 + i % 37, y
+  }
+}' > tails
+timeout 30 "$PROGRAM" tails > report
+grep -q 'together, within 0 ms' report

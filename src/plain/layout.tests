@@ -2,8 +2,9 @@
 import ./domino { Domino }
 import ./drawing { Branch, Drawing, Wait }
 import ./field { Field, Id }
+import ./fitting { spread_of }
 import ./geometry { Heading, Point, mm, turn_between, turned }
-import ./spacing { Span }
+import ./spacing { Spaced, Span }
 import ./timing { Schedule }
 import ./track { SharpTurn, Track }
 
@@ -25,18 +26,18 @@ pub fn Layout.branch_of(self, id: Id) -> Int { @runs.partition_point(run => run.
 pub fn arrange(drawn: Drawing) -> Layout {
   tracks = trace_tracks(drawn.branches)
   legs = cut_legs(drawn.branches, tracks)
-  Schedule { ends, waits } = schedule(legs, drawn, at => {
-    (path, span) = (tracks[legs[at].branch], legs[at].span)
-    (spacing.fewest_ticks(path, span), spacing.most_ticks(path, span))
+  ranges = legs.map(leg => {
+    (
+      spacing.fewest_ticks(tracks[leg.branch], leg.span),
+      spacing.most_ticks(tracks[leg.branch], leg.span),
+    )
   })
 
-  var dominoes = List<Domino>(), runs = List<Run>(), starts = List<Id>(), arrivals = List<Int>()
+  Balance { spacings, settled } = balance(legs, tracks, drawn, ranges)
+  var dominoes = List<Domino>(), runs = List<Run>(), starts = List<Id>(), timers = List<Id>()
   var finales = List.filled(drawn.finales.size, List<Id>())
-  var marked_legs = List.filled(drawn.finales.size, List<Int>())
-  var timers = List<Id>(), spaced_ticks = List<Int>()
   for at, leg in legs {
-    (path, earlier_timers) = (tracks[leg.branch], timers.size)
-    waited = waits[earlier_timers..earlier_timers + leg.waits().size].sum()
+    path = tracks[leg.branch]
     if leg.span.from == 0 {
       first = u32(dominoes.size)
       dominoes.push(path.domino_at(0))
@@ -45,28 +46,7 @@ pub fn arrange(drawn: Drawing) -> Layout {
       if leg.late_start is not none { timers.push(first) }
     }
 
-    // This counts from when the leg before really ends, so that small errors don't add up.
-    begins = leg.handover
-      + waited
-      + if leg.previous is some(previous) { arrivals[previous] } else { 0 }
-    var spaced = spacing.space(path, leg.span, ends[at] - begins)
-
-    // A short leg can't take just any time, so two marks may miss theirs on opposite sides. If that
-    // parts them, the later one tries missing as the first did.
-    if leg.finale is some(finale) {
-      others = marked_legs[finale].map(other => arrivals[other])
-      if marked_legs[finale].first() is some(first)
-          and spread_of(others + [begins + spaced.ticks]) > drawn.tolerance {
-        retry = spacing.space(path, leg.span, ends[at] + arrivals[first] - ends[first] - begins)
-        if spread_of(others + [begins + retry.ticks]) <= drawn.tolerance { spaced = retry }
-      }
-
-      marked_legs[finale].push(at)
-    }
-
-    arrivals.push(begins + spaced.ticks)
-    spaced_ticks.push(spaced.ticks)
-    for station in spaced.stations[1..] { dominoes.push(path.domino_at(station)) }
+    for station in spacings[at].stations[1..] { dominoes.push(path.domino_at(station)) }
 
     last = u32(dominoes.size - 1)
     runs[leg.branch].last = last
@@ -74,32 +54,17 @@ pub fn arrange(drawn: Drawing) -> Layout {
     if leg.wait is not none { timers.push(last) }
   }
 
-  // If legs that missed their times have parted a finale, the timers are set again for this
-  // spacing.
-  is_parted = marked_legs.any(members => {
-    real = spread_of(members.map(at => arrivals[at]))
-    real > drawn.tolerance and real > spread_of(members.map(at => ends[at]))
-  })
-
-  settings = if is_parted {
-    schedule(legs, drawn, at => (spaced_ticks[at], spaced_ticks[at])).waits
-  } else {
-    waits
-  }
-
   arranged = Layout {
     field: Field(dominoes),
     runs,
     starts,
     finales,
-    waits: Map.of_pairs(List.filled_by(timers.size, at => (timers[at], settings[at]))),
+    waits: Map.of_pairs(List.filled_by(timers.size, at => (timers[at], settled.waits[at]))),
   }
 
   arranged.check_room(drawn)
   arranged
 }
-
-fn spread_of(ticks: [Int]) -> Int { (ticks.max() else 0) - (ticks.min() else 0) }
 
 fn Layout.check_room(self, drawn: Drawing) {
   for run in @runs {
@@ -259,23 +224,160 @@ fn cut_legs(branches: [Branch], tracks: [Track]) -> List<Leg> {
   legs
 }
 
-// `span_ticks` gives the fewest and the most ticks that a leg's span can take.
-fn schedule(legs: [Leg], drawn: Drawing, span_ticks: fn(Int) -> (Int, Int)) -> Schedule {
-  var timers = List<timing.Timer>()
-  var timed = List<timing.Leg>(), finales = List.filled(drawn.finales.size, List<Int>())
+// The fewest and the most ticks that each leg's span is taken to be able to take.
+type Ranges = List<(Int, Int)>
+
+fn schedule(legs: [Leg], drawn: Drawing, ranges: Ranges) -> Schedule {
+  var timers = List<timing.Timer>(), timed = List<timing.Leg>()
   for at, leg in legs {
-    (fewest, most) = span_ticks(at)
+    (fewest, most) = ranges[at]
     timed.push(timing.Leg {
       previous: leg.previous,
       fewest_ticks: leg.handover + fewest,
       most_ticks: leg.handover + most,
     })
 
-    if leg.finale is some(finale) { finales[finale].push(at) }
     for wait in leg.waits() {
       timers.push(timing.Timer { leg: at, least: wait.least, most: wait.most })
     }
   }
 
-  timing.schedule(timed, timers, finales, drawn.tolerance)
+  timing.schedule(timed, timers, marked_legs(legs, drawn), drawn.tolerance)
+}
+
+fn marked_legs(legs: [Leg], drawn: Drawing) -> List<List<Int>> {
+  var finales = List.filled(drawn.finales.size, List<Int>())
+  for at, leg in legs {
+    if leg.finale is some(finale) { finales[finale].push(at) }
+  }
+
+  finales
+}
+
+// The legs' spacings, and the ends and the waits that they lead to.
+data Balance { spacings: List<Spaced>, settled: Schedule }
+
+fn balance(legs: [Leg], tracks: [Track], drawn: Drawing, ranges: Ranges) -> Balance {
+  planned = schedule(legs, drawn, ranges)
+  var waited = List<Int>(), timers = 0
+  for leg in legs {
+    waited.push(planned.waits[timers..timers + leg.waits().size].sum())
+    timers += leg.waits().size
+  }
+
+  (spacings, ends) = space_legs(legs, tracks, planned.ends, waited, drawn.tolerance)
+  if not is_parted(legs, drawn, ends, planned) {
+    return Balance { spacings, settled: Schedule { ends, waits: planned.waits } }
+  }
+
+  // Legs have missed their times. The timers may make up for that, or else other ends nearby.
+  reset = with_timers_reset(legs, drawn, spacings)
+  if not is_parted(legs, drawn, reset.settled.ends, planned) { return reset }
+
+  var times = Map<(Int, Int), Int>()
+  previous = legs.map(leg => leg.previous)
+  found = fitting.fit(
+    previous,
+    planned.ends,
+    marked_legs(legs, drawn),
+    drawn.tolerance,
+    (at, ticks) => {
+      shortest_wait(legs, tracks, ranges, at, ticks, edit times) is not none
+    },
+  )
+
+  fitted = List.filled_by(legs.size, at => found[at] else planned.ends[at])
+  for at in 0..legs.size {
+    if found[at] is none { continue }
+    ticks = fitted[at] - if previous[at] is some(before) { fitted[before] } else { 0 }
+    waited[at] = shortest_wait(legs, tracks, ranges, at, ticks, edit times) else panic("it fits")
+  }
+
+  again = space_legs(legs, tracks, fitted, waited, tolerance: Int.max_value()).0
+  best_of([reset, with_timers_reset(legs, drawn, again)], legs, drawn)
+}
+
+// Returns the legs' spacings, and when they really end.
+fn space_legs(
+  legs: [Leg],
+  tracks: [Track],
+  ends: [Int],
+  waited: [Int],
+  tolerance: Int,
+) -> (List<Spaced>, List<Int>) {
+  var spacings = List<Spaced>(), arrivals = List<Int>(), marked = Map<Int, List<Int>>()
+  for at, leg in legs {
+    // This counts from when the leg before really ends, so that small errors don't add up.
+    begins = leg.handover
+      + waited[at]
+      + if leg.previous is some(previous) { arrivals[previous] } else { 0 }
+    path = tracks[leg.branch]
+    var spaced = spacing.space(path, leg.span, ends[at] - begins)
+
+    // A short leg can't take just any time, so two marks may miss theirs on opposite sides. If that
+    // parts them, the later one tries missing as the first did.
+    if leg.finale is some(finale) {
+      edit members = marked.get_or_insert(finale, [])
+      members.push(at)
+      first = members[0]
+      if spread_of(arrivals + [begins + spaced.ticks], members) > tolerance {
+        retry = spacing.space(path, leg.span, ends[at] + arrivals[first] - ends[first] - begins)
+        if spread_of(arrivals + [begins + retry.ticks], members) <= tolerance { spaced = retry }
+      }
+    }
+
+    arrivals.push(begins + spaced.ticks)
+    spacings.push(spaced)
+  }
+
+  (spacings, arrivals)
+}
+
+fn is_parted(legs: [Leg], drawn: Drawing, ends: [Int], planned: Schedule) -> Bool {
+  marked_legs(legs, drawn).any(members => {
+    real = spread_of(ends, members)
+    real > drawn.tolerance and real > spread_of(planned.ends, members)
+  })
+}
+
+fn with_timers_reset(legs: [Leg], drawn: Drawing, spacings: [Spaced]) -> Balance {
+  Balance {
+    spacings,
+    settled: schedule(legs, drawn, spacings.map(spaced => (spaced.ticks, spaced.ticks))),
+  }
+}
+
+// Returns the least that a leg's timers can wait, if it's to take just this long with them. `times`
+// keeps what each leg took when it was spaced for a time.
+fn shortest_wait(
+  legs: [Leg],
+  tracks: [Track],
+  ranges: Ranges,
+  at: Int,
+  ticks: Int,
+  edit times: Map<(Int, Int), Int>,
+) -> Int? {
+  (leg, (fewest, most)) = (legs[at], ranges[at])
+  for wait in leg.waits().sum(timer => timer.least)..=leg.waits().sum(timer => timer.most) {
+    aim = ticks - leg.handover - wait
+    if not fewest <= aim <= most { continue }
+    took = times.get_or_insert_by(
+      (at, aim),
+      () => spacing.space(tracks[leg.branch], leg.span, aim).ticks,
+    )
+    if took == aim { return wait }
+  }
+
+  none
+}
+
+// As in a schedule, which finales are apart counts first, then the others' spreads, and then
+// theirs.
+fn best_of(balances: [Balance], legs: [Leg], drawn: Drawing) -> Balance {
+  balances.min_by(one => {
+    spreads = marked_legs(legs, drawn).map(members => spread_of(one.settled.ends, members))
+    spreads.map(spread => Int(spread > drawn.tolerance))
+      + spreads.filter(spread => spread <= drawn.tolerance)
+      + spreads.filter(spread => spread > drawn.tolerance)
+  }) else panic("there's one")
 }

@@ -1,0 +1,167 @@
+// A schedule takes any time in a leg's range to be possible, but a short leg can take only some.
+// This searches near a schedule for ends that the legs can really keep to, a finale at a time.
+
+// How far an end may move. A short leg's times are about 13 ticks apart, and a wavy one's can be
+// farther near its limit.
+const max_shift = 31
+
+// A search that can't succeed could take long to find that out, so each has this many steps.
+const least_steps = 100_000
+const steps_per_leg = 40
+
+// `previous` and `planned` have each leg's previous one and its end. `can_take` is given a leg and
+// a time from the end of its previous one. Returns new ends for the legs that lead to the finales.
+//
+// Those that were planned to be together go first, and none is changed for a later one. A finale's
+// marks keep their ends if they can, since later ones count on that. If not, they stay within the
+// tolerance, or as close as was planned. If they can't do that either, its legs get no ends.
+pub fn fit(
+  previous: [Int?],
+  planned: [Int],
+  finales: [List<Int>],
+  tolerance: Int,
+  can_take: fn(Int, Int) -> Bool,
+) -> List<Int?> {
+  var search = Search {
+    nodes: List.filled_by(planned.size, at => Node {
+      previous: previous[at],
+      planned: planned[at],
+    }),
+  }
+
+  for members in finales.sorted_by(members => spread_of(planned, members) > tolerance) {
+    search.fit(members, max(tolerance, spread_of(planned, members)), can_take)
+  }
+
+  search.nodes.map(node => node.end)
+}
+
+pub fn spread_of(ends: [Int], members: [Int]) -> Int {
+  ticks = members.map(member => ends[member])
+  (ticks.max() else 0) - (ticks.min() else 0)
+}
+
+data Node {
+  previous: Int?,
+  planned: Int,
+  end: Int? = none,
+  is_open: Bool = false,  // It leads to the present finale, and to none that was fitted before.
+  next: List<Int> = [],   // the open legs that follow it
+  ruled_out: u64 = 0,     // a bit for each end that it may not have, in the order of `shift_at`
+}
+
+type Search { nodes: List<Node>, steps_left: Int = 0 }
+
+// The shifts go 0, -1, 1, -2, 2 and so on.
+const shift_count = 2 * max_shift + 1
+
+fn shift_at(rank: Int) -> Int {
+  if rank % 2 == 0 { rank / 2 } else { -(rank + 1) / 2 }
+}
+
+fn Search.fit(edit self, members: [Int], spread: Int, can_take: fn(Int, Int) -> Bool) {
+  open = @open_up(members)
+  ticks = members.map(member => @nodes[member].planned)
+  (some(earliest), some(latest)) = (ticks.min(), ticks.max()) else return
+
+  @steps_left = least_steps + steps_per_leg * open.size
+  var is_fitted = @try_ends(open, members, (member, end) => end == member, can_take)
+
+  @steps_left = least_steps + steps_per_leg * open.size
+  for rank in 0..shift_count {
+    if is_fitted or @steps_left == 0 { break }
+    first = (earliest + latest) / 2 - spread / 2 + shift_at(rank)
+    is_fitted =
+      @try_ends(open, members, (_, end) => first <= end and end - spread <= first, can_take)
+  }
+
+  for at in open {
+    edit node = @nodes[at]
+    node = Node {
+      previous: node.previous,
+      planned: node.planned,
+      end: if is_fitted { node.end } else { none },
+    }
+  }
+}
+
+// Returns the legs that lead to the members and have no ends yet.
+fn Search.open_up(edit self, members: [Int]) -> List<Int> {
+  var open = List<Int>()
+  for member in members {
+    var at = member
+    while @nodes[at].end is none and not replace(edit @nodes[at].is_open, true) {
+      open.push(at)
+      at = @nodes[at].previous else break
+    }
+  }
+
+  for at in open {
+    if @open_previous(at) is some(previous) { @nodes[previous].next.push(at) }
+  }
+
+  open
+}
+
+fn Search.open_previous(self, at: Int) -> Int? {
+  previous = try @nodes[at].previous
+  if @nodes[previous].is_open { previous } else { none }
+}
+
+// Gives each open leg the nearest end that it can have. If it can have none, the end of its
+// previous leg is ruled out, and that one goes again. `allows` is given a member's planned end and
+// another.
+fn Search.try_ends(
+  edit self,
+  open: [Int],
+  members: [Int],
+  allows: fn(Int, Int) -> Bool,
+  can_take: fn(Int, Int) -> Bool,
+) -> Bool {
+  for at in open { (@nodes[at].end, @nodes[at].ruled_out) = (none, 0) }
+  for member in members {
+    edit node = @nodes[member]
+    if node.end is some(end) and not allows(node.planned, end) { return false }
+    for rank in 0..shift_count {
+      if not allows(node.planned, node.planned + shift_at(rank)) {
+        node.ruled_out |= u64(1) << rank
+      }
+    }
+  }
+
+  var waiting = open.filter(at => @open_previous(at) is none)
+  while waiting.pop() is some(at) {
+    if @steps_left == 0 { return false }
+    @steps_left -= 1
+    begins = if @nodes[at].previous is some(previous) {
+      @nodes[previous].end else continue
+    } else {
+      0
+    }
+
+    if @nodes[at].nearest_end(end => can_take(at, end - begins)) is some(end) {
+      if replace(edit @nodes[at].end, end) != end { waiting.extend(@nodes[at].next) }
+      continue
+    }
+
+    previous = @open_previous(at) else return false
+    @nodes[previous].rule_out_end()
+    waiting.push(previous)
+  }
+
+  true
+}
+
+inline fn Node.nearest_end(self, is_possible: fn(Int) -> Bool) -> Int? {
+  for rank in 0..shift_count {
+    end = @planned + shift_at(rank)
+    if (@ruled_out >> rank) & 1 == 0 and is_possible(end) { return end }
+  }
+
+  none
+}
+
+fn Node.rule_out_end(edit self) {
+  shift = (@end.take() else panic("a leg begins at that end")) - @planned
+  @ruled_out |= u64(1) << (2 * shift.abs() - Int(shift < 0))
+}
