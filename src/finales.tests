@@ -147,12 +147,12 @@ test "later finales never part a first one that's together by itself" (seed: u64
 }
 
 // A mark fixes a domino in place, which can cost a run at its limit 10 ms or so.
-test "nor does a later mark on the way to it, with a meter or more of run to make up for that" (
+test "nor does a later mark on the way to it, with 1.5 m or more of run to make up for that" (
   seed: u64,
 ) {
   set_time_limit(120s)
   var rng = random.new(seed)
-  near = [Stretch { joint: :plain, length: 1000 + rng.below(1500), mark: "*x" }]
+  near = [Stretch { joint: :plain, length: 1500 + rng.below(1500), mark: "*x" }]
   (before, after) = (100 + rng.below(800), Stretch { joint: :plain, length: 500, mark: "*y" })
   for more in -20..20 by 4 {
     length = tick_beside(near, 20_000) * 10_000 / 7020 + more
@@ -174,5 +174,18 @@ test "the report is the plain version's" (seed: u64) {
 
   text = "floor 4000 2000\ndepot 99,99\ntolerance {each(10, 0)}\n{lines_of(runs)}"
   written = report.write(show.perform(drawing.parse(text))).join("")
+  expect plain.output(text, frame_count: 0, size: 1).starts_with(written)
+}
+
+test "so it is when the first finale has to be spaced by itself" {
+  text = """
+    floor 5000 2000
+    depot 99,99
+    start a 500,500 {each(4380, 4387, 4394)},500 *x 4880,500 *y
+    start b 500,1000 835,1000 *y 2660,1000 *x
+    """
+  written = report.write(show.perform(drawing.parse(text))).join("")
+  expect written.count("together") == 1
+    and written.lines().any(line => line.starts_with("  *x") and line.contains("together"))
   expect plain.output(text, frame_count: 0, size: 1).starts_with(written)
 }

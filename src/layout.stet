@@ -52,7 +52,8 @@ fn place(drawn: Drawing) -> Placed {
     tolerance: drawn.tolerance,
   }
 
-  Balance { spacings, settled } = course.balance(legs, time_legs(legs, groups, tracks))
+  Balance { spacings, settled } =
+    course.balance_first_foremost(legs, time_legs(legs, groups, tracks))
 
   // A leg has a domino at the end of each pitch, and a branch's first leg has one before those.
   var runs = List<Run>(), starts = List<Id>(), bounds: List<Int> = [0]
@@ -376,6 +377,42 @@ data Course { tracks: [Track], groups: [Int], timers: [Timer], finale_count: Int
 
 // The legs' spacings, and the ends and the waits that they lead to.
 data Balance { spacings: List<Spacing>, settled: Schedule }
+
+// Later finales pull the first to where its legs may not be able to follow. If it's apart, this
+// tries it by itself, and if it's then together, leaves the others only the legs that don't lead to
+// it.
+fn Course.balance_first_foremost(self, legs: [Leg], timed: [timing.Leg]) -> Balance {
+  (finales, joint) = (@marked_legs(legs), @balance(legs, timed))
+  if finales.size < 2 or not @is_apart(joint, finales[0]) { return joint }
+
+  unmarked = legs.map(leg => Leg { ..leg, finale: if leg.finale == 0 { 0 } else { none } })
+  var ranges = timed.list(), alone = @balance(unmarked, timed)
+
+  // A later mark on the way fixes a domino in place. Uneven spacings may win back what that costs.
+  leads = timing.lead_to_finales(timed, finales[..1])
+  if @is_apart(alone, finales[0]) and finales[1..].any(members => members.any(at => leads[at])) {
+    for at, leg in legs {
+      if not leads[at] { continue }
+      (fewest, most) = spacing.uneven_limits(@tracks[leg.branch], leg.span)
+      ranges[at].fewest_ticks = leg.handover + fewest
+      ranges[at].most_ticks = leg.handover + most
+    }
+
+    alone = @balance(unmarked, ranges)
+  }
+
+  if @is_apart(alone, finales[0]) { return joint }
+
+  for at, real in real_times(legs, alone.spacings) {
+    if leads[at] { ranges[at] = real }
+  }
+
+  @better(@balance(legs, ranges), alone, finales)
+}
+
+fn Course.is_apart(self, balance: Balance, members: [Int]) -> Bool {
+  spread_of(balance.settled.ends, members) > @tolerance
+}
 
 // `timed` has the times that each leg's spacing is taken to be able to take.
 fn Course.balance(self, take legs: List<Leg>, timed: [timing.Leg]) -> Balance {

@@ -12,6 +12,9 @@ pub const max_pitch = 38 * mm
 const quickest_hop = ticks_to_cross(min_pitch - domino.thickness)
 const slowest_hop = ticks_to_cross(max_pitch - domino.thickness)
 
+// The longest pitch that's sure to take the quickest hop, however its dominoes' places are rounded.
+const quickest_pitch = domino.thickness + reach_after[quickest_hop] - 1
+
 const max_trim_ticks = 12
 const max_slide = 1 * mm
 
@@ -40,6 +43,15 @@ pub fn fewest_ticks(track: Track, span: Span) -> Int {
 
 pub fn most_ticks(track: Track, span: Span) -> Int {
   even_ticks(track, span, (span.to - span.from).ceil_div(max_pitch))
+}
+
+// Returns the fewest and the most ticks that `space` comes to, when it's asked for more than it can
+// do.
+pub fn uneven_limits(track: Track, span: Span) -> (Int, Int) {
+  (
+    min(fewest_ticks(track, span), space(track, span, 0).ticks),
+    max(most_ticks(track, span), space(track, span, span.slowest_aim()).ticks),
+  )
 }
 
 // Each pitch is what's left of the span over the hops that are left, rounded.
@@ -86,7 +98,8 @@ fn evened(track: Track, span: Span, take best: Spaced, ticks: Int) -> Spaced {
   claim is_safely_spaced(result.stations, span.from, span.to)
 
   length = span.to - span.from
-  (fewest, most) = (length.ceil_div(max_pitch), first_count(length, ticks: 0))
+  (fewest, most) =
+    (length.ceil_div(max_pitch), min(length.ceil_div(quickest_pitch), length / min_pitch))
   nearest =
     fewest + (most - fewest).partition_point(more => even_ticks(track, span, fewest + more) > ticks)
   for hops in max(nearest - 3, fewest)..=min(nearest + 3, most) {

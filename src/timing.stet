@@ -68,7 +68,7 @@ pub fn schedule(
 }
 
 // Says of each leg whether it or one that comes after it is in a finale.
-fn lead_to_finales(legs: [Leg], finales: [List<Int>]) -> List<Bool> {
+pub fn lead_to_finales(legs: [Leg], finales: [List<Int>]) -> List<Bool> {
   var leads = List.filled(legs.size, false)
   for members in finales {
     for member in members { leads[member] = true }

@@ -33,7 +33,7 @@ pub fn arrange(drawn: Drawing) -> Layout {
     )
   })
 
-  Balance { spacings, settled } = balance(legs, tracks, drawn, ranges)
+  Balance { spacings, settled } = balance_first_foremost(legs, tracks, drawn, ranges)
   var dominoes = List<Domino>(), runs = List<Run>(), starts = List<Id>(), timers = List<Id>()
   var finales = List.filled(drawn.finales.size, List<Id>())
   for at, leg in legs {
@@ -256,6 +256,49 @@ fn marked_legs(legs: [Leg], drawn: Drawing) -> List<List<Int>> {
 
 // The legs' spacings, and the ends and the waits that they lead to.
 data Balance { spacings: List<Spaced>, settled: Schedule }
+
+// Later finales pull the first to where its legs may not be able to follow. If it's apart, this
+// tries it by itself, and if it's then together, leaves the others only the legs that don't lead to
+// it.
+fn balance_first_foremost(
+  legs: [Leg],
+  tracks: [Track],
+  drawn: Drawing,
+  take ranges: Ranges,
+) -> Balance {
+  joint = balance(legs, tracks, drawn, ranges)
+  [first, _, ..] = marked_legs(legs, drawn) else return joint
+  if spread_of(joint.settled.ends, first) <= drawn.tolerance { return joint }
+
+  var on_the_way = Set.of(first)
+  for at, leg in reverse legs {
+    if on_the_way.has(at) and leg.previous is some(previous) { on_the_way.add(previous) }
+  }
+
+  var unmarked = legs.list()
+  for edit leg in unmarked {
+    if leg.finale != 0 { leg.finale = none }
+  }
+
+  // A later mark on the way fixes a domino in place. Uneven spacings may win back what that costs.
+  var alone = balance(unmarked, tracks, drawn, ranges)
+  if spread_of(alone.settled.ends, first) > drawn.tolerance
+      and on_the_way.any(at => (legs[at].finale else 0) > 0) {
+    for at in on_the_way {
+      ranges[at] = spacing.uneven_limits(tracks[legs[at].branch], legs[at].span)
+    }
+
+    alone = balance(unmarked, tracks, drawn, ranges)
+  }
+
+  if spread_of(alone.settled.ends, first) > drawn.tolerance { return joint }
+
+  for at in on_the_way {
+    ranges[at] = (alone.spacings[at].ticks, alone.spacings[at].ticks)
+  }
+
+  best_of([balance(legs, tracks, drawn, ranges), alone], legs, drawn)
+}
 
 fn balance(legs: [Leg], tracks: [Track], drawn: Drawing, ranges: Ranges) -> Balance {
   planned = schedule(legs, drawn, ranges)

@@ -12,6 +12,9 @@ pub const max_pitch = 38 * mm
 const quickest_hop = ticks_to_cross(min_pitch - domino.thickness)
 const slowest_hop = ticks_to_cross(max_pitch - domino.thickness)
 
+// The longest pitch that's sure to take the quickest hop, however its dominoes' places are rounded.
+const quickest_pitch = domino.thickness + reach_after[quickest_hop] - 1
+
 const max_trim_ticks = 12
 const max_slide = 1 * mm
 
@@ -28,6 +31,15 @@ pub data Spaced { stations: List<Int>, ticks: Int }
 pub fn fewest_ticks(track: Track, span: Span) -> Int { pace(track, span, aim: 0).ticks }
 
 pub fn most_ticks(track: Track, span: Span) -> Int { pace(track, span, span.slowest_aim()).ticks }
+
+// Returns the fewest and the most ticks that `space` comes to, when it's asked for more than it can
+// do.
+pub fn uneven_limits(track: Track, span: Span) -> (Int, Int) {
+  (
+    min(fewest_ticks(track, span), space(track, span, 0).ticks),
+    max(most_ticks(track, span), space(track, span, span.slowest_aim()).ticks),
+  )
+}
 
 // Returns the spacing whose time is closest to `ticks`, among those that it tries. A bend near the
 // end speeds the run up too late for `pace` to make up for it, so this aims off until they cancel.
@@ -55,7 +67,8 @@ pub fn space(track: Track, span: Span, ticks: Int) -> Spaced {
 // closest.
 fn evened(track: Track, span: Span, take best: Spaced, ticks: Int) -> Spaced {
   length = span.to - span.from
-  (fewest, most) = (length.ceil_div(max_pitch), count_hops(length, ticks: 0, guess: 0))
+  (fewest, most) =
+    (length.ceil_div(max_pitch), min(length.ceil_div(quickest_pitch), length / min_pitch))
   nearest = fewest
     + (most - fewest).partition_point(more => evenly(track, span, fewest + more).ticks > ticks)
   for hops in max(nearest - 3, fewest)..=min(nearest + 3, most) {
