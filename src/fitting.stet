@@ -5,9 +5,11 @@
 // farther near its limit.
 const max_shift = 31
 
-// A search that can't succeed could take long to find that out, so each has this many steps.
-const least_steps = 100_000
-const steps_per_leg = 40
+// A search that can't succeed could take long to find that out. So each has some steps for its
+// legs, and what the earlier ones left of theirs and of those that are to spare.
+const spare_steps = 200_000
+
+fn steps_for(leg_count: Int) -> Int { 1000 + 40 * leg_count }
 
 // `previous` and `planned` have each leg's previous one and its end. `can_take` is given a leg and
 // a time from the end of its previous one. Returns new ends for the legs that lead to the finales.
@@ -50,7 +52,7 @@ data Node {
   ruled_out: u64 = 0,     // a bit for each end that it may not have, in the order of `shift_at`
 }
 
-type Search { nodes: List<Node>, steps_left: Int = 0 }
+type Search { nodes: List<Node>, steps_left: Int = spare_steps }
 
 // The shifts go 0, -1, 1, -2, 2 and so on.
 const shift_count = 2 * max_shift + 1
@@ -64,10 +66,10 @@ fn Search.fit(edit self, members: [Int], spread: Int, can_take: fn(Int, Int) -> 
   ticks = members.map(member => @nodes[member].planned)
   (some(earliest), some(latest)) = (ticks.min(), ticks.max()) else return
 
-  @steps_left = least_steps + steps_per_leg * open.size
-  var is_fitted = @try_ends(open, members, (member, end) => end == member, can_take)
+  @steps_left += steps_for(open.size)
+  var is_fitted = @try_ends(open, members, (planned, end) => end == planned, can_take)
 
-  @steps_left = least_steps + steps_per_leg * open.size
+  @steps_left += steps_for(open.size)
   for rank in 0..shift_count {
     if is_fitted or @steps_left == 0 { break }
     first = (earliest + latest) / 2 - spread / 2 + shift_at(rank)

@@ -378,9 +378,8 @@ data Course { tracks: [Track], groups: [Int], timers: [Timer], finale_count: Int
 // The legs' spacings, and the ends and the waits that they lead to.
 data Balance { spacings: List<Spacing>, settled: Schedule }
 
-// Later finales pull the first to where its legs may not be able to follow. If it's apart, this
-// tries it by itself, and if it's then together, leaves the others only the legs that don't lead to
-// it.
+// Later finales can pull the first to times that its legs can't take. So if it's apart, this tries
+// it by itself. If it's then together, its legs keep those times, and the others get the rest.
 fn Course.balance_first_foremost(self, legs: [Leg], timed: [timing.Leg]) -> Balance {
   (finales, joint) = (@marked_legs(legs), @balance(legs, timed))
   if finales.size < 2 or not @is_apart(joint, finales[0]) { return joint }
@@ -487,15 +486,10 @@ fn Course.fitted(
     trials[timer.leg].most_wait += timer.wait.most
   }
 
-  found = fitting.fit(
-    legs.map(leg => leg.previous),
-    planned.ends,
-    finales,
-    @tolerance,
-    (at, ticks) => {
-      trials[at].shortest_wait(legs[at], @tracks, ticks) is not none
-    },
-  )
+  befores = legs.map(leg => leg.previous)
+  found = fitting.fit(befores, planned.ends, finales, @tolerance, (at, ticks) => {
+    trials[at].shortest_wait(legs[at], @tracks, ticks) is not none
+  })
 
   ends = List.filled_by(legs.size, at => found[at] else planned.ends[at])
   for at, edit leg in legs {
@@ -504,7 +498,7 @@ fn Course.fitted(
     leg.waited = trials[at].shortest_wait(leg, @tracks, ticks) else panic("it was found to fit")
   }
 
-  // No mark may leave its new end to keep another company.
+  // With no tolerance to exceed, a mark never leaves its new end to miss as another did.
   spacings = space_legs(legs, @groups, @tracks, ends, tolerance: Int.max_value())
   @with_timers_reset(legs, spacings, finales)
 }
@@ -519,10 +513,8 @@ data Trials {
 
 // Returns the least that the leg's timers can wait, if it's to take just this long with them.
 fn Trials.shortest_wait(edit self, leg: Leg, tracks: [Track], ticks: Int) -> Int? {
-  for wait in max(@least_wait, ticks - @range.most_ticks)..=min(
-    @most_wait,
-    ticks - @range.fewest_ticks,
-  ) {
+  least = max(@least_wait, ticks - @range.most_ticks)
+  for wait in least..=min(@most_wait, ticks - @range.fewest_ticks) {
     if @is_hit(tracks[leg.branch], leg.span, ticks - wait - leg.handover) { return wait }
   }
 
@@ -533,12 +525,11 @@ fn Trials.is_hit(edit self, path: Track, span: Span, ticks: Int) -> Bool {
   @hits.get_or_insert_by(ticks, () => spacing.space(path, span, ticks).ticks == ticks)
 }
 
-// As in a schedule, which finales are apart counts first, then the others' spreads, and then
-// theirs.
 fn Course.better(self, take one: Balance, take other: Balance, finales: [List<Int>]) -> Balance {
   if @rank(other, finales) < @rank(one, finales) { other } else { one }
 }
 
+// As in a schedule, which finales are apart counts first, then the others' spreads, then their own.
 fn Course.rank(self, balance: Balance, finales: [List<Int>]) -> List<Int> {
   spreads = finales.map(members => spread_of(balance.settled.ends, members))
   spreads.map(spread => Int(spread > @tolerance)) + spreads.sorted_by(spread => spread > @tolerance)

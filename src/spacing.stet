@@ -45,8 +45,7 @@ pub fn most_ticks(track: Track, span: Span) -> Int {
   even_ticks(track, span, (span.to - span.from).ceil_div(max_pitch))
 }
 
-// Returns the fewest and the most ticks that `space` comes to, when it's asked for more than it can
-// do.
+// Returns the fewest and the most ticks that `space` comes to, when it's asked for too much.
 pub fn uneven_limits(track: Track, span: Span) -> (Int, Int) {
   (
     min(fewest_ticks(track, span), space(track, span, 0).ticks),
@@ -90,9 +89,8 @@ pub fn space(track: Track, span: Span, ticks: Int) -> Spaced {
   if (best.ticks - ticks).abs() <= usual_miss { best } else { evened(track, span, best, ticks) }
 }
 
-// On a wavy run, the next aim up can put every domino elsewhere on its bend, so that the time
-// jumps, and `pace` leaves many too far apart to slide. This tries the even spacings that come
-// closest.
+// On a wavy run, the next aim up can put every domino elsewhere on its bend, so the time jumps, and
+// `pace` leaves many too far apart to slide. This tries the even spacings that come closest.
 fn evened(track: Track, span: Span, take best: Spaced, ticks: Int) -> Spaced {
   proved require is_safely_spaced(best.stations, span.from, span.to)
   claim is_safely_spaced(result.stations, span.from, span.to)
