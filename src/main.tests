@@ -688,3 +688,114 @@ test "the first finale isn't given up for a later one" with scenarios {
       == ["*x together, within 10 ms", "*y together, within 10 ms"]
   })
 }
+
+test "a run that goes down to the right has its dominoes drawn across it" with scenarios {
+  with_tool(() => {
+    drawn = """
+      floor 4000 2000
+      depot 100,100
+      start a 500,500 1500,500 2500,1500 2500,1900
+      """
+    output = """
+      Laying, 0:00:42: 134 standing
+      ##########################################
+      # D                                      #
+      #                                        #
+      #     @|||||||||/                        #
+      #                //                      #
+      #                  //                    #
+      #                    //                  #
+      #                      //                #
+      #                       /=               #
+      #                        ==              #
+      #                         =              #
+      ##########################################
+
+      Toppling, 2.680 s: 0 standing
+      ##########################################
+      # D                                      #
+      #                                        #
+      #     ___________                        #
+      #                __                      #
+      #                  __                    #
+      #                    __                  #
+      #                      __                #
+      #                       __               #
+      #                        __              #
+      #                         *              #
+      ##########################################
+
+      Laying order
+        0:00:09  a  134 dominoes from 2500,1900 to 500,500
+
+      Refill stops
+        0:00:00  load 134  for a at 2500,1900
+
+      Arrival times
+        a at 2500,1900  2.680 s
+
+      Took 134 dominoes from the supply, and laid 134.
+      The cart drove 6 m in 0:00:43.
+      134 fell in 2.771 s, with at most 5 in motion at once.
+
+      """
+    expect run_command("--frames 1 --size 40", input: drawn) == CommandResult { stdout: output }
+  })
+}
+
+test "so do runs on the other diagonal" with scenarios {
+  with_tool(() => {
+    drawn = """
+      floor 4000 2000
+      depot 100,100
+      start a 500,1500 1500,500 2500,500
+      start b 3700,700 2900,1500
+      """
+    output = """
+      Laying, 0:00:55: 170 standing
+      ##########################################
+      # D                                      #
+      #                                        #
+      #              \\|||||||||||              #
+      #            \\\\                      \\\\  #
+      #          \\\\                      \\\\    #
+      #        \\\\                      \\\\      #
+      #      \\\\                      \\\\        #
+      #    @\\                       \\          #
+      #                                        #
+      #                                        #
+      ##########################################
+
+      Toppling, 2.333 s: 0 standing
+      ##########################################
+      # D                                      #
+      #                                        #
+      #              __________**              #
+      #            __                      __  #
+      #          __                      __    #
+      #        __                      __      #
+      #      __                      __        #
+      #     _                       _          #
+      #                                        #
+      #                                        #
+      ##########################################
+
+      Laying order
+        0:00:10  b  55 dominoes from 3700,700 to 2900,1500
+        0:00:26  a  115 dominoes from 2500,500 to 500,1500
+
+      Refill stops
+        0:00:00  load 170  for b at 3700,700
+
+      Arrival times
+        a at 2500,500   2.333 s
+        b at 2900,1500  1.106 s
+
+      Took 170 dominoes from the supply, and laid 170.
+      The cart drove 10 m in 0:00:58.
+      170 fell in 2.424 s, with at most 10 in motion at once.
+
+      """
+    expect run_command("--frames 1 --size 40", input: drawn) == CommandResult { stdout: output }
+  })
+}
