@@ -80,7 +80,7 @@ simd fn Canvas.spots(self, shown: Show, frame: Frame, from: Int, to: Int) -> Lis
 fn symbol(look: Look, heading: Heading) -> u8 {
   match look {
     :planned => '.'
-    :standing => `|\=/`[divide_rounding(heading, quarter_turn / 2) % 4]
+    :standing => `|/=\`[divide_rounding(heading, quarter_turn / 2) % 4]
     :falling => '*'
     :fallen => '_'
   }

@@ -3,13 +3,13 @@ Laying, 0:00:45: 91 standing
 #                                                #
 #   D                                            #
 #                                                #
-#                    ///||||||||||||||||         #
-#                   //                           #
-#                |///                            #
+#                    \\\||||||||||||||||         #
+#                   \\                           #
+#                |\\\                            #
 #    ...............                             #
-#                  ..                      ///   #
-#                    ..                   //     #
-#                     .....          ||///       #
+#                  ..                      \\\   #
+#                    ..                   \\     #
+#                     .....          ||\\\       #
 #                          .....@||||            #
 #                                                #
 ##################################################
@@ -19,13 +19,13 @@ Laying, 0:01:15: 181 standing
 #                                                #
 #   D                                            #
 #                                                #
-#                    ///||||||||||||||||         #
-#                   //                           #
-#    @           |///                            #
-#    |||||||||||||\\                             #
-#                  \\                      ///   #
-#                    \\                   //     #
-#                     \\|||          ||///       #
+#                    \\\||||||||||||||||         #
+#                   \\                           #
+#    @           |\\\                            #
+#    |||||||||||||//                             #
+#                  //                      \\\   #
+#                    //                   \\     #
+#                     //|||          ||\\\       #
 #                          ||||||||||            #
 #                                                #
 ##################################################
@@ -35,13 +35,13 @@ Toppling, 0.947 s: 108 standing
 #                                                #
 #   D                                            #
 #                                                #
-#                    *//||||||||||||||||         #
+#                    *\\||||||||||||||||         #
 #                   _*                           #
 #                ____                            #
 #    _______________                             #
-#                  __                      ///   #
-#                    **                   //     #
-#                     **|||          ||///       #
+#                  __                      \\\   #
+#                    **                   \\     #
+#                     **|||          ||\\\       #
 #                          ||||||||||            #
 #                                                #
 ##################################################

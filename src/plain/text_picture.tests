@@ -33,7 +33,7 @@ fn Canvas.put(edit self, point: Point, character: u8) {
 fn symbol(look: Look, heading: Heading) -> u8 {
   match look {
     :planned => '.'
-    :standing => `|\=/`[divide_rounding(heading, quarter_turn / 2) % 4]
+    :standing => `|/=\`[divide_rounding(heading, quarter_turn / 2) % 4]
     :falling => '*'
     :fallen => '_'
   }
