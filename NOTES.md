@@ -1,8 +1,6 @@
 # Notes
 
 ## Open questions about the spec
-- **What if the finished runs shut the cart off from its parking spot?** The spot may be inside a ring, or behind a run that goes from wall to wall. The ticket keeps the laying as it is without `park`, so the cart can't lay that run from the other side, and rule 1 won't let it drive through. Such a drawing is refused with "the cart can't get to the parking spot once the dominoes are laid". It could instead be laid, with the cart going home and the report naming a flaw.
-- **Should the message for an unknown line list `park`?** It still says "expected floor, depot, hopper, supply, tolerance, start or branch", since a drawing with no `park` has to give the same output as before.
 - **Should a later mark on the way to the first finale always have a domino right on it?** It does today, and that can cost a run 10 ms or so of its quickest or slowest time. The first finale then gets uneven spacings to win that back, which take about 1.5 m of run. So with shorter runs, or with many such marks, it can be apart though it's together by itself. The mark could instead go to the nearest domino, up to 19 mm off, but then I'd be told that places fell together when they didn't, against rule 5.
 
 ## Rules that must always hold

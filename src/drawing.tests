@@ -63,7 +63,7 @@ test complaint {
   "depot 5"         => `line 1: expected a point X,Y, but found "5"`
   "depot 5,-1"      => `line 1: expected a whole number from 0 up, but found "-1"`
   "1,1"             => "line 1: these points have no start or branch"
-  "wall"            => "line 1: expected floor, depot, hopper, supply, tolerance, start or branch"
+  "wall"            => "line 1: expected floor, depot, park, hopper, supply, tolerance, start or branch"
 }
 
 fn complaint_in_room(text: Str) -> Text { complaint("{room}{text}") }

@@ -799,3 +799,10 @@ test "so do runs on the other diagonal" with scenarios {
     expect run_command("--frames 1 --size 40", input: drawn) == CommandResult { stdout: output }
   })
 }
+
+test "an unknown line is refused with every word that a line can begin with" with scenarios {
+  with_tool(() => {
+    expect report_only("{stage}prak 3800,100\nstart a 500,500 1500,500\n")
+      == refusal("line 3: expected floor, depot, park, hopper, supply, tolerance, start or branch")
+  })
+}

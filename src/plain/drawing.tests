@@ -99,7 +99,7 @@ table usage(keyword: Str) -> Str {
   "tolerance" => "tolerance MS"
   "start"     => "start NAME X,Y X,Y ..."
   "branch"    => "branch NAME from PARENT X,Y ..."
-  else        => "floor, depot, hopper, supply, tolerance, start or branch"
+  else        => "floor, depot, park, hopper, supply, tolerance, start or branch"
 }
 
 fn set_once<T>(edit setting: T?, name: Str, take value: T) {
