@@ -28,7 +28,7 @@
 - A run with no finale gets a middling spacing.
 - If finales conflict, the one that's marked first in the drawing wins, but it gives up as much of the tolerance as lets a later one coincide. A finale that can't coincide is brought as close as spacing and the timers allow, once those that can have been. A stretch of only a dozen or so dominoes may miss its time by a few ms. If that parts a finale, its later marks try missing as the first did.
 - Once the finales are settled, each ranged wait is made as short as it can be without widening any, the last in the drawing first. The spacing is chosen after that. If a stretch then misses its time, as even a long one can by a few ms near its limit, and that parts a finale or widens one that's apart, all the waits are set again by the same rule for that spacing.
-- If that isn't enough, other stretches make up for the miss. Each fork, timer and mark on the way to a finale may then move by up to 31 ms from its planned time, and the waits are set again. The finales go in the same order, and none is disturbed for a later one.
+- If that isn't enough, other stretches make up for the miss. Each fork, timer and mark on the way to a finale may then move by up to 31 ms from its planned time, and the waits are set again. The finales go in the same order, and none is disturbed for a later one. The search gives up if it takes long, as it can with thousands of short stretches, and then the finale stays as it was.
 - If the first finale is still apart, but would be together by itself, its runs are spaced as if it were, and the later finales make do with the rest.
 - A falling domino that reaches a timer's domino strikes nothing that it would have to lean farther to touch, even once the timer has let go. Another run can still fall into those beyond, and so can a part of the same run that passes close by. A timer whose domino wasn't laid stops nothing.
 - A name that marks only one place is refused, as a likely misspelling. A point takes one mark and one wait. Points that have either are at least 14 mm from each other and from the run's first domino, except that a wait may also be on a start's first point. A mark there is refused, even with a wait.

@@ -7,7 +7,7 @@ You draw branching domino runs, and mark the places that should fall at the same
     tmp/dominocart examples/garden.txt --frames 4 --size 120
     tmp/dominocart examples/garden.txt --frames 20 --svg tmp/film
 
-With no file, it reads standard input. `--frames N` draws N frames of the laying and N of the toppling, and `--svg` saves them as pictures instead. In the terminal, `.` is a planned domino, `| / = \` a standing one, `*` a falling one and `_` a fallen one. `@` is the cart, and `D` is the depot.
+With no file, it reads standard input. `--frames N` draws N frames of the laying and N of the toppling, and `--svg` saves them as pictures instead. In the terminal, `.` is a planned domino, `| / = \` a standing one, drawn across its run, `*` a falling one and `_` a fallen one. `@` is the cart, and `D` is the depot.
 
 It exits with 0 if everything was laid and fell and every finale coincided, with 1 if the report names a flaw, with 2 if the drawing can't be used, and with 3 if output was lost.
 
@@ -78,7 +78,7 @@ The spot may be the depot itself. Like the depot, it's refused if it's too close
 | Share the work among the cores | crew, sharing |
 | Judge and present the result | show, report, frames, text_picture, svg_picture |
 
-The output is the same on any number of cores. `awk -f test/record.awk` prints a drawing of 916,555 dominoes, which takes about 0.13 seconds and 29 MB on four cores, or 0.33 seconds and 25 MB on one. Finales that follow one another along the same runs take time as the square of their number: about 1.5 seconds for 2,000. So do ranged timers on the way to a finale: about 1 second for 5,000 along one run, and 20 for 20,000. How long a timer waits costs nothing.
+The output is the same on any number of cores. `awk -f test/record.awk` prints a drawing of 916,555 dominoes, which takes about 0.13 seconds and 29 MB on four cores, or 0.33 seconds and 25 MB on one. Finales that follow one another along the same runs take time as the square of their number: about 1.5 seconds for 2,000. So do ranged timers on the way to a finale: about 1 second for 5,000 along one run, and 20 for 20,000. How long a timer waits costs nothing. If short stretches part a finale, the search to make up for them takes about a second for 20,000 of those, and gives up after about 5 on 90,000 that can't be fitted.
 
 src/moves.stet spells out what the cart does, for the claims, and src/proofs/ has the longer proofs. Neither is built into the program.
 
@@ -123,5 +123,7 @@ Everything else. That includes that balancing makes finales coincide, and these:
 - **The rules hold by plain geometry,** with no grid, on generated trees, forks, close lanes, spirals, nested rings and crowded corridors.
 - **The fall never slips past a timer along its run.** On the tightest bends and at forks, each domino falls just its wait after the one before it strikes it. The other branch of a narrow fork can still fell those beyond the timer.
 - **The frames and the report are the plain version's,** on the examples, on those generated drawings with and without timers or a parking spot, and on six generated ones of over 65,000 dominoes. The contacts, the tracks, the spacing, the schedule, the grid, the routes and the toppling are each compared with a plain version too.
-- **No other schedule has more of the earlier finales together,** or has them closer, or as close with shorter waits. The tests compare it with every schedule of small shows. The spacing can fall short of the schedule, and so part a finale. NOTES.md and REVIEWS.md say where.
+- **No other schedule has more of the earlier finales together,** or has them closer, or as close with shorter waits. The tests compare it with every schedule of small shows. The spacing can fall short of the schedule, and so part a finale. NOTES.md says where.
+- **A lone finale falls together, in any order of its runs.** The tests topple generated runs, straight and wavy, that end in timers and short branches, some with no tolerance and some at the limit of what spacing can do. The search that makes up for short stretches is compared with every choice of times in small shows.
+- **Later finales don't part a first one that's together by itself,** whether they come after it or on the way to it. NOTES.md has the one exception.
 - **Sharing the work changes nothing.** The tests hand out the crew's jobs in small batches that end in any order, and test/threads.sh runs generated drawings through the built program on 1, 2, 3 and 8 cores.

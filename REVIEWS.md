@@ -1,5 +1,7 @@
 # Reviews
 
+Bugs 1 to 4 and 7 below have since been mended, and 6 went with 3. Bug 5 and the points for the owner stay as they were.
+
 ## 2027-01-09, of b38e884
 
 Three bugs, none of which loses data or misreports what fell. Unless a drawing gives its own, it begins with `floor 4000 2000` and `depot 100,100`.
