@@ -78,7 +78,7 @@ The spot may be the depot itself. Like the depot, it's refused if it's too close
 | Share the work among the cores | crew, sharing |
 | Judge and present the result | show, report, frames, text_picture, svg_picture |
 
-The output is the same on any number of cores. `awk -f test/record.awk` prints a drawing of 916,555 dominoes, which takes about 0.13 seconds and 29 MB on four cores, or 0.33 seconds and 25 MB on one. Finales that follow one another along the same runs take time as the square of their number: about 1.5 seconds for 2,000. So do ranged timers on the way to a finale: about 1 second for 5,000 along one run, and 20 for 20,000. How long a timer waits costs nothing. If short stretches part a finale, the search to make up for them takes about a second for 20,000 of those, and gives up after about 5 on 90,000 that can't be fitted.
+The output is the same on any number of cores. `awk -f test/record.awk` prints a drawing of 916,555 dominoes, which takes about 0.13 seconds and 29 MB on four cores, or 0.33 seconds and 25 MB on one. Finales that follow one another along the same runs take time as the square of their number: about 1.5 seconds for 2,000. So do ranged timers on the way to a finale: about 1 second for 5,000 along one run, and 20 for 20,000. How long a timer waits costs nothing. If short stretches part a finale, the search to make up for them takes about 1 second for 20,000 such stretches. With 90,000 and no tolerance, it may give up after about 5 seconds.
 
 src/moves.stet spells out what the cart does, for the claims, and src/proofs/ has the longer proofs. Neither is built into the program.
 

@@ -206,7 +206,7 @@ pub fn festival(seed: u64, lanes: Int) -> Text {
   made.text
 }
 
-// A spiral is a line from its inner end to its outer one, with the ways that it might be drawn.
+// Returns the points of a square or a round spiral, from the inside out.
 fn Sketch.coils(edit self) -> List<Text> {
   (gap, hand) = (130 + @rng.below(200), [-1, 1][@rng.below(2)])
   var points = List<Text>()
