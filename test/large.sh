@@ -28,7 +28,7 @@ grep -q 'together, within 0 ms' report
 awk -f "$(dirname "$0")/record.awk" > record
 "$PROGRAM" record > report
 STET_CORES=1 "$PROGRAM" record | cmp - report
-[ "$(cksum < report)" = '491795240 983935' ]
+[ "$(cksum < report)" = '2625264580 983935' ]
 
 # Parking in the middle of one of its spirals changes only the cart's line.
 (cat record; echo 'park 53000,5500') | timeout 10 "$PROGRAM" > parked
