@@ -4,13 +4,13 @@ import server/scenarios { CommandResult, run_command }
 const fork: Str = embed "../examples/fork.txt"
 const fork_report: Str = embed "../test/fork.report"
 const fork_frames: Str = embed "../test/fork.frames"
-const room = "floor 2000 1000\ndepot 100,100\n"
+
+// A drawing that needs some other floor spells it out.
+const hall = "floor 6000 2000\ndepot 200,200\n"
 
 fn with_tool(scene: fn()) {
   scenarios.run(main, autostart: false, files: [("fork", fork)], scene)
 }
-
-fn report_on(paths: Str) -> CommandResult { run_command("", input: "{room}{paths}") }
 
 fn refusal(message: Str) -> CommandResult {
   CommandResult { exit_code: 2, stderr: "dominocart: {message}\n" }
@@ -48,7 +48,7 @@ test "a show in which nothing can be laid still has frames and a report" with sc
 
 test "a branch that's out of reach is reported, with what that leaves standing" with scenarios {
   with_tool(() => {
-    ended = report_on("start a 1800,20 1800,400 *x\nstart b 900,500 1300,500 *x")
+    ended = run_command("", input: "{hall}start a 1800,20 1800,400 *x\nstart b 900,500 1300,500 *x")
     expect ended.exit_code == 1
     expect ended.stdout.contains("Out of the cart's reach\n  a  2 dominoes from 1800,20 to 1800,4")
     expect ended.stdout.contains("Left standing\n  a  ") and ended.stdout.contains("INCOMPLETE")
@@ -58,8 +58,9 @@ test "a branch that's out of reach is reported, with what that leaves standing" 
 
 test "a finale that spacing can't balance is a flaw, unless it's tolerated" with scenarios {
   with_tool(() => {
-    uneven = "start a 500,300 880,300 *x\nstart b 500,700 1900,700 *x\n"
-    (strict, lax) = (report_on(uneven), report_on("{uneven}tolerance 520"))
+    uneven = "{hall}start a 500,300 880,300 *x\nstart b 500,700 1900,700 *x\n"
+    strict = run_command("", input: uneven)
+    lax = run_command("", input: "{uneven}tolerance 520")
     expect strict.exit_code == 1 and strict.stdout.contains("APART by 5")
     expect lax.exit_code == 0 and lax.stdout.contains("together, within 5")
   })
@@ -67,7 +68,9 @@ test "a finale that spacing can't balance is a flaw, unless it's tolerated" with
 
 test "one finale uses its tolerance if that lets another coincide" with scenarios {
   with_tool(() => {
-    ended = report_on("""
+    ended = run_command("", input: """
+      floor 2000 1000
+      depot 100,100
       tolerance 100
       start a 200,300 900,300 *x 1300,300 *y
       start b 200,700 900,700 *x 1800,700 *y
@@ -78,7 +81,9 @@ test "one finale uses its tolerance if that lets another coincide" with scenario
 
 test "a finale that can't coincide anyway doesn't spoil one that can" with scenarios {
   with_tool(() => {
-    ended = report_on("""
+    ended = run_command("", input: """
+      floor 2000 1000
+      depot 100,100
       start a 200,300 300,300 *x 900,300 *y
       start b 200,700 1200,700 *x
       start c 1400,300 1810,300 *y
@@ -103,10 +108,10 @@ test "a run that's cut short by another falling into its side is a flaw" with sc
 
 test "the supply has to cover the drawing" with scenarios {
   with_tool(() => {
-    pair = "start a 500,500 520,500\n"
-    expect report_on("{pair}supply 2").stdout
+    pair = "{hall}start a 500,500 520,500\n"
+    expect run_command("", input: "{pair}supply 2").stdout
       .contains("Took 2 dominoes from the supply, and laid 2.")
-    expect report_on("{pair}supply 1")
+    expect run_command("", input: "{pair}supply 1")
       == refusal("the drawing needs 2 dominoes, but the supply has 1")
   })
 }
@@ -114,7 +119,7 @@ test "the supply has to cover the drawing" with scenarios {
 test "input that can't be used is refused" with scenarios {
   with_tool(() => {
     expect run_command("x") == refusal(`"x": no such file or folder`)
-    expect report_on("hopper") == refusal("line 3: expected hopper COUNT")
+    expect run_command("", input: "{hall}hopper") == refusal("line 3: expected hopper COUNT")
     scenarios.write_file("binary", [u8(0xff)])
     expect run_command("binary") == refusal("the drawing isn't UTF-8 text")
   })
@@ -122,9 +127,10 @@ test "input that can't be used is refused" with scenarios {
 
 test "of two mistakes, the one in the runs is reported before the depot's" with scenarios {
   with_tool(() => {
-    crossing = "start a 150,100 900,100\nstart b 700,20 700,700"
-    expect report_on(crossing).stderr.starts_with("dominocart: line 4: b runs into a")
-    expect report_on("start a 150,100 900,100\nstart b 700,300 700,1000")
+    by_the_depot = "floor 2000 1000\ndepot 100,100\nstart a 150,100 900,100\n"
+    expect run_command("", input: "{by_the_depot}start b 700,20 700,700").stderr
+      .starts_with("dominocart: line 4: b runs into a")
+    expect run_command("", input: "{by_the_depot}start b 700,300 700,1000")
       == refusal("line 4: b runs into a wall at 700,1000")
   })
 }
@@ -403,7 +409,7 @@ test "a timer that's not laid, or not struck, never lets go" with scenarios {
   })
 }
 
-test "a range that runs backward is refused" with scenarios {
+test "a timer's range that runs backward is refused" with scenarios {
   with_tool(() => {
     drawn = """
       floor 4000 2000
@@ -417,39 +423,43 @@ test "a range that runs backward is refused" with scenarios {
 
 test "the frames include the waits, and show a waiting domino as standing" with scenarios {
   with_tool(() => {
-    frames =
-      run_command("--size 20", input: "{room}start a 500,500 900,500 wait 5000 1300,500").stdout
+    drawn = """
+      floor 2000 1000
+      depot 100,100
+      start a 500,500 900,500 wait 5000 1300,500
+      """
+    frames = run_command("--size 20", input: drawn).stdout
     expect frames.contains("Toppling, 2.887 s: 20 standing\n")
       and frames.contains("#     ____|||||      #")
   })
 }
 
-const hall = "floor 6000 2000\ndepot 200,200\n"
-const lane = "start a 500,900 1500,900\n"
-
-fn report_only(drawn: Str) -> CommandResult { run_command("--frames 0", input: drawn) }
-
 test "a second or a malformed park is refused" with scenarios {
   with_tool(() => {
-    expect report_only("{hall}park 900,200\n{lane}park 1200,200\n")
+    lane = "start a 500,900 1500,900\n"
+    expect run_command("--frames 0", input: "{hall}park 900,200\n{lane}park 1200,200\n")
       == refusal("line 5: park is given twice")
-    expect report_only("{hall}park 900 200\n{lane}") == refusal("line 3: expected park X,Y")
+    expect run_command("--frames 0", input: "{hall}park 900 200\n{lane}")
+      == refusal("line 3: expected park X,Y")
   })
 }
 
 test "the cart has to fit at the parking spot" with scenarios {
   with_tool(() => {
-    expect report_only("{hall}park 500,880\n{lane}")
+    lane = "start a 500,900 1500,900\n"
+    expect run_command("--frames 0", input: "{hall}park 500,880\n{lane}")
       == refusal("the parking spot is too close to a path")
-    expect report_only("{hall}park 7000,200\n{lane}")
+    expect run_command("--frames 0", input: "{hall}park 7000,200\n{lane}")
       == refusal("the parking spot is too close to a wall, or past it")
   })
 }
 
 test "of two mistakes, the depot's is reported before the parking spot's" with scenarios {
   with_tool(() => {
-    expect report_on("park 0,0\nstart a 150,100 900,100")
-      == refusal("the depot is too close to a path")
+    expect run_command(
+      "",
+      input: "floor 2000 1000\ndepot 100,100\npark 0,0\nstart a 150,100 900,100",
+    ) == refusal("the depot is too close to a path")
   })
 }
 
@@ -476,7 +486,7 @@ test "the cart's line counts the drive to the parking spot, and names it" with s
       49 fell in 1.062 s, with at most 5 in motion at once.
 
       """
-    expect report_only(drawn) == CommandResult { stdout: report }
+    expect run_command("--frames 0", input: drawn) == CommandResult { stdout: report }
   })
 }
 
@@ -503,7 +513,7 @@ test "the parking spot may be the depot" with scenarios {
       49 fell in 1.062 s, with at most 5 in motion at once.
 
       """
-    expect report_only(drawn) == CommandResult { stdout: report }
+    expect run_command("--frames 0", input: drawn) == CommandResult { stdout: report }
   })
 }
 
@@ -546,7 +556,7 @@ test "a cart that's going to park still refills at the depot" with scenarios {
       240 fell in 2.201 s, with at most 12 in motion at once.
 
       """
-    expect report_only(drawn) == CommandResult { stdout: report }
+    expect run_command("--frames 0", input: drawn) == CommandResult { stdout: report }
   })
 }
 
@@ -570,25 +580,27 @@ test "a cart with nothing to lay drives from the depot to its spot" with scenari
       0 fell in 0.000 s, with at most 0 in motion at once.
 
       """
-    expect report_only(drawn) == CommandResult { exit_code: 1, stdout: report }
+    expect run_command("--frames 0", input: drawn) == CommandResult { exit_code: 1, stdout: report }
   })
 }
 
-test "a spot that the finished runs shut off is refused" with scenarios {
+test "a parking spot that the finished runs shut off is refused" with scenarios {
   with_tool(() => {
     fence = "start fence 2000,60 2000,1940"
     ring = "start ring 3400,1030 3400,1400 2600,1400 2600,600 3400,600 3400,970"
-    expect report_only("{hall}park 3000,1000\n{each(fence, ring)}")
+    expect run_command("--frames 0", input: "{hall}park 3000,1000\n{each(fence, ring)}")
       == refusal("the cart can't get to the parking spot once the dominoes are laid")
   })
 }
 
-test "the drive goes around a run that's in the way" with scenarios {
+test "the drive to the parking spot goes around a run that's in the way" with scenarios {
   with_tool(() => {
     // The last domino is laid from 1910,60. The other side is 0.2 m off, but 3.6 m to drive.
     fence = "start fence 2000,60 2000,1700\n"
-    expect report_only("{hall}{fence}park 1910,60").stdout.contains("drove 4 m in 0:00:25, and")
-    expect report_only("{hall}{fence}park 2110,60").stdout.contains("drove 8 m in 0:00:33, and")
+    expect run_command("--frames 0", input: "{hall}{fence}park 1910,60").stdout
+      .contains("drove 4 m in 0:00:25, and")
+    expect run_command("--frames 0", input: "{hall}{fence}park 2110,60").stdout
+      .contains("drove 8 m in 0:00:33, and")
   })
 }
 
@@ -596,7 +608,10 @@ test "a finale on a long wavy run is together, whichever run is written first" w
   with_tool(() => {
     corners = List.filled_by(41, at => "{500 + 100 * at},{500 + 100 * (at % 2)}")
     (straight, wavy) = ("start a 500,1500 6340,1500 *x\n", "start b {corners.join(" ")} *x\n")
-    ended = report_only("floor 7000 2000\ndepot 100,100\n{each(straight + wavy, wavy + straight)}")
+    ended = run_command(
+      "--frames 0",
+      input: "floor 7000 2000\ndepot 100,100\n{each(straight + wavy, wavy + straight)}",
+    )
     expect ended.exit_code == 0 and ended.stdout.contains("together, within 0 ms")
   })
 }
@@ -645,19 +660,19 @@ test "a spiral is laid from the inside out" with scenarios {
       3,722 fell in 76.937 s, with at most 6 in motion at once.
 
       """
-    expect report_only("depot 200,200\n{square_spiral}") == CommandResult { stdout: report }
+    expect run_command("--frames 0", input: "depot 200,200\n{square_spiral}")
+      == CommandResult { stdout: report }
   })
 }
 
-test "so it is when the depot is nearer to its inner end" with scenarios {
+test "a spiral is laid from the inside out when the depot is nearer to its inner end"
+    with scenarios {
   with_tool(() => {
-    ended = report_only("depot 5800,200\n{square_spiral}")
+    ended = run_command("--frames 0", input: "depot 5800,200\n{square_spiral}")
     expect ended.exit_code == 0
     expect ended.stdout.contains("  s  3,722 dominoes from 3000,3000 to 600,600\n\nRefill stops")
   })
 }
-
-const stage = "floor 4000 2000\ndepot 100,100\n"
 
 test "long runs that end in timers or in short branches are together" with scenarios {
   with_tool(() => {
@@ -672,15 +687,18 @@ test "long runs that end in timers or in short branches are together" with scena
       branch b2 from b 2562,1000
       branch b3 from b2 2602,1000 *x
       """
-    ended = report_only("{stage}{each(timers, branches)}")
+    ended =
+      run_command("--frames 0", input: "floor 4000 2000\ndepot 100,100\n{each(timers, branches)}")
     expect ended.exit_code == 0 and ended.stdout.contains("together, within 0 ms")
   })
 }
 
 test "the first finale isn't given up for a later one" with scenarios {
   with_tool(() => {
-    ended = report_only("""
-      {stage}start a 500,500 1470,500 *x 2780,500 *y
+    ended = run_command("--frames 0", input: """
+      floor 4000 2000
+      depot 100,100
+      start a 500,500 1470,500 *x 2780,500 *y
       start b 500,1000 1430,1000 wait 0 1460,1000 *x 2190,1000 *y
       """)
     verdicts = ended.stdout.lines().filter(line => line.starts_with("  *"))
@@ -743,7 +761,7 @@ test "a run that goes down to the right has its dominoes drawn across it" with s
   })
 }
 
-test "so do runs on the other diagonal" with scenarios {
+test "a run that goes up to the right has its dominoes drawn across it" with scenarios {
   with_tool(() => {
     drawn = """
       floor 4000 2000
@@ -802,7 +820,9 @@ test "so do runs on the other diagonal" with scenarios {
 
 test "an unknown line is refused with every word that a line can begin with" with scenarios {
   with_tool(() => {
-    expect report_only("{stage}prak 3800,100\nstart a 500,500 1500,500\n")
-      == refusal("line 3: expected floor, depot, park, hopper, supply, tolerance, start or branch")
+    expect run_command(
+      "--frames 0",
+      input: "floor 4000 2000\ndepot 100,100\nprak 3800,100\nstart a 500,500 1500,500\n",
+    ) == refusal("line 3: expected floor, depot, park, hopper, supply, tolerance, start or branch")
   })
 }
