@@ -71,14 +71,79 @@ test "a finale that can't coincide anyway doesn't spoil one that can" with scena
 
 test "the first finale isn't given up for a later one" with scenarios {
   with_tool(() => {
-    ended = run_command("--frames 0", input: """
+    drawn = """
       floor 4000 2000
       depot 100,100
       start a 500,500 1470,500 *x 2780,500 *y
       start b 500,1000 1430,1000 wait 0 1460,1000 *x 2190,1000 *y
-      """)
-    verdicts = ended.stdout.lines().filter(line => line.starts_with("  *"))
-    expect verdicts.map(line => line.words().list().join(" "))
-      == ["*x together, within 10 ms", "*y together, within 10 ms"]
+      """
+    report = """
+      Laying order
+        0:00:02  b  68 dominoes from 500,1000 to 2190,1000
+        0:00:29  a  141 dominoes from 2780,500 to 500,500
+
+      Refill stops
+        0:00:00  load 9    for b at 500,1000
+        0:00:06  load 200  for b at 685,1000
+
+      Timers
+        b at 1430,1000  waits 0 ms  lets go at 0.902 s
+
+      Arrival times
+        a at 2780,500   1.847 s
+        b at 2190,1000  1.837 s
+
+      Finales
+        *x                together, within 10 ms
+          a at 1470,500   0.927 s
+          b at 1460,1000  0.937 s
+        *y                together, within 10 ms
+          a at 2780,500   1.847 s
+          b at 2190,1000  1.837 s
+
+      Took 209 dominoes from the supply, and laid 209.
+      The cart drove 8 m in 0:01:05.
+      209 fell in 1.938 s, with at most 13 in motion at once.
+
+      """
+    expect run_command("--frames 0", input: drawn) == CommandResult { stdout: report }
+  })
+}
+
+test "the first finale is together though a later mark is on the way to it" with scenarios {
+  with_tool(() => {
+    drawn = """
+      floor 5000 2000
+      depot 100,100
+      start a 500,500 4387,500 *x 4880,500 *y
+      start b 500,1000 835,1000 *y 2660,1000 *x
+      """
+    report = """
+      Laying order
+        0:00:05  b  59 dominoes from 500,1000 to 2660,1000
+        0:00:24  a  304 dominoes from 4880,500 to 500,500
+
+      Refill stops
+        0:00:00  load 163  for b at 500,1000
+        0:00:57  load 200  for a at 3386,500
+
+      Arrival times
+        a at 4880,500   3.044 s
+        b at 2660,1000  2.694 s
+
+      Finales
+        *x                together, within 0 ms
+          a at 4387,500   2.694 s
+          b at 2660,1000  2.694 s
+        *y                APART by 2627 ms
+          a at 4880,500   3.044 s
+          b at 835,1000   0.417 s
+
+      Took 363 dominoes from the supply, and laid 363.
+      The cart drove 17 m in 0:01:58.
+      363 fell in 3.135 s, with at most 12 in motion at once.
+
+      """
+    expect run_command("--frames 0", input: drawn) == CommandResult { exit_code: 1, stdout: report }
   })
 }

@@ -10,6 +10,83 @@ test "frames of the laying and the toppling come before the report" with scenari
   })
 }
 
+test "a drawing that's read from a file may have comments, and just enough supply" with scenarios {
+  with_tool(() => {
+    drawn = """
+      floor 2400 1200
+      depot 150,150
+      hopper 60
+      supply 181   # just enough
+
+      start stem 200,600 800,600
+      branch upper from stem 1100,300 1900,300 *bang
+      branch lower from stem 1100,1000 2000,1000
+        2200,700 *bang
+      """
+    frames = """
+      Laying, 0:00:45: 91 standing
+      ##########################################
+      #                                        #
+      #  D                                     #
+      #                  \\|||||||||||||        #
+      #                \\\\                      #
+      #             |\\\\\\                       #
+      #   .............                    \\   #
+      #                ..                 \\\\   #
+      #                 ..             \\\\\\\\    #
+      #                   .......||||||\\       #
+      #                          @             #
+      ##########################################
+
+      Laying, 0:01:15: 181 standing
+      ##########################################
+      #                                        #
+      #  D                                     #
+      #                  \\|||||||||||||        #
+      #                \\\\                      #
+      #   @         |\\\\\\                       #
+      #   |||||||||||//                    \\   #
+      #                //                 \\\\   #
+      #                 //             \\\\\\\\    #
+      #                   |||||||||||||\\       #
+      #                                        #
+      ##########################################
+
+      Toppling, 0.947 s: 108 standing
+      ##########################################
+      #                                        #
+      #  D                                     #
+      #                  \\|||||||||||||        #
+      #                **                      #
+      #             ____                       #
+      #   _____________                    \\   #
+      #                __                 \\\\   #
+      #                 **             \\\\\\\\    #
+      #                   |||||||||||||\\       #
+      #                                        #
+      ##########################################
+
+      Toppling, 1.894 s: 0 standing
+      ##########################################
+      #                                        #
+      #  D                                     #
+      #                  ____________**        #
+      #                __                      #
+      #             ____                       #
+      #   _____________                    *   #
+      #                __                 **   #
+      #                 __             ____    #
+      #                   ______________       #
+      #                                        #
+      ##########################################
+
+
+      """
+    scenarios.write_file("show.txt", drawn)
+    expect run_command("show.txt --size 40") == CommandResult { stdout: frames + fork_report }
+  })
+}
+
 test "frames can be saved as pictures instead" with scenarios {
   with_tool(() => {
     expect run_command("fork --frames 1 --svg film") == CommandResult { stdout: fork_report }

@@ -60,6 +60,37 @@ test "a spiral is laid from the inside out when the depot is nearer to its inner
   })
 }
 
+test "a run that stands inside a spiral is laid before it" with scenarios {
+  with_tool(() => {
+    drawn = """
+      floor 6000 4000
+      depot 5900,100
+      hopper 500
+      start s 2400,2000 2400,2400 1600,2400 1600,1600 2800,1600 2800,2800 1200,2800 1200,1200 3200,1200 3200,3200 800,3200 800,800 3600,800 3600,3600
+      start inside 1900,2000 2100,2000
+      """
+    report = """
+      Laying order
+        0:00:19  inside  11 dominoes from 1900,2000 to 2100,2000
+        0:00:22  s       989 dominoes from 2400,2000 to 3600,3600
+
+      Refill stops
+        0:00:00  load 500  for inside at 1900,2000
+        0:02:32  load 500  for s at 3200,2513
+
+      Arrival times
+        s at 3600,3600       20.302 s
+        inside at 2100,2000  0.190 s
+
+      Took 1,000 dominoes from the supply, and laid 1,000.
+      The cart drove 39 m in 0:05:02.
+      1,000 fell in 20.393 s, with at most 10 in motion at once.
+
+      """
+    expect run_command("--frames 0", input: drawn) == CommandResult { stdout: report }
+  })
+}
+
 test "a branch that's out of reach is reported, with what that leaves standing" with scenarios {
   with_tool(() => {
     ended = run_command("", input: "{hall}start a 1800,20 1800,400 *x\nstart b 900,500 1300,500 *x")
@@ -67,6 +98,45 @@ test "a branch that's out of reach is reported, with what that leaves standing" 
     expect ended.stdout.contains("Out of the cart's reach\n  a  2 dominoes from 1800,20 to 1800,4")
     expect ended.stdout.contains("Left standing\n  a  ") and ended.stdout.contains("INCOMPLETE")
     expect ended.stdout.contains("a at 1800,400  never")
+  })
+}
+
+test "a run that blocks another is left out, and its finale is incomplete" with scenarios {
+  with_tool(() => {
+    drawn = """
+      floor 3000 290
+      depot 100,100
+      start long 500,100 1900,100 *x
+      start middling 1000,190 1400,190 *x
+      start behind 2500,60 2600,60
+      """
+    report = """
+      Laying order
+        0:00:07  behind  6 dominoes from 2600,60 to 2500,60
+        0:00:09  long    99 dominoes from 1900,100 to 500,100
+
+      Refill stops
+        0:00:00  load 105  for behind at 2600,60
+
+      Arrival times
+        long at 1900,100      0.990 s
+        middling at 1400,190  never
+        behind at 2600,60     0.095 s
+
+      Finales
+        *x                      INCOMPLETE
+          long at 1900,100      0.990 s
+          middling at 1400,190  never
+
+      Out of the cart's reach
+        middling  12 dominoes from 1000,190 to 1400,190
+
+      Took 105 dominoes from the supply, and laid 105.
+      The cart drove 5 m in 0:00:35.
+      105 fell in 1.081 s, with at most 15 in motion at once.
+
+      """
+    expect run_command("--frames 0", input: drawn) == CommandResult { exit_code: 1, stdout: report }
   })
 }
 

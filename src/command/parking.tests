@@ -163,6 +163,19 @@ test "a parking spot that the finished runs shut off is refused" with scenarios 
   })
 }
 
+test "a parking spot behind a run from wall to wall is refused" with scenarios {
+  with_tool(() => {
+    drawn = """
+      floor 4000 2000
+      depot 100,100
+      park 3800,100
+      start a 2000,60 2000,1940
+      """
+    expect run_command("--frames 0", input: drawn)
+      == refusal("the cart can't get to the parking spot once the dominoes are laid")
+  })
+}
+
 test "of two mistakes, the depot's is reported before the parking spot's" with scenarios {
   with_tool(() => {
     expect run_command(

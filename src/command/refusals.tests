@@ -32,6 +32,18 @@ test "a timer's range that runs backward is refused" with scenarios {
   })
 }
 
+test "runs that cross are refused" with scenarios {
+  with_tool(() => {
+    drawn = """
+      floor 4000 2000
+      depot 100,100
+      start a 500,500 1500,500
+      start b 1000,200 1000,900
+      """
+    expect run_command("--frames 0", input: drawn) == refusal("line 4: b runs into a at 1000,488")
+  })
+}
+
 test "the supply has to cover the drawing" with scenarios {
   with_tool(() => {
     pair = "{hall}start a 500,500 520,500\n"
@@ -39,6 +51,19 @@ test "the supply has to cover the drawing" with scenarios {
       .contains("Took 2 dominoes from the supply, and laid 2.")
     expect run_command("", input: "{pair}supply 1")
       == refusal("the drawing needs 2 dominoes, but the supply has 1")
+  })
+}
+
+test "a supply that's one domino short is refused" with scenarios {
+  with_tool(() => {
+    drawn = """
+      floor 4000 2000
+      depot 100,100
+      supply 48
+      start a 500,600 1500,600
+      """
+    expect run_command("--frames 0", input: drawn)
+      == refusal("the drawing needs 49 dominoes, but the supply has 48")
   })
 }
 
