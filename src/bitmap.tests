@@ -1,11 +1,9 @@
 import random
 import ./cells { cell_of }
-import ./geometry { Point, max_side }
+import ./geometry { Point, max_side, plain_point }
 import ./plain/geometry as plain_geometry
 import ./plain/grid as plain_grid
 import ./plain/route as plain_route
-
-fn plain_point(point: Point) -> plain_geometry.Point { plain_geometry.Point(point.x, point.y) }
 
 fn Bitmap.is_clear(self, a: Point, b: Point) -> Bool {
   is_clear = @find_under(Line(a, b), cell_of(a.y), cell_of(b.y)) is none

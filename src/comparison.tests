@@ -4,7 +4,7 @@ import ./frames { each_frame }
 import ./layout
 import ./plain/whole as plain
 import ./report
-import ./show
+import ./show { Show }
 import ./sketches
 import ./svg_picture
 import ./text_picture
@@ -23,6 +23,12 @@ fn output(text: Str, frame_count: Int, size: Int) -> Text {
 
 fn expect_same(text: Str) {
   expect output(text, frame_count: 3, size: 50) == plain.output(text, frame_count: 3, size: 50)
+}
+
+// Returns the show, once it has been compared. Unlike `expect_same`, this fails if it's refused.
+pub fn compared_show(text: Str) -> Show {
+  expect_same(text)
+  show.perform(drawing.parse(text))
 }
 
 test "the examples come out as in the plain version" { expect_same(each(fork, garden, timers)) }

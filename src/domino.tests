@@ -1,5 +1,5 @@
+import ./geometry { plain_point }
 import ./plain/domino as plain
-import ./plain/geometry as plain_geometry
 
 type Offset = Int where -800 <= it <= 800
 
@@ -45,10 +45,7 @@ test "a domino that slides past the gap meets the other" (x: Offset, y: Offset, 
 }
 
 fn plain_domino(piece: Domino) -> plain.Domino {
-  plain.Domino {
-    center: plain_geometry.Point(piece.center.x, piece.center.y),
-    heading: piece.heading,
-  }
+  plain.Domino { center: plain_point(piece.center), heading: piece.heading }
 }
 
 fn expect_as_plain(a: Domino, b: Domino) {

@@ -1,13 +1,9 @@
 // Checks the rules for finales by when the marks really fall, on generated runs. A run is a list of
 // stretches, and each but the last ends in a timer or a branch.
-import bitset { BitSet }
 import random { Rng }
-import ./drawing
-import ./layout
-import ./plain/whole as plain
+import ./comparison { compared_show }
+import ./layout { mark_ticks, spread_among }
 import ./report
-import ./show
-import ./topple
 
 // `joint` comes between the stretch before and this one. A wavy one has that many corners.
 data Stretch { joint: Joint, length: Int, corners: Int = 0, mark: Text = "" }
@@ -66,22 +62,11 @@ fn lines_of(runs: [List<Stretch>]) -> Text {
 
 // Returns when the marks of the first finale fall.
 fn first_ticks(runs: [List<Stretch>], tolerance: Int) -> List<Int> {
-  drawn = drawing.parse("floor 30000 4000\ndepot 99,99\ntolerance {tolerance}\n{lines_of(runs)}")
-  arranged = layout.arrange(drawn)
-  toppling = topple.topple(topple.Scene {
-    field: arranged.field,
-    in_single_file: arranged.check_room(drawn),
-    laid: BitSet.new().complement(arranged.field.dominoes.count()),
-    starts: arranged.starts,
-    waits: arranged.waits,
-  })
-
-  arranged.finales[0].map(id => Int(toppling.falls.get(id)?.tick else panic("every domino falls")))
+  mark_ticks("floor 30000 4000\ndepot 99,99\ntolerance {tolerance}\n{lines_of(runs)}")[0]
 }
 
 fn is_first_together(runs: [List<Stretch>], tolerance: Int) -> Bool {
-  ticks = first_ticks(runs, tolerance).sorted()
-  ticks[ticks.size - 1] - ticks[0] <= tolerance
+  spread_among(first_ticks(runs, tolerance)) <= tolerance
 }
 
 test "long runs of like lengths are together, whatever they end in and in any order" (seed: u64) {
@@ -172,9 +157,7 @@ test "the report is the plain version's" (seed: u64) {
     runs.push(["*x", "*y"].flat_map(mark => tailed(edit rng, length + rng.below(length), mark)))
   }
 
-  text = "floor 4000 2000\ndepot 99,99\ntolerance {each(10, 0)}\n{lines_of(runs)}"
-  written = report.write(show.perform(drawing.parse(text))).join("")
-  expect plain.output(text, frame_count: 0, size: 1).starts_with(written)
+  _ = compared_show("floor 4000 2000\ndepot 99,99\ntolerance {each(10, 0)}\n{lines_of(runs)}")
 }
 
 test "so it is when the first finale has to be spaced by itself" {
@@ -184,8 +167,7 @@ test "so it is when the first finale has to be spaced by itself" {
     start a 500,500 {each(4380, 4387, 4394)},500 *x 4880,500 *y
     start b 500,1000 835,1000 *y 2660,1000 *x
     """
-  written = report.write(show.perform(drawing.parse(text))).join("")
+  written = report.write(compared_show(text)).join("")
   expect written.count("together") == 1
     and written.lines().any(line => line.starts_with("  *x") and line.contains("together"))
-  expect plain.output(text, frame_count: 0, size: 1).starts_with(written)
 }

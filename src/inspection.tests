@@ -3,7 +3,7 @@ import ./crew
 import ./domino { Domino }
 import ./drawing
 import ./layout
-import ./geometry { turned }
+import ./geometry { plain_point, turned }
 import ./itinerary { Corner, Order, Side, Trip }
 import ./orders { moves_of }
 import ./plain/geometry as plain_geometry
@@ -49,8 +49,6 @@ fn reckless_plan(edit rng: Rng) -> Itinerary {
 
   Itinerary { corners, trips }
 }
-
-fn plain_point(point: Point) -> plain_geometry.Point { plain_geometry.Point(point.x, point.y) }
 
 fn is_safe_in_model(floor: Floor, dominoes: Dominoes, plan: Itinerary) -> Bool {
   var grid = plain_grid.Grid(plain_geometry.Floor { width: floor.width, depth: floor.depth })

@@ -4,14 +4,17 @@ import ./topple { Toppling }
 
 const room = "floor 4000 3000\ndepot 99,99\n"
 
-fn arranged(paths: Str) -> Layout {
-  drawn = drawing.parse("{room}{paths}")
+// Fails if the drawing is refused.
+fn checked_layout(text: Str) -> Layout {
+  drawn = drawing.parse(text)
   layout = arrange(drawn)
   layout.check_room(drawn)
   layout
 }
 
-// Topples the whole layout.
+fn arranged(paths: Str) -> Layout { checked_layout("{room}{paths}") }
+
+// Topples the whole layout, all of which has to fall.
 fn toppled(layout: Layout) -> Toppling {
   count = layout.field.dominoes.count()
   toppling = topple.topple(topple.Scene {
@@ -27,16 +30,15 @@ fn toppled(layout: Layout) -> Toppling {
 }
 
 // Returns when each finale's marks fall.
-fn finale_ticks(paths: Str) -> List<List<Size?>> {
-  layout = arranged(paths)
-  toppling = toppled(layout)
-  layout.finales.map(marks => marks.map(id => toppling.falls.get(id)?.tick))
+pub fn mark_ticks(text: Str) -> List<List<Int>> {
+  layout = checked_layout(text)
+  falls = toppled(layout).falls
+  layout.finales.map(marks => marks.map(id => Int(falls.get(id)?.tick else panic("it fell"))))
 }
 
-fn spread_among(ticks: [Size?]) -> Int {
-  fallen = ticks.filter_map(tick => tick)
-  (fallen.max() else 0) - (fallen.min() else 0)
-}
+fn finale_ticks(paths: Str) -> List<List<Int>> { mark_ticks("{room}{paths}") }
+
+pub fn spread_among(ticks: [Int]) -> Int { (ticks.max() else 0) - (ticks.min() else 0) }
 
 type Reach = Int where 2300 <= it <= 3400
 

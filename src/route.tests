@@ -3,7 +3,7 @@ import random
 import ./domino { Domino }
 import ./dominoes { Dominoes }
 import ./field { Field }
-import ./geometry { Floor }
+import ./geometry { Floor, plain_point }
 import ./plain/geometry as plain_geometry
 import ./plain/grid as plain_grid
 import ./plain/route as plain
@@ -65,8 +65,6 @@ test "a way is found just when there is one, and it stays on open cells" (seed: 
     for at in 1..way.size { expect_open_line(edit open, way[at - 1], way[at]) }
   }
 }
-
-fn plain_point(point: Point) -> plain_geometry.Point { plain_geometry.Point(point.x, point.y) }
 
 test "the way is the one that the plain version finds, even after failed searches" (seed: u64) {
   var rng = random.new(seed)

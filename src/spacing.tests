@@ -1,6 +1,5 @@
 import random
-import ./geometry { Heading, Point }
-import ./plain/geometry as plain_geometry
+import ./geometry { Heading, Point, plain_point }
 import ./plain/spacing as plain
 import ./plain/track as plain_track
 
@@ -52,7 +51,7 @@ test "on the tightest bends, no time makes dominoes overlap or miss" (
 
 fn expect_as_plain(points: [Point], slowness: Int) {
   track = Track(points)
-  model = plain_track.Track(points.map(point => plain_geometry.Point(point.x, point.y)))
+  model = plain_track.Track(points.map(plain_point))
   span = plain.Span { from: 0, to: track.length() }
   (fewest, most) = (plain.fewest_ticks(model, span), plain.most_ticks(model, span))
   expect (fewest_ticks(track, whole(track)), most_ticks(track, whole(track))) == (fewest, most)

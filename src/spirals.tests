@@ -1,7 +1,7 @@
+import ./comparison { compared_show }
 import ./drawing
 import ./geometry { Point, nearest }
 import ./orders { ids_of }
-import ./plain/whole as plain
 import ./report
 import ./show
 import ./sketches
@@ -38,10 +38,9 @@ fn square(x: Int, y: Int, sides: Int, hand: Int = 1, gap: Int = 300) -> List<Tex
 
 // Returns the report's laying order, without the times and the counts.
 fn stretches(text: Str) -> List<Text> {
-  shown = show.perform(drawing.parse(text))
+  shown = compared_show(text)
   written = report.write(shown).join("")
   expect shown.unreachable.is_empty()
-  expect plain.output(text, frame_count: 0, size: 1).starts_with(written)
   written.cut_text("\n\n").0.lines()[1..].map(line => {
     words = line.words().list()
     "{words[1]} {words[5]} {words[7]}"

@@ -1,7 +1,6 @@
-import ./geometry { Heading, Point }
+import ./geometry { Heading, Point, plain_point }
 import ./plain/domino as plain_domino
 import ./plain/field as plain_field
-import ./plain/geometry as plain_geometry
 import ./plain/topple as plain
 
 fn field_of(spots: [(Int, Int)]) -> Field {
@@ -172,10 +171,7 @@ test "ties are settled as in the plain version" (
   })
 
   copies = pieces.map(piece => {
-    plain_domino.Domino {
-      center: plain_geometry.Point(piece.center.x, piece.center.y),
-      heading: piece.heading,
-    }
+    plain_domino.Domino { center: plain_point(piece.center), heading: piece.heading }
   })
 
   waits = waits_among(pieces.size, timers[..each(0, timers.size)])

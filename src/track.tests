@@ -1,4 +1,4 @@
-import ./plain/geometry as plain_geometry
+import ./geometry { plain_point }
 import ./plain/track as plain
 
 test "a straight track passes through its points" {
@@ -36,7 +36,7 @@ test "every station is where the plain version has it" (corners: [(u8, u8); 4]) 
   points =
     List.filled_by(4, at => Point(3000 * at + 10 * Int(corners[at].0), 20 * Int(corners[at].1)))
   track = Track(points) catch _ { return }
-  model = plain.Track(points.map(point => plain_geometry.Point(point.x, point.y)))
+  model = plain.Track(points.map(plain_point))
   expect track.stations == model.stations
 
   var mark = track.bookmark_at(0)
