@@ -33,7 +33,7 @@ pub fn compared_show(text: Str) -> Show {
 
 test "the examples come out as in the plain version" { expect_same(each(fork, garden, timers)) }
 
-test "so does a fork whose first points are close to it" {
+test "a fork whose first points are close to it comes out as in the plain version" {
   x = each(1030, 1080, 1120)
   expect_same("""
     floor 2000 1000
@@ -44,7 +44,7 @@ test "so does a fork whose first points are close to it" {
     """)
 }
 
-test "so does a finale of runs that are too short to time exactly" {
+test "a finale of runs that are too short to time exactly comes out as in the plain version" {
   expect_same("""
     floor 1000 700
     depot 100,100
@@ -54,7 +54,7 @@ test "so does a finale of runs that are too short to time exactly" {
     """)
 }
 
-test "so does one whose timers are set again, since those runs missed their times" (
+test "timers that are set again for short runs come out as in the plain version" (
   lengths: [u8; 3],
   tolerance: u8,
 ) {
@@ -73,17 +73,17 @@ test "generated drawings come out as in the plain version" (seed: u64) {
   expect_same(sketches.figures(seed))
 }
 
-test "so do nested runs and crowded corridors" (seed: u64) {
+test "nested runs and crowded corridors come out as in the plain version" (seed: u64) {
   set_time_limit(120s)
   expect_same(each(sketches.nest(seed), sketches.corridor(seed)))
 }
 
-test "so do drawings with timers" (seed: u64) {
+test "drawings with timers come out as in the plain version" (seed: u64) {
   set_time_limit(120s)
   expect_same(sketches.with_timers(each(sketches.of_each_kind(seed) + [Text(garden)]), seed))
 }
 
-test "so do drawings with a parking spot" (seed: u64) {
+test "drawings with a parking spot come out as in the plain version" (seed: u64) {
   set_time_limit(120s)
   text = each(sketches.of_each_kind(seed))
   expect_same("{text}park {sketches.spots(text, seed, 1)[0]}")
@@ -103,14 +103,14 @@ fn festival_with_room(seed: u64, lanes: Int) -> Text {
 }
 
 // Each takes a second or two, so there are only a few.
-test "so do drawings that are large enough for several batches and bands" {
+test "drawings of several batches and bands come out as in the plain version" {
   set_time_limit(300s)
   text = festival_with_room(u64(100 * each(0..6)), lanes: 70)
   expect layout.arrange(drawing.parse(text)).field.dominoes.count() >= 2 << 15
   expect output(text, frame_count: 1, size: 50) == plain.output(text, frame_count: 1, size: 50)
 }
 
-test "so do spirals" (seed: u64) {
+test "spirals come out as in the plain version" (seed: u64) {
   set_time_limit(120s)
   expect_same(sketches.spiral(seed).0)
 }

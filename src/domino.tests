@@ -57,7 +57,10 @@ test "contact is as in the plain version" (x: Offset, y: Offset, heading: Headin
   expect_as_plain(at(0, 0, heading), at(x, y, other))
 }
 
-test "so is contact with a domino that's nearly in line, at every heading" (aside: i8, turn: i8) {
+test "contact with a domino that's nearly in line is as in the plain version, at every heading" (
+  aside: i8,
+  turn: i8,
+) {
   for heading in 0..3600 {
     center = Point(0, 0).moved(u16(heading), heading % 600, aside / 3)
     expect_as_plain(at(0, 0, u16(heading)), Domino { center, heading: turned(u16(heading), turn) })

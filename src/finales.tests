@@ -132,7 +132,7 @@ test "later finales never part a first one that's together by itself" (seed: u64
 }
 
 // A mark fixes a domino in place, which can cost a run at its limit 10 ms or so.
-test "nor does a later mark on the way to it, with 1.5 m or more of run to make up for that" (
+test "a later mark on the way doesn't part the first finale, given 1.5 m of run to make up for it" (
   seed: u64,
 ) {
   set_time_limit(120s)
@@ -149,7 +149,7 @@ test "nor does a later mark on the way to it, with 1.5 m or more of run to make 
   }
 }
 
-test "the report is the plain version's" (seed: u64) {
+test "finales of runs with short ends come out as in the plain version" (seed: u64) {
   set_time_limit(120s)
   var rng = random.new(seed), runs = List<List<Stretch>>()
   length = 20 + rng.below([60, 400][rng.below(2)])
@@ -160,7 +160,7 @@ test "the report is the plain version's" (seed: u64) {
   _ = compared_show("floor 4000 2000\ndepot 99,99\ntolerance {each(10, 0)}\n{lines_of(runs)}")
 }
 
-test "so it is when the first finale has to be spaced by itself" {
+test "a first finale that has to be spaced by itself comes out as in the plain version" {
   text = """
     floor 5000 2000
     depot 99,99

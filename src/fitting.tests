@@ -48,7 +48,7 @@ test "a finale is fitted just if some choice of the legs' times keeps it togethe
     or possible.any(ends => ends.size.all_below(at => (found[at] else ends[at]) == ends[at]))
 }
 
-test "the ends are the plain version's" (seed: u64) {
+test "the fitted ends are the plain version's" (seed: u64) {
   (show, tolerance) = (small_show(seed, finale_count: 3), each(0..4))
   expect show.fit(tolerance)
     == plain.fit(show.previous, show.planned, show.finales, tolerance, (at, ticks) => {

@@ -51,7 +51,7 @@ test "branches of different lengths arrive together" (x: Reach) {
   expect ticks[0][0] == ticks[0][1]
 }
 
-test "marks along the way coincide too, from separate starts" {
+test "marks along the way coincide, from separate starts" {
   ticks = finale_ticks("""
     start a 300,500 1300,500 *first 3000,500 *second 3500,500
     start b 300,900 1700,900 *first 2900,900 *second
@@ -65,7 +65,7 @@ test "two short runs of nearly the same length arrive within the default toleran
 }
 
 // From 28 mm on, a run has a choice of spacings. Up to a quarter longer is well within balancing.
-test "so do any two short runs of like lengths" {
+test "any two short runs of like lengths arrive within the default tolerance" {
   set_time_limit(120s)
   for short in 28..160 {
     for long in short..=short + short / 4 {
@@ -198,7 +198,7 @@ test "runs can't cross, even if each would fit through a gap in the other" {
     == "line 4: b runs into a at 709,481"
 }
 
-test "nor can one cross another where a branch begins" {
+test "a run can't cross another where a branch begins" {
   expect complaint("""
     start a 500,1000 1000,1000
     branch b from a 1500,1000
@@ -268,7 +268,7 @@ test "the fall never slips past a timer on the tightest bends" (
   }
 }
 
-test "nor does it at a fork, however close to it the timers are" (seed: u64) {
+test "the fall never slips past a timer at a fork, however close to it the timer is" (seed: u64) {
   var rng = random.new(seed), accepted = 0
   for _ in 0..100 {
     (heading, bend) = (u16(rng.below(3600)), rng.below(1801) - 900)

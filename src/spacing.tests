@@ -73,7 +73,7 @@ test "a long run is spaced as in the plain version" (
   )
 }
 
-test "so is a short one, of any length" {
+test "a short run of any length is spaced as in the plain version" {
   for length in 140..1200 {
     expect_as_plain([Point(0, 0), Point(length, length / 3)], length % 101)
   }

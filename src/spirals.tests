@@ -66,7 +66,7 @@ test "a spiral that begins at a fork is laid from the inside out" {
   expect order.filter(line => line.starts_with("s ")) == ["s 2000,1700 3186,2976"]
 }
 
-test "so are both of two that wind around each other" {
+test "two spirals that wind around each other are both laid from the inside out" {
   arms = [1.0, -1.0].map(
     hand => List
       .filled_by(58, at => {
@@ -86,7 +86,7 @@ test "so are both of two that wind around each other" {
     and order[1].starts_with("b 1700,2000")
 }
 
-test "so are both of two that are on one run" {
+test "two spirals on one run are both laid from the inside out" {
   (one, other) = (square(1500, 2000, 13), square(4500, 2000, 13, hand: -1))
   order = stretches("{any_depot()}start s {one.join(" ")} {other.reversed().join(" ")}")
   expect order.size == 2
@@ -94,7 +94,7 @@ test "so are both of two that are on one run" {
     and order.any(line => line.starts_with("s 4500,2000"))
 }
 
-test "so is one whose outer end the cart can't get to at first" {
+test "a spiral whose outer end the cart can't get to at first is laid from the inside out" {
   hook = "3200,1100 3200,800 2900,800 2900,1040 3100,1040"
   order = stretches("{any_depot()}start s {square(2000, 2000, 12).join(" ")} {hook}")
   expect order == ["s 3100,1040 2921,988", "s 2000,2000 2906,958"]
@@ -105,7 +105,7 @@ test "a spiral around the depot is laid from the outside in" {
     == ["s 3200,3200 2000,2000"]
 }
 
-test "of several such spirals, the one that's nearest to the depot is laid last" {
+test "of several spirals with hooked outer ends, the nearest to the depot is laid last" {
   var text = "floor 12000 4000\ndepot {each(100, 11_900)},100\n"
   for x in [5000, 2000, 8000] {
     hook = [(1200, 1100), (1200, 800), (900, 800), (900, 1040), (1100, 1040)]
