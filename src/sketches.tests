@@ -21,6 +21,32 @@ pub fn tree(seed: u64) -> Text {
   text
 }
 
+// Returns a round spiral's points around 0,0, from the inside out. It begins at `radius`, widens by
+// `gap` with each turn, and has a point about every `step` until it has turned by `radians`.
+pub fn round_spiral(radius: Int, gap: Int, step: Int, radians: F64) -> List<(Int, Int)> {
+  var points = List<(Int, Int)>(), angle = 0.0
+  while angle < radians {
+    far = F64(radius) + F64(gap) * angle / 6.28
+    points.push(((far * angle.cos()).to_int_clamped(), (far * angle.sin()).to_int_clamped()))
+    angle += F64(step) / far
+  }
+
+  points
+}
+
+// Returns a square spiral's corners, from 0,0 out.
+pub fn square_spiral(gap: Int, sides: Int) -> List<(Int, Int)> {
+  List.filled_by(sides + 1, side => {
+    far = gap * (side / 4 + 1)
+    [(gap - far, gap - far), (far, gap - far), (far, far), (-far, far)][side % 4]
+  })
+}
+
+// Returns points as X,Y, with their 0,0 moved to x,y. A `hand` of -1 turns them half around it.
+pub fn placed(points: [(Int, Int)], x: Int, y: Int, hand: Int = 1) -> List<Text> {
+  points.map(((right, down)) => "{x + hand * right},{y + hand * down}")
+}
+
 // A drawing that's made up of figures, which are turned and moved into place.
 type Sketch { rng: Rng, text: Text = "", x: Int = 0, y: Int = 0, angle: F64 = 0.0 }
 
@@ -49,16 +75,8 @@ fn Sketch.lanes(edit self, name: Str) {
 }
 
 fn Sketch.spiral(edit self, name: Str) {
-  gap = F64(30 + @rng.below(180))
-  var points = List<Text>(), angle = 0.0
-  for _ in 0..8 + @rng.below(16) {
-    radius = 130.0 + gap * angle / 6.28
-    points.push(
-      @at((radius * angle.cos()).to_int_clamped(), (radius * angle.sin()).to_int_clamped())
-    )
-    angle += 100.0 / radius
-  }
-
+  whole = round_spiral(radius: 130, gap: 30 + @rng.below(180), step: 100, radians: 20.0)
+  var points = whole[..8 + @rng.below(16)].map(((ahead, aside)) => @at(ahead, aside))
   if @rng.below(2) == 0 { points.reverse() }
   @text.add("start {name} {points.join(" ")}\n")
 }
@@ -209,26 +227,14 @@ pub fn festival(seed: u64, lanes: Int) -> Text {
 // Returns the points of a square or a round spiral, from the inside out.
 fn Sketch.coils(edit self) -> List<Text> {
   (gap, hand) = (130 + @rng.below(200), [-1, 1][@rng.below(2)])
-  var points = List<Text>()
-  if @rng.below(2) == 0 {
-    var ahead = 0, aside = 0
-    for side in 0..=12 + @rng.below(9) {
-      points.push(@at(ahead, hand * aside))
-      length = gap * (side / 2 + 1) * if side % 4 < 2 { 1 } else { -1 }
-      if side % 2 == 0 { ahead += length } else { aside += length }
-    }
+  points = if @rng.below(2) == 0 {
+    square_spiral(gap, sides: 12 + @rng.below(9))
   } else {
-    var angle = 0.0
-    last = 6.29 * (3.0 + F64(@rng.below(3)) * @rng.float())
-    while angle < last {
-      radius = 200.0 + F64(gap) * angle / 6.28
-      (ahead, aside) = (radius * angle.cos(), radius * angle.sin())
-      points.push(@at(ahead.to_int_clamped(), hand * aside.to_int_clamped()))
-      angle += 250.0 / radius
-    }
+    turns = 3.0 + F64(@rng.below(3)) * @rng.float()
+    round_spiral(radius: 200, gap, step: 250, radians: 6.29 * turns)
   }
 
-  points
+  points.map(((ahead, aside)) => @at(ahead, hand * aside))
 }
 
 // A spiral of three to five turns around 3100,3100 or so, with the depot outside it. It's round or

@@ -1,10 +1,9 @@
 import ./comparison { compared_show }
 import ./drawing
-import ./geometry { Point, nearest }
 import ./orders { ids_of }
 import ./report
 import ./show
-import ./sketches
+import ./sketches { placed, round_spiral, square_spiral }
 
 // Returns the dominoes in the order that they were laid, unless the drawing is refused.
 fn laid_order(text: Str) -> List<u32>? {
@@ -27,13 +26,8 @@ test "most of the generated spirals can be laid" {
     >= 20
 }
 
-// Returns a square spiral's points, from the inside out. A `hand` of -1 turns it half around.
 fn square(x: Int, y: Int, sides: Int, hand: Int = 1, gap: Int = 300) -> List<Text> {
-  List.filled_by(sides + 1, side => {
-    far = gap * (side / 4 + 1)
-    (right, down) = [(gap - far, gap - far), (far, gap - far), (far, far), (-far, far)][side % 4]
-    "{x + hand * right},{y + hand * down}"
-  })
+  placed(square_spiral(gap, sides), x, y, hand)
 }
 
 // Returns the report's laying order, without the times and the counts.
@@ -67,19 +61,8 @@ test "a spiral that begins at a fork is laid from the inside out" {
 }
 
 test "two spirals that wind around each other are both laid from the inside out" {
-  arms = [1.0, -1.0].map(
-    hand => List
-      .filled_by(58, at => {
-        (angle, radius) = (F64(at) / 3.0, 300.0 + 25.0 * F64(at))
-        Point(
-          20_000 + nearest(10.0 * hand * radius * angle.cos()),
-          20_000 + nearest(10.0 * hand * radius * angle.sin()),
-        )
-      })
-      .map(point => "{point}")
-      .join(" ")
-  )
-
+  arm = round_spiral(radius: 300, gap: 471, step: 100, radians: 19.0)
+  arms = [1, -1].map(hand => placed(arm, 2000, 2000, hand).join(" "))
   order = stretches("{any_depot()}start a {arms[0]}\nstart b {arms[1]}").sorted()
   expect order.size == 2
     and order[0].starts_with("a 2300,2000")

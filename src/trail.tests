@@ -1,23 +1,13 @@
 import ./drawing
 import ./layout
 import ./route { Scout }
-
-// Returns a drawing of a spiral whose middle is at 1300,1300.
-fn spiral(gap: Int) -> Text {
-  var text = "floor 2600 2600\ndepot 100,100\nstart spiral", angle = 0.0
-  while angle < 25.0 {
-    radius = 220.0 + F64(gap) * angle / 6.28
-    x = 1300 + (radius * angle.cos()).to_int_clamped()
-    text.add(" {x},{1300 + (radius * angle.sin()).to_int_clamped()}")
-    angle += 150.0 / radius
-  }
-
-  text
-}
+import ./sketches { placed, round_spiral }
 
 test "a trail into a spiral is shortened as a plain way is, while the spiral is taken out" {
   set_time_limit(120s)
-  drawn = drawing.parse(spiral(gap: each(185, 200, 230)))
+  spiral = round_spiral(radius: 220, gap: each(185, 200, 230), step: 150, radians: 25.0)
+  drawn =
+    drawing.parse("floor 2600 2600\ndepot 100,100\nstart s {placed(spiral, 1300, 1300).join(" ")}")
   arranged = layout.arrange(drawn)
   field = arranged.field
   var grid = Grid(drawn.floor, field, BitSet.new()), scout = Scout(drawn.depot)
