@@ -165,9 +165,9 @@ pub simd fn Bitmap.find_under(self, line: Line, from_row: Int, to_row: Int) -> P
   (top, bottom) = (min(from_row, to_row), max(from_row, to_row))
   (step, last_y) = (if from_row <= to_row { 1 } else { -1 }, to_row >> tile_bits)
   var y = from_row >> tile_bits
-  var span = line.span_of(y * tile_side, tile_side)
+  var sweep = line.sweep_from(y * tile_side, tile_side)
   loop {
-    (first_x, last_x) = (span.first() >> tile_bits, span.last() >> tile_bits)
+    (first_x, last_x) = (sweep.first() >> tile_bits, sweep.last() >> tile_bits)
     x = @next_in_use(y, first_x, last_x)
     if x <= last_x {
       (first, last) = (max(top, y * tile_side), min(bottom, y * tile_side + tile_side - 1))
@@ -182,7 +182,7 @@ pub simd fn Bitmap.find_under(self, line: Line, from_row: Int, to_row: Int) -> P
 
     if y == last_y { return none }
     y += step
-    span.advance(step)
+    sweep.advance(step)
   }
 }
 

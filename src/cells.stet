@@ -97,32 +97,32 @@ pub inline fn Line.column_at(self, row: F64) -> i32 {
 
 // The columns that a line is within, in a band of rows, with up to one to spare on each side. The
 // numbers have 20 bits after the point.
-pub type Span { low: Int, high: Int, stride: Int, left: Int, right: Int }
+pub type Sweep { low: Int, high: Int, stride: Int, left: Int, right: Int }
 
-const span_bits = 20
+const sweep_bits = 20
 
-pub inline fn Line.span_of(self, first_row: Int, rows: Int) -> Span {
-  scale = F64(1 << span_bits)
+pub inline fn Line.sweep_from(self, first_row: Int, rows: Int) -> Sweep {
+  scale = F64(1 << sweep_bits)
   enters = ((@crossing + @slope * F64(first_row - @first_row - 1)) * scale).to_int_clamped(
     -1 << 56,
     1 << 56,
   )
   stride = (@slope * F64(rows) * scale).to_int_clamped(-1 << 56, 1 << 56)
-  Span {
-    low: enters + min(stride, 0) - (1 << (span_bits - 4)),
-    high: enters + max(stride, 0) + (1 << (span_bits - 4)),
+  Sweep {
+    low: enters + min(stride, 0) - (1 << (sweep_bits - 4)),
+    high: enters + max(stride, 0) + (1 << (sweep_bits - 4)),
     stride,
     left: @left,
     right: @right,
   }
 }
 
-pub inline fn Span.first(self) -> Int { max(@low >> span_bits, @left) }
+pub inline fn Sweep.first(self) -> Int { max(@low >> sweep_bits, @left) }
 
-pub inline fn Span.last(self) -> Int { min(@high >> span_bits, @right) }
+pub inline fn Sweep.last(self) -> Int { min(@high >> sweep_bits, @right) }
 
 // Moves on to the next band down, or up if the step is -1.
-pub inline fn Span.advance(edit self, step: Int) {
+pub inline fn Sweep.advance(edit self, step: Int) {
   (@low, @high) = (@low + step * @stride, @high + step * @stride)
 }
 

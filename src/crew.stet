@@ -4,12 +4,12 @@ import bitset { BitSet }
 import parallel
 import ./drawing { Drawing, Mistake }
 import ./layout { Layout }
-import ./picker { Move, Picker }
+import ./picker { Pick, Picker }
 import ./planner { Plan, Planner }
 import ./survey { Survey }
 import ./topple { Scene, Toppling }
 
-// The picker hands over its moves in batches of about this many dominoes.
+// The picker hands over its picks in batches of about this many dominoes.
 const batch_size = 1 << 12
 
 // Fewer dominoes than this aren't worth a second thread.
@@ -38,14 +38,14 @@ type Job =
   | set_up_picker
   | set_up_planner
   | pick(Picker, count: Int)
-  | follow(Planner, List<Move>)
+  | follow(Planner, List<Pick>)
   | topple(in_single_file: BitSet)
 
 type Outcome =
   | refused(Mistake)
   | has_no_room(Mistake)
   | checked(in_single_file: BitSet)
-  | picked(Picker, List<Move>)
+  | picked(Picker, List<Pick>)
   | followed(Planner)
   | toppled(Toppling)
 
@@ -57,12 +57,12 @@ fn run(take job: Job, drawn: Drawing, arranged: Layout, walls: Survey) -> Outcom
     :set_up_planner => :followed(Planner(drawn, field, walls))
     :pick(taken, count) => {
       var chooser = taken
-      moves = chooser.go_on(field.dominoes, count)
-      :picked(chooser, moves)
+      picks = chooser.go_on(field.dominoes, count)
+      :picked(chooser, picks)
     }
-    :follow(taken, moves) => {
+    :follow(taken, picks) => {
       var follower = taken
-      for move in moves { follower.follow(move) }
+      for pick in picks { follower.follow(pick) }
       :followed(follower)
     }
     :topple(in_single_file) => {
@@ -85,7 +85,7 @@ type Agenda {
   is_checked: Bool = false,
   refusal: Mistake? = none,
   picker: Picker? = none,
-  moves: List<Move> = [],
+  picks: List<Pick> = [],
   planner: Planner? = none,
   toppled: Toppling? = none,
 }
@@ -99,8 +99,8 @@ fn Agenda.next_job(edit self) -> Job? {
     return :pick(try @picker.take(), @batch_size)
   }
 
-  if @moves.is_empty() { return none }
-  :follow(try @planner.take(), @moves.take())
+  if @picks.is_empty() { return none }
+  :follow(try @planner.take(), @picks.take())
 }
 
 fn Agenda.finish(edit self, take outcome: Outcome) {
@@ -112,9 +112,9 @@ fn Agenda.finish(edit self, take outcome: Outcome) {
       @is_checked = true
       @waiting.insert(0, :topple(in_single_file))
     }
-    :picked(chooser, moves) => {
+    :picked(chooser, picks) => {
       if not chooser.is_done() { @picker = chooser }
-      @moves.append(moves)
+      @picks.append(picks)
     }
     :followed(follower) => @planner = follower
     :toppled(toppled) => @toppled = toppled

@@ -85,10 +85,10 @@ pub inline fn is_close_call(number: F64) -> Bool {
 
 // A side of a kilometer keeps every coordinate well inside 32 bits.
 pub const max_side = 1_000_000 * mm
-pub type Side = Int where 1 <= it <= max_side
+pub type WallLength = Int where 1 <= it <= max_side
 
 // The floor has a wall on each side, and 0,0 is its top left corner.
-pub data Floor { width: Side, depth: Side }
+pub data Floor { width: WallLength, depth: WallLength }
 
 pub fn Floor.has(self, point: Point, margin: Int) -> Bool {
   margin <= point.x <= @width - margin and margin <= point.y <= @depth - margin

@@ -5,7 +5,7 @@ import ./drawing
 import ./layout
 import ./geometry { plain_point, turned }
 import ./itinerary { Corner, Order, Side, Trip }
-import ./orders { moves_of }
+import ./orders { actions_of }
 import ./plain/geometry as plain_geometry
 import ./plain/grid as plain_grid
 import ./plain/route as plain_route
@@ -53,9 +53,9 @@ fn reckless_plan(edit rng: Rng) -> Itinerary {
 fn is_safe_in_model(floor: Floor, dominoes: Dominoes, plan: Itinerary) -> Bool {
   var grid = plain_grid.Grid(plain_geometry.Floor { width: floor.width, depth: floor.depth })
   var position = plain_point(plan.corners[0].point)
-  for move in moves_of(plan, dominoes) {
-    if move is :lay(id) { grid.block(plain_point(dominoes.center(id))) }
-    next = if move is :drive(to) { plain_point(to) } else { position }
+  for action in actions_of(plan, dominoes) {
+    if action is :lay(id) { grid.block(plain_point(dominoes.center(id))) }
+    next = if action is :drive(to) { plain_point(to) } else { position }
     if not plain_route.is_clear(grid, position, next) { return false }
     position = next
   }

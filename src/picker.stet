@@ -15,7 +15,7 @@ import ./spirals { Spiral }
 import ./survey { Survey }
 
 // To pick up a stretch, the cart goes by the corners to the stand of its first domino.
-pub type Move = pick_up(corners: List<Point>, Stretch) | give_up(Run)
+pub type Pick = pick_up(corners: List<Point>, Stretch) | give_up(Run)
 
 pub type Picker {
   grid: Grid,
@@ -57,29 +57,29 @@ fn check_place(name: Str, place: Point, room: Room, edit grid: Grid) {
 
 pub fn Picker.is_done(self) -> Bool { @pending.runs.is_empty() }
 
-// Returns the next moves, until they have `count` dominoes or it's stuck or done.
-pub fn Picker.go_on(edit self, dominoes: Dominoes, count: Int) -> List<Move> {
-  var moves = List<Move>(), done = 0
+// Returns the next picks, until they have `count` dominoes or it's stuck or done.
+pub fn Picker.go_on(edit self, dominoes: Dominoes, count: Int) -> List<Pick> {
+  var picks = List<Pick>(), done = 0
   if replace(edit @is_stuck, false) {
-    done += @break_in(dominoes, edit moves) else @give_up(dominoes, edit moves)
+    done += @break_in(dominoes, edit picks) else @give_up(dominoes, edit picks)
   }
 
   while done < count and not @is_done() {
-    done += @gather_from_an_end(dominoes, edit moves) else {
+    done += @gather_from_an_end(dominoes, edit picks) else {
       @is_stuck = true
       break
     }
   }
 
-  moves
+  picks
 }
 
 // Works along a run from the nearest end that the cart can get to.
-fn Picker.gather_from_an_end(edit self, dominoes: Dominoes, edit moves: List<Move>) -> Int? {
+fn Picker.gather_from_an_end(edit self, dominoes: Dominoes, edit picks: List<Pick>) -> Int? {
   var nearest = Nearest(@position)
   while nearest.next(@pending) is some((at, id)) {
     if @is_held(id) { continue }
-    if @gather(dominoes, at, id, edit moves) is some(count) { return count }
+    if @gather(dominoes, at, id, edit picks) is some(count) { return count }
   }
 
   none
@@ -90,12 +90,12 @@ fn Picker.is_held(self, id: Id) -> Bool {
 }
 
 // Starts in the middle of a run, as it must when the run curls around both of its own ends.
-fn Picker.break_in(edit self, dominoes: Dominoes, edit moves: List<Move>) -> Int? {
-  if @break_into_spirals(dominoes, edit moves) is some(count) { return count }
+fn Picker.break_in(edit self, dominoes: Dominoes, edit picks: List<Pick>) -> Int? {
+  if @break_into_spirals(dominoes, edit picks) is some(count) { return count }
   for at, run in copy @pending.runs {
     for id in run.first..=run.last {
       if (id == run.first or id == run.last) and not @is_held(id) { continue }
-      if @gather(dominoes, at, id, edit moves) is some(count) { return count }
+      if @gather(dominoes, at, id, edit picks) is some(count) { return count }
     }
   }
 
@@ -103,7 +103,7 @@ fn Picker.break_in(edit self, dominoes: Dominoes, edit moves: List<Move>) -> Int
 }
 
 // Picks up what it can of each spiral, from the outside in, though it can't begin at the end.
-fn Picker.break_into_spirals(edit self, dominoes: Dominoes, edit moves: List<Move>) -> Int? {
+fn Picker.break_into_spirals(edit self, dominoes: Dominoes, edit picks: List<Pick>) -> Int? {
   var left = @spirals.filter(spiral => not @grid.gone.has(spirals.eye_of(spiral))), done = 0, at = 0
   while left.find_min_by(spiral => @position.squared_distance(dominoes.center(spiral[0].outer)))
       is some(nearest) {
@@ -114,7 +114,7 @@ fn Picker.break_into_spirals(edit self, dominoes: Dominoes, edit moves: List<Mov
           at = @pending.runs.find_where(run => run.has(id)) else panic("it's standing")
         }
 
-        done += @gather(dominoes, at, id, edit moves, coil.step()) else 0
+        done += @gather(dominoes, at, id, edit picks, coil.step()) else 0
       }
     }
   }
@@ -123,14 +123,14 @@ fn Picker.break_into_spirals(edit self, dominoes: Dominoes, edit moves: List<Mov
 }
 
 // No order lays all that's left.
-fn Picker.give_up(edit self, dominoes: Dominoes, edit moves: List<Move>) -> Int {
+fn Picker.give_up(edit self, dominoes: Dominoes, edit picks: List<Pick>) -> Int {
   if @in_the_way.is_empty() {
     @in_the_way = @needed_of(dominoes, @suspects(dominoes)).reversed()
   }
 
   run = @in_the_way.pop() else panic("something is in the way")
   @take_out(dominoes, run)
-  moves.push(:give_up(run))
+  picks.push(:give_up(run))
   run.count()
 }
 
@@ -164,10 +164,10 @@ fn Picker.without(self, dominoes: Dominoes, runs: [Run]) -> Picker {
 // Takes some runs out, and then picks up all that it can.
 fn Picker.go_on_without(edit self, dominoes: Dominoes, runs: [Run]) {
   for run in runs { @take_out(dominoes, run) }
-  var moves = List<Move>()
-  while (@gather_from_an_end(dominoes, edit moves) else @break_in(dominoes, edit moves))
+  var picks = List<Pick>()
+  while (@gather_from_an_end(dominoes, edit picks) else @break_in(dominoes, edit picks))
       is not none {
-    moves.clear()
+    picks.clear()
   }
 }
 
@@ -189,7 +189,7 @@ fn Picker.gather(
   dominoes: Dominoes,
   at: Int,
   from: Id,
-  edit moves: List<Move>,
+  edit picks: List<Pick>,
   onward: Int? = none,
 ) -> Int? {
   run = @pending.runs[at]
@@ -198,7 +198,7 @@ fn Picker.gather(
   var next = Int(from)
   while run.first <= next <= run.last and @way_to(dominoes, u32(next)) is some((side, corners)) {
     stretch = walk_along(dominoes, Stretch { first: u32(next), last: end, side }, edit @grid)
-    moves.push(:pick_up(corners, stretch))
+    picks.push(:pick_up(corners, stretch))
     @position = stand_for(dominoes.at(stretch.last), side)
     @scout.start_again(@position)
     next = stretch.last + step

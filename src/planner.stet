@@ -7,7 +7,7 @@ import ./field { Field }
 import ./geometry { Floor, Point }
 import ./grid { Grid }
 import ./itinerary { Itinerary, Order, Stretch, Trip, stand_for }
-import ./picker { Move }
+import ./picker { Pick }
 import ./route { Scout }
 import ./survey { Survey }
 import ./trail { Trail }
@@ -38,7 +38,7 @@ pub fn Planner.new(drawn: Drawing, field: Frozen<Field>, walls: Survey) -> Plann
   }
 }
 
-// Returns the plan, once it has followed all of the picker's moves.
+// Returns the plan, once it has followed every pick.
 pub fn Planner.finish(take self) -> Plan {
   if @carried > 0 { @end_trip() }
   @trips.reverse()
@@ -62,8 +62,8 @@ fn Planner.park(edit self, spot: Point) {
   for corner in way[1..] { trip.orders.push(:drive(corner)) }
 }
 
-pub fn Planner.follow(edit self, move: Move) {
-  match move {
+pub fn Planner.follow(edit self, pick: Pick) {
+  match pick {
     :give_up(run) => {
       @take_out(run.first, run.last)
       @unreachable.push(run)

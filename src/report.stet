@@ -94,7 +94,7 @@ fn laying_order(shown: Show, edit rows: Rows) {
 
     rows.text.add(cart_time(laid[begins].tick))
     rows.end_cell()
-    add_span(shown, laid[begins].stretch.first, last, count, edit rows)
+    add_part(shown, laid[begins].stretch.first, last, count, edit rows)
     (begins, count) = (at + 1, 0)
   }
 }
@@ -162,7 +162,7 @@ fn arrival(shown: Show, id: Id, edit rows: Rows) {
 }
 
 fn out_of_reach(shown: Show, edit rows: Rows) {
-  for run in shown.unreachable { add_span(shown, run.first, run.last, run.count(), edit rows) }
+  for run in shown.unreachable { add_part(shown, run.first, run.last, run.count(), edit rows) }
 }
 
 fn left_standing(shown: Show, edit rows: Rows) {
@@ -186,7 +186,7 @@ fn left_standing(shown: Show, edit rows: Rows) {
 }
 
 // Ends a row with a branch's name, and a part of it.
-fn add_span(shown: Show, first: Id, last: Id, count: Int, edit rows: Rows) {
+fn add_part(shown: Show, first: Id, last: Id, count: Int, edit rows: Rows) {
   pieces = shown.layout.field.dominoes
   rows.text.add(name_of(shown, first))
   rows.end_cell()

@@ -4,7 +4,7 @@ import ./dominoes { Dominoes }
 import ./frames { each_frame }
 import ./geometry { Point }
 import ./itinerary { Itinerary }
-import ./orders { ids_of, moves_of }
+import ./orders { actions_of, ids_of }
 import ./plain/whole as plain
 import ./report
 import ./sketches
@@ -20,8 +20,8 @@ fn distance_to_line(point: Point, from: Point, to: Point) -> F64 {
 
 fn expect_no_crossing(drawn: Drawing, dominoes: Dominoes, plan: Itinerary) {
   var position = drawn.depot, corners = List<Point>()
-  for move in moves_of(plan, dominoes) {
-    match move {
+  for action in actions_of(plan, dominoes) {
+    match action {
       :lay(id) => corners.extend(dominoes.at(id).outline())
       :drive(to) => {
         expect corners.all(corner => distance_to_line(corner, position, to) > 500.0)
@@ -161,8 +161,8 @@ test "a parked cart got to its spot, and its distance and time include that" (se
   expect_no_crossing(drawn, dominoes, plan)
 
   var position = drawn.depot, rolled = 0, since_laying = List<Int>()
-  for move in moves_of(plan, dominoes) {
-    :drive(to) = move else {
+  for action in actions_of(plan, dominoes) {
+    :drive(to) = action else {
       since_laying.clear()
       continue
     }

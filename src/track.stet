@@ -48,21 +48,21 @@ pub fn Track.new(points: [Point]) -> Track {
   require points.size >= 2
 
   first = points[0]
-  var side = Side(first, points[1]), previous_cut = 0.0
-  var pen = straight(begins: 0.0, F64(first.x), F64(first.y), side.angle)
+  var edge = Edge(first, points[1]), previous_cut = 0.0
+  var pen = straight(begins: 0.0, F64(first.x), F64(first.y), edge.angle)
   var pieces = List<Piece>(), stations: List<Int> = [0]
   pieces.reserve_exact(points.size - 1)
   stations.reserve_exact(points.size - 1)
   for at in 1..points.size {
-    next_side = if at + 1 < points.size { Side(points[at], points[at + 1]) } else { side }
-    bend = bend_at(points, at, side, next_side)
+    next_edge = if at + 1 < points.size { Edge(points[at], points[at + 1]) } else { edge }
+    bend = bend_at(points, at, edge, next_edge)
     pen.curvature = bend.curvature
-    straight_length = side.length - previous_cut - bend.cut
+    straight_length = edge.length - previous_cut - bend.cut
     pieces.push(Piece { start: pen, straight_length })
     pen = pen.straight_on(straight_length)
     stations.push(nearest(pen.begins + bend.length / 2.0))
     if bend.curvature != 0.0 { pen = pen.past_bend(bend.length) }
-    (side, previous_cut) = (next_side, bend.cut)
+    (edge, previous_cut) = (next_edge, bend.cut)
   }
 
   Track { pieces, stations }
@@ -100,16 +100,16 @@ pub inline fn Track.straight_until(self, mark: Bookmark) -> F64 {
 data Bend { cut: F64 = 0.0, length: F64 = 0.0, curvature: F64 = 0.0 }
 
 // The line from one drawn point to the next.
-data Side { length: F64, angle: F64 }
+data Edge { length: F64, angle: F64 }
 
-fn Side.new(from: Point, to: Point) -> Side {
-  Side {
+fn Edge.new(from: Point, to: Point) -> Edge {
+  Edge {
     length: F64(from.squared_distance(to)).sqrt(),
     angle: F64(to.y - from.y).atan2(F64(to.x - from.x)),
   }
 }
 
-fn bend_at(points: [Point], at: Int, before: Side, after: Side) -> Bend {
+fn bend_at(points: [Point], at: Int, before: Edge, after: Edge) -> Bend {
   var turn = after.angle - before.angle
   if turn > pi { turn -= tau } else if turn < -pi { turn += tau }
   if turn.abs() < 1e-9 { return Bend {} }
