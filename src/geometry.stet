@@ -83,6 +83,11 @@ pub inline fn is_close_call(number: F64) -> Bool {
   (number - number.round_half_even()).abs() > 0.499
 }
 
+// This is positive if the way from a through b to c turns right.
+pub inline fn turn(a: Point, b: Point, c: Point) -> Int {
+  (Int(b.x) - a.x) * (Int(c.y) - a.y) - (Int(b.y) - a.y) * (Int(c.x) - a.x)
+}
+
 // A side of a kilometer keeps every coordinate well inside 32 bits.
 pub const max_side = 1_000_000 * mm
 pub type WallLength = Int where 1 <= it <= max_side

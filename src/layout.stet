@@ -6,7 +6,7 @@ import ./drawing { Branch, Drawing, Wait }
 import ./dominoes { Dominoes, Id, Packed, Run, pack }
 import ./field { Field, batch_size }
 import ./fitting { spread_of }
-import ./geometry { Heading, Point, mm, turn_between, turned }
+import ./geometry { Heading, Point, mm, turn, turn_between, turned }
 import ./sharing
 import ./spacing { Span }
 import ./timing { Schedule }
@@ -213,8 +213,7 @@ fn Layout.hops_cross(self, drawn: Drawing, earlier: Id, later: Id) -> Bool {
     one => one != later and @any_next(drawn, later, other => {
       (a, b) = (pieces.center(earlier), pieces.center(one))
       (c, d) = (pieces.center(later), pieces.center(other))
-      is_right_turn(a, b, c) != is_right_turn(a, b, d)
-        and is_right_turn(c, d, a) != is_right_turn(c, d, b)
+      (turn(a, b, c) > 0) != (turn(a, b, d) > 0) and (turn(c, d, a) > 0) != (turn(c, d, b) > 0)
     }),
   )
 }
@@ -224,10 +223,6 @@ inline fn Layout.any_next(self, drawn: Drawing, id: Id, is_wanted: fn(Id) -> Boo
   run = @runs[@branch_of(id)]
   if id < run.last { return is_wanted(id + 1) }
   drawn.branches[run.branch].children.any(child => is_wanted(@runs[child].first))
-}
-
-fn is_right_turn(a: Point, b: Point, c: Point) -> Bool {
-  Int(b.x - a.x) * (c.y - a.y) > Int(b.y - a.y) * (c.x - a.x)
 }
 
 // A branch begins one hop past its parent's end. At a fork, the two first dominoes stand side by

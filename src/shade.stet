@@ -4,7 +4,7 @@ import bitset { BitSet }
 import ./cells { clearance }
 import ./dominoes { Id }
 import ./field { Field }
-import ./geometry { Point, mm }
+import ./geometry { Point, mm, turn }
 
 // Every point of the line from `left` to `right` is in a cell that the dominoes from `first` to
 // `last` block. The shade is what lies past that line, as seen from `eye`.
@@ -50,8 +50,3 @@ pub inline fn Shade.has(self, point: Point) -> Bool {
 
 // Says whether the shade is lost when these dominoes are taken out.
 pub fn Shade.needs_any_of(self, first: Id, last: Id) -> Bool { first <= @last and @first <= last }
-
-// This is positive if the way from a through b to c turns right.
-pub inline fn turn(a: Point, b: Point, c: Point) -> Int {
-  (Int(b.x) - a.x) * (Int(c.y) - a.y) - (Int(b.y) - a.y) * (Int(c.x) - a.x)
-}

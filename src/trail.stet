@@ -6,11 +6,11 @@ import ./bitmap { Place, tile_side }
 import ./cells { cell_size, stamp_radius }
 import ./dominoes { Dominoes, Id }
 import ./field { Field }
-import ./geometry { Area, Point, mm }
+import ./geometry { Area, Point, mm, turn }
 import ./grid { Grid }
 import ./itinerary { Corner }
 import ./route { shorter_leap }
-import ./shade { Shade, turn }
+import ./shade { Shade }
 
 pub type Trail {
   pub readonly points: List<Point>,
