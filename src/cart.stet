@@ -10,12 +10,14 @@ import ./inspection
 import ./itinerary { Corner, Itinerary, Stretch, Trip, lays_in, stand_for }
 import ./moves { Move, laid_by, laying, length_of, rolling, stand_of }
 
-pub const ms_per_tick = 10
-const roll_per_tick = 5 * mm
-const turn_per_tick = 60
-const ticks_to_feed = 20  // from the hopper to the end of the boom
-const ticks_to_lower = 5
-const ticks_to_load = 2
+// The cart's clock counts beats. They're longer than ticks, which time the fall.
+pub const ms_per_beat = 10
+
+const roll_per_beat = 5 * mm
+const turn_per_beat = 60
+const beats_to_feed = 20  // from the hopper to the end of the boom
+const beats_to_lower = 5
+const beats_to_load = 2
 
 // What the cart did, in order.
 pub type Logbook {
@@ -38,12 +40,12 @@ pub type Logbook {
   // The distance counts every move.
   claim @rolled == length_of(@moves)
 
-pub data Refill { tick: Int, count: Int, first: Id }
+pub data Refill { beat: Int, count: Int, first: Id }
 
-// The tick and the heading are the cart's as it laid the stretch's first domino.
-pub data Laid { stretch: Stretch, tick: Int, heading: Heading }
+// The beat and the heading are the cart's as it laid the stretch's first domino.
+pub data Laid { stretch: Stretch, beat: Int, heading: Heading }
 
-pub data Placement { center: Point, stand: Point, tick: Int }
+pub data Placement { center: Point, stand: Point, beat: Int }
 
 pub fn Logbook.laid_count(self) -> Int {
   claim result == @taken
@@ -151,14 +153,14 @@ fn Logbook.add(edit self, trip: Driven) {
   claim @moves == old @moves + trip.cart.moves and @position == trip.cart.position
 
   if trip.laid.first() is some(entry) {
-    @refills.push(Refill { tick: @clock, count: trip.loaded, first: entry.stretch.first })
+    @refills.push(Refill { beat: @clock, count: trip.loaded, first: entry.stretch.first })
   }
 
   for done, entry in trip.laid {
     invariant count_of(@laid) == @taken + count_of(trip.laid[..done])
     invariant ids_in(@laid) == laid_by(@moves) + ids_in(trip.laid[..done])
 
-    @laid.push(Laid { ..entry, tick: @clock + entry.tick })
+    @laid.push(Laid { ..entry, beat: @clock + entry.beat })
   }
 
   @position = trip.cart.position
@@ -183,15 +185,15 @@ pub fn Logbook.placement(self, floor: Floor, dominoes: Dominoes, count: Int) -> 
 fn Laid.replay(self, room: Room, dominoes: Dominoes, count: Int) -> Placement {
   part = @stretch.part(0, count)
   position = stand_for(dominoes.at(@stretch.first), @stretch.side)
-  var cart = Cart { position, heading: @heading, hopper: count - 1, clock: @tick }
+  var cart = Cart { position, heading: @heading, hopper: count - 1, clock: @beat }
   cart.lay_rest(room, dominoes, part)
-  Placement { center: dominoes.center(part.last), stand: cart.position, tick: cart.clock }
+  Placement { center: dominoes.center(part.last), stand: cart.position, beat: cart.clock }
 }
 
 // What every trip needs to know.
 data Yard { room: Room, dominoes: read Dominoes, corners: [Corner], ways: List<Way> }
 
-// A trip that began at tick 0, with the cart as it was at the end.
+// A trip that began at beat 0, with the cart as it was at the end.
 type Driven { first_heading: Heading, loaded: Int, laid: List<Laid>, cart: Cart }
   // The cart set down all that it was loaded with, and ended with an empty hopper.
   claim @loaded == laid_by(@cart.moves).size and @cart.hopper == 0
@@ -212,7 +214,7 @@ fn Yard.drive_trip(self, trip: Trip, heading: Heading) -> Driven {
     position: @corners[trip.way_out].point,
     heading,
     hopper: count,
-    clock: count * ticks_to_load,
+    clock: count * beats_to_load,
   }
 
   var laid = List<Laid>()
@@ -233,7 +235,7 @@ fn Yard.drive_trip(self, trip: Trip, heading: Heading) -> Driven {
       :drive(to) => cart.drive(@room, to)
       :lay(stretch) => {
         cart.lay(@room, @dominoes, stretch.first, stretch)
-        laid.push(Laid { stretch, tick: cart.clock, heading: cart.heading })
+        laid.push(Laid { stretch, beat: cart.clock, heading: cart.heading })
         cart.lay_rest(@room, @dominoes, stretch)
       }
     }
@@ -252,16 +254,16 @@ data Cart {
   position: Point,
   heading: Heading,
   hopper: Int,
-  feed_ticks: Int = 0,  // how far the next domino has come along the boom
+  feed_beats: Int = 0,  // how far the next domino has come along the boom
   clock: Int,
   rolled: Int = 0,
   moves: ProofOnly<List<Move>> = proof_only([]),
 }
 
 // The wheels and the dispenser share this clock, so the next domino is fed while the cart moves.
-inline fn Cart.tick(edit self, ticks: Int) {
-  @clock += ticks
-  if @hopper > 0 { @feed_ticks = min(@feed_ticks + ticks, ticks_to_feed) }
+inline fn Cart.spend(edit self, beats: Int) {
+  @clock += beats
+  if @hopper > 0 { @feed_beats = min(@feed_beats + beats, beats_to_feed) }
 }
 
 inline fn Cart.follow(edit self, drive: Drive) {
@@ -271,7 +273,7 @@ inline fn Cart.follow(edit self, drive: Drive) {
 
   @moves = proof_only(@moves + drive.moves)
   if drive.length == 0 { return }
-  @tick(ticks_to_turn(@heading, drive.first_heading) + drive.ticks)
+  @spend(beats_to_turn(@heading, drive.first_heading) + drive.beats)
   @heading = drive.last_heading
   @rolled += drive.length
 }
@@ -292,11 +294,11 @@ fn Cart.lay(edit self, room: Room, dominoes: Dominoes, id: Int, stretch: Stretch
 
   // A domino is the same from both sides, so the cart lines up with it whichever way is nearer.
   heading = piece.fall_heading(@heading)
-  @tick(ticks_to_turn(@heading, heading))
+  @spend(beats_to_turn(@heading, heading))
   @heading = heading
-  @clock += ticks_to_feed - @feed_ticks + ticks_to_lower
+  @clock += beats_to_feed - @feed_beats + beats_to_lower
   @hopper -= 1
-  @feed_ticks = 0
+  @feed_beats = 0
   @moves = proof_only(@moves + laying(id, @position))
 }
 
@@ -330,12 +332,12 @@ simd fn Cart.lay_rest(edit self, room: Room, dominoes: Dominoes, stretch: Stretc
 
   (@position, @heading) = (position, heading)
   @rolled += rolled
-  @clock += easy * (ticks_to_feed + ticks_to_lower)
+  @clock += easy * (beats_to_feed + beats_to_lower)
   @hopper -= easy
 }
 
 // Says whether the wheels are sure to be ready before the dispenser, so that their exact time
-// doesn't matter. Such a hop takes at most 3 ticks to turn, 11 to roll and 6 to line up.
+// doesn't matter. Such a hop takes at most 3 beats to turn, 11 to roll and 6 to line up.
 inline fn is_easy_hop(from: Point, heading: Heading, to: Point, next_heading: Heading) -> Bool {
   (ahead, aside) = from.offset_of(to, heading)
   (2 * mm <= ahead <= 50 * mm)
@@ -343,18 +345,18 @@ inline fn is_easy_hop(from: Point, heading: Heading, to: Point, next_heading: He
     & (turn_between(heading, next_heading).abs() <= 150)
 }
 
-expect 3 + 11 + 6 <= ticks_to_feed
+expect 3 + 11 + 6 <= beats_to_feed
 
-inline fn ticks_to_turn(from: Heading, to: Heading) -> Int {
-  turn_between(from, to).abs().ceil_div(turn_per_tick)
+inline fn beats_to_turn(from: Heading, to: Heading) -> Int {
+  turn_between(from, to).abs().ceil_div(turn_per_beat)
 }
 
-// A series of straight lines. Its ticks include the turns between them, but not the turn onto the
+// A series of straight lines. Its beats include the turns between them, but not the turn onto the
 // first. Its headings mean nothing if it has no length.
 data Drive {
   first_heading: Heading = 0,
   last_heading: Heading = 0,
-  ticks: Int = 0,
+  beats: Int = 0,
   length: Int = 0,
   moves: ProofOnly<List<Move>> = proof_only([]),
 }
@@ -368,7 +370,7 @@ inline fn straight_drive(room: Room, from: Point, to: Point) -> Drive {
   Drive {
     first_heading: heading,
     last_heading: heading,
-    ticks: length.ceil_div(roll_per_tick),
+    beats: length.ceil_div(roll_per_beat),
     length,
     moves: proof_only(rolling(from, to)),
   }
@@ -383,7 +385,7 @@ fn Drive.then(self, next: Drive) -> Drive {
   Drive {
     first_heading: @first_heading,
     last_heading: next.last_heading,
-    ticks: @ticks + ticks_to_turn(@last_heading, next.first_heading) + next.ticks,
+    beats: @beats + beats_to_turn(@last_heading, next.first_heading) + next.beats,
     length: @length + next.length,
     moves: both,
   }

@@ -34,18 +34,18 @@ fn to(x: Int, y: Int = 1000) -> Order { :drive(Point(x, y)) }
 
 fn lay(first: Id, last: Id) -> Order { :lay(Stretch { first, last, side: :left }) }
 
-fn Logbook.laying_ticks(self) -> List<Int?> {
-  List.filled_by(@taken, done => @placement(floor, row, done + 1)?.tick)
+fn Logbook.laying_beats(self) -> List<Int?> {
+  List.filled_by(@taken, done => @placement(floor, row, done + 1)?.beat)
 }
 
 test "a domino is laid once both the wheels and the dispenser are ready" {
   book =
     obey([each([lay(0, 2), to(1000)].list(), [lay(0, 0), to(1400), lay(1, 2), to(1000)].list())])
 
-  // Loading takes 6 ticks. The first two wait 20 for the feed, and the third 60 for the wheels.
-  expect book.laying_ticks() == [6 + 25, 6 + 25 + 25, 6 + 25 + 25 + 65]
+  // Loading takes 6 beats. The first two wait 20 for the feed, and the third 60 for the wheels.
+  expect book.laying_beats() == [6 + 25, 6 + 25 + 25, 6 + 25 + 25 + 65]
 
-  // Then it turns about in 30 ticks, and rolls home in 68.
+  // Then it turns about in 30 beats, and rolls home in 68.
   expect book.clock == 121 + 30 + 68
   expect book.rolled == 2 * 3400
 }
@@ -53,8 +53,8 @@ test "a domino is laid once both the wheels and the dispenser are ready" {
 test "each refill takes just what the trip lays" {
   book = obey([[lay(0, 1), to(1000)], [lay(2, 2), to(1000)]])
   expect book.refills == [
-    Refill { tick: 0, count: 2, first: 0 },
-    Refill { tick: 4 + 50 + 30 + 8, count: 1, first: 2 },
+    Refill { beat: 0, count: 2, first: 0 },
+    Refill { beat: 4 + 50 + 30 + 8, count: 1, first: 2 },
   ]
   expect book.taken == 3
 }
@@ -65,7 +65,7 @@ fn Logbook.entries(self) -> (List<Refill>, List<Laid>, Int, Int, Int) {
 }
 
 fn Cart.state(self) -> (Point, Heading, Int, Int, Int, Int) {
-  (@position, @heading, @hopper, @feed_ticks, @clock, @rolled)
+  (@position, @heading, @hopper, @feed_beats, @clock, @rolled)
 }
 
 test "a way through the corners is driven as the same orders would be" {
@@ -100,7 +100,7 @@ test "a last trip with no way home leaves the cart where its orders do" {
   book = follow([one_way([lay(0, 0), to(6200)])])
   expect book.position == Point(6200, 1000)
 
-  // It loads in 2 ticks, lays in 25, and rolls on in 100.
+  // It loads in 2 beats, lays in 25, and rolls on in 100.
   expect (book.rolled, book.clock) == (200 + 5000, 2 + 25 + 100)
   expect obey([[lay(0, 0), to(1000)]]).position == corners[0].point
 }

@@ -38,7 +38,7 @@ pub fn each_frame<E>(shown: Show, count: Int, visit: fn(Frame) fails E) {
 
 fn laying(shown: Show, laid_count: Int) -> Frame {
   latest = shown.logbook.placement(shown.drawing.floor, shown.layout.field.dominoes, laid_count)
-  time = cart_time(latest?.tick else 0)
+  time = cart_time(latest?.beat else 0)
   Frame {
     caption: "Laying, {time}: {laid_count.with_commas()} standing",
     laid: shown.logbook.laid_ids(laid_count),

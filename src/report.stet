@@ -1,6 +1,6 @@
 // The printed account of a show.
 import parallel
-import ./cart { ms_per_tick }
+import ./cart { ms_per_beat }
 import ./dominoes { Id }
 import ./geometry { divide_rounding, mm }
 import ./show { Show }
@@ -92,7 +92,7 @@ fn laying_order(shown: Show, edit rows: Rows) {
       continue
     }
 
-    rows.text.add(cart_time(laid[begins].tick))
+    rows.text.add(cart_time(laid[begins].beat))
     rows.end_cell()
     add_part(shown, laid[begins].stretch.first, last, count, edit rows)
     (begins, count) = (at + 1, 0)
@@ -105,7 +105,7 @@ fn are_neighbors(shown: Show, a: Id, b: Id) -> Bool {
 
 fn refill_stops(shown: Show, edit rows: Rows) {
   for refill in shown.logbook.refills {
-    rows.text.add(cart_time(refill.tick))
+    rows.text.add(cart_time(refill.beat))
     rows.end_cell()
     rows.text.add("load {refill.count}")
     rows.end_cell()
@@ -217,8 +217,8 @@ fn dominoes(count: Int) -> Text {
   "{count.with_commas()} {if count == 1 { "domino" } else { "dominoes" }}"
 }
 
-pub fn cart_time(tick: Int) -> Text {
-  seconds = tick * ms_per_tick / 1000
+pub fn cart_time(beat: Int) -> Text {
+  seconds = beat * ms_per_beat / 1000
   "{seconds / 3600}:{(seconds / 60 % 60).zero_pad(2)}:{(seconds % 60).zero_pad(2)}"
 }
 

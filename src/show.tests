@@ -174,10 +174,10 @@ test "a parked cart got to its spot, and its distance and time include that" (se
 
   expect position == drawn.park and book.rolled == rolled
 
-  // It rolls 5 mm in a tick, and turns onto a line in at most 30.
-  ticks = book.clock - (book.placement(drawn.floor, dominoes, book.taken)?.tick else 0)
+  // It rolls 5 mm in a beat, and turns onto a line in at most 30.
+  beats = book.clock - (book.placement(drawn.floor, dominoes, book.taken)?.beat else 0)
   rolling = since_laying.sum(length => length.ceil_div(50))
-  expect rolling <= ticks <= rolling + 30 * since_laying.size
+  expect rolling <= beats <= rolling + 30 * since_laying.size
 }
 
 fn all_but_the_carts_line(shown: Show) -> List<Text> {
