@@ -1,4 +1,5 @@
 // Compares all that the program writes with what the plain version does.
+import ./collisions { check_room }
 import ./drawing
 import ./frames { each_frame }
 import ./layout
@@ -95,7 +96,7 @@ fn festival_with_room(seed: u64, lanes: Int) -> Text {
   for tries in 0..100 {
     text = sketches.festival(seed +% u64(tries), lanes)
     drawn = drawing.parse(text)
-    _ = layout.arrange(drawn).check_room(drawn) catch _ { continue }
+    _ = check_room(layout.arrange(drawn), drawn) catch _ { continue }
     return text
   }
 

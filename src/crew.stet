@@ -2,6 +2,7 @@
 // their order, planning the trips and toppling. The outcome is that of doing them in turn.
 import bitset { BitSet }
 import parallel
+import ./collisions { check_room }
 import ./drawing { Drawing, Mistake }
 import ./layout { Layout }
 import ./picker { Pick, Picker }
@@ -20,7 +21,7 @@ pub fn work(drawn: Drawing, arranged: Layout) -> (Plan, Toppling) {
   (field, walls) = (arranged.field, Survey(drawn.floor, arranged.field.dominoes, arranged.runs))
 
   // This refuses the drawing, before a grid is given a domino that's off the floor.
-  if walls.has_collision { arranged.check_room(drawn) }
+  if walls.has_collision { check_room(arranged, drawn) }
 
   agenda = parallel.work_through(
     Agenda { batch_size },
@@ -52,7 +53,7 @@ type Outcome =
 fn run(take job: Job, drawn: Drawing, arranged: Layout, walls: Survey) -> Outcome {
   field = arranged.field
   match take job {
-    :check => Outcome.checked(arranged.check_room(drawn)) catch e { :has_no_room(e) }
+    :check => Outcome.checked(check_room(arranged, drawn)) catch e { :has_no_room(e) }
     :set_up_picker => :picked(Picker(drawn, arranged, walls), [])
     :set_up_planner => :followed(Planner(drawn, field, walls))
     :pick(taken, count) => {

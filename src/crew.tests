@@ -5,7 +5,7 @@ import ./sketches
 // Has up to three jobs out at once, which end in any order.
 fn work_in_any_order(drawn: Drawing, arranged: Layout, edit rng: Rng) -> (Plan, Toppling) {
   walls = Survey(drawn.floor, arranged.field.dominoes, arranged.runs)
-  if walls.has_collision { arranged.check_room(drawn) }
+  if walls.has_collision { check_room(arranged, drawn) }
 
   var agenda = Agenda { batch_size: 1 + rng.below(40) }, out = List<Job>()
   loop {

@@ -1,16 +1,14 @@
 // Turns a drawing into a place for each domino, balanced so that the finales should coincide.
-import bitset { BitSet }
 import parallel
-import ./domino { Domino }
 import ./drawing { Branch, Drawing, Wait }
 import ./dominoes { Dominoes, Id, Packed, Run, pack }
-import ./field { Field, batch_size }
+import ./field { Field }
 import ./fitting { spread_of }
-import ./geometry { Heading, Point, mm, turn, turn_between, turned }
 import ./sharing
 import ./spacing { Span }
 import ./timing { Schedule }
-import ./track { SharpTurn, Track }
+import ./tracing { trace_tracks }
+import ./track { Track }
 
 pub data Layout {
   field: Frozen<Field>,
@@ -22,7 +20,7 @@ pub data Layout {
 
 pub fn Layout.branch_of(self, id: Id) -> Int { @runs.partition_point(run => run.last < id) }
 
-// The dominoes may be in each other's way, until `check_room` says otherwise.
+// The dominoes may be in each other's way, until `collisions.check_room` says otherwise.
 pub fn arrange(drawn: Drawing) -> Layout {
   Placed { dominoes, runs, starts, finales, waits } = place(drawn)
   Layout { field: Frozen.of(Field(dominoes)), runs, starts, finales, waits }
@@ -168,129 +166,6 @@ fn space_leg(leg: Leg, tracks: [Track], begins: Int, ends: Int) -> Spacing {
   pitches =
     List.filled_by(stations.size - 1, at => u8(stations[at + 1] - stations[at] - spacing.min_pitch))
   Spacing { pitches, begins, ends: begins + spaced.ticks }
-}
-
-// Fails with the first domino that has no room, or else returns those that are in single file. It
-// goes a batch at a time, since a heap of dominoes would take long to look through.
-pub fn Layout.check_room(self, drawn: Drawing) -> ignorable BitSet {
-  count = @field.dominoes.count()
-  var in_single_file = List<u64>()
-  for first in 0..count by batch_size {
-    last = min(first + batch_size, count) - 1
-    words = @field.single_file_bits(first / batch_size)
-    is_on_floor = @field.dominoes.extent(u32(first), u32(last)).is_on(drawn.floor, domino.radius)
-    sure = if is_on_floor { BitSet.of_words(words) } else { BitSet.new() }
-    for at in sure.complement(last + 1 - first).iter() { @check_place(drawn, u32(first + at)) }
-    in_single_file.extend(words)
-  }
-
-  BitSet.of_words(in_single_file)
-}
-
-fn Layout.check_place(self, drawn: Drawing, id: Id) {
-  piece = @field.dominoes.at(id)
-  if not drawn.floor.has(piece.center, domino.radius) {
-    fail drawn.branches[@branch_of(id)].mistake("runs into a wall at {piece.center}")
-  }
-
-  in_the_way = @field.near(piece.center, 2 * spacing.max_pitch).filter(other => {
-    other < id and (piece.overlaps(@field.dominoes.at(other)) or @hops_cross(drawn, other, id))
-  })
-
-  first = in_the_way.min_by(other => @field.rank(other)) else return
-  (own, met) = (@branch_of(id), @branch_of(first))
-  name = if met == own { "itself" } else { drawn.branches[met].name }
-  fail drawn.branches[own].mistake("runs into {name} at {piece.center}")
-}
-
-// Widely spaced runs could thread through each other without overlapping, and then fell each other
-// sideways. This says whether the hops from two dominoes to their next ones do that.
-fn Layout.hops_cross(self, drawn: Drawing, earlier: Id, later: Id) -> Bool {
-  pieces = @field.dominoes
-  @any_next(
-    drawn,
-    earlier,
-    one => one != later and @any_next(drawn, later, other => {
-      (a, b) = (pieces.center(earlier), pieces.center(one))
-      (c, d) = (pieces.center(later), pieces.center(other))
-      (turn(a, b, c) > 0) != (turn(a, b, d) > 0) and (turn(c, d, a) > 0) != (turn(c, d, b) > 0)
-    }),
-  )
-}
-
-// A domino's next is the following one of its run, or else the first of each of the run's branches.
-inline fn Layout.any_next(self, drawn: Drawing, id: Id, is_wanted: fn(Id) -> Bool) -> Bool {
-  run = @runs[@branch_of(id)]
-  if id < run.last { return is_wanted(id + 1) }
-  drawn.branches[run.branch].children.any(child => is_wanted(@runs[child].first))
-}
-
-// A branch begins one hop past its parent's end. At a fork, the two first dominoes stand side by
-// side and turned apart, so that the parent's last one strikes both.
-const handover_pitch = 24 * mm
-const fork_offset = 14 * mm
-const fork_angle = 150
-const lead_ins = [100, 90, 80, 70, 60, 50, 40, 30, 20, 10]  // in mm
-
-// A branch has to wait for its parent's track, but the starts can be traced side by side.
-fn trace_tracks(branches: [Branch]) -> List<Track> {
-  groups = sharing.groups(branches.size, at => if branches[at].parent is none {
-    4 * branches[at].points.size
-  } else {
-    0
-  })
-
-  var starts = sharing.map(groups, at => {
-    if branches[at].parent is not none { return none }
-    some(Track(branches[at].points)) catch _ { none }
-  })
-
-  var tracks = List<Track>()
-  for at in 0..branches.size {
-    path = starts[at].take() else (trace_track(branches, at, tracks) catch e {
-      fail branches[at].mistake("turns too sharply at {e.corner}")
-    })
-
-    tracks.push(path)
-  }
-
-  tracks
-}
-
-fn trace_track(branches: [Branch], at: Int, earlier: [Track]) -> Track {
-  branch = branches[at]
-  parent = branch.parent else return Track(branch.points)
-  tip = earlier[parent].domino_at(earlier[parent].length())
-  side = fork_side(branches, at, branches[parent].children, tip)
-  first = tip.center.moved(tip.heading, handover_pitch, side * fork_offset)
-  trace_from(first, turned(tip.heading, side * fork_angle), branch.points)
-}
-
-// The lead-in is the longest that leaves room to turn to the first point. If none will do, this
-// fails with the farthest corner that any got to.
-fn trace_from(first: Point, heading: Heading, points: [Point]) -> Track {
-  var failures = List<SharpTurn>()
-  for lead_in in lead_ins {
-    var all: List<Point> = [first, first.moved(heading, lead_in * mm)]
-    all.extend(points)
-    return Track(all) catch e {
-      failures.push(e)
-      continue
-    }
-  }
-
-  fail failures.min_by(failure => -failure.at) else panic("each one failed")
-}
-
-// Returns -1 for the left branch of a fork, 1 for the right, and 0 for a branch that's alone.
-fn fork_side(branches: [Branch], branch: Int, family: [Int], tip: Domino) -> Int {
-  sibling = family.first_where(other => other != branch) else return 0
-  is_left = (bearing(tip, branches[branch]), branch) < (bearing(tip, branches[sibling]), sibling)
-  if is_left { -1 } else { 1 }
-}
-
-fn bearing(tip: Domino, branch: Branch) -> Int {
-  turn_between(tip.heading, tip.center.heading_to(branch.points[0]))
 }
 
 // A branch is cut into legs at its marks and timers. `handover` is the time of the hop from its

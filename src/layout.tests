@@ -1,5 +1,7 @@
+import bitset { BitSet }
 import random { Rng }
-import ./geometry { Heading, Point }
+import ./collisions { check_room }
+import ./geometry { Heading, Point, turned }
 import ./topple { Toppling }
 
 const room = "floor 4000 3000\ndepot 99,99\n"
@@ -8,11 +10,16 @@ const room = "floor 4000 3000\ndepot 99,99\n"
 fn checked_layout(text: Str) -> Layout {
   drawn = drawing.parse(text)
   layout = arrange(drawn)
-  layout.check_room(drawn)
+  check_room(layout, drawn)
   layout
 }
 
-fn arranged(paths: Str) -> Layout { checked_layout("{room}{paths}") }
+pub fn arranged(paths: Str) -> Layout { checked_layout("{room}{paths}") }
+
+pub fn complaint(paths: Str) -> Text {
+  _ = arranged(paths) catch e { return e.message }
+  "accepted"
+}
 
 // Topples the whole layout, all of which has to fall.
 fn toppled(layout: Layout) -> Toppling {
@@ -122,25 +129,6 @@ test "each timer gets the domino at its point" {
     == ["500,500 1", "514,500 2", "900,500 3", "1000,500 4", "1200,500 5"]
 }
 
-test "the left branch takes the left of a fork, whichever is drawn first" {
-  (up, down) = ("branch up from a 1500,500\n", "branch down from a 1500,1500\n")
-  is_up_first = each(true, false)
-  layout = arranged("start a 300,1000 1000,1000\n{if is_up_first { up + down } else { down + up }}")
-  first = layout.runs[if is_up_first { 1 } else { 2 }].first
-  expect layout.field.dominoes.at(first) == Domino { center: Point(10_240, 9860), heading: 3450 }
-}
-
-test "a branch that's alone carries straight on" {
-  layout = arranged("start a 300,1000 1000,1000\nbranch b from a 1500,1000")
-  expect layout.field.dominoes.at(layout.runs[1].first)
-    == Domino { center: Point(10_240, 10_000), heading: 0 }
-}
-
-fn complaint(paths: Str) -> Text {
-  _ = arranged(paths) catch e { return e.message }
-  "accepted"
-}
-
 test "a drawing that dominoes can't follow is refused" {
   expect complaint("start a 500,500 900,500 500,520") == "line 3: a turns too sharply at 900,500"
   expect complaint("start a 500,500 505,500") == "line 3: a has no room for a domino before 505,500"
@@ -160,76 +148,6 @@ test "a wait keeps its distance as a mark does, and only a wait can be on a star
     == "line 3: a has no room for a domino before 613,500"
   expect complaint("start a 500,500 wait 5 *x 900,500 *x")
     == "line 3: a has no room for a domino before 500,500"
-}
-
-test "a branch's first point can be close to where it begins" {
-  expect complaint("start a 500,500 1000,500\nbranch b from a 1100,500 2000,500") == "accepted"
-  expect complaint("start a 500,500 500,1000\nbranch b from a 500,1124") == "accepted"
-}
-
-test "a sharp corner past a close first point is the one that's named" {
-  expect complaint("start a 500,500 1000,500\nbranch b from a 1100,500 2000,500 1500,520")
-    == "line 4: b turns too sharply at 2000,500"
-}
-
-test "a gentle path can be cut into a run and a branch, however close its points are" (
-  heading: Heading,
-  swerve: i8,
-) {
-  for step in 700..2000 by 40 {
-    var points: List<Point> = [Point(20_000, 15_000)]
-    for at in 0..6 {
-      points.push(points[at].moved(turned(heading, at * (swerve / 4)), step))
-    }
-
-    words = points.map(point => "{point}")
-    expect complaint("start a {words[..3].join(" ")}\nbranch b from a {words[3..].join(" ")}")
-      == "accepted"
-  }
-}
-
-test "runs can't cross, even if each would fit through a gap in the other" {
-  // The long run stretches the others to their widest spacing, which leaves gaps of 30 mm.
-  expect complaint("""
-    start a 500,500 880,500 *x
-    start b 709,329 709,709 *x
-    start long 500,1500 3000,1500 *x
-    """)
-    == "line 4: b runs into a at 709,481"
-}
-
-test "a run can't cross another where a branch begins" {
-  expect complaint("""
-    start a 500,1000 1000,1000
-    branch b from a 1500,1000
-    start c 1012,829 1012,1209 *x
-    start long 500,2500 3000,2500 *x
-    """)
-    == "line 5: c runs into a at 1012,981"
-}
-
-// The long run stretches the one across to its widest spacing, and one of its gaps is on the path.
-test "a run across a path is refused, wherever it crosses and whichever is drawn first" (
-  heading: Heading,
-  slant: i8,
-  is_fork: Bool,
-  place: u8,
-) {
-  join = Point(15_000, 10_000)
-  lines: List<Text> = [
-    "start a {join.moved(heading, -2000)} {join}",
-    "branch b from a {join.moved(heading, 4000, if is_fork { 1000 } else { 0 })}",
-    if is_fork { "branch c from a {join.moved(heading, 4000, -1000)}" } else { "" },
-    "start long 500,2500 1500,2500 *x",
-  ]
-
-  across = turned(heading, 900 + slant / 4)
-  for along in -400..600 by 20 {
-    spot = join.moved(heading, along)
-    var all = copy lines
-    all.insert(place % 4, "start d {spot.moved(across, -1710)} {spot.moved(across, 2080)} *x")
-    expect complaint(all.join("\n")).contains("runs into")
-  }
 }
 
 // Each domino has to fall just its wait after the one before it on its run strikes it. Returns
