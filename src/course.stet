@@ -1,30 +1,85 @@
-// Cuts the tracks into the legs that are balanced.
-import ./drawing { Branch, Wait }
+// A drawing as balancing sees it: its tracks are cut into legs, each with a range of times.
+import parallel
+import ./drawing { Branch, Drawing, Wait }
+import ./sharing
 import ./spacing { Span }
 import ./track { Track }
 
-// A branch is cut into legs at its marks and timers. `handover` is the time of the hop from its
-// parent, and `waited` is that of its timers, once they're set.
+pub data Course {
+  tracks: [Track],
+  legs: List<Leg>,
+  timers: List<Timer>,       // in the drawing's order
+  finales: List<List<Int>>,  // the legs that end at each one's marks, in order
+  tolerance: Int,
+  groups: List<Int>,  // how the legs are shared among the cores
+}
+
+// A leg is a part of a branch that ends at a mark, a timer or the branch's end. Its ticks include
+// the hop from the parent, if it's a branch's first leg, but not its timers' waits.
 pub data Leg {
   branch: Int,
   span: Span,
-  previous: Int?,
-  handover: Int,
-  finale: Int?,
-  waited: Int = 0,
+  previous: Int?,  // It's earlier in the list.
+  handover: Int,   // the time of that hop
+  fewest_ticks: Int = 0,
+  most_ticks: Int = 0,
 }
 
-// A timer holds the last domino of a leg, or for a late start, the first.
-pub data Timer { leg: Int, is_late_start: Bool, wait: Wait }
+// A timer adds a wait to a leg's time. It holds the leg's last domino, or for a late start, its
+// first.
+pub data Timer { leg: Int, least: Size, most: Size, is_late_start: Bool = false }
+  where least <= most
 
-// It makes no difference to the spacing where a leg waits, so this counts that as coming first.
-pub fn Leg.begins(self, end_of: fn(Int) -> Int) -> Int {
-  @handover + @waited + if @previous is some(previous) { end_of(previous) } else { 0 }
+// A leg begins as its previous one ends, or else at tick 0.
+pub inline fn Leg.begins(self, end_of: fn(Int) -> Int) -> Int {
+  if @previous is some(previous) { end_of(previous) } else { 0 }
 }
 
-pub fn cut_legs(branches: [Branch], tracks: [Track]) -> (List<Leg>, List<Timer>) {
+// Returns the pitches that come closest to taking this long, less the least that a pitch can be,
+// and how long they really take.
+pub fn Leg.space(self, tracks: [Track], ticks: Int) -> (List<u8>, Int) {
+  spaced = spacing.space(tracks[@branch], @span, ticks - @handover)
+  stations = spaced.stations[..]
+  pitches =
+    List.filled_by(stations.size - 1, at => u8(stations[at + 1] - stations[at] - spacing.min_pitch))
+  (pitches, @handover + spaced.ticks)
+}
+
+pub fn Leg.can_take(self, tracks: [Track], ticks: Int) -> Bool {
+  @handover + spacing.space(tracks[@branch], @span, ticks - @handover).ticks == ticks
+}
+
+fn Leg.allow_even_spacings(edit self, tracks: [Track]) {
+  @fewest_ticks = @handover + spacing.fewest_ticks(tracks[@branch], @span)
+  @most_ticks = @handover + spacing.most_ticks(tracks[@branch], @span)
+}
+
+pub fn Leg.allow_uneven_spacings(edit self, tracks: [Track]) {
+  (fewest, most) = spacing.uneven_limits(tracks[@branch], @span)
+  (@fewest_ticks, @most_ticks) = (@handover + fewest, @handover + most)
+}
+
+pub fn Leg.allow_only(edit self, ticks: Int) { (@fewest_ticks, @most_ticks) = (ticks, ticks) }
+
+// Each leg is allowed the times from its quickest even spacing to its slowest.
+pub fn Course.new(drawn: Drawing, tracks: [Track]) -> Course {
+  var (legs, timers, finales) = cut_legs(drawn, tracks)
+  groups = sharing.groups(
+    legs.size,
+    at => 20 + (legs[at].span.to - legs[at].span.from) / spacing.max_pitch,
+  )
+
+  parallel.parts(edit legs, groups, (_, edit part) => {
+    for edit leg in part { leg.allow_even_spacings(tracks) }
+  })
+
+  Course { tracks, legs, timers, finales, tolerance: drawn.tolerance, groups }
+}
+
+fn cut_legs(drawn: Drawing, tracks: [Track]) -> (List<Leg>, List<Timer>, List<List<Int>>) {
   var legs = List<Leg>(), timers = List<Timer>(), last_legs = List<Int>()
-  for at, branch in branches {
+  var finales = List.filled(drawn.finales.size, List<Int>())
+  for at, branch in drawn.branches {
     var from = 0, previous: Int? = none, handover = 0
     if branch.parent is some(parent) {
       previous = last_legs[parent]
@@ -35,7 +90,12 @@ pub fn cut_legs(branches: [Branch], tracks: [Track]) -> (List<Leg>, List<Timer>)
     ends = leg_ends(branch)
     for wait in branch.waits {
       leg = legs.size + ends.partition_point(((point, _)) => point < wait.point)
-      timers.push(Timer { leg, is_late_start: is_late_start(branch, wait), wait })
+      timers.push(Timer {
+        leg,
+        least: wait.least,
+        most: wait.most,
+        is_late_start: is_late_start(branch, wait),
+      })
     }
 
     drawn_stations = tracks[at].stations.last_items(branch.points.size)  // without the lead-in's
@@ -45,14 +105,15 @@ pub fn cut_legs(branches: [Branch], tracks: [Track]) -> (List<Leg>, List<Timer>)
         fail branch.mistake("has no room for a domino before {branch.points[point]}")
       }
 
-      legs.push(Leg { branch: at, span: Span { from, to }, previous, handover, finale })
+      if finale is some(number) { finales[number].push(legs.size) }
+      legs.push(Leg { branch: at, span: Span { from, to }, previous, handover })
       (from, previous, handover) = (to, legs.size - 1, 0)
     }
 
     last_legs.push(legs.size - 1)
   }
 
-  (legs, timers)
+  (legs, timers, finales)
 }
 
 fn is_late_start(branch: Branch, wait: Wait) -> Bool { branch.parent is none and wait.point == 0 }

@@ -1,5 +1,6 @@
 // A schedule takes any time in a leg's range to be possible, but a short leg can take only some.
 // This searches near a schedule for ends that the legs can really keep to, a finale at a time.
+import ./course { Leg }
 
 // How far an end may move. A short leg's times are about 13 ticks apart, and a wavy one's can be
 // farther near its limit.
@@ -11,26 +12,20 @@ const spare_steps = 200_000
 
 fn steps_for(leg_count: Int) -> Int { 1000 + 40 * leg_count }
 
-// `previous` and `planned` have each leg's previous one and its end. `can_take` is given a leg and
-// a time from the end of its previous one. Returns new ends for the legs that lead to the finales.
+// `planned` has each leg's end. `can_take` is given a leg, and a time from when it begins. Returns
+// new ends for the legs that lead to the finales.
 //
 // Those that were planned to be together go first, and none is changed for a later one. A finale's
 // marks keep their ends if they can, since later ones count on that. If not, they stay within the
 // tolerance, or as close as was planned. If they can't do that either, its legs get no ends.
 pub fn fit(
-  previous: [Int?],
+  legs: [Leg],
   planned: [Int],
   finales: [List<Int>],
   tolerance: Int,
   can_take: fn(Int, Int) -> Bool,
 ) -> List<Int?> {
-  var search = Search {
-    nodes: List.filled_by(planned.size, at => Node {
-      previous: previous[at],
-      planned: planned[at],
-    }),
-  }
-
+  var search = Search { legs, nodes: planned.map(end => Node { planned: end }) }
   for members in finales.sorted_by(members => spread_of(planned, members) > tolerance) {
     search.fit(members, max(tolerance, spread_of(planned, members)), can_take)
   }
@@ -44,7 +39,6 @@ pub fn spread_of(ends: [Int], members: [Int]) -> Int {
 }
 
 data Node {
-  previous: Int?,
   planned: Int,
   end: Int? = none,
   is_open: Bool = false,  // It leads to the present finale, and to none that was fitted before.
@@ -52,7 +46,7 @@ data Node {
   ruled_out: u64 = 0,     // a bit for each end that it may not have, in the order of `shift_at`
 }
 
-type Search { nodes: List<Node>, steps_left: Int = spare_steps }
+type Search { legs: [Leg], nodes: List<Node>, steps_left: Int = spare_steps }
 
 // The shifts go 0, -1, 1, -2, 2 and so on.
 const shift_count = 2 * max_shift + 1
@@ -79,11 +73,7 @@ fn Search.fit(edit self, members: [Int], spread: Int, can_take: fn(Int, Int) -> 
 
   for at in open {
     edit node = @nodes[at]
-    node = Node {
-      previous: node.previous,
-      planned: node.planned,
-      end: if is_fitted { node.end } else { none },
-    }
+    node = Node { planned: node.planned, end: if is_fitted { node.end } else { none } }
   }
 }
 
@@ -94,7 +84,7 @@ fn Search.open_up(edit self, members: [Int]) -> List<Int> {
     var at = member
     while @nodes[at].end is none and not replace(edit @nodes[at].is_open, true) {
       open.push(at)
-      at = @nodes[at].previous else break
+      at = @legs[at].previous else break
     }
   }
 
@@ -106,7 +96,7 @@ fn Search.open_up(edit self, members: [Int]) -> List<Int> {
 }
 
 fn Search.open_previous(self, at: Int) -> Int? {
-  previous = try @nodes[at].previous
+  previous = try @legs[at].previous
   if @nodes[previous].is_open { previous } else { none }
 }
 
@@ -135,12 +125,11 @@ fn Search.try_ends(
   while waiting.pop() is some(at) {
     if @steps_left == 0 { return false }
     @steps_left -= 1
-    begins = if @nodes[at].previous is some(previous) {
-      @nodes[previous].end else continue
-    } else {
-      0
-    }
 
+    // If the leg before has lost its end, this one goes again once that has another.
+    if @legs[at].previous is some(previous) and @nodes[previous].end is none { continue }
+
+    begins = @legs[at].begins(previous => @nodes[previous].end else panic("it has an end"))
     if @nodes[at].nearest_end(end => can_take(at, end - begins)) is some(end) {
       if replace(edit @nodes[at].end, end) != end { waiting.extend(@nodes[at].next) }
       continue

@@ -1,5 +1,9 @@
 import random
+import ./course { leg }
 import ./plain/fitting as plain
+
+// The search asks `can_take` for the legs' times, and doesn't look at their ranges.
+fn legs_after(previous: [Int?]) -> List<Leg> { previous.map(before => leg(before, 0, 0)) }
 
 // Legs that can take only some of the times around their planned ones.
 data Show {
@@ -15,7 +19,7 @@ fn small_show(seed: u64, finale_count: Int) -> Show {
   for at in 0..3 + rng.below(4) {
     place = rng.below(at + 2)
     previous = if place < at { some(place) } else { none }
-    (begins, end) = (previous.map(leg => show.planned[leg]) else 0, 100 + rng.below(3))
+    (begins, end) = (previous.map(before => show.planned[before]) else 0, 100 + rng.below(3))
     show.previous.push(previous)
     show.planned.push(end)
     show.times.push(List.filled_by(1 + rng.below(4), _ => end - begins + rng.below(9) - 4))
@@ -26,14 +30,14 @@ fn small_show(seed: u64, finale_count: Int) -> Show {
 }
 
 fn Show.fit(self, tolerance: Int) -> List<Int?> {
-  fit(@previous, @planned, @finales, tolerance, (at, ticks) => @times[at].has(ticks))
+  fit(legs_after(@previous), @planned, @finales, tolerance, (at, ticks) => @times[at].has(ticks))
 }
 
 // Lists every way to time the first legs.
 fn Show.all_ends(self, count: Int) -> List<List<Int>> {
   if count == 0 { return [[]] }
   @all_ends(count - 1).flat_map(ends => {
-    begins = @previous[count - 1].map(leg => ends[leg]) else 0
+    begins = @previous[count - 1].map(before => ends[before]) else 0
     @times[count - 1].map(ticks => ends + [begins + ticks])
   })
 }
@@ -61,6 +65,7 @@ test "a search that can't succeed soon stops" {
   set_time_limit(30s)
   previous = List.filled_by(4000, at => if at < 2 { none } else { some(at - 2) })
   planned = List.filled_by(4000, at => 100 * (at / 2 + 1))
-  found = fit(previous, planned, [[3998, 3999]], 0, (at, ticks) => ticks % 2 == Int(at == 0))
+  found =
+    fit(legs_after(previous), planned, [[3998, 3999]], 0, (at, ticks) => ticks % 2 == Int(at == 0))
   expect found.all(end => end is none)
 }

@@ -1,11 +1,10 @@
 // Turns a drawing into a place for each domino, balanced so that the finales should coincide.
 import parallel
-import ./balancing { Balance, Course, time_legs }
-import ./course { cut_legs }
+import ./balancing { Balance }
+import ./course { Course }
 import ./drawing { Drawing }
 import ./dominoes { Dominoes, Id, Packed, Run, pack }
 import ./field { Field }
-import ./sharing
 import ./spacing
 import ./tracing { trace_tracks }
 import ./track { Track }
@@ -37,25 +36,12 @@ data Placed {
 
 fn place(drawn: Drawing) -> Placed {
   tracks = trace_tracks(drawn.branches)
-  (legs, timers) = cut_legs(drawn.branches, tracks)
-  groups = sharing.groups(
-    legs.size,
-    at => 20 + (legs[at].span.to - legs[at].span.from) / spacing.max_pitch,
-  )
-  course = Course {
-    tracks,
-    groups,
-    timers,
-    finale_count: drawn.finales.size,
-    tolerance: drawn.tolerance,
-  }
-
-  Balance { spacings, settled } =
-    course.balance_first_foremost(legs, time_legs(legs, groups, tracks))
+  course = Course(drawn, tracks)
+  Balance { spacings, settled } = balancing.balance(course)
+  (legs, groups) = (course.legs[..], course.groups[..])
 
   // A leg has a domino at the end of each pitch, and a branch's first leg has one before those.
   var runs = List<Run>(), starts = List<Id>(), bounds: List<Int> = [0]
-  var finales = List.filled(drawn.finales.size, List<Id>())
   for at, leg in legs {
     first = u32(bounds[at])
     bounds.push(first + spacings[at].pitches.size + Int(leg.span.from == 0))
@@ -63,11 +49,11 @@ fn place(drawn: Drawing) -> Placed {
     if leg.span.from == 0 { runs.push(Run { branch: leg.branch, first, last }) }
     if leg.previous is none { starts.push(first) }
     runs[leg.branch].last = last
-    if leg.finale is some(finale) { finales[finale].push(last) }
   }
 
+  finales = course.finales.map(members => members.map(at => u32(bounds[at + 1] - 1)))
   var waits = Map<Id, Size>()
-  for at, timer in timers {
+  for at, timer in course.timers {
     id = if timer.is_late_start { bounds[timer.leg] } else { bounds[timer.leg + 1] - 1 }
     waits[u32(id)] = settled.waits[at]
   }

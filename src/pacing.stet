@@ -1,24 +1,21 @@
 // Spaces all the legs of a course, so that each ends when it should.
 import parallel
-import ./course { Leg }
+import ./course { Course }
 import ./sharing
-import ./spacing
-import ./track { Track }
 
-// A leg's pitches, less the least that one can be, and when it was taken to begin and so ends.
-pub data Spacing { pitches: List<u8>, begins: Int, ends: Int }
+// When each leg should end, and how long its timers wait in all.
+pub data Aims { ends: List<Int>, waited: List<Int> }
+
+// A leg's pitches, less the least that one can be, and the ticks that they take. It was spaced to
+// begin at `begins`, and with its timers' waits it then really ends at `ends`.
+pub data Spacing { pitches: List<u8>, ticks: Int, begins: Int, ends: Int }
 
 // Each leg counts from when the one before really ends, so that small errors don't add up. That's
 // nearly always when it should, so the legs are spaced side by side, and then put right.
-pub fn space_legs(
-  legs: [Leg],
-  groups: [Int],
-  tracks: [Track],
-  ends: [Int],
-  tolerance: Int,
-) -> List<Spacing> {
-  var spacings = sharing.map(groups, at => {
-    space_leg(legs[at], tracks, legs[at].begins(previous => ends[previous]), ends[at])
+pub fn space_legs(course: Course, aims: Aims, tolerance: Int) -> List<Spacing> {
+  legs = course.legs
+  var spacings = sharing.map(course.groups, at => {
+    space_leg(course, aims, at, legs[at].begins(previous => aims.ends[previous]))
   })
 
   begins = legs.map(leg => leg.begins(previous => spacings[previous].ends))
@@ -31,28 +28,28 @@ pub fn space_legs(
   parallel.parts(edit spacings, redo, (group, edit part) => {
     for offset, edit spaced in part {
       at = redo[group] + offset
-      if spaced.begins != begins[at] { spaced = space_leg(legs[at], tracks, begins[at], ends[at]) }
+      if spaced.begins != begins[at] { spaced = space_leg(course, aims, at, begins[at]) }
     }
   })
 
   var finales = Map<Int, Arrivals>()
-  for at, leg in legs {
-    real = leg.begins(previous => spacings[previous].ends)
+  for at, marked in finale_of_each_leg(course) {
+    real = legs[at].begins(previous => spacings[previous].ends)
     edit spaced = spacings[at]
-    if spaced.begins != real { spaced = space_leg(leg, tracks, real, ends[at]) }
+    if spaced.begins != real { spaced = space_leg(course, aims, at, real) }
 
     // A short leg can't take just any time, so two marks may miss theirs on opposite sides. If that
     // parts them, the later one tries missing as the first did.
-    finale = leg.finale else continue
+    finale = marked else continue
     first = Arrivals {
-      first_miss: spaced.ends - ends[at],
+      first_miss: spaced.ends - aims.ends[at],
       earliest: spaced.ends,
       latest: spaced.ends,
     }
 
     edit arrivals = finales.get_or_insert(finale, first)
     if arrivals.first_miss != 0 and arrivals.with(spaced.ends).spread() > tolerance {
-      other = space_leg(leg, tracks, real, ends[at] + arrivals.first_miss)
+      other = space_leg(course, aims, at, real, miss: arrivals.first_miss)
       if arrivals.with(other.ends).spread() <= tolerance { spaced = other }
     }
 
@@ -60,6 +57,23 @@ pub fn space_legs(
   }
 
   spacings
+}
+
+// Spaces a leg to end `miss` ticks after it should.
+fn space_leg(course: Course, aims: Aims, at: Int, begins: Int, miss: Int = 0) -> Spacing {
+  // It makes no difference to the spacing where a leg waits, so this counts that as coming first.
+  sets_off = begins + aims.waited[at]
+  (pitches, ticks) = course.legs[at].space(course.tracks, aims.ends[at] + miss - sets_off)
+  Spacing { pitches, ticks, begins, ends: sets_off + ticks }
+}
+
+fn finale_of_each_leg(course: Course) -> List<Int?> {
+  var finales = List<Int?>.filled(course.legs.size, none)
+  for finale, members in course.finales {
+    for member in members { finales[member] = finale }
+  }
+
+  finales
 }
 
 // When a finale's marks fall, of those that have been spaced.
@@ -70,11 +84,3 @@ fn Arrivals.with(self, tick: Int) -> Arrivals {
 }
 
 fn Arrivals.spread(self) -> Int { @latest - @earliest }
-
-fn space_leg(leg: Leg, tracks: [Track], begins: Int, ends: Int) -> Spacing {
-  spaced = spacing.space(tracks[leg.branch], leg.span, ends - begins)
-  stations = spaced.stations[..]
-  pitches =
-    List.filled_by(stations.size - 1, at => u8(stations[at + 1] - stations[at] - spacing.min_pitch))
-  Spacing { pitches, begins, ends: begins + spaced.ticks }
-}

@@ -1,13 +1,7 @@
 // Chooses when each leg of the show should end, so that the finales coincide. Finales may share
 // legs, so this is a system of difference constraints, which it solves by narrowing windows of
 // time.
-
-// A leg runs from one fork or mark to the next. It comes after `previous` in the list, or else
-// begins at tick 0.
-pub data Leg { previous: Int?, fewest_ticks: Int, most_ticks: Int }
-
-// A timer adds a wait to a leg's time.
-pub data Timer { leg: Int, least: Size, most: Size } where least <= most
+import ./course { Leg, Timer }
 
 // When each leg ends, and how long each timer waits.
 pub data Schedule { ends: List<Int>, waits: List<Size> }
@@ -58,7 +52,7 @@ pub fn schedule(
   // With the moments fixed, choosing a leg's end only narrows those that come after it.
   var ends = List<Int>()
   for end, leg in legs {
-    begins = if leg.previous is some(at) { ends[at] } else { 0 }
+    begins = leg.begins(at => ends[at])
     earliest = max(network.earliest(end), begins + leg.fewest_ticks)
     latest = min(network.latest(end), begins + leg.most_ticks)
     ends.push((earliest + latest) / 2)
@@ -102,7 +96,7 @@ fn Network.tie(edit self, first: Int, second: Int, least: Int, most: Int) {
 }
 
 fn Network.add_leg(edit self, leg: Leg) {
-  (earliest, latest) = if leg.previous is some(at) { (@earliest(at), @latest(at)) } else { (0, 0) }
+  (earliest, latest) = (leg.begins(at => @earliest(at)), leg.begins(at => @latest(at)))
   end = @add_event(earliest + leg.fewest_ticks, latest + leg.most_ticks)
   if leg.previous is some(at) { @tie(at, end, leg.fewest_ticks, leg.most_ticks) }
 }

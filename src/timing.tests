@@ -1,9 +1,6 @@
 import random
+import ./course { leg }
 import ./plain/timing as plain
-
-fn leg(previous: Int?, fewest_ticks: Int, most_ticks: Int) -> Leg {
-  Leg { previous, fewest_ticks, most_ticks }
-}
 
 fn ends_of(legs: List<Leg>, finales: [List<Int>], tolerance: Int) -> List<Int> {
   schedule(legs, [], finales, tolerance).ends
