@@ -1,4 +1,18 @@
 // Chooses the legs' spacings and the timers' waits, so that the finales should coincide.
+//
+// It begins with a schedule (timing.stet), which takes a leg to be able to take any time in its
+// range. That's nearly always so. But a leg that's short, or near its limit, can miss its time by a
+// few ticks, and so part a finale. These are the remedies, in the order that they're tried. Each
+// disturbs more, or costs more, than the one before, and so is only tried if that wasn't enough.
+//
+// 1. A finale's later marks miss their times as its first did. That changes only their own legs.
+// 2. The timers are set again, for the times that the legs really take. The schedule made the waits
+//    as short as it could, which left the spacing no room to make up for a miss.
+// 3. Other legs make up for it, by a search for nearby ends that they can all keep to
+//    (fitting.stet). The timers are then set again, and the better of this and 2 is kept.
+// 4. The first finale is balanced by itself, by 1 to 3, since later ones can pull it to times that
+//    its legs can't take. If that brings it together, its legs keep their times, and all the
+//    finales are balanced again with the other legs.
 import ./course { Course, Leg }
 import ./fitting { spread_of }
 import ./pacing { Aims, Spacing }
@@ -8,43 +22,16 @@ import ./track { Track }
 // The legs' spacings, and the ends and the waits that they lead to.
 pub data Balance { spacings: List<Spacing>, settled: Schedule }
 
-// Later finales can pull the first to times that its legs can't take. So if it's apart, this tries
-// it by itself. If it's then together, its legs keep those times, and the others get the rest.
 pub fn balance(course: Course) -> Balance {
   joint = balance_jointly(course)
   if course.finales.size < 2 or not is_first_apart(course, joint) { return joint }
-
-  var lone = Course { ..course, finales: course.finales[..1].list() }
-  var alone = balance_jointly(lone)
-
-  // A later mark on the way fixes a domino in place. Uneven spacings may win back what that costs.
-  leads = timing.lead_to_finales(course.legs, lone.finales)
-  if is_first_apart(course, alone)
-      and course.finales[1..].any(members => members.any(at => leads[at])) {
-    for at, edit leg in lone.legs {
-      if leads[at] { leg.allow_uneven_spacings(course.tracks) }
-    }
-
-    alone = balance_jointly(lone)
-  }
-
-  if is_first_apart(course, alone) { return joint }
-
-  var rest = copy course
-  for at, edit leg in rest.legs {
-    if leads[at] { leg.allow_only(alone.spacings[at].ticks) }
-  }
-
-  better(course, balance_jointly(rest), alone)
+  balance_first_foremost(course) else joint
 }
 
-fn is_first_apart(course: Course, balanced: Balance) -> Bool {
-  spread_of(balanced.settled.ends, course.finales[0]) > course.tolerance
-}
-
+// Tries remedies 1 to 3.
 fn balance_jointly(course: Course) -> Balance {
   planned = timing.schedule(course.legs, course.timers, course.finales, course.tolerance)
-  spacings = pacing.space_legs(course, aims_of(course, planned), course.tolerance)
+  spacings = pacing.space_legs_missing_alike(course, aims_of(course, planned))
   ends = spacings.map(spaced => spaced.ends)
   if not is_parted(course, ends, planned) {
     return Balance { spacings, settled: Schedule { ends, waits: planned.waits } }
@@ -53,9 +40,40 @@ fn balance_jointly(course: Course) -> Balance {
   reset = with_timers_reset(course, spacings)
   if not is_parted(course, reset.settled.ends, planned) { return reset }
 
-  // With no tolerance to exceed, a mark never leaves its new end to miss as another did.
-  fitted = pacing.space_legs(course, fitted_aims(course, planned), tolerance: Int.max_value())
-  better(course, reset, with_timers_reset(course, fitted))
+  fitted = with_timers_reset(course, pacing.space_legs(course, fitted_aims(course, planned)))
+  better(course, reset, fitted)
+}
+
+// Tries remedy 4, and returns none if the first finale is apart even by itself.
+fn balance_first_foremost(course: Course) -> Balance? {
+  leads = timing.lead_to_finales(course.legs, course.finales[..1])
+  alone = try balance_first_alone(course, leads)
+  var rest = copy course
+  for at, edit leg in rest.legs {
+    if leads[at] { leg.allow_only(alone.spacings[at].ticks) }
+  }
+
+  better(course, balance_jointly(rest), alone)
+}
+
+// `leads` says of each leg whether it's on the way to the first finale. A later mark there still
+// fixes a domino in place, and uneven spacings may win back what that costs.
+fn balance_first_alone(course: Course, leads: [Bool]) -> Balance? {
+  var lone = Course { ..course, finales: course.finales[..1].list() }
+  even = balance_jointly(lone)
+  if not is_first_apart(lone, even) { return even }
+  if not course.finales[1..].any(members => members.any(at => leads[at])) { return none }
+
+  for at, edit leg in lone.legs {
+    if leads[at] { leg.allow_uneven_spacings(course.tracks) }
+  }
+
+  uneven = balance_jointly(lone)
+  if is_first_apart(lone, uneven) { none } else { uneven }
+}
+
+fn is_first_apart(course: Course, balanced: Balance) -> Bool {
+  spread_of(balanced.settled.ends, course.finales[0]) > course.tolerance
 }
 
 fn aims_of(course: Course, planned: Schedule) -> Aims {
@@ -71,8 +89,7 @@ fn is_parted(course: Course, ends: [Int], planned: Schedule) -> Bool {
   })
 }
 
-// The shortest waits leave the spacing no room to make up for a short leg that misses its time. So
-// this sets the timers again, for the times that the legs really take.
+// Sets the timers for the times that the legs really take.
 fn with_timers_reset(course: Course, take spacings: List<Spacing>) -> Balance {
   var legs = copy course.legs
   for at, edit leg in legs { leg.allow_only(spacings[at].ticks) }
@@ -124,8 +141,11 @@ fn better(course: Course, take one: Balance, take other: Balance) -> Balance {
 }
 
 // As in a schedule, which finales are apart counts first, then the others' spreads, then their own.
+// Within each of those, an earlier finale counts before a later one.
 fn rank(course: Course, balanced: Balance) -> List<Int> {
   spreads = course.finales.map(members => spread_of(balanced.settled.ends, members))
-  spreads.map(spread => Int(spread > course.tolerance))
-    + spreads.sorted_by(spread => spread > course.tolerance)
+  tolerance = course.tolerance
+  spreads.map(spread => Int(spread > tolerance))
+    + spreads.filter(spread => spread <= tolerance)
+    + spreads.filter(spread => spread > tolerance)
 }
