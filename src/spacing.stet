@@ -15,11 +15,17 @@ const slowest_hop = ticks_to_cross(max_pitch - domino.thickness)
 // The longest pitch that's sure to take the quickest hop, however its dominoes' places are rounded.
 const quickest_pitch = domino.thickness + reach_after[quickest_hop] - 1
 
+// One domino more or fewer changes the time by about 10 ticks. Within this many, it's for trimming
+// to do the rest, and beyond it, for another aim.
 const max_trim_ticks = 12
 const max_slide = 1 * mm
 
 // A short span can't take just any time, and may miss by this much.
 const usual_miss = 6
+
+// On a wavy run, more hops aren't always quicker. So `evened` tries this many more and fewer than
+// the number that seems closest.
+const hops_each_way = 3
 
 // A piece of track, with a domino fixed at each end.
 pub data Span { from: Size, to: Size } where to - from >= min_pitch
@@ -71,7 +77,7 @@ simd fn even_ticks(track: Track, span: Span, hops: Int) -> Int {
 pub fn space(track: Track, span: Span, ticks: Int) -> Spaced {
   claim is_safely_spaced(result.stations, span.from, span.to)
 
-  var best = trimmed(track, span, pace(track, span, ticks), ticks)
+  var best = aimed(track, span, aim: ticks, ticks)
   var aim = ticks, late = best.ticks - ticks, stride = late.abs()
   var too_low = -1, too_high = span.slowest_aim() + 1
   while late != 0 {
@@ -81,12 +87,24 @@ pub fn space(track: Track, span: Span, ticks: Int) -> Spaced {
     aim -= late.sign() * stride
     if too_low < aim < too_high { stride *= 2 } else { aim = (too_low + too_high) / 2 }
 
-    attempt = trimmed(track, span, pace(track, span, aim), ticks)
+    attempt = aimed(track, span, aim, ticks)
     late = attempt.ticks - ticks
     if late.abs() < (best.ticks - ticks).abs() { best = attempt }
   }
 
   if (best.ticks - ticks).abs() <= usual_miss { best } else { evened(track, span, best, ticks) }
+}
+
+// Paces the span for `aim`, and trims that toward `ticks` if it's close.
+fn aimed(track: Track, span: Span, aim: Int, ticks: Int) -> Spaced {
+  claim is_safely_spaced(result.stations, span.from, span.to)
+
+  paced = pace(track, span, aim)
+  if (paced.ticks - ticks).abs() <= max_trim_ticks {
+    trimmed(track, span, paced, ticks)
+  } else {
+    paced
+  }
 }
 
 // On a wavy run, the next aim up can put every domino elsewhere on its bend, so the time jumps, and
@@ -100,8 +118,8 @@ fn evened(track: Track, span: Span, take best: Spaced, ticks: Int) -> Spaced {
     (length.ceil_div(max_pitch), min(length.ceil_div(quickest_pitch), length / min_pitch))
   nearest =
     fewest + (most - fewest).partition_point(more => even_ticks(track, span, fewest + more) > ticks)
-  for hops in max(nearest - 3, fewest)..=min(nearest + 3, most) {
-    attempt = trimmed(track, span, evenly(track, span, hops), ticks, max_ticks: Int.max_value())
+  for hops in max(nearest - hops_each_way, fewest)..=min(nearest + hops_each_way, most) {
+    attempt = trimmed(track, span, evenly(track, span, hops), ticks)
     if (attempt.ticks - ticks).abs() < (best.ticks - ticks).abs() { best = attempt }
   }
 
@@ -209,21 +227,15 @@ const straight_ticks: List<u8> = List.filled_by(max_pitch + 1, pitch => {
   if ticks_to_cross(gap - 1) == ticks_to_cross(gap + 1) { u8(ticks_to_cross(gap)) } else { 0 }
 })
 
-// One domino more or fewer changes the time by about 10 ticks. To get closer than that, this slides
-// single dominoes by a hair, wherever that makes their two hops round to a better total.
-fn trimmed(
-  track: Track,
-  span: Span,
-  take spaced: Spaced,
-  ticks: Int,
-  max_ticks: Int = max_trim_ticks,
-) -> Spaced {
+// Slides single dominoes by a hair, wherever that makes their two hops round to a total that's
+// closer to `ticks`.
+fn trimmed(track: Track, span: Span, take spaced: Spaced, ticks: Int) -> Spaced {
   proved require is_safely_spaced(spaced.stations, span.from, span.to)
   claim is_safely_spaced(result.stations, span.from, span.to)
 
   for at in reverse 1..spaced.stations.size - 1 {
     late = spaced.ticks - ticks
-    if not 0 < late.abs() <= max_ticks { break }
+    if late == 0 { break }
 
     (before, after) = (spaced.stations[at - 1], spaced.stations[at + 1])
     station = spaced.stations[at]
