@@ -26,11 +26,13 @@ pub fn fit(
   can_take: fn(Int, Int) -> Bool,
 ) -> List<Int?> {
   var search = Search { legs, nodes: planned.map(end => Node { planned: end }) }
-  for members in finales.sorted_by(members => spread_of(planned, members) > tolerance) {
+  together = finales.filter(members => spread_of(planned, members) <= tolerance)
+  apart = finales.filter(members => spread_of(planned, members) > tolerance)
+  for members in together + apart {
     search.fit(members, max(tolerance, spread_of(planned, members)), can_take)
   }
 
-  search.nodes.map(node => node.end)
+  search.nodes.map(node => node.end())
 }
 
 pub fn spread_of(ends: [Int], members: [Int]) -> Int {
@@ -38,13 +40,20 @@ pub fn spread_of(ends: [Int], members: [Int]) -> Int {
   (ticks.max() else 0) - (ticks.min() else 0)
 }
 
+// A leg's ends are numbered by their ranks, which `shift_at` turns into ticks.
 data Node {
   planned: Int,
-  end: Int? = none,
+  chosen: Int? = none,    // the rank of its end
   is_open: Bool = false,  // It leads to the present finale, and to none that was fitted before.
   next: List<Int> = [],   // the open legs that follow it
-  ruled_out: u64 = 0,     // a bit for each end that it may not have, in the order of `shift_at`
+  ruled_out: u64 = 0,     // a bit for each rank that it may not have
 }
+
+fn Node.end_at(self, rank: Int) -> Int { @planned + shift_at(rank) }
+
+fn Node.end(self) -> Int? { @chosen.map(rank => @end_at(rank)) }
+
+fn Node.rule_out(edit self, rank: Int) { @ruled_out |= u64(1) << rank }
 
 type Search { legs: [Leg], nodes: List<Node>, steps_left: Int = spare_steps }
 
@@ -73,7 +82,7 @@ fn Search.fit(edit self, members: [Int], spread: Int, can_take: fn(Int, Int) -> 
 
   for at in open {
     edit node = @nodes[at]
-    node = Node { planned: node.planned, end: if is_fitted { node.end } else { none } }
+    node = Node { planned: node.planned, chosen: if is_fitted { node.chosen } else { none } }
   }
 }
 
@@ -82,7 +91,7 @@ fn Search.open_up(edit self, members: [Int]) -> List<Int> {
   var open = List<Int>()
   for member in members {
     var at = member
-    while @nodes[at].end is none and not replace(edit @nodes[at].is_open, true) {
+    while @nodes[at].chosen is none and not replace(edit @nodes[at].is_open, true) {
       open.push(at)
       at = @legs[at].previous else break
     }
@@ -110,14 +119,12 @@ fn Search.try_ends(
   allows: fn(Int, Int) -> Bool,
   can_take: fn(Int, Int) -> Bool,
 ) -> Bool {
-  for at in open { (@nodes[at].end, @nodes[at].ruled_out) = (none, 0) }
+  for at in open { (@nodes[at].chosen, @nodes[at].ruled_out) = (none, 0) }
   for member in members {
     edit node = @nodes[member]
-    if node.end is some(end) and not allows(node.planned, end) { return false }
+    if node.end() is some(end) and not allows(node.planned, end) { return false }
     for rank in 0..shift_count {
-      if not allows(node.planned, node.planned + shift_at(rank)) {
-        node.ruled_out |= u64(1) << rank
-      }
+      if not allows(node.planned, node.end_at(rank)) { node.rule_out(rank) }
     }
   }
 
@@ -127,32 +134,27 @@ fn Search.try_ends(
     @steps_left -= 1
 
     // If the leg before has lost its end, this one goes again once that has another.
-    if @legs[at].previous is some(previous) and @nodes[previous].end is none { continue }
+    if @legs[at].previous is some(previous) and @nodes[previous].chosen is none { continue }
 
-    begins = @legs[at].begins(previous => @nodes[previous].end else panic("it has an end"))
-    if @nodes[at].nearest_end(end => can_take(at, end - begins)) is some(end) {
-      if replace(edit @nodes[at].end, end) != end { waiting.extend(@nodes[at].next) }
+    begins = @legs[at].begins(previous => @nodes[previous].end() else panic("it has an end"))
+    if @nodes[at].nearest_rank(end => can_take(at, end - begins)) is some(rank) {
+      if replace(edit @nodes[at].chosen, rank) != rank { waiting.extend(@nodes[at].next) }
       continue
     }
 
     previous = @open_previous(at) else return false
-    @nodes[previous].rule_out_end()
+    edit before = @nodes[previous]
+    before.rule_out(before.chosen.take() else panic("a leg begins at that end"))
     waiting.push(previous)
   }
 
   true
 }
 
-inline fn Node.nearest_end(self, is_possible: fn(Int) -> Bool) -> Int? {
+inline fn Node.nearest_rank(self, is_possible: fn(Int) -> Bool) -> Int? {
   for rank in 0..shift_count {
-    end = @planned + shift_at(rank)
-    if (@ruled_out >> rank) & 1 == 0 and is_possible(end) { return end }
+    if (@ruled_out >> rank) & 1 == 0 and is_possible(@end_at(rank)) { return rank }
   }
 
   none
-}
-
-fn Node.rule_out_end(edit self) {
-  shift = (@end.take() else panic("a leg begins at that end")) - @planned
-  @ruled_out |= u64(1) << (2 * shift.abs() - Int(shift < 0))
 }
