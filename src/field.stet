@@ -233,10 +233,16 @@ inline fn Field.add_members(
   }
 }
 
-// Where it matters which of two neighbors comes first, the one with the lower rank does.
+// Ranks go by squares of 1,024 tenths of a millimeter, which aren't those of this index.
+const rank_square_bits = 10
+
+// Where it matters which of two neighbors comes first, the one with the lower rank does. That
+// settles which of two strikes at one tick counts, and which run a refusal names. Any order would
+// do, but the output has to be the plain version's. So this is the order in which plain/field.tests
+// comes upon them: its squares row by row, and in each square, the latest domino first.
 pub fn Field.rank(self, id: Id) -> (i32, i32, Int) {
   center = @dominoes.center(id)
-  (center.y >> 10, center.x >> 10, -Int(id))
+  (center.y >> rank_square_bits, center.x >> rank_square_bits, -Int(id))
 }
 
 // Visits the clusters in the squares that a box touches, each with its first and last center.

@@ -38,6 +38,10 @@ const max_hidden_at_once = 64
 // How far inside a corner to look for the dominoes that it goes around.
 const look_aside = 100 * mm
 
+// The area around a whole stretch that bends can take in much that it's nowhere near. So `forget`
+// also looks at parts of this many dominoes. Fewer would keep more views, but take longer.
+const dominoes_per_part = 16
+
 pub fn Trail.new(depot: Point) -> Trail {
   Trail { points: [depot], corners: [Corner { point: depot, previous: 0 }] }
 }
@@ -48,8 +52,9 @@ pub inline fn Trail.push(edit self, point: Point) { @points.push(point) }
 pub fn Trail.forget(edit self, dominoes: Dominoes, first: Id, last: Id) {
   if @views.all(view => view.shade is none) { return }
   gone = dominoes.extent(first, last)
-  parts = List.filled_by((Int(last) - first) / 16 + 1, part => {
-    dominoes.extent(u32(first + 16 * part), u32(min(first + 16 * part + 15, last)))
+  parts = List.filled_by((Int(last) - first) / dominoes_per_part + 1, part => {
+    from = first + dominoes_per_part * part
+    dominoes.extent(u32(from), u32(min(from + dominoes_per_part - 1, last)))
   })
 
   for edit view in @views {
