@@ -5,6 +5,16 @@ import ./geometry { Area, Point, coordinate_bits, full_turn }
 // A domino's position in the list.
 pub type Id = u32
 
+// Returns 1 or -1, for the way from one domino to another.
+pub inline fn step_toward(from: Id, to: Id) -> Int {
+  if to < from { -1 } else { 1 }
+}
+
+// Lists the dominoes from one to another, which may be the lower.
+pub fn ids_from(from: Id, to: Id) -> List<Id> {
+  List.filled_by((Int(to) - from).abs() + 1, done => u32(from + done * step_toward(from, to)))
+}
+
 // Dominoes that follow one another on a branch.
 pub data Run { branch: Int, first: Id, last: Id }
 
@@ -78,3 +88,5 @@ test "a domino comes back as it went in" (x: i16, y: i16, heading: geometry.Head
   piece = Domino { center: Point(1001 * Int(x), 1001 * Int(y)), heading }
   expect Dominoes.of([piece]).at(0) == piece
 }
+
+expect ids_from(3, 5) == [3, 4, 5] and ids_from(2, 0) == [2, 1, 0] and ids_from(7, 7) == [7]

@@ -1,6 +1,6 @@
 // What the cart is told to do.
 import ./domino { Domino }
-import ./dominoes { Id }
+import ./dominoes { Id, step_toward }
 import ./geometry { Point, full_turn, is_coordinate, mm }
 
 pub data Itinerary {
@@ -24,9 +24,7 @@ pub data Stretch { first: Id, last: Id, side: Side }
 
 pub fn Stretch.count(self) -> Size { (Int(@last) - @first).abs() + 1 }
 
-pub fn Stretch.step(self) -> Int {
-  if @last < @first { -1 } else { 1 }
-}
+pub fn Stretch.step(self) -> Int { step_toward(@first, @last) }
 
 pub spec fn Stretch.id_after(self, done: Int) -> Int {
   if @last < @first { @first - done } else { @first + done }

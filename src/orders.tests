@@ -1,13 +1,11 @@
 // Helpers that spell an itinerary out, a line and a domino at a time.
-import ./dominoes { Dominoes, Id }
+import ./dominoes { Dominoes, Id, ids_from }
 import ./geometry { Point }
 import ./itinerary { Itinerary, Stretch, stand_for }
 
 pub type Action = drive(Point) | lay(Id)
 
-pub fn ids_of(stretch: Stretch) -> List<Id> {
-  List.filled_by(stretch.count(), done => u32(stretch.first + done * stretch.step()))
-}
+pub fn ids_of(stretch: Stretch) -> List<Id> { ids_from(stretch.first, stretch.last) }
 
 pub fn actions_of(plan: Itinerary, dominoes: Dominoes) -> List<Action> {
   var actions = List<Action>()

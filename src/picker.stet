@@ -3,7 +3,7 @@
 // later one, and the way back to the depot is never cut off.
 import ./cells { Cell, Room }
 import ./domino { Domino }
-import ./dominoes { Dominoes, Id, Run }
+import ./dominoes { Dominoes, Id, Run, ids_from, step_toward }
 import ./drawing { Drawing, mistake }
 import ./geometry { Point }
 import ./grid { Grid }
@@ -108,13 +108,13 @@ fn Picker.break_into_spirals(edit self, dominoes: Dominoes, edit picks: List<Pic
   while left.find_min_by(spiral => @position.squared_distance(dominoes.center(spiral[0].outer)))
       is some(nearest) {
     for coil in left.swap_remove(nearest) {
-      for id in coil.ids() {
+      for id in ids_from(coil.outer, coil.inner) {
         if @grid.gone.has(id) { continue }
         if not (@pending.runs.get(at)?.has(id) else false) {
           at = @pending.runs.find_where(run => run.has(id)) else panic("it's standing")
         }
 
-        done += @gather(dominoes, at, id, edit picks, coil.step()) else 0
+        done += @gather(dominoes, at, id, edit picks, step_toward(coil.outer, coil.inner)) else 0
       }
     }
   }

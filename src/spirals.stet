@@ -1,7 +1,7 @@
 // Finds the spirals, which have to be picked up from the outside in, or else every trip would wind
 // through their coils. Nothing of a run lies between the depot and its nearest domino. So how far
 // the run turns from there tells how many of its coils another domino is behind.
-import ./dominoes { Dominoes, Id, Run }
+import ./dominoes { Dominoes, Id, Run, ids_from, step_toward }
 import ./drawing { Branch, Drawing }
 import ./geometry { Point, full_turn, half_turn, turn_between }
 import ./pending { Nearest, Pending }
@@ -9,16 +9,11 @@ import ./pending { Nearest, Pending }
 // A spiral's nearest domino is on its outermost turn, and its outer end is within a turn of that.
 fn is_deep(turn: Int) -> Bool { turn.abs() >= full_turn + half_turn }
 
-const slight_turn = 100
+// A part that winds the other way by less than this, 10 degrees, counts as straight.
+const slight_turn = full_turn / 36
 
 // The part of a spiral that's on one branch.
 pub data Coil { outer: Id, inner: Id }
-
-pub fn Coil.step(self) -> Int { (Int(@inner) - @outer).sign() }
-
-pub fn Coil.ids(self) -> List<Id> {
-  List.filled_by((Int(@inner) - @outer).abs() + 1, done => u32(@outer + done * @step()))
-}
 
 // Its coils, from the outside in.
 pub type Spiral = List<Coil>
@@ -33,47 +28,67 @@ pub fn find(drawn: Drawing, dominoes: Dominoes, runs: [Run]) -> List<Spiral> {
 
   var chains = chains_of(drawn.branches, parts), spirals = List<Spiral>()
   while chains.pop() is some(chain) {
-    at = chain.find_min_by(part => part.squared_distance) else continue
-    part = chain[at]
-
-    // The parts' ends, each by how far the chain turns to there from its nearest domino.
-    var depths: List<Int> = [-chain[..at].sum(earlier => earlier.turn) - part.turn_to_nearest]
-    for done, next in chain { depths.push(depths[done] + next.turn) }
-
-    // A run that has a spiral at each end is cut between them.
-    if is_deep(depths[at]) and is_deep(depths[at + 1]) {
-      (before, after) = part.halves(dominoes, drawn.depot)
-      chains.extend([chain[..at].list() + [before], [after] + chain[at + 1..].list()])
-      continue
+    winding = Winding.of(chain) else continue
+    if winding.is_deep_both_ways() {
+      chains.extend(cut_at_nearest(chain, winding.nearest, dominoes, drawn.depot))
+    } else if winding.eye() is some(eye) {
+      mouth = winding.mouth(eye)
+      spirals.push(spiral_between(chain, mouth, eye))
+      chains.extend([chain[..min(eye, mouth)].list(), chain[max(eye, mouth)..].list()])
     }
-
-    eye = depths.find_max_by(depth => depth.abs()) else panic("a part has two ends")
-    if not is_deep(depths[eye]) { continue }
-
-    mouth = mouth_of(depths, eye, nearest: at)
-    (from, to) = (min(eye, mouth), max(eye, mouth))
-    spirals.push(
-      if mouth < eye {
-        chain[from..to].map(coil => Coil { outer: coil.first, inner: coil.last })
-      } else {
-        chain[from..to].reversed().map(coil => Coil { outer: coil.last, inner: coil.first })
-      }
-    )
-
-    chains.extend([chain[..from].list(), chain[to..].list()])
   }
 
   spirals
 }
 
+// A run that has a spiral at each end is cut between them.
+fn cut_at_nearest(chain: [Part], at: Int, dominoes: Dominoes, depot: Point) -> List<List<Part>> {
+  part = chain[at]
+  before = Part(dominoes, depot, part.before, part.first, part.nearest)
+  after = Part(dominoes, depot, part.nearest, part.nearest + 1, part.last)
+  [chain[..at].list() + [before], [after] + chain[at + 1..].list()]
+}
+
+fn spiral_between(chain: [Part], mouth: Int, eye: Int) -> Spiral {
+  if mouth < eye {
+    chain[mouth..eye].map(part => Coil { outer: part.first, inner: part.last })
+  } else {
+    chain[eye..mouth].reversed().map(part => Coil { outer: part.last, inner: part.first })
+  }
+}
+
+// How a chain winds. Its part number n goes from end n to end n + 1, and an end's depth is how far
+// the chain turns to there from its nearest domino. `nearest` is the part that has that domino.
+data Winding { nearest: Int, depths: List<Int> }
+
+// Returns none for an empty chain.
+fn Winding.of(chain: [Part]) -> Winding? {
+  nearest = try chain.find_min_by(part => part.squared_distance)
+  var depths: List<Int> = [
+    -chain[..nearest].sum(part => part.turn) - chain[nearest].turn_to_nearest,
+  ]
+  for done, part in chain { depths.push(depths[done] + part.turn) }
+  Winding { nearest, depths }
+}
+
+fn Winding.is_deep_both_ways(self) -> Bool {
+  is_deep(@depths[@nearest]) and is_deep(@depths[@nearest + 1])
+}
+
+// Returns the deepest end, if that's inside a spiral.
+fn Winding.eye(self) -> Int? {
+  deepest = @depths.find_max_by(depth => depth.abs()) else panic("a part has two ends")
+  if is_deep(@depths[deepest]) { deepest } else { none }
+}
+
 // Goes out from the eye, past the nearest part and short of any other spiral, and returns the first
 // end at which the chain has unwound the most. Any straight parts that follow count too.
-fn mouth_of(depths: [Int], eye: Int, nearest: Int) -> Int {
-  step = if eye > nearest { -1 } else { 1 }
+fn Winding.mouth(self, eye: Int) -> Int {
+  step = if eye > @nearest { -1 } else { 1 }
   var mouth = eye, end = eye + step
-  while depths.get(end) is some(depth) {
-    if (end > nearest) != (eye > nearest) and is_deep(depth) { break }
-    unwound = (depth - depths[eye]).abs() - (depths[mouth] - depths[eye]).abs()
+  while @depths.get(end) is some(depth) {
+    if (end > @nearest) != (eye > @nearest) and is_deep(depth) { break }
+    unwound = (depth - @depths[eye]).abs() - (@depths[mouth] - @depths[eye]).abs()
     if unwound > 0 or (end == mouth + step and -unwound < slight_turn) { mouth = end }
     end += step
   }
@@ -104,13 +119,6 @@ fn Part.new(dominoes: Dominoes, depot: Point, before: Id, first: Id, last: Id) -
   }
 
   part
-}
-
-fn Part.halves(self, dominoes: Dominoes, depot: Point) -> (Part, Part) {
-  (
-    Part(dominoes, depot, @before, @first, @nearest),
-    Part(dominoes, depot, @nearest, @nearest + 1, @last),
-  )
 }
 
 // Strings the branches together. At a fork, a chain goes on by the one that it then winds more
@@ -154,7 +162,7 @@ pub fn held_ends(spirals: [Spiral], dominoes: Dominoes, standing: Pending) -> Ma
   for spiral in spirals {
     for at, coil in spiral {
       if at > 0 { held[coil.outer] = spiral[at - 1].inner }
-      held[coil.inner] = u32(coil.inner - coil.step())
+      held[coil.inner] = u32(coil.inner + step_toward(coil.inner, coil.outer))
     }
   }
 
@@ -165,7 +173,7 @@ pub fn held_ends(spirals: [Spiral], dominoes: Dominoes, standing: Pending) -> Ma
 fn squared_radius_of(spiral: Spiral, eye: Id, dominoes: Dominoes) -> Int {
   var least = Int.max_value(), turn = 0, heading = dominoes.at(spiral[0].outer).heading
   for coil in spiral {
-    for id in coil.ids() {
+    for id in ids_from(coil.outer, coil.inner) {
       piece = dominoes.at(id)
       least = min(least, dominoes.center(eye).squared_distance(piece.center))
       turn += turn_between(replace(edit heading, piece.heading), piece.heading)
