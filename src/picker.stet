@@ -1,6 +1,11 @@
 // Chooses the order of the work. It goes backward: it begins with every domino standing, and has
-// the cart pick up whichever it can get to. Picking up only frees floor, so no choice can spoil a
-// later one, and the way back to the depot is never cut off.
+// the cart pick them up. Picking up only frees floor, so no choice can spoil a later one, and the
+// way back to the depot is never cut off. Each time, it does the first of these that it can:
+//
+// 1. Work along a run from the nearest end that no spiral holds. spirals.stet has that rule.
+// 2. Pick up what it can of each spiral, from the outside in.
+// 3. Work along a run from any other domino, as it must if the run curls around both of its ends.
+// 4. Give up on a run that's in the way.
 import ./cells { Cell, Room }
 import ./domino { Domino }
 import ./dominoes { Dominoes, Id, Run, ids_from, step_toward }
@@ -11,7 +16,7 @@ import ./itinerary { Side, Stretch, stand_for }
 import ./layout { Layout }
 import ./pending { Nearest, Pending }
 import ./route { Scout }
-import ./spirals { Spiral }
+import ./spirals { Spirals }
 import ./survey { Survey }
 
 // To pick up a stretch, the cart goes by the corners to the stand of its first domino.
@@ -20,11 +25,10 @@ pub type Pick = pick_up(corners: List<Point>, Stretch) | give_up(Run)
 pub type Picker {
   grid: Grid,
   pending: Pending,  // what's still standing
-  spirals: Frozen<List<Spiral>>,
-  held: Frozen<Map<Id, Id>>,  // ends that it passes over until another domino is gone
+  spirals: Frozen<Spirals>,
   position: Point,
   scout: Scout,
-  pub readonly is_stuck: Bool = false,  // It can't get to the end of any run.
+  pub readonly is_stuck: Bool = false,  // It can't get to any free end.
   in_the_way: List<Run> = [],           // what it's going to give up on, the next one last
 }
 
@@ -37,13 +41,11 @@ pub fn Picker.new(drawn: Drawing, arranged: Layout, walls: Survey) -> Picker {
   }
 
   standing = Pending(drawn.floor, field.dominoes, walls.within)
-  found = spirals.find(drawn, field.dominoes, arranged.runs)
-  held = spirals.held_ends(found, field.dominoes, standing)
+  found = Spirals(drawn, field.dominoes, arranged.runs, standing)
   Picker {
     grid,
     pending: standing,
     spirals: Frozen.of(found),
-    held: Frozen.of(held),
     position: drawn.depot,
     scout: Scout(drawn.depot),
   }
@@ -60,66 +62,80 @@ pub fn Picker.is_done(self) -> Bool { @pending.runs.is_empty() }
 // Returns the next picks, until they have `count` dominoes or it's stuck or done.
 pub fn Picker.go_on(edit self, dominoes: Dominoes, count: Int) -> List<Pick> {
   var picks = List<Pick>(), done = 0
-  if replace(edit @is_stuck, false) {
-    done += @break_in(dominoes, edit picks) else @give_up(dominoes, edit picks)
-  }
-
   while done < count and not @is_done() {
-    done += @gather_from_an_end(dominoes, edit picks) else {
-      @is_stuck = true
-      break
-    }
+    done += @pick_next(dominoes, edit picks) else @give_up(dominoes, edit picks)
+    if @is_stuck { break }
   }
 
   picks
 }
 
-// Works along a run from the nearest end that the cart can get to.
+// Tries 1 to 3, and returns how many it picked up, or none if only giving up is left. 2 and 3 can
+// take long, so when 1 fails, this says that it's stuck, and leaves them for the next call.
+fn Picker.pick_next(edit self, dominoes: Dominoes, edit picks: List<Pick>) -> Int? {
+  if replace(edit @is_stuck, false) {
+    return @gather_from_spirals(dominoes, edit picks)
+      else @gather_from_anywhere(dominoes, edit picks)
+  }
+
+  count = @gather_from_an_end(dominoes, edit picks)
+  @is_stuck = count is none
+  count else 0
+}
+
+fn Picker.is_free_end(self, run: Run, id: Id) -> Bool {
+  (id == run.first or id == run.last) and not @spirals.holds(id, @grid.gone)
+}
+
 fn Picker.gather_from_an_end(edit self, dominoes: Dominoes, edit picks: List<Pick>) -> Int? {
   var nearest = Nearest(@position)
   while nearest.next(@pending) is some((at, id)) {
-    if @is_held(id) { continue }
-    if @gather(dominoes, at, id, edit picks) is some(count) { return count }
+    run = @pending.runs[at]
+    if not @is_free_end(run, id) { continue }
+    if @gather(dominoes, at, id, step_along(run, id), edit picks) is some(count) { return count }
   }
 
   none
 }
 
-fn Picker.is_held(self, id: Id) -> Bool {
-  @held.get(id) is some(other) and not @grid.gone.has(other)
-}
-
-// Starts in the middle of a run, as it must when the run curls around both of its own ends.
-fn Picker.break_in(edit self, dominoes: Dominoes, edit picks: List<Pick>) -> Int? {
-  if @break_into_spirals(dominoes, edit picks) is some(count) { return count }
-  for at, run in copy @pending.runs {
-    for id in run.first..=run.last {
-      if (id == run.first or id == run.last) and not @is_held(id) { continue }
-      if @gather(dominoes, at, id, edit picks) is some(count) { return count }
-    }
-  }
-
-  none
-}
-
-// Picks up what it can of each spiral, from the outside in, though it can't begin at the end.
-fn Picker.break_into_spirals(edit self, dominoes: Dominoes, edit picks: List<Pick>) -> Int? {
-  var left = @spirals.filter(spiral => not @grid.gone.has(spirals.eye_of(spiral))), done = 0, at = 0
-  while left.find_min_by(spiral => @position.squared_distance(dominoes.center(spiral[0].outer)))
+// Takes the spiral with the nearest mouth first.
+fn Picker.gather_from_spirals(edit self, dominoes: Dominoes, edit picks: List<Pick>) -> Int? {
+  var left = @spirals.still_standing(@grid.gone), done = 0, at = 0
+  while left.find_min_by(spiral => @position.squared_distance(dominoes.center(spiral.mouth())))
       is some(nearest) {
-    for coil in left.swap_remove(nearest) {
+    for coil in left.swap_remove(nearest).coils {
+      inward = step_toward(coil.outer, coil.inner)
       for id in ids_from(coil.outer, coil.inner) {
         if @grid.gone.has(id) { continue }
+
+        // A domino is nearly always on the same run as the one before, which saves a search.
         if not (@pending.runs.get(at)?.has(id) else false) {
           at = @pending.runs.find_where(run => run.has(id)) else panic("it's standing")
         }
 
-        done += @gather(dominoes, at, id, edit picks, step_toward(coil.outer, coil.inner)) else 0
+        done += @gather(dominoes, at, id, inward, edit picks) else 0
       }
     }
   }
 
   if done > 0 { done } else { none }
+}
+
+// The free ends have just been tried, so this leaves them out.
+fn Picker.gather_from_anywhere(edit self, dominoes: Dominoes, edit picks: List<Pick>) -> Int? {
+  for at, run in copy @pending.runs {
+    for id in run.first..=run.last {
+      if @is_free_end(run, id) { continue }
+      if @gather(dominoes, at, id, step_along(run, id), edit picks) is some(count) { return count }
+    }
+  }
+
+  none
+}
+
+// A run is picked up toward its last domino, unless that's where the cart begins.
+fn step_along(run: Run, from: Id) -> Int {
+  if from == run.last { -1 } else { 1 }
 }
 
 // No order lays all that's left.
@@ -165,10 +181,7 @@ fn Picker.without(self, dominoes: Dominoes, runs: [Run]) -> Picker {
 fn Picker.go_on_without(edit self, dominoes: Dominoes, runs: [Run]) {
   for run in runs { @take_out(dominoes, run) }
   var picks = List<Pick>()
-  while (@gather_from_an_end(dominoes, edit picks) else @break_in(dominoes, edit picks))
-      is not none {
-    picks.clear()
-  }
+  while @pick_next(dominoes, edit picks) is not none { picks.clear() }
 }
 
 // Takes out what's still standing of a run.
@@ -183,17 +196,17 @@ fn Picker.take_out(edit self, dominoes: Dominoes, run: Run) {
   @scout.start_again(@position)
 }
 
-// Picks up as many in a row as it can from a pending run, and returns how many, unless that's none.
+// Picks up as many in a row as it can from a pending run, going by a step of 1 or -1. Returns how
+// many, unless that's none.
 fn Picker.gather(
   edit self,
   dominoes: Dominoes,
   at: Int,
   from: Id,
+  step: Int,
   edit picks: List<Pick>,
-  onward: Int? = none,
 ) -> Int? {
   run = @pending.runs[at]
-  step = onward else if from == run.last { -1 } else { 1 }
   end = if step < 0 { run.first } else { run.last }
   var next = Int(from)
   while run.first <= next <= run.last and @way_to(dominoes, u32(next)) is some((side, corners)) {

@@ -1,10 +1,79 @@
-// Finds the spirals, which have to be picked up from the outside in, or else every trip would wind
-// through their coils. Nothing of a run lies between the depot and its nearest domino. So how far
-// the run turns from there tells how many of its coils another domino is behind.
+// The rule for spirals. A spiral has to be picked up from the outside in, or else every trip would
+// wind through its coils. So the picker doesn't begin at an end that a spiral holds:
+//
+// - An end within a spiral is held until the next domino out is gone.
+// - An end of a run that stands inside a spiral is held until all of the spiral is gone.
+//
+// That leaves it the spiral's mouth. If the cart can't get there, it goes through the coils from
+// the outside in, and picks up what it can.
+import bitset { BitSet }
 import ./dominoes { Dominoes, Id, Run, ids_from, step_toward }
 import ./drawing { Branch, Drawing }
 import ./geometry { Point, full_turn, half_turn, turn_between }
 import ./pending { Nearest, Pending }
+
+// `held` has each end that's held, with the domino that has to go first.
+pub type Spirals { all: List<Spiral>, held: Map<Id, Id> }
+
+// Its coils go from the outside in.
+pub data Spiral { coils: List<Coil> }
+
+// The part of a spiral that's on one branch.
+pub data Coil { outer: Id, inner: Id }
+
+pub fn Spiral.mouth(self) -> Id { @coils[0].outer }
+
+fn Spiral.eye(self) -> Id { @coils[@coils.size - 1].inner }
+
+pub fn Spirals.new(drawn: Drawing, dominoes: Dominoes, runs: [Run], standing: Pending) -> Spirals {
+  all = find(drawn, dominoes, runs)
+  var held = Map<Id, Id>()
+  for spiral in all { spiral.hold_what_is_inside(dominoes, standing, edit held) }
+
+  // These come second, since a spiral's own ends are inside it too.
+  for spiral in all { spiral.hold_own_ends(edit held) }
+  Spirals { all, held }
+}
+
+pub fn Spirals.holds(self, end: Id, gone: BitSet) -> Bool {
+  @held.get(end) is some(other) and not gone.has(other)
+}
+
+pub fn Spirals.still_standing(self, gone: BitSet) -> List<Spiral> {
+  @all.filter(spiral => not gone.has(spiral.eye()))
+}
+
+fn Spiral.hold_own_ends(self, edit held: Map<Id, Id>) {
+  for at, coil in @coils {
+    if at > 0 { held[coil.outer] = @coils[at - 1].inner }
+    held[coil.inner] = u32(coil.inner + step_toward(coil.inner, coil.outer))
+  }
+}
+
+fn Spiral.hold_what_is_inside(self, dominoes: Dominoes, standing: Pending, edit held: Map<Id, Id>) {
+  (center, squared_radius) = (dominoes.center(@eye()), @squared_radius(dominoes))
+  var nearest = Nearest(center)
+  while nearest.next(standing) is some((_, id))
+      and center.squared_distance(dominoes.center(id)) < squared_radius {
+    held[id] = @eye()
+  }
+}
+
+// The radius is from the eye to the nearest domino of the outermost turn.
+fn Spiral.squared_radius(self, dominoes: Dominoes) -> Int {
+  center = dominoes.center(@eye())
+  var least = Int.max_value(), turn = 0, heading = dominoes.at(@mouth()).heading
+  for coil in @coils {
+    for id in ids_from(coil.outer, coil.inner) {
+      piece = dominoes.at(id)
+      least = min(least, center.squared_distance(piece.center))
+      turn += turn_between(replace(edit heading, piece.heading), piece.heading)
+      if turn.abs() >= full_turn { return least }
+    }
+  }
+
+  least
+}
 
 // A spiral's nearest domino is on its outermost turn, and its outer end is within a turn of that.
 fn is_deep(turn: Int) -> Bool { turn.abs() >= full_turn + half_turn }
@@ -12,15 +81,9 @@ fn is_deep(turn: Int) -> Bool { turn.abs() >= full_turn + half_turn }
 // A part that winds the other way by less than this, 10 degrees, counts as straight.
 const slight_turn = full_turn / 36
 
-// The part of a spiral that's on one branch.
-pub data Coil { outer: Id, inner: Id }
-
-// Its coils, from the outside in.
-pub type Spiral = List<Coil>
-
-pub fn eye_of(spiral: Spiral) -> Id { spiral[spiral.size - 1].inner }
-
-pub fn find(drawn: Drawing, dominoes: Dominoes, runs: [Run]) -> List<Spiral> {
+// Nothing of a run lies between the depot and its nearest domino. So how far the run turns from
+// there tells how many of its coils another domino is behind.
+fn find(drawn: Drawing, dominoes: Dominoes, runs: [Run]) -> List<Spiral> {
   parts = runs.map(run => {
     before = drawn.branches[run.branch].parent.map(parent => runs[parent].last) else run.first
     Part(dominoes, drawn.depot, before, run.first, run.last)
@@ -50,11 +113,13 @@ fn cut_at_nearest(chain: [Part], at: Int, dominoes: Dominoes, depot: Point) -> L
 }
 
 fn spiral_between(chain: [Part], mouth: Int, eye: Int) -> Spiral {
-  if mouth < eye {
+  coils = if mouth < eye {
     chain[mouth..eye].map(part => Coil { outer: part.first, inner: part.last })
   } else {
     chain[eye..mouth].reversed().map(part => Coil { outer: part.last, inner: part.first })
   }
+
+  Spiral { coils }
 }
 
 // How a chain winds. Its part number n goes from end n to end n + 1, and an end's depth is how far
@@ -143,43 +208,4 @@ fn chains_of(branches: [Branch], parts: [Part]) -> List<List<Part>> {
   }
 
   chains
-}
-
-// Returns the ends that shouldn't be picked up yet, each with the domino that has to go first. In a
-// spiral, that's the next one out. What stands inside a spiral waits for all of it.
-pub fn held_ends(spirals: [Spiral], dominoes: Dominoes, standing: Pending) -> Map<Id, Id> {
-  var held = Map<Id, Id>()
-  for spiral in spirals {
-    eye = eye_of(spiral)
-    (center, squared_radius) = (dominoes.center(eye), squared_radius_of(spiral, eye, dominoes))
-    var nearest = Nearest(center)
-    while nearest.next(standing) is some((_, id))
-        and center.squared_distance(dominoes.center(id)) < squared_radius {
-      held[id] = eye
-    }
-  }
-
-  for spiral in spirals {
-    for at, coil in spiral {
-      if at > 0 { held[coil.outer] = spiral[at - 1].inner }
-      held[coil.inner] = u32(coil.inner + step_toward(coil.inner, coil.outer))
-    }
-  }
-
-  held
-}
-
-// The radius is from the eye to the nearest domino of the outermost turn.
-fn squared_radius_of(spiral: Spiral, eye: Id, dominoes: Dominoes) -> Int {
-  var least = Int.max_value(), turn = 0, heading = dominoes.at(spiral[0].outer).heading
-  for coil in spiral {
-    for id in ids_from(coil.outer, coil.inner) {
-      piece = dominoes.at(id)
-      least = min(least, dominoes.center(eye).squared_distance(piece.center))
-      turn += turn_between(replace(edit heading, piece.heading), piece.heading)
-      if turn.abs() >= full_turn { return least }
-    }
-  }
-
-  least
 }
