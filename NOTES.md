@@ -26,27 +26,21 @@
 - A mark on a corner is at the middle of the bend.
 - A branch runs straight for up to 100 mm before it heads for its first point, and for less if that leaves no room to turn. At a fork, the two leave 15 degrees to each side.
 - A supply that's too small, or a depot or a parking spot with no room for the cart, is refused before anything is laid. If both have no room, the depot is named. A run that's left out for blocking another still takes up room there.
-- A floor is at most a kilometer on a side, so that places fit in 32 bits.
 
 ### The fall
 - A domino is 48 by 24 by 8 mm. Every strike gives the same kick, even from the side, and a domino tips along its own axis. Walls and fallen dominoes don't slow one down.
 - A place with no timer "falls" or "arrives" when its domino is struck.
-- A run can fall into another that's near it. That isn't refused, and the report gives the times that result, and what's left standing.
 - A falling domino that reaches a timer's domino strikes nothing that it would have to lean farther to touch, even once the timer has let go. A part of the same run that passes close by can still fall into those beyond. A timer whose domino wasn't laid stops nothing.
 - A run with no finale gets a middling spacing.
 - Finales are served in the order that they're first marked in the drawing. An earlier one wins a conflict, but gives up as much of the tolerance as lets a later one coincide. Those that can't coincide are then brought as close as they can be. The waits are chosen next, and the spacing last. A stretch that's short, or near its limit, may miss its time by a few ms. If that parts a finale or widens one that's apart, these are tried in turn:
   1. The finale's later marks miss their times as its first did, if that brings them within the tolerance.
   2. All the waits are set again, by the same rule, for the times that the stretches really take.
-  3. Other stretches make up for the miss. Each fork, timer and mark on the way to a finale may move by up to 31 ms, and the waits are set again. No finale is disturbed for a later one, and one that this search gives up on stays as it was.
+  3. Other stretches make up for the miss. Each fork, timer and mark on the way to a finale may move by up to 31 ms, and the waits are set again. No finale is disturbed for a later one.
   4. If the first finale is still apart, but would be together by itself, its runs are spaced as if it were alone, and the later finales make do with the rest.
 
 ### The cart
-- The cart is round and 100 mm across, and turns on the spot. It lays from 90 mm to the left or right of a domino, by a boom that rides above the dominoes' tops, so "crossing" one means touching it with the body. It rolls at 0.5 m/s, and lays at most four dominoes a second. Its routes are short, but not always the shortest.
-- The grid rounds toward safety, so the cart may refuse to come within 86 mm of a domino's center.
+- The cart is round and 100 mm across, and turns on the spot. It lays from 90 mm to the left or right of a domino, by a boom that rides above the dominoes' tops, so "crossing" one means touching it with the body. It rolls at 0.5 m/s, and lays at most four dominoes a second.
 - A branch may be laid from either end, or in several stretches, but a spiral is laid toward the depot, and after what stands inside it. That's from the inside out, unless the depot is in its middle. A spiral is any run that turns one and a half times or more past its domino that's nearest to the depot, counting the branches that carry it on. It takes two stretches if the run has a spiral at each end, or if the cart can't get to its outer end once the rest stands.
-- A domino is out of reach if the walls leave no room on either side of it. The rest of its branch is still laid. If stretches block each other whatever the order, the shortest is left out whole, until the rest can be laid. Then any of those that can be laid after all are put back, the last first. That doesn't always lay the most dominoes.
+- A domino is out of reach if the walls leave no room on either side of it. The rest of its branch is still laid. If stretches block each other whatever the order, the shortest is left out whole, until the rest can be laid. Then any of those that can be laid after all are put back, the last first.
 - The first load is the odd one, and every later load fills the hopper.
 - The drive to the parking spot goes around just the dominoes that were laid.
-
-### The frames
-- `--svg` replaces frames of the same name, and leaves the folder's other files alone.
