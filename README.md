@@ -156,7 +156,7 @@ The spot may be the depot itself. Like the depot, it's refused if it's too close
 ### Finales
 - Spacing alone can balance a branch against one that's up to about 1.75 times as long.
 - Uneven spacings aren't searched. So a finale may be reported as apart though some spacing would do, if it's within about 2% of that limit or its stretches are very short. Rule 5 in NOTES.md says when.
-- A later finale's mark on the way to the first finale can part it, if its runs are shorter than about 1.5 m or there are many such marks. Rule 12 in NOTES.md says why.
+- A later mark on the way to the first finale can part that finale, if its runs are shorter than about 1.5 m or there are many such marks. Rule 12 in NOTES.md says why.
 - A finale that can never fall, as when one of its starts is out of reach, still wins over a later one. The report doesn't show that the later one is apart for that reason.
 
 ### The cart

@@ -5,7 +5,7 @@
 // few ticks, and so part a finale. These are the remedies, in the order that they're tried. Each
 // disturbs more, or costs more, than the one before, and so is only tried if that wasn't enough.
 //
-// 1. A finale's later marks miss their times as its first did. That changes only their own legs.
+// 1. A finale's later marks miss their times as its first did. That's just one more try for each.
 // 2. The timers are set again, for the times that the legs really take. The schedule made the waits
 //    as short as it could, which left the spacing no room to make up for a miss.
 // 3. Other legs make up for it, by a search for nearby ends that they can all keep to
